@@ -1,0 +1,29 @@
+# Notes
+
+## Open questions
+- **How does a resident show where they live?** The brief doesn't say. Anyone can make an account, but an address opens only with the code on that door's letter. If people could just pick an address, a stranger could read when a carer calls.
+- **May she promise a time that's clear only in her draft?** Not while the published plan blocks it, since the resident would be told two things that disagree. She publishes first, and then promises. Before anything is published, she may promise any time.
+- **What if rain stops the crew halfway along a side?** A side is paved in one day, and moves as a whole. The doors that were already paved are then given the new times too.
+- **Should a household's requests outlive a change of code?** They do, because they belong to the door. That suits a lost letter, but new occupants would see what the old ones asked.
+
+## Rules that always hold
+1. My driveway is shown as closed from when the tack coat reaches it until its asphalt has cooled.
+2. The published plan never closes my driveway at a time that I've been promised.
+3. A promise ends only if my household cancels the request, or a coordinator withdraws it with a reason that I can read. That reason is never changed or removed.
+4. Nobody can change the door or the time of my request.
+5. A draft never changes what a resident or the foreman is told.
+6. Only my household and the coordinators can read why I asked, or what was answered. Other households see nothing of my requests.
+7. The foreman sees addresses and times, and never a reason or a door's code.
+8. When my published times change, my door goes on the list to knock on. No other door does.
+9. Only a coordinator changes streets, doors and plans, or answers a request.
+
+| Who | May see | May do |
+|-|-|-|
+| A visitor | The sign-in form | Make an account |
+| A resident | Their own door's published closure, requests and answers | Open an address with its code, ask for access, cancel a request, and say that they've seen new times |
+| The foreman | Every door's published closure, the times that were asked for, and the doors to knock on | Tick off a door |
+| A coordinator | All of it, with drafts, reasons and codes | Set up streets, plan, publish, answer, and take down a request for someone who phones |
+| An admin | What a coordinator sees | What a coordinator does, and give out roles |
+
+## Other rules
+- Every time is on the street's own clock, wherever the reader is.
