@@ -1,0 +1,7 @@
+// What a street is like. A form shows the message that follows each `where`.
+
+pub type StreetName = Text
+  where not it.is_blank() and it.char_count() <= 60, "Enter a name of up to 60 characters."
+
+// In metres. A longer road takes more than a day a side, so it's entered as several stretches.
+pub type Length = Int where 20 <= it <= 2_000, "Enter a length from 20 to 2,000 metres."

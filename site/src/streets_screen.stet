@@ -1,0 +1,49 @@
+// The crew's list of streets.
+import locale
+import ../../src/account
+import ../../src/streets { ListedStreet }
+import ./layout { Field, FormButtons, Modal, Shell }
+
+view StreetsScreen() at "/streets" in Shell {
+  live listed = await Server.streets.list()
+  live is_coordinator = await Server.account.is_coordinator()
+  var is_adding = false
+
+  <title>"Streets"</title>
+  <header>
+    <h1>"Streets"</h1>
+    if @is_coordinator {
+      <button class="primary" on.click={@is_adding = true}>"Add a street"</button>
+    }
+  </header>
+  if @listed.is_empty() { <p class="empty">"No street has been set up yet."</p> }
+  <ul class="ruled streets">
+    for street in @listed { <StreetRow street={street}/> }
+  </ul>
+  if @is_adding { <NewStreet on.close={@is_adding = false}/> }
+}
+
+view StreetRow(street: ListedStreet) {
+  <li>
+    <h2>{street.name}</h2>
+    <p class="muted">"{street.length} m"</p>
+  </li>
+}
+
+view NewStreet(on.close) {
+  <Modal title="A new street" on.close={on.close()}>
+    <form
+      on.submit={
+        _ = await Server.streets.add(form)
+        on.close()
+      }
+    >
+      <Field label="Name" name="name" required autofocus/>
+      <div class="fields">
+        <Field label="Length in metres" name="length" inputmode="numeric" required/>
+        <Field label="Time zone" name="zone" value={locale.zone_name() else "UTC"} required/>
+      </div>
+      <FormButtons submit="Add" on.close={on.close()}/>
+    </form>
+  </Modal>
+}

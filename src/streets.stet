@@ -1,0 +1,33 @@
+// The streets that are being resurfaced.
+import calls
+import tzdata
+import server/backend { Staff, Tx, User }
+import ../share/street { Length, StreetName }
+import ./access
+import ./state { State, Street }
+
+pub data ListedStreet { key id: Text, name: Text, length: Length }
+
+export query list(user: User, db: State) -> List<ListedStreet> {
+  access.check_crew(user)
+  db.streets.all().reversed().map(row => {
+    ListedStreet { id: row.key(), name: row.value().name, length: row.value().length }
+  })
+}
+
+export mutation add(
+  _: Staff,
+  edit db: State,
+  edit tx: Tx,
+  name: StreetName,
+  length: Length,
+  zone: Text,
+) -> Text {
+  if tzdata.load(zone) is none {
+    fail calls.invalid("Enter a time zone such as Europe/London.", field: "zone")
+  }
+
+  id = tx.new_id()
+  db.streets.insert(id, Street { name, length, zone })
+  id
+}
