@@ -27,3 +27,6 @@
 
 ## Other rules
 - Every time is on the street's own clock, wherever the reader is.
+- The paver follows 30 minutes behind the tack coat. Cooling takes two hours, unless the coordinator sets another time for that side.
+- A closure is rounded outward to five minutes. A request that ends just as it begins, or begins just as it ends, is clear.
+- Each side has at most one pause, and a driveway that's exactly there is paved before it.

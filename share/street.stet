@@ -5,3 +5,14 @@ pub type StreetName = Text
 
 // In metres. A longer road takes more than a day a side, so it's entered as several stretches.
 pub type Length = Int where 20 <= it <= 2_000, "Enter a length from 20 to 2,000 metres."
+
+// A distance from the street's low-numbered end.
+pub type Metres = Int where 0 <= it <= 2_000
+
+pub table Side | title: Str {
+  odd  | "Odd side"
+  even | "Even side"
+}
+
+// Where a driveway meets the street.
+pub data Spot { side: Side, metres: Metres }

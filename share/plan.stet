@@ -1,0 +1,150 @@
+// A plan for paving a street, and when it closes each driveway. The server and the planning screen
+// both use this, so what a coordinator previews is what residents are told.
+import time { Date }
+import ./clock { Span, minutes_per_day }
+import ./street { Length, Metres, Side, Spot }
+
+// The paver follows this many minutes behind the tack coat.
+pub const tack_lead = 30
+
+// Residents are told times in steps of this many minutes.
+const rounding = 5
+
+pub const earliest_start = 5 * 60
+pub const latest_start = 18 * 60
+
+pub type Start = Int where earliest_start <= it <= latest_start, "Start between 05:00 and 18:00."
+pub type Pace = Int where 40 <= it <= 400, "Choose from 40 to 400 metres an hour."
+pub type PauseLength = Int where 0 <= it <= 240, "Pause for up to four hours."
+pub type Cooling = Int where 30 <= it <= 360, "Allow from half an hour to six hours for cooling."
+
+// Going `up` is from the low numbers to the high ones.
+pub type Direction = up | down
+
+// The crew's one trip along a side. A driveway that's exactly at `pause_at` is paved before the
+// pause. All the times are in minutes.
+pub data Pass {
+  day: Date,
+  start: Start,
+  direction: Direction = :up,
+  pace: Pace = 100,
+  pause_at: Metres = 0,
+  pause: PauseLength = 0,
+  cooling: Cooling = 120,
+}
+
+pub data Plan { odd: Pass, even: Pass }
+
+pub fn Plan.pass(self, side: Side) -> Pass {
+  match side {
+    :odd => @odd
+    :even => @even
+  }
+}
+
+// How far the crew has gone when it reaches this point. A point beyond the street counts as its
+// end.
+fn Pass.travelled(self, length: Length, metres: Metres) -> Metres {
+  if @direction is :up { min(metres, length) } else { max(length - metres, 0) }
+}
+
+// When the tack coat reaches this point, in ticks since midnight. A minute has `pace` ticks, so a
+// metre takes exactly 60.
+fn Pass.arrival_tick(self, length: Length, metres: Metres) -> Int {
+  distance = @travelled(length, metres)
+  wait = if distance > @travelled(length, @pause_at) { @pause } else { 0 }
+  (@start + wait) * @pace + distance * 60
+}
+
+// The minute in which the tack coat reaches this point.
+pub fn Pass.arrival(self, length: Length, metres: Metres) -> Int {
+  @arrival_tick(length, metres) / @pace
+}
+
+// When a driveway at this point is closed. It's rounded outward, so it errs on the safe side.
+pub fn Pass.closure(self, length: Length, metres: Metres) -> Span {
+  tacked = @arrival_tick(length, metres)
+  cooled = tacked + (tack_lead + @cooling) * @pace
+  step = rounding * @pace
+  Span { day: @day, from: tacked / step * rounding, until: cooled.ceil_div(step) * rounding }
+}
+
+pub fn Plan.closure(self, length: Length, spot: Spot) -> Span {
+  spec pass = if spot.side is :odd { @odd } else { @even }
+  spec tacked = exact_arrival(pass, length, spot.metres)
+  spec cooled = tacked + (30 + pass.cooling) * pass.pace
+  spec is_on_street = spot.metres <= length and pass.pause_at <= length
+
+  claim result.day == pass.day
+
+  // Nobody is told that they can drive over wet tack or hot asphalt.
+  claim if is_on_street {
+    result.from * pass.pace <= tacked and cooled <= result.until * pass.pace
+  }
+
+  // Nor is anyone kept out for five minutes longer than they need be, at either end.
+  claim if is_on_street {
+    tacked < (result.from + 5) * pass.pace and (result.until - 5) * pass.pace < cooled
+  }
+
+  @pass(spot.side).closure(length, spot.metres)
+}
+
+// The instant at which the tack coat arrives. It's multiplied by the pace, so nothing is rounded.
+spec fn exact_arrival(pass: Pass, length: Int, metres: Int) -> Int {
+  (distance, is_after_pause) = match pass.direction {
+    :up => (metres, metres > pass.pause_at)
+    :down => (length - metres, metres < pass.pause_at)
+  }
+
+  (pass.start + (if is_after_pause { pass.pause } else { 0 })) * pass.pace + distance * 60
+}
+
+pub fn Plan.blocks(self, length: Length, spot: Spot, window: Span) -> Bool {
+  @closure(length, spot).overlaps(window)
+}
+
+fn Pass.far_end(self, length: Length) -> Metres {
+  if @direction is :up { length } else { 0 }
+}
+
+// When the tack coat reaches the far end, and the crew can turn to the other side.
+pub fn Pass.finish(self, length: Length) -> Int { @arrival(length, @far_end(length)) }
+
+// When the last of the side can be driven on again.
+pub fn Pass.reopening(self, length: Length) -> Int { @closure(length, @far_end(length)).until }
+
+// Returns why the crew couldn't carry this plan out, or none if it could.
+pub fn Plan.flaw(self, length: Length) -> Text? {
+  for side in Side.all {
+    pass = @pass(side)
+    if pass.pause_at > length {
+      return "The {side.name} side's pause is beyond the street's end."
+    }
+
+    if pass.reopening(length) > minutes_per_day {
+      return "The {side.name} side would still be closed after midnight."
+    }
+  }
+
+  if @odd.day == @even.day
+      and @odd.start < @even.finish(length)
+      and @even.start < @odd.finish(length) {
+    return "The crew would be on both sides at once."
+  }
+
+  none
+}
+
+// Something to start from, with a side on each of the first two days of next week.
+pub fn first_draft(today: Date, length: Length) -> Plan {
+  monday = today.monday().plus_days(7) else today
+  odd = Pass {
+    day: monday,
+    start: 8 * 60,
+    pace: (length / 60 * 10).clamp(100, 400),
+    pause_at: length / 10 * 5,
+  }
+
+  Plan { odd, even: Pass { ..odd, day: monday.plus_days(1) else monday } }
+}
