@@ -30,3 +30,4 @@
 - The paver follows 30 minutes behind the tack coat. Cooling takes two hours, unless the coordinator sets another time for that side.
 - A closure is rounded outward to five minutes. A request that ends just as it begins, or begins just as it ends, is clear.
 - Each side has at most one pause, and a driveway that's exactly there is paved before it.
+- A street is 20 to 2,000 metres long, with up to 400 doors, each with its own number or name.

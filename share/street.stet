@@ -10,9 +10,21 @@ pub type Length = Int where 20 <= it <= 2_000, "Enter a length from 20 to 2,000 
 pub type Metres = Int where 0 <= it <= 2_000
 
 pub table Side | title: Str {
-  odd  | "Odd side"
-  even | "Even side"
+  odd          | "Odd side"
+  even         | "Even side"
 }
 
 // Where a driveway meets the street.
 pub data Spot { side: Side, metres: Metres }
+
+// A house's number, or its name.
+pub type DoorNumber = Text
+  where not it.is_blank() and it.char_count() <= 30,
+    "Enter a number or a name of up to 30 characters."
+
+pub data DoorDetails { number: DoorNumber, spot: Spot }
+
+pub fn address(number: Str, street_name: Str) -> Text {
+  is_numbered = number.bytes.first() is some(first) and first.is_digit()
+  if is_numbered { "{number} {street_name}" } else { "{number}, {street_name}" }
+}

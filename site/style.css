@@ -35,6 +35,9 @@ h3 { font-size: 1.25rem }
 .ruled > li { margin: 0; padding-block: 1rem; border-top: 1px solid var(--border); overflow-wrap: anywhere }
 .fields { display: grid; grid-template-columns: repeat(auto-fit, minmax(8rem, 1fr)); gap: 1rem; align-items: start }
 form.short { max-width: 26rem }
+.street-head { align-items: baseline; justify-content: space-between }
+.streets h2 a { color: inherit; text-decoration-color: var(--border) }
+td.door { font: 1.2rem var(--font-heading) }
 
 .welcome { display: grid; grid-template-columns: repeat(auto-fit, minmax(min(20rem, 100%), 1fr)); gap: 2rem 4rem; place-content: center; align-items: center; max-width: 64rem; min-height: 92dvh; margin-inline: auto; padding: 1.5rem }
 .welcome h1 { font-size: clamp(2.4rem, 7vw, 4.2rem); line-height: 1 }

@@ -1,9 +1,12 @@
 // What the server saves, and the rules that it follows. Rows are held in memory, and each change is
 // synced to a log on disk before the reply is sent.
+part lookups
+
+import calls
 import server/members
 import server/saved_state
 import server/store
-import ../share/street { Length, StreetName }
+import ../share/street { DoorNumber, Length, Spot, StreetName }
 import ./roles { Role }
 
 // A form shows the message that follows each `where`.
@@ -13,10 +16,18 @@ pub type UserName = Text
 // `zone` names the street's time zone, as in Europe/London.
 pub data Street { name: StreetName, length: Length, zone: Text }
 
+pub data Door { street_id: Text, number: DoorNumber, spot: Spot }
+pub data DoorIndexes { street: store.Index<Text> }
+
+pub DoorIndexes is store.Indexes<Text, Door> {
+  fn add_keys(edit self, _id: Text, door: Door) { @street.add(door.street_id) }
+}
+
 pub type State {
   // By user id. Show these to others, and not email addresses.
   pub names: store.Table<Text, UserName> = store.Table(),
-  pub streets: store.Table<Text, Street> = store.Table(),  // by id
+  pub streets: store.Table<Text, Street> = store.Table(),                           // by id
+  pub doors: store.Table<Text, Door, store.InMemory, DoorIndexes> = store.Table(),  // by id
 }
 
 pub State is store.Tables
@@ -42,13 +53,14 @@ pub State is saved_state.Stored {
   // This runs after every change, whichever mutation, job or sign-up made it. If a rule is broken,
   // nothing is saved.
   fn rules(before: State, after: State, edit tx: saved_state.Tx) {
-    State { names, streets } = after
+    State { names, streets, doors } = after
     is_coordinator = tx.role >= Role.coordinator.rank()
 
     only_own_name = names.all_changes(before.names, (member_id, _, _) => member_id == tx.user_id)
     tx.guard_rule("only a coordinator can set someone else's name", only_own_name or is_coordinator)
 
     same_works = streets.all_changes(before.streets, (_, _, _) => false)
+      and doors.all_changes(before.doors, (_, _, _) => false)
     tx.guard_rule("only a coordinator changes the works", same_works or is_coordinator)
   }
 }

@@ -1,10 +1,16 @@
 // These tests break each rule on purpose. The mutations never do, so nothing else would notice if a
 // rule were weakened or removed.
+import ../share/street { Metres }
 
 fn mill_lane() -> State {
   var db = State {}
   db.streets.insert("mill", Street { name: "Mill Lane", length: 300, zone: "UTC" })
+  db.doors.insert("one", door_at(50))
   db
+}
+
+fn door_at(metres: Metres) -> Door {
+  Door { street_id: "mill", number: "1", spot: Spot { side: :odd, metres } }
 }
 
 table role_of(user_id: Str) -> Role {
@@ -32,4 +38,5 @@ test "only a coordinator changes the works" {
   user = each("ann", "fred", "cora")
   street = Street { name: "Other", length: 100, zone: "UTC" }
   expect is_allowed(user, db => db.streets.put("other", street)) == (user == "cora")
+  expect is_allowed(user, db => db.doors.put("other", door_at(9))) == (user == "cora")
 }

@@ -6,13 +6,25 @@ import ../share/street { Length, StreetName }
 import ./access
 import ./state { State, Street }
 
-pub data ListedStreet { key id: Text, name: Text, length: Length }
+pub data ListedStreet { key id: Text, name: Text, length: Length, door_count: Int }
+
+fn listed(db: State, id: Str, street: Street) -> ListedStreet {
+  ListedStreet {
+    id,
+    name: street.name,
+    length: street.length,
+    door_count: db.doors.count_by(it => it.street, id),
+  }
+}
 
 export query list(user: User, db: State) -> List<ListedStreet> {
   access.check_crew(user)
-  db.streets.all().reversed().map(row => {
-    ListedStreet { id: row.key(), name: row.value().name, length: row.value().length }
-  })
+  db.streets.all().reversed().map(row => listed(db, row.key(), row.value()))
+}
+
+export query one(user: User, db: State, id: Text) -> ListedStreet {
+  access.check_crew(user)
+  listed(db, id, db.street(id))
 }
 
 export mutation add(

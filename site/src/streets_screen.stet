@@ -1,5 +1,6 @@
 // The crew's list of streets.
 import locale
+import router
 import ../../src/account
 import ../../src/streets { ListedStreet }
 import ./layout { Field, FormButtons, Modal, Shell }
@@ -25,8 +26,8 @@ view StreetsScreen() at "/streets" in Shell {
 
 view StreetRow(street: ListedStreet) {
   <li>
-    <h2>{street.name}</h2>
-    <p class="muted">"{street.length} m"</p>
+    <h2><a href="/streets/{street.id}/doors">{street.name}</a></h2>
+    <p class="muted">"{street.length} m · {street.door_count.with_noun("door", "doors")}"</p>
   </li>
 }
 
@@ -34,8 +35,8 @@ view NewStreet(on.close) {
   <Modal title="A new street" on.close={on.close()}>
     <form
       on.submit={
-        _ = await Server.streets.add(form)
-        on.close()
+        id = await Server.streets.add(form)
+        router.push("/streets/{id}/doors")
       }
     >
       <Field label="Name" name="name" required autofocus/>

@@ -1,0 +1,67 @@
+// Where a coordinator lists a street's doors.
+import calls
+import fields
+import icons { Icon }
+import extra/data_table { DataTable, column }
+import widgets/dialog
+import widgets/menus
+import ../../src/doors { ListedDoor }
+import ./door_forms { AddDoors, CorrectDoor }
+import ./street_layout { StreetLayout }
+
+data DoorRow { id: Text, number: Text, side: Text, metres: Int }
+DoorRow is fields.Fields
+
+fn row_for(door: ListedDoor) -> DoorRow {
+  spot = door.details.spot
+  DoorRow { id: door.id, number: door.details.number, side: spot.side.title, metres: spot.metres }
+}
+
+view DoorsScreen(id: Text) at "/streets/{id}/doors" in StreetLayout {
+  live listed = await Server.doors.list(id)
+  live columns = [
+    column("number", "Door", cell_class: "door"),
+    column("side", "Side"),
+    column("metres", "Metres along", cell_class: "metres"),
+    data_table.actions_column("Change"),
+  ]
+  live table = data_table.table(@listed.map(row_for), row => row.id, @columns)
+  var is_adding = false
+  var correcting: Text? = none
+
+  <DataTable table={@table} label="Doors" empty="Add this street's doors to begin.">
+    view buttons() {
+      <button class="primary" on.click={@is_adding = true}>"Add doors"</button>
+    }
+    view cell(row, field) {
+      if field != "actions" {
+        {@table.cell_text(row, field)}
+      } else if @listed.first_where(it => it.id == row.id) is some(door) {
+        <DoorMenu door={door} on.correct={@correcting = door.id}/>
+      }
+    }
+  </DataTable>
+  if @is_adding { <AddDoors street_id={id} on.close={@is_adding = false}/> }
+  if @listed.first_where(it => it.id == @correcting) is some(door) {
+    <CorrectDoor door={door} on.close={@correcting = none}/>
+  }
+}
+
+view DoorMenu(door: ListedDoor, on.correct) {
+  live decision = calls.deciding_on(door)
+  live number = door.details.number
+
+  action remove() {
+    skip if running
+
+    if await dialog.confirm("Remove door {@number}?", accept: "Remove it", is_destructive: true) {
+      await Server.doors.remove(@decision.seen)
+    }
+  }
+
+  <menus.Menu aria-label="Change door {@number}" class="ghost icon small">
+    view label() { <Icon name={icons.ellipsis}/> }
+    <menus.MenuItem on.click={on.correct()}>"Correct"</menus.MenuItem>
+    <menus.MenuItem on.click={remove()}>"Remove"</menus.MenuItem>
+  </menus.Menu>
+}

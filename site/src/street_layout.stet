@@ -1,0 +1,27 @@
+// Goes around the screens about one street.
+import router
+import ../../src/account
+import ../../src/streets
+import ./layout { Shell }
+
+pub view StreetLayout(id: Text, children: view()) at "/streets/{id}" in Shell {
+  live street = await Server.streets.one(id)
+  live is_coordinator = await Server.account.is_coordinator()
+
+  <title>{@street.name}</title>
+  <header class="street-head">
+    <h1>{@street.name}</h1>
+    <nav aria-label="This street" class="screen-only">
+      if @is_coordinator {
+        <Section id={id} name="doors">"Addresses"</Section>
+      }
+    </nav>
+  </header>
+  children()
+}
+
+view Section(id: Str, name: Str, children: view()) {
+  <a href="/streets/{id}/{name}" aria-current={if router.segments().last() == name { "page" }}>
+    children()
+  </a>
+}

@@ -1,0 +1,17 @@
+// The ways in which rows are found. These don't ask who wants them, which is access.stet's job.
+part of state
+
+pub fn State.street(self, id: Str) -> Street {
+  @streets.get(id) else fail calls.not_found("There's no such street.")
+}
+
+pub fn State.door(self, id: Str) -> Door {
+  @doors.get(id) else fail calls.not_found("That door has been removed.")
+}
+
+// A street's doors and their ids, in the order of a walk up the odd side and back down the even.
+pub fn State.doors_along(self, street_id: Str) -> List<(Text, Door)> {
+  @doors.all_with_key(it => it.street, street_id).to_list().sorted_by(((_, door)) => {
+    if door.spot.side is :odd { (0, Int(door.spot.metres)) } else { (1, -door.spot.metres) }
+  })
+}
