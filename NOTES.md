@@ -31,3 +31,4 @@
 - A closure is rounded outward to five minutes. A request that ends just as it begins, or begins just as it ends, is clear.
 - Each side has at most one pause, and a driveway that's exactly there is paved before it.
 - A street is 20 to 2,000 metres long, with up to 400 doors, each with its own number or name.
+- An account has one address at a time, and a crew account has none. Changing a door's code shuts out everyone who used the old one.

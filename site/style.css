@@ -38,6 +38,10 @@ form.short { max-width: 26rem }
 .street-head { align-items: baseline; justify-content: space-between }
 .streets h2 a { color: inherit; text-decoration-color: var(--border) }
 td.door { font: 1.2rem var(--font-heading) }
+.code { font-family: ui-monospace, "Liberation Mono", monospace; letter-spacing: 0.06em }
+.letters { display: grid; grid-template-columns: repeat(auto-fill, minmax(min(20rem, 100%), 1fr)) }
+.letter { margin: 0 -1px -1px 0; padding: 1.75rem; border: 1px dashed var(--muted-foreground); break-inside: avoid }
+.letter .code { font-size: 1.5rem }
 
 .welcome { display: grid; grid-template-columns: repeat(auto-fit, minmax(min(20rem, 100%), 1fr)); gap: 2rem 4rem; place-content: center; align-items: center; max-width: 64rem; min-height: 92dvh; margin-inline: auto; padding: 1.5rem }
 .welcome h1 { font-size: clamp(2.4rem, 7vw, 4.2rem); line-height: 1 }

@@ -2,7 +2,9 @@
 // from these functions, and don't test the user themselves.
 import calls
 import server/backend { User }
+import server/private_rows { Private }
 import ./roles { Role }
+import ./state { State }
 
 pub fn is_coordinator(rank: Int) -> Bool { rank >= Role.coordinator.rank() }
 
@@ -11,4 +13,34 @@ pub fn is_crew(rank: Int) -> Bool { rank >= Role.foreman.rank() }
 
 pub fn check_crew(user: User) {
   if not is_crew(user.role) { fail calls.forbidden("That's only for the paving crew.") }
+}
+
+// The crew deliver the letters, so their accounts can't use the codes.
+pub fn check_resident(user: User) {
+  if is_crew(user.role) {
+    fail calls.forbidden("A crew account can't join a household.")
+  }
+}
+
+// Returns the id of the user's door. Someone who has since joined the crew has none.
+pub fn home(db: State, user: User) -> Text? {
+  if is_crew(user.role) { none } else { db.homes.get(user.id) }
+}
+
+// A coordinator may speak for any household, and a resident for their own.
+fn speaks_for(db: State, user: User, door_id: Str) -> Bool {
+  is_coordinator(user.role) or home(db, user) == door_id
+}
+
+// This is the only way to look inside a private row, whose owner is a door or the office.
+pub fn unseal<T>(db: State, user: User, stored: Private<T>) -> read T? {
+  from stored
+
+  claim (result is not none)
+    == (user.role >= Role.coordinator.rank()
+      or (user.role <= Role.resident.rank() and db.homes.row(user.id) == stored.owner))
+  claim if user.role == Role.foreman.rank() { result is none }
+
+  if not speaks_for(db, user, stored.owner) { return none }
+  stored.read(private_rows.read_as(stored.owner))
 }

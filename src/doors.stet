@@ -1,21 +1,44 @@
 // A coordinator's list of the doors along a street.
 import calls { Edit, Seen }
 import unicode
-import server/backend { Staff, Tx }
+import server/backend { Staff, Tx, User }
+import server/private_rows { Private }
 import ../share/street { DoorDetails }
+import ./access
+import ./account
+import ./door_codes
+import ./mail_settings
 import ./state { Door, State }
 import ./survey
 
 const max_doors = 400
 
-pub data ListedDoor { key id: Text, details: DoorDetails }
+// `people` has the names of those who have used the code.
+pub data ListedDoor { key id: Text, details: DoorDetails, code: Text, people: List<Text> }
 
-fn listed(id: Str, door: Door) -> ListedDoor { ListedDoor { id, details: details_of(door) } }
+fn listed(db: State, staff: Staff, id: Str, door: Door) -> ListedDoor {
+  code = db.codes.get(id) else panic("every door has a code")
+  ListedDoor {
+    id,
+    details: details_of(door),
+    code: access.unseal(db, User.of_staff(staff), code) else panic("staff are coordinators"),
+    people: db.household(id).map(user_id => account.name_of(db, user_id)),
+  }
+}
 
 fn details_of(door: Door) -> DoorDetails { DoorDetails { number: door.number, spot: door.spot } }
 
-export query list(_: Staff, db: State, street_id: Text) -> List<ListedDoor> {
-  db.doors_along(street_id).map(((id, door)) => listed(id, door))
+export query list(staff: Staff, db: State, street_id: Text) -> List<ListedDoor> {
+  db.doors_along(street_id).map(((id, door)) => listed(db, staff, id, door))
+}
+
+// Where the letters tell people to go.
+export query site_url(_: Staff) -> Text {
+  url = mail_settings.site_url() catch _ {
+    fail calls.invalid("Letters need this site's address. Ask whoever runs it to set SITE_URL.")
+  }
+
+  "{url}"
 }
 
 export mutation add(_: Staff, edit db: State, edit tx: Tx, street_id: Text, lines: Text) {
@@ -30,7 +53,12 @@ pub fn add_door(edit db: State, edit tx: Tx, street_id: Str, details: DoorDetail
   (id, door) = (tx.new_id(), Door { street_id, number: details.number, spot: details.spot })
   check_fits(db, id, door)
   db.doors.insert(id, door)
+  issue_code(edit db, edit tx, id)
   id
+}
+
+fn issue_code(edit db: State, edit tx: Tx, door_id: Str) {
+  db.codes.put(door_id, Private(state.office, door_codes.from_secret(tx.new_id())))
 }
 
 fn check_fits(db: State, id: Str, door: Door) {
@@ -61,9 +89,23 @@ export mutation correct(
   details
 }
 
-export mutation remove(_: Staff, edit db: State, seen: Seen<ListedDoor>) {
+// For a letter that has gone astray.
+export mutation change_code(staff: Staff, edit db: State, edit tx: Tx, seen: Seen<ListedDoor>) {
+  id = seen.value.id
+  seen.check_unchanged(listed(db, staff, id, db.door(id)))
+  shut_out_household(edit db, id)
+  issue_code(edit db, edit tx, id)
+}
+
+export mutation remove(staff: Staff, edit db: State, seen: Seen<ListedDoor>) {
   id = seen.value.id
   door = db.doors.get(id) else return
-  seen.check_unchanged(listed(id, door))
+  seen.check_unchanged(listed(db, staff, id, door))
+  shut_out_household(edit db, id)
+  db.codes.remove(id)
   db.doors.remove(id)
+}
+
+fn shut_out_household(edit db: State, door_id: Str) {
+  for user_id in db.household(door_id) { db.homes.remove(user_id) }
 }

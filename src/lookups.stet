@@ -15,3 +15,8 @@ pub fn State.doors_along(self, street_id: Str) -> List<(Text, Door)> {
     if door.spot.side is :odd { (0, Int(door.spot.metres)) } else { (1, -door.spot.metres) }
   })
 }
+
+// The ids of the people who have used a door's code.
+pub fn State.household(self, door_id: Str) -> List<Text> {
+  @homes.all_with_key(it => it.door, door_id).keys()
+}

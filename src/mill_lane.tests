@@ -1,7 +1,8 @@
 // The street that most scenes are played on.
 import server/scenarios { TestClient }
-import ./account { signed_in }
+import ./account { joined, signed_in }
 import ./doors { ListedDoor }
+import ./home
 import ./streets
 
 // Cora is its coordinator.
@@ -17,4 +18,10 @@ pub fn mill_lane(zone: Str = "UTC") -> Lane {
 pub fn Lane.door(self, number: Str) -> ListedDoor {
   all = @cora.send(Server.doors.list(@id))
   all.first_where(door => door.details.number == number) else panic("no such door")
+}
+
+pub fn Lane.resident(self, name: Str, number: Str) -> TestClient {
+  resident = joined(name)
+  resident.send(Server.home.open(@door(number).code))
+  resident
 }

@@ -4,9 +4,11 @@ part lookups
 
 import calls
 import server/members
+import server/private_rows { Private }
 import server/saved_state
 import server/store
 import ../share/street { DoorNumber, Length, Spot, StreetName }
+import ./door_codes
 import ./roles { Role }
 
 // A form shows the message that follows each `where`.
@@ -23,11 +25,35 @@ pub DoorIndexes is store.Indexes<Text, Door> {
   fn add_keys(edit self, _id: Text, door: Door) { @street.add(door.street_id) }
 }
 
+// The owner of the private rows that no household may read.
+pub const office = "office"
+
+pub data CodeIndexes { lookup: store.Index<Text> }
+
+pub CodeIndexes is store.Indexes<Text, Private<Text>> {
+  fn add_keys(edit self, _door_id: Text, code: Private<Text>) {
+    key = door_codes.lookup_key(code.read_for_index(@lookup))
+    @lookup.add_unique(key)
+  }
+}
+
+pub data HomeIndexes { door: store.Index<Text> }
+
+pub HomeIndexes is store.Indexes<Text, Text> {
+  fn add_keys(edit self, _user_id: Text, door_id: Text) { @door.add(door_id) }
+}
+
 pub type State {
-  // By user id. Show these to others, and not email addresses.
+  // These are by user id. A resident's home is the id of their door.
   pub names: store.Table<Text, UserName> = store.Table(),
-  pub streets: store.Table<Text, Street> = store.Table(),                           // by id
-  pub doors: store.Table<Text, Door, store.InMemory, DoorIndexes> = store.Table(),  // by id
+  pub homes: store.Table<Text, Text, store.InMemory, HomeIndexes> = store.Table(),
+
+  // These are by street id.
+  pub streets: store.Table<Text, Street> = store.Table(),
+
+  // These are by door id.
+  pub doors: store.Table<Text, Door, store.InMemory, DoorIndexes> = store.Table(),
+  pub codes: store.Table<Text, Private<Text>, store.InMemory, CodeIndexes> = store.Table(),
 }
 
 pub State is store.Tables
@@ -53,14 +79,21 @@ pub State is saved_state.Stored {
   // This runs after every change, whichever mutation, job or sign-up made it. If a rule is broken,
   // nothing is saved.
   fn rules(before: State, after: State, edit tx: saved_state.Tx) {
-    State { names, streets, doors } = after
+    State { names, homes, streets, doors, codes } = after
     is_coordinator = tx.role >= Role.coordinator.rank()
 
     only_own_name = names.all_changes(before.names, (member_id, _, _) => member_id == tx.user_id)
     tx.guard_rule("only a coordinator can set someone else's name", only_own_name or is_coordinator)
 
+    only_own_home = homes.all_changes(before.homes, (member_id, _, home) => {
+      member_id == tx.user_id or (is_coordinator and home is none)
+    })
+
+    tx.guard_rule("nobody is put in a household by someone else", only_own_home)
+
     same_works = streets.all_changes(before.streets, (_, _, _) => false)
       and doors.all_changes(before.doors, (_, _, _) => false)
+      and codes.all_changes(before.codes, (_, _, _) => false)
     tx.guard_rule("only a coordinator changes the works", same_works or is_coordinator)
   }
 }

@@ -5,6 +5,7 @@ import ./account_screen
 import ./doors_screen
 import ./home_screen
 import ./layout { Layout }
+import ./letters_screen
 import ./people_screen
 import ./reset_screens
 import ./sign_in { Welcome }

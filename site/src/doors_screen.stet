@@ -9,12 +9,19 @@ import ../../src/doors { ListedDoor }
 import ./door_forms { AddDoors, CorrectDoor }
 import ./street_layout { StreetLayout }
 
-data DoorRow { id: Text, number: Text, side: Text, metres: Int }
+data DoorRow { id: Text, number: Text, side: Text, metres: Int, code: Text, people: Text }
 DoorRow is fields.Fields
 
 fn row_for(door: ListedDoor) -> DoorRow {
   spot = door.details.spot
-  DoorRow { id: door.id, number: door.details.number, side: spot.side.title, metres: spot.metres }
+  DoorRow {
+    id: door.id,
+    number: door.details.number,
+    side: spot.side.title,
+    metres: spot.metres,
+    code: door.code,
+    people: door.people.join(", "),
+  }
 }
 
 view DoorsScreen(id: Text) at "/streets/{id}/doors" in StreetLayout {
@@ -23,6 +30,8 @@ view DoorsScreen(id: Text) at "/streets/{id}/doors" in StreetLayout {
     column("number", "Door", cell_class: "door"),
     column("side", "Side"),
     column("metres", "Metres along", cell_class: "metres"),
+    column("code", "Code", sortable: false, cell_class: "code"),
+    column("people", "Signed up"),
     data_table.actions_column("Change"),
   ]
   live table = data_table.table(@listed.map(row_for), row => row.id, @columns)
@@ -51,6 +60,15 @@ view DoorMenu(door: ListedDoor, on.correct) {
   live decision = calls.deciding_on(door)
   live number = door.details.number
 
+  action change_code() {
+    skip if running
+
+    detail = "Everyone who used the old one will be shut out until they enter the new one."
+    if await dialog.confirm("Change door {@number}'s code?", detail: detail, accept: "Change it") {
+      await Server.doors.change_code(@decision.seen)
+    }
+  }
+
   action remove() {
     skip if running
 
@@ -62,6 +80,7 @@ view DoorMenu(door: ListedDoor, on.correct) {
   <menus.Menu aria-label="Change door {@number}" class="ghost icon small">
     view label() { <Icon name={icons.ellipsis}/> }
     <menus.MenuItem on.click={on.correct()}>"Correct"</menus.MenuItem>
+    <menus.MenuItem on.click={change_code()}>"Change its code"</menus.MenuItem>
     <menus.MenuItem on.click={remove()}>"Remove"</menus.MenuItem>
   </menus.Menu>
 }

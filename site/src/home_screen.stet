@@ -1,10 +1,13 @@
 // The first screen. It's a resident's own driveway, and it sends the crew on to their streets.
 import router
+import widgets/dialog
 import ../../src/account
-import ./layout { Shell }
+import ../../src/home { Home }
+import ./layout { Field, Shell }
 
 view HomeScreen() at "/" in Shell {
   live is_crew = await Server.account.is_crew()
+  live mine = await Server.home.mine()
 
   task send_crew_on {
     run while @is_crew
@@ -12,5 +15,45 @@ view HomeScreen() at "/" in Shell {
     router.replace("/streets")
   }
 
-  if not @is_crew { <h1>"Your driveway"</h1> }
+  if @mine is some(mine) {
+    <Driveway mine={mine} key={mine.door_id}/>
+  } else if not @is_crew {
+    <CodeForm/>
+  }
+}
+
+view CodeForm() {
+  <h1>"Which door is yours?"</h1>
+  <p class="lead">
+    "Enter the code from the letter that came through your door. Everyone in your household can use the same one."
+  </p>
+  <form class="short" data-never-store="" on.submit={await Server.home.open(form)}>
+    <Field
+      label="Door code"
+      name="code"
+      class="code"
+      placeholder="ABCDE-23456"
+      required
+      autocomplete="off"
+    />
+    <button class="primary">"Find my driveway"</button>
+  </form>
+  <p class="muted">
+    "If you have no letter, ask the crew, and the coordinator will print another."
+  </p>
+}
+
+view Driveway(mine: Home) {
+  action leave() {
+    skip if running
+
+    detail = "Its requests will stay. You'll need its code to see them again."
+    if await dialog.confirm("Leave {mine.address}?", detail: detail, accept: "Leave it") {
+      await Server.home.leave()
+    }
+  }
+
+  <title>{mine.address}</title>
+  <h1>{mine.address}</h1>
+  <footer><button class="link muted" on.click={leave()}>"This isn't my address"</button></footer>
 }

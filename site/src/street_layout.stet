@@ -14,6 +14,7 @@ pub view StreetLayout(id: Text, children: view()) at "/streets/{id}" in Shell {
     <nav aria-label="This street" class="screen-only">
       if @is_coordinator {
         <Section id={id} name="doors">"Addresses"</Section>
+        <Section id={id} name="letters">"Letters"</Section>
       }
     </nav>
   </header>

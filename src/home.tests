@@ -1,0 +1,62 @@
+import calls { Seen }
+import test_tabs { css, open_tab }
+import server/scenarios
+import ./account { join_by_form, joined }
+import ./doors
+import ./main { play }
+import ./mill_lane { mill_lane }
+import ./people { invited }
+
+with scenarios
+
+test "a resident joins, and opens their address with the code on their letter" with test_tabs {
+  play(() => {
+    lane = mill_lane()
+    letters = lane.cora.open_tab("/streets/{lane.id}/letters")
+    expect letters.texts(css(".letter h2"))[1] == "3 Mill Lane"
+
+    tab = open_tab("/", browser: "phone")
+    join_by_form(tab, "ann")
+    tab.type("Door code", "AAAAA-AAAAA")
+    tab.click("Find my driveway")
+    expect tab.is_visible("That code doesn't match a door. Check it against your letter.")
+    tab.type("Door code", letters.texts(css(".letter .code"))[1].lower_ascii())
+    tab.click("Find my driveway")
+    expect tab.texts(css("h1")) == ["3 Mill Lane"]
+
+    tab.click("This isn't my address")
+    tab.click("Leave it")
+    expect tab.is_visible("Find my driveway")
+  })
+}
+
+test "a new code shuts out everyone who used the old one, and nobody else" {
+  play(() => {
+    lane = mill_lane()
+    (ann, bo, door) = (lane.resident("ann", "1"), lane.resident("bo", "3"), lane.door("1"))
+    expect door.people == ["ann"]
+    lane.cora.send(Server.doors.change_code(Seen.of(door)))
+    expect ann.send(Server.home.mine()) is none
+    expect ann.send(Server.home.open(door.code)) fails e and e.kind is :invalid
+    expect bo.send(Server.home.mine())?.address == "3 Mill Lane"
+    ann.send(Server.home.open(lane.door("1").code))
+  })
+}
+
+test "a door that's removed takes its code and its household with it" {
+  play(() => {
+    lane = mill_lane()
+    (ann, door) = (lane.resident("ann", "1"), lane.door("1"))
+    lane.cora.send(Server.doors.remove(Seen.of(door)))
+    expect ann.send(Server.home.mine()) is none
+    expect joined("bo").send(Server.home.open(door.code)) fails e and e.kind is :invalid
+  })
+}
+
+test "the foreman can't get a code, or use one that he's seen on a letter" {
+  play(() => {
+    (lane, (fred, _)) = (mill_lane(), invited("fred", :foreman))
+    expect fred.send(Server.doors.list(lane.id)) fails e and e.kind is :forbidden
+    expect fred.send(Server.home.open(lane.door("1").code)) fails e and e.kind is :forbidden
+  })
+}
