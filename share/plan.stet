@@ -1,5 +1,6 @@
 // A plan for paving a street, and when it closes each driveway. The server and the planning screen
 // both use this, so what a coordinator previews is what residents are told.
+import json { Json }
 import time { Date }
 import ./clock { Span, minutes_per_day }
 import ./street { Length, Metres, Side, Spot }
@@ -34,6 +35,7 @@ pub data Pass {
 }
 
 pub data Plan { odd: Pass, even: Pass }
+pub Plan is Json
 
 pub fn Plan.pass(self, side: Side) -> Pass {
   match side {

@@ -42,6 +42,28 @@ td.door { font: 1.2rem var(--font-heading) }
 .letters { display: grid; grid-template-columns: repeat(auto-fill, minmax(min(20rem, 100%), 1fr)) }
 .letter { margin: 0 -1px -1px 0; padding: 1.75rem; border: 1px dashed var(--muted-foreground); break-inside: avoid }
 .letter .code { font-size: 1.5rem }
+.odd { --side: var(--odd) }
+.even { --side: var(--even) }
+.swatch::before { content: ""; display: inline-block; width: 0.7em; height: 0.8em; margin-inline: 0.15em 0.55em; background: var(--side); transform: skewX(-20deg) }
+.facts { display: grid; grid-template-columns: auto 1fr; gap: 0.4rem 1.25rem }
+.facts > * { margin: 0; font-size: inherit }
+.facts dt { color: var(--muted-foreground) }
+blockquote { font: italic 1.1rem/1.4 var(--font-heading); color: inherit; overflow-wrap: anywhere }
+
+.closure { display: grid; gap: 0.6rem }
+.closure .day { font: clamp(1.6rem, 6vw, 2.4rem)/1.1 var(--font-heading) }
+.closure .hours { font: clamp(3rem, 16vw, 6rem)/1 var(--font-heading); letter-spacing: -0.03em }
+
+.planner { display: grid; gap: 1.5rem 2.5rem; grid-template-columns: minmax(0, 1fr); align-items: start }
+.pass { display: grid; gap: 0.7rem }
+.slider { grid-template-columns: 1fr auto; gap: 0; align-items: baseline }
+.slider input { grid-column: 1 / -1; width: 100%; accent-color: var(--side); --primary: var(--side) }
+.reading { font: 1.15rem var(--font-heading) }
+
+@media (width >= 62rem) {
+  .planner { grid-template-columns: minmax(0, 1fr) 19.5rem }
+  .controls { grid-area: 1 / 2 / span 2; position: sticky; top: 1rem }
+}
 
 .welcome { display: grid; grid-template-columns: repeat(auto-fit, minmax(min(20rem, 100%), 1fr)); gap: 2rem 4rem; place-content: center; align-items: center; max-width: 64rem; min-height: 92dvh; margin-inline: auto; padding: 1.5rem }
 .welcome h1 { font-size: clamp(2.4rem, 7vw, 4.2rem); line-height: 1 }

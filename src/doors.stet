@@ -20,13 +20,11 @@ fn listed(db: State, staff: Staff, id: Str, door: Door) -> ListedDoor {
   code = db.codes.get(id) else panic("every door has a code")
   ListedDoor {
     id,
-    details: details_of(door),
+    details: door.details(),
     code: access.unseal(db, User.of_staff(staff), code) else panic("staff are coordinators"),
     people: db.household(id).map(user_id => account.name_of(db, user_id)),
   }
 }
-
-fn details_of(door: Door) -> DoorDetails { DoorDetails { number: door.number, spot: door.spot } }
 
 export query list(staff: Staff, db: State, street_id: Text) -> List<ListedDoor> {
   db.doors_along(street_id).map(((id, door)) => listed(db, staff, id, door))
@@ -82,7 +80,7 @@ export mutation correct(
   change: Edit<DoorDetails>,
 ) -> DoorDetails {
   saved = db.door(id)
-  details = change.over(details_of(saved))
+  details = change.over(saved.details())
   door = Door { ..saved, number: details.number, spot: details.spot }
   check_fits(db, id, door)
   db.doors.put(id, door)

@@ -1,18 +1,27 @@
 // A resident's own address.
 import calls
-import server/backend { User }
+import server/backend { Now, User }
+import ../share/clock { LocalTime, Span }
 import ../share/street { address }
 import ./access
 import ./door_codes
 import ./state { State }
 
-pub data Home { door_id: Text, address: Text }
+// `closure` and `note` come from the published plan.
+pub data Home { door_id: Text, address: Text, closure: Span?, note: Text, now: LocalTime }
 
 // This is none until they've entered their door's code.
-export query mine(user: User, db: State) -> Home? {
+export query mine(user: User, db: State, now: Now) -> Home? {
   door_id = try access.home(db, user)
-  door = db.door(door_id)
-  Home { door_id, address: address(door.number, db.street(door.street_id).name) }
+  door = try db.doors.get(door_id)
+  street = try db.streets.get(door.street_id)
+  Home {
+    door_id,
+    address: address(door.number, street.name),
+    closure: db.closure(door),
+    note: db.published.get(door.street_id)?.note else "",
+    now: street.local_time(now),
+  }
 }
 
 export mutation open(user: User, edit db: State, code: Text) {

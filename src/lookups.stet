@@ -5,6 +5,10 @@ pub fn State.street(self, id: Str) -> Street {
   @streets.get(id) else fail calls.not_found("There's no such street.")
 }
 
+pub fn State.draft(self, street_id: Str) -> Plan {
+  @drafts.get(street_id) else fail calls.not_found("There's no such street.")
+}
+
 pub fn State.door(self, id: Str) -> Door {
   @doors.get(id) else fail calls.not_found("That door has been removed.")
 }
@@ -19,4 +23,10 @@ pub fn State.doors_along(self, street_id: Str) -> List<(Text, Door)> {
 // The ids of the people who have used a door's code.
 pub fn State.household(self, door_id: Str) -> List<Text> {
   @homes.all_with_key(it => it.door, door_id).keys()
+}
+
+// When the published plan closes this driveway. It's none until there is one.
+pub fn State.closure(self, door: Door) -> Span? {
+  edition = try @published.get(door.street_id)
+  edition.plan.closure((try @streets.get(door.street_id)).length, door.spot)
 }

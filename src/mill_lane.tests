@@ -1,8 +1,12 @@
 // The street that most scenes are played on.
+import calls { Edit, ExportCall, Seen }
+import test_tabs { BrowserTab }
 import server/scenarios { TestClient }
+import ../share/plan { Plan }
 import ./account { joined, signed_in }
 import ./doors { ListedDoor }
-import ./home
+import ./home { Home }
+import ./plans { Board, Proposal }
 import ./streets
 
 // Cora is its coordinator.
@@ -24,4 +28,27 @@ pub fn Lane.resident(self, name: Str, number: Str) -> TestClient {
   resident = joined(name)
   resident.send(Server.home.open(@door(number).code))
   resident
+}
+
+pub fn home_of(resident: TestClient) -> Home {
+  resident.send(Server.home.mine()) else panic("they have no door")
+}
+
+pub fn Lane.open_planner(self) -> BrowserTab { @cora.open_tab("/streets/{@id}/plan") }
+pub fn Lane.board(self) -> Board { @cora.send(Server.plans.board(@id)) }
+
+pub fn Lane.save_draft(self, draft: Plan) {
+  _ = @cora.send(Server.plans.save_draft(@id, Edit.of(@board().draft, draft)))
+}
+
+// The call that publishes the draft as it is now.
+pub fn Lane.publishing(self) -> ExportCall<()> {
+  board = @board()
+  proposal = Proposal { draft: board.draft, replaces: board.published?.number }
+  Server.plans.publish(@id, Seen.of(proposal), "")
+}
+
+pub fn Lane.publish(self, draft: Plan) {
+  @save_draft(draft)
+  @cora.send(@publishing())
 }

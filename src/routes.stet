@@ -6,6 +6,7 @@ import ./account_mail
 import ./doors
 import ./home
 import ./people
+import ./plans
 import ./reset
 import ./state { database }
 import ./streets
@@ -23,6 +24,7 @@ pub fn add(edit router: backend.Router) {
   doors.add_routes(edit router)
   home.add_routes(edit router)
   people.add_routes(edit router)
+  plans.add_routes(edit router)
   reset.add_routes(edit router)
   streets.add_routes(edit router)
   backend.add_sign_out(edit router, database)

@@ -3,11 +3,15 @@
 part lookups
 
 import calls
+import tzdata
 import server/members
 import server/private_rows { Private }
 import server/saved_state
 import server/store
-import ../share/street { DoorNumber, Length, Spot, StreetName }
+import ../share/clock { LocalTime, Span }
+import ../share/plan { Plan }
+import ../share/publishing { Edition }
+import ../share/street { DoorDetails, DoorNumber, Length, Spot, StreetName }
 import ./door_codes
 import ./roles { Role }
 
@@ -18,7 +22,15 @@ pub type UserName = Text
 // `zone` names the street's time zone, as in Europe/London.
 pub data Street { name: StreetName, length: Length, zone: Text }
 
+pub fn Street.local_time(self, now: Moment) -> LocalTime {
+  local = (tzdata.load(@zone) else panic("a zone is checked before it's saved")).to_local(now)
+  LocalTime { day: local.date, minute: clock.minute_of(local.time) }
+}
+
 pub data Door { street_id: Text, number: DoorNumber, spot: Spot }
+
+pub fn Door.details(self) -> DoorDetails { DoorDetails { number: @number, spot: @spot } }
+
 pub data DoorIndexes { street: store.Index<Text> }
 
 pub DoorIndexes is store.Indexes<Text, Door> {
@@ -50,6 +62,8 @@ pub type State {
 
   // These are by street id.
   pub streets: store.Table<Text, Street> = store.Table(),
+  pub drafts: store.Table<Text, Plan> = store.Table(),
+  pub published: store.Table<Text, Edition> = store.Table(),
 
   // These are by door id.
   pub doors: store.Table<Text, Door, store.InMemory, DoorIndexes> = store.Table(),
@@ -79,7 +93,7 @@ pub State is saved_state.Stored {
   // This runs after every change, whichever mutation, job or sign-up made it. If a rule is broken,
   // nothing is saved.
   fn rules(before: State, after: State, edit tx: saved_state.Tx) {
-    State { names, homes, streets, doors, codes } = after
+    State { names, homes, streets, drafts, published, doors, codes } = after
     is_coordinator = tx.role >= Role.coordinator.rank()
 
     only_own_name = names.all_changes(before.names, (member_id, _, _) => member_id == tx.user_id)
@@ -92,6 +106,8 @@ pub State is saved_state.Stored {
     tx.guard_rule("nobody is put in a household by someone else", only_own_home)
 
     same_works = streets.all_changes(before.streets, (_, _, _) => false)
+      and drafts.all_changes(before.drafts, (_, _, _) => false)
+      and published.all_changes(before.published, (_, _, _) => false)
       and doors.all_changes(before.doors, (_, _, _) => false)
       and codes.all_changes(before.codes, (_, _, _) => false)
     tx.guard_rule("only a coordinator changes the works", same_works or is_coordinator)

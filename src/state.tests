@@ -1,5 +1,6 @@
 // These tests break each rule on purpose. The mutations never do, so nothing else would notice if a
 // rule were weakened or removed.
+import ../share/plan { wednesday }
 import ../share/street { Metres }
 
 fn mill_lane() -> State {
@@ -39,4 +40,5 @@ test "only a coordinator changes the works" {
   street = Street { name: "Other", length: 100, zone: "UTC" }
   expect is_allowed(user, db => db.streets.put("other", street)) == (user == "cora")
   expect is_allowed(user, db => db.doors.put("other", door_at(9))) == (user == "cora")
+  expect is_allowed(user, db => db.drafts.put("mill", wednesday())) == (user == "cora")
 }

@@ -2,11 +2,18 @@
 import calls
 import tzdata
 import server/backend { Staff, Tx, User }
+import ../share/plan { Plan, first_draft }
 import ../share/street { Length, StreetName }
 import ./access
 import ./state { State, Street }
 
-pub data ListedStreet { key id: Text, name: Text, length: Length, door_count: Int }
+pub data ListedStreet {
+  key id: Text,
+  name: Text,
+  length: Length,
+  door_count: Int,
+  published: Plan?,
+}
 
 fn listed(db: State, id: Str, street: Street) -> ListedStreet {
   ListedStreet {
@@ -14,6 +21,7 @@ fn listed(db: State, id: Str, street: Street) -> ListedStreet {
     name: street.name,
     length: street.length,
     door_count: db.doors.count_by(it => it.street, id),
+    published: db.published.get(id)?.plan,
   }
 }
 
@@ -39,7 +47,8 @@ export mutation add(
     fail calls.invalid("Enter a time zone such as Europe/London.", field: "zone")
   }
 
-  id = tx.new_id()
-  db.streets.insert(id, Street { name, length, zone })
+  (id, street) = (tx.new_id(), Street { name, length, zone })
+  db.streets.insert(id, street)
+  db.drafts.insert(id, first_draft(street.local_time(tx.now).day, length))
   id
 }

@@ -7,6 +7,7 @@ import ./home_screen
 import ./layout { Layout }
 import ./letters_screen
 import ./people_screen
+import ./planner_screen
 import ./reset_screens
 import ./sign_in { Welcome }
 import ./streets_screen

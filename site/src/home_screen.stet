@@ -3,6 +3,7 @@ import router
 import widgets/dialog
 import ../../src/account
 import ../../src/home { Home }
+import ./closure_notice { ClosureNotice }
 import ./layout { Field, Shell }
 
 view HomeScreen() at "/" in Shell {
@@ -55,5 +56,6 @@ view Driveway(mine: Home) {
 
   <title>{mine.address}</title>
   <h1>{mine.address}</h1>
+  <ClosureNotice mine={mine}/>
   <footer><button class="link muted" on.click={leave()}>"This isn't my address"</button></footer>
 }

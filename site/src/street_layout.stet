@@ -13,6 +13,7 @@ pub view StreetLayout(id: Text, children: view()) at "/streets/{id}" in Shell {
     <h1>{@street.name}</h1>
     <nav aria-label="This street" class="screen-only">
       if @is_coordinator {
+        <Section id={id} name="plan">"Plan"</Section>
         <Section id={id} name="doors">"Addresses"</Section>
         <Section id={id} name="letters">"Letters"</Section>
       }

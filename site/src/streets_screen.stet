@@ -1,6 +1,8 @@
 // The crew's list of streets.
 import locale
 import router
+import ../../share/clock { short_day }
+import ../../share/street { Side }
 import ../../src/account
 import ../../src/streets { ListedStreet }
 import ./layout { Field, FormButtons, Modal, Shell }
@@ -26,8 +28,17 @@ view StreetsScreen() at "/streets" in Shell {
 
 view StreetRow(street: ListedStreet) {
   <li>
-    <h2><a href="/streets/{street.id}/doors">{street.name}</a></h2>
+    <h2><a href="/streets/{street.id}/plan">{street.name}</a></h2>
     <p class="muted">"{street.length} m · {street.door_count.with_noun("door", "doors")}"</p>
+    <p class="row">
+      if street.published is some(plan) {
+        for side in Side.all {
+          <span class="swatch {side.name}">"{side.title} {short_day(plan.pass(side).day)}"</span>
+        }
+      } else {
+        "Nothing is published yet."
+      }
+    </p>
   </li>
 }
 

@@ -1,0 +1,24 @@
+// What's published, and what can stand in the way.
+import json { Json }
+import time { Date }
+import ./plan { Plan }
+import ./street { Length, Side }
+
+pub type Note = Text where it.char_count() <= 300, "Keep it to 300 characters."
+
+// A plan that residents have been told. A street's editions are numbered from 1.
+pub data Edition { number: Int, plan: Plan, note: Note }
+pub Edition is Json
+
+// Returns why `draft` can't take the place of `published`, promises aside, or none if it can.
+pub fn obstacle(draft: Plan, published: Plan?, length: Length, today: Date) -> Text? {
+  if published == draft { return "This is the plan that residents already have." }
+  for side in Side.all {
+    is_unchanged = published is some(told) and told.pass(side) == draft.pass(side)
+    if draft.pass(side).day < today and not is_unchanged {
+      return "The {side.name} side's day has already passed."
+    }
+  }
+
+  draft.flaw(length)
+}

@@ -1,0 +1,29 @@
+// What a resident is told about their own driveway.
+import ../../share/clock { LocalTime, Span, clock_time, long_day }
+import ../../src/home { Home }
+
+pub view ClosureNotice(mine: Home) {
+  <div class="closure">
+    if mine.closure is some(closure) {
+      <p class="lead">{phase(closure, mine.now)}</p>
+      <p class="day">{long_day(closure.day)}</p>
+      <p class="hours">{closure.hours()}</p>
+      <p class="muted">
+        "That's from when the sticky tack coat reaches you until the new asphalt has cooled. If you'll need your car, move it beforehand."
+      </p>
+      if not mine.note.is_blank() { <blockquote>{mine.note}</blockquote> }
+    } else {
+      <p class="day">"No date has been set yet."</p>
+      <p class="muted">
+        "Tell us now when you need your driveway, and we'll try to plan around it."
+      </p>
+    }
+  </div>
+}
+
+// The app knows only the plan, so it never says that the asphalt is safe to drive on.
+fn phase(closure: Span, now: LocalTime) -> Text {
+  if closure.has(now.day, now.minute) { return "Your driveway is closed now" }
+  if not closure.is_over(now) { return "We expect that your driveway will be closed on" }
+  "Your driveway was due to reopen at {clock_time(closure.until)}. Wait until the cones have gone."
+}

@@ -1,0 +1,67 @@
+// Where a coordinator tries out a plan. It all follows the controls as they move, before any save.
+import editing { Draft }
+import widgets/tabs
+import ../../share/publishing
+import ../../share/street { Side }
+import ../../src/plans
+import ./pass_fields { PassFields }
+import ./publish_dialog { PublishDialog }
+import ./street_layout { StreetLayout }
+
+view PlannerScreen(id: Text) at "/streets/{id}/plan" in StreetLayout {
+  live board = await Server.plans.board(id)
+  var draft = Draft.of(@board.draft)
+  var side = Side.odd
+  var wants_to_publish = false
+  var is_publishing = false
+
+  live trial = @draft.value() else @board.draft
+  live obstacle = publishing.obstacle(@trial, @board.published?.plan, @board.length, @board.now.day)
+
+  <div class="planner">
+    <form
+      class="controls"
+      aria-label="The plan"
+      edits={edit @draft}
+      key={id}
+      on.submit={
+        await Server.plans.save_draft(id, form)
+        @is_publishing = @wants_to_publish
+      }
+    >
+      <tabs.Tabs
+        id="sides"
+        aria-label="Sides"
+        items={Side.all}
+        selected={@side}
+        on.select={@side = value}
+      >
+        view label(choice) { <span class="swatch {choice.name}">{choice.title}</span> }
+      </tabs.Tabs>
+      <tabs.Panel id="sides" class={@side.name}>
+        match @side {
+          :odd => <PassFields pass={edit @draft.odd} length={@board.length}/>
+          :even => <PassFields pass={edit @draft.even} length={@board.length}/>
+        }
+      </tabs.Panel>
+      <p role="status" class="verdict">
+        {@obstacle else "Only coordinators see this draft. It's ready to publish."}
+      </p>
+      <footer>
+        <button disabled={@trial == @board.draft} on.click={@wants_to_publish = false}>
+          "Save draft"
+        </button>
+        <button
+          class="primary"
+          disabled={@obstacle is not none}
+          on.click={@wants_to_publish = true}
+        >
+          "Publish…"
+        </button>
+      </footer>
+    </form>
+  </div>
+  if @is_publishing {
+    <PublishDialog board={@board} on.close={@is_publishing = false}/>
+  }
+}

@@ -1,0 +1,35 @@
+// A last look at the saved draft, before residents are told.
+import calls
+import widgets/toasts
+import ../../share/clock { clock_time, long_day }
+import ../../share/street { Side }
+import ../../src/plans { Board, Proposal }
+import ./layout { Field, FormButtons, Modal }
+
+pub view PublishDialog(board: Board, on.close) {
+  live decision =
+    calls.deciding_on(Proposal { draft: board.draft, replaces: board.published?.number })
+
+  <Modal title="Publish this plan?" on.close={on.close()}>
+    <form
+      on.submit={
+        await Server.plans.publish(board.street_id, @decision.seen, form)
+        toasts.show("Residents can now see their times.", kind: :success)
+        on.close()
+      }
+    >
+      <dl class="facts">
+        for side in Side.all {
+          pass = board.draft.pass(side)
+          <dt>{side.title}</dt>
+          <dd>
+            "{long_day(pass.day)}, "
+            "{clock_time(pass.start)}–{clock_time(pass.reopening(board.length))}"
+          </dd>
+        }
+      </dl>
+      <Field label="A note for residents" name="note" placeholder="Optional"/>
+      <FormButtons submit="Publish" on.close={on.close()}/>
+    </form>
+  </Modal>
+}

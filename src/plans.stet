@@ -1,0 +1,64 @@
+// A street's private draft, and publishing it.
+import calls { Edit, Seen }
+import server/backend { Now, Staff }
+import ../share/clock { LocalTime }
+import ../share/plan { Plan }
+import ../share/publishing { Edition, Note }
+import ../share/street { DoorDetails, Length }
+import ./state { State }
+
+// What the planning screen draws from, apart from the requests.
+pub data Board {
+  street_id: Text,
+  length: Length,
+  doors: List<DoorDetails>,
+  draft: Plan,
+  published: Edition?,
+  now: LocalTime,
+}
+
+// What a coordinator is looking at when she publishes. `replaces` is an edition's number.
+pub data Proposal { draft: Plan, replaces: Int? }
+
+export query board(_: Staff, db: State, now: Now, street_id: Text) -> Board {
+  street = db.street(street_id)
+  Board {
+    street_id,
+    length: street.length,
+    doors: db.doors_along(street_id).map(((_, door)) => door.details()),
+    draft: db.draft(street_id),
+    published: db.published.get(street_id),
+    now: street.local_time(now),
+  }
+}
+
+// allow(mass-assignment): A coordinator chooses every part of a plan.
+export mutation save_draft(_: Staff, edit db: State, street_id: Text, change: Edit<Plan>) -> Plan {
+  draft = change.over(db.draft(street_id))
+  db.drafts.put(street_id, draft)
+  draft
+}
+
+// allow(mass-assignment): The plan that she saw is only compared with the saved one.
+export mutation publish(
+  _: Staff,
+  edit db: State,
+  now: Now,
+  street_id: Text,
+  seen: Seen<Proposal>,
+  note: Note,
+) {
+  draft = db.draft(street_id)
+  seen.check_unchanged(Proposal { draft, replaces: db.published.get(street_id)?.number })
+  publish_plan(edit db, now, street_id, draft, note)
+}
+
+pub fn publish_plan(edit db: State, now: Moment, street_id: Str, draft: Plan, note: Note) {
+  (street, previous) = (db.street(street_id), db.published.get(street_id))
+  today = street.local_time(now).day
+  if publishing.obstacle(draft, previous?.plan, street.length, today) is some(obstacle) {
+    fail calls.invalid(obstacle)
+  }
+
+  db.published.put(street_id, Edition { number: (previous?.number else 0) + 1, plan: draft, note })
+}
