@@ -35,3 +35,5 @@
 - A street has one draft, which its coordinators share. It can be saved in any state.
 - There's one crew and no night work. A side starts between 05:00 and 18:00, and a plan isn't published if it has the crew on both sides at once, or a driveway closed after midnight.
 - A side can't be published for a day that has passed, unless it's unchanged. Earlier today is allowed, for a crew that's running late.
+- A request is for part of one day, up to a year ahead, and mustn't be over yet. A household can have 20 coming up. To change one, cancel it and ask again.
+- A door that has ever made a request can't be removed.

@@ -4,7 +4,7 @@ import calls
 import server/backend { User }
 import server/private_rows { Private }
 import ./roles { Role }
-import ./state { State }
+import ./state { Door, Reasons, Request, State }
 
 pub fn is_coordinator(rank: Int) -> Bool { rank >= Role.coordinator.rank() }
 
@@ -43,4 +43,25 @@ pub fn unseal<T>(db: State, user: User, stored: Private<T>) -> read T? {
 
   if not speaks_for(db, user, stored.owner) { return none }
   stored.read(private_rows.read_as(stored.owner))
+}
+
+// Returns a door that the user may ask for. Anyone else can't tell that it exists.
+pub fn door(db: State, user: User, id: Str) -> Door {
+  if not speaks_for(db, user, id) { fail calls.not_found("That isn't your address.") }
+  db.door(id)
+}
+
+const no_such_request = "That isn't one of your household's requests."
+
+// Returns a request that the user may read.
+pub fn request(db: State, user: User, id: Str) -> (Request, Reasons) {
+  saved = db.requests.get(id) else fail calls.not_found(no_such_request)
+  stored = db.reasons.get(id) else fail calls.not_found(no_such_request)
+  (saved, unseal(db, user, stored) else fail calls.not_found(no_such_request))
+}
+
+// Returns a request of the user's own household. A coordinator has none.
+pub fn own_request(db: State, user: User, id: Str) -> Request {
+  if db.requests.get(id) is some(saved) and home(db, user) == saved.door_id { return saved }
+  fail calls.not_found(no_such_request)
 }

@@ -1,9 +1,16 @@
 import server/access_test { Customer }
-import server/scenarios { anonymous }
+import server/scenarios { TestClient, anonymous }
 import server/two_worlds
+import ../share/plan { wednesday }
+import ../share/request { Ask }
 import ./account { joined, signed_in }
+import ./doors
+import ./home
 import ./main { play }
+import ./mill_lane { Lane, carer_visit }
 import ./people { invited }
+import ./requests
+import ./streets
 
 // This fails if a user can see or change what's another's, or use what's only for staff. It finds
 // each export by itself.
@@ -12,6 +19,7 @@ test "each route keeps users apart" with scenarios {
   access_test.run(play, set_up_users, [
     :shared("/_calls/account/join"),
     :shared("/_calls/reset/*"),
+    :shared_input("/_calls/home/open", "code"),  // A code works for whoever has the letter.
   ])
 }
 
@@ -43,11 +51,26 @@ fn set_up_users(name: Str) -> Customer {
   expect signed_out.post("/_calls/sign_out", "").status() == 204
   ((clerk, _), (leaver, leaver_id)) =
     (invited("clerk-{name}", :coordinator), invited("left-{name}", :coordinator))
+  move_in(user, admin, name)
   Customer {
     people: [user],
     staff: [copy admin, copy clerk],  // They may see every user's data.
-    staff_only: ["/_calls/people/*", "/_calls/streets/*", "/_calls/doors/*", "/_calls/plans/*"],
+    staff_only: [
+      "/_calls/people/*", "/_calls/streets/*", "/_calls/doors/*", "/_calls/plans/*",
+      "/_calls/requests/on_street",
+    ],
     refused: [(signed_out, "/_calls/account/my_name"), (clerk, only_for_admins)],
     leavers: [(leaver, admin.new_call(Server.people.set_disabled(leaver_id, true)))],
   }
+}
+
+// Gives a resident a street, a door and a request, with their name in what's private.
+fn move_in(resident: TestClient, cora: TestClient, name: Str) {
+  lane = Lane { cora, id: cora.send(Server.streets.add("{name} Lane", 300, "UTC")) }
+  cora.send(Server.doors.add(lane.id, "1, 50\n2, 100"))
+  lane.publish(wednesday())
+  door = lane.door("1")
+  resident.send(Server.home.open(door.code))
+  wanted = Ask { ..carer_visit(3, "13:00", "14:00"), details: "A nurse for {name}" }
+  _ = resident.send(Server.requests.ask(door.id, wanted))
 }

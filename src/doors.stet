@@ -99,6 +99,10 @@ export mutation remove(staff: Staff, edit db: State, seen: Seen<ListedDoor>) {
   id = seen.value.id
   door = db.doors.get(id) else return
   seen.check_unchanged(listed(db, staff, id, door))
+  if db.requests.count_by(it => it.door, id) > 0 {
+    fail calls.invalid("Door {door.number} has made requests, so it has to stay.")
+  }
+
   shut_out_household(edit db, id)
   db.codes.remove(id)
   db.doors.remove(id)

@@ -2,11 +2,14 @@
 import calls { Edit, ExportCall, Seen }
 import test_tabs { BrowserTab }
 import server/scenarios { TestClient }
+import ../share/clock { at, march }
 import ../share/plan { Plan }
+import ../share/request { Ask }
 import ./account { joined, signed_in }
 import ./doors { ListedDoor }
 import ./home { Home }
 import ./plans { Board, Proposal }
+import ./requests { FullRequest }
 import ./streets
 
 // Cora is its coordinator.
@@ -51,4 +54,13 @@ pub fn Lane.publishing(self) -> ExportCall<()> {
 pub fn Lane.publish(self, draft: Plan) {
   @save_draft(draft)
   @cora.send(@publishing())
+}
+
+pub fn carer_visit(day: Int, from: Str, until: Str) -> Ask {
+  Ask { day: march(day), from: at(from), until: at(until), purpose: :carer, details: "Insulin" }
+}
+
+pub fn ask_for(resident: TestClient, day: Int, from: Str, until: Str) -> FullRequest {
+  id = resident.send(Server.requests.ask(home_of(resident).door_id, carer_visit(day, from, until)))
+  resident.send(Server.requests.mine()).first_where(it => it.id == id) else panic("it isn't listed")
 }

@@ -7,6 +7,7 @@ import ./doors
 import ./home
 import ./people
 import ./plans
+import ./requests
 import ./reset
 import ./state { database }
 import ./streets
@@ -25,6 +26,7 @@ pub fn add(edit router: backend.Router) {
   home.add_routes(edit router)
   people.add_routes(edit router)
   plans.add_routes(edit router)
+  requests.add_routes(edit router)
   reset.add_routes(edit router)
   streets.add_routes(edit router)
   backend.add_sign_out(edit router, database)

@@ -11,6 +11,7 @@ import server/store
 import ../share/clock { LocalTime, Span }
 import ../share/plan { Plan }
 import ../share/publishing { Edition }
+import ../share/request { Purpose, Remark, Status }
 import ../share/street { DoorDetails, DoorNumber, Length, Spot, StreetName }
 import ./door_codes
 import ./roles { Role }
@@ -55,6 +56,25 @@ pub HomeIndexes is store.Indexes<Text, Text> {
   fn add_keys(edit self, _user_id: Text, door_id: Text) { @door.add(door_id) }
 }
 
+// The part of a request that the foreman may see.
+pub data Request { street_id: Text, door_id: Text, window: Span, status: Status }
+
+pub fn Request.is_upcoming(self, now: LocalTime) -> Bool {
+  @status is not :canceled and not @window.is_over(now)
+}
+
+pub data RequestIndexes { street: store.Index<Text>, door: store.Index<Text> }
+
+pub RequestIndexes is store.Indexes<Text, Request> {
+  fn add_keys(edit self, _id: Text, asked: Request) {
+    @street.add(asked.street_id)
+    @door.add(asked.door_id)
+  }
+}
+
+// The part that he may not. It's private, and its owner is the door.
+pub data Reasons { purpose: Purpose, details: Remark }
+
 pub type State {
   // These are by user id. A resident's home is the id of their door.
   pub names: store.Table<Text, UserName> = store.Table(),
@@ -68,6 +88,10 @@ pub type State {
   // These are by door id.
   pub doors: store.Table<Text, Door, store.InMemory, DoorIndexes> = store.Table(),
   pub codes: store.Table<Text, Private<Text>, store.InMemory, CodeIndexes> = store.Table(),
+
+  // These are by request id.
+  pub requests: store.Table<Text, Request, store.InMemory, RequestIndexes> = store.Table(),
+  pub reasons: store.Table<Text, Private<Reasons>> = store.Table(),
 }
 
 pub State is store.Tables
@@ -93,7 +117,7 @@ pub State is saved_state.Stored {
   // This runs after every change, whichever mutation, job or sign-up made it. If a rule is broken,
   // nothing is saved.
   fn rules(before: State, after: State, edit tx: saved_state.Tx) {
-    State { names, homes, streets, drafts, published, doors, codes } = after
+    State { names, homes, streets, drafts, published, doors, codes, requests, reasons } = after
     is_coordinator = tx.role >= Role.coordinator.rank()
 
     only_own_name = names.all_changes(before.names, (member_id, _, _) => member_id == tx.user_id)
@@ -111,5 +135,20 @@ pub State is saved_state.Stored {
       and doors.all_changes(before.doors, (_, _, _) => false)
       and codes.all_changes(before.codes, (_, _, _) => false)
     tx.guard_rule("only a coordinator changes the works", same_works or is_coordinator)
+
+    is_as_asked = requests.all_changes(before.requests, (_, was, now) => {
+      earlier = was else return true
+      now is some(later) and later == Request { ..earlier, status: later.status }
+    })
+
+    tx.guard_rule("a request keeps its door and its time", is_as_asked)
+
+    home = before.homes.get(tx.user_id)
+    only_own_requests = requests.all_changes(
+      before.requests,
+      (_, _, now) => now is some(it) and home == it.door_id,
+    ) and reasons.all_changes(before.reasons, (_, _, now) => now is some(it) and home == it.owner)
+
+    tx.guard_rule("a household changes only its own requests", only_own_requests or is_coordinator)
   }
 }

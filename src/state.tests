@@ -1,5 +1,6 @@
 // These tests break each rule on purpose. The mutations never do, so nothing else would notice if a
 // rule were weakened or removed.
+import ../share/clock { span }
 import ../share/plan { wednesday }
 import ../share/street { Metres }
 
@@ -7,7 +8,13 @@ fn mill_lane() -> State {
   var db = State {}
   db.streets.insert("mill", Street { name: "Mill Lane", length: 300, zone: "UTC" })
   db.doors.insert("one", door_at(50))
+  db.homes.insert("ann", "one")
+  db.requests.insert("visit", visit(:waiting))
   db
+}
+
+fn visit(status: Status) -> Request {
+  Request { street_id: "mill", door_id: "one", window: span(3, "12:00", "13:00"), status }
 }
 
 fn door_at(metres: Metres) -> Door {
@@ -41,4 +48,22 @@ test "only a coordinator changes the works" {
   expect is_allowed(user, db => db.streets.put("other", street)) == (user == "cora")
   expect is_allowed(user, db => db.doors.put("other", door_at(9))) == (user == "cora")
   expect is_allowed(user, db => db.drafts.put("mill", wednesday())) == (user == "cora")
+}
+
+test "nobody is put in a household by someone else" {
+  user = each("ann", "bo", "fred", "cora")
+  expect is_allowed(user, db => db.homes.put("bo", "one")) == (user == "bo")
+  expect is_allowed(user, db => db.homes.remove("ann")) == (user is "ann" | "cora")
+}
+
+test "a request keeps its door and its time" {
+  later = Request { ..visit(:waiting), window: span(4, "12:00", "13:00") }
+  expect not is_allowed(each("ann", "cora"), db => db.requests.put("visit", later))
+  expect not is_allowed(each("ann", "cora"), db => db.requests.remove("visit"))
+}
+
+test "a household changes only its own requests" {
+  user = each("ann", "bo", "fred")
+  expect is_allowed(user, db => db.requests.put("visit", visit(:canceled))) == (user == "ann")
+  expect is_allowed(user, db => db.requests.put("new", visit(:waiting))) == (user == "ann")
 }

@@ -3,12 +3,15 @@ import router
 import widgets/dialog
 import ../../src/account
 import ../../src/home { Home }
+import ../../src/requests { FullRequest }
 import ./closure_notice { ClosureNotice }
 import ./layout { Field, Shell }
+import ./own_requests { OwnRequests }
 
 view HomeScreen() at "/" in Shell {
   live is_crew = await Server.account.is_crew()
   live mine = await Server.home.mine()
+  live asked = await Server.requests.mine()
 
   task send_crew_on {
     run while @is_crew
@@ -17,7 +20,7 @@ view HomeScreen() at "/" in Shell {
   }
 
   if @mine is some(mine) {
-    <Driveway mine={mine} key={mine.door_id}/>
+    <Driveway mine={mine} asked={@asked} key={mine.door_id}/>
   } else if not @is_crew {
     <CodeForm/>
   }
@@ -44,7 +47,7 @@ view CodeForm() {
   </p>
 }
 
-view Driveway(mine: Home) {
+view Driveway(mine: Home, asked: [FullRequest]) {
   action leave() {
     skip if running
 
@@ -57,5 +60,6 @@ view Driveway(mine: Home) {
   <title>{mine.address}</title>
   <h1>{mine.address}</h1>
   <ClosureNotice mine={mine}/>
+  <OwnRequests mine={mine} all={asked}/>
   <footer><button class="link muted" on.click={leave()}>"This isn't my address"</button></footer>
 }

@@ -46,6 +46,7 @@ view NewStreet(on.close) {
   <Modal title="A new street" on.close={on.close()}>
     <form
       on.submit={
+        // allow(unchecked-edit): The form only suggests this device's time zone.
         id = await Server.streets.add(form)
         router.push("/streets/{id}/doors")
       }

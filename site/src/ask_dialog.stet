@@ -1,0 +1,35 @@
+// The form that asks for access.
+import time { Date }
+import ../../share/request { Purpose }
+import ../../src/requests
+import ./layout { Field, FormButtons, Modal }
+
+// `children` has to have a field that's named door_id.
+pub view AskDialog(title: Str, day: Date, on.close, children: view()) {
+  <Modal title={title} on.close={on.close()}>
+    <form
+      on.submit={
+        _ = await Server.requests.ask(form)
+        on.close()
+      }
+    >
+      children()
+      <div class="fields">
+        <Field label="Which day" name="day" type="date" value={day} required/>
+        <Field label="From" name="from" type="time" required/>
+        <Field label="Until" name="until" type="time" required/>
+      </div>
+      <label>
+        "What for"
+        <select name="purpose">
+          for purpose in Purpose.all { <option value={purpose.name}>{purpose.title}</option> }
+        </select>
+      </label>
+      <label>"Anything we should know" <textarea name="details"></textarea></label>
+      <p class="muted">
+        "Only the household and the coordinators can read why. The foreman gets just the address and the time."
+      </p>
+      <FormButtons submit="Send request" on.close={on.close()}/>
+    </form>
+  </Modal>
+}

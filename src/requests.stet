@@ -1,0 +1,92 @@
+// Asking for access. A coordinator may ask for a household too, as when someone phones her.
+import calls { Seen }
+import time
+import server/backend { Staff, Tx, User }
+import server/private_rows { Private }
+import ../share/clock { LocalTime, Span, minute_of }
+import ../share/request { Ask, Purpose, Status }
+import ../share/street { DoorDetails }
+import ./access
+import ./state { Reasons, Request, State }
+
+const max_upcoming = 20
+
+// A request with its reasons, as its household and the coordinators see it.
+pub data FullRequest {
+  key id: Text,
+  door: DoorDetails,
+  window: Span,
+  status: Status,
+  purpose: Purpose,
+  details: Text,
+}
+
+pub fn in_full(db: State, user: User, id: Str) -> FullRequest {
+  (saved, reasons) = access.request(db, user, id)
+  FullRequest {
+    id,
+    door: db.door(saved.door_id).details(),
+    window: saved.window,
+    status: saved.status,
+    purpose: reasons.purpose,
+    details: reasons.details,
+  }
+}
+
+fn earliest_first(db: State, user: User, ids: [Text]) -> List<FullRequest> {
+  ids.map(id => in_full(db, user, id)).sorted_by(it => (it.window.day, it.window.from))
+}
+
+export query mine(user: User, db: State) -> List<FullRequest> {
+  door_id = access.home(db, user) else return []
+  earliest_first(db, user, db.requests.all_with_key(it => it.door, door_id).keys())
+}
+
+export query on_street(staff: Staff, db: State, street_id: Text) -> List<FullRequest> {
+  ids = db.requests.all_with_key(it => it.street, street_id).keys()
+  earliest_first(db, User.of_staff(staff), ids)
+}
+
+export mutation ask(user: User, edit db: State, edit tx: Tx, door_id: Text, wanted: Ask) -> Text {
+  street_id = access.door(db, user, door_id).street_id
+  now = db.street(street_id).local_time(tx.now)
+  window = window_of(wanted, now)
+  earlier = db.requests.all_with_key(it => it.door, door_id).values()
+  if earlier.count(it => it.is_upcoming(now)) >= max_upcoming {
+    fail calls.invalid("A household can have {max_upcoming} requests at once. Cancel one first.")
+  }
+
+  id = tx.new_id()
+  db.requests.insert(id, Request { street_id, door_id, window, status: :waiting })
+  db.reasons.insert(id, Private(door_id, Reasons {
+    purpose: wanted.purpose,
+    details: wanted.details,
+  }))
+
+  id
+}
+
+fn window_of(wanted: Ask, now: LocalTime) -> Span {
+  (from, until) = (minute_of(wanted.from), minute_of(wanted.until))
+  if until <= from {
+    fail calls.invalid("The end has to be after the start.", field: "until")
+  }
+
+  window = Span { day: wanted.day, from, until }
+  if window.is_over(now) {
+    fail calls.invalid("That time has already passed.", field: "day")
+  }
+
+  if time.days_between(now.day, wanted.day) > 365 {
+    fail calls.invalid("That's more than a year away.", field: "day")
+  }
+
+  window
+}
+
+export mutation cancel(user: User, edit db: State, seen: Seen<FullRequest>) {
+  id = seen.value.id
+  saved = access.own_request(db, user, id)
+  seen.check_unchanged(in_full(db, user, id))
+  db.requests.put(id, Request { ..saved, status: :canceled })
+}
