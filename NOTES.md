@@ -37,3 +37,6 @@
 - A side can't be published for a day that has passed, unless it's unchanged. Earlier today is allowed, for a crew that's running late.
 - A request is for part of one day, up to a year ahead, and mustn't be over yet. A household can have 20 coming up. To change one, cancel it and ask again.
 - A door that has ever made a request can't be removed.
+- A promise stands even after its time has passed. An offer of parking binds no plan.
+- A coordinator can close a request that isn't promised, with a reason that the household sees.
+- A correction to a door's position takes effect at once, and is refused if it would break a promise.

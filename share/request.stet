@@ -15,5 +15,27 @@ pub data Ask { day: Date, from: TimeOfDay, until: TimeOfDay, purpose: Purpose, d
 
 pub table Status | title: Str {
   waiting        | "Waiting for an answer"
+  promised       | "Access promised"
+  parking        | "Parking offered"
+  withdrawn      | "Promise withdrawn"
   canceled       | "Canceled"
 }
+
+// What a coordinator can say to a request, and the status that it then has.
+pub table Answer | title: Str         | status: Status {
+  promise        | "Promise access"   | :promised
+  offer_parking  | "Offer parking"    | :parking
+  withdraw       | "Withdraw promise" | :withdrawn
+  close          | "Close request"    | :canceled
+}
+
+pub table Status.allows(self, answer: Answer) -> Bool {
+  :promised              | :withdraw => true
+  :promised or :canceled | _         => false
+  _                      | :withdraw => false
+  _                      | _         => true
+}
+
+// An answer as it was given. Any but a promise has to say where to park, or why.
+pub data Reply { answer: Answer, text: Remark, day: Date }
+  where answer is :promise or not text.is_blank()

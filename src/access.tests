@@ -9,6 +9,7 @@ import ./home
 import ./main { play }
 import ./mill_lane { Lane, carer_visit }
 import ./people { invited }
+import ./promises
 import ./requests
 import ./streets
 
@@ -57,14 +58,14 @@ fn set_up_users(name: Str) -> Customer {
     staff: [copy admin, copy clerk],  // They may see every user's data.
     staff_only: [
       "/_calls/people/*", "/_calls/streets/*", "/_calls/doors/*", "/_calls/plans/*",
-      "/_calls/requests/on_street",
+      "/_calls/promises/*", "/_calls/requests/on_street",
     ],
     refused: [(signed_out, "/_calls/account/my_name"), (clerk, only_for_admins)],
     leavers: [(leaver, admin.new_call(Server.people.set_disabled(leaver_id, true)))],
   }
 }
 
-// Gives a resident a street, a door and a request, with their name in what's private.
+// Gives a resident a street, a door and an answered request, with their name in what's private.
 fn move_in(resident: TestClient, cora: TestClient, name: Str) {
   lane = Lane { cora, id: cora.send(Server.streets.add("{name} Lane", 300, "UTC")) }
   cora.send(Server.doors.add(lane.id, "1, 50\n2, 100"))
@@ -72,5 +73,7 @@ fn move_in(resident: TestClient, cora: TestClient, name: Str) {
   door = lane.door("1")
   resident.send(Server.home.open(door.code))
   wanted = Ask { ..carer_visit(3, "13:00", "14:00"), details: "A nurse for {name}" }
-  _ = resident.send(Server.requests.ask(door.id, wanted))
+  id = resident.send(Server.requests.ask(door.id, wanted))
+  lane.answer(id, :promise)
+  lane.answer(id, :withdraw, "Sorry, {name}")
 }

@@ -8,6 +8,7 @@ import ./access
 import ./account
 import ./door_codes
 import ./mail_settings
+import ./promises
 import ./state { Door, State }
 import ./survey
 
@@ -84,6 +85,7 @@ export mutation correct(
   door = Door { ..saved, number: details.number, spot: details.spot }
   check_fits(db, id, door)
   db.doors.put(id, door)
+  promises.check_kept(db, db.requests_from(id))
   details
 }
 

@@ -30,3 +30,20 @@ pub fn State.closure(self, door: Door) -> Span? {
   edition = try @published.get(door.street_id)
   edition.plan.closure((try @streets.get(door.street_id)).length, door.spot)
 }
+
+pub fn State.requests_on(self, street_id: Str) -> List<Request> {
+  @requests.all_with_key(it => it.street, street_id).values()
+}
+
+pub fn State.requests_from(self, door_id: Str) -> List<Request> {
+  @requests.all_with_key(it => it.door, door_id).values()
+}
+
+// Whether this request is a promise that the published plan breaks.
+pub fn State.breaks(self, asked: Request) -> Bool {
+  asked.status is :promised
+    and @published.get(asked.street_id) is some(edition)
+    and @streets.get(asked.street_id) is some(road)
+    and @doors.get(asked.door_id) is some(door)
+    and edition.plan.blocks(road.length, door.spot, asked.window)
+}

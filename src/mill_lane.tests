@@ -4,11 +4,12 @@ import test_tabs { BrowserTab }
 import server/scenarios { TestClient }
 import ../share/clock { at, march }
 import ../share/plan { Plan }
-import ../share/request { Ask }
+import ../share/request { Answer, Ask }
 import ./account { joined, signed_in }
 import ./doors { ListedDoor }
 import ./home { Home }
 import ./plans { Board, Proposal }
+import ./promises
 import ./requests { FullRequest }
 import ./streets
 
@@ -63,4 +64,13 @@ pub fn carer_visit(day: Int, from: Str, until: Str) -> Ask {
 pub fn ask_for(resident: TestClient, day: Int, from: Str, until: Str) -> FullRequest {
   id = resident.send(Server.requests.ask(home_of(resident).door_id, carer_visit(day, from, until)))
   resident.send(Server.requests.mine()).first_where(it => it.id == id) else panic("it isn't listed")
+}
+
+pub fn Lane.request(self, id: Str) -> FullRequest {
+  all = @cora.send(Server.requests.on_street(@id))
+  all.first_where(it => it.id == id) else panic("no such request")
+}
+
+pub fn Lane.answer(self, id: Str, answer: Answer, text: Str = "") {
+  @cora.send(Server.promises.answer(Seen.of(@request(id)), answer, text))
 }

@@ -5,6 +5,7 @@ import ../share/clock { LocalTime }
 import ../share/plan { Plan }
 import ../share/publishing { Edition, Note }
 import ../share/street { DoorDetails, Length }
+import ./promises
 import ./state { State }
 
 // What the planning screen draws from, apart from the requests.
@@ -61,4 +62,5 @@ pub fn publish_plan(edit db: State, now: Moment, street_id: Str, draft: Plan, no
   }
 
   db.published.put(street_id, Edition { number: (previous?.number else 0) + 1, plan: draft, note })
+  promises.check_kept(db, db.requests_on(street_id))
 }

@@ -4,7 +4,7 @@ import time
 import server/backend { Staff, Tx, User }
 import server/private_rows { Private }
 import ../share/clock { LocalTime, Span, minute_of }
-import ../share/request { Ask, Purpose, Status }
+import ../share/request { Ask, Purpose, Reply, Status }
 import ../share/street { DoorDetails }
 import ./access
 import ./state { Reasons, Request, State }
@@ -19,6 +19,7 @@ pub data FullRequest {
   status: Status,
   purpose: Purpose,
   details: Text,
+  replies: List<Reply>,
 }
 
 pub fn in_full(db: State, user: User, id: Str) -> FullRequest {
@@ -30,6 +31,7 @@ pub fn in_full(db: State, user: User, id: Str) -> FullRequest {
     status: saved.status,
     purpose: reasons.purpose,
     details: reasons.details,
+    replies: reasons.replies,
   }
 }
 
@@ -51,8 +53,7 @@ export mutation ask(user: User, edit db: State, edit tx: Tx, door_id: Text, want
   street_id = access.door(db, user, door_id).street_id
   now = db.street(street_id).local_time(tx.now)
   window = window_of(wanted, now)
-  earlier = db.requests.all_with_key(it => it.door, door_id).values()
-  if earlier.count(it => it.is_upcoming(now)) >= max_upcoming {
+  if db.requests_from(door_id).count(it => it.is_upcoming(now)) >= max_upcoming {
     fail calls.invalid("A household can have {max_upcoming} requests at once. Cancel one first.")
   }
 

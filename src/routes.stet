@@ -7,6 +7,7 @@ import ./doors
 import ./home
 import ./people
 import ./plans
+import ./promises
 import ./requests
 import ./reset
 import ./state { database }
@@ -26,6 +27,7 @@ pub fn add(edit router: backend.Router) {
   home.add_routes(edit router)
   people.add_routes(edit router)
   plans.add_routes(edit router)
+  promises.add_routes(edit router)
   requests.add_routes(edit router)
   reset.add_routes(edit router)
   streets.add_routes(edit router)

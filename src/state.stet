@@ -1,6 +1,7 @@
-// What the server saves, and the rules that it follows. Rows are held in memory, and each change is
-// synced to a log on disk before the reply is sent.
+// What the server saves. Rows are held in memory, and each change is synced to a log on disk before
+// the reply is sent.
 part lookups
+part rules
 
 import calls
 import tzdata
@@ -11,7 +12,7 @@ import server/store
 import ../share/clock { LocalTime, Span }
 import ../share/plan { Plan }
 import ../share/publishing { Edition }
-import ../share/request { Purpose, Remark, Status }
+import ../share/request { Purpose, Remark, Reply, Status }
 import ../share/street { DoorDetails, DoorNumber, Length, Spot, StreetName }
 import ./door_codes
 import ./roles { Role }
@@ -73,7 +74,7 @@ pub RequestIndexes is store.Indexes<Text, Request> {
 }
 
 // The part that he may not. It's private, and its owner is the door.
-pub data Reasons { purpose: Purpose, details: Remark }
+pub data Reasons { purpose: Purpose, details: Remark, replies: List<Reply> = [] }
 
 pub type State {
   // These are by user id. A resident's home is the id of their door.
@@ -107,48 +108,4 @@ pub const store_options: saved_state.Options = saved_state.Options {
     // the rest, so say that in your README.
     top_role: Role.admin.rank(),
   },
-}
-
-pub State is saved_state.Stored {
-  keeps_members = true
-  keeps_jobs = true
-  staff_role = Role.coordinator.rank()  // The lowest rank for an export that takes `Staff`.
-
-  // This runs after every change, whichever mutation, job or sign-up made it. If a rule is broken,
-  // nothing is saved.
-  fn rules(before: State, after: State, edit tx: saved_state.Tx) {
-    State { names, homes, streets, drafts, published, doors, codes, requests, reasons } = after
-    is_coordinator = tx.role >= Role.coordinator.rank()
-
-    only_own_name = names.all_changes(before.names, (member_id, _, _) => member_id == tx.user_id)
-    tx.guard_rule("only a coordinator can set someone else's name", only_own_name or is_coordinator)
-
-    only_own_home = homes.all_changes(before.homes, (member_id, _, home) => {
-      member_id == tx.user_id or (is_coordinator and home is none)
-    })
-
-    tx.guard_rule("nobody is put in a household by someone else", only_own_home)
-
-    same_works = streets.all_changes(before.streets, (_, _, _) => false)
-      and drafts.all_changes(before.drafts, (_, _, _) => false)
-      and published.all_changes(before.published, (_, _, _) => false)
-      and doors.all_changes(before.doors, (_, _, _) => false)
-      and codes.all_changes(before.codes, (_, _, _) => false)
-    tx.guard_rule("only a coordinator changes the works", same_works or is_coordinator)
-
-    is_as_asked = requests.all_changes(before.requests, (_, was, now) => {
-      earlier = was else return true
-      now is some(later) and later == Request { ..earlier, status: later.status }
-    })
-
-    tx.guard_rule("a request keeps its door and its time", is_as_asked)
-
-    home = before.homes.get(tx.user_id)
-    only_own_requests = requests.all_changes(
-      before.requests,
-      (_, _, now) => now is some(it) and home == it.door_id,
-    ) and reasons.all_changes(before.reasons, (_, _, now) => now is some(it) and home == it.owner)
-
-    tx.guard_rule("a household changes only its own requests", only_own_requests or is_coordinator)
-  }
 }

@@ -1,16 +1,27 @@
 // These tests break each rule on purpose. The mutations never do, so nothing else would notice if a
 // rule were weakened or removed.
-import ../share/clock { span }
+import ../share/clock { march, span }
 import ../share/plan { wednesday }
+import ../share/request { Answer }
 import ../share/street { Metres }
 
+// Ann's door is closed from 08:30 to 11:00 on the 3rd. She has asked twice for 12:00 to 13:00, and
+// been promised it once.
 fn mill_lane() -> State {
   var db = State {}
   db.streets.insert("mill", Street { name: "Mill Lane", length: 300, zone: "UTC" })
   db.doors.insert("one", door_at(50))
   db.homes.insert("ann", "one")
   db.requests.insert("visit", visit(:waiting))
+  db.requests.insert("promise", visit(:promised))
+  db.reasons.insert("promise", answered([:promise]))
+  db.published.insert("mill", Edition { number: 1, plan: wednesday(), note: "" })
   db
+}
+
+fn answered(answers: [Answer]) -> Private<Reasons> {
+  replies = answers.map(answer => Reply { answer, text: "Rain", day: march(1) })
+  Private("one", Reasons { purpose: :carer, details: "", replies })
 }
 
 fn visit(status: Status) -> Request {
@@ -66,4 +77,38 @@ test "a household changes only its own requests" {
   user = each("ann", "bo", "fred")
   expect is_allowed(user, db => db.requests.put("visit", visit(:canceled))) == (user == "ann")
   expect is_allowed(user, db => db.requests.put("new", visit(:waiting))) == (user == "ann")
+}
+
+test "only a coordinator answers a request" {
+  (user, id) = (each("ann", "fred", "cora"), each("visit", "new"))
+  expect is_allowed(user, db => db.requests.put(id, visit(:promised))) == (user == "cora")
+}
+
+test "a promise ends only by its household's wish, or with a reason" {
+  status: Status = each(:waiting, :parking, :withdrawn, :canceled)
+  expect not is_allowed("cora", db => db.requests.put("promise", visit(status)))
+  expect is_allowed("ann", db => db.requests.put("promise", visit(:canceled)))
+  expect is_allowed("cora", db => {
+    db.requests.put("promise", visit(:withdrawn))
+    db.reasons.put("promise", answered([:promise, :withdraw]))
+  })
+}
+
+test "an answer is never changed or removed" {
+  expect not is_allowed("cora", db => db.reasons.put("promise", answered([:offer_parking])))
+  expect not is_allowed("cora", db => db.reasons.put("promise", answered([])))
+  expect not is_allowed("cora", db => db.reasons.remove("promise"))
+}
+
+test "no change leaves the published plan breaking a promise" {
+  blocked = Request { ..visit(:promised), window: span(3, "10:55", "12:00") }
+  expect not is_allowed("cora", db => db.requests.put("new", blocked))
+
+  var later = Edition { number: 2, plan: wednesday(), note: "" }
+  later.plan.odd.cooling = 185
+  expect not is_allowed("cora", db => db.published.put("mill", later))
+  expect not is_allowed("cora", db => db.doors.put("one", door_at(250)))
+
+  longer = Street { name: "Mill Lane", length: 400, zone: "UTC" }
+  expect not is_allowed("cora", db => db.streets.put("mill", longer))
 }

@@ -1,0 +1,56 @@
+// A coordinator's answers: promising access, offering parking, and taking a promise back.
+import calls { Seen }
+import unicode
+import server/backend { Staff, Tx, User }
+import server/private_rows { Private }
+import ../share/request { Answer, Remark, Reply }
+import ./access
+import ./requests { FullRequest }
+import ./state { Reasons, Request, State }
+
+export mutation answer(
+  staff: Staff,
+  edit db: State,
+  edit tx: Tx,
+  seen: Seen<FullRequest>,
+  given: Answer,
+  text: Remark,
+) {
+  user = User.of_staff(staff)
+  seen.check_unchanged(requests.in_full(db, user, seen.value.id))
+  give_answer(user, edit db, edit tx, seen.value.id, given, text)
+}
+
+pub fn give_answer(user: User, edit db: State, edit tx: Tx, id: Str, given: Answer, text: Remark) {
+  (saved, reasons) = access.request(db, user, id)
+  if not saved.status.allows(given) {
+    fail calls.invalid("“{given.title}” doesn't apply to a request that's “{saved.status.title}”.")
+  }
+
+  if given is not :promise and (text.is_blank() or unicode.trim(text).is_empty()) {
+    fail calls.invalid("Write something for the resident to read.", field: "text")
+  }
+
+  answered = Request { ..saved, status: given.status }
+  if db.breaks(answered) {
+    fail calls.invalid(
+      "The published plan closes that driveway then. Publish one that leaves it clear, or offer parking."
+    )
+  }
+
+  reply = Reply { answer: given, text, day: db.street(saved.street_id).local_time(tx.now).day }
+  db.requests.put(id, answered)
+  db.reasons.put(id, Private(saved.door_id, Reasons {
+    ..reasons,
+    replies: reasons.replies + [reply],
+  }))
+}
+
+// Refuses a change that has broken a promise among these requests, so none of it is saved.
+pub fn check_kept(db: State, affected: [Request]) {
+  broken = affected.first_where(it => db.breaks(it)) else return
+  (number, when) = (db.door(broken.door_id).number, broken.window.day_and_hours())
+  fail calls.invalid(
+    "That would break your promise to door {number} for {when}. Withdraw it first, with a reason."
+  )
+}
