@@ -62,12 +62,19 @@ blockquote { font: italic 1.1rem/1.4 var(--font-heading); color: inherit; overfl
 
 @media (width >= 62rem) {
   .planner { grid-template-columns: minmax(0, 1fr) 19.5rem }
-  .controls { grid-area: 1 / 2 / span 2; position: sticky; top: 1rem }
 }
 .request { display: grid; gap: 0.4rem }
 .request > :is(header, footer) { display: flex; flex-wrap: wrap; gap: 0.3rem 0.6rem; align-items: baseline }
 .request > header { justify-content: space-between }
-.blocked { color: var(--blocked) }
+.blocked, .broken, .is-withdrawn { color: var(--blocked) }
+.broken { font-weight: 700 }
+.clear, .is-promised { color: var(--clear) }
+.is-parking { color: var(--odd) }
+.reply { padding-inline-start: 0.9rem; border-inline-start: 2px solid }
+.reply p { color: var(--foreground); margin: 0 }
+.reply small { font: 0.8rem var(--font-sans); color: var(--muted-foreground) }
+.reply.earlier, .reply.earlier p { color: var(--muted-foreground); border-color: var(--border) }
+.reply.earlier.is-promised p { text-decoration: line-through }
 
 .welcome { display: grid; grid-template-columns: repeat(auto-fit, minmax(min(20rem, 100%), 1fr)); gap: 2rem 4rem; place-content: center; align-items: center; max-width: 64rem; min-height: 92dvh; margin-inline: auto; padding: 1.5rem }
 .welcome h1 { font-size: clamp(2.4rem, 7vw, 4.2rem); line-height: 1 }

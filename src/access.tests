@@ -9,7 +9,6 @@ import ./home
 import ./main { play }
 import ./mill_lane { Lane, carer_visit }
 import ./people { invited }
-import ./promises
 import ./requests
 import ./streets
 

@@ -1,6 +1,9 @@
 // The form that asks for access.
+import text_search
 import time { Date }
+import widgets/combobox { Option, SearchableSelect }
 import ../../share/request { Purpose }
+import ../../src/doors
 import ../../src/requests
 import ./layout { Field, FormButtons, Modal }
 
@@ -33,4 +36,24 @@ pub view AskDialog(title: Str, day: Date, on.close, children: view()) {
       <FormButtons submit="Send request" on.close={on.close()}/>
     </form>
   </Modal>
+}
+
+// The same form, for a coordinator who has a resident on the phone.
+pub view TakeDownDialog(street_id: Text, day: Date, on.close) {
+  live listed = Server.doors.list(street_id)
+  live options =
+    (@listed else []).map(door => Option { value: door.id, label: door.details.number })
+  var search = ""
+
+  <AskDialog title="A request by phone or at the door" day={day} on.close={on.close()}>
+    <label>
+      "Whose door"
+      <SearchableSelect
+        name="door_id"
+        options={@options.filter(it => text_search.contains(it.label, @search))}
+        on.search={@search = value}
+        required
+      />
+    </label>
+  </AskDialog>
 }

@@ -4,7 +4,7 @@ import widgets/dialog
 import ../../src/home { Home }
 import ../../src/requests { FullRequest }
 import ./ask_dialog { AskDialog }
-import ./request_parts { Reason, StatusWord }
+import ./request_parts { Reason, Replies, StatusWord }
 
 pub view OwnRequests(mine: Home, all: [FullRequest]) {
   var is_asking = false
@@ -54,6 +54,7 @@ view OwnRequest(mine: Home, asked: FullRequest) {
       <StatusWord status={asked.status}/>
     </header>
     <Reason asked={asked}/>
+    <Replies asked={asked}/>
     if @is_upcoming {
       if mine.closure is some(closure) and closure.overlaps(asked.window) {
         <p class="blocked">"As things stand, your driveway will be closed during this."</p>

@@ -1,22 +1,29 @@
 // Where a coordinator tries out a plan. It all follows the controls as they move, before any save.
 import editing { Draft }
 import widgets/tabs
-import ../../share/publishing
 import ../../share/street { Side }
 import ../../src/plans
+import ../../src/requests
+import ./answer_dialog { AnswerDialog }
+import ./ask_dialog { TakeDownDialog }
+import ./outlook
 import ./pass_fields { PassFields }
 import ./publish_dialog { PublishDialog }
+import ./request_table { RequestTable }
 import ./street_layout { StreetLayout }
 
 view PlannerScreen(id: Text) at "/streets/{id}/plan" in StreetLayout {
   live board = await Server.plans.board(id)
+  live all = await Server.requests.on_street(id)
   var draft = Draft.of(@board.draft)
   var side = Side.odd
   var wants_to_publish = false
   var is_publishing = false
+  var is_taking_down = false
+  var opened: Text? = none
 
   live trial = @draft.value() else @board.draft
-  live obstacle = publishing.obstacle(@trial, @board.published?.plan, @board.length, @board.now.day)
+  live obstacle = outlook.obstacle(@all, @trial, @board)
 
   <div class="planner">
     <form
@@ -61,6 +68,25 @@ view PlannerScreen(id: Text) at "/streets/{id}/plan" in StreetLayout {
       </footer>
     </form>
   </div>
+  <section>
+    <header>
+      <h2>"Requests"</h2>
+      <button on.click={@is_taking_down = true}>"Take down a request"</button>
+    </header>
+    <RequestTable all={@all} trial={@trial} board={@board} on.open={@opened = value}/>
+  </section>
+  if @all.first_where(it => it.id == @opened) is some(asked) {
+    <AnswerDialog
+      key={asked.id}
+      asked={asked}
+      trial={@trial}
+      board={@board}
+      on.close={@opened = none}
+    />
+  }
+  if @is_taking_down {
+    <TakeDownDialog street_id={id} day={@trial.pass(@side).day} on.close={@is_taking_down = false}/>
+  }
   if @is_publishing {
     <PublishDialog board={@board} on.close={@is_publishing = false}/>
   }

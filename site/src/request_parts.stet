@@ -1,4 +1,5 @@
 // The parts of a request that look the same to its household and to a coordinator.
+import ../../share/clock { short_day }
 import ../../share/request { Status }
 import ../../src/requests { FullRequest }
 
@@ -11,4 +12,18 @@ pub view Reason(asked: FullRequest) {
     "{asked.purpose.title}."
     if not asked.details.is_blank() { <span class="muted">" {asked.details}"</span> }
   </p>
+}
+
+// Every answer that it has had, newest first.
+pub view Replies(asked: FullRequest) {
+  for age, reply in asked.replies.reversed() key age {
+    <blockquote
+      class="reply is-{reply.answer.status.name}"
+      class.earlier={age > 0 or reply.answer.status != asked.status}
+    >
+      if reply.answer is :promise { <p>"We'll keep your driveway open for this."</p> }
+      if not reply.text.is_blank() { <p>{reply.text}</p> }
+      <small>"{reply.answer.status.title} on {short_day(reply.day)}"</small>
+    </blockquote>
+  }
 }

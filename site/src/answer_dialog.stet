@@ -1,0 +1,87 @@
+// One request, and a coordinator's answer to it.
+import calls
+import ../../share/plan { Plan }
+import ../../share/request { Answer }
+import ../../src/plans { Board }
+import ../../src/promises
+import ../../src/requests { FullRequest }
+import ./layout { FormButtons, Modal }
+import ./outlook { fit }
+import ./request_parts { Reason, Replies, StatusWord }
+
+table prompt(answer: Answer) -> Str {
+  :promise       => "Anything to add"
+  :offer_parking => "Where they can park"
+  :withdraw      => "Why you can't keep it"
+  :close         => "Why you're closing it"
+}
+
+pub view AnswerDialog(asked: FullRequest, trial: Plan, board: Board, on.close) {
+  live is_blocked =
+    board.published is some(edition) and fit(asked, edition.plan, board) is not :clear
+  live choices =
+    Answer.all.filter(it => asked.status.allows(it) and not (it is :promise and @is_blocked))
+
+  <Modal title="Door {asked.door.number} · {asked.window.day_and_hours()}" on.close={on.close()}>
+    <div class="request">
+      <StatusWord status={asked.status}/>
+      <Reason asked={asked}/>
+      <Replies asked={asked}/>
+    </div>
+    <dl class="facts">
+      if board.published is some(edition) {
+        <Prospect label="As published" asked={asked} under={edition.plan} board={board}/>
+      }
+      if board.published?.plan != trial {
+        <Prospect label="In this draft" asked={asked} under={trial} board={board}/>
+      }
+    </dl>
+    if @is_blocked and asked.status.allows(:promise) {
+      <p class="muted">"To promise this, first publish a plan that leaves it clear."</p>
+    }
+    <AnswerForm asked={asked} choices={@choices} on.close={on.close()}/>
+  </Modal>
+}
+
+view Prospect(label: Str, asked: FullRequest, under: Plan, board: Board) {
+  outcome = fit(asked, under, board)
+
+  <dt>{label}</dt>
+  <dd>
+    <strong class={outcome.name}>{outcome.title}</strong>
+    " · closed {under.closure(board.length, asked.door.spot).day_and_hours()}"
+  </dd>
+}
+
+view AnswerForm(asked: FullRequest, choices: [Answer], on.close) {
+  live decision = calls.deciding_on(asked)
+
+  // This doesn't follow `choices`, so someone else's answer can't turn Promise into Withdraw.
+  var chosen: Answer? = choices.first()
+
+  if choices.size > 1 or choices.first() != @chosen {
+    <div class="segmented" role="group" aria-label="Your answer">
+      for choice in choices {
+        <button aria-pressed={@chosen == choice} on.click={@chosen = choice}>{choice.title}</button>
+      }
+    </div>
+  }
+  if @chosen is some(chosen) and choices.has(chosen) {
+    <form
+      on.submit={
+        await Server.promises.answer(@decision.seen, chosen, form)
+        on.close()
+      }
+    >
+      <label>
+        {prompt(chosen)} <textarea name="text" required={chosen is not :promise}></textarea>
+      </label>
+      <FormButtons
+        submit={if chosen is :withdraw { chosen.title } else { "Tell the household" }}
+        on.close={on.close()}
+      />
+    </form>
+  } else {
+    <footer><button on.click={on.close()}>"Back"</button></footer>
+  }
+}

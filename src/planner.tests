@@ -1,0 +1,79 @@
+// Scenes on the planning screen.
+import test_tabs { css }
+import server/scenarios { becomes_true }
+import ../share/plan { wednesday }
+import ./main { play }
+import ./mill_lane { ask_for, mill_lane }
+import ./requests { fill_in }
+
+with scenarios
+
+test "a coordinator moves the start until a request comes clear, and promises it" with test_tabs {
+  play(() => {
+    lane = mill_lane()
+    lane.publish(wednesday())
+    (ann, bo) = (lane.resident("ann", "1"), lane.resident("bo", "2"))
+    _ = ask_for(ann, 3, "08:00", "09:00")
+    _ = ask_for(bo, 3, "09:00", "10:00")
+    cora = lane.open_planner()
+    expect cora.texts(css("td.fit")) == ["Blocked", "Clear"]
+    cora.type("Start", "505")
+    expect cora.texts(css("td.fit")) == ["Blocked", "Clear"]
+    cora.type("Start", "510")
+    expect cora.texts(css("td.fit")) == ["Clear", "Clear"]
+
+    cora.click("Answer door 1, Wed 3 Mar, 08:00–09:00")
+    expect cora.texts(css("dialog dd"))
+      == ["Blocked · closed Wed 3 Mar, 08:30–11:00", "Clear · closed Wed 3 Mar, 09:00–11:30"]
+    expect not cora.is_visible("Promise access")
+    cora.click("Cancel")
+
+    cora.click("Publish…")
+    cora.click("Publish")
+    cora.click("Answer door 1, Wed 3 Mar, 08:00–09:00")
+    cora.click("Tell the household")
+    expect ann.open_tab("/").texts(css(".request .eyebrow")) == ["Access promised"]
+  })
+}
+
+test "she has to withdraw a promise to publish over it, and the resident reads why" with test_tabs {
+  play(() => {
+    lane = mill_lane()
+    lane.publish(wednesday())
+    resident = lane.resident("ann", "1")
+    lane.answer(ask_for(resident, 3, "11:00", "12:00").id, :promise)
+    (cora, ann) = (lane.open_planner(), resident.open_tab("/"))
+    cora.type("Start", "540")
+    expect cora.is_disabled("Publish…") and cora.texts(css("td.fit")) == ["Breaks a promise"]
+    expect cora.has_text(css(".verdict"), "This breaks your promise to door 1 (11:00–12:00).")
+
+    cora.click("Open door 1, Wed 3 Mar, 11:00–12:00")
+    cora.type("Why you can't keep it", "The asphalt plant opens late.")
+    cora.click("Withdraw promise")
+    cora.click("Publish…")
+    cora.click("Publish")
+    expect becomes_true(5s, () => ann.is_visible("09:30–12:00"))
+    expect ann.is_visible("The asphalt plant opens late.")
+    expect ann.texts(css(".request .eyebrow")) == ["Promise withdrawn"]
+    expect ann.is_visible("As things stand, your driveway will be closed during this.")
+  })
+}
+
+test "she takes down a request by phone, and offers parking" with test_tabs {
+  play(() => {
+    lane = mill_lane()
+    cora = lane.open_planner()
+    cora.click("Take down a request")
+    cora.type("Whose door", "4")
+    fill_in(cora, "2027-03-03", "13:00", "14:00")
+    cora.click("Send request")
+    cora.click("Answer door 4, Wed 3 Mar, 13:00–14:00")
+    cora.click("Offer parking")
+    cora.type("Where they can park", "Behind the church")
+    cora.click("Tell the household")
+
+    bo = lane.resident("bo", "4").open_tab("/")
+    expect bo.texts(css(".request .eyebrow")) == ["Parking offered"]
+    expect bo.is_visible("Behind the church")
+  })
+}
