@@ -57,14 +57,14 @@ fn set_up_users(name: Str) -> Customer {
     staff: [copy admin, copy clerk],  // They may see every user's data.
     staff_only: [
       "/_calls/people/*", "/_calls/streets/*", "/_calls/doors/*", "/_calls/plans/*",
-      "/_calls/promises/*", "/_calls/requests/on_street",
+      "/_calls/sample/*", "/_calls/promises/*", "/_calls/requests/on_street",
     ],
     refused: [(signed_out, "/_calls/account/my_name"), (clerk, only_for_admins)],
     leavers: [(leaver, admin.new_call(Server.people.set_disabled(leaver_id, true)))],
   }
 }
 
-// Gives a resident a street, a door and an answered request, with their name in what's private.
+// Gives a resident a street, a door and answered requests, with their name in what's private.
 fn move_in(resident: TestClient, cora: TestClient, name: Str) {
   lane = Lane { cora, id: cora.send(Server.streets.add("{name} Lane", 300, "UTC")) }
   cora.send(Server.doors.add(lane.id, "1, 50\n2, 100"))
@@ -75,4 +75,6 @@ fn move_in(resident: TestClient, cora: TestClient, name: Str) {
   id = resident.send(Server.requests.ask(door.id, wanted))
   lane.answer(id, :promise)
   lane.answer(id, :withdraw, "Sorry, {name}")
+  lane.answer(id, :offer_parking, "The yard, {name}")
+  lane.answer(resident.send(Server.requests.ask(door.id, wanted)), :close, "Twice, {name}")
 }

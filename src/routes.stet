@@ -10,6 +10,7 @@ import ./plans
 import ./promises
 import ./requests
 import ./reset
+import ./sample
 import ./state { database }
 import ./streets
 
@@ -30,6 +31,7 @@ pub fn add(edit router: backend.Router) {
   promises.add_routes(edit router)
   requests.add_routes(edit router)
   reset.add_routes(edit router)
+  sample.add_routes(edit router)
   streets.add_routes(edit router)
   backend.add_sign_out(edit router, database)
   router.background(() => account_mail.send_codes(database))

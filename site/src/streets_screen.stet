@@ -4,6 +4,7 @@ import router
 import ../../share/clock { short_day }
 import ../../share/street { Side }
 import ../../src/account
+import ../../src/sample
 import ../../src/streets { ListedStreet }
 import ./layout { Field, FormButtons, Modal, Shell }
 
@@ -12,10 +13,18 @@ view StreetsScreen() at "/streets" in Shell {
   live is_coordinator = await Server.account.is_coordinator()
   var is_adding = false
 
+  action load_sample() {
+    skip if running
+
+    id = await Server.sample.load(locale.zone_name() else "UTC")
+    router.push("/streets/{id}/plan")
+  }
+
   <title>"Streets"</title>
   <header>
     <h1>"Streets"</h1>
     if @is_coordinator {
+      <button class="ghost" on.click={load_sample()}>"Load a sample street"</button>
       <button class="primary" on.click={@is_adding = true}>"Add a street"</button>
     }
   </header>

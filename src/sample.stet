@@ -1,0 +1,74 @@
+// A made-up street to try the app on. It's built by the same steps that a coordinator takes.
+import time { Date, TimeOfDay }
+import server/backend { Staff, Tx, User }
+import ../share/plan { Pass, Plan }
+import ../share/request { Answer, Ask, Purpose, Remark }
+import ./doors
+import ./plans
+import ./promises
+import ./requests
+import ./state { State }
+import ./streets
+
+// Each is asked for on the day of the paving, or the day after, which is `later` 1.
+table Need   | door: Str | later: Int | from: Str | until: Str | purpose: Purpose | details: Remark {
+  school_run | "3"       | 0          | "07:15"   | "07:45"    | :commute         | "Early shift at the bakery."
+  dialysis   | "19"      | 0          | "07:30"   | "08:30"    | :appointment     | "Hospital transport for dialysis."
+  boiler     | "11"      | 0          | "09:00"   | "11:00"    | :other           | "The plumber is fitting a new boiler."
+  breakfast  | "8"       | 0          | "08:00"   | "09:00"    | :carer           | "Dad's morning carer brings a hoist."
+  groceries  | "22"      | 0          | "11:00"   | "12:00"    | :delivery        | "The weekly shop."
+  lunch      | "7"       | 0          | "12:00"   | "13:00"    | :carer           | "The district nurse, for Mum's insulin."
+  sofa       | "6"       | 0          | "14:00"   | "15:15"    | :delivery        | "A sofa, in a large van."
+  school_bus | "16"      | 0          | "16:00"   | "16:30"    | :commute         | "The school bus needs the ramp."
+  physio     | "13"      | 1          | "10:00"   | "11:00"    | :appointment     | "A taxi to physiotherapy."
+  evening    | "8"       | 1          | "18:00"   | "19:00"    | :carer           | "Dad's evening carer."
+}
+
+table answer_to(need: Need) -> (Answer, Remark)? {
+  :dialysis or :breakfast or :school_bus or :physio => (:promise, "")
+  :boiler => (:offer_parking, "We'll cone off a bay for the van on Chapel Row, at the corner.")
+  else    => none
+}
+
+export mutation load(staff: Staff, edit db: State, edit tx: Tx, zone: Text) -> Text {
+  street_id = streets.add(staff, edit db, edit tx, "Linden Avenue (sample)", 360, zone)
+  doors.add(staff, edit db, edit tx, street_id, survey())
+
+  day = db.draft(street_id).even.day
+  db.drafts.put(street_id, plan_for(day))
+  plans.publish_plan(edit db, tx.now, street_id, plan_for(day), "")
+  for need in Need.all {
+    add_need(User.of_staff(staff), edit db, edit tx, street_id, day, need)
+  }
+
+  street_id
+}
+
+fn survey() -> Text {
+  List.filled_by(24, index => "{index + 1}, {12 + index * 29 / 2}").join("\n")
+}
+
+fn plan_for(day: Date) -> Plan {
+  Plan {
+    odd: Pass { day, start: 7 * 60, pause_at: 180 },
+    even: Pass { day, start: 11 * 60 + 15, direction: :down, pause_at: 180, pause: 45 },
+  }
+}
+
+fn add_need(user: User, edit db: State, edit tx: Tx, street_id: Str, day: Date, need: Need) {
+  (door_id, _) = db.doors_along(street_id).first_where(((_, door)) => door.number == need.door)
+    else panic("the sample has that door")
+
+  wanted = Ask {
+    day: day.plus_days(need.later) else day,
+    from: TimeOfDay.parse(need.from) else panic("the sample's times are valid"),
+    until: TimeOfDay.parse(need.until) else panic("the sample's times are valid"),
+    purpose: need.purpose,
+    details: need.details,
+  }
+
+  id = requests.ask(user, edit db, edit tx, door_id, wanted)
+  if answer_to(need) is some((answer, text)) {
+    promises.give_answer(user, edit db, edit tx, id, answer, text)
+  }
+}
