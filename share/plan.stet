@@ -44,6 +44,11 @@ pub fn Plan.pass(self, side: Side) -> Pass {
   }
 }
 
+// The days of work, in order.
+pub fn Plan.days(self) -> List<Date> {
+  if @odd.day == @even.day { [@odd.day] } else { [@odd.day, @even.day].sorted() }
+}
+
 // How far the crew has gone when it reaches this point. A point beyond the street counts as its
 // end.
 fn Pass.travelled(self, length: Length, metres: Metres) -> Metres {

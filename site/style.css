@@ -27,9 +27,9 @@ h3 { font-size: 1.25rem }
 .frame > main { max-width: none; padding: 1.5rem 0 5rem }
 .masthead { display: flex; flex-wrap: wrap; gap: 0.5rem 1.5rem; align-items: baseline; justify-content: space-between; padding-block: 1rem 0.7rem; border-bottom: 2px solid var(--foreground) }
 .wordmark { font: italic 1.25rem var(--font-heading); color: inherit; text-decoration: none }
-.frame nav { display: flex; flex-wrap: wrap; gap: 0.25rem 1.25rem; align-items: baseline }
-.frame nav > * { color: var(--muted-foreground); font-weight: 400; text-decoration: none }
-.frame nav > :is(:hover, [aria-current]) { color: var(--foreground); text-decoration: underline 2px; text-underline-offset: 0.45em }
+:is(.masthead, .street-head) nav { display: flex; flex-wrap: wrap; gap: 0.25rem 1.25rem; align-items: baseline }
+:is(.masthead, .street-head) nav > * { color: var(--muted-foreground); font-weight: 400; text-decoration: none }
+:is(.masthead, .street-head) nav > :is(:hover, [aria-current]) { color: var(--foreground); text-decoration: underline 2px; text-underline-offset: 0.45em }
 
 .ruled { list-style: none; padding: 0 }
 .ruled > li { margin: 0; padding-block: 1rem; border-top: 1px solid var(--border); overflow-wrap: anywhere }
@@ -55,6 +55,7 @@ blockquote { font: italic 1.1rem/1.4 var(--font-heading); color: inherit; overfl
 .closure .hours { font: clamp(3rem, 16vw, 6rem)/1 var(--font-heading); letter-spacing: -0.03em }
 
 .planner { display: grid; gap: 1.5rem 2.5rem; grid-template-columns: minmax(0, 1fr); align-items: start }
+.planner figure { margin: 0; overflow-x: auto }
 .pass { display: grid; gap: 0.7rem }
 .slider { grid-template-columns: 1fr auto; gap: 0; align-items: baseline }
 .slider input { grid-column: 1 / -1; width: 100%; accent-color: var(--side); --primary: var(--side) }

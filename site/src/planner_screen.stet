@@ -6,6 +6,7 @@ import ../../src/plans
 import ../../src/requests
 import ./answer_dialog { AnswerDialog }
 import ./ask_dialog { TakeDownDialog }
+import ./chart { Chart, Legend }
 import ./outlook
 import ./pass_fields { PassFields }
 import ./publish_dialog { PublishDialog }
@@ -26,6 +27,17 @@ view PlannerScreen(id: Text) at "/streets/{id}/plan" in StreetLayout {
   live obstacle = outlook.obstacle(@all, @trial, @board)
 
   <div class="planner">
+    <figure>
+      <Chart
+        trial={@trial}
+        board={@board}
+        shown={outlook.current(@all, @board)}
+        on.open={@opened = value}
+        on.grab={@side = value}
+        on.slide={if @side is :odd { @draft.odd.start.set(value) } else { @draft.even.start.set(value) }}
+      />
+      <Legend/>
+    </figure>
     <form
       class="controls"
       aria-label="The plan"

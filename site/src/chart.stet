@@ -1,0 +1,141 @@
+// The chart of distance against time. A side's closure is a slanting band, and a request is a stroke.
+import ../../share/clock { long_day }
+import ../../share/plan { Pass, Plan, Start, earliest_start, latest_start }
+import ../../share/street { Length, Side }
+import ../../src/plans { Board }
+import ../../src/requests { FullRequest }
+import ./chart_scale { Panel, bottom, top, y }
+import ./outlook
+
+// A band that's being dragged. It keeps the scale that it was picked up at, since that may change.
+data Drag { side: Side, start: F64, minute_width: F64 }
+
+pub view Chart(
+  trial: Plan,
+  board: Board,
+  shown: [FullRequest],
+  on.open: Text,
+  on.grab: Side,
+  on.slide: Start,
+) {
+  live panels = chart_scale.panels(trial, board.length, shown.map(it => it.window))
+  var drag: Drag? = none
+
+  fn slide(distance: F64) {
+    held = @drag else return
+    start = held.start + distance / held.minute_width
+    @drag = Drag { ..held, start }
+    on.slide((start / 5.0).round().to_int_clamped(earliest_start / 5, latest_start / 5) * 5)
+  }
+
+  <svg
+    class="chart"
+    viewBox="0 0 {chart_scale.width} {chart_scale.height}"
+    role="group"
+    aria-label="Closures and requests, by distance and time"
+    on.pointermove={slide(event.dx * chart_scale.width / event.width)}
+    on.pointerup={@drag = none}
+    on.pointercancel={@drag = none}
+  >
+    <Roadside board={board}/>
+    for index, panel in @panels key index {
+      <Hours panel={panel} board={board}/>
+      if board.published is some(edition) {
+        for side in Side.all if edition.plan.pass(side) != trial.pass(side) {
+          <Outline panel={panel} pass={edition.plan.pass(side)} side={side} length={board.length}/>
+        }
+      }
+      for side in Side.all if trial.pass(side).day == panel.day {
+        <polygon
+          class="band {side.name}"
+          points={panel.band(trial.pass(side), board.length)}
+          on.pointerdown={
+            start = F64(trial.pass(side).start)
+            @drag = Drag { side, start, minute_width: panel.minute_width() }
+            on.grab(side)
+          }
+          on.pointermove={}
+        />
+      }
+      for asked in shown if asked.window.day == panel.day {
+        <Stroke asked={asked} panel={panel} trial={trial} board={board} on.open={on.open(asked.id)}/>
+      }
+    }
+  </svg>
+}
+
+// The street itself runs up the left edge, with each side's door numbers. Distances are on the right.
+view Roadside(board: Board) {
+  <line class="road" x1="32" x2="32" y1={top} y2={bottom}/>
+  for side in Side.all {
+    for door in chart_scale.doors_to_label(board.doors, side, board.length) key door.number {
+      <text class="house {side.name}" x={if side is :odd { 25 } else { 39 }} y={y(door.spot.metres, board.length)}>
+        {door.number.first_bytes(3)}
+      </text>
+    }
+  }
+  spacing = if board.length > 600 { 200 } else { 50 }
+  for step in 0..=board.length / spacing {
+    <text x={chart_scale.right + 8.0} y={y(step * spacing, board.length)}>"{step * spacing} m"</text>
+  }
+}
+
+view Hours(panel: Panel, board: Board) {
+  <text class="day" x={panel.left} y="18">{long_day(panel.day)}</text>
+  for hour in panel.from / 60..=panel.until / 60 {
+    x = panel.x(hour * 60)
+    <line class="hour" x1={x} x2={x} y1={top} y2={bottom}/>
+    if panel.minute_width() > 0.7 {
+      <text x={x} y={bottom + 18.0} text-anchor="middle">"{hour.zero_pad(2)}:00"</text>
+    } else if hour % 2 == 0 {
+      <text x={x} y={bottom + 18.0} text-anchor="middle">{hour.zero_pad(2)}</text>
+    }
+  }
+  if board.now.day == panel.day and panel.from <= board.now.minute <= panel.until {
+    x = panel.x(board.now.minute)
+    <line class="now" x1={x} x2={x} y1={top} y2={bottom}/>
+    <text x={x} y={top - 8.0} text-anchor="middle">"now"</text>
+  }
+}
+
+// Where a band is in the published plan.
+view Outline(panel: Panel, pass: Pass, side: Side, length: Length) {
+  if pass.day == panel.day {
+    <polygon class="outline {side.name}" points={panel.band(pass, length)}/>
+  }
+}
+
+view Stroke(asked: FullRequest, panel: Panel, trial: Plan, board: Board, on.open) {
+  (window, spot) = (asked.window, asked.door.spot)
+  (from, until, level) = (panel.x(window.from), panel.x(window.until), y(spot.metres, board.length))
+  fit = outlook.fit(asked, trial, board)
+  <g
+    class="stroke {spot.side.name} {fit.name}"
+    class.promised={asked.status is :promised}
+    class.parked={asked.status is :parking}
+    role="button"
+    tabindex="0"
+    aria-label="Door {asked.door.number}, {window.hours()}: {fit.title}"
+    data-tip="{window.hours()} · {asked.purpose.title} · {asked.status.title}"
+    on.click={on.open()}
+    on.keydown.enter.prevent={on.open()}
+    on.keydown.space.prevent={on.open()}
+  >
+    <rect class="reach" x={from - 4.0} y={level - 9.0} width={until - from + 8.0} height="18"/>
+    <rect class="mark" x={from} y={level - 3.0} width={until - from} height="6"/>
+    <text x={from} y={level - 12.0}>
+      if fit is :clear { "{asked.door.number}" } else { "{asked.door.number} ✕" }
+    </text>
+  </g>
+}
+
+pub view Legend() {
+  <ul class="legend">
+    for side in Side.all { <li class="swatch {side.name}">"{side.title} closed"</li> }
+    <li><i></i>"Asked for"</li>
+    <li><i class="promised"></i>"Promised"</li>
+    <li><i class="parked"></i>"Parking offered"</li>
+    <li class="blocked">"✕ Blocked"</li>
+    <li><i class="outline"></i>"As published"</li>
+  </ul>
+}

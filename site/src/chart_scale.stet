@@ -1,0 +1,80 @@
+// Where things go on the chart. Time runs to the right and distance runs up, with a panel for each
+// day of work.
+import time { Date }
+import ../../share/clock { Span, minutes_per_day }
+import ../../share/plan { Pass, Plan, tack_lead }
+import ../../share/street { DoorDetails, Length, Side }
+
+pub const width = 960.0
+pub const height = 530.0
+pub const top = 50.0
+pub const bottom = 500.0
+pub const left = 70.0
+pub const right = 910.0
+
+const panel_gap = 30.0
+
+// One day, from the minute `from` to the minute `until`.
+pub data Panel { day: Date, from: Int, until: Int, left: F64, right: F64 }
+
+pub fn panels(trial: Plan, length: Length, windows: [Span]) -> List<Panel> {
+  days = trial.days()
+  room = (right - left + panel_gap) / F64(days.size)
+  List.filled_by(days.size, index => {
+    (from, until) = hours_to_show(days[index], trial, length, windows)
+    start = left + room * F64(index)
+    Panel { day: days[index], from, until, left: start, right: start + room - panel_gap }
+  })
+}
+
+// A working day is always shown, so that the scale seldom moves while a plan is being adjusted.
+fn hours_to_show(day: Date, trial: Plan, length: Length, windows: [Span]) -> (Int, Int) {
+  var from = 6 * 60, until = 20 * 60
+  for side in Side.all {
+    pass = trial.pass(side)
+    if pass.day == day { (from, until) = (min(from, pass.start), max(until, pass.reopening(length))) }
+  }
+
+  for window in windows {
+    if window.day == day { (from, until) = (min(from, window.from), max(until, window.until)) }
+  }
+
+  (from / 60 * 60, min(until.ceil_div(60) * 60, minutes_per_day))
+}
+
+pub fn Panel.minute_width(self) -> F64 { (@right - @left) / F64(@until - @from) }
+pub fn Panel.x(self, minute: Int) -> F64 { @left + F64(minute - @from) * @minute_width() }
+
+pub fn y(metres: Int, length: Length) -> F64 { bottom - (bottom - top) * F64(metres) / F64(length) }
+
+// The corners of a side's band, for a polygon. They follow the tack coat along the street, and come
+// back by the times at which it reopens.
+pub fn Panel.band(self, pass: Pass, length: Length) -> Text {
+  (near, far) = if pass.direction is :up { (0, Int(length)) } else { (Int(length), 0) }
+  (stop, finish) = (pass.arrival(length, pass.pause_at), pass.finish(length))
+  var edge: List<(Int, Int)> = [(pass.start, near)]
+  if pass.pause > 0 and stop + pass.pause <= finish {
+    edge.push((stop, pass.pause_at))
+    edge.push((stop + pass.pause, pass.pause_at))
+  }
+
+  edge.push((finish, far))
+  back = edge.reversed().map(((minute, metres)) => (minute + tack_lead + pass.cooling, metres))
+  corners = (edge + back).map(((minute, metres)) => {
+    "{@x(minute).to_fixed(0)},{y(metres, length).to_fixed(0)}"
+  })
+
+  corners.join(" ")
+}
+
+// A side's doors, leaving out any whose number would be printed over its neighbour's.
+pub fn doors_to_label(doors: [DoorDetails], side: Side, length: Length) -> List<DoorDetails> {
+  var labelled = List<DoorDetails>(), last_y = height
+  for door in doors.filter(it => it.spot.side == side).sorted_by(it => it.spot.metres) {
+    if last_y - y(door.spot.metres, length) < 14.0 { continue }
+    last_y = y(door.spot.metres, length)
+    labelled.push(door)
+  }
+
+  labelled
+}

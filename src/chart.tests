@@ -1,0 +1,78 @@
+// The chart, read back from the page. On a one-day chart of Mill Lane, 06:00 is at x = 70 and a
+// minute is 1 wide. The low end is at y = 500, and a metre is 1.5 high.
+import calls { Seen }
+import test_tabs { BrowserTab, css }
+import server/scenarios
+import ../share/plan { wednesday }
+import ./main { play }
+import ./mill_lane { ask_for, mill_lane }
+import ./plans { odd_side_on }
+import ./requests
+
+with scenarios, test_tabs
+
+fn corners(tab: BrowserTab, selector: Str) -> Text? { tab.attribute(css(selector), "points") }
+
+test "each side's band slants its own way, and steps at a pause" {
+  play(() => {
+    lane = mill_lane()
+    lane.publish(wednesday())
+    tab = lane.open_planner()
+    expect corners(tab, ".band.odd") == "190,500 370,50 520,50 340,500"
+    expect corners(tab, ".band.even") == "430,50 610,500 760,500 580,50"
+    expect tab.texts(css(".house")) == ["1", "3", "5", "2", "4"]
+
+    tab.type("Pause for", "60")
+    tab.type("Pause at", "100")
+    expect corners(tab, ".band.odd")
+      == "190,500 250,350 310,350 430,50 580,50 460,350 400,350 340,500"
+    expect corners(tab, "polygon.outline") == "190,500 370,50 520,50 340,500"
+  })
+}
+
+test "a request is a stroke at its door and time, which only its own side's band blocks" {
+  play(() => {
+    lane = mill_lane()
+    lane.publish(wednesday())
+    (ann, bo) = (lane.resident("ann", "3"), lane.resident("bo", "2"))
+    _ = ask_for(ann, 3, "10:00", "10:45")
+    _ = ask_for(bo, 3, "10:00", "10:30")
+    _ = ask_for(bo, 4, "10:00", "10:30")
+    ann.send(Server.requests.cancel(Seen.of(ask_for(ann, 3, "16:00", "17:00"))))
+
+    tab = lane.open_planner()
+    expect tab.texts(css(".stroke text")) == ["3 ✕", "2"]
+    place =
+      ["x", "y", "width"].map(name => tab.attribute(css(".stroke.blocked .mark"), name) else "")
+    expect place == ["310", "272", "45"]
+    tab.press_in("Door 2, 10:00–10:30: Clear", "enter")
+    expect tab.texts(css("dialog h2")) == ["Door 2 · Wed 3 Mar, 10:00–10:30"]
+  })
+}
+
+test "sides on different days get a panel each, in order" {
+  play(() => {
+    lane = mill_lane()
+    lane.save_draft(odd_side_on(5))
+    tab = lane.open_planner()
+    expect tab.texts(css(".chart .day")) == ["Wednesday 3 March", "Friday 5 March"]
+
+    // The second panel has 14 hours between x = 505 and x = 910.
+    expect corners(tab, ".band.odd") == "563,500 650,50 722,50 635,500"
+  })
+}
+
+test "dragging a band moves that side's start" {
+  set_time_limit(2m)
+  play(() => {
+    lane = mill_lane()
+    lane.publish(wednesday())
+    tab = lane.open_planner()
+    tab.point_at(css(".chart"), 600.0, 275.0)
+    tab.pointer_down()
+    tab.point_at(css(".chart"), 660.0, 275.0)
+    tab.pointer_up()
+    tab.click("Save draft")
+    expect lane.board().draft.even.start == 13 * 60 and lane.board().draft.odd == wednesday().odd
+  })
+}
