@@ -40,3 +40,4 @@
 - A promise stands even after its time has passed. An offer of parking binds no plan.
 - A coordinator can close a request that isn't promised, with a reason that the household sees.
 - A correction to a door's position takes effect at once, and is refused if it would break a promise.
+- The first plan puts no door on the list to knock on, since the letters announce it. After a change, a door stays there until it's told, has a card left, or says online that it has seen the times. That's so even if they change back.

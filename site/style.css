@@ -36,6 +36,7 @@ h3 { font-size: 1.25rem }
 .fields { display: grid; grid-template-columns: repeat(auto-fit, minmax(8rem, 1fr)); gap: 1rem; align-items: start }
 form.short { max-width: 26rem }
 .street-head { align-items: baseline; justify-content: space-between }
+.street-head .badge { margin-inline-start: 0.4rem }
 .streets h2 a { color: inherit; text-decoration-color: var(--border) }
 td.door { font: 1.2rem var(--font-heading) }
 .code { font-family: ui-monospace, "Liberation Mono", monospace; letter-spacing: 0.06em }
@@ -76,6 +77,12 @@ blockquote { font: italic 1.1rem/1.4 var(--font-heading); color: inherit; overfl
 .reply small { font: 0.8rem var(--font-sans); color: var(--muted-foreground) }
 .reply.earlier, .reply.earlier p { color: var(--muted-foreground); border-color: var(--border) }
 .reply.earlier.is-promised p { text-decoration: line-through }
+.news { justify-content: space-between; padding: 0.75rem 1rem; border: 1px solid var(--blocked) }
+.news strong { color: var(--blocked) }
+.knock { display: flex; flex-wrap: wrap; gap: 0.5rem 1rem; align-items: center; break-inside: avoid }
+.knock h3 { min-width: 3.5rem; font-size: 2rem; color: var(--side) }
+.knock strong { font: 1.25rem var(--font-heading) }
+.knock.done, .knock.done h3 { color: var(--muted-foreground) }
 
 .welcome { display: grid; grid-template-columns: repeat(auto-fit, minmax(min(20rem, 100%), 1fr)); gap: 2rem 4rem; place-content: center; align-items: center; max-width: 64rem; min-height: 92dvh; margin-inline: auto; padding: 1.5rem }
 .welcome h1 { font-size: clamp(2.4rem, 7vw, 4.2rem); line-height: 1 }

@@ -9,6 +9,7 @@ import ./home
 import ./main { play }
 import ./mill_lane { Lane, carer_visit }
 import ./people { invited }
+import ./plans { odd_side_on }
 import ./requests
 import ./streets
 
@@ -57,7 +58,8 @@ fn set_up_users(name: Str) -> Customer {
     staff: [copy admin, copy clerk],  // They may see every user's data.
     staff_only: [
       "/_calls/people/*", "/_calls/streets/*", "/_calls/doors/*", "/_calls/plans/*",
-      "/_calls/sample/*", "/_calls/promises/*", "/_calls/requests/on_street",
+      "/_calls/knocks/list", "/_calls/knocks/record", "/_calls/sample/*", "/_calls/promises/*",
+      "/_calls/requests/on_street",
     ],
     refused: [(signed_out, "/_calls/account/my_name"), (clerk, only_for_admins)],
     leavers: [(leaver, admin.new_call(Server.people.set_disabled(leaver_id, true)))],
@@ -69,6 +71,7 @@ fn move_in(resident: TestClient, cora: TestClient, name: Str) {
   lane = Lane { cora, id: cora.send(Server.streets.add("{name} Lane", 300, "UTC")) }
   cora.send(Server.doors.add(lane.id, "1, 50\n2, 100"))
   lane.publish(wednesday())
+  lane.publish(odd_side_on(4))
   door = lane.door("1")
   resident.send(Server.home.open(door.code))
   wanted = Ask { ..carer_visit(3, "13:00", "14:00"), details: "A nurse for {name}" }

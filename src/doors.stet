@@ -7,6 +7,7 @@ import ../share/street { DoorDetails }
 import ./access
 import ./account
 import ./door_codes
+import ./knocks
 import ./mail_settings
 import ./promises
 import ./state { Door, State }
@@ -84,8 +85,10 @@ export mutation correct(
   details = change.over(saved.details())
   door = Door { ..saved, number: details.number, spot: details.spot }
   check_fits(db, id, door)
+  told = db.closure_at(id)
   db.doors.put(id, door)
   promises.check_kept(db, db.requests_from(id))
+  if told is some(was) { knocks.note_change(edit db, id, was) }
   details
 }
 
@@ -107,6 +110,7 @@ export mutation remove(staff: Staff, edit db: State, seen: Seen<ListedDoor>) {
 
   shut_out_household(edit db, id)
   db.codes.remove(id)
+  db.knocks.remove(id)
   db.doors.remove(id)
 }
 

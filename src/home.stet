@@ -2,13 +2,22 @@
 import calls
 import server/backend { Now, User }
 import ../share/clock { LocalTime, Span }
+import ../share/knock { News }
 import ../share/street { address }
 import ./access
 import ./door_codes
+import ./knocks
 import ./state { State }
 
 // `closure` and `note` come from the published plan.
-pub data Home { door_id: Text, address: Text, closure: Span?, note: Text, now: LocalTime }
+pub data Home {
+  door_id: Text,
+  address: Text,
+  closure: Span?,
+  note: Text,
+  news: News?,
+  now: LocalTime,
+}
 
 // This is none until they've entered their door's code.
 export query mine(user: User, db: State, now: Now) -> Home? {
@@ -18,8 +27,9 @@ export query mine(user: User, db: State, now: Now) -> Home? {
   Home {
     door_id,
     address: address(door.number, street.name),
-    closure: db.closure(door),
+    closure: db.closure_at(door_id),
     note: db.published.get(door.street_id)?.note else "",
+    news: knocks.news_for(db, door_id),
     now: street.local_time(now),
   }
 }

@@ -26,7 +26,8 @@ pub fn State.household(self, door_id: Str) -> List<Text> {
 }
 
 // When the published plan closes this driveway. It's none until there is one.
-pub fn State.closure(self, door: Door) -> Span? {
+pub fn State.closure_at(self, door_id: Str) -> Span? {
+  door = try @doors.get(door_id)
   edition = try @published.get(door.street_id)
   edition.plan.closure((try @streets.get(door.street_id)).length, door.spot)
 }

@@ -5,6 +5,7 @@ import ../share/clock { LocalTime }
 import ../share/plan { Plan }
 import ../share/publishing { Edition, Note }
 import ../share/street { DoorDetails, Length }
+import ./knocks
 import ./promises
 import ./state { State }
 
@@ -63,4 +64,10 @@ pub fn publish_plan(edit db: State, now: Moment, street_id: Str, draft: Plan, no
 
   db.published.put(street_id, Edition { number: (previous?.number else 0) + 1, plan: draft, note })
   promises.check_kept(db, db.requests_on(street_id))
+
+  // Nobody has been told anything else before the first edition.
+  told = previous else return
+  for (door_id, door) in db.doors_along(street_id) {
+    knocks.note_change(edit db, door_id, told.plan.closure(street.length, door.spot))
+  }
 }

@@ -5,6 +5,7 @@ import ./account
 import ./account_mail
 import ./doors
 import ./home
+import ./knocks
 import ./people
 import ./plans
 import ./promises
@@ -26,6 +27,7 @@ pub fn add(edit router: backend.Router) {
   account.add_routes(edit router)
   doors.add_routes(edit router)
   home.add_routes(edit router)
+  knocks.add_routes(edit router)
   people.add_routes(edit router)
   plans.add_routes(edit router)
   promises.add_routes(edit router)

@@ -9,7 +9,8 @@ pub State is saved_state.Stored {
   // This runs after every change, whichever mutation, job or sign-up made it. If a rule is broken,
   // nothing is saved.
   fn rules(before: State, after: State, edit tx: saved_state.Tx) {
-    State { names, homes, streets, drafts, published, doors, codes, requests, reasons } = after
+    State { names, homes, streets, drafts, published, doors, codes, knocks, requests, reasons } =
+      after
     is_coordinator = tx.role >= Role.coordinator.rank()
 
     only_own_name = names.all_changes(before.names, (member_id, _, _) => member_id == tx.user_id)
@@ -75,6 +76,27 @@ pub State is saved_state.Stored {
     })
 
     tx.guard_rule("an answer is never changed or removed", only_adds_replies)
+
+    lists_every_change = published.all_changes(before.published, (street_id, _, _) => {
+      doors
+        .all_with_key(it => it.street, street_id)
+        .keys()
+        .all(id => is_listed_if_changed(before, after, id))
+    }) and doors.all_changes(before.doors, (id, _, _) => is_listed_if_changed(before, after, id))
+
+    tx.guard_rule("a door whose times change is listed to knock on", lists_every_change)
+
+    lists_only_changes = knocks.all_changes(before.knocks, (id, was, now) => {
+      now is none or was?.was == now?.was or before.closure_at(id) != after.closure_at(id)
+    })
+
+    tx.guard_rule("no other door is listed", lists_only_changes)
+
+    only_own_knock = knocks.all_changes(before.knocks, (id, _, _) => home == id)
+    tx.guard_rule(
+      "a resident ticks off only their own door",
+      only_own_knock or tx.role >= Role.foreman.rank(),
+    )
   }
 
   // A promise could be broken from three directions: by making it, by publishing, or by moving its
@@ -104,4 +126,10 @@ pub State is saved_state.Stored {
 
     checks.guard_rule("a street keeps the length that its closures come from", same_lengths)
   }
+}
+
+fn is_listed_if_changed(before: State, after: State, door_id: Str) -> Bool {
+  was = before.closure_at(door_id) else return true
+  now = after.closure_at(door_id) else return true
+  was == now or after.knocks.get(door_id) == Knock { was, outcome: :to_knock }
 }

@@ -10,6 +10,7 @@ import server/private_rows { Private }
 import server/saved_state
 import server/store
 import ../share/clock { LocalTime, Span }
+import ../share/knock { Outcome }
 import ../share/plan { Plan }
 import ../share/publishing { Edition }
 import ../share/request { Purpose, Remark, Reply, Status }
@@ -38,6 +39,9 @@ pub data DoorIndexes { street: store.Index<Text> }
 pub DoorIndexes is store.Indexes<Text, Door> {
   fn add_keys(edit self, _id: Text, door: Door) { @street.add(door.street_id) }
 }
+
+// `was` is the closure that the door had before its latest change.
+pub data Knock { was: Span, outcome: Outcome }
 
 // The owner of the private rows that no household may read.
 pub const office = "office"
@@ -89,6 +93,7 @@ pub type State {
   // These are by door id.
   pub doors: store.Table<Text, Door, store.InMemory, DoorIndexes> = store.Table(),
   pub codes: store.Table<Text, Private<Text>, store.InMemory, CodeIndexes> = store.Table(),
+  pub knocks: store.Table<Text, Knock> = store.Table(),
 
   // These are by request id.
   pub requests: store.Table<Text, Request, store.InMemory, RequestIndexes> = store.Table(),

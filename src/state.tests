@@ -1,7 +1,7 @@
 // These tests break each rule on purpose. The mutations never do, so nothing else would notice if a
 // rule were weakened or removed.
 import ../share/clock { march, span }
-import ../share/plan { wednesday }
+import ../share/plan { Cooling, wednesday }
 import ../share/request { Answer }
 import ../share/street { Metres }
 
@@ -11,6 +11,7 @@ fn mill_lane() -> State {
   var db = State {}
   db.streets.insert("mill", Street { name: "Mill Lane", length: 300, zone: "UTC" })
   db.doors.insert("one", door_at(50))
+  db.knocks.insert("one", Knock { was: span(2, "08:30", "11:00"), outcome: :told })
   db.homes.insert("ann", "one")
   db.requests.insert("visit", visit(:waiting))
   db.requests.insert("promise", visit(:promised))
@@ -104,11 +105,43 @@ test "no change leaves the published plan breaking a promise" {
   blocked = Request { ..visit(:promised), window: span(3, "10:55", "12:00") }
   expect not is_allowed("cora", db => db.requests.put("new", blocked))
 
-  var later = Edition { number: 2, plan: wednesday(), note: "" }
-  later.plan.odd.cooling = 185
-  expect not is_allowed("cora", db => db.published.put("mill", later))
-  expect not is_allowed("cora", db => db.doors.put("one", door_at(250)))
+  expect not is_allowed("cora", db => {
+    publish_with_cooling(edit db, 185)
+    list_door(edit db, "one")
+  })
+
+  expect not is_allowed("cora", db => {
+    db.doors.put("one", door_at(250))
+    list_door(edit db, "one")
+  })
 
   longer = Street { name: "Mill Lane", length: 400, zone: "UTC" }
   expect not is_allowed("cora", db => db.streets.put("mill", longer))
+}
+
+fn publish_with_cooling(edit db: State, cooling: Cooling) {
+  var edition = Edition { number: 2, plan: wednesday(), note: "" }
+  edition.plan.odd.cooling = cooling
+  db.published.put("mill", edition)
+}
+
+fn list_door(edit db: State, id: Str) {
+  db.knocks.put(id, Knock { was: span(3, "08:30", "11:00"), outcome: :to_knock })
+}
+
+test "a door is listed to knock on if its times change, and only then" {
+  (is_changed, is_listed, is_moved) = (each(false, true), each(false, true), each(false, true))
+  allowed = is_allowed("cora", db => {
+    if is_changed and is_moved { db.doors.put("one", door_at(100)) }
+    if is_changed and not is_moved { publish_with_cooling(edit db, 180) }
+    if is_listed { list_door(edit db, "one") }
+  })
+
+  expect allowed == (is_changed == is_listed)
+}
+
+test "a resident ticks off only their own door" {
+  user = each("ann", "bo", "fred")
+  seen = Knock { was: span(2, "08:30", "11:00"), outcome: :seen_online }
+  expect is_allowed(user, db => db.knocks.put("one", seen)) == (user != "bo")
 }

@@ -12,15 +12,18 @@ pub data ListedStreet {
   name: Text,
   length: Length,
   door_count: Int,
+  knock_count: Int,
   published: Plan?,
 }
 
 fn listed(db: State, id: Str, street: Street) -> ListedStreet {
+  door_ids = db.doors.all_with_key(it => it.street, id).keys()
   ListedStreet {
     id,
     name: street.name,
     length: street.length,
-    door_count: db.doors.count_by(it => it.street, id),
+    door_count: door_ids.size,
+    knock_count: door_ids.count(door_id => db.knocks.get(door_id)?.outcome == :to_knock),
     published: db.published.get(id)?.plan,
   }
 }

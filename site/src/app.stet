@@ -4,6 +4,7 @@ import site
 import ./account_screen
 import ./doors_screen
 import ./home_screen
+import ./knocks_screen
 import ./layout { Layout }
 import ./letters_screen
 import ./people_screen

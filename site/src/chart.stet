@@ -1,4 +1,5 @@
-// The chart of distance against time. A side's closure is a slanting band, and a request is a stroke.
+// The chart of distance against time. A side's closure is a slanting band, and a request is a
+// stroke.
 import ../../share/clock { long_day }
 import ../../share/plan { Pass, Plan, Start, earliest_start, latest_start }
 import ../../share/street { Length, Side }
@@ -58,25 +59,40 @@ pub view Chart(
         />
       }
       for asked in shown if asked.window.day == panel.day {
-        <Stroke asked={asked} panel={panel} trial={trial} board={board} on.open={on.open(asked.id)}/>
+        <Stroke
+          asked={asked}
+          panel={panel}
+          trial={trial}
+          board={board}
+          on.open={on.open(asked.id)}
+        />
       }
     }
   </svg>
 }
 
-// The street itself runs up the left edge, with each side's door numbers. Distances are on the right.
+// The street itself runs up the left edge, with each side's door numbers. Distances are on the
+// right.
 view Roadside(board: Board) {
   <line class="road" x1="32" x2="32" y1={top} y2={bottom}/>
   for side in Side.all {
     for door in chart_scale.doors_to_label(board.doors, side, board.length) key door.number {
-      <text class="house {side.name}" x={if side is :odd { 25 } else { 39 }} y={y(door.spot.metres, board.length)}>
+      <text
+        class="house {side.name}"
+        x={if side is :odd { 25 } else { 39 }}
+        y={y(door.spot.metres, board.length)}
+      >
         {door.number.first_bytes(3)}
       </text>
     }
   }
+
   spacing = if board.length > 600 { 200 } else { 50 }
+
   for step in 0..=board.length / spacing {
-    <text x={chart_scale.right + 8.0} y={y(step * spacing, board.length)}>"{step * spacing} m"</text>
+    <text x={chart_scale.right + 8.0} y={y(step * spacing, board.length)}>
+      "{step * spacing} m"
+    </text>
   }
 }
 
@@ -109,6 +125,7 @@ view Stroke(asked: FullRequest, panel: Panel, trial: Plan, board: Board, on.open
   (window, spot) = (asked.window, asked.door.spot)
   (from, until, level) = (panel.x(window.from), panel.x(window.until), y(spot.metres, board.length))
   fit = outlook.fit(asked, trial, board)
+
   <g
     class="stroke {spot.side.name} {fit.name}"
     class.promised={asked.status is :promised}

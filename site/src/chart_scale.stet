@@ -32,11 +32,15 @@ fn hours_to_show(day: Date, trial: Plan, length: Length, windows: [Span]) -> (In
   var from = 6 * 60, until = 20 * 60
   for side in Side.all {
     pass = trial.pass(side)
-    if pass.day == day { (from, until) = (min(from, pass.start), max(until, pass.reopening(length))) }
+    if pass.day == day {
+      (from, until) = (min(from, pass.start), max(until, pass.reopening(length)))
+    }
   }
 
   for window in windows {
-    if window.day == day { (from, until) = (min(from, window.from), max(until, window.until)) }
+    if window.day == day {
+      (from, until) = (min(from, window.from), max(until, window.until))
+    }
   }
 
   (from / 60 * 60, min(until.ceil_div(60) * 60, minutes_per_day))

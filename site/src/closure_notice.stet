@@ -1,8 +1,12 @@
 // What a resident is told about their own driveway.
+import calls
 import ../../share/clock { LocalTime, Span, clock_time, long_day }
+import ../../share/knock { News }
 import ../../src/home { Home }
+import ../../src/knocks
 
 pub view ClosureNotice(mine: Home) {
+  if mine.news is some(news) and news.outcome is :to_knock | :card_left { <Changed news={news}/> }
   <div class="closure">
     if mine.closure is some(closure) {
       <p class="lead">{phase(closure, mine.now)}</p>
@@ -18,6 +22,17 @@ pub view ClosureNotice(mine: Home) {
         "Tell us now when you need your driveway, and we'll try to plan around it."
       </p>
     }
+  </div>
+}
+
+view Changed(news: News) {
+  live decision = calls.deciding_on(news)
+
+  <div class="news row" role="status">
+    <p><strong>"Your times have changed."</strong>" They were {news.was.day_and_hours()}."</p>
+    <button on.click={await Server.knocks.acknowledge(@decision.seen)}>
+      "I've seen the new times"
+    </button>
   </div>
 }
 

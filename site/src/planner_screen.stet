@@ -34,7 +34,9 @@ view PlannerScreen(id: Text) at "/streets/{id}/plan" in StreetLayout {
         shown={outlook.current(@all, @board)}
         on.open={@opened = value}
         on.grab={@side = value}
-        on.slide={if @side is :odd { @draft.odd.start.set(value) } else { @draft.even.start.set(value) }}
+        on.slide={
+          if @side is :odd { @draft.odd.start.set(value) } else { @draft.even.start.set(value) }
+        }
       />
       <Legend/>
     </figure>

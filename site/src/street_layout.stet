@@ -14,6 +14,12 @@ pub view StreetLayout(id: Text, children: view()) at "/streets/{id}" in Shell {
     <nav aria-label="This street" class="screen-only">
       if @is_coordinator {
         <Section id={id} name="plan">"Plan"</Section>
+      }
+      <Section id={id} name="knocks">
+        "Doors to knock"
+        if @street.knock_count > 0 { <span class="badge danger">"{@street.knock_count}"</span> }
+      </Section>
+      if @is_coordinator {
         <Section id={id} name="doors">"Addresses"</Section>
         <Section id={id} name="letters">"Letters"</Section>
       }

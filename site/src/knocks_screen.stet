@@ -1,0 +1,73 @@
+// The doors whose times have changed, in the order of a walk up one side and back down the other.
+import calls
+import ../../src/knocks { ListedKnock }
+import ./street_layout { StreetLayout }
+
+view KnocksScreen(id: Text) at "/streets/{id}/knocks" in StreetLayout {
+  live listed = await Server.knocks.list(id)
+  live left = @listed.count(it => it.news.outcome is :to_knock)
+
+  <header>
+    <hgroup>
+      <h2>
+        if @left == 0 {
+          "No doors to knock on"
+        } else {
+          "{@left.with_noun("door", "doors")} to knock on"
+        }
+      </h2>
+      <p>
+        "A door is listed when its published times change. Go up the odd side, and back down the even."
+      </p>
+    </hgroup>
+    if @left > 0 { <button on.click={Window.print()}>"Print"</button> }
+  </header>
+  <ul class="ruled">
+    for call in @listed key call.news.door_id { <KnockRow call={call}/> }
+  </ul>
+}
+
+view KnockRow(call: ListedKnock) {
+  live decision = calls.deciding_on(call.news)
+  live number = call.door.number
+
+  <li
+    class="knock {call.door.spot.side.name}"
+    class.done={call.news.outcome is not :to_knock}
+    tabindex="-1"
+  >
+    <h3>{@number}</h3>
+    <div>
+      <p><strong>{call.news.now.day_and_hours()}</strong></p>
+      <p class="muted">"Was " <del>{call.news.was.day_and_hours()}</del></p>
+      for index, clash in call.clashes key index {
+        <p class="blocked">"They asked for {clash.hours()}, which is now blocked."</p>
+      }
+    </div>
+    <div class="row end">
+      if call.news.outcome is :to_knock {
+        <button
+          aria-label="Told door {@number}"
+          on.click={await Server.knocks.record(@decision.seen, :told)}
+        >
+          "Told"
+        </button>
+        <button
+          aria-label="Left a card at door {@number}"
+          on.click={await Server.knocks.record(@decision.seen, :card_left)}
+        >
+          "Left a card"
+        </button>
+      } else {
+        <span class="eyebrow">{call.news.outcome.title}</span>
+        <button
+          class="ghost"
+          aria-label="Undo door {@number}"
+          on.click={await Server.knocks.record(@decision.seen, :to_knock)}
+        >
+          "Undo"
+        </button>
+      }
+    </div>
+  </li>
+}

@@ -1,0 +1,97 @@
+import calls { Edit }
+import test_tabs { css }
+import server/scenarios { wait }
+import ../share/plan { wednesday }
+import ./doors
+import ./main { play }
+import ./mill_lane { Lane, ask_for, home_of, mill_lane }
+import ./people { invited }
+import ./plans { odd_side_on }
+
+with scenarios
+
+fn to_knock(lane: Lane) -> List<Text> {
+  all = lane.cora.send(Server.knocks.list(lane.id))
+  all.filter(it => it.news.outcome is :to_knock).map(it => Text(it.door.number))
+}
+
+test "just the doors whose published times change are listed" {
+  play(() => {
+    lane = mill_lane()
+    lane.publish(wednesday())
+    var paused = wednesday()
+    (paused.odd.pause_at, paused.odd.pause) = (150, 30)
+    lane.save_draft(paused)
+    expect to_knock(lane).is_empty()
+    lane.publish(paused)
+    expect to_knock(lane) == ["5"]
+
+    // Door 5 still hasn't been told, so it stays.
+    paused.even.start += 60
+    lane.publish(paused)
+    expect to_knock(lane) == ["5", "4", "2"]
+  })
+}
+
+test "correcting a door lists it only if that changes its times" {
+  play(() => {
+    lane = mill_lane()
+    lane.publish(wednesday())
+    (first, third) = (lane.door("1"), lane.door("3"))
+    var renamed = copy first.details, moved = copy third.details
+    renamed.number = "1a"
+    moved.spot.metres = 180
+    _ = lane.cora.send(Server.doors.correct(first.id, Edit.of(first.details, renamed)))
+    _ = lane.cora.send(Server.doors.correct(third.id, Edit.of(third.details, moved)))
+    expect to_knock(lane) == ["3"]
+  })
+}
+
+test "old news doesn't tick a door off, and a door that was told comes back for the next change" {
+  play(() => {
+    lane = mill_lane()
+    (ann, bo) = (lane.resident("ann", "1"), lane.resident("bo", "3"))
+    lane.publish(wednesday())
+    lane.publish(odd_side_on(4))
+    (anns, bos) = (home_of(ann).news else panic("none"), home_of(bo).news else panic("none"))
+    expect bo.send(Server.knocks.record(Seen.of(anns), :told)) fails e and e.kind is :forbidden
+    expect bo.send(Server.knocks.acknowledge(Seen.of(anns))) fails e
+      and e.code == "changed_elsewhere"
+    ann.send(Server.knocks.acknowledge(Seen.of(anns)))
+    expect to_knock(lane) == ["3", "5"]
+
+    lane.publish(odd_side_on(5))
+    expect lane.cora.send(Server.knocks.record(Seen.of(bos), :told)) fails e
+      and e.code == "changed_elsewhere"
+    expect to_knock(lane) == ["1", "3", "5"]
+  })
+}
+
+test "the foreman works through the list, and a resident saves him a call" with test_tabs {
+  play(() => {
+    lane = mill_lane()
+    resident = lane.resident("ann", "1")
+    _ = ask_for(resident, 4, "09:00", "09:30")
+    _ = ask_for(resident, 4, "15:00", "15:30")
+    lane.publish(wednesday())
+    lane.publish(odd_side_on(4))
+
+    fred = invited("fred", :foreman).0.open_tab("/streets/{lane.id}/knocks")
+    expect fred.texts(css("main h2")) == ["3 doors to knock on"]
+    expect fred.texts(css(".knock del"))[1] == "Wed 3 Mar, 09:30–12:00"
+    expect fred.texts(css(".knock strong"))[1] == "Thu 4 Mar, 09:30–12:00"
+    expect fred.texts(css(".knock .blocked"))
+      == ["They asked for 09:00–09:30, which is now blocked."]
+    fred.click("Told door 3")
+    fred.click("Left a card at door 5")
+    expect fred.texts(css("nav .badge")) == ["1"]
+
+    ann = resident.open_tab("/")
+    expect ann.has_text(css(".news"), "They were Wed 3 Mar, 08:30–11:00.")
+    ann.click("I've seen the new times")
+    wait(3s)
+    expect fred.texts(css(".knock .eyebrow")) == ["Seen online", "Told in person", "Card left"]
+    fred.click("Undo door 5")
+    expect fred.texts(css("main h2")) == ["1 door to knock on"]
+  })
+}
