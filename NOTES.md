@@ -41,3 +41,4 @@
 - A coordinator can close a request that isn't promised, with a reason that the household sees.
 - A correction to a door's position takes effect at once, and is refused if it would break a promise.
 - The first plan puts no door on the list to knock on, since the letters announce it. After a change, a door stays there until it's told, has a card left, or says online that it has seen the times. That's so even if they change back.
+- A rain day moves that day's work, and any that follows, by the same number of days. That can land on a weekend.

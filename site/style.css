@@ -57,6 +57,9 @@ blockquote { font: italic 1.1rem/1.4 var(--font-heading); color: inherit; overfl
 
 .planner { display: grid; gap: 1.5rem 2.5rem; grid-template-columns: minmax(0, 1fr); align-items: start }
 .planner figure { margin: 0; overflow-x: auto }
+.controls { --gap: 0.8rem; gap: 0.8rem }
+.tools { --gap: 0.4rem }
+.verdict { min-height: 4.6rem }
 .pass { display: grid; gap: 0.7rem }
 .slider { grid-template-columns: 1fr auto; gap: 0; align-items: baseline }
 .slider input { grid-column: 1 / -1; width: 100%; accent-color: var(--side); --primary: var(--side) }

@@ -1,9 +1,10 @@
 // Scenes on the planning screen.
 import test_tabs { css }
-import server/scenarios { becomes_true }
+import server/scenarios { becomes_true, wait }
 import ../share/plan { wednesday }
 import ./main { play }
 import ./mill_lane { ask_for, mill_lane }
+import ./plans { odd_side_on }
 import ./requests { fill_in }
 
 with scenarios
@@ -75,5 +76,48 @@ test "she takes down a request by phone, and offers parking" with test_tabs {
     bo = lane.resident("bo", "4").open_tab("/")
     expect bo.texts(css(".request .eyebrow")) == ["Parking offered"]
     expect bo.is_visible("Behind the church")
+  })
+}
+
+test "after a rain day she shifts what's left, and gets just those doors" with test_tabs {
+  play(() => {
+    lane = mill_lane()
+    lane.publish(odd_side_on(5))
+    ann = lane.resident("ann", "1")
+    for day in [2, 8, 9] { _ = ask_for(ann, day, "09:00", "10:00") }
+
+    // The even side was paved on Wednesday, and it's raining on Friday.
+    wait(96h)
+    cora = lane.open_planner()
+    expect cora.is_visible("2 of 2 requests clear")
+    cora.click("Rain day…")
+    expect cora.value("Work resumes on") == "2027-03-08"
+    cora.click("Shift the draft")
+    expect cora.texts(css(".verdict p"))
+      == ["1 of 2 requests clear", "A private draft. It would change the times at 3 doors."]
+
+    cora.click("Publish…")
+    expect cora.texts(css("dialog dd"))
+      == ["Monday 8 March, 08:00–13:30", "Wednesday 3 March, 12:00–17:30", "1, 3, 5"]
+    cora.click("Publish")
+    cora.visit("/streets/{lane.id}/knocks")
+    expect cora.texts(css(".knock h3")) == ["1", "3", "5"]
+  })
+}
+
+test "work can't resume before the rain, and a shift can be reverted" with test_tabs {
+  play(() => {
+    lane = mill_lane()
+    lane.publish(wednesday())
+    cora = lane.open_planner()
+    cora.click("Rain day…")
+    cora.type("Work resumes on", "2027-03-03")
+    cora.click("Shift the draft")
+    expect cora.is_visible("Choose a day after the one that's lost.")
+    cora.type("Work resumes on", "2027-03-05")
+    cora.click("Shift the draft")
+    expect cora.texts(css(".chart .day")) == ["Friday 5 March"]
+    cora.click("Revert")
+    expect cora.is_visible("This is the plan that residents have.") and cora.is_disabled("Publish…")
   })
 }

@@ -1,6 +1,7 @@
 // How each request would fare under the plan that a coordinator is trying.
 import ../../share/plan { Plan }
 import ../../share/publishing
+import ../../share/street { DoorDetails }
 import ../../src/plans { Board }
 import ../../src/requests { FullRequest }
 
@@ -33,4 +34,12 @@ pub fn obstacle(all: [FullRequest], trial: Plan, board: Board) -> Text? {
 
   whose = broken.map(it => "door {it.door.number} ({it.window.hours()})").join(", ")
   "This breaks your promise to {whose}. Change the plan, or withdraw the promise."
+}
+
+// The doors that publishing this would put on the list to knock on.
+pub fn changed_doors(trial: Plan, board: Board) -> List<DoorDetails> {
+  told = board.published else return []
+  board.doors.filter(door => {
+    told.plan.closure(board.length, door.spot) != trial.closure(board.length, door.spot)
+  })
 }

@@ -10,8 +10,10 @@ import ./chart { Chart, Legend }
 import ./outlook
 import ./pass_fields { PassFields }
 import ./publish_dialog { PublishDialog }
+import ./rain_dialog { RainDialog }
 import ./request_table { RequestTable }
 import ./street_layout { StreetLayout }
+import ./verdict { Verdict }
 
 view PlannerScreen(id: Text) at "/streets/{id}/plan" in StreetLayout {
   live board = await Server.plans.board(id)
@@ -21,17 +23,19 @@ view PlannerScreen(id: Text) at "/streets/{id}/plan" in StreetLayout {
   var wants_to_publish = false
   var is_publishing = false
   var is_taking_down = false
+  var is_raining = false
   var opened: Text? = none
 
   live trial = @draft.value() else @board.draft
-  live obstacle = outlook.obstacle(@all, @trial, @board)
+  live current = outlook.current(@all, @board)
+  live obstacle = outlook.obstacle(@current, @trial, @board)
 
   <div class="planner">
     <figure>
       <Chart
         trial={@trial}
         board={@board}
-        shown={outlook.current(@all, @board)}
+        shown={@current}
         on.open={@opened = value}
         on.grab={@side = value}
         on.slide={
@@ -65,9 +69,20 @@ view PlannerScreen(id: Text) at "/streets/{id}/plan" in StreetLayout {
           :even => <PassFields pass={edit @draft.even} length={@board.length}/>
         }
       </tabs.Panel>
-      <p role="status" class="verdict">
-        {@obstacle else "Only coordinators see this draft. It's ready to publish."}
-      </p>
+      <div class="row tools">
+        <button type="button" class="small" on.click={@is_raining = true}>"Rain day…"</button>
+        if @board.published is some(edition) and edition.plan != @trial {
+          <button
+            type="button"
+            class="small ghost"
+            data-tip="Go back to the published plan"
+            on.click={@draft.set(edition.plan)}
+          >
+            "Revert"
+          </button>
+        }
+      </div>
+      <Verdict shown={@current} trial={@trial} board={@board}/>
       <footer>
         <button disabled={@trial == @board.draft} on.click={@wants_to_publish = false}>
           "Save draft"
@@ -100,6 +115,14 @@ view PlannerScreen(id: Text) at "/streets/{id}/plan" in StreetLayout {
   }
   if @is_taking_down {
     <TakeDownDialog street_id={id} day={@trial.pass(@side).day} on.close={@is_taking_down = false}/>
+  }
+  if @is_raining {
+    <RainDialog
+      trial={@trial}
+      today={@board.now.day}
+      on.shift={@draft.set(value)}
+      on.close={@is_raining = false}
+    />
   }
   if @is_publishing {
     <PublishDialog board={@board} on.close={@is_publishing = false}/>

@@ -5,8 +5,10 @@ import ../../share/clock { clock_time, long_day }
 import ../../share/street { Side }
 import ../../src/plans { Board, Proposal }
 import ./layout { Field, FormButtons, Modal }
+import ./outlook
 
 pub view PublishDialog(board: Board, on.close) {
+  live changed = outlook.changed_doors(board.draft, board).map(door => Text(door.number))
   live decision =
     calls.deciding_on(Proposal { draft: board.draft, replaces: board.published?.number })
 
@@ -26,6 +28,10 @@ pub view PublishDialog(board: Board, on.close) {
             "{long_day(pass.day)}, "
             "{clock_time(pass.start)}–{clock_time(pass.reopening(board.length))}"
           </dd>
+        }
+        if not @changed.is_empty() {
+          <dt>"Doors to knock on"</dt>
+          <dd>{@changed.join(", ")}</dd>
         }
       </dl>
       <Field label="A note for residents" name="note" placeholder="Optional"/>
