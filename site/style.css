@@ -37,6 +37,8 @@ h3 { font-size: 1.25rem }
 form.short { max-width: 26rem }
 .street-head { align-items: baseline; justify-content: space-between }
 .street-head .badge { margin-inline-start: 0.4rem }
+.streets li { display: grid; gap: 0.3rem }
+.streets .row { gap: 0.25rem 1.5rem }
 .streets h2 a { color: inherit; text-decoration-color: var(--border) }
 td.door { font: 1.2rem var(--font-heading) }
 .code { font-family: ui-monospace, "Liberation Mono", monospace; letter-spacing: 0.06em }
@@ -86,6 +88,11 @@ blockquote { font: italic 1.1rem/1.4 var(--font-heading); color: inherit; overfl
 .knock h3 { min-width: 3.5rem; font-size: 2rem; color: var(--side) }
 .knock strong { font: 1.25rem var(--font-heading) }
 .knock.done, .knock.done h3 { color: var(--muted-foreground) }
+.runs { display: grid; grid-template-columns: repeat(auto-fit, minmax(min(28rem, 100%), 1fr)); gap: 3rem; align-items: start }
+td.closed { font: 1.2rem var(--font-heading) }
+.visit { color: var(--muted-foreground) }
+.visit span { display: inline-block }
+.visit.is-promised { font-weight: 700; color: var(--clear) }
 
 .welcome { display: grid; grid-template-columns: repeat(auto-fit, minmax(min(20rem, 100%), 1fr)); gap: 2rem 4rem; place-content: center; align-items: center; max-width: 64rem; min-height: 92dvh; margin-inline: auto; padding: 1.5rem }
 .welcome h1 { font-size: clamp(2.4rem, 7vw, 4.2rem); line-height: 1 }

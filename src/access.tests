@@ -58,8 +58,8 @@ fn set_up_users(name: Str) -> Customer {
     staff: [copy admin, copy clerk],  // They may see every user's data.
     staff_only: [
       "/_calls/people/*", "/_calls/streets/*", "/_calls/doors/*", "/_calls/plans/*",
-      "/_calls/knocks/list", "/_calls/knocks/record", "/_calls/sample/*", "/_calls/promises/*",
-      "/_calls/requests/on_street",
+      "/_calls/sheet/*", "/_calls/knocks/list", "/_calls/knocks/record", "/_calls/sample/*",
+      "/_calls/promises/*", "/_calls/requests/on_street",
     ],
     refused: [(signed_out, "/_calls/account/my_name"), (clerk, only_for_admins)],
     leavers: [(leaver, admin.new_call(Server.people.set_disabled(leaver_id, true)))],

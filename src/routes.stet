@@ -12,6 +12,7 @@ import ./promises
 import ./requests
 import ./reset
 import ./sample
+import ./sheet
 import ./state { database }
 import ./streets
 
@@ -34,6 +35,7 @@ pub fn add(edit router: backend.Router) {
   requests.add_routes(edit router)
   reset.add_routes(edit router)
   sample.add_routes(edit router)
+  sheet.add_routes(edit router)
   streets.add_routes(edit router)
   backend.add_sign_out(edit router, database)
   router.background(() => account_mail.send_codes(database))

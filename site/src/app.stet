@@ -10,6 +10,7 @@ import ./letters_screen
 import ./people_screen
 import ./planner_screen
 import ./reset_screens
+import ./sheet_screen
 import ./sign_in { Welcome }
 import ./streets_screen
 

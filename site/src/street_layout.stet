@@ -15,6 +15,7 @@ pub view StreetLayout(id: Text, children: view()) at "/streets/{id}" in Shell {
       if @is_coordinator {
         <Section id={id} name="plan">"Plan"</Section>
       }
+      <Section id={id} name="sheet">"Crew sheet"</Section>
       <Section id={id} name="knocks">
         "Doors to knock"
         if @street.knock_count > 0 { <span class="badge danger">"{@street.knock_count}"</span> }

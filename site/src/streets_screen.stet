@@ -30,14 +30,17 @@ view StreetsScreen() at "/streets" in Shell {
   </header>
   if @listed.is_empty() { <p class="empty">"No street has been set up yet."</p> }
   <ul class="ruled streets">
-    for street in @listed { <StreetRow street={street}/> }
+    for street in @listed {
+      <StreetRow street={street} opens={if @is_coordinator { "plan" } else { "sheet" }}/>
+    }
   </ul>
   if @is_adding { <NewStreet on.close={@is_adding = false}/> }
 }
 
-view StreetRow(street: ListedStreet) {
+// `opens` names the screen that its link leads to.
+view StreetRow(street: ListedStreet, opens: Str) {
   <li>
-    <h2><a href="/streets/{street.id}/plan">{street.name}</a></h2>
+    <h2><a href="/streets/{street.id}/{opens}">{street.name}</a></h2>
     <p class="muted">"{street.length} m · {street.door_count.with_noun("door", "doors")}"</p>
     <p class="row">
       if street.published is some(plan) {
@@ -46,6 +49,11 @@ view StreetRow(street: ListedStreet) {
         }
       } else {
         "Nothing is published yet."
+      }
+      if street.knock_count > 0 {
+        <a class="blocked" href="/streets/{street.id}/knocks">
+          "{street.knock_count.with_noun("door", "doors")} to knock on"
+        </a>
       }
     </p>
   </li>

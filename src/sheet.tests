@@ -1,0 +1,43 @@
+import calls { Seen }
+import test_tabs { css }
+import server/scenarios
+import ../share/plan { wednesday }
+import ./main { play }
+import ./mill_lane { ask_for, mill_lane }
+import ./people { invited }
+import ./plans { odd_side_on }
+import ./requests
+
+with scenarios
+
+test "the foreman gets the published times in working order, and no reasons" with test_tabs {
+  play(() => {
+    lane = mill_lane()
+    var published = odd_side_on(4)
+    (published.even.pause_at, published.even.pause) = (150, 30)
+    lane.publish(published)
+    lane.save_draft(wednesday())
+    ann = lane.resident("ann", "1")
+    lane.answer(ask_for(ann, 4, "12:00", "13:00").id, :promise)
+    lane.answer(ask_for(ann, 5, "09:00", "10:00").id, :offer_parking, "By the hospice")
+    ann.send(Server.requests.cancel(Seen.of(ask_for(ann, 4, "16:00", "17:00"))))
+
+    fred = invited("fred", :foreman).0.open_tab("/")
+    expect fred.texts(css(".streets .swatch")) == ["Odd side Thu 4 Mar", "Even side Wed 3 Mar"]
+    fred.click("Mill Lane")
+    expect fred.texts(css(".run h2"))
+      == ["Even side, Wednesday 3 March", "Odd side, Thursday 4 March"]
+    expect fred.texts(css(".run hgroup p"))[0]
+      == "Start at 12:00 from the high numbers, at 100 m an hour. Pause for 30 min at 150 m, from 13:30. Allow 2 h to cool."
+    expect fred.texts(css("td.door")) == ["4", "2", "1", "3", "5"]
+    expect fred.texts(css("td.closed"))
+      == ["13:00–15:30", "14:30–17:00", "08:30–11:00", "09:30–12:00", "10:30–13:00"]
+    expect fred.texts(css(".visit"))
+      == ["Keep open 12:00–13:00", "Parking elsewhere Fri 5 Mar, 09:00–10:00"]
+    for secret in ["Insulin", "hospice"] { expect not fred.received_text().contains(secret) }
+
+    fred.visit("/streets/{lane.id}/plan")
+    expect fred.is_visible("Back to the start")
+    expect ann.send(Server.sheet.runs(lane.id)) fails e and e.kind is :forbidden
+  })
+}
