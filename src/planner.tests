@@ -121,3 +121,16 @@ test "work can't resume before the rain, and a shift can be reverted" with test_
     expect cora.is_visible("This is the plan that residents have.") and cora.is_disabled("Publish…")
   })
 }
+
+test "Find a fit moves the controls, and says when it can do no more" with test_tabs {
+  play(() => {
+    lane = mill_lane()
+    lane.publish(wednesday())
+    _ = ask_for(lane.resident("ann", "1"), 3, "08:00", "09:00")
+    cora = lane.open_planner()
+    cora.click("Find a fit")
+    expect cora.value("Start") == "510" and cora.is_visible("1 of 1 request clear")
+    cora.click("Find a fit")
+    expect cora.is_visible("No better fit was found for the odd side on that day.")
+  })
+}

@@ -1,7 +1,8 @@
 // How each request would fare under the plan that a coordinator is trying.
+import ../../share/fitting { Need }
 import ../../share/plan { Plan }
 import ../../share/publishing
-import ../../share/street { DoorDetails }
+import ../../share/street { DoorDetails, Side }
 import ../../src/plans { Board }
 import ../../src/requests { FullRequest }
 
@@ -42,4 +43,14 @@ pub fn changed_doors(trial: Plan, board: Board) -> List<DoorDetails> {
   board.doors.filter(door => {
     told.plan.closure(board.length, door.spot) != trial.closure(board.length, door.spot)
   })
+}
+
+pub fn suggestion(all: [FullRequest], trial: Plan, side: Side, board: Board) -> Plan {
+  needs = all.map(it => Need {
+    spot: it.door.spot,
+    window: it.window,
+    is_promised: it.status is :promised,
+  })
+
+  fitting.suggest(trial, side, board.length, needs)
 }

@@ -1,6 +1,7 @@
 // Where a coordinator tries out a plan. It all follows the controls as they move, before any save.
 import editing { Draft }
 import widgets/tabs
+import widgets/toasts
 import ../../share/street { Side }
 import ../../src/plans
 import ../../src/requests
@@ -29,6 +30,15 @@ view PlannerScreen(id: Text) at "/streets/{id}/plan" in StreetLayout {
   live trial = @draft.value() else @board.draft
   live current = outlook.current(@all, @board)
   live obstacle = outlook.obstacle(@current, @trial, @board)
+
+  fn suggest() {
+    better = outlook.suggestion(@current, @trial, @side, @board)
+    if better == @trial {
+      return toasts.show("No better fit was found for the {@side.name} side on that day.")
+    }
+
+    @draft.set(better)
+  }
 
   <div class="planner">
     <figure>
@@ -70,6 +80,14 @@ view PlannerScreen(id: Text) at "/streets/{id}/plan" in StreetLayout {
         }
       </tabs.Panel>
       <div class="row tools">
+        <button
+          type="button"
+          class="small"
+          data-tip="Try other starts, directions and pauses for this side"
+          on.click={suggest()}
+        >
+          "Find a fit"
+        </button>
         <button type="button" class="small" on.click={@is_raining = true}>"Rain day…"</button>
         if @board.published is some(edition) and edition.plan != @trial {
           <button

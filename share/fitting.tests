@@ -1,0 +1,33 @@
+import ./clock { span }
+import ./plan { wednesday }
+
+fn need_at(metres: Metres, from: Str, until: Str, is_promised: Bool = false) -> Need {
+  Need { spot: Spot { side: :odd, metres }, window: span(3, from, until), is_promised }
+}
+
+fn odd_side_for(needs: [Need]) -> Pass {
+  suggested = suggest(wednesday(), :odd, 300, needs)
+  expect suggested.even == wednesday().even and suggested.flaw(300) is none
+  suggested.odd
+}
+
+test "a plan is left alone if nothing is blocked, or nothing can be done" {
+  expect odd_side_for([]) == wednesday().odd
+  expect odd_side_for([need_at(50, "15:00", "16:00")]) == wednesday().odd
+  expect odd_side_for([need_at(50, "05:00", "23:00")]) == wednesday().odd
+}
+
+test "the smallest change that clears a request is chosen" {
+  expect odd_side_for([need_at(50, "08:00", "09:00")]) == Pass { ..wednesday().odd, start: 510 }
+}
+
+test "a pause clears a request where a later start would break a promise" {
+  needs = [need_at(50, "11:00", "15:00", is_promised: true), need_at(250, "07:00", "11:00")]
+  expect odd_side_for(needs) == Pass { ..wednesday().odd, pause_at: 245, pause: 30 }
+}
+
+test "one promise isn't traded for two others" {
+  early = need_at(0, "05:00", "08:30", is_promised: true)
+  kept = need_at(0, "10:30", "23:00", is_promised: true)
+  expect odd_side_for([early, early, kept]) == wednesday().odd
+}
