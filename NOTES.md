@@ -43,3 +43,4 @@
 - The first plan puts no door on the list to knock on, since the letters announce it. After a change, a door stays there until it's told, has a card left, or says online that it has seen the times. That's so even if they change back.
 - A rain day moves that day's work, and any that follows, by the same number of days. That can land on a weekend.
 - Find a fit changes one side's start (by up to three hours, and not to before 07:00), direction and pause. It never shortens a pause, and may miss a fit that exists.
+- Everyone in a household is emailed when its times are published or changed, and when a request is answered. The email has only a link.

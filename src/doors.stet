@@ -78,6 +78,7 @@ fn check_fits(db: State, id: Str, door: Door) {
 export mutation correct(
   _: Staff,
   edit db: State,
+  edit tx: Tx,
   id: Text,
   change: Edit<DoorDetails>,
 ) -> DoorDetails {
@@ -85,10 +86,10 @@ export mutation correct(
   details = change.over(saved.details())
   door = Door { ..saved, number: details.number, spot: details.spot }
   check_fits(db, id, door)
-  told = db.closure_at(id)
+  was = db.closure_at(id)
   db.doors.put(id, door)
   promises.check_kept(db, db.requests_from(id))
-  if told is some(was) { knocks.note_change(edit db, id, was) }
+  knocks.note_change(edit db, edit tx, id, was)
   details
 }
 

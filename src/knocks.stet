@@ -1,18 +1,24 @@
 // The doors to knock on, because their published times have changed.
 import calls { Seen }
-import server/backend { User }
+import server/backend { Tx, User }
 import ../share/clock { Span }
 import ../share/knock { News, Outcome }
 import ../share/street { DoorDetails }
 import ./access
+import ./news_mail
 import ./state { Knock, State }
 
 // `clashes` has the times that the household asked for, and that its new closure blocks.
 pub data ListedKnock { door: DoorDetails, news: News, clashes: List<Span> }
 
-// Puts a door on the list, if its closure is no longer what it `was`.
-pub fn note_change(edit db: State, door_id: Str, was: Span) {
-  if db.closure_at(door_id) != was { db.knocks.put(door_id, Knock { was, outcome: :to_knock }) }
+// Lets a household know if its closure is no longer what it `was`. Its first needs no knock, since
+// nobody there has been told anything else.
+pub fn note_change(edit db: State, edit tx: Tx, door_id: Str, was: Span?) {
+  if db.closure_at(door_id) == was { return }
+  news_mail.tell_household(db, edit tx, door_id)
+  if was is some(told) {
+    db.knocks.put(door_id, Knock { was: told, outcome: :to_knock })
+  }
 }
 
 pub fn news_for(db: State, door_id: Str) -> News? {

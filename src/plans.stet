@@ -1,6 +1,6 @@
 // A street's private draft, and publishing it.
 import calls { Edit, Seen }
-import server/backend { Now, Staff }
+import server/backend { Now, Staff, Tx }
 import ../share/clock { LocalTime }
 import ../share/plan { Plan }
 import ../share/publishing { Edition, Note }
@@ -45,29 +45,27 @@ export mutation save_draft(_: Staff, edit db: State, street_id: Text, change: Ed
 export mutation publish(
   _: Staff,
   edit db: State,
-  now: Now,
+  edit tx: Tx,
   street_id: Text,
   seen: Seen<Proposal>,
   note: Note,
 ) {
   draft = db.draft(street_id)
   seen.check_unchanged(Proposal { draft, replaces: db.published.get(street_id)?.number })
-  publish_plan(edit db, now, street_id, draft, note)
+  publish_plan(edit db, edit tx, street_id, draft, note)
 }
 
-pub fn publish_plan(edit db: State, now: Moment, street_id: Str, draft: Plan, note: Note) {
+pub fn publish_plan(edit db: State, edit tx: Tx, street_id: Str, draft: Plan, note: Note) {
   (street, previous) = (db.street(street_id), db.published.get(street_id))
-  today = street.local_time(now).day
+  today = street.local_time(tx.now).day
   if publishing.obstacle(draft, previous?.plan, street.length, today) is some(obstacle) {
     fail calls.invalid(obstacle)
   }
 
   db.published.put(street_id, Edition { number: (previous?.number else 0) + 1, plan: draft, note })
   promises.check_kept(db, db.requests_on(street_id))
-
-  // Nobody has been told anything else before the first edition.
-  told = previous else return
   for (door_id, door) in db.doors_along(street_id) {
-    knocks.note_change(edit db, door_id, told.plan.closure(street.length, door.spot))
+    was = previous.map(told => told.plan.closure(street.length, door.spot))
+    knocks.note_change(edit db, edit tx, door_id, was)
   }
 }

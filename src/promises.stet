@@ -5,6 +5,7 @@ import server/backend { Staff, Tx, User }
 import server/private_rows { Private }
 import ../share/request { Answer, Remark, Reply }
 import ./access
+import ./news_mail
 import ./requests { FullRequest }
 import ./state { Reasons, Request, State }
 
@@ -44,6 +45,8 @@ pub fn give_answer(user: User, edit db: State, edit tx: Tx, id: Str, given: Answ
     ..reasons,
     replies: reasons.replies + [reply],
   }))
+
+  news_mail.tell_household(db, edit tx, saved.door_id)
 }
 
 // Refuses a change that has broken a promise among these requests, so none of it is saved.

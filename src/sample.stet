@@ -36,7 +36,7 @@ export mutation load(staff: Staff, edit db: State, edit tx: Tx, zone: Text) -> T
 
   day = db.draft(street_id).even.day
   db.drafts.put(street_id, plan_for(day))
-  plans.publish_plan(edit db, tx.now, street_id, plan_for(day), "")
+  plans.publish_plan(edit db, edit tx, street_id, plan_for(day), "")
   for need in Need.all {
     add_need(User.of_staff(staff), edit db, edit tx, street_id, day, need)
   }

@@ -18,6 +18,7 @@ pub view RainDialog(trial: Plan, today: Date, on.shift: Plan, on.close) {
   }
 
   <Modal title="A rain day" on.close={on.close()}>
+    // allow(unchecked-edit): The form only suggests a day.
     <form on.submit={shift(form)}>
       <div class="fields">
         <label>

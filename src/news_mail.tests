@@ -1,0 +1,30 @@
+import server/scenarios { checkpoint, wait }
+import ../share/plan { wednesday }
+import ./main { play }
+import ./mill_lane { ask_for, mill_lane }
+import ./plans { odd_side_on }
+
+// Returns how many mails Ann and Bo get because of a step.
+fn mails_from(step: fn()) -> (Int, Int) {
+  since = checkpoint()
+  step()
+  wait(1m)
+  (
+    since.outgoing_calls("MAIL ann@example.com").size,
+    since.outgoing_calls("MAIL bo@example.com").size,
+  )
+}
+
+test "a household is mailed about its own times and answers, and nothing else" with scenarios {
+  play(() => {
+    lane = mill_lane()
+    (ann, _) = (lane.resident("ann", "1"), lane.resident("bo", "2"))
+    id = ask_for(ann, 5, "09:00", "10:00").id
+    expect mails_from(() => lane.save_draft(wednesday())) == (0, 0)
+    expect mails_from(() => lane.publish(wednesday())) == (1, 1)
+    expect mails_from(() => lane.publish(odd_side_on(4))) == (1, 0)
+    expect mails_from(() => lane.answer(id, :promise)) == (1, 0)
+    expect mails_from(() => { expect lane.publish(odd_side_on(5)) fails _ }) == (0, 0)
+    expect mails_from(() => lane.answer(id, :withdraw, "Rain")) == (1, 0)
+  })
+}
