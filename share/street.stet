@@ -17,6 +17,8 @@ pub table Side | title: Str {
 // Where a driveway meets the street.
 pub data Spot { side: Side, metres: Metres }
 
+pub const max_doors = 400
+
 // A house's number, or its name.
 pub type DoorNumber = Text
   where not it.is_blank() and it.char_count() <= 30,

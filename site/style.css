@@ -18,6 +18,7 @@ h1, h2, h3 { font-family: var(--font-heading); font-weight: 400; letter-spacing:
 h1 { font-size: clamp(2rem, 6vw, 2.6rem); line-height: 1.1 }
 h2 { font-size: 1.55rem; line-height: 1.2 }
 h3 { font-size: 1.25rem }
+:is(.closure, .verdict, .ruled, .letter, .request) p { margin-block: 0 }
 .lead { font: 1.3rem/1.45 var(--font-heading) }
 .eyebrow { font: 600 0.75rem/1.4 var(--font-sans); letter-spacing: 0.1em; text-transform: uppercase; color: var(--muted-foreground) }
 
@@ -54,6 +55,7 @@ td.door { font: 1.2rem var(--font-heading) }
 blockquote { font: italic 1.1rem/1.4 var(--font-heading); color: inherit; overflow-wrap: anywhere }
 
 .closure { display: grid; gap: 0.6rem }
+.closure blockquote { padding: 0; border: 0 }
 .closure .day { font: clamp(1.6rem, 6vw, 2.4rem)/1.1 var(--font-heading) }
 .closure .hours { font: clamp(3rem, 16vw, 6rem)/1 var(--font-heading); letter-spacing: -0.03em }
 
@@ -84,13 +86,16 @@ blockquote { font: italic 1.1rem/1.4 var(--font-heading); color: inherit; overfl
 .reply.earlier.is-promised p { text-decoration: line-through }
 .news { justify-content: space-between; padding: 0.75rem 1rem; border: 1px solid var(--blocked) }
 .news strong { color: var(--blocked) }
+.knocks { max-width: 52rem }
 .knock { display: flex; flex-wrap: wrap; gap: 0.5rem 1rem; align-items: center; break-inside: avoid }
 .knock h3 { min-width: 3.5rem; font-size: 2rem; color: var(--side) }
+.knock h3 + div { flex: 1 1 13rem }
 .knock strong { font: 1.25rem var(--font-heading) }
 .knock.done, .knock.done h3 { color: var(--muted-foreground) }
+.run hgroup p { min-height: 2lh }
 .runs { display: grid; grid-template-columns: repeat(auto-fit, minmax(min(28rem, 100%), 1fr)); gap: 3rem; align-items: start }
 td.closed { font: 1.2rem var(--font-heading) }
-.visit { color: var(--muted-foreground) }
+.visit { margin-block: 0.2rem; color: var(--muted-foreground) }
 .visit span { display: inline-block }
 .visit.is-promised { font-weight: 700; color: var(--clear) }
 

@@ -3,7 +3,7 @@ import calls { Edit, Seen }
 import unicode
 import server/backend { Staff, Tx, User }
 import server/private_rows { Private }
-import ../share/street { DoorDetails }
+import ../share/street { DoorDetails, max_doors }
 import ./access
 import ./account
 import ./door_codes
@@ -12,8 +12,6 @@ import ./mail_settings
 import ./promises
 import ./state { Door, State }
 import ./survey
-
-const max_doors = 400
 
 // `people` has the names of those who have used the code.
 pub data ListedDoor { key id: Text, details: DoorDetails, code: Text, people: List<Text> }

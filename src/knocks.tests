@@ -80,8 +80,7 @@ test "the foreman works through the list, and a resident saves him a call" with 
     expect fred.texts(css("main h2")) == ["3 doors to knock on"]
     expect fred.texts(css(".knock del"))[1] == "Wed 3 Mar, 09:30–12:00"
     expect fred.texts(css(".knock strong"))[1] == "Thu 4 Mar, 09:30–12:00"
-    expect fred.texts(css(".knock .blocked"))
-      == ["They asked for 09:00–09:30, which is now blocked."]
+    expect fred.texts(css(".knock .blocked")) == ["They asked for 09:00–09:30, which this blocks."]
     fred.click("Told door 3")
     fred.click("Left a card at door 5")
     expect fred.texts(css("nav .badge")) == ["1"]

@@ -2,6 +2,7 @@ import calls { Seen }
 import test_tabs { css }
 import server/scenarios
 import ../share/plan { wednesday }
+import ./doors
 import ./main { play }
 import ./mill_lane { ask_for, mill_lane }
 import ./people { invited }
@@ -39,5 +40,18 @@ test "the foreman gets the published times in working order, and no reasons" wit
     fred.visit("/streets/{lane.id}/plan")
     expect fred.is_visible("Back to the start")
     expect ann.send(Server.sheet.runs(lane.id)) fails e and e.kind is :forbidden
+  })
+}
+
+test "the sheet has every door of the fullest street" with test_tabs {
+  set_time_limit(2m)
+  play(() => {
+    lane = mill_lane()
+    flats = List.filled_by(395, index => "Flat {index}, {index / 2}, odd")
+    lane.cora.send(Server.doors.add(lane.id, flats.join("\n")))
+    expect lane.cora.send(Server.doors.add(lane.id, "7, 7")) fails e
+      and e.message == "A street can have up to 400 doors."
+    lane.publish(wednesday())
+    expect lane.cora.open_tab("/streets/{lane.id}/sheet").count(css("td.door")) == 400
   })
 }

@@ -18,8 +18,8 @@ pub view AskDialog(title: Str, day: Date, on.close, children: view()) {
       }
     >
       children()
+      <Field label="Which day" name="day" type="date" value={day} required/>
       <div class="fields">
-        <Field label="Which day" name="day" type="date" value={day} required/>
         <Field label="From" name="from" type="time" required/>
         <Field label="Until" name="until" type="time" required/>
       </div>

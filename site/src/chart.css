@@ -28,3 +28,4 @@ polygon.outline { fill: none; stroke: var(--side); stroke-dasharray: 4 5; opacit
 .legend .promised { background: currentColor }
 .legend .parked { border-style: dotted }
 .legend .outline { height: 4px; border-style: dashed none none }
+.legend .hint { flex-basis: 100%; font: italic 0.95rem/2 var(--font-heading) }

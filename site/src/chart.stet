@@ -154,5 +154,8 @@ pub view Legend() {
     <li><i class="parked"></i>"Parking offered"</li>
     <li class="blocked">"✕ Blocked"</li>
     <li><i class="outline"></i>"As published"</li>
+    <li class="hint">
+      "Drag a band to move its start, or choose a stroke to answer it. Only its own side's band blocks a stroke."
+    </li>
   </ul>
 }

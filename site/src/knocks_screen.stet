@@ -7,7 +7,7 @@ view KnocksScreen(id: Text) at "/streets/{id}/knocks" in StreetLayout {
   live listed = await Server.knocks.list(id)
   live left = @listed.count(it => it.news.outcome is :to_knock)
 
-  <header>
+  <header class="knocks">
     <hgroup>
       <h2>
         if @left == 0 {
@@ -22,7 +22,7 @@ view KnocksScreen(id: Text) at "/streets/{id}/knocks" in StreetLayout {
     </hgroup>
     if @left > 0 { <button on.click={Window.print()}>"Print"</button> }
   </header>
-  <ul class="ruled">
+  <ul class="ruled knocks">
     for call in @listed key call.news.door_id { <KnockRow call={call}/> }
   </ul>
 }
@@ -41,7 +41,7 @@ view KnockRow(call: ListedKnock) {
       <p><strong>{call.news.now.day_and_hours()}</strong></p>
       <p class="muted">"Was " <del>{call.news.was.day_and_hours()}</del></p>
       for index, clash in call.clashes key index {
-        <p class="blocked">"They asked for {clash.hours()}, which is now blocked."</p>
+        <p class="blocked">"They asked for {clash.hours()}, which this blocks."</p>
       }
     </div>
     <div class="row end">

@@ -4,7 +4,7 @@ import extra/data_table { column }
 import ../../share/clock { clock_time, length_of_time, long_day }
 import ../../share/plan { Pass }
 import ../../share/request { Status }
-import ../../share/street { Length }
+import ../../share/street { Length, max_doors }
 import ../../src/sheet { Run, Stop }
 import ../../src/streets
 import ./street_layout { StreetLayout }
@@ -33,7 +33,8 @@ view RunTable(one: Run, length: Length) {
     column("visits", "Access", cell_class: "wrap", has_data: false),
   ]
   live rows = one.stops.map(stop => StopRow { number: stop.number, closed: stop.closure.hours() })
-  live table = data_table.table(@rows, row => row.number, @columns, is_paged: false)
+  live table =
+    data_table.table(@rows, row => row.number, @columns, data_table.Query { page_size: max_doors })
 
   <section class="run stack">
     <hgroup>
