@@ -43,7 +43,7 @@ form.short { max-width: 26rem }
 .streets h2 a { color: inherit; text-decoration-color: var(--border) }
 td.door { font: 1.2rem var(--font-heading) }
 .code { font-family: ui-monospace, "Liberation Mono", monospace; letter-spacing: 0.06em }
-.letters { display: grid; grid-template-columns: repeat(auto-fill, minmax(min(20rem, 100%), 1fr)) }
+.letters { display: grid; grid-template-columns: repeat(auto-fill, minmax(min(22rem, 100%), 1fr)) }
 .letter { margin: 0 -1px -1px 0; padding: 1.75rem; border: 1px dashed var(--muted-foreground); break-inside: avoid }
 .letter .code { font-size: 1.5rem }
 .odd { --side: var(--odd) }

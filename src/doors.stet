@@ -3,6 +3,7 @@ import calls { Edit, Seen }
 import unicode
 import server/backend { Staff, Tx, User }
 import server/private_rows { Private }
+import ../share/clock { Span }
 import ../share/street { DoorDetails, max_doors }
 import ./access
 import ./account
@@ -14,13 +15,20 @@ import ./state { Door, State }
 import ./survey
 
 // `people` has the names of those who have used the code.
-pub data ListedDoor { key id: Text, details: DoorDetails, code: Text, people: List<Text> }
+pub data ListedDoor {
+  key id: Text,
+  details: DoorDetails,
+  closure: Span?,
+  code: Text,
+  people: List<Text>,
+}
 
 fn listed(db: State, staff: Staff, id: Str, door: Door) -> ListedDoor {
   code = db.codes.get(id) else panic("every door has a code")
   ListedDoor {
     id,
     details: door.details(),
+    closure: db.closure_at(id),
     code: access.unseal(db, User.of_staff(staff), code) else panic("staff are coordinators"),
     people: db.household(id).map(user_id => account.name_of(db, user_id)),
   }

@@ -1,11 +1,13 @@
 import calls { Seen }
 import test_tabs { css, open_tab }
 import server/scenarios
+import ../share/plan { wednesday }
 import ./account { join_by_form, joined }
 import ./doors
 import ./main { play }
 import ./mill_lane { mill_lane }
 import ./people { invited }
+import ./plans { odd_side_on }
 
 with scenarios
 
@@ -58,5 +60,15 @@ test "the foreman can't get a code, or use one that he's seen on a letter" {
     (lane, (fred, _)) = (mill_lane(), invited("fred", :foreman))
     expect fred.send(Server.doors.list(lane.id)) fails e and e.kind is :forbidden
     expect fred.send(Server.home.open(lane.door("1").code)) fails e and e.kind is :forbidden
+  })
+}
+
+test "a letter has the published times, for a household that never signs in" with test_tabs {
+  play(() => {
+    lane = mill_lane()
+    lane.publish(wednesday())
+    lane.save_draft(odd_side_on(5))
+    letters = lane.cora.open_tab("/streets/{lane.id}/letters")
+    expect letters.texts(css(".letter .lead"))[1] == "Wednesday 3 March, 09:30–12:00"
   })
 }

@@ -1,4 +1,5 @@
 // A letter for each door, to print and cut out.
+import ../../share/clock { long_day }
 import ../../share/street { address }
 import ../../src/doors
 import ../../src/streets
@@ -10,7 +11,10 @@ view LettersScreen(id: Text) at "/streets/{id}/letters" in StreetLayout {
   live site_url = await Server.doors.site_url()
 
   <div class="row screen-only">
-    <p class="muted">"A code opens that household's requests, so deliver each letter sealed."</p>
+    <p class="muted">
+      "A code opens that household's requests, so deliver each letter sealed."
+      if @about.published is none { " Once you've published a plan, they'll have its times too." }
+    </p>
     <button class="primary end" on.click={Window.print()}>"Print"</button>
   </div>
   if @listed.is_empty() {
@@ -20,8 +24,12 @@ view LettersScreen(id: Text) at "/streets/{id}/letters" in StreetLayout {
     for door in @listed {
       <article class="letter stack">
         <h2>{address(door.details.number, @about.name)}</h2>
+        <p>"Your street is being resurfaced, which will close your driveway for a few hours."</p>
+        if door.closure is some(closure) {
+          <p class="lead">"{long_day(closure.day)}, {closure.hours()}"</p>
+        }
         <p>
-          "Your street is being resurfaced, and your driveway will be closed for a few hours. To see when, or to ask for access for a delivery or a carer, go to "
+          "For the latest times, or to ask for access for a delivery or a carer, go to "
           <strong>{@site_url}</strong>
           " and enter this code."
         </p>
