@@ -80,7 +80,7 @@ pub fn Plan.closure(self, length: Length, spot: Spot) -> Span {
   spec pass = if spot.side is :odd { @odd } else { @even }
   spec tacked = exact_arrival(pass, length, spot.metres)
   spec cooled = tacked + (30 + pass.cooling) * pass.pace
-  spec is_on_street = spot.metres <= length and pass.pause_at <= length
+  spec is_on_street = spot.metres <= length and (pass.pause == 0 or pass.pause_at <= length)
 
   claim result.day == pass.day
 
@@ -125,7 +125,7 @@ pub fn Pass.reopening(self, length: Length) -> Int { @closure(length, @far_end(l
 pub fn Plan.flaw(self, length: Length) -> Text? {
   for side in Side.all {
     pass = @pass(side)
-    if pass.pause_at > length {
+    if pass.pause > 0 and pass.pause_at > length {
       return "The {side.name} side's pause is beyond the street's end."
     }
 

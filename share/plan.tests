@@ -48,7 +48,7 @@ test "a side has to reopen by midnight, and pause on the street" {
   expect plan.flaw(300) is none
   plan.even.cooling = 151
   expect plan.flaw(300) == "The even side would still be closed after midnight."
-  plan.odd.pause_at = 301
+  (plan.odd.pause_at, plan.odd.pause) = (301, 5)
   expect plan.flaw(300) == "The odd side's pause is beyond the street's end."
 }
 

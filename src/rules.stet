@@ -120,11 +120,11 @@ pub State is saved_state.Stored {
 
     checks.guard_rule("no door is moved so that its promise is broken", doors_fit)
 
-    same_lengths = after.streets.all_changes(before.streets, (_, was, now) => {
-      was is none or was?.length == now?.length
+    same_lengths = after.streets.all_changes(before.streets, (id, was, now) => {
+      was is none or was?.length == now?.length or not after.published.has(id)
     })
 
-    checks.guard_rule("a street keeps the length that its closures come from", same_lengths)
+    checks.guard_rule("a street with a published plan keeps its length", same_lengths)
   }
 }
 

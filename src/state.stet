@@ -23,7 +23,7 @@ pub type UserName = Text
   where not it.is_blank() and it.char_count() <= 100, "Enter a name of up to 100 characters."
 
 // `zone` names the street's time zone, as in Europe/London.
-pub data Street { name: StreetName, length: Length, zone: Text }
+pub data Street { name: StreetName, length: Length, zone: Text, is_finished: Bool = false }
 
 pub fn Street.local_time(self, now: Moment) -> LocalTime {
   local = (tzdata.load(@zone) else panic("a zone is checked before it's saved")).to_local(now)

@@ -1,5 +1,5 @@
 // The streets that are being resurfaced.
-import calls
+import calls { Edit }
 import tzdata
 import server/backend { Staff, Tx, User }
 import ../share/plan { Plan, first_draft }
@@ -7,22 +7,29 @@ import ../share/street { Length, StreetName }
 import ./access
 import ./state { State, Street }
 
+pub data StreetDetails { name: StreetName, length: Length, zone: Text, is_finished: Bool }
+
 pub data ListedStreet {
   key id: Text,
-  name: Text,
-  length: Length,
+  details: StreetDetails,
   door_count: Int,
+  waiting_count: Int,
   knock_count: Int,
   published: Plan?,
+}
+
+fn details_of(street: Street) -> StreetDetails {
+  Street { name, length, zone, is_finished } = street
+  StreetDetails { name, length, zone, is_finished }
 }
 
 fn listed(db: State, id: Str, street: Street) -> ListedStreet {
   door_ids = db.doors.all_with_key(it => it.street, id).keys()
   ListedStreet {
     id,
-    name: street.name,
-    length: street.length,
+    details: details_of(street),
     door_count: door_ids.size,
+    waiting_count: db.requests_on(id).count(it => it.status is :waiting),
     knock_count: door_ids.count(door_id => db.knocks.get(door_id)?.outcome == :to_knock),
     published: db.published.get(id)?.plan,
   }
@@ -46,12 +53,40 @@ export mutation add(
   length: Length,
   zone: Text,
 ) -> Text {
-  if tzdata.load(zone) is none {
-    fail calls.invalid("Enter a time zone such as Europe/London.", field: "zone")
-  }
-
+  check_zone(zone)
   (id, street) = (tx.new_id(), Street { name, length, zone })
   db.streets.insert(id, street)
   db.drafts.insert(id, first_draft(street.local_time(tx.now).day, length))
   id
+}
+
+export mutation update(
+  _: Staff,
+  edit db: State,
+  id: Text,
+  change: Edit<StreetDetails>,
+) -> StreetDetails {
+  saved = db.street(id)
+  details = change.over(details_of(saved))
+  StreetDetails { name, length, zone, is_finished } = details
+  check_zone(zone)
+  if length != saved.length { check_new_length(db, id, length) }
+  db.streets.put(id, Street { name, length, zone, is_finished })
+  details
+}
+
+fn check_zone(zone: Str) {
+  if tzdata.load(zone) is none {
+    fail calls.invalid("Enter a time zone such as Europe/London.", field: "zone")
+  }
+}
+
+fn check_new_length(db: State, id: Str, length: Length) {
+  if db.published.has(id) {
+    fail calls.invalid("The published times depend on this, so it can't change.", field: "length")
+  }
+
+  if db.doors_along(id).any(((_, door)) => door.spot.metres > length) {
+    fail calls.invalid("Some of its doors are further along than that.", field: "length")
+  }
 }

@@ -1,7 +1,9 @@
 import test_tabs { css }
 import server/scenarios
+import ../share/plan { wednesday }
 import ./account { joined, signed_in }
 import ./main { play }
+import ./mill_lane { ask_for, mill_lane }
 import ./people { invited }
 
 with scenarios
@@ -33,5 +35,39 @@ test "a foreman can list streets but not add one, and a resident can do neither"
     for person in [foreman, ann] {
       expect person.send(Server.streets.add("Mine", 300, "UTC")) fails e and e.kind is :forbidden
     }
+  })
+}
+
+test "a street can be corrected and put away, but keeps its length once published" with test_tabs {
+  play(() => {
+    lane = mill_lane()
+    tab = lane.cora.open_tab("/streets")
+    tab.click("Edit Mill Lane")
+    tab.type("Length in metres", "249")
+    tab.click("Save")
+    expect tab.is_visible("Some of its doors are further along than that.")
+    tab.type("Length in metres", "250")
+    tab.click("Save")
+    expect tab.is_visible("250 m · 5 doors")
+
+    lane.publish(wednesday())
+    tab.click("Edit Mill Lane")
+    tab.type("Length in metres", "400")
+    tab.click("Save")
+    expect tab.is_visible("The published times depend on this, so it can't change.")
+    tab.type("Length in metres", "250")
+    tab.click("Put it away with the finished streets")
+    tab.click("Save")
+    expect tab.is_visible("Finished streets") and not tab.is_visible("Edit Mill Lane")
+  })
+}
+
+test "the list counts just the requests that have had no answer" with test_tabs {
+  play(() => {
+    lane = mill_lane()
+    ann = lane.resident("ann", "1")
+    for day in [3, 4] { _ = ask_for(ann, day, "09:00", "10:00") }
+    lane.answer(ask_for(ann, 5, "09:00", "10:00").id, :promise)
+    expect lane.cora.open_tab("/streets").is_visible("2 requests waiting")
   })
 }

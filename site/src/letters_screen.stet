@@ -23,7 +23,7 @@ view LettersScreen(id: Text) at "/streets/{id}/letters" in StreetLayout {
   <div class="letters">
     for door in @listed {
       <article class="letter stack">
-        <h2>{address(door.details.number, @about.name)}</h2>
+        <h2>{address(door.details.number, @about.details.name)}</h2>
         <p>"Your street is being resurfaced, which will close your driveway for a few hours."</p>
         if door.closure is some(closure) {
           <p class="lead">"{long_day(closure.day)}, {closure.hours()}"</p>

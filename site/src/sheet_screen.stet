@@ -20,7 +20,7 @@ view SheetScreen(id: Text) at "/streets/{id}/sheet" in StreetLayout {
     <p class="empty">"The sheet will be here once a plan has been published."</p>
   } else {
     <div class="runs">
-      for one in @runs key one.side { <RunTable one={one} length={@about.length}/> }
+      for one in @runs key one.side { <RunTable one={one} length={@about.details.length}/> }
     </div>
     <footer><button on.click={Window.print()}>"Print"</button></footer>
   }

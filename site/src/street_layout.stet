@@ -8,9 +8,9 @@ pub view StreetLayout(id: Text, children: view()) at "/streets/{id}" in Shell {
   live street = await Server.streets.one(id)
   live is_coordinator = await Server.account.is_coordinator()
 
-  <title>{@street.name}</title>
+  <title>{@street.details.name}</title>
   <header class="street-head">
-    <h1>{@street.name}</h1>
+    <h1>{@street.details.name}</h1>
     <nav aria-label="This street" class="screen-only">
       if @is_coordinator {
         <Section id={id} name="plan">"Plan"</Section>

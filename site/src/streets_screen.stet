@@ -6,11 +6,13 @@ import ../../share/street { Side }
 import ../../src/account
 import ../../src/sample
 import ../../src/streets { ListedStreet }
-import ./layout { Field, FormButtons, Modal, Shell }
+import ./layout { Shell }
+import ./street_forms { EditStreet, NewStreet }
 
 view StreetsScreen() at "/streets" in Shell {
   live listed = await Server.streets.list()
   live is_coordinator = await Server.account.is_coordinator()
+  live finished = @listed.filter(it => it.details.is_finished)
   var is_adding = false
 
   action load_sample() {
@@ -29,51 +31,61 @@ view StreetsScreen() at "/streets" in Shell {
     }
   </header>
   if @listed.is_empty() { <p class="empty">"No street has been set up yet."</p> }
-  <ul class="ruled streets">
-    for street in @listed {
-      <StreetRow street={street} opens={if @is_coordinator { "plan" } else { "sheet" }}/>
-    }
-  </ul>
+  <StreetList listed={@listed.filter(it => not it.details.is_finished)} may_plan={@is_coordinator}/>
+  if not @finished.is_empty() {
+    <details>
+      <summary>"Finished streets"</summary>
+      <StreetList listed={@finished} may_plan={@is_coordinator}/>
+    </details>
+  }
   if @is_adding { <NewStreet on.close={@is_adding = false}/> }
 }
 
-// `opens` names the screen that its link leads to.
-view StreetRow(street: ListedStreet, opens: Str) {
+view StreetList(listed: [ListedStreet], may_plan: Bool) {
+  <ul class="ruled streets">
+    for street in listed { <StreetRow street={street} may_plan={may_plan}/> }
+  </ul>
+}
+
+view StreetRow(street: ListedStreet, may_plan: Bool) {
+  live name = street.details.name
+  var is_editing = false
+
   <li>
-    <h2><a href="/streets/{street.id}/{opens}">{street.name}</a></h2>
-    <p class="muted">"{street.length} m · {street.door_count.with_noun("door", "doors")}"</p>
-    <p class="row">
-      if street.published is some(plan) {
-        for side in Side.all {
-          <span class="swatch {side.name}">"{side.title} {short_day(plan.pass(side).day)}"</span>
-        }
-      } else {
-        "Nothing is published yet."
+    <div class="row">
+      <h2><a href="/streets/{street.id}/{if may_plan { "plan" } else { "sheet" }}">{@name}</a></h2>
+      if may_plan {
+        <button class="ghost end" aria-label="Edit {@name}" on.click={@is_editing = true}>
+          "Edit"
+        </button>
       }
-      if street.knock_count > 0 {
-        <a class="blocked" href="/streets/{street.id}/knocks">
-          "{street.knock_count.with_noun("door", "doors")} to knock on"
-        </a>
-      }
+    </div>
+    <p class="muted">
+      "{street.details.length} m · {street.door_count.with_noun("door", "doors")}"
     </p>
+    <Progress street={street}/>
+    if @is_editing {
+      <EditStreet listed={street} on.close={@is_editing = false}/>
+    }
   </li>
 }
 
-view NewStreet(on.close) {
-  <Modal title="A new street" on.close={on.close()}>
-    <form
-      on.submit={
-        // allow(unchecked-edit): The form only suggests this device's time zone.
-        id = await Server.streets.add(form)
-        router.push("/streets/{id}/doors")
+view Progress(street: ListedStreet) {
+  <p class="row">
+    if street.published is some(plan) {
+      for side in Side.all {
+        <span class="swatch {side.name}">"{side.title} {short_day(plan.pass(side).day)}"</span>
       }
-    >
-      <Field label="Name" name="name" required autofocus/>
-      <div class="fields">
-        <Field label="Length in metres" name="length" inputmode="numeric" required/>
-        <Field label="Time zone" name="zone" value={locale.zone_name() else "UTC"} required/>
-      </div>
-      <FormButtons submit="Add" on.close={on.close()}/>
-    </form>
-  </Modal>
+    } else {
+      <span>"Nothing is published yet."</span>
+    }
+    if street.waiting_count > 0 {
+      <strong>"{street.waiting_count.with_noun("request", "requests")} waiting"</strong>
+    }
+    if street.knock_count > 0 {
+      <a class="blocked" href="/streets/{street.id}/knocks">
+        "{street.knock_count.with_noun("door", "doors")} to knock on"
+      </a>
+    }
+  </p>
 }
