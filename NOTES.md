@@ -45,3 +45,4 @@
 - Find a fit changes one side's start (by up to three hours, and not to before 07:00), direction and pause. It never shortens a pause, and may miss a fit that exists.
 - Everyone in a household is emailed when its times are published or changed, and when a request is answered. The email has only a link.
 - A street's length is fixed once it has a published plan. A finished street is put away in the crew's list, and nothing of it is deleted.
+- A request whose time has passed can't be promised or offered parking.

@@ -134,3 +134,15 @@ test "Find a fit moves the controls, and says when it can do no more" with test_
     expect cora.is_visible("No better fit was found for the odd side on that day.")
   })
 }
+
+test "she's asked before she leaves an unsaved draft" with test_tabs {
+  play(() => {
+    cora = mill_lane().open_planner()
+    cora.type("Start", "510")
+    cora.click("Letters")
+    expect cora.address().ends_with("/plan")
+    cora.click("Save draft")
+    cora.click("Letters")
+    expect cora.address().ends_with("/letters")
+  })
+}

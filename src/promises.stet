@@ -3,6 +3,7 @@ import calls { Seen }
 import unicode
 import server/backend { Staff, Tx, User }
 import server/private_rows { Private }
+import ../share/clock { LocalTime }
 import ../share/request { Answer, Remark, Reply }
 import ./access
 import ./news_mail
@@ -24,6 +25,26 @@ export mutation answer(
 
 pub fn give_answer(user: User, edit db: State, edit tx: Tx, id: Str, given: Answer, text: Remark) {
   (saved, reasons) = access.request(db, user, id)
+  now = db.street(saved.street_id).local_time(tx.now)
+  check_answer(saved, given, text, now)
+  answered = Request { ..saved, status: given.status }
+  if db.breaks(answered) {
+    fail calls.invalid(
+      "The published plan closes that driveway then. Publish one that leaves it clear, or offer parking."
+    )
+  }
+
+  reply = Reply { answer: given, text, day: now.day }
+  db.requests.put(id, answered)
+  db.reasons.put(id, Private(saved.door_id, Reasons {
+    ..reasons,
+    replies: reasons.replies + [reply],
+  }))
+
+  news_mail.tell_household(db, edit tx, saved.door_id)
+}
+
+fn check_answer(saved: Request, given: Answer, text: Str, now: LocalTime) {
   if not saved.status.allows(given) {
     fail calls.invalid("“{given.title}” doesn't apply to a request that's “{saved.status.title}”.")
   }
@@ -32,21 +53,9 @@ pub fn give_answer(user: User, edit db: State, edit tx: Tx, id: Str, given: Answ
     fail calls.invalid("Write something for the resident to read.", field: "text")
   }
 
-  answered = Request { ..saved, status: given.status }
-  if db.breaks(answered) {
-    fail calls.invalid(
-      "The published plan closes that driveway then. Publish one that leaves it clear, or offer parking."
-    )
+  if given is :promise | :offer_parking and saved.window.is_over(now) {
+    fail calls.invalid("That time has already passed, so all you can do is close the request.")
   }
-
-  reply = Reply { answer: given, text, day: db.street(saved.street_id).local_time(tx.now).day }
-  db.requests.put(id, answered)
-  db.reasons.put(id, Private(saved.door_id, Reasons {
-    ..reasons,
-    replies: reasons.replies + [reply],
-  }))
-
-  news_mail.tell_household(db, edit tx, saved.door_id)
 }
 
 // Refuses a change that has broken a promise among these requests, so none of it is saved.

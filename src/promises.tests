@@ -1,6 +1,6 @@
 import calls { Edit }
 import tasks
-import server/scenarios
+import server/scenarios { wait }
 import ../share/clock { span }
 import ../share/plan { wednesday }
 import ./doors
@@ -105,5 +105,15 @@ test "if one coordinator promises a time as another publishes over it, just one 
     })
 
     expect (lane.board().published is none) == (lane.request(asked.id).status is :promised)
+  })
+}
+
+test "a time that has passed can't be promised" {
+  play(() => {
+    lane = mill_lane()
+    id = ask_for(lane.resident("ann", "1"), 1, "09:30", "10:00").id
+    wait(1h)
+    expect lane.answer(id, :promise) fails e and e.message.contains("has already passed")
+    lane.answer(id, :close, "Sorry, we saw this too late.")
   })
 }

@@ -1,5 +1,6 @@
 // Where a coordinator tries out a plan. It all follows the controls as they move, before any save.
 import editing { Draft }
+import router
 import widgets/tabs
 import widgets/toasts
 import ../../share/street { Side }
@@ -30,6 +31,12 @@ view PlannerScreen(id: Text) at "/streets/{id}/plan" in StreetLayout {
   live trial = @draft.value() else @board.draft
   live current = outlook.current(@all, @board)
   live obstacle = outlook.obstacle(@current, @trial, @board)
+
+  task guard_draft {
+    run while @trial != @board.draft
+
+    await router.ask_before_leaving("Leave without saving your draft?")
+  }
 
   fn suggest() {
     better = outlook.suggestion(@current, @trial, @side, @board)
