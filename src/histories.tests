@@ -1,0 +1,88 @@
+// Whole histories on the real server, checked only by what the households are shown.
+import server/scenarios { TestClient }
+import ../share/clock { clock_time, march, span }
+import ../share/plan { Direction, Pace, Pass, Start, wednesday }
+import ../share/request { Answer }
+import ../share/street { Side }
+import ./home { Home }
+import ./knocks
+import ./main { play }
+import ./mill_lane { Lane, ask_for, home_of, mill_lane }
+import ./plans { odd_side_on }
+import ./requests
+
+with scenarios
+
+// These are narrow, so that requests and closures often meet.
+type Day = Int where 3 <= it <= 4
+type Hour = Int where 6 <= it <= 18
+type Household = Int where 0 <= it <= 1
+
+type Step =
+  | ask(who: Household, day: Day, hour: Hour)
+  | answer(who: Household, given: Answer)
+  | publish(side: Side, day: Day, start: Start, direction: Direction, pace: Pace)
+
+fn take_step(lane: Lane, homes: [TestClient], step: Step) {
+  match step {
+    :ask(who, day, hour) => {
+      asked = ask_for(homes[who], day, clock_time(hour * 60), clock_time(hour * 60 + 180))
+      lane.answer(asked.id, :promise)
+    }
+    :answer(who, given) => {
+      if homes[who].send(Server.requests.mine()).first() is some(asked) {
+        lane.answer(asked.id, given, "Because")
+      }
+    }
+    :publish(side, day, start, direction, pace) => {
+      var draft = lane.board().published?.plan else wednesday()
+      pass = Pass { day: march(day), start, direction, pace }
+      if side is :odd { draft.odd = pass } else { draft.even = pass }
+      lane.publish(draft)
+    }
+  }
+}
+
+test "nobody is promised a time when they're closed, or has their times changed without a knock" (
+  steps: [Step; 10],
+) {
+  set_time_limit(5m)
+  play(() => {
+    lane = mill_lane()
+    homes = [lane.resident("ann", "1"), lane.resident("bo", "4")]
+    for step in steps {
+      earlier = homes.map(home_of)
+      take_step(lane, homes, step) catch refusal { expect refusal.kind is :invalid }
+      for index, resident in homes { check_household(resident, earlier[index]) }
+    }
+  })
+}
+
+fn check_household(resident: TestClient, earlier: Home) {
+  now = home_of(resident)
+  closure = now.closure else return
+  for asked in resident.send(Server.requests.mine()) {
+    if asked.status is :promised { expect not asked.window.overlaps(closure) }
+  }
+
+  if earlier.closure is some(was) and was != closure {
+    expect now.news?.was == was and now.news?.outcome == :to_knock
+  } else {
+    expect now.news == earlier.news
+  }
+}
+
+test "a plan is published once, with all its knocks, even if the server crashes or its disk fails" {
+  set_time_limit(5m)
+  play(() => {
+    lane = mill_lane()
+    lane.publish(wednesday())
+    lane.save_draft(odd_side_on(4))
+    (same_call, publishing) = (lane.cora.with_header("idempotency-key", "rain"), lane.publishing())
+    _ = simulate(() => same_call.post_call(publishing))
+    same_call.send(publishing)
+    expect lane.board().published?.number == 2
+    expect lane.cora.send(Server.knocks.list(lane.id)).map(it => it.news.was)
+      == [span(3, "08:30", "11:00"), span(3, "09:30", "12:00"), span(3, "10:30", "13:00")]
+  })
+}
