@@ -108,7 +108,10 @@ spec fn exact_arrival(pass: Pass, length: Int, metres: Int) -> Int {
 }
 
 pub fn Plan.blocks(self, length: Length, spot: Spot, window: Span) -> Bool {
-  @closure(length, spot).overlaps(window)
+  claim result
+    == any minute in window.from..window.until { @closure(length, spot).has(window.day, minute) }
+
+  window.overlaps(@closure(length, spot))
 }
 
 fn Pass.far_end(self, length: Length) -> Metres {

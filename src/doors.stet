@@ -48,10 +48,17 @@ export query site_url(_: Staff) -> Text {
 }
 
 export mutation add(_: Staff, edit db: State, edit tx: Tx, street_id: Text, lines: Text) {
-  for details in survey.read_doors(lines) { _ = add_door(edit db, edit tx, street_id, details) }
+  for details in survey.read_doors(lines) {
+    // The doors that were there before stay where they are.
+    invariant every id: Text {
+      (old db).doors.row(id) is none or identical(db.doors.row(id), (old db).doors.row(id))
+    }
+
+    add_door(edit db, edit tx, street_id, details)
+  }
 }
 
-pub fn add_door(edit db: State, edit tx: Tx, street_id: Str, details: DoorDetails) -> Text {
+fn add_door(edit db: State, edit tx: Tx, street_id: Str, details: DoorDetails) {
   if db.doors.count_by(it => it.street, street_id) >= max_doors {
     fail calls.invalid("A street can have up to {max_doors} doors.")
   }
@@ -60,7 +67,6 @@ pub fn add_door(edit db: State, edit tx: Tx, street_id: Str, details: DoorDetail
   check_fits(db, id, door)
   db.doors.insert(id, door)
   issue_code(edit db, edit tx, id)
-  id
 }
 
 fn issue_code(edit db: State, edit tx: Tx, door_id: Str) {
@@ -111,7 +117,7 @@ export mutation remove(staff: Staff, edit db: State, seen: Seen<ListedDoor>) {
   id = seen.value.id
   door = db.doors.get(id) else return
   seen.check_unchanged(listed(db, staff, id, door))
-  if db.requests.count_by(it => it.door, id) > 0 {
+  if not db.requests_from(id).is_empty() {
     fail calls.invalid("Door {door.number} has made requests, so it has to stay.")
   }
 

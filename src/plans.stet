@@ -56,6 +56,15 @@ export mutation publish(
 }
 
 pub fn publish_plan(edit db: State, edit tx: Tx, street_id: Str, draft: Plan, note: Note) {
+  claim if succeeds { db.published.row(street_id)?.plan == draft }
+  claim if succeeds {
+    every id: Text {
+      if db.requests.row(id) is some(asked) and asked.street_id == street_id {
+        not db.breaks(asked)
+      }
+    }
+  }
+
   (street, previous) = (db.street(street_id), db.published.get(street_id))
   today = street.local_time(tx.now).day
   if publishing.obstacle(draft, previous?.plan, street.length, today) is some(obstacle) {

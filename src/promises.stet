@@ -18,12 +18,8 @@ export mutation answer(
   given: Answer,
   text: Remark,
 ) {
-  user = User.of_staff(staff)
-  seen.check_unchanged(requests.in_full(db, user, seen.value.id))
-  give_answer(user, edit db, edit tx, seen.value.id, given, text)
-}
-
-pub fn give_answer(user: User, edit db: State, edit tx: Tx, id: Str, given: Answer, text: Remark) {
+  (user, id) = (User.of_staff(staff), seen.value.id)
+  seen.check_unchanged(requests.in_full(db, user, id))
   (saved, reasons) = access.request(db, user, id)
   now = db.street(saved.street_id).local_time(tx.now)
   check_answer(saved, given, text, now)
@@ -35,11 +31,9 @@ pub fn give_answer(user: User, edit db: State, edit tx: Tx, id: Str, given: Answ
   }
 
   reply = Reply { answer: given, text, day: now.day }
+  owner = db.reasons.get(id)?.owner else panic("they've just been read")
   db.requests.put(id, answered)
-  db.reasons.put(id, Private(saved.door_id, Reasons {
-    ..reasons,
-    replies: reasons.replies + [reply],
-  }))
+  db.reasons.put(id, Private(owner, Reasons { ..reasons, replies: reasons.replies + [reply] }))
 
   news_mail.tell_household(db, edit tx, saved.door_id)
 }

@@ -1,13 +1,13 @@
-// A made-up street to try the app on. It's built by the same steps that a coordinator takes.
+// A made-up street to try the app on.
 import time { Date, TimeOfDay }
-import server/backend { Staff, Tx, User }
+import server/backend { Staff, Tx }
+import server/private_rows { Private }
+import ../share/clock { Minute, Span, minute_of }
 import ../share/plan { Pass, Plan }
-import ../share/request { Answer, Ask, Purpose, Remark }
+import ../share/request { Answer, Purpose, Remark, Reply, Status }
 import ./doors
 import ./plans
-import ./promises
-import ./requests
-import ./state { State }
+import ./state { Reasons, Request, State }
 import ./streets
 
 // Each is asked for on the day of the paving, or the day after, which is `later` 1.
@@ -36,10 +36,24 @@ export mutation load(staff: Staff, edit db: State, edit tx: Tx, zone: Text) -> T
 
   day = db.draft(street_id).even.day
   db.drafts.put(street_id, plan_for(day))
-  plans.publish_plan(edit db, edit tx, street_id, plan_for(day), "")
   for need in Need.all {
-    add_need(User.of_staff(staff), edit db, edit tx, street_id, day, need)
+    // Every new request is on this street, so publishing checks each of the promises.
+    invariant every id: Text {
+      identical(db.requests.row(id), (old db).requests.row(id))
+        or ((old db).requests.row(id) is none
+          and db.requests.row(id) is some(added)
+          and added.street_id == street_id
+          and db.doors.row(added.door_id) is not none)
+    }
+
+    invariant every id: Text {
+      (old db).reasons.row(id) is none or identical(db.reasons.row(id), (old db).reasons.row(id))
+    }
+
+    add_need(edit db, edit tx, street_id, day, need)
   }
+
+  plans.publish_plan(edit db, edit tx, street_id, plan_for(day), "")
 
   street_id
 }
@@ -55,20 +69,32 @@ fn plan_for(day: Date) -> Plan {
   }
 }
 
-fn add_need(user: User, edit db: State, edit tx: Tx, street_id: Str, day: Date, need: Need) {
-  (door_id, _) = db.doors_along(street_id).first_where(((_, door)) => door.number == need.door)
+fn add_need(edit db: State, edit tx: Tx, street_id: Str, day: Date, need: Need) {
+  (door_id, _) = db.doors
+      .all_with_key(it => it.street, street_id)
+      .to_list()
+      .first_where(((_, door)) => door.number == need.door)
     else panic("the sample has that door")
 
-  wanted = Ask {
-    day: day.plus_days(need.later) else day,
-    from: TimeOfDay.parse(need.from) else panic("the sample's times are valid"),
-    until: TimeOfDay.parse(need.until) else panic("the sample's times are valid"),
-    purpose: need.purpose,
-    details: need.details,
+  var reasons = Reasons { purpose: need.purpose, details: need.details }, status = Status.waiting
+  if answer_to(need) is some((answer, text)) {
+    reasons.replies.push(Reply { answer, text, day: time.date(tx.now) })
+    status = answer.status
   }
 
-  id = requests.ask(user, edit db, edit tx, door_id, wanted)
-  if answer_to(need) is some((answer, text)) {
-    promises.give_answer(user, edit db, edit tx, id, answer, text)
+  id = tx.new_id()
+  db.requests.insert(id, Request { street_id, door_id, window: window_of(need, day), status })
+  db.reasons.insert(id, Private(door_id, reasons))
+}
+
+fn window_of(need: Need, day: Date) -> Span {
+  Span {
+    day: day.plus_days(need.later) else day,
+    from: minute(need.from),
+    until: minute(need.until),
   }
+}
+
+fn minute(text: Str) -> Minute {
+  minute_of(TimeOfDay.parse(text) else panic("the sample's times are valid"))
 }

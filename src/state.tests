@@ -145,3 +145,10 @@ test "a resident ticks off only their own door" {
   seen = Knock { was: span(2, "08:30", "11:00"), outcome: :seen_online }
   expect is_allowed(user, db => db.knocks.put("one", seen)) == (user != "bo")
 }
+
+test "a request's street and door exist" {
+  expect not is_allowed("cora", db => db.doors.remove("one"))
+  expect not is_allowed("cora", db => db.streets.remove("mill"))
+  stray = Request { ..visit(:waiting), door_id: "nowhere" }
+  expect not is_allowed("cora", db => db.requests.put("new", stray))
+}

@@ -1,0 +1,136 @@
+// What each of the rules in rules.stet tests, given the State `before` and `after` a change.
+part of state
+
+// ## Who may change what
+
+fn leaves_works_alone(before: State, after: State) -> Bool {
+  after.streets.all_changes(before.streets, (_, _, _) => false)
+    and after.drafts.all_changes(before.drafts, (_, _, _) => false)
+    and after.published.all_changes(before.published, (_, _, _) => false)
+    and after.doors.all_changes(before.doors, (_, _, _) => false)
+    and after.codes.all_changes(before.codes, (_, _, _) => false)
+}
+
+// `home` is the id of the household's door.
+fn only_asks_or_cancels(before: State, after: State, home: Text?) -> Bool {
+  own_requests = after.requests.all_changes(before.requests, (_, was, now) => {
+    later = now else return false
+    home == later.door_id and later.status == (if was is none { :waiting } else { :canceled })
+  })
+
+  own_reasons = after.reasons.all_changes(before.reasons, (_, was, now) => {
+    was is none and now is some(later) and home == later.owner
+  })
+
+  own_requests and own_reasons
+}
+
+// ## Requests and promises
+
+fn requests_stay_as_asked(before: State, after: State) -> Bool {
+  after.requests.all_changes(before.requests, (_, was, now) => {
+    earlier = was else return true
+    now is some(later) and later == Request { ..earlier, status: later.status }
+  })
+}
+
+fn promises_end_openly(before: State, after: State, home: Text?) -> Bool {
+  after.requests.all_changes(before.requests, (id, was, now) => {
+    if was?.status != :promised { return true }
+    later = now else return false
+    match later.status {
+      :promised => true
+      :canceled => home == later.door_id
+      :withdrawn => replies_in(after.reasons.get(id)).last()?.answer == :withdraw
+      :waiting | :parking => false
+    }
+  })
+}
+
+fn replies_stay(before: State, after: State) -> Bool {
+  after.reasons.all_changes(before.reasons, (_, was, now) => {
+    if was is none { return true }
+    (earlier, later) = (replies_in(was), replies_in(now))
+    was?.owner == now?.owner and later.starts_with(earlier)
+  })
+}
+
+// A claim in main.stet keeps anything but the rules from calling this.
+fn replies_in(row: Private<Reasons>?) -> List<Reply> {
+  stored = row else return []
+  reasons = stored.read(private_rows.read_as(stored.owner)) else return []
+  reasons.replies
+}
+
+fn new_promises_fit(before: State, after: State) -> Bool {
+  after.requests.all_changes(
+    before.requests,
+    (_, _, now) => not (now is some(it) and after.breaks(it)),
+  )
+}
+
+fn new_plans_fit(before: State, after: State) -> Bool {
+  after.published.all_changes(before.published, (street_id, _, _) => {
+    after.requests_on(street_id).all(it => not after.breaks(it))
+  })
+}
+
+fn moved_doors_fit(before: State, after: State) -> Bool {
+  after.doors.all_changes(before.doors, (door_id, was, now) => {
+    if was is none { return true }
+    if now is none { return after.requests_from(door_id).is_empty() }
+    after.requests_from(door_id).all(it => not after.breaks(it))
+  })
+}
+
+fn published_lengths_stay(before: State, after: State) -> Bool {
+  after.streets.all_changes(before.streets, (id, was, now) => {
+    was is none or was?.length == now?.length or not after.published.has(id)
+  })
+}
+
+fn requests_have_places(before: State, after: State) -> Bool {
+  after.streets.all_changes(before.streets, (_, _, now) => now is not none)
+    and after.requests.all_new_values(
+      before.requests,
+      it => it.street_id,
+      id => after.streets.has(id),
+    )
+    and after.requests.all_new_values(before.requests, it => it.door_id, id => after.doors.has(id))
+}
+
+fn all_requests_fit(db: State) -> Bool {
+  claim if result { db.keeps_promises() }
+
+  for it in db.requests.all().values() {
+    if not db.streets.has(it.street_id) or not db.doors.has(it.door_id) or db.breaks(it) {
+      return false
+    }
+  }
+
+  true
+}
+
+// ## Doors to knock on
+
+fn changed_doors_are_listed(before: State, after: State) -> Bool {
+  by_publishing = after.published.all_changes(before.published, (street_id, _, _) => {
+    door_ids = after.doors.all_with_key(it => it.street, street_id).keys()
+    door_ids.all(id => is_listed_if_changed(before, after, id))
+  })
+
+  by_publishing
+    and after.doors.all_changes(before.doors, (id, _, _) => is_listed_if_changed(before, after, id))
+}
+
+fn is_listed_if_changed(before: State, after: State, door_id: Str) -> Bool {
+  was = before.closure_at(door_id) else return true
+  now = after.closure_at(door_id) else return true
+  was == now or after.knocks.get(door_id) == Knock { was, outcome: :to_knock }
+}
+
+fn listed_doors_have_changed(before: State, after: State) -> Bool {
+  after.knocks.all_changes(before.knocks, (id, was, now) => {
+    now is none or was?.was == now?.was or before.closure_at(id) != after.closure_at(id)
+  })
+}
