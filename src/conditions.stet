@@ -123,7 +123,7 @@ fn changed_doors_are_listed(before: State, after: State) -> Bool {
     and after.doors.all_changes(before.doors, (id, _, _) => is_listed_if_changed(before, after, id))
 }
 
-fn is_listed_if_changed(before: State, after: State, door_id: Str) -> Bool {
+pub fn is_listed_if_changed(before: State, after: State, door_id: Str) -> Bool {
   was = before.closure_at(door_id) else return true
   now = after.closure_at(door_id) else return true
   was == now or after.knocks.get(door_id) == Knock { was, outcome: :to_knock }

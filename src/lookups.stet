@@ -27,6 +27,15 @@ pub fn State.household(self, door_id: Str) -> List<Text> {
 
 // When the published plan closes this driveway. It's none until there is one.
 pub fn State.closure_at(self, door_id: Str) -> Span? {
+  // The rules and the code both call this, so only this claim would notice a mistake in it.
+  claim if @doors.row(door_id) is some(it)
+      and @streets.row(it.street_id) is some(road)
+      and @published.row(it.street_id) is some(told) {
+    result == told.plan.closure(road.length, it.spot)
+  } else {
+    result is none
+  }
+
   door = try @doors.get(door_id)
   edition = try @published.get(door.street_id)
   edition.plan.closure((try @streets.get(door.street_id)).length, door.spot)

@@ -73,8 +73,13 @@ pub fn publish_plan(edit db: State, edit tx: Tx, street_id: Str, draft: Plan, no
 
   db.published.put(street_id, Edition { number: (previous?.number else 0) + 1, plan: draft, note })
   promises.check_kept(db, db.requests_on(street_id))
-  for (door_id, door) in db.doors_along(street_id) {
-    was = previous.map(told => told.plan.closure(street.length, door.spot))
+  door_ids = db.doors.all_with_key(it => it.street, street_id).keys()
+  for done, door_id in door_ids {
+    // Each door so far is on the list, if its times have changed.
+    invariant every i in 0..done { state.is_listed_if_changed(old db, db, door_ids[i]) }
+
+    spot = db.door(door_id).spot
+    was = previous.map(told => told.plan.closure(street.length, spot))
     knocks.note_change(edit db, edit tx, door_id, was)
   }
 }

@@ -47,8 +47,13 @@ pub State is saved_state.Stored {
       tx.keeps_rule("an answer is never changed or removed", replies_stay(before, after))
     proved require kept_replies
 
-    tx.guard_rule("a door whose times change is listed", changed_doors_are_listed(before, after))
-    tx.guard_rule("no other door is listed", listed_doors_have_changed(before, after))
+    kept_every_knock =
+      tx.keeps_rule("a door whose times change is listed", changed_doors_are_listed(before, after))
+    proved require kept_every_knock
+
+    kept_no_other_knock =
+      tx.keeps_rule("no other door is listed", listed_doors_have_changed(before, after))
+    proved require kept_no_other_knock
 
     own_knock = after.knocks.all_changes(before.knocks, (id, _, _) => home == id)
     kept_ticks = tx.keeps_rule(
