@@ -9,6 +9,8 @@ import ./requests { fill_in }
 
 with scenarios
 
+const tell_them_yourself = "Nobody at this door has signed up, so tell them yourself too."
+
 test "a coordinator moves the start until a request comes clear, and promises it" with test_tabs {
   play(() => {
     lane = mill_lane()
@@ -26,7 +28,7 @@ test "a coordinator moves the start until a request comes clear, and promises it
     cora.click("Answer door 1, Wed 3 Mar, 08:00–09:00")
     expect cora.texts(css("dialog dd"))
       == ["Blocked · closed Wed 3 Mar, 08:30–11:00", "Clear · closed Wed 3 Mar, 09:00–11:30"]
-    expect not cora.is_visible("Promise access")
+    expect not cora.is_visible("Promise access") and not cora.is_visible(tell_them_yourself)
     cora.click("Cancel")
 
     cora.click("Publish…")
@@ -69,6 +71,7 @@ test "she takes down a request by phone, and offers parking" with test_tabs {
     fill_in(cora, "2027-03-03", "13:00", "14:00")
     cora.click("Send request")
     cora.click("Answer door 4, Wed 3 Mar, 13:00–14:00")
+    expect cora.is_visible(tell_them_yourself)
     cora.click("Offer parking")
     cora.type("Where they can park", "Behind the church")
     cora.click("Tell the household")

@@ -14,6 +14,7 @@ pub data Board {
   street_id: Text,
   length: Length,
   doors: List<DoorDetails>,
+  signed_up: List<DoorDetails>,  // Someone at each of these doors has an account.
   draft: Plan,
   published: Edition?,
   now: LocalTime,
@@ -23,11 +24,12 @@ pub data Board {
 pub data Proposal { draft: Plan, replaces: Int? }
 
 export query board(_: Staff, db: State, now: Now, street_id: Text) -> Board {
-  street = db.street(street_id)
+  (street, doors) = (db.street(street_id), db.doors_along(street_id))
   Board {
     street_id,
     length: street.length,
-    doors: db.doors_along(street_id).map(((_, door)) => door.details()),
+    doors: doors.map(((_, door)) => door.details()),
+    signed_up: doors.filter(((id, _)) => not db.household(id).is_empty()).map(((_, door)) => door.details()),
     draft: db.draft(street_id),
     published: db.published.get(street_id),
     now: street.local_time(now),
