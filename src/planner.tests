@@ -149,3 +149,14 @@ test "she's asked before she leaves an unsaved draft" with test_tabs {
     expect cora.address().ends_with("/letters")
   })
 }
+
+test "the chart keeps her changes while a date is being retyped" with test_tabs {
+  play(() => {
+    lane = mill_lane()
+    lane.publish(wednesday())
+    cora = lane.open_planner()
+    cora.type("Start", "540")
+    cora.type("Day", "")
+    expect cora.attribute(css(".band.odd"), "points") == "250,500 430,50 580,50 400,500"
+  })
+}

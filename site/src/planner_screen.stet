@@ -1,4 +1,5 @@
 // Where a coordinator tries out a plan. It all follows the controls as they move, before any save.
+import calls
 import editing { Draft }
 import router
 import widgets/tabs
@@ -28,7 +29,9 @@ view PlannerScreen(id: Text) at "/streets/{id}/plan" in StreetLayout {
   var is_raining = false
   var opened: Text? = none
 
-  live trial = @draft.value() else @board.draft
+  // While a date is half typed, the chart stays as it was.
+  live last_valid = calls.keep_previous(@draft.value())
+  live trial = @last_valid.value else @board.draft
   live current = outlook.current(@all, @board)
   live obstacle = outlook.obstacle(@current, @trial, @board)
 
