@@ -17,7 +17,8 @@ import ./people
 import ./routes
 import ./state { database }
 
-// Only access.unseal can show what's in a private row.
+// Only access.unseal can show what's in a private row. The rules look inside too, but return
+// nothing.
 claim never uses private_rows.read_as except [access.unseal, state.State.rules]
 
 fn main() {

@@ -29,7 +29,9 @@ export query board(_: Staff, db: State, now: Now, street_id: Text) -> Board {
     street_id,
     length: street.length,
     doors: doors.map(((_, door)) => door.details()),
-    signed_up: doors.filter(((id, _)) => not db.household(id).is_empty()).map(((_, door)) => door.details()),
+    signed_up: doors
+      .filter(((id, _)) => not db.household(id).is_empty())
+      .map(((_, door)) => door.details()),
     draft: db.draft(street_id),
     published: db.published.get(street_id),
     now: street.local_time(now),

@@ -7,7 +7,14 @@ text.day { font: 22px var(--font-heading); fill: var(--foreground) }
 .hour { stroke: var(--border) }
 .now { stroke: var(--foreground) }
 
-.band { fill: var(--side); fill-opacity: 0.16; stroke: var(--side); cursor: ew-resize; touch-action: none }
+.band {
+  fill: var(--side);
+  fill-opacity: 0.16;
+  stroke: var(--side);
+  cursor: ew-resize;
+  touch-action: none;
+}
+
 .band:hover { fill-opacity: 0.24 }
 polygon.outline { fill: none; stroke: var(--side); stroke-dasharray: 4 5; opacity: 0.7 }
 
@@ -22,10 +29,28 @@ polygon.outline { fill: none; stroke: var(--side); stroke-dasharray: 4 5; opacit
 .parked .mark { stroke-dasharray: 2 2 }
 .stroke:hover .mark { stroke-width: 3 }
 
-.legend { display: flex; flex-wrap: wrap; gap: 0.25rem 1.25rem; margin: 0.5rem 0 0; padding: 0; list-style: none; font-size: 0.8rem; color: var(--muted-foreground) }
+.legend {
+  display: flex;
+  flex-wrap: wrap;
+  gap: 0.25rem 1.25rem;
+  margin: 0.5rem 0 0;
+  padding: 0;
+  list-style: none;
+  font-size: 0.8rem;
+  color: var(--muted-foreground);
+}
+
 .legend li { margin: 0 }
-.legend i { display: inline-block; width: 1.4rem; height: 7px; margin-inline-end: 0.4rem; border: 1.5px solid }
+
+.legend i {
+  display: inline-block;
+  width: 1.4rem;
+  height: 7px;
+  margin-inline-end: 0.4rem;
+  border: 1.5px solid;
+}
+
 .legend .promised { background: currentColor }
 .legend .parked { border-style: dotted }
 .legend .outline { height: 4px; border-style: dashed none none }
-.legend .hint { flex-basis: 100%; font: italic 0.95rem/2 var(--font-heading) }
+.legend .hint { flex-basis: 100%; font: italic 0.95rem/1.4 var(--font-heading) }
