@@ -14,7 +14,7 @@
 5. A draft never changes what a resident or the foreman is told.
 6. Only my household and the coordinators can read why I asked, or what was answered. Other households see nothing of my requests.
 7. The foreman sees addresses and times, and never a reason or a door's code.
-8. When my published times change, my door goes on the list to knock on. No other door does.
+8. When my published times change, my door goes on the list to knock on. No other door is added.
 9. Only a coordinator changes streets, doors and plans, or answers a request.
 
 | Who | May see | May do |
@@ -40,7 +40,7 @@
 - A promise stands even after its time has passed. An offer of parking binds no plan.
 - A coordinator can close a request that isn't promised, with a reason that the household sees.
 - A correction to a door's position takes effect at once, and is refused if it would break a promise.
-- The first plan puts no door on the list to knock on, since the letters announce it. After a change, a door stays there until it's told, has a card left, or says online that it has seen the times. That's so even if they change back.
+- The first plan puts no door on the list to knock on, since the letters carry its times. After a change, a door stays there until it's told, has a card left, or says online that it has seen the times. That's so even if they change back.
 - A rain day moves that day's work, and any that follows, by the same number of days. That can land on a weekend.
 - Find a fit changes one side's start (by up to three hours, and not to before 07:00), direction and pause. It never shortens a pause, and may miss a fit that exists.
 - Everyone in a household is emailed when its times are published or changed, and when a request is answered. The email has only a link.
