@@ -25,7 +25,7 @@ These hold for every mutation, taking Stet's store on trust:
 - The published plan never closes a driveway at a time that's promised.
 - A promise ends only when its household cancels, or a coordinator withdraws it with a reason. No answer is ever changed or removed, and a request keeps its door and its time.
 - A door goes on the list to knock on when its published times change, and no other door is added.
-- Only a coordinator changes streets, doors and plans, or answers a request. Anyone else can only ask and cancel for their own household.
+- Only a coordinator changes streets, doors and plans, or answers a request. Anyone else can make or cancel a request only for their own household.
 
 These hold of single functions:
 - The closure that's worked out for a driveway on the street runs from the tack coat until the asphalt has cooled, with under five minutes to spare at each end.

@@ -76,3 +76,23 @@ test "dragging a band moves that side's start" {
     expect lane.board().draft.even.start == 13 * 60 and lane.board().draft.odd == wednesday().odd
   })
 }
+
+test "the axes are labelled in the right places, and a stroke shows its answer" {
+  play(() => {
+    lane = mill_lane()
+    lane.publish(wednesday())
+    lane.answer(ask_for(lane.resident("ann", "1"), 3, "16:00", "17:00").id, :promise)
+    lane.answer(
+      ask_for(lane.resident("bo", "3"), 3, "16:00", "17:00").id,
+      :offer_parking,
+      "The yard",
+    )
+    _ = ask_for(lane.resident("cy", "5"), 3, "16:00", "17:00")
+
+    tab = lane.open_planner()
+    expect tab.attribute(css(".chart text", text: "08:00"), "x") == "190"
+    expect tab.attribute(css(".chart text", text: "100 m"), "y") == "350"
+    expect tab.attribute(css(".house", text: "5"), "y") == "125"
+    expect tab.texts(css(".stroke.promised")) == ["1"] and tab.texts(css(".stroke.parked")) == ["3"]
+  })
+}

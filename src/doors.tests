@@ -9,6 +9,7 @@ test "a coordinator adds, corrects and removes doors" with test_tabs {
   play(() => {
     lane = mill_lane()
     tab = lane.cora.open_tab("/streets/{lane.id}/doors")
+    expect tab.texts(css("td.code"))[1] == lane.door("3").code
     tab.click("Add doors")
     tab.type(css("textarea"), "The Forge, 20, odd\n6a, 280")
     tab.click("Add")

@@ -160,3 +160,23 @@ test "the chart keeps her changes while a date is being retyped" with test_tabs 
     expect cora.attribute(css(".band.odd"), "points") == "250,500 430,50 580,50 400,500"
   })
 }
+
+test "requests are listed earliest first, and a resident is warned of just the blocked one"
+    with test_tabs {
+  play(() => {
+    lane = mill_lane()
+    lane.publish(wednesday())
+    (ann, bo) = (lane.resident("ann", "1"), lane.resident("bo", "2"))
+    _ = ask_for(bo, 4, "07:00", "08:00")
+    lane.answer(ask_for(ann, 3, "11:00", "12:00").id, :promise)
+    _ = ask_for(ann, 3, "09:00", "10:00")
+
+    cora = lane.open_planner()
+    expect cora.texts(css("td.door")) == ["1", "1", "2"]
+    expect cora.texts(css("td:nth-child(2)"))
+      == ["Wed 3 Mar 09:00–10:00", "Wed 3 Mar 11:00–12:00", "Thu 4 Mar 07:00–08:00"]
+    expect cora.texts(css("td .eyebrow"))
+      == ["Waiting for an answer", "Access promised", "Waiting for an answer"]
+    expect ann.open_tab("/").texts(css(".request:has(.blocked) h3")) == ["Wed 3 Mar, 09:00–10:00"]
+  })
+}
