@@ -89,23 +89,29 @@ fn published_lengths_stay(before: State, after: State) -> Bool {
   })
 }
 
-fn requests_have_places(before: State, after: State) -> Bool {
+fn streets_stay(before: State, after: State) -> Bool {
   after.streets.all_changes(before.streets, (_, _, now) => now is not none)
-    and after.requests.all_new_values(
-      before.requests,
-      it => it.street_id,
-      id => after.streets.has(id),
-    )
-    and after.requests.all_new_values(before.requests, it => it.door_id, id => after.doors.has(id))
+    and after.doors.all_changes(before.doors, (_, was, now) => {
+      was is none or now is none or was?.street_id == now?.street_id
+    })
+}
+
+fn requests_have_places(before: State, after: State) -> Bool {
+  after.requests.all_changes(before.requests, (_, was, now) => {
+    asked = now else return true
+    (was?.door_id == asked.door_id and was?.street_id == asked.street_id) or has_place(after, asked)
+  })
+}
+
+fn has_place(db: State, asked: Request) -> Bool {
+  db.streets.has(asked.street_id) and db.doors.get(asked.door_id)?.street_id == asked.street_id
 }
 
 fn all_requests_fit(db: State) -> Bool {
   claim if result { db.keeps_promises() }
 
   for it in db.requests.all().values() {
-    if not db.streets.has(it.street_id) or not db.doors.has(it.door_id) or db.breaks(it) {
-      return false
-    }
+    if not has_place(db, it) or db.breaks(it) { return false }
   }
 
   true

@@ -7,7 +7,7 @@ import ../share/publishing { Edition, Note }
 import ../share/street { DoorDetails, Length }
 import ./knocks
 import ./promises
-import ./state { State }
+import ./state { Knock, State }
 
 // What the planning screen draws from, apart from the requests.
 pub data Board {
@@ -61,6 +61,18 @@ export mutation publish(
 
 pub fn publish_plan(edit db: State, edit tx: Tx, street_id: Str, draft: Plan, note: Note) {
   claim if succeeds { db.published.row(street_id)?.plan == draft }
+  claim if succeeds { db.published.differs_only_at((old db).published, street_id) }
+  claim if succeeds {
+    every id: Text {
+      if (old db).closure_at(id) is some(was) and db.closure_at(id) != was {
+        db.knocks.row(id) == Knock { was, outcome: :to_knock }
+      } else {
+        identical(db.knocks.row(id), (old db).knocks.row(id))
+      }
+    }
+  }
+
+  claim if succeeds { db.requests_on(street_id).all(it => not db.breaks(it)) }
   claim if succeeds {
     every id: Text {
       if db.requests.row(id) is some(asked) and asked.street_id == street_id {
@@ -81,6 +93,12 @@ pub fn publish_plan(edit db: State, edit tx: Tx, street_id: Str, draft: Plan, no
   for done, door_id in door_ids {
     // Each door so far is on the list, if its times have changed.
     invariant every i in 0..done { state.is_listed_if_changed(old db, db, door_ids[i]) }
+
+    // No other door has been touched.
+    invariant every id: Text {
+      identical(db.knocks.row(id), (old db).knocks.row(id))
+        or ((old db).closure_at(id) is some(earlier) and db.closure_at(id) != earlier)
+    }
 
     spot = db.door(door_id).spot
     was = previous.map(told => told.plan.closure(street.length, spot))

@@ -84,7 +84,15 @@ pub State is saved_state.Stored {
     )
     proved require kept_lengths
 
-    checks.guard_rule("a request's street and door exist", requests_have_places(before, after))
+    kept_places =
+      checks.keeps_rule("a request is on its door's street", requests_have_places(before, after))
+    proved require kept_places
+
+    kept_streets = checks.keeps_rule(
+      "a street isn't removed, and a door stays on its street",
+      streets_stay(before, after),
+    )
+    proved require kept_streets
 
     // A start has no rows `before`, so that's when every request is looked at.
     checks.guard_rule(
@@ -97,13 +105,15 @@ pub State is saved_state.Stored {
   }
 }
 
-// What a household relies on: its driveway is open for every minute that it has been promised.
+// What a household relies on: its driveway is open for every minute that it has been promised. The
+// plan is found by the door's street, as it is when the household is shown its closure.
 spec fn State.keeps_promises(self) -> Bool {
   every id: Text {
     if @requests.row(id) is some(asked) {
-      @streets.row(asked.street_id) is some(road)
-        and @doors.row(asked.door_id) is some(door)
-        and if asked.status is :promised and @published.row(asked.street_id) is some(edition) {
+      @doors.row(asked.door_id) is some(door)
+        and door.street_id == asked.street_id
+        and @streets.row(door.street_id) is some(road)
+        and if asked.status is :promised and @published.row(door.street_id) is some(edition) {
           are_apart(asked.window, edition.plan.closure(road.length, door.spot))
         }
     }

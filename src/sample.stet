@@ -43,7 +43,8 @@ export mutation load(staff: Staff, edit db: State, edit tx: Tx, zone: Text) -> T
         or ((old db).requests.row(id) is none
           and db.requests.row(id) is some(added)
           and added.street_id == street_id
-          and db.doors.row(added.door_id) is not none)
+          and db.doors.row(added.door_id) is some(door)
+          and door.street_id == street_id)
     }
 
     invariant every id: Text {

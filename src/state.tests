@@ -152,3 +152,20 @@ test "a request's street and door exist" {
   stray = Request { ..visit(:waiting), door_id: "nowhere" }
   expect not is_allowed("cora", db => db.requests.put("new", stray))
 }
+
+// Either would hide a promise from the plan that closes its driveway.
+test "a request is on its door's street, and a door never changes streets" {
+  street_id = each("mill", "other")
+  other = Street { name: "Other", length: 100, zone: "UTC" }
+  is_asked = is_allowed("cora", db => {
+    db.streets.put("other", other)
+    db.requests.put("new", Request { ..visit(:waiting), street_id })
+  })
+
+  is_moved = is_allowed("cora", db => {
+    db.streets.put("other", other)
+    db.doors.put("one", Door { ..door_at(50), street_id })
+  })
+
+  expect is_asked == (street_id == "mill") and is_moved == (street_id == "mill")
+}
