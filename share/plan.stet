@@ -124,8 +124,24 @@ pub fn Pass.finish(self, length: Length) -> Int { @arrival(length, @far_end(leng
 // When the last of the side can be driven on again.
 pub fn Pass.reopening(self, length: Length) -> Int { @closure(length, @far_end(length)).until }
 
+// Whether each side pauses on the street, and is open again by midnight. A published plan has to.
+pub fn Plan.fits(self, length: Length) -> Bool {
+  // A promise is only compared with a closure on its own day, so none may run into the next.
+  claim if result {
+    every spot: Spot { @closure(length, spot).until <= 24 * 60 }
+  }
+
+  @odd.fits(length) and @even.fits(length)
+}
+
+fn Pass.fits(self, length: Length) -> Bool {
+  (@pause == 0 or @pause_at <= length) and @reopening(length) <= minutes_per_day
+}
+
 // Returns why the crew couldn't carry this plan out, or none if it could.
 pub fn Plan.flaw(self, length: Length) -> Text? {
+  claim if result is none { @fits(length) }
+
   for side in Side.all {
     pass = @pass(side)
     if pass.pause > 0 and pass.pause_at > length {

@@ -25,6 +25,36 @@ fn only_asks_or_cancels(before: State, after: State, home: Text?) -> Bool {
   own_requests and own_reasons
 }
 
+// ## Streets, doors and plans
+
+fn streets_stay(before: State, after: State) -> Bool {
+  after.streets.all_changes(before.streets, (_, _, now) => now is not none)
+    and after.doors.all_changes(before.doors, (_, was, now) => {
+      was is none or now is none or was?.street_id == now?.street_id
+    })
+}
+
+fn doors_are_in_place(before: State, after: State) -> Bool {
+  by_placing = after.doors.all_changes(before.doors, (_, _, now) => {
+    is_on_its_street(after, now else return true)
+  })
+
+  by_placing and after.streets.all_changes(before.streets, (id, was, now) => {
+    if was is none or was?.length == now?.length { return true }
+    after.doors.all_with_key(it => it.street, id).values().all(it => is_on_its_street(after, it))
+  })
+}
+
+fn is_on_its_street(db: State, door: Door) -> Bool {
+  db.streets.get(door.street_id) is some(road) and door.spot.metres <= road.length
+}
+
+fn plans_are_in_place(before: State, after: State) -> Bool {
+  after.published.all_changes(before.published, (id, _, now) => {
+    now is some(edition) and after.streets.get(id) is some(road) and edition.plan.fits(road.length)
+  })
+}
+
 // ## Requests and promises
 
 fn requests_stay_as_asked(before: State, after: State) -> Bool {
@@ -87,13 +117,6 @@ fn published_lengths_stay(before: State, after: State) -> Bool {
   after.streets.all_changes(before.streets, (id, was, now) => {
     was is none or was?.length == now?.length or not after.published.has(id)
   })
-}
-
-fn streets_stay(before: State, after: State) -> Bool {
-  after.streets.all_changes(before.streets, (_, _, now) => now is not none)
-    and after.doors.all_changes(before.doors, (_, was, now) => {
-      was is none or now is none or was?.street_id == now?.street_id
-    })
 }
 
 fn requests_have_places(before: State, after: State) -> Bool {

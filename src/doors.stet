@@ -48,17 +48,30 @@ export query site_url(_: Staff) -> Text {
 }
 
 export mutation add(_: Staff, edit db: State, edit tx: Tx, street_id: Text, lines: Text) {
+  claim if succeeds { only_adds_doors(old db, db, street_id) }
+
   for details in survey.read_doors(lines) {
-    // The doors that were there before stay where they are.
-    invariant every id: Text {
-      (old db).doors.row(id) is none or identical(db.doors.row(id), (old db).doors.row(id))
-    }
+    invariant only_adds_doors(old db, db, street_id)
 
     add_door(edit db, edit tx, street_id, details)
   }
 }
 
+// The doors that were there before stay where they are, and each new one is on this street.
+spec fn only_adds_doors(before: State, after: State, street_id: Str) -> Bool {
+  every id: Text {
+    identical(after.doors.row(id), before.doors.row(id))
+      or (before.doors.row(id) is none
+        and after.doors.row(id) is some(door)
+        and door.street_id == street_id
+        and after.streets.row(street_id) is some(road)
+        and door.spot.metres <= road.length)
+  }
+}
+
 fn add_door(edit db: State, edit tx: Tx, street_id: Str, details: DoorDetails) {
+  claim if succeeds { only_adds_doors(old db, db, street_id) }
+
   if db.doors.count_by(it => it.street, street_id) >= max_doors {
     fail calls.invalid("A street can have up to {max_doors} doors.")
   }

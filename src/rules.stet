@@ -94,6 +94,15 @@ pub State is saved_state.Stored {
     )
     proved require kept_streets
 
+    kept_doors = checks.keeps_rule("a door is on its street", doors_are_in_place(before, after))
+    proved require kept_doors
+
+    kept_plans = checks.keeps_rule(
+      "a published plan fits its street, and is never taken down",
+      plans_are_in_place(before, after),
+    )
+    proved require kept_plans
+
     // A start has no rows `before`, so that's when every request is looked at.
     checks.guard_rule(
       "the saved promises are kept",
@@ -102,26 +111,6 @@ pub State is saved_state.Stored {
 
     // Those leave no other way.
     proved require if before.keeps_promises() and checks.have_passed() { after.keeps_promises() }
+    proved require if before.is_laid_out() and checks.have_passed() { after.is_laid_out() }
   }
 }
-
-// What a household relies on: its driveway is open for every minute that it has been promised. The
-// plan is found by the door's street, as it is when the household is shown its closure.
-spec fn State.keeps_promises(self) -> Bool {
-  every id: Text {
-    if @requests.row(id) is some(asked) {
-      @doors.row(asked.door_id) is some(door)
-        and door.street_id == asked.street_id
-        and @streets.row(door.street_id) is some(road)
-        and if asked.status is :promised and @published.row(door.street_id) is some(edition) {
-          are_apart(asked.window, edition.plan.closure(road.length, door.spot))
-        }
-    }
-  }
-}
-
-spec fn are_apart(promised: Span, closed: Span) -> Bool {
-  promised.day != closed.day or promised.until <= closed.from or closed.until <= promised.from
-}
-
-pub proof fn a_new_server_keeps_promises() { claim State {}.keeps_promises() }

@@ -1,7 +1,7 @@
 // These tests break each rule on purpose. The mutations never do, so nothing else would notice if a
 // rule were weakened or removed.
 import ../share/clock { march, span }
-import ../share/plan { Cooling, wednesday }
+import ../share/plan { Cooling, Pass, wednesday }
 import ../share/request { Answer }
 import ../share/street { Metres }
 
@@ -41,7 +41,10 @@ table role_of(user_id: Str) -> Role {
 
 // Returns whether the rules let `user_id` make this edit to `mill_lane`.
 fn is_allowed(user_id: Str, make_edit: fn(edit State)) -> Bool {
-  before = mill_lane()
+  is_allowed_on(mill_lane(), user_id, make_edit)
+}
+
+fn is_allowed_on(before: State, user_id: Str, make_edit: fn(edit State)) -> Bool {
   var after = copy before
   var tx = saved_state.fake_tx(user_id, Moment.epoch(), role_of(user_id).rank())
   make_edit(edit after)
@@ -168,4 +171,27 @@ test "a request is on its door's street, and a door never changes streets" {
   })
 
   expect is_asked == (street_id == "mill") and is_moved == (street_id == "mill")
+}
+
+test "a door is on its street" {
+  expect is_allowed("cora", db => db.doors.put("last", door_at(300)))
+  expect not is_allowed("cora", db => db.doors.put("last", door_at(301)))
+  expect not is_allowed("cora", db => db.doors.put("last", Door { ..door_at(9), street_id: "no" }))
+}
+
+test "a street isn't shortened past one of its doors" {
+  length: Length = each(49, 50)
+  var before = mill_lane()
+  before.published.remove("mill")
+  shorter = Street { name: "Mill Lane", length, zone: "UTC" }
+  expect is_allowed_on(before, "cora", db => db.streets.put("mill", shorter)) == (length == 50)
+}
+
+test "a published plan pauses on its street, ends by midnight, and is never taken down" {
+  var edition = Edition { number: 2, plan: wednesday(), note: "" }
+  (pause_at, pause) = (each(299, 300, 301), each(30, 31))
+  edition.plan.even = Pass { ..edition.plan.even, start: 18 * 60, pause_at, pause }
+  expect is_allowed("cora", db => db.published.put("mill", edition))
+    == (pause_at <= 300 and pause == 30)
+  expect not is_allowed("cora", db => db.published.remove("mill"))
 }

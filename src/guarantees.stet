@@ -1,0 +1,43 @@
+// What's true of all the saved rows, at all times. rules.stet proves that every change and every
+// start keeps it so, and the claims about what people are shown rest on it.
+part of state
+
+pub spec fn State.is_valid(self) -> Bool { @keeps_promises() and @is_laid_out() }
+
+pub proof fn a_new_server_is_valid() { claim State {}.is_valid() }
+
+// What a household relies on: its driveway is open for every minute that it has been promised. The
+// plan is found by the door's street, as it is when the household is shown its closure.
+spec fn State.keeps_promises(self) -> Bool {
+  every id: Text {
+    if @requests.row(id) is some(asked) {
+      @doors.row(asked.door_id) is some(door)
+        and door.street_id == asked.street_id
+        and @streets.row(door.street_id) is some(road)
+        and if asked.status is :promised and @published.row(door.street_id) is some(edition) {
+          are_apart(asked.window, edition.plan.closure(road.length, door.spot))
+        }
+    }
+  }
+}
+
+spec fn are_apart(promised: Span, closed: Span) -> Bool {
+  promised.day != closed.day or promised.until <= closed.from or closed.until <= promised.from
+}
+
+// Every door and every published plan fits its street, which is when a closure is worked out right.
+spec fn State.is_laid_out(self) -> Bool {
+  has_doors_in_place = every id: Text {
+    if @doors.row(id) is some(door) {
+      @streets.row(door.street_id) is some(road) and door.spot.metres <= road.length
+    }
+  }
+
+  has_plans_in_place = every id: Text {
+    if @published.row(id) is some(edition) {
+      @streets.row(id) is some(road) and edition.plan.fits(road.length)
+    }
+  }
+
+  has_doors_in_place and has_plans_in_place
+}
