@@ -78,23 +78,27 @@ pub fn Pass.closure(self, length: Length, metres: Metres) -> Span {
 
 pub fn Plan.closure(self, length: Length, spot: Spot) -> Span {
   spec pass = if spot.side is :odd { @odd } else { @even }
-  spec tacked = exact_arrival(pass, length, spot.metres)
-  spec cooled = tacked + (30 + pass.cooling) * pass.pace
-  spec is_on_street = spot.metres <= length and (pass.pause == 0 or pass.pause_at <= length)
 
   claim result.day == pass.day
-
-  // Nobody is told that they can drive over wet tack or hot asphalt.
-  claim if is_on_street {
-    result.from * pass.pace <= tacked and cooled <= result.until * pass.pace
-  }
-
-  // Nor is anyone kept out for five minutes longer than they need be, at either end.
-  claim if is_on_street {
-    tacked < (result.from + 5) * pass.pace and (result.until - 5) * pass.pace < cooled
+  claim if spot.metres <= length and (pass.pause == 0 or pass.pause_at <= length) {
+    @paves_during(length, spot, result)
   }
 
   @pass(spot.side).closure(length, spot.metres)
+}
+
+// Whether `shown` runs from when the tack coat reaches this driveway until its asphalt has cooled.
+pub spec fn Plan.paves_during(self, length: Length, spot: Spot, shown: Span) -> Bool {
+  pass = if spot.side is :odd { @odd } else { @even }
+  tacked = exact_arrival(pass, length, spot.metres)
+  cooled = tacked + (30 + pass.cooling) * pass.pace
+
+  // Nobody is told that they can drive over wet tack or hot asphalt.
+  is_safe = shown.from * pass.pace <= tacked and cooled <= shown.until * pass.pace
+
+  // Nor is anyone kept out for five minutes longer than they need be, at either end.
+  is_tight = tacked < (shown.from + 5) * pass.pace and (shown.until - 5) * pass.pace < cooled
+  shown.day == pass.day and is_safe and is_tight
 }
 
 // The instant at which the tack coat arrives. It's multiplied by the pace, so nothing is rounded.

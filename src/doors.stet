@@ -35,6 +35,11 @@ fn listed(db: State, staff: Staff, id: Str, door: Door) -> ListedDoor {
 }
 
 export query list(staff: Staff, db: State, street_id: Text) -> List<ListedDoor> {
+  // The letters are printed from this.
+  claim if succeeds and db.is_valid() {
+    every shown in result { db.is_true_closure(shown.id, shown.closure) }
+  }
+
   db.doors_along(street_id).map(((id, door)) => listed(db, staff, id, door))
 }
 

@@ -41,3 +41,15 @@ spec fn State.is_laid_out(self) -> Bool {
 
   has_doors_in_place and has_plans_in_place
 }
+
+// Whether `shown` is what anyone should be told of this driveway: the time from tack coat to cool
+// asphalt under its street's published plan, or nothing if there's no such plan.
+pub spec fn State.is_true_closure(self, door_id: Str, shown: Span?) -> Bool {
+  if @doors.row(door_id) is some(door) and @published.row(door.street_id) is some(edition) {
+    @streets.row(door.street_id) is some(road)
+      and shown is some(closed)
+      and edition.plan.paves_during(road.length, door.spot, closed)
+  } else {
+    shown is none
+  }
+}

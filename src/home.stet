@@ -7,6 +7,7 @@ import ../share/street { address }
 import ./access
 import ./door_codes
 import ./knocks
+import ./roles { Role }
 import ./state { State }
 
 // `closure` and `note` come from the published plan.
@@ -21,6 +22,15 @@ pub data Home {
 
 // This is none until they've entered their door's code.
 export query mine(user: User, db: State, now: Now) -> Home? {
+  claim if succeeds and db.is_valid() and result is some(shown) {
+    db.homes.row(user.id) == shown.door_id and db.is_true_closure(shown.door_id, shown.closure)
+  }
+
+  // Every resident who has a door is shown it.
+  claim if succeeds and db.is_valid() and user.role == Role.resident.rank() {
+    if db.homes.row(user.id) is some(id) and db.doors.row(id) is not none { result is not none }
+  }
+
   door_id = try access.home(db, user)
   door = try db.doors.get(door_id)
   street = try db.streets.get(door.street_id)

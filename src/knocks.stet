@@ -22,6 +22,8 @@ pub fn note_change(edit db: State, edit tx: Tx, door_id: Str, was: Span?) {
 }
 
 pub fn news_for(db: State, door_id: Str) -> News? {
+  claim if db.is_valid() and result is some(news) { db.is_true_closure(news.door_id, news.now) }
+
   saved = try db.knocks.get(door_id)
   News { door_id, was: saved.was, now: try db.closure_at(door_id), outcome: saved.outcome }
 }

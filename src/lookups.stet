@@ -15,6 +15,11 @@ pub fn State.door(self, id: Str) -> Door {
 
 // A street's doors and their ids, in the order of a walk up the odd side and back down the even.
 pub fn State.doors_along(self, street_id: Str) -> List<(Text, Door)> {
+  claim every (id, door) in result { @doors.row(id) == door and door.street_id == street_id }
+  claim every id: Text {
+    if @doors.row(id) is some(door) and door.street_id == street_id { result.has((id, door)) }
+  }
+
   @doors.all_with_key(it => it.street, street_id).to_list().sorted_by(((_, door)) => {
     if door.spot.side is :odd { (0, Int(door.spot.metres)) } else { (1, -door.spot.metres) }
   })
@@ -35,6 +40,8 @@ pub fn State.closure_at(self, door_id: Str) -> Span? {
   } else {
     result is none
   }
+
+  claim if @is_valid() { @is_true_closure(door_id, result) }
 
   door = try @doors.get(door_id)
   edition = try @published.get(door.street_id)
