@@ -55,6 +55,11 @@ const no_such_request = "That isn't one of your household's requests."
 
 // Returns a request that the user may read.
 pub fn request(db: State, user: User, id: Str) -> (Request, Reasons) {
+  claim if succeeds {
+    identical(db.requests.row(id), some(result.0))
+      and identical(state.inside(db.reasons.row(id)), some(result.1))
+  }
+
   saved = db.requests.get(id) else fail calls.not_found(no_such_request)
   stored = db.reasons.get(id) else fail calls.not_found(no_such_request)
   (saved, unseal(db, user, stored) else fail calls.not_found(no_such_request))

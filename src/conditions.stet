@@ -19,7 +19,7 @@ fn only_asks_or_cancels(before: State, after: State, home: Text?) -> Bool {
   })
 
   own_reasons = after.reasons.all_changes(before.reasons, (_, was, now) => {
-    was is none and now is some(later) and home == later.owner
+    was is none and now is some(later) and home == later.owner and replies_in(now).is_empty()
   })
 
   own_requests and own_reasons
@@ -77,19 +77,64 @@ fn promises_end_openly(before: State, after: State, home: Text?) -> Bool {
   })
 }
 
-fn replies_stay(before: State, after: State) -> Bool {
+fn reasons_stay(before: State, after: State) -> Bool {
   after.reasons.all_changes(before.reasons, (_, was, now) => {
-    if was is none { return true }
-    (earlier, later) = (replies_in(was), replies_in(now))
-    was?.owner == now?.owner and later.starts_with(earlier)
+    earlier = opened(was) else return true
+    later = opened(now) else return false
+    was?.owner == now?.owner
+      and later.purpose == earlier.purpose
+      and later.details == earlier.details
+      and later.replies.starts_with(earlier.replies)
   })
 }
 
+// So nobody can end a request in silence, revive a canceled one, or add a word to it.
+fn requests_move_by_answers(before: State, after: State, home: Text?) -> Bool {
+  after.requests.all_changes(before.requests, (id, _, _) => is_fair_step(before, after, id, home))
+    and after.reasons.all_changes(
+      before.reasons,
+      (id, _, _) => is_fair_step(before, after, id, home),
+    )
+}
+
+fn is_fair_step(before: State, after: State, id: Str, home: Text?) -> Bool {
+  was = before.requests.get(id) else return true
+  now = after.requests.get(id) else return false
+  (earlier, later) = (replies_in(before.reasons.get(id)), replies_in(after.reasons.get(id)))
+  if later.size == earlier.size { return now.status is :canceled and home == now.door_id }
+  later.size == earlier.size + 1
+    and later.last() is some(reply)
+    and was.status.allows(reply.answer)
+    and now.status == reply.answer.status
+}
+
+// A proof starts from any rows at all, so this says that a match is never lost.
+fn requests_match_reasons(before: State, after: State) -> Bool {
+  after.requests.all_changes(before.requests, (id, _, _) => still_matches(before, after, id))
+    and after.reasons.all_changes(before.reasons, (id, _, _) => still_matches(before, after, id))
+}
+
+fn still_matches(before: State, after: State, id: Str) -> Bool {
+  matches_reasons(after.requests.get(id), after.reasons.get(id))
+    or not matches_reasons(before.requests.get(id), before.reasons.get(id))
+}
+
+fn matches_reasons(request: Request?, stored: Private<Reasons>?) -> Bool {
+  claim result == is_explained(request, stored)
+
+  asked = request else return stored is none
+  answered = replies_in(stored).last()?.answer.status else :waiting
+  stored?.owner == asked.door_id and (asked.status == answered or asked.status is :canceled)
+}
+
+fn replies_in(row: Private<Reasons>?) -> List<Reply> { opened(row)?.replies else [] }
+
 // A claim in main.stet keeps anything but the rules from calling this.
-fn replies_in(row: Private<Reasons>?) -> List<Reply> {
-  stored = row else return []
-  reasons = stored.read(private_rows.read_as(stored.owner)) else return []
-  reasons.replies
+fn opened(row: Private<Reasons>?) -> Reasons? {
+  claim identical(result, inside(row))
+
+  stored = try row
+  stored.read(private_rows.read_as(stored.owner))
 }
 
 fn new_promises_fit(before: State, after: State) -> Bool {
@@ -135,6 +180,16 @@ fn all_requests_fit(db: State) -> Bool {
 
   for it in db.requests.all().values() {
     if not has_place(db, it) or db.breaks(it) { return false }
+  }
+
+  true
+}
+
+fn all_requests_match(db: State) -> Bool {
+  claim if result { db.explains_requests() }
+
+  for id in db.requests.all().keys() + db.reasons.all().keys() {
+    if not matches_reasons(db.requests.get(id), db.reasons.get(id)) { return false }
   }
 
   true

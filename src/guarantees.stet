@@ -2,7 +2,9 @@
 // start keeps it so, and the claims about what people are shown rest on it.
 part of state
 
-pub spec fn State.is_valid(self) -> Bool { @keeps_promises() and @is_laid_out() }
+pub spec fn State.is_valid(self) -> Bool {
+  @keeps_promises() and @is_laid_out() and @explains_requests()
+}
 
 pub proof fn a_new_server_is_valid() { claim State {}.is_valid() }
 
@@ -40,6 +42,32 @@ spec fn State.is_laid_out(self) -> Bool {
   }
 
   has_doors_in_place and has_plans_in_place
+}
+
+// Every request has reasons that its own household can open, and no other can.
+spec fn State.explains_requests(self) -> Bool {
+  every id: Text { is_explained(@requests.row(id), @reasons.row(id)) }
+}
+
+// A request's status is what its last answer says, until it's canceled.
+pub spec fn is_explained(request: Request?, row: Private<Reasons>?) -> Bool {
+  asked = request else return row is none
+  reasons = inside(row) else return false
+  if row?.owner != asked.door_id { return false }
+  last_answer = reasons.replies.last()?.answer
+  match asked.status {
+    :waiting => last_answer is none
+    :promised => last_answer == :promise
+    :parking => last_answer == :offer_parking
+    :withdrawn => last_answer == :withdraw
+    :canceled => true
+  }
+}
+
+// What a private row holds. Only a proof can call this.
+pub spec fn inside(row: Private<Reasons>?) -> Reasons? {
+  stored = try row
+  stored.read(private_rows.read_as(stored.owner))
 }
 
 // Whether `shown` is what anyone should be told of this driveway: the time from tack coat to cool

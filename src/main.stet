@@ -19,7 +19,11 @@ import ./state { database }
 
 // Only access.unseal can show what's in a private row. The rules look inside too, but return
 // nothing.
-claim never uses private_rows.read_as except [access.unseal, state.State.rules]
+claim never uses private_rows.read_as except [
+  access.unseal,
+  state.State.rules,
+  state.State.invariants,
+]
 
 fn main() {
   system.private_file_modes()  // so that this machine's other users can't read what it saves

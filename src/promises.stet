@@ -23,22 +23,37 @@ export mutation answer(
   (saved, reasons) = access.request(db, user, id)
   now = db.street(saved.street_id).local_time(tx.now)
   check_answer(saved, given, text, now)
-  answered = Request { ..saved, status: given.status }
-  if db.breaks(answered) {
+  if db.breaks(Request { ..saved, status: given.status }) {
     fail calls.invalid(
       "The published plan closes that driveway then. Publish one that leaves it clear, or offer parking."
     )
   }
 
-  reply = Reply { answer: given, text, day: now.day }
-  owner = db.reasons.get(id)?.owner else panic("they've just been read")
-  db.requests.put(id, answered)
-  db.reasons.put(id, Private(owner, Reasons { ..reasons, replies: reasons.replies + [reply] }))
-
+  save_reply(edit db, id, saved, reasons, Reply { answer: given, text, day: now.day })
   news_mail.tell_household(db, edit tx, saved.door_id)
 }
 
+fn save_reply(edit db: State, id: Str, saved: Request, take reasons: Reasons, reply: Reply) {
+  claim db.requests.differs_only_at((old db).requests, id)
+  claim db.reasons.differs_only_at((old db).reasons, id)
+  claim db.requests.row(id) == Request { ..saved, status: reply.answer.status }
+  claim db.reasons.row(id)?.owner == (old db).reasons.row(id)?.owner
+  claim state.inside(db.reasons.row(id)) is some(later)
+    and later.purpose == (old reasons).purpose
+    and later.details == (old reasons).details
+    and later.replies.size == (old reasons).replies.size + 1
+    and later.replies.starts_with((old reasons).replies)
+    and later.replies.last() == reply
+
+  owner = db.reasons.get(id)?.owner else panic("they've just been read")
+  reasons.replies.push(reply)
+  db.requests.put(id, Request { ..saved, status: reply.answer.status })
+  db.reasons.put(id, Private(owner, reasons))
+}
+
 fn check_answer(saved: Request, given: Answer, text: Str, now: LocalTime) {
+  claim if succeeds { saved.status.allows(given) }
+
   if not saved.status.allows(given) {
     fail calls.invalid("“{given.title}” doesn't apply to a request that's “{saved.status.title}”.")
   }

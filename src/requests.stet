@@ -50,6 +50,8 @@ export query on_street(staff: Staff, db: State, street_id: Text) -> List<FullReq
 }
 
 export mutation ask(user: User, edit db: State, edit tx: Tx, door_id: Text, wanted: Ask) -> Text {
+  claim if succeeds { state.is_explained(db.requests.row(result), db.reasons.row(result)) }
+
   street_id = access.door(db, user, door_id).street_id
   now = db.street(street_id).local_time(tx.now)
   window = window_of(wanted, now)

@@ -43,9 +43,17 @@ pub State is saved_state.Stored {
     )
     proved require kept_promises
 
-    kept_replies =
-      tx.keeps_rule("an answer is never changed or removed", replies_stay(before, after))
-    proved require kept_replies
+    kept_reasons = tx.keeps_rule(
+      "a reason or an answer is never changed or removed",
+      reasons_stay(before, after),
+    )
+    proved require kept_reasons
+
+    kept_steps = tx.keeps_rule(
+      "a request changes by one answer that applies, or by its household canceling",
+      requests_move_by_answers(before, after, home),
+    )
+    proved require kept_steps
 
     kept_every_knock =
       tx.keeps_rule("a door whose times change is listed", changed_doors_are_listed(before, after))
@@ -103,14 +111,28 @@ pub State is saved_state.Stored {
     )
     proved require kept_plans
 
+    kept_matches = checks.keeps_rule(
+      "a request's reasons belong to its door, and agree with its status",
+      requests_match_reasons(before, after),
+    )
+    proved require kept_matches
+
     // A start has no rows `before`, so that's when every request is looked at.
     checks.guard_rule(
       "the saved promises are kept",
       before.requests.size() > 0 or all_requests_fit(after),
     )
 
+    checks.guard_rule(
+      "the saved requests match their reasons",
+      before.requests.size() > 0 or all_requests_match(after),
+    )
+
     // Those leave no other way.
     proved require if before.keeps_promises() and checks.have_passed() { after.keeps_promises() }
     proved require if before.is_laid_out() and checks.have_passed() { after.is_laid_out() }
+    proved require if before.explains_requests() and checks.have_passed() {
+      after.explains_requests()
+    }
   }
 }

@@ -37,19 +37,7 @@ export mutation load(staff: Staff, edit db: State, edit tx: Tx, zone: Text) -> T
   day = db.draft(street_id).even.day
   db.drafts.put(street_id, plan_for(day))
   for need in Need.all {
-    // Every new request is on this street, so publishing checks each of the promises.
-    invariant every id: Text {
-      identical(db.requests.row(id), (old db).requests.row(id))
-        or ((old db).requests.row(id) is none
-          and db.requests.row(id) is some(added)
-          and added.street_id == street_id
-          and db.doors.row(added.door_id) is some(door)
-          and door.street_id == street_id)
-    }
-
-    invariant every id: Text {
-      (old db).reasons.row(id) is none or identical(db.reasons.row(id), (old db).reasons.row(id))
-    }
+    invariant only_adds_requests(old db, db, street_id)
 
     add_need(edit db, edit tx, street_id, day, need)
   }
@@ -57,6 +45,20 @@ export mutation load(staff: Staff, edit db: State, edit tx: Tx, zone: Text) -> T
   plans.publish_plan(edit db, edit tx, street_id, plan_for(day), "")
 
   street_id
+}
+
+// Every new request is on this street, so publishing checks each of the promises.
+spec fn only_adds_requests(before: State, after: State, street_id: Str) -> Bool {
+  every id: Text {
+    (identical(after.requests.row(id), before.requests.row(id))
+        and identical(after.reasons.row(id), before.reasons.row(id)))
+      or (before.requests.row(id) is none
+        and before.reasons.row(id) is none
+        and after.requests.row(id) is some(added)
+        and added.street_id == street_id
+        and after.doors.row(added.door_id)?.street_id == street_id
+        and state.is_explained(added, after.reasons.row(id)))
+  }
 }
 
 fn survey() -> Text {
@@ -71,6 +73,8 @@ fn plan_for(day: Date) -> Plan {
 }
 
 fn add_need(edit db: State, edit tx: Tx, street_id: Str, day: Date, need: Need) {
+  claim only_adds_requests(old db, db, street_id)
+
   (door_id, _) = db.doors
       .all_with_key(it => it.street, street_id)
       .to_list()

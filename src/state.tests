@@ -13,16 +13,20 @@ fn mill_lane() -> State {
   db.doors.insert("one", door_at(50))
   db.knocks.insert("one", Knock { was: span(2, "08:30", "11:00"), outcome: :told })
   db.homes.insert("ann", "one")
-  db.requests.insert("visit", visit(:waiting))
-  db.requests.insert("promise", visit(:promised))
-  db.reasons.insert("promise", answered([:promise]))
+  save(edit db, "visit", visit(:waiting), [])
+  save(edit db, "promise", visit(:promised), [:promise])
   db.published.insert("mill", Edition { number: 1, plan: wednesday(), note: "" })
   db
 }
 
-fn answered(answers: [Answer]) -> Private<Reasons> {
+fn save(edit db: State, id: Str, asked: Request, answers: [Answer]) {
+  db.requests.put(id, asked)
+  db.reasons.put(id, Private(asked.door_id, answered(answers)))
+}
+
+fn answered(answers: [Answer]) -> Reasons {
   replies = answers.map(answer => Reply { answer, text: "Rain", day: march(1) })
-  Private("one", Reasons { purpose: :carer, details: "", replies })
+  Reasons { purpose: :carer, details: "", replies }
 }
 
 fn visit(status: Status) -> Request {
@@ -80,33 +84,77 @@ test "a request keeps its door and its time" {
 test "a household changes only its own requests" {
   user = each("ann", "bo", "fred")
   expect is_allowed(user, db => db.requests.put("visit", visit(:canceled))) == (user == "ann")
-  expect is_allowed(user, db => db.requests.put("new", visit(:waiting))) == (user == "ann")
+  expect is_allowed(user, db => save(edit db, "new", visit(:waiting), [])) == (user == "ann")
 }
 
 test "only a coordinator answers a request" {
   (user, id) = (each("ann", "fred", "cora"), each("visit", "new"))
-  expect is_allowed(user, db => db.requests.put(id, visit(:promised))) == (user == "cora")
+  expect is_allowed(user, db => save(edit db, id, visit(:promised), [:promise])) == (user == "cora")
+  expect not is_allowed(user, db => save(edit db, id, visit(:waiting), [:promise]))
 }
 
 test "a promise ends only by its household's wish, or with a reason" {
   status: Status = each(:waiting, :parking, :withdrawn, :canceled)
   expect not is_allowed("cora", db => db.requests.put("promise", visit(status)))
   expect is_allowed("ann", db => db.requests.put("promise", visit(:canceled)))
-  expect is_allowed("cora", db => {
-    db.requests.put("promise", visit(:withdrawn))
-    db.reasons.put("promise", answered([:promise, :withdraw]))
-  })
+  expect is_allowed("cora", db => save(edit db, "promise", visit(:withdrawn), [
+    :promise, :withdraw,
+  ]))
+  expect not is_allowed("cora", db => save(edit db, "promise", visit(status), [:promise, :close]))
 }
 
-test "an answer is never changed or removed" {
-  expect not is_allowed("cora", db => db.reasons.put("promise", answered([:offer_parking])))
-  expect not is_allowed("cora", db => db.reasons.put("promise", answered([])))
+test "a reason or an answer is never changed or removed" {
+  expect not is_allowed("cora", db => save(edit db, "promise", visit(:promised), [:offer_parking]))
+  expect not is_allowed("cora", db => save(edit db, "promise", visit(:promised), []))
   expect not is_allowed("cora", db => db.reasons.remove("promise"))
+}
+
+test "an answer doesn't rewrite what came before it" {
+  var reasons = answered([:promise, :withdraw])
+  rewritten = each("nothing", "purpose", "details", "answer")
+  if rewritten == "purpose" { reasons.purpose = :delivery }
+  if rewritten == "details" { reasons.details = "A sofa" }
+  if rewritten == "answer" { reasons.replies[0].text = "If we can" }
+  allowed = is_allowed("cora", db => {
+    db.requests.put("promise", visit(:withdrawn))
+    db.reasons.put("promise", Private("one", reasons))
+  })
+
+  expect allowed == (rewritten == "nothing")
+}
+
+test "a request and its reasons come together, and belong to one door" {
+  (user, owner) = (each("ann", "cora"), each("one", "other", office))
+  expect not is_allowed(user, db => db.requests.put("new", visit(:waiting)))
+  expect not is_allowed(user, db => db.reasons.put("new", Private(owner, answered([]))))
+  allowed = is_allowed(user, db => {
+    db.requests.put("new", visit(:waiting))
+    db.reasons.put("new", Private(owner, answered([])))
+  })
+
+  expect allowed == (owner == "one")
+}
+
+test "a request's status is what its last answer says" {
+  status: Status = each(:promised, :parking, :withdrawn, :canceled)
+  expect not is_allowed("cora", db => db.requests.put("visit", visit(status)))
+  expect is_allowed("cora", db => save(edit db, "visit", visit(status), [:offer_parking]))
+    == (status is :parking)
+  expect is_allowed("cora", db => save(edit db, "visit", visit(status), [:close]))
+    == (status is :canceled)
+}
+
+test "a canceled request isn't revived or answered" {
+  var before = mill_lane()
+  before.requests.put("visit", visit(:canceled))
+  status: Status = each(:waiting, :promised, :canceled)
+  expect not is_allowed_on(before, "cora", db => save(edit db, "visit", visit(status), [:promise]))
+  expect not is_allowed_on(before, "cora", db => db.requests.put("visit", visit(:waiting)))
 }
 
 test "no change leaves the published plan breaking a promise" {
   blocked = Request { ..visit(:promised), window: span(3, "10:55", "12:00") }
-  expect not is_allowed("cora", db => db.requests.put("new", blocked))
+  expect not is_allowed("cora", db => save(edit db, "new", blocked, [:promise]))
 
   expect not is_allowed("cora", db => {
     publish_with_cooling(edit db, 185)
@@ -153,7 +201,7 @@ test "a request's street and door exist" {
   expect not is_allowed("cora", db => db.doors.remove("one"))
   expect not is_allowed("cora", db => db.streets.remove("mill"))
   stray = Request { ..visit(:waiting), door_id: "nowhere" }
-  expect not is_allowed("cora", db => db.requests.put("new", stray))
+  expect not is_allowed("cora", db => save(edit db, "new", stray, []))
 }
 
 // Either would hide a promise from the plan that closes its driveway.
@@ -162,7 +210,7 @@ test "a request is on its door's street, and a door never changes streets" {
   other = Street { name: "Other", length: 100, zone: "UTC" }
   is_asked = is_allowed("cora", db => {
     db.streets.put("other", other)
-    db.requests.put("new", Request { ..visit(:waiting), street_id })
+    save(edit db, "new", Request { ..visit(:waiting), street_id }, [])
   })
 
   is_moved = is_allowed("cora", db => {
