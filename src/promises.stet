@@ -18,6 +18,13 @@ export mutation answer(
   given: Answer,
   text: Remark,
 ) {
+  // The rules can't see a call, so only this says that the household gets her own words.
+  claim if succeeds {
+    state.inside(db.reasons.row(seen.value.id))?.replies.last() is some(last)
+      and last.answer == given
+      and last.text == text
+  }
+
   (user, id) = (User.of_staff(staff), seen.value.id)
   seen.check_unchanged(requests.in_full(db, user, id))
   (saved, reasons) = access.request(db, user, id)

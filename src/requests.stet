@@ -7,6 +7,7 @@ import ../share/clock { LocalTime, Span, minute_of }
 import ../share/request { Ask, Purpose, Reply, Status }
 import ../share/street { DoorDetails }
 import ./access
+import ./roles { Role }
 import ./state { Reasons, Request, State }
 
 const max_upcoming = 20
@@ -22,7 +23,27 @@ pub data FullRequest {
   replies: List<Reply>,
 }
 
+// Whether this is a saved request, with its reasons and all of its answers as they were written.
+spec fn is_as_saved(db: State, shown: FullRequest) -> Bool {
+  db.requests.row(shown.id) is some(saved)
+    and state.inside(db.reasons.row(shown.id)) is some(reasons)
+    and shown.window == saved.window
+    and shown.status == saved.status
+    and shown.purpose == reasons.purpose
+    and shown.details == reasons.details
+    and shown.replies == reasons.replies
+}
+
+spec fn is_own(db: State, user: User, id: Str) -> Bool {
+  user.role <= Role.resident.rank()
+    and db.requests.row(id) is some(saved)
+    and db.homes.row(user.id) == saved.door_id
+}
+
 pub fn in_full(db: State, user: User, id: Str) -> FullRequest {
+  claim if succeeds { result.id == id and is_as_saved(db, result) }
+  claim if db.is_valid() and is_own(db, user, id) { succeeds }
+
   (saved, reasons) = access.request(db, user, id)
   FullRequest {
     id,
@@ -36,10 +57,35 @@ pub fn in_full(db: State, user: User, id: Str) -> FullRequest {
 }
 
 fn earliest_first(db: State, user: User, ids: [Text]) -> List<FullRequest> {
+  claim if db.is_valid() and every id in ids { is_own(db, user, id) } { succeeds }
+  claim if succeeds {
+    every shown in result { ids.has(shown.id) and is_as_saved(db, shown) }
+  }
+
+  claim if succeeds {
+    every id in ids {
+      any shown in result { shown.id == id }
+    }
+  }
+
   ids.map(id => in_full(db, user, id)).sorted_by(it => (it.window.day, it.window.from))
 }
 
 export query mine(user: User, db: State) -> List<FullRequest> {
+  // A household can always read all of its requests and their answers, and nobody else's.
+  claim if db.is_valid() { succeeds }
+  claim if succeeds {
+    every shown in result { is_own(db, user, shown.id) and is_as_saved(db, shown) }
+  }
+
+  claim if succeeds {
+    every id: Text {
+      if is_own(db, user, id) {
+        any shown in result { shown.id == id }
+      }
+    }
+  }
+
   door_id = access.home(db, user) else return []
   earliest_first(db, user, db.requests.all_with_key(it => it.door, door_id).keys())
 }
@@ -50,7 +96,18 @@ export query on_street(staff: Staff, db: State, street_id: Text) -> List<FullReq
 }
 
 export mutation ask(user: User, edit db: State, edit tx: Tx, door_id: Text, wanted: Ask) -> Text {
-  claim if succeeds { state.is_explained(db.requests.row(result), db.reasons.row(result)) }
+  claim if succeeds {
+    state.is_explained(db.requests.row(result), db.reasons.row(result))
+  }
+
+  // The rules can't see a call, so only this says that what's saved is what was asked for.
+  claim if succeeds {
+    db.requests.row(result) is some(saved)
+      and saved.door_id == door_id
+      and saved.window.day == wanted.day
+      and saved.window.from == wanted.from.hour * 60 + wanted.from.minute
+      and saved.window.until == wanted.until.hour * 60 + wanted.until.minute
+  }
 
   street_id = access.door(db, user, door_id).street_id
   now = db.street(street_id).local_time(tx.now)
