@@ -213,8 +213,32 @@ pub fn is_listed_if_changed(before: State, after: State, door_id: Str) -> Bool {
   was == now or after.knocks.get(door_id) == Knock { was, outcome: :to_knock }
 }
 
+// The first plan changes nobody's times, since they had none.
 fn listed_doors_have_changed(before: State, after: State) -> Bool {
   after.knocks.all_changes(before.knocks, (id, was, now) => {
-    now is none or was?.was == now?.was or before.closure_at(id) != after.closure_at(id)
+    now is none or was?.was == now?.was or has_new_times(before, after, id)
+  })
+}
+
+fn has_new_times(before: State, after: State, door_id: Str) -> Bool {
+  before.closure_at(door_id) is some(was) and after.closure_at(door_id) != was
+}
+
+fn listed_doors_stay(before: State, after: State) -> Bool {
+  after.knocks.all_changes(
+    before.knocks,
+    (id, _, now) => now is not none or not after.doors.has(id),
+  )
+}
+
+// A tick can't come as a side effect of planning, or of a change to a street or a door.
+fn ticks_are_first_hand(before: State, after: State, home: Text?, is_crew: Bool) -> Bool {
+  is_apart = leaves_works_alone(before, after)
+  after.knocks.all_changes(before.knocks, (id, _, now) => {
+    match (now else return is_crew).outcome {
+      :to_knock => is_crew
+      :told | :card_left => is_crew and is_apart
+      :seen_online => home == id
+    }
   })
 }

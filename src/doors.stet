@@ -141,7 +141,7 @@ export mutation remove(staff: Staff, edit db: State, seen: Seen<ListedDoor>) {
 
   shut_out_household(edit db, id)
   db.codes.remove(id)
-  db.knocks.remove(id)
+  db.unlist_door(id)
   db.doors.remove(id)
 }
 

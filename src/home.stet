@@ -6,7 +6,6 @@ import ../share/knock { News }
 import ../share/street { address }
 import ./access
 import ./door_codes
-import ./knocks
 import ./roles { Role }
 import ./state { State }
 
@@ -39,7 +38,7 @@ export query mine(user: User, db: State, now: Now) -> Home? {
     address: address(door.number, street.name),
     closure: db.closure_at(door_id),
     note: db.published.get(door.street_id)?.note else "",
-    news: knocks.news_for(db, door_id),
+    news: db.news_for(door_id),
     now: street.local_time(now),
   }
 }

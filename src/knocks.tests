@@ -67,6 +67,22 @@ test "old news doesn't tick a door off, and a door that was told comes back for 
   })
 }
 
+test "a door stays to knock on when its times change back, or its code or its name changes" {
+  play(() => {
+    lane = mill_lane()
+    for published in [wednesday(), odd_side_on(4), wednesday()] { lane.publish(published) }
+    door = lane.door("1")
+    var renamed = copy door.details
+    renamed.number = "1a"
+    lane.cora.send(Server.doors.change_code(Seen.of(door)))
+    _ = lane.cora.send(Server.doors.correct(door.id, Edit.of(door.details, renamed)))
+    news = lane.cora.send(Server.knocks.list(lane.id))[0].news
+    expect lane.cora.send(Server.knocks.record(Seen.of(news), :seen_online)) fails e
+      and e.message == "Only the household can say that."
+    expect to_knock(lane) == ["1a", "3", "5"]
+  })
+}
+
 test "the foreman works through the list, and a resident saves him a call" with test_tabs {
   play(() => {
     lane = mill_lane()

@@ -48,6 +48,17 @@ pub fn State.closure_at(self, door_id: Str) -> Span? {
   edition.plan.closure((try @streets.get(door.street_id)).length, door.spot)
 }
 
+pub fn State.news_for(self, door_id: Str) -> News? {
+  claim if @knocks.row(door_id) is some(listed) and @closure_at(door_id) is some(now) {
+    result == News { door_id, was: listed.was, now, outcome: listed.outcome }
+  } else {
+    result is none
+  }
+
+  saved = try @knocks.get(door_id)
+  News { door_id, was: saved.was, now: try @closure_at(door_id), outcome: saved.outcome }
+}
+
 pub fn State.requests_on(self, street_id: Str) -> List<Request> {
   @requests.all_with_key(it => it.street, street_id).values()
 }

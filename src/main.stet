@@ -13,6 +13,7 @@ import server/http
 import server/private_rows
 import server/saved_state
 import ./access
+import ./knocks
 import ./people
 import ./routes
 import ./state { database }
@@ -24,6 +25,9 @@ claim never uses private_rows.read_as except [
   state.State.rules,
   state.State.invariants,
 ]
+
+// A door is ticked off only by the two calls that say that its household has heard.
+claim never uses state.State.tick_off except [knocks.record, knocks.acknowledge]
 
 fn main() {
   system.private_file_modes()  // so that this machine's other users can't read what it saves

@@ -9,7 +9,8 @@ pub State is saved_state.Stored {
   // This runs after every change, whichever mutation, job or sign-up made it. If a rule is broken,
   // nothing is saved.
   fn rules(before: State, after: State, edit tx: saved_state.Tx) {
-    (home, is_coordinator) = (before.homes.get(tx.user_id), tx.role >= Role.coordinator.rank())
+    (is_crew, is_coordinator) = (tx.role >= Role.foreman.rank(), tx.role >= Role.coordinator.rank())
+    home = if is_crew { none } else { before.homes.get(tx.user_id) }
 
     own_name = after.names.all_changes(before.names, (id, _, _) => id == tx.user_id)
     tx.guard_rule("only a coordinator can set someone else's name", own_name or is_coordinator)
@@ -63,10 +64,13 @@ pub State is saved_state.Stored {
       tx.keeps_rule("no other door is listed", listed_doors_have_changed(before, after))
     proved require kept_no_other_knock
 
-    own_knock = after.knocks.all_changes(before.knocks, (id, _, _) => home == id)
+    kept_list =
+      tx.keeps_rule("a door leaves the list only if it's removed", listed_doors_stay(before, after))
+    proved require kept_list
+
     kept_ticks = tx.keeps_rule(
-      "a resident ticks off only their own door",
-      own_knock or tx.role >= Role.foreman.rank(),
+      "the crew record their own calls, and a household what it has seen",
+      ticks_are_first_hand(before, after, home, is_crew),
     )
     proved require kept_ticks
   }

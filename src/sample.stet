@@ -32,6 +32,7 @@ table answer_to(need: Need) -> (Answer, Remark)? {
 
 export mutation load(staff: Staff, edit db: State, edit tx: Tx, zone: Text) -> Text {
   street_id = streets.add(staff, edit db, edit tx, "Linden Avenue (sample)", 360, zone)
+  if db.published.has(street_id) { panic("a new street has no plan") }
   doors.add(staff, edit db, edit tx, street_id, survey())
 
   day = db.draft(street_id).even.day

@@ -1,18 +1,19 @@
 // What the server saves. Rows are held in memory, and each change is synced to a log on disk before
 // the reply is sent.
 part conditions
+part edits
 part guarantees
 part lookups
 part rules
 
-import calls
+import calls { Seen }
 import tzdata
 import server/members
 import server/private_rows { Private }
 import server/saved_state
 import server/store
 import ../share/clock { LocalTime, Span }
-import ../share/knock { Outcome }
+import ../share/knock { News, Outcome }
 import ../share/plan { Plan }
 import ../share/publishing { Edition }
 import ../share/request { Purpose, Remark, Reply, Status }
@@ -82,6 +83,7 @@ pub RequestIndexes is store.Indexes<Text, Request> {
 // The part that he may not. It's private, and its owner is the door.
 pub data Reasons { purpose: Purpose, details: Remark, replies: List<Reply> = [] }
 
+// A `readonly` table is changed only by the methods in edits.stet.
 pub type State {
   // These are by user id. A resident's home is the id of their door.
   pub names: store.Table<Text, UserName> = store.Table(),
@@ -95,7 +97,7 @@ pub type State {
   // These are by door id.
   pub doors: store.Table<Text, Door, store.InMemory, DoorIndexes> = store.Table(),
   pub codes: store.Table<Text, Private<Text>, store.InMemory, CodeIndexes> = store.Table(),
-  pub knocks: store.Table<Text, Knock> = store.Table(),
+  pub readonly knocks: store.Table<Text, Knock> = store.Table(),
 
   // These are by request id.
   pub requests: store.Table<Text, Request, store.InMemory, RequestIndexes> = store.Table(),

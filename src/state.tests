@@ -191,10 +191,45 @@ test "a door is listed to knock on if its times change, and only then" {
   expect allowed == (is_changed == is_listed)
 }
 
-test "a resident ticks off only their own door" {
-  user = each("ann", "bo", "fred")
-  seen = Knock { was: span(2, "08:30", "11:00"), outcome: :seen_online }
-  expect is_allowed(user, db => db.knocks.put("one", seen)) == (user != "bo")
+test "the first plan lists no door" {
+  var before = mill_lane()
+  before.published.remove("mill")
+  is_listed = each(false, true)
+  allowed = is_allowed_on(before, "cora", db => {
+    publish_with_cooling(edit db, 120)
+    if is_listed { list_door(edit db, "one") }
+  })
+
+  expect allowed != is_listed
+}
+
+fn tick(edit db: State, outcome: Outcome) {
+  _ = db.knocks.update("one", listed => { listed.outcome = outcome })
+}
+
+test "only the crew say that they've called, and only a household that it has seen its times" {
+  user = each("ann", "bo", "fred", "cora")
+  outcome: Outcome = each(:to_knock, :card_left)
+  expect is_allowed(user, db => tick(edit db, outcome)) == (user is "fred" | "cora")
+  expect is_allowed(user, db => tick(edit db, :seen_online)) == (user == "ann")
+}
+
+test "a door isn't ticked off in passing" {
+  expect not is_allowed("cora", db => {
+    db.drafts.put("mill", wednesday())
+    tick(edit db, :card_left)
+  })
+}
+
+test "a door leaves the list only if it's removed" {
+  var before = mill_lane()
+  before.doors.insert("two", door_at(60))
+  list_door(edit before, "two")
+  expect not is_allowed_on(before, each("ann", "fred", "cora"), db => db.knocks.remove("two"))
+  expect is_allowed_on(before, "cora", db => {
+    db.knocks.remove("two")
+    db.doors.remove("two")
+  })
 }
 
 test "a request's street and door exist" {

@@ -1,0 +1,33 @@
+// The only ways to change the `readonly` tables. What these check is in a call's arguments, where
+// the rules can't see it.
+part of state
+
+// ## Doors to knock on
+
+pub fn State.list_door(edit self, door_id: Str, was: Span) {
+  @knocks.put(door_id, Knock { was, outcome: :to_knock })
+}
+
+pub fn State.unlist_door(edit self, door_id: Str) { @knocks.remove(door_id) }
+
+// Telling someone yesterday's news mustn't take them off today's list.
+pub fn State.tick_off(edit self, door_id: Str, seen: Seen<News>, outcome: Outcome) {
+  claim succeeds == (seen.value.door_id == door_id and (old self).is_latest_news(seen.value))
+  claim if succeeds { ticks_just(old self, self, seen.value, outcome) }
+
+  news = @news_for(door_id) else fail calls.not_found("That door's times haven't changed.")
+  seen.check_unchanged(news)
+  @knocks.put(door_id, Knock { was: news.was, outcome })
+}
+
+// Whether one door was ticked off and no other, by someone who had its published times before them.
+pub spec fn ticks_just(before: State, after: State, seen: News, outcome: Outcome) -> Bool {
+  before.is_latest_news(seen)
+    and after.knocks.row(seen.door_id) == Knock { was: seen.was, outcome }
+    and after.knocks.differs_only_at(before.knocks, seen.door_id)
+}
+
+spec fn State.is_latest_news(self, news: News) -> Bool {
+  @knocks.row(news.door_id) == Knock { was: news.was, outcome: news.outcome }
+    and @closure_at(news.door_id) == news.now
+}
