@@ -31,7 +31,7 @@
 - A closure is rounded outward to five minutes. A request that ends just as it begins, or begins just as it ends, is clear.
 - Each side has at most one pause, and a driveway that's exactly there is paved before it.
 - A street is 20 to 2,000 metres long, with up to 400 doors, each with its own number or name.
-- An account has one address at a time, and a crew account has none. Changing a door's code shuts out everyone who used the old one.
+- An account has one address at a time, and a crew account has none. A resident who's given a crew role leaves their household. Changing a door's code shuts out everyone who used the old one.
 - A street has one draft, which its coordinators share. It can be saved in any state.
 - There's one crew and no night work. A side starts between 05:00 and 18:00, and a plan isn't published if it has the crew on both sides at once, or a driveway closed after midnight.
 - A side can't be published for a day that has passed, unless it's unchanged. Earlier today is allowed, for a crew that's running late.

@@ -63,6 +63,20 @@ test "the foreman can't get a code, or use one that he's seen on a letter" {
   })
 }
 
+// Otherwise a coordinator would think that someone at that door will read her answer.
+test "a resident who joins the crew leaves their household, and needs the code to return" {
+  play(() => {
+    (lane, (ann, ann_id)) = (mill_lane(), invited("ann"))
+    ann.send(Server.home.open(lane.door("1").code))
+    lane.cora.send(Server.people.set_role(ann_id, :resident))
+    expect lane.door("1").people == ["ann"]
+    lane.cora.send(Server.people.set_role(ann_id, each(:foreman, :coordinator)))
+    expect lane.door("1").people.is_empty() and lane.board().signed_up.is_empty()
+    lane.cora.send(Server.people.set_role(ann_id, :resident))
+    expect ann.send(Server.home.mine()) is none
+  })
+}
+
 test "a letter has the published times, for a household that never signs in" with test_tabs {
   play(() => {
     lane = mill_lane()
