@@ -25,6 +25,13 @@ fn only_asks_or_cancels(before: State, after: State, home: Text?) -> Bool {
   own_requests and own_reasons
 }
 
+fn old_codes_lapse(before: State, after: State) -> Bool {
+  after.codes.all_changes(
+    before.codes,
+    (id, was, _) => was is none or after.household(id).is_empty(),
+  )
+}
+
 // ## Streets, doors and plans
 
 fn streets_stay(before: State, after: State) -> Bool {

@@ -65,8 +65,11 @@ export mutation add(_: Staff, edit db: State, edit tx: Tx, street_id: Text, line
 // The doors that were there before stay where they are, and each new one is on this street.
 spec fn only_adds_doors(before: State, after: State, street_id: Str) -> Bool {
   every id: Text {
-    identical(after.doors.row(id), before.doors.row(id))
+    (identical(after.doors.row(id), before.doors.row(id))
+        and identical(after.codes.row(id), before.codes.row(id)))
       or (before.doors.row(id) is none
+        and before.codes.row(id) is none
+        and after.codes.row(id)?.owner == state.office
         and after.doors.row(id) is some(door)
         and door.street_id == street_id
         and after.streets.row(street_id) is some(road)
@@ -84,11 +87,11 @@ fn add_door(edit db: State, edit tx: Tx, street_id: Str, details: DoorDetails) {
   (id, door) = (tx.new_id(), Door { street_id, number: details.number, spot: details.spot })
   check_fits(db, id, door)
   db.doors.insert(id, door)
-  issue_code(edit db, edit tx, id)
+  db.codes.insert(id, new_code(edit tx))
 }
 
-fn issue_code(edit db: State, edit tx: Tx, door_id: Str) {
-  db.codes.put(door_id, Private(state.office, door_codes.from_secret(tx.new_id())))
+fn new_code(edit tx: Tx) -> Private<Text> {
+  Private(state.office, door_codes.from_secret(tx.new_id()))
 }
 
 fn check_fits(db: State, id: Str, door: Door) {
@@ -128,7 +131,7 @@ export mutation change_code(staff: Staff, edit db: State, edit tx: Tx, seen: See
   id = seen.value.id
   seen.check_unchanged(listed(db, staff, id, db.door(id)))
   shut_out_household(edit db, id)
-  issue_code(edit db, edit tx, id)
+  db.codes.put(id, new_code(edit tx))
 }
 
 export mutation remove(staff: Staff, edit db: State, seen: Seen<ListedDoor>) {
@@ -146,5 +149,17 @@ export mutation remove(staff: Staff, edit db: State, seen: Seen<ListedDoor>) {
 }
 
 fn shut_out_household(edit db: State, door_id: Str) {
-  for user_id in db.household(door_id) { db.homes.remove(user_id) }
+  claim every id: Text {
+    db.homes.row(id)
+      == if (old db).homes.row(id) == door_id { none } else { (old db).homes.row(id) }
+  }
+
+  user_ids = db.household(door_id)
+  for done, user_id in user_ids {
+    invariant every id: Text {
+      db.homes.row(id) == if user_ids[..done].has(id) { none } else { (old db).homes.row(id) }
+    }
+
+    db.move_out(user_id)
+  }
 }

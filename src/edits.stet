@@ -2,6 +2,25 @@
 // the rules can't see it.
 part of state
 
+// ## Households
+
+// This takes a code and not a door's id, so no caller can skip the code.
+pub fn State.move_in(edit self, user_id: Str, code: Str) {
+  (door_id, _) = @codes.find(it => it.lookup, door_codes.lookup_key(code)) else fail calls.invalid(
+    "That code doesn't match a door. Check it against your letter.",
+    field: "code",
+  )
+
+  @homes.put(user_id, door_id)
+}
+
+pub fn State.move_out(edit self, user_id: Str) { @homes.remove(user_id) }
+
+pub spec fn State.is_code_of(self, door_id: Str, typed: Str) -> Bool {
+  inside(@codes.row(door_id)) is some(code)
+    and door_codes.lookup_key(code) == door_codes.lookup_key(typed)
+}
+
 // ## Doors to knock on
 
 pub fn State.list_door(edit self, door_id: Str, was: Span) {

@@ -65,7 +65,7 @@ pub spec fn is_explained(request: Request?, row: Private<Reasons>?) -> Bool {
 }
 
 // What a private row holds. Only a proof can call this.
-pub spec fn inside(row: Private<Reasons>?) -> Reasons? {
+pub spec fn inside<T: Copy>(row: Private<T>?) -> T? {
   stored = try row
   stored.read(private_rows.read_as(stored.owner))
 }

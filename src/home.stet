@@ -5,7 +5,6 @@ import ../share/clock { LocalTime, Span }
 import ../share/knock { News }
 import ../share/street { address }
 import ./access
-import ./door_codes
 import ./roles { Role }
 import ./state { State }
 
@@ -44,14 +43,14 @@ export query mine(user: User, db: State, now: Now) -> Home? {
 }
 
 export mutation open(user: User, edit db: State, code: Text) {
-  access.check_resident(user)
-  (door_id, _) = db.codes.find(it => it.lookup, door_codes.lookup_key(code))
-    else fail calls.invalid(
-      "That code doesn't match a door. Check it against your letter.",
-      field: "code",
-    )
+  // A door's code lets any resident in, and nothing else does.
+  claim succeeds == (user.role <= Role.resident.rank() and any id: Text { db.is_code_of(id, code) })
+  claim if succeeds {
+    db.homes.row(user.id) is some(door_id) and db.is_code_of(door_id, code)
+  }
 
-  db.homes.put(user.id, door_id)
+  access.check_resident(user)
+  db.move_in(user.id, code)
 }
 
-export mutation leave(user: User, edit db: State) { db.homes.remove(user.id) }
+export mutation leave(user: User, edit db: State) { db.move_out(user.id) }

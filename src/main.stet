@@ -13,6 +13,7 @@ import server/http
 import server/private_rows
 import server/saved_state
 import ./access
+import ./home
 import ./knocks
 import ./people
 import ./routes
@@ -25,6 +26,9 @@ claim never uses private_rows.read_as except [
   state.State.rules,
   state.State.invariants,
 ]
+
+// Nobody joins a household except by home.open, which claims that they gave its code.
+claim never uses state.State.move_in except [home.open]
 
 // A door is ticked off only by the two calls that say that its household has heard.
 claim never uses state.State.tick_off except [knocks.record, knocks.acknowledge]

@@ -16,11 +16,21 @@ pub State is saved_state.Stored {
     tx.guard_rule("only a coordinator can set someone else's name", own_name or is_coordinator)
 
     own_home = after.homes.all_changes(before.homes, (id, _, now) => {
-      id == tx.user_id or (is_coordinator and now is none)
+      if now is none {
+        id == tx.user_id or is_coordinator
+      } else {
+        id == tx.user_id and not is_crew
+      }
     })
 
-    kept_homes = tx.keeps_rule("nobody is put in a household by someone else", own_home)
+    kept_homes = tx.keeps_rule("only a resident joins a household, and by their own act", own_home)
     proved require kept_homes
+
+    kept_locks = tx.keeps_rule(
+      "a new code shuts out those who used the old one",
+      old_codes_lapse(before, after),
+    )
+    proved require kept_locks
 
     kept_works = tx.keeps_rule(
       "only a coordinator changes the works",
@@ -108,6 +118,12 @@ pub State is saved_state.Stored {
 
     kept_doors = checks.keeps_rule("a door is on its street", doors_are_in_place(before, after))
     proved require kept_doors
+
+    kept_codes = checks.keeps_rule(
+      "a code belongs to the office",
+      after.codes.all_new_values(before.codes, code => code.owner, owner => owner == office),
+    )
+    proved require kept_codes
 
     kept_plans = checks.keeps_rule(
       "a published plan fits its street, and is never taken down",

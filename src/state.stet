@@ -87,7 +87,7 @@ pub data Reasons { purpose: Purpose, details: Remark, replies: List<Reply> = [] 
 pub type State {
   // These are by user id. A resident's home is the id of their door.
   pub names: store.Table<Text, UserName> = store.Table(),
-  pub homes: store.Table<Text, Text, store.InMemory, HomeIndexes> = store.Table(),
+  pub readonly homes: store.Table<Text, Text, store.InMemory, HomeIndexes> = store.Table(),
 
   // These are by street id.
   pub streets: store.Table<Text, Street> = store.Table(),

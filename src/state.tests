@@ -12,6 +12,7 @@ fn mill_lane() -> State {
   db.streets.insert("mill", Street { name: "Mill Lane", length: 300, zone: "UTC" })
   db.doors.insert("one", door_at(50))
   db.knocks.insert("one", Knock { was: span(2, "08:30", "11:00"), outcome: :told })
+  db.codes.insert("one", Private(office, "AAAAA-AAAAA"))
   db.homes.insert("ann", "one")
   save(edit db, "visit", visit(:waiting), [])
   save(edit db, "promise", visit(:promised), [:promise])
@@ -67,12 +68,34 @@ test "only a coordinator changes the works" {
   expect is_allowed(user, db => db.streets.put("other", street)) == (user == "cora")
   expect is_allowed(user, db => db.doors.put("other", door_at(9))) == (user == "cora")
   expect is_allowed(user, db => db.drafts.put("mill", wednesday())) == (user == "cora")
+  expect is_allowed(user, db => publish_with_cooling(edit db, 120)) == (user == "cora")
+  expect is_allowed(user, db => db.codes.put("other", Private(office, "B"))) == (user == "cora")
 }
 
 test "nobody is put in a household by someone else" {
   user = each("ann", "bo", "fred", "cora")
   expect is_allowed(user, db => db.homes.put("bo", "one")) == (user == "bo")
   expect is_allowed(user, db => db.homes.remove("ann")) == (user is "ann" | "cora")
+}
+
+test "the crew don't join a household, or act for one that they were in" {
+  user = each("bo", "fred", "cora")
+  expect is_allowed(user, db => db.homes.put(user, "one")) == (user == "bo")
+
+  var before = mill_lane()
+  before.homes.put(user, "one")
+  expect is_allowed_on(before, user, db => db.requests.put("promise", visit(:canceled)))
+    == (user == "bo")
+}
+
+test "a new code belongs to the office, and shuts out those who used the old one" {
+  (owner, is_shut_out) = (each(office, "one"), each(false, true))
+  allowed = is_allowed("cora", db => {
+    db.codes.put("one", Private(owner, "BBBBB-BBBBB"))
+    if is_shut_out { db.homes.remove("ann") }
+  })
+
+  expect allowed == (owner == office and is_shut_out)
 }
 
 test "a request keeps its door and its time" {
