@@ -16,6 +16,7 @@ import ./access
 import ./home
 import ./knocks
 import ./people
+import ./privacy
 import ./routes
 import ./state { database }
 
