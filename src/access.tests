@@ -7,10 +7,11 @@ import ./account { joined, signed_in }
 import ./doors
 import ./home
 import ./main { play }
-import ./mill_lane { Lane, carer_visit }
+import ./mill_lane { Lane, carer_visit, mill_lane }
 import ./people { invited }
 import ./plans { odd_side_on }
 import ./requests
+import ./secrets { try_writes }
 import ./streets
 
 // This fails if a user can see or change what's another's, or use what's only for staff. It finds
@@ -29,13 +30,19 @@ test "each route keeps users apart" with scenarios {
 test "only staff can tell what a member's email address is" with scenarios {
   set_time_limit(5m)
   two_worlds.run(play, worlds => {
-    (admin, (bo, _)) = (signed_in("admin"), invited("bo"))
+    (lane, (bo, _)) = (mill_lane(), invited("bo"))
+    admin = lane.cora
+    lane.publish(wednesday())
+    lane.publish(odd_side_on(4))
     _ = worlds.secretly_either(
       owner: admin,
       outsiders: [bo, anonymous()],
       () => admin.post_call(Server.people.invite("Ann", "ann@example.com", :resident)),
       () => admin.post_call(Server.people.invite("Ann", "amy@example.com", :resident)),
     )
+
+    bo.send(Server.home.open(lane.door("3").code))
+    try_writes(lane, [bo, anonymous()])
   })
 }
 

@@ -82,7 +82,11 @@ test "a household shares its requests, and nobody else can see, make or cancel o
 
 test "a household can have twenty requests at once" {
   play(() => {
-    ann = mill_lane().resident("ann", "1")
+    lane = mill_lane()
+    ann = lane.resident("ann", "1")
+
+    // If a neighbour's counted, the refusal would give it away.
+    _ = ask_for(lane.resident("bo", "3"), 2, "09:00", "09:30")
     first = ask_for(ann, 2, "09:00", "09:30")
     for day in 3..=21 { _ = ask_for(ann, day, "09:00", "09:30") }
     expect ask_for(ann, 22, "09:00", "09:30") fails e and e.message.contains("20 requests at once")

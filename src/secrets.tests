@@ -5,12 +5,15 @@ import server/scenarios { TestClient, anonymous }
 import server/two_worlds
 import ../share/plan { wednesday }
 import ../share/request { Ask }
+import ./doors
+import ./home
+import ./knocks
 import ./main { play }
 import ./mill_lane { Lane, ask_for, carer_visit, home_of, mill_lane }
 import ./people { invited }
 import ./plans { odd_side_on }
 import ./promises
-import ./requests
+import ./requests { FullRequest }
 
 with scenarios
 
@@ -25,6 +28,27 @@ fn busy_lane() -> (Lane, TestClient, TestClient) {
   (lane, ann, bo)
 }
 
+// two_worlds can't make up the arguments of these, so each outsider tries them in the scene.
+pub fn try_writes(lane: Lane, outsiders: [TestClient]) {
+  for outsider in outsiders {
+    for listed in lane.cora.send(Server.knocks.list(lane.id))[..2] {
+      (door_id, seen) = (listed.news.door_id, Seen.of(listed.news))
+      _ = outsider.post_call(Server.knocks.acknowledge(seen))
+      _ = outsider.post_call(Server.knocks.record(seen, :told))
+      _ = outsider.post_call(Server.requests.ask(door_id, carer_visit(5, "09:00", "10:00")))
+    }
+
+    _ = outsider.post_call(Server.home.open(lane.door("3").code))
+  }
+}
+
+// The guess is right in just one world, so a refusal mustn't depend on whether it matches.
+fn try_canceling(guess: FullRequest, outsiders: [TestClient]) {
+  for outsider in outsiders {
+    _ = outsider.post_call(Server.requests.cancel(Seen.of(guess)))
+  }
+}
+
 test "a draft changes nothing that residents or the foreman are told" {
   set_time_limit(5m)
   two_worlds.run(play, worlds => {
@@ -32,23 +56,28 @@ test "a draft changes nothing that residents or the foreman are told" {
     change = Server.plans.save_draft(lane.id, Edit.of(odd_side_on(4), odd_side_on(5)))
     _ = worlds.secretly(owner: lane.cora, outsiders: [bo, fred], () => lane.cora.post_call(change))
     _ = ask_for(bo, 5, "11:00", "12:00")
+    try_writes(lane, [bo, fred])
   })
 }
 
 test "a neighbour can't tell that a household has asked for anything" {
   set_time_limit(5m)
   two_worlds.run(play, worlds => {
-    (_, ann, bo) = busy_lane()
+    (lane, ann, bo) = busy_lane()
     asking = Server.requests.ask(home_of(ann).door_id, carer_visit(4, "09:00", "10:00"))
-    _ = worlds.secretly(owner: ann, outsiders: [bo, anonymous()], () => ann.post_call(asking))
-    _ = ask_for(bo, 4, "09:00", "10:00")
+    hers = worlds.secretly(owner: ann, outsiders: [bo, anonymous()], () => ann.post_call(asking))
+    his = ask_for(bo, 4, "09:00", "10:00")
+    guess = FullRequest { ..his, id: hers.text_at(""), door: lane.door("1").details }
+    try_canceling(guess, [bo, anonymous()])
+    try_writes(lane, [bo, anonymous()])
+    _ = invited("cy")  // A visitor sets a password.
   })
 }
 
 test "the foreman can't tell why a household asked" {
   set_time_limit(5m)
   two_worlds.run(play, worlds => {
-    ((_, ann, _), (fred, _)) = (busy_lane(), invited("fred", :foreman))
+    ((lane, ann, _), (fred, _)) = (busy_lane(), invited("fred", :foreman))
     (door_id, nurse) = (home_of(ann).door_id, carer_visit(4, "09:00", "10:00"))
     sofa = Ask { ..nurse, purpose: :delivery, details: "A sofa" }
     _ = worlds.secretly_either(
@@ -57,6 +86,10 @@ test "the foreman can't tell why a household asked" {
       () => ann.post_call(Server.requests.ask(door_id, nurse)),
       () => ann.post_call(Server.requests.ask(door_id, sofa)),
     )
+
+    hers = ann.send(Server.requests.mine())[0]
+    try_canceling(FullRequest { ..hers, purpose: nurse.purpose, details: nurse.details }, [fred])
+    try_writes(lane, [fred])
   })
 }
 
@@ -73,5 +106,24 @@ test "neither the foreman nor a neighbour can tell why a promise was withdrawn" 
       () => lane.cora.post_call(Server.promises.answer(seen, :withdraw, "Rain")),
       () => lane.cora.post_call(Server.promises.answer(seen, :withdraw, "Your nurse rang")),
     )
+
+    var guess = lane.request(id)
+    guess.replies[1].text = "Rain"
+    try_canceling(guess, [fred, bo])
+    try_writes(lane, [fred, bo])
+  })
+}
+
+test "neither the foreman nor a neighbour is shown anything of a door's code" {
+  set_time_limit(5m)
+
+  // two_worlds would hand Bo the code itself, which is meant to work. The foreman tries one here.
+  two_worlds.run(play, except: ["POST /_calls/home/open"], worlds => {
+    ((lane, _, bo), (fred, _)) = (busy_lane(), invited("fred", :foreman))
+    door = lane.door("5")
+    change = Server.doors.change_code(Seen.of(door))
+    _ = worlds.secretly(owner: lane.cora, outsiders: [bo, fred], () => lane.cora.post_call(change))
+    _ = fred.post_call(Server.home.open(door.code))
+    try_writes(lane, [bo, fred])
   })
 }
