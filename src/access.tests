@@ -52,6 +52,12 @@ const only_for_admins = """
   /_calls/people/set_disabled
   """
 
+const not_for_the_foreman = """
+  /_calls/* except /_calls/account/* /_calls/reset/* /_calls/session /_calls/sign_out
+  /_calls/streets/list /_calls/streets/one /_calls/sheet/runs /_calls/knocks/list
+  /_calls/knocks/record /_calls/home/mine /_calls/home/leave /_calls/requests/mine
+  """
+
 // This is called for each of two users, on one server. If the test can't make an export work, it
 // prints a line to add here, and a release waits for that.
 fn set_up_users(name: Str) -> Customer {
@@ -59,6 +65,7 @@ fn set_up_users(name: Str) -> Customer {
   expect signed_out.post("/_calls/sign_out", "").status() == 204
   ((clerk, _), (leaver, leaver_id)) =
     (invited("clerk-{name}", :coordinator), invited("left-{name}", :coordinator))
+  (foreman, _) = invited("foreman-{name}", :foreman)
   move_in(user, admin, name)
   Customer {
     people: [user],
@@ -68,7 +75,11 @@ fn set_up_users(name: Str) -> Customer {
       "/_calls/sheet/*", "/_calls/knocks/list", "/_calls/knocks/record", "/_calls/sample/*",
       "/_calls/promises/*", "/_calls/requests/on_street",
     ],
-    refused: [(signed_out, "/_calls/account/my_name"), (clerk, only_for_admins)],
+    refused: [
+      (signed_out, "/_calls/account/my_name"),
+      (clerk, only_for_admins),
+      (foreman, not_for_the_foreman),
+    ],
     leavers: [(leaver, admin.new_call(Server.people.set_disabled(leaver_id, true)))],
   }
 }
