@@ -55,11 +55,7 @@ export query site_url(_: Staff) -> Text {
 export mutation add(_: Staff, edit db: State, edit tx: Tx, street_id: Text, lines: Text) {
   claim if succeeds { only_adds_doors(old db, db, street_id) }
 
-  for details in survey.read_doors(lines) {
-    invariant only_adds_doors(old db, db, street_id)
-
-    add_door(edit db, edit tx, street_id, details)
-  }
+  for details in survey.read_doors(lines) { add_door(edit db, edit tx, street_id, details) }
 }
 
 // The doors that were there before stay where they are, and each new one is on this street.
