@@ -104,6 +104,14 @@ test "a request keeps its door and its time" {
   expect not is_allowed(each("ann", "cora"), db => db.requests.remove("visit"))
 }
 
+test "a request's time isn't changed under cover of canceling or answering it" {
+  window = span(4, "12:00", "13:00")
+  (canceled, promised) =
+    (Request { ..visit(:canceled), window }, Request { ..visit(:promised), window })
+  expect not is_allowed("ann", db => save(edit db, "visit", canceled, []))
+  expect not is_allowed("cora", db => save(edit db, "visit", promised, [:promise]))
+}
+
 test "a household changes only its own requests" {
   user = each("ann", "bo", "fred")
   expect is_allowed(user, db => db.requests.put("visit", visit(:canceled))) == (user == "ann")
