@@ -5,6 +5,7 @@
 - **May she promise a time that's clear only in her draft?** Not while the published plan blocks it, since the resident would be told two things that disagree. She publishes first, and then promises. Before anything is published, she may promise any time.
 - **What if rain stops the crew halfway along a side?** A side is paved in one day, and moves as a whole. The doors that were already paved are then given the new times too.
 - **Should a household's requests outlive a change of code?** They do, because they belong to the door. That suits a lost letter, but new occupants would see what the old ones asked.
+- **Which earlier times should a household be shown, if they change twice before it's told?** It's shown the last published ones, which it may never have seen, and not those on its letter.
 
 ## Rules that always hold
 1. My driveway is shown as closed from when the tack coat reaches it until its asphalt has cooled.
@@ -14,8 +15,9 @@
 5. A draft never changes what a resident or the foreman is told.
 6. Only my household and the coordinators can read why I asked, or what was answered. Other households see nothing of my requests.
 7. The foreman sees addresses and times, and never a reason or a door's code.
-8. When my published times change, my door goes on the list to knock on. No other door is added.
+8. When my published times change, my door goes on the list to knock on. No other door is added. It stays to knock on until the crew record a call about the latest times, or my household says that it has seen them.
 9. Only a coordinator changes streets, doors and plans, or answers a request.
+10. Nobody joins my household without my door's code.
 
 | Who | May see | May do |
 |-|-|-|

@@ -18,24 +18,40 @@ Sign in at http://127.0.0.1:8081, and press **Load a sample street**. Drag a ban
     stet prove --thorough
     stet test --thorough --scripts    # A few of these need Chromium.
 
-Start reading at share/plan.stet, which works out the closures, and then src/state.stet, src/rules.stet and src/access.stet. The page is in site/.
+Start reading at share/plan.stet, which works out the closures, and then src/state.stet, src/guarantees.stet, src/rules.stet and src/access.stet. The page is in site/.
 
 ## What's proved
-These hold for every mutation, taking Stet's store on trust:
-- The published plan never closes a driveway at a time that's promised.
-- A promise ends only when its household cancels, or a coordinator withdraws it with a reason. No answer is ever changed or removed, and a request keeps its door and its time.
-- A door goes on the list to knock on when its published times change, and no other door is added.
-- Only a coordinator changes streets, doors and plans, or answers a request. Anyone else can make or cancel a request only for their own household.
+These are numbered as the rules in NOTES.md are. What's said of saved data holds for every mutation, including the sample street and any that's added later.
 
-These hold of single functions:
-- The closure that's worked out for a driveway on the street runs from the tack coat until the asphalt has cooled, with under five minutes to spare at each end.
-- Reasons, answers and door codes can be read out of the store through one function, which opens a row just for a coordinator or a resident of the door that owns it, and never for the foreman.
-- The search behind Find a fit never breaks a promise that it was given and that the draft was keeping.
+1. **Closures.** Every door is on its street, and every published plan pauses on its street and ends by midnight. The closure that's sent to a resident, the letters, the foreman's sheet and the list to knock on is the published one. It runs from the tack coat until the asphalt has cooled, with under five minutes to spare at each end. The sheet leaves out no door.
+2. **Promises.** The plan that's published for a door's street never closes it at a time that's promised. A request is on its door's street, a door never changes streets, and a published plan is never taken down.
+3. **Answers.** A promise ends only when its household cancels, or a coordinator withdraws it with a reason. Her words are saved as she sent them, and no reason or answer is ever changed or removed. Until it's canceled, a request's status is what its last answer says. A signed-in resident is sent all of their door's requests and answers.
+4. **Requests.** A request is saved with the door and the time that were asked for, and keeps them.
+5. **Drafts.** Saving a draft changes nothing else, and no reply or refusal to a resident or the foreman depends on one.
+6. **Reasons.** Every request has reasons that belong to its own door. One function opens them for a reply, and just for a coordinator or a resident of that door. A household's list has no other's requests, and a neighbour's request changes no other reply to a resident. That last proof leaves out asking for access.
+7. **The foreman.** No reply or refusal to him depends on a door's code, on why a household asked, or on the words of an answer. He does see each request's time and status.
+8. **Doors to knock on.** A door goes on the list when its published times change, and no other door is added. The crew are sent every listed door, and it stays unless the door itself is removed. It's ticked off only by a call that names it and its latest times. Only the crew can say that they called, and only the household that it saw the times online. Whether someone really knocked is taken on their word.
+9. **Who may do what.** Only a coordinator changes streets, doors, codes and plans, or answers a request. Anyone else can make or cancel a request only for their own household, and can't put an answer in it.
+10. **Codes.** Joining a household takes its door's code, which works for any resident and none of the crew. Changing the code shuts out everyone who used the old one. That a typed code matches whatever its case or dashes, and that a different one doesn't, is only tested.
+
+It's also proved that the search behind Find a fit never breaks a promise that it was given and that the draft was keeping.
+
+### Where the proofs stop
+- They take Stet's store and sign-in on trust, including that an export which takes `Staff` refuses anyone but a coordinator.
+- They end at what an export returns, and say nothing of the page, email, timing or a call that panics.
+- "No reply" means the 13 exports that src/privacy.stet lists by hand. Today those are all that a resident or the foreman can call, apart from the ones for signing in, passwords and asking one's own role.
+- The rules can't see the code or the times that a call was sent. Those are checked in src/edits.stet, and the compiler keeps other modules from changing the two tables. New code in the state module could go round them.
+
+## What's checked as it runs
+- Every rule in src/rules.stet is also checked at each change. That only a coordinator sets someone else's name is checked there, and not proved.
+- Rows that another release saved are checked against the invariants, and the server doesn't start if they break one.
 
 ## What's only tested
-- A draft changes nothing that a resident or the foreman is sent, and a neighbour can't tell that a request exists. src/secrets.tests compares their replies with the secret and without it.
-- It takes a door's code to join its household.
-- Good requests, answers and plans are accepted, and bad ones are refused in plain words.
+- Good requests, answers and plans are accepted, and bad ones are refused in plain words. src/model.tests compares random histories with a plain model of which are which.
+- A neighbour can't tell that a request exists by asking for access, or from the order of their own list. src/secrets.tests compares the outsiders' replies with each secret and without it, and finds new exports by itself.
+- The foreman and the residents are refused the routes that aren't for them.
+- A resident who joins the crew leaves their household.
+- The order of the lists, and the requests that are shown on the sheet and beside the doors to knock on.
 - Races, stale screens, lost replies, crashes, email, shifting for rain, and how good a fit is found.
 - Everything on the page, including the chart, and that a resident is shown their times and answers.
 
