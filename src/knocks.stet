@@ -20,7 +20,11 @@ pub fn note_change(edit db: State, edit tx: Tx, door_id: Str, was: Span?) {
 }
 
 export query list(user: User, db: State, street_id: Text) -> List<ListedKnock> {
-  // The crew are shown each door that's on the list.
+  // The crew are shown each door that's on the list, with its published times, and no other.
+  claim if succeeds {
+    every shown in result { db.news_for(shown.news.door_id) == shown.news }
+  }
+
   claim if succeeds {
     every id: Text {
       if db.doors.row(id)?.street_id == street_id and db.news_for(id) is some(news) {
