@@ -95,6 +95,24 @@ test "a household can have twenty requests at once" {
   })
 }
 
+test "a household can't pile up requests by canceling them, but can still phone" {
+  set_time_limit(2m)
+  play(() => {
+    lane = mill_lane()
+    ann = lane.resident("ann", "1")
+    first = ask_for(ann, 3, "09:00", "09:30")
+    asking = Server.requests.ask(lane.door("1").id, carer_visit(3, "09:00", "09:30"))
+    for _ in 2..=200 {
+      ann.send(Server.requests.cancel(Seen.of(FullRequest { ..first, id: ann.send(asking) })))
+    }
+
+    expect ann.send(asking) fails e and e.message.contains("has made 200 requests")
+    expect lane.cora.send(asking) succeeds
+    expect ann.send(Server.requests.cancel(Seen.of(first))) succeeds
+    expect ask_for(lane.resident("bo", "3"), 3, "09:00", "09:30") succeeds
+  })
+}
+
 test "a door that has requests can't be removed" {
   play(() => {
     lane = mill_lane()
