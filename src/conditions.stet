@@ -25,6 +25,15 @@ fn only_asks_or_cancels(before: State, after: State, home: Text?) -> Bool {
   own_requests and own_reasons
 }
 
+// No request is ever removed, and a coordinator is sent them all, so every one counts.
+fn requests_stay_few(before: State, after: State) -> Bool {
+  after.requests.all_new_values(
+    before.requests,
+    asked => asked.door_id,
+    door_id => after.requests.count_by(it => it.door, door_id) <= 200,
+  )
+}
+
 fn old_codes_lapse(before: State, after: State) -> Bool {
   after.codes.all_changes(
     before.codes,

@@ -44,6 +44,12 @@ pub State is saved_state.Stored {
     )
     proved require kept_requests
 
+    kept_room = tx.keeps_rule(
+      "only a coordinator takes a door past 200 requests",
+      is_coordinator or requests_stay_few(before, after),
+    )
+    proved require kept_room
+
     kept_as_asked =
       tx.keeps_rule("a request keeps its door and its time", requests_stay_as_asked(before, after))
     proved require kept_as_asked

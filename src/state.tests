@@ -118,6 +118,16 @@ test "a household changes only its own requests" {
   expect is_allowed(user, db => save(edit db, "new", visit(:waiting), [])) == (user == "ann")
 }
 
+test "only a coordinator takes a door past 200 requests, and its household can still cancel" {
+  var before = mill_lane()
+  count = each(199, 200, 201)
+  for index in 2..count { save(edit before, "old {index}", visit(:canceled), []) }
+  user = each("ann", "cora")
+  expect is_allowed_on(before, user, db => save(edit db, "new", visit(:waiting), []))
+    == (count < 200 or user == "cora")
+  expect is_allowed_on(before, "ann", db => db.requests.put("visit", visit(:canceled)))
+}
+
 test "only a coordinator answers a request" {
   (user, id) = (each("ann", "fred", "cora"), each("visit", "new"))
   expect is_allowed(user, db => save(edit db, id, visit(:promised), [:promise])) == (user == "cora")
