@@ -18,6 +18,7 @@
 8. When my published times change, my door goes on the list to knock on. No other door is added. It stays to knock on until the crew record a call about the latest times, or my household says that it has seen them.
 9. Only a coordinator changes streets, doors and plans, or answers a request.
 10. Nobody joins my household without my door's code.
+11. No household can swamp the coordinator's list. Once a door has 200 requests, counting past and canceled ones, only she can add another.
 
 | Who | May see | May do |
 |-|-|-|

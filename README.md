@@ -33,6 +33,7 @@ These are numbered as the rules in NOTES.md are. What's said of saved data holds
 8. **Doors to knock on.** A door goes on the list when its published times change, and no other door is added. The crew are sent every listed door, and it stays unless the door itself is removed. It's ticked off only by a call that names it and its latest times. Only the crew can say that they called, and only the household that it saw the times online. Whether someone really knocked is taken on their word.
 9. **Who may do what.** Only a coordinator changes streets, doors, codes and plans, or answers a request. Anyone else can make or cancel a request only for their own household, and can't put an answer in it.
 10. **Codes.** Joining a household takes its door's code, which works for any resident and none of the crew. Changing the code shuts out everyone who used the old one. That a typed code matches whatever its case or dashes, and that a different one doesn't, is only tested.
+11. **Room.** Only a coordinator takes a door past 200 requests.
 
 It's also proved that the search behind Find a fit never breaks a promise that it was given and that the draft was keeping.
 

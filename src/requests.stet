@@ -12,6 +12,9 @@ import ./state { Reasons, Request, State }
 
 const max_upcoming = 20
 
+// That's enough to ask for a full list ten times over, as rain moves the work.
+const max_in_all = 200
+
 // A request with its reasons, as its household and the coordinators see it.
 pub data FullRequest {
   key id: Text,
@@ -112,9 +115,7 @@ export mutation ask(user: User, edit db: State, edit tx: Tx, door_id: Text, want
   street_id = access.door(db, user, door_id).street_id
   now = db.street(street_id).local_time(tx.now)
   window = window_of(wanted, now)
-  if db.requests_from(door_id).count(it => it.is_upcoming(now)) >= max_upcoming {
-    fail calls.invalid("A household can have {max_upcoming} requests at once. Cancel one first.")
-  }
+  check_room(db, user, door_id, now)
 
   id = tx.new_id()
   db.requests.insert(id, Request { street_id, door_id, window, status: :waiting })
@@ -124,6 +125,20 @@ export mutation ask(user: User, edit db: State, edit tx: Tx, door_id: Text, want
   }))
 
   id
+}
+
+fn check_room(db: State, user: User, door_id: Str, now: LocalTime) {
+  // A coordinator can go on, so whoever finds a stray letter can't leave its household unheard.
+  if db.requests.count_by(it => it.door, door_id) >= max_in_all
+      and not access.is_coordinator(user.role) {
+    fail calls.invalid(
+      "This address has made {max_in_all} requests. The coordinator can take down any more."
+    )
+  }
+
+  if db.requests_from(door_id).count(it => it.is_upcoming(now)) >= max_upcoming {
+    fail calls.invalid("A household can have {max_upcoming} requests at once. Cancel one first.")
+  }
 }
 
 fn window_of(wanted: Ask, now: LocalTime) -> Span {
