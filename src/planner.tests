@@ -2,8 +2,10 @@
 import test_tabs { css }
 import server/scenarios { becomes_true, wait }
 import ../share/plan { wednesday }
+import ./home
 import ./main { play }
 import ./mill_lane { ask_for, mill_lane }
+import ./people { invited }
 import ./plans { odd_side_on }
 import ./requests { fill_in }
 
@@ -79,6 +81,19 @@ test "she takes down a request by phone, and offers parking" with test_tabs {
     bo = lane.resident("bo", "4").open_tab("/")
     expect bo.texts(css(".request .eyebrow")) == ["Parking offered"]
     expect bo.is_visible("Behind the church")
+  })
+}
+
+test "she's warned that a household whose only account is disabled won't see her reason"
+    with test_tabs {
+  play(() => {
+    (lane, (ann, ann_id)) = (mill_lane(), invited("ann"))
+    ann.send(Server.home.open(lane.door("1").code))
+    lane.answer(ask_for(ann, 3, "11:00", "12:00").id, :promise)
+    lane.cora.send(Server.people.set_disabled(ann_id, true))
+    cora = lane.open_planner()
+    cora.click("Open door 1, Wed 3 Mar, 11:00–12:00")
+    expect cora.is_visible(tell_them_yourself)
   })
 }
 
