@@ -1,13 +1,14 @@
 import calls { Seen }
 import test_tabs { css, open_tab }
-import server/scenarios
+import server/scenarios { TestClient, anonymous }
 import ../share/plan { wednesday }
-import ./account { join_by_form, joined }
+import ./account { join_by_form, joined, signed_in }
 import ./doors
 import ./main { play }
 import ./mill_lane { mill_lane }
 import ./people { invited }
 import ./plans { odd_side_on }
+import ./roles { Role }
 
 with scenarios
 
@@ -74,6 +75,44 @@ test "a resident who joins the crew leaves their household, and needs the code t
     expect lane.door("1").people.is_empty() and lane.board().signed_up.is_empty()
     lane.cora.send(Server.people.set_role(ann_id, :resident))
     expect ann.send(Server.home.mine()) is none
+  })
+}
+
+type AccountStep = enter_code | leave | change_code | give_role(Role) | set_disabled(Bool)
+
+fn try_signing_in(name: Str) -> TestClient? {
+  anonymous().send(Server.account.sign_in("{name}@example.com", "a-password")) catch _ {
+    return none
+  }
+
+  signed_in(name)
+}
+
+test "a door counts as signed up just when someone can sign in and read its news" (
+  steps: [(Bool, AccountStep); 6],
+) {
+  set_time_limit(5m)
+  play(() => {
+    (lane, names) = (mill_lane(), ["ann", "al"])
+    ids = names.map(name => invited(name).1)
+    signed_in("ann").send(Server.home.open(lane.door("1").code))
+    for (is_ann, step) in steps {
+      (who, door) = (if is_ann { 0 } else { 1 }, lane.door("1"))
+      person = try_signing_in(names[who]) else anonymous()
+      match step {
+        :enter_code => _ = person.post_call(Server.home.open(door.code))
+        :leave => _ = person.post_call(Server.home.leave())
+        :change_code => lane.cora.send(Server.doors.change_code(Seen.of(door)))
+        :give_role(role) => lane.cora.send(Server.people.set_role(ids[who], role))
+        :set_disabled(is_off) => lane.cora.send(Server.people.set_disabled(ids[who], is_off))
+      }
+
+      can_read = names.any(name => {
+        try_signing_in(name) is some(reader) and reader.send(Server.home.mine())?.door_id == door.id
+      })
+
+      expect lane.board().signed_up.has(door.details) == can_read
+    }
   })
 }
 
