@@ -41,6 +41,7 @@
 - A request is for part of one day, up to a year ahead, and mustn't be over yet. A household can have 20 coming up. To change one, cancel it and ask again.
 - A door that has ever made a request can't be removed.
 - A promise stands even after its time has passed. An offer of parking binds no plan.
+- When she answers a request, a coordinator is warned if nobody at that door can sign in to read it.
 - A coordinator can close a request that isn't promised, with a reason that the household sees.
 - A correction to a door's position takes effect at once, and is refused if it would break a promise.
 - The first plan puts no door on the list to knock on, since the letters carry its times. After a change, a door stays there until it's told, has a card left, or says online that it has seen the times. That's so even if they change back.

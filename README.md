@@ -51,7 +51,7 @@ It's also proved that the search behind Find a fit never breaks a promise that i
 - Good requests, answers and plans are accepted, and bad ones are refused in plain words. src/model.tests compares random histories with a plain model of which are which.
 - A neighbour can't tell that a request exists by asking for access, or from the order of their own list. src/secrets.tests compares the outsiders' replies with each secret and without it, and finds new exports by itself.
 - The foreman and the residents are refused the routes that aren't for them.
-- A resident who joins the crew leaves their household.
+- A resident who joins the crew leaves their household, and a coordinator is warned just when nobody at a door can read her answer.
 - The order of the lists, and the requests that are shown on the sheet and beside the doors to knock on.
 - Races, stale screens, lost replies, crashes, email, shifting for rain, and how good a fit is found.
 - Everything on the page, including the chart, and that a resident is shown their times and answers.

@@ -2,6 +2,7 @@
 // from these functions, and don't test the user themselves.
 import calls
 import server/backend { User }
+import server/members { Member }
 import server/private_rows { Private }
 import ./roles { Role }
 import ./state { Door, Reasons, Request, State }
@@ -26,6 +27,9 @@ pub fn check_resident(user: User) {
 pub fn home(db: State, user: User) -> Text? {
   if is_crew(user.role) { none } else { db.homes.get(user.id) }
 }
+
+// Whether someone who has used a door's code can still sign in and read its news.
+pub fn can_read_news(member: Member) -> Bool { not member.disabled and not is_crew(member.role) }
 
 // A coordinator may speak for any household, and a resident for their own.
 fn speaks_for(db: State, user: User, door_id: Str) -> Bool {

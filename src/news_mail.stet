@@ -4,6 +4,7 @@ import smtp
 import server/backend { Tx }
 import server/jobs
 import server/mail
+import ./access
 import ./mail_settings { Mailer }
 import ./state { database, State }
 
@@ -24,7 +25,7 @@ pub fn send_queued() {
 
 fn send(mailer: Mailer, site_url: Href, user_id: Str) {
   member = database.members().get(user_id) else return
-  if member.disabled { return }
+  if not access.can_read_news(member) { return }
   address = smtp.Address.parse_international(member.name) else return
   message = smtp.Mail {
     sender: smtp.Mailbox { name: "Driveway Access", address: mailer.sender },

@@ -11,7 +11,7 @@ import ./requests { fill_in }
 
 with scenarios
 
-const tell_them_yourself = "Nobody at this door has signed up, so tell them yourself too."
+const tell_them_yourself = "Nobody at this door can sign in, so tell them yourself too."
 
 test "a coordinator moves the start until a request comes clear, and promises it" with test_tabs {
   play(() => {

@@ -5,16 +5,17 @@ import ../share/clock { LocalTime }
 import ../share/plan { Plan }
 import ../share/publishing { Edition, Note }
 import ../share/street { DoorDetails, Length }
+import ./access
 import ./knocks
 import ./promises
-import ./state { Knock, State }
+import ./state { database, Knock, State }
 
 // What the planning screen draws from, apart from the requests.
 pub data Board {
   street_id: Text,
   length: Length,
   doors: List<DoorDetails>,
-  signed_up: List<DoorDetails>,  // Someone at each of these doors has an account.
+  signed_up: List<DoorDetails>,  // Someone at each of these doors can sign in.
   draft: Plan,
   published: Edition?,
   now: LocalTime,
@@ -23,14 +24,18 @@ pub data Board {
 // What a coordinator is looking at when she publishes. `replaces` is an edition's number.
 pub data Proposal { draft: Plan, replaces: Int? }
 
-export query board(_: Staff, db: State, now: Now, street_id: Text) -> Board {
+// A query that takes `db` can't look at the accounts.
+export query board(_: Staff, now: Now, street_id: Text) -> Board {
+  (db, accounts) = (database.state(), database.members())
   (street, doors) = (db.street(street_id), db.doors_along(street_id))
   Board {
     street_id,
     length: street.length,
     doors: doors.map(((_, door)) => door.details()),
     signed_up: doors
-      .filter(((id, _)) => not db.household(id).is_empty())
+      .filter(
+        ((id, _)) => db.household(id).filter_map(it => accounts.get(it)).any(access.can_read_news)
+      )
       .map(((_, door)) => door.details()),
     draft: db.draft(street_id),
     published: db.published.get(street_id),

@@ -40,7 +40,7 @@ pub view AnswerDialog(asked: FullRequest, trial: Plan, board: Board, on.close) {
       <p class="muted">"To promise this, first publish a plan that leaves it clear."</p>
     }
     if not board.signed_up.has(asked.door) {
-      <p class="alert warning">"Nobody at this door has signed up, so tell them yourself too."</p>
+      <p class="alert warning">"Nobody at this door can sign in, so tell them yourself too."</p>
     }
     <AnswerForm asked={asked} choices={@choices} on.close={on.close()}/>
   </Modal>
