@@ -1,9 +1,10 @@
 import test_tabs { css }
+import time { Date }
 import server/scenarios { becomes_true, kill, start, wait }
 import ../share/clock { march, span }
 import ../share/plan { wednesday }
 import ./main { play }
-import ./mill_lane { home_of, mill_lane }
+import ./mill_lane { ask_for, home_of, mill_lane }
 
 with scenarios
 
@@ -82,6 +83,17 @@ test "a side that's done may stay in the past, but no side can be moved there" {
       and e.message == "The odd side's day has already passed."
     lane.publish(odd_side_on(4))
     expect lane.board().published?.number == 2
+  })
+}
+
+test "a plan with a mistyped year isn't published over a promise" {
+  play(() => {
+    lane = mill_lane()
+    lane.answer(ask_for(lane.resident("ann", "1"), 3, "09:00", "10:00").id, :promise)
+    var mistyped = wednesday()
+    mistyped.odd.day = Date.of(each(2028, 2032), 3, 3) else panic("no such day")
+    expect lane.publish(mistyped) fails e
+      and e.message == "The odd side's day is a year or more away."
   })
 }
 
