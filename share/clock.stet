@@ -31,6 +31,13 @@ const weekdays: [Str; 7] = [
   "Monday", "Tuesday", "Wednesday", "Thursday", "Friday", "Saturday", "Sunday",
 ]
 
+// A day is written without its year, so a reader takes it for the next one that has that date.
+pub spec fn is_read_rightly(day: Date, today: Date) -> Bool {
+  today <= day and every other: Date {
+    if today <= other and other.month == day.month and other.day == day.day { day <= other }
+  }
+}
+
 pub fn long_day(day: Date) -> Text {
   "{weekdays[day.weekday() - 1]} {day.day} {time.month_names[day.month - 1]}"
 }

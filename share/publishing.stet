@@ -1,6 +1,7 @@
 // What's published, and what can stand in the way.
 import json { Json }
 import time { Date }
+import ./clock
 import ./plan { Plan }
 import ./street { Length, Side }
 
@@ -12,6 +13,13 @@ pub Edition is Json
 
 // Returns why `draft` can't take the place of `published`, promises aside, or none if it can.
 pub fn obstacle(draft: Plan, published: Plan?, length: Length, today: Date) -> Text? {
+  claim if result is none {
+    every side: Side {
+      (published is some(told) and told.pass(side) == draft.pass(side))
+        or clock.is_read_rightly(draft.pass(side).day, today)
+    }
+  }
+
   if published == draft { return "This is the plan that residents already have." }
   for side in Side.all {
     is_unchanged = published is some(told) and told.pass(side) == draft.pass(side)

@@ -142,6 +142,8 @@ fn check_room(db: State, user: User, door_id: Str, now: LocalTime) {
 }
 
 fn window_of(wanted: Ask, now: LocalTime) -> Span {
+  claim if succeeds { clock.is_read_rightly(result.day, now.day) }
+
   (from, until) = (minute_of(wanted.from), minute_of(wanted.until))
   if until <= from {
     fail calls.invalid("The end has to be after the start.", field: "until")
