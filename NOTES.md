@@ -37,8 +37,8 @@
 - An account has one address at a time, and a crew account has none. A resident who's given a crew role leaves their household. Changing a door's code shuts out everyone who used the old one.
 - A street has one draft, which its coordinators share. It can be saved in any state.
 - There's one crew and no night work. A side starts between 05:00 and 18:00, and a plan isn't published if it has the crew on both sides at once, or a driveway closed after midnight.
-- A side can't be published for a day that has passed, unless it's unchanged. Earlier today is allowed, for a crew that's running late.
-- A request is for part of one day, up to a year ahead, and mustn't be over yet. A household can have 20 coming up. To change one, cancel it and ask again.
+- A side can't be published for a day that has passed, or that's a year or more away, unless it's unchanged. Earlier today is allowed, for a crew that's running late.
+- A request is for part of one day, less than a year ahead, and mustn't be over yet. A household can have 20 coming up. To change one, cancel it and ask again.
 - A door that has ever made a request can't be removed.
 - A promise stands even after its time has passed. An offer of parking binds no plan.
 - When she answers a request, a coordinator is warned if nobody at that door can sign in to read it.

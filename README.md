@@ -37,6 +37,8 @@ These are numbered as the rules in NOTES.md are. What's said of saved data holds
 
 It's also proved that the search behind Find a fit never breaks a promise that it was given and that the draft was keeping.
 
+Days are printed without a year, so it's proved that the checks on a new request and on a changed side accept only the next day that has that date.
+
 ### Where the proofs stop
 - They take Stet's store and sign-in on trust, including that an export which takes `Staff` refuses anyone but a coordinator.
 - They end at what an export returns, and say nothing of the page, email, timing or a call that panics.

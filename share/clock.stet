@@ -25,6 +25,10 @@ pub fn Span.is_over(self, now: LocalTime) -> Bool { (@day, @until) <= (now.day, 
 
 pub fn minute_of(clock: TimeOfDay) -> Minute { clock.hour * 60 + clock.minute }
 
+pub fn is_a_year_away(day: Date, today: Date) -> Bool {
+  (day.year - today.year, day.month, day.day) >= (1, today.month, today.day)
+}
+
 // ## In words
 
 const weekdays: [Str; 7] = [

@@ -22,9 +22,11 @@ pub fn obstacle(draft: Plan, published: Plan?, length: Length, today: Date) -> T
 
   if published == draft { return "This is the plan that residents already have." }
   for side in Side.all {
-    is_unchanged = published is some(told) and told.pass(side) == draft.pass(side)
-    if draft.pass(side).day < today and not is_unchanged {
-      return "The {side.name} side's day has already passed."
+    pass = draft.pass(side)
+    if published is some(told) and told.pass(side) == pass { continue }
+    if pass.day < today { return "The {side.name} side's day has already passed." }
+    if clock.is_a_year_away(pass.day, today) {
+      return "The {side.name} side's day is a year or more away."
     }
   }
 

@@ -1,6 +1,5 @@
 // Asking for access. A coordinator may ask for a household too, as when someone phones her.
 import calls { Seen }
-import time
 import server/backend { Staff, Tx, User }
 import server/private_rows { Private }
 import ../share/clock { LocalTime, Span, minute_of }
@@ -154,8 +153,8 @@ fn window_of(wanted: Ask, now: LocalTime) -> Span {
     fail calls.invalid("That time has already passed.", field: "day")
   }
 
-  if time.days_between(now.day, wanted.day) > 365 {
-    fail calls.invalid("That's more than a year away.", field: "day")
+  if clock.is_a_year_away(wanted.day, now.day) {
+    fail calls.invalid("That's a year or more away.", field: "day")
   }
 
   window

@@ -43,7 +43,8 @@ test "a time that's backward, past or far off is explained" with test_tabs {
     for (day, until, message) in [
       ("2027-03-03", "08:00", "The end has to be after the start."),
       ("2027-03-01", "09:00", "That time has already passed."),
-      ("9999-03-03", "09:00", "That's more than a year away."),
+      ("2028-03-01", "09:00", "That's a year or more away."),
+      ("9999-03-03", "09:00", "That's a year or more away."),
     ] {
       fill_in(tab, day, "08:00", until)
       tab.click("Send request")
