@@ -153,6 +153,21 @@ test "Find a fit moves the controls, and says when it can do no more" with test_
   })
 }
 
+test "Find a fit doesn't have the crew start at a time that has passed" with test_tabs {
+  play(() => {
+    lane = mill_lane()
+    var today = odd_side_on(1)
+    today.odd.start = 9 * 60 + 30
+    lane.publish(today)
+
+    // Starting at 08:30 would clear this, but it's already 09:00.
+    _ = ask_for(lane.resident("ann", "1"), 1, "11:30", "14:00")
+    cora = lane.open_planner()
+    cora.click("Find a fit")
+    expect cora.value("Start") == "690" and cora.value("Direction") == "down"
+  })
+}
+
 test "she's asked before she leaves an unsaved draft" with test_tabs {
   play(() => {
     cora = mill_lane().open_planner()
