@@ -1,6 +1,6 @@
 // Looks for a start, a direction and a pause that leave more requests clear. It leaves the day, the
 // pace and the cooling alone, since those depend on the crew and the weather.
-import ./clock { Span }
+import ./clock { LocalTime, Span }
 import ./plan { Direction, Pass, PauseLength, Plan, Start }
 import ./street { Length, Metres, Side, Spot }
 
@@ -13,12 +13,20 @@ const pause_lengths: [PauseLength] = [30, 60, 90, 120]
 const max_pause_points = 16
 
 // Returns the best plan that it finds by changing one side, which may be `current` itself.
-pub fn suggest(current: Plan, side: Side, length: Length, needs: [Need]) -> Plan {
+pub fn suggest(current: Plan, side: Side, length: Length, needs: [Need], now: LocalTime) -> Plan {
   // Taking a suggestion never costs anyone a promise that the draft was keeping.
   claim every need in needs {
     if need.is_promised and result.blocks(length, need.spot, need.window) {
       current.blocks(length, need.spot, need.window)
     }
+  }
+
+  // Nor does it newly have the crew reach any point at a time that has passed.
+  claim every spot: Spot {
+    (was, pass) = (current.pass(spot.side), result.pass(spot.side))
+    arrival = pass.arrival(length, spot.metres)
+    (pass.day, arrival) == (was.day, was.arrival(length, spot.metres))
+      or (pass.day, arrival) >= (now.day, Int(now.minute))
   }
 
   var best = copy current, lowest = cost(current, current, side, length, needs)

@@ -1,12 +1,13 @@
-import ./clock { span }
+import ./clock { at, march, minute_of, span }
 import ./plan { wednesday }
 
 fn need_at(metres: Metres, from: Str, until: Str, is_promised: Bool = false) -> Need {
   Need { spot: Spot { side: :odd, metres }, window: span(3, from, until), is_promised }
 }
 
-fn odd_side_for(needs: [Need]) -> Pass {
-  suggested = suggest(wednesday(), :odd, 300, needs)
+fn odd_side_for(needs: [Need], day: Int = 1, time: Str = "09:00") -> Pass {
+  now = LocalTime { day: march(day), minute: minute_of(at(time)) }
+  suggested = suggest(wednesday(), :odd, 300, needs, now)
   expect suggested.even == wednesday().even and suggested.flaw(300) is none
   suggested.odd
 }

@@ -52,5 +52,5 @@ pub fn suggestion(all: [FullRequest], trial: Plan, side: Side, board: Board) -> 
     is_promised: it.status is :promised,
   })
 
-  fitting.suggest(trial, side, board.length, needs)
+  fitting.suggest(trial, side, board.length, needs, board.now)
 }
