@@ -46,7 +46,7 @@
 - A correction to a door's position takes effect at once, and is refused if it would break a promise.
 - The first plan puts no door on the list to knock on, since the letters carry its times. After a change, a door stays there until it's told, has a card left, or says online that it has seen the times. That's so even if they change back.
 - A rain day moves that day's work, and any that follows, by the same number of days. That can land on a weekend.
-- Find a fit changes one side's start (by up to three hours, and not to before 07:00), direction and pause. It never shortens a pause, and may miss a fit that exists.
+- Find a fit changes one side's start (by up to three hours, and not to before 07:00), direction and pause. It never shortens a pause or moves work into the past, and may miss a fit that exists.
 - Everyone in a household is emailed when its times are published or changed, and when a request is answered. The email has only a link.
 - A street's length is fixed once it has a published plan. A finished street is put away in the crew's list, and nothing of it is deleted.
 - A request whose time has passed can't be promised or offered parking.

@@ -35,7 +35,7 @@ These are numbered as the rules in NOTES.md are. What's said of saved data holds
 10. **Codes.** Joining a household takes its door's code, which works for any resident and none of the crew. Changing the code shuts out everyone who used the old one. That a typed code matches whatever its case or dashes, and that a different one doesn't, is only tested.
 11. **Room.** Only a coordinator takes a door past 200 requests.
 
-It's also proved that the search behind Find a fit never breaks a promise that it was given and that the draft was keeping.
+It's also proved that the search behind Find a fit never breaks a promise that it was given and that the draft was keeping, and never moves the crew's arrival anywhere to a time that has passed.
 
 Days are printed without a year, so it's proved that the checks on a new request and on a changed side accept only the next day that has that date.
 

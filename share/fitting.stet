@@ -22,12 +22,8 @@ pub fn suggest(current: Plan, side: Side, length: Length, needs: [Need], now: Lo
   }
 
   // Nor does it newly have the crew reach any point at a time that has passed.
-  claim every spot: Spot {
-    (was, pass) = (current.pass(spot.side), result.pass(spot.side))
-    arrival = pass.arrival(length, spot.metres)
-    (pass.day, arrival) == (was.day, was.arrival(length, spot.metres))
-      or (pass.day, arrival) >= (now.day, Int(now.minute))
-  }
+  claim spares_the_past(result.odd, current.odd, length, now)
+  claim spares_the_past(result.even, current.even, length, now)
 
   var best = copy current, lowest = cost(current, current, side, length, needs)
   for pass in variations(current.pass(side), side, needs) {
@@ -40,6 +36,7 @@ pub fn suggest(current: Plan, side: Side, length: Length, needs: [Need], now: Lo
     trial_cost = cost(trial, current, side, length, needs)
     if trial_cost < lowest
         and trial.flaw(length) is none
+        and is_in_time(pass, current.pass(side), length, now)
         and keeps_promises(trial, current, length, needs) {
       (best, lowest) = (trial, trial_cost)
     }
@@ -48,8 +45,29 @@ pub fn suggest(current: Plan, side: Side, length: Length, needs: [Need], now: Lo
   best
 }
 
+spec fn spares_the_past(pass: Pass, was: Pass, length: Length, now: LocalTime) -> Bool {
+  every metres: Metres {
+    arrival = (pass.day, pass.arrival(length, metres))
+    arrival == (was.day, was.arrival(length, metres)) or arrival >= (now.day, Int(now.minute))
+  }
+}
+
 fn Need.is_blocked(self, under: Plan, length: Length) -> Bool {
   under.blocks(length, @spot, @window)
+}
+
+// Whether the crew can still change to `trial`. Once it has begun, that's only by a pause ahead.
+fn is_in_time(trial: Pass, current: Pass, length: Length, now: LocalTime) -> Bool {
+  claim if result { spares_the_past(trial, current, length, now) }
+
+  if is_ahead(trial, trial.start, now) { return true }
+  trial == Pass { ..current, pause_at: trial.pause_at, pause: trial.pause }
+    and is_ahead(trial, trial.arrival(length, trial.pause_at), now)
+    and (current.pause == 0 or is_ahead(current, current.arrival(length, current.pause_at), now))
+}
+
+fn is_ahead(pass: Pass, minute: Int, now: LocalTime) -> Bool {
+  (pass.day, minute) >= (now.day, Int(now.minute))
 }
 
 fn keeps_promises(trial: Plan, current: Plan, length: Length, needs: [Need]) -> Bool {

@@ -32,3 +32,11 @@ test "one promise isn't traded for two others" {
   kept = need_at(0, "10:30", "23:00", is_promised: true)
   expect odd_side_for([early, early, kept]) == wednesday().odd
 }
+
+test "once the crew has begun, it can pause only where it hasn't yet been" {
+  // It reaches 245 metres at 10:27.
+  needs = [need_at(50, "11:00", "15:00", is_promised: true), need_at(250, "07:00", "11:00")]
+  expect odd_side_for(needs, day: 3, time: "10:27")
+    == Pass { ..wednesday().odd, pause_at: 245, pause: 30 }
+  expect odd_side_for(needs, day: 3, time: "10:28") == wednesday().odd
+}
