@@ -4,6 +4,7 @@ import calls { Seen }
 import test_tabs { BrowserTab, css }
 import server/scenarios
 import ../share/plan { wednesday }
+import ./doors
 import ./main { play }
 import ./mill_lane { ask_for, mill_lane }
 import ./plans { odd_side_on }
@@ -94,5 +95,14 @@ test "the axes are labelled in the right places, and a stroke shows its answer" 
     expect tab.attribute(css(".chart text", text: "100 m"), "y") == "350"
     expect tab.attribute(css(".house", text: "5"), "y") == "125"
     expect tab.texts(css(".stroke.promised")) == ["1"] and tab.texts(css(".stroke.parked")) == ["3"]
+  })
+}
+
+test "a long house number is written in full" {
+  play(() => {
+    lane = mill_lane()
+    lane.cora.send(Server.doors.add(lane.id, "101a, 20\n1201, 80\n1203, 120\n12004, 280"))
+    expect lane.open_planner().texts(css(".house"))
+      == ["101a", "1", "1201", "1203", "3", "5", "2", "4", "12004"]
   })
 }
