@@ -82,7 +82,7 @@ view Roadside(board: Board) {
         x={if side is :odd { 25 } else { 39 }}
         y={y(door.spot.metres, board.length)}
       >
-        {door.number.first_bytes(3)}
+        {chart_scale.label(door.number)}
       </text>
     }
   }

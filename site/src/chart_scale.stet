@@ -82,3 +82,11 @@ pub fn doors_to_label(doors: [DoorDetails], side: Side, length: Length) -> List<
 
   labelled
 }
+
+// As much of a door's number or name as fits beside the road.
+pub fn label(number: Str) -> Text {
+  // A part is never passed off as the whole, since it could be another door's.
+  claim result == number or result.ends_with("…")
+
+  number.first_bytes(3)
+}
