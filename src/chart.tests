@@ -98,11 +98,13 @@ test "the axes are labelled in the right places, and a stroke shows its answer" 
   })
 }
 
-test "a long house number is written in full" {
+test "a long house number is written in full, and a name shows that it's cut" {
   play(() => {
     lane = mill_lane()
-    lane.cora.send(Server.doors.add(lane.id, "101a, 20\n1201, 80\n1203, 120\n12004, 280"))
+    lane.cora.send(
+      Server.doors.add(lane.id, "101a, 20\n1201, 80\n1203, 120\n12004, 280\nThe Forge, 290, odd")
+    )
     expect lane.open_planner().texts(css(".house"))
-      == ["101a", "1", "1201", "1203", "3", "5", "2", "4", "12004"]
+      == ["101a", "1", "1201", "1203", "3", "5", "The…", "2", "4", "12004"]
   })
 }

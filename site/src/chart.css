@@ -2,6 +2,7 @@
 text { font-size: 12px; fill: var(--muted-foreground); dominant-baseline: middle }
 text.day { font: 22px var(--font-heading); fill: var(--foreground) }
 .house { font: 15px var(--font-heading); fill: var(--side) }
+.house.long { font-size: 11px }
 .house.odd { text-anchor: end }
 .road { stroke: var(--foreground); stroke-width: 3 }
 .hour { stroke: var(--border) }

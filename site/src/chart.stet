@@ -74,12 +74,13 @@ pub view Chart(
 // The street itself runs up the left edge, with each side's door numbers. Distances are on the
 // right.
 view Roadside(board: Board) {
-  <line class="road" x1="32" x2="32" y1={top} y2={bottom}/>
+  <line class="road" x1="35" x2="35" y1={top} y2={bottom}/>
   for side in Side.all {
     for door in chart_scale.doors_to_label(board.doors, side, board.length) key door.number {
       <text
         class="house {side.name}"
-        x={if side is :odd { 25 } else { 39 }}
+        class.long={door.number.char_count() > 3}
+        x={if side is :odd { 30 } else { 40 }}
         y={y(door.spot.metres, board.length)}
       >
         {chart_scale.label(door.number)}

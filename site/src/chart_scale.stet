@@ -88,5 +88,5 @@ pub fn label(number: Str) -> Text {
   // A part is never passed off as the whole, since it could be another door's.
   claim result == number or result.ends_with("…")
 
-  number.first_bytes(3)
+  if number.char_count() <= 5 { number } else { "{number.first_chars(3)}…" }
 }
