@@ -27,6 +27,22 @@ test "a coordinator adds, corrects and removes doors" with test_tabs {
   })
 }
 
+test "a click beside a dialog doesn't throw away what was typed in it" with test_tabs {
+  set_time_limit(2m)
+  play(() => {
+    lane = mill_lane()
+    tab = lane.cora.open_tab("/streets/{lane.id}/doors")
+    tab.click("Add doors")
+    tab.type(css("textarea"), "7, 270\n9, 290")
+    tab.point_at(css("dialog[open]"), -40.0, -40.0)
+    tab.pointer_down()
+    tab.pointer_up()
+    expect tab.is_visible("New doors") and tab.value(css("textarea")) == "7, 270\n9, 290"
+    tab.press("escape")
+    expect not tab.is_visible("New doors")
+  })
+}
+
 test "a list with one bad door adds none" {
   play(() => {
     lane = mill_lane()
