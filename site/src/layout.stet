@@ -65,11 +65,12 @@ pub view Shell(children: view()) in Layout {
 // the div.
 pub view Field(label: Str, ...input) {<div><label>{label} <input .../></label></div>}
 
+// Each of these holds a form, so a stray click outside mustn't close it, as it would a Dialog.
 pub view Modal(title: Str, on.close, children: view()) {
-  <dialog.Dialog aria-label={title} on.close={on.close()}>
+  <dialog.AlertDialog aria-label={title} on.close={on.close()}>
     <h2>{title}</h2>
     children()
-  </dialog.Dialog>
+  </dialog.AlertDialog>
 }
 
 // The end of a form that's in a Modal.
