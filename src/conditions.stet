@@ -247,12 +247,13 @@ fn listed_doors_stay(before: State, after: State) -> Bool {
   )
 }
 
-// A tick can't come as a side effect of planning, or of a change to a street or a door.
+// A tick can't come as a side effect of planning, or of a change to a street or a door. Those take
+// one away only by changing the door's times.
 fn ticks_are_first_hand(before: State, after: State, home: Text?, is_crew: Bool) -> Bool {
   is_apart = leaves_works_alone(before, after)
   after.knocks.all_changes(before.knocks, (id, _, now) => {
     match (now else return is_crew).outcome {
-      :to_knock => is_crew
+      :to_knock => is_crew and (is_apart or has_new_times(before, after, id))
       :told | :card_left => is_crew and is_apart
       :seen_online => home == id
     }

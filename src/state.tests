@@ -262,6 +262,13 @@ test "a door isn't ticked off in passing" {
   })
 }
 
+test "a door that has been told isn't put back to knock on in passing" {
+  expect not is_allowed("cora", db => {
+    db.doors.put("one", Door { ..door_at(50), number: "1a" })
+    tick(edit db, :to_knock)
+  })
+}
+
 test "a door leaves the list only if it's removed" {
   var before = mill_lane()
   before.doors.insert("two", door_at(60))
