@@ -23,14 +23,14 @@ Start reading at share/plan.stet, which works out the closures, and then src/sta
 ## What's proved
 These are numbered as the rules in NOTES.md are. What's said of saved data holds for every mutation, including the sample street and any that's added later.
 
-1. **Closures.** Every door is on its street, and every published plan pauses on its street and ends by midnight. The closure that's sent to a resident, the letters, the foreman's sheet and the list to knock on is the published one. It runs from the tack coat until the asphalt has cooled, with under five minutes to spare at each end. The sheet leaves out no door.
+1. **Closures.** Every door is on its street, and every published plan pauses on its street and ends by midnight. The closure that's sent to a resident, the letters, the foreman's sheet and the list to knock on is the published one. It runs from the tack coat until the asphalt has cooled, with under five minutes to spare at each end. The sheet leaves out no door and no promise. Every door gets a letter, with its own number and code.
 2. **Promises.** The plan that's published for a door's street never closes it at a time that's promised. A request is on its door's street, a door never changes streets, and a published plan is never taken down.
 3. **Answers.** A promise ends only when its household cancels, or a coordinator withdraws it with a reason. Her words are saved as she sent them, and no reason or answer is ever changed or removed. Until it's canceled, a request's status is what its last answer says. A signed-in resident is sent all of their door's requests and answers.
 4. **Requests.** A request is saved with the door and the time that were asked for, and keeps them.
 5. **Drafts.** Saving a draft changes nothing else, and no reply or refusal to a resident or the foreman depends on one.
 6. **Reasons.** Every request has reasons that belong to its own door. One function opens them for a reply, and just for a coordinator or a resident of that door. A household's list has no other's requests, and a neighbour's request changes no other reply to a resident. That last proof leaves out asking for access.
 7. **The foreman.** No reply or refusal to him depends on a door's code, on why a household asked, or on the words of an answer. He does see each request's time and status.
-8. **Doors to knock on.** A door goes on the list when its published times change, and no other door is added. Planning doesn't undo a door's tick unless it changes that door's times. The crew are sent every listed door, and it stays unless the door itself is removed. It's ticked off only by a call that names it and its latest times. Only the crew can say that they called, and only the household that it saw the times online. Whether someone really knocked is taken on their word.
+8. **Doors to knock on.** A door goes on the list when its published times change, and no other door is added. Planning doesn't undo a door's tick unless it changes that door's times. The crew are sent every listed door, under its own number, and its household is sent the same news. It stays unless the door itself is removed. It's ticked off only by a call that names it and its latest times. Only the crew can say that they called, and only the household that it saw the times online. Whether someone really knocked is taken on their word.
 9. **Who may do what.** Only a coordinator changes streets, doors, codes and plans, or answers a request. Anyone else can make or cancel a request only for their own household, and can't put an answer in it.
 10. **Codes.** Joining a household takes its door's code, which works for any resident and none of the crew. Changing the code shuts out everyone who used the old one. That a typed code matches whatever its case or dashes, and that a different one doesn't, is only tested.
 11. **Room.** Only a coordinator takes a door past 200 requests.
@@ -54,7 +54,7 @@ Days are printed without a year, so it's proved that the checks on a new request
 - A neighbour can't tell that a request exists by asking for access, or from the order of their own list. src/secrets.tests compares the outsiders' replies with each secret and without it, and finds new exports by itself.
 - The foreman and the residents are refused the routes that aren't for them.
 - A resident who joins the crew leaves their household, and a coordinator is warned just when nobody at a door can read her answer.
-- The order of the lists, and the requests that are shown on the sheet and beside the doors to knock on.
+- The order of the lists, the requests that are shown beside the doors to knock on, and what the sheet shows besides the real promises.
 - Races, stale screens, lost replies, crashes, email, shifting for rain, and how good a fit is found.
 - Everything on the page, including the chart, and that a resident is shown their times and answers.
 

@@ -40,6 +40,24 @@ export query list(staff: Staff, db: State, street_id: Text) -> List<ListedDoor> 
     every shown in result { db.is_true_closure(shown.id, shown.closure) }
   }
 
+  // A letter with a neighbour's code would open the neighbour's requests.
+  claim if succeeds {
+    every shown in result {
+      db.doors.row(shown.id)
+          == Door { street_id, number: shown.details.number, spot: shown.details.spot }
+        and state.inside(db.codes.row(shown.id)) == shown.code
+    }
+  }
+
+  // Every door gets one.
+  claim if succeeds {
+    every id: Text {
+      if db.doors.row(id)?.street_id == street_id {
+        any shown in result { shown.id == id }
+      }
+    }
+  }
+
   db.doors_along(street_id).map(((id, door)) => listed(db, staff, id, door))
 }
 

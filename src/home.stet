@@ -24,6 +24,8 @@ export query mine(user: User, db: State, now: Now) -> Home? {
     db.homes.row(user.id) == shown.door_id and db.is_true_closure(shown.door_id, shown.closure)
   }
 
+  claim if succeeds and result is some(shown) { shown.news == db.news_for(shown.door_id) }
+
   // Every resident who has a door is shown it.
   claim if succeeds and db.is_valid() and user.role == Role.resident.rank() {
     if db.homes.row(user.id) is some(id) and db.doors.row(id) is not none { result is not none }

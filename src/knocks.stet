@@ -6,7 +6,7 @@ import ../share/knock { News, Outcome }
 import ../share/street { DoorDetails }
 import ./access
 import ./news_mail
-import ./state { State }
+import ./state { Door, State }
 
 // `clashes` has the times that the household asked for, and that its new closure blocks.
 pub data ListedKnock { door: DoorDetails, news: News, clashes: List<Span> }
@@ -22,7 +22,11 @@ pub fn note_change(edit db: State, edit tx: Tx, door_id: Str, was: Span?) {
 export query list(user: User, db: State, street_id: Text) -> List<ListedKnock> {
   // The crew are shown each door that's on the list, with its published times, and no other.
   claim if succeeds {
-    every shown in result { db.news_for(shown.news.door_id) == shown.news }
+    every shown in result {
+      db.news_for(shown.news.door_id) == shown.news
+        and db.doors.row(shown.news.door_id)
+          == Door { street_id, number: shown.door.number, spot: shown.door.spot }
+    }
   }
 
   claim if succeeds {

@@ -15,7 +15,8 @@ pub data Run { side: Side, pass: Pass, stops: List<Stop> }
 
 // The runs are in the order that they're worked. There are none until a plan is published.
 export query runs(user: User, db: State, street_id: Text) -> List<Run> {
-  // Each line is one of the street's doors, with the closure that its household is shown.
+  // Each line is one of the street's doors, with the closure and the promises that its household is
+  // shown.
   claim if succeeds {
     every run in result {
       every stop in run.stops { is_true_stop(db, street_id, run.side, stop) }
@@ -58,6 +59,17 @@ spec fn is_stop_for(db: State, door_id: Str, stop: Stop) -> Bool {
     and stop.number == door.number
     and stop.metres == door.spot.metres
     and db.closure_at(door_id) == stop.closure
+    and has_every_promise(db, door_id, stop.visits)
+}
+
+spec fn has_every_promise(db: State, door_id: Str, visits: [Visit]) -> Bool {
+  every id: Text {
+    if db.requests.row(id) is some(asked)
+        and asked.door_id == door_id
+        and asked.status is :promised {
+      visits.has(Visit { window: asked.window, status: :promised })
+    }
+  }
 }
 
 fn run_along(db: State, street_id: Str, side: Side, pass: Pass) -> Run {
@@ -78,6 +90,8 @@ fn run_along(db: State, street_id: Str, side: Side, pass: Pass) -> Run {
 
 // Every day's are included, since a crew that overruns needs to know of tomorrow's promises.
 fn visits_to(db: State, door_id: Str) -> List<Visit> {
+  claim has_every_promise(db, door_id, result)
+
   db.requests_from(door_id)
     .filter(it => it.status is not :canceled)
     .map(it => Visit { window: it.window, status: it.status })
