@@ -26,7 +26,7 @@ These are numbered as the rules in NOTES.md are. What's said of saved data holds
 1. **Closures.** Every door is on its street, and every published plan pauses on its street and ends by midnight. The closure that's sent to a resident, the letters, the foreman's sheet and the list to knock on is the published one. It runs from the tack coat until the asphalt has cooled, with under five minutes to spare at each end. The sheet leaves out no door and no promise. Every door gets a letter, with its own number and code.
 2. **Promises.** The plan that's published for a door's street never closes it at a time that's promised. A request is on its door's street, a door never changes streets, and a published plan is never taken down.
 3. **Answers.** A promise ends only when its household cancels, or a coordinator withdraws it with a reason. Her words are saved as she sent them, and no reason or answer is ever changed or removed. Until it's canceled, a request's status is what its last answer says. A signed-in resident is sent all of their door's requests and answers.
-4. **Requests.** A request is saved with the door and the time that were asked for, and keeps them.
+4. **Requests.** A request is saved with the door and the time that were asked for, and keeps them. A coordinator can still correct that door's number and position.
 5. **Drafts.** Saving a draft changes nothing else, and no reply or refusal to a resident or the foreman depends on one.
 6. **Reasons.** Every request has reasons that belong to its own door. One function opens them for a reply, and just for a coordinator or a resident of that door. A household's list has no other's requests, and a neighbour's request changes no other reply to a resident. That last proof leaves out asking for access.
 7. **The foreman.** No reply or refusal to him depends on a door's code, on why a household asked, or on the words of an answer. He does see each request's time and status.
@@ -41,6 +41,7 @@ Days are printed without a year, so it's proved that the checks on a new request
 
 ### Where the proofs stop
 - They take Stet's store and sign-in on trust, including that an export which takes `Staff` refuses anyone but a coordinator.
+- They know the latest published plan, and not what has really been paved. And to them a household is whoever has a door's code today. NOTES.md's first two questions say what that permits.
 - They end at what an export returns, and say nothing of the page, email, timing or a call that panics.
 - "No reply" means the 13 exports that src/privacy.stet lists by hand. Today those are all that a resident or the foreman can call, apart from the ones for signing in, passwords and asking one's own role.
 - The rules can't see the code or the times that a call was sent. Those are checked in src/edits.stet, and the compiler keeps other modules from changing the two tables. New code in the state module could go round them.
@@ -56,7 +57,7 @@ Days are printed without a year, so it's proved that the checks on a new request
 - A resident who joins the crew leaves their household, and a coordinator is warned just when nobody at a door can read her answer.
 - The order of the lists, the requests that are shown beside the doors to knock on, and what the sheet shows besides the real promises.
 - Races, stale screens, lost replies, crashes, email, shifting for rain, and how good a fit is found.
-- Everything on the page, including the chart, and that a resident is shown their times and answers.
+- Nearly everything on the page, including the chart, and that a resident is shown their times and answers.
 
 ## Parts
 The tables, dialogs, tabs, menus, toasts, tooltips and the door picker are Stet's own. There's no part for charts, so that's plain SVG. It isn't in extra/zoomable, where a drag pans the picture, because here a drag moves a band. The doors to knock on are a checklist and not an extra/data_table, since sorting or paging would lose the order of the walk.
