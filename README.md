@@ -30,7 +30,7 @@ These are numbered as the rules in NOTES.md are. What's said of saved data holds
 5. **Drafts.** Saving a draft changes nothing else, and no reply or refusal to a resident or the foreman depends on one.
 6. **Reasons.** Every request has reasons that belong to its own door. One function opens them for a reply, and just for a coordinator or a resident of that door. A household's list has no other's requests, and a neighbour's request changes no other reply to a resident. That last proof leaves out asking for access.
 7. **The foreman.** No reply or refusal to him depends on a door's code, on why a household asked, or on the words of an answer. He does see each request's time and status.
-8. **Doors to knock on.** A door goes on the list when its published times change, and no other door is added. Planning doesn't undo a door's tick unless it changes that door's times. The crew are sent every listed door, under its own number, and its household is sent the same news. It stays unless the door itself is removed. It's ticked off only by a call that names it and its latest times. Only the crew can say that they called, and only the household that it saw the times online. Whether someone really knocked is taken on their word.
+8. **Doors to knock on.** A door goes on the list when its published times change, and no other door is added. Planning doesn't undo a door's tick unless it changes that door's times. The crew are sent every listed door, under its own number, and its household is sent the same news. A door stays listed unless it's removed. It's ticked off only by a call that names it and its latest times. Only the crew can say that they called, and only the household that it saw the times online. Whether someone really knocked is taken on their word.
 9. **Who may do what.** Only a coordinator changes streets, doors, codes and plans, or answers a request. Anyone else can make or cancel a request only for their own household, and can't put an answer in it.
 10. **Codes.** Joining a household takes its door's code, which works for any resident and none of the crew. Changing the code shuts out everyone who used the old one. That a typed code matches whatever its case or dashes, and that a different one doesn't, is only tested.
 11. **Room.** Only a coordinator takes a door past 200 requests.

@@ -13,6 +13,7 @@ pub Edition is Json
 
 // Returns why `draft` can't take the place of `published`, promises aside, or none if it can.
 pub fn obstacle(draft: Plan, published: Plan?, length: Length, today: Date) -> Text? {
+  claim if result is none { draft.fits(length) }
   claim if result is none {
     every side: Side {
       (published is some(told) and told.pass(side) == draft.pass(side))

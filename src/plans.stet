@@ -66,6 +66,10 @@ export mutation publish(
 
 pub fn publish_plan(edit db: State, edit tx: Tx, street_id: Str, draft: Plan, note: Note) {
   claim if succeeds { db.published.row(street_id)?.plan == draft }
+  claim if succeeds {
+    db.streets.row(street_id) is some(road) and draft.fits(road.length)
+  }
+
   claim if succeeds { db.published.differs_only_at((old db).published, street_id) }
   claim if succeeds {
     every id: Text {
