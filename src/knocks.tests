@@ -1,8 +1,10 @@
 import calls { Edit }
 import test_tabs { css }
 import server/scenarios { wait }
+import ../share/clock { span }
 import ../share/plan { wednesday }
 import ./doors
+import ./elm_road { elm_road, monday, odd_side_from, tuesday }
 import ./main { play }
 import ./mill_lane { Lane, ask_for, home_of, mill_lane }
 import ./people { invited }
@@ -108,5 +110,44 @@ test "the foreman works through the list, and a resident saves him a call" with 
     expect fred.texts(css(".knock .eyebrow")) == ["Seen online", "Told in person", "Card left"]
     fred.click("Undo door 5")
     expect fred.texts(css("main h2")) == ["1 door to knock on"]
+  })
+}
+
+test "a door keeps its earlier times through further changes, until it's told" with test_tabs {
+  play(() => {
+    lane = elm_road()
+    lane.publish(odd_side_from(tuesday, "08:00"))
+    lane.publish(odd_side_from(tuesday, "08:30"))
+    ann = lane.resident("ann", "5").open_tab("/")
+    fred = invited("fred", :foreman).0.open_tab("/streets/{lane.id}/knocks")
+    expect ann.is_visible("Tuesday 9 March") and ann.is_visible("09:30–12:00")
+    expect ann.texts(css(".news p"))
+      == ["Your times have changed. They were Mon 8 Mar, 09:00–11:30."]
+    expect fred.texts(css(".knock p"))[..2]
+      == ["Tue 9 Mar, 09:30–12:00", "Was Mon 8 Mar, 09:00–11:30"]
+
+    lane.publish(odd_side_from(monday, "08:00"))
+    wait(3s)
+    expect ann.texts(css(".news p")) == ["Your times have changed. Back to the earlier times."]
+    expect fred.texts(css(".knock h3")) == ["5", "7"] and to_knock(lane) == ["5", "7"]
+    expect fred.texts(css(".knock p")) == [
+      "Mon 8 Mar, 09:00–11:30", "Back to the earlier times",
+      "Mon 8 Mar, 10:00–12:30", "Back to the earlier times",
+    ]
+  })
+}
+
+test "the next change shows the times that a door was ticked off for, unless that was undone" {
+  play(() => {
+    (lane, (fred, _)) = (elm_road(), invited("fred", :foreman))
+    lane.publish(odd_side_from(tuesday, "08:00"))
+    for (index, outcome) in [(0, Outcome.told), (1, Outcome.told), (1, Outcome.to_knock)] {
+      news = fred.send(Server.knocks.list(lane.id))[index].news
+      fred.send(Server.knocks.record(Seen.of(news), outcome))
+    }
+
+    lane.publish(odd_side_from(tuesday, "08:30"))
+    expect fred.send(Server.knocks.list(lane.id)).map(it => it.news.was)
+      == [span(tuesday, "09:00", "11:30"), span(monday, "10:00", "12:30")]
   })
 }
