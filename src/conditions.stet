@@ -226,7 +226,15 @@ fn changed_doors_are_listed(before: State, after: State) -> Bool {
 pub fn is_listed_if_changed(before: State, after: State, door_id: Str) -> Bool {
   was = before.closure_at(door_id) else return true
   now = after.closure_at(door_id) else return true
-  was == now or after.knocks.get(door_id) == Knock { was, outcome: :to_knock }
+  was == now
+    or (after.knocks.get(door_id)?.outcome == :to_knock
+      and times_told(after, door_id) == times_told(before, door_id))
+}
+
+// What a household was last told. That's its published closure, unless it's still to knock on.
+pub fn times_told(db: State, door_id: Str) -> Span? {
+  if db.knocks.get(door_id) is some(listed) and listed.outcome is :to_knock { return listed.was }
+  db.closure_at(door_id)
 }
 
 // The first plan changes nobody's times, since they had none.

@@ -1,9 +1,12 @@
 // Whole histories on the real server, checked only by what the households are shown.
+import calls { Edit, Seen }
 import server/scenarios { TestClient }
-import ../share/clock { clock_time, march, span }
+import ../share/clock { Span, clock_time, march, span }
+import ../share/knock { Outcome }
 import ../share/plan { Direction, Pace, Pass, Start, wednesday }
 import ../share/request { Answer }
 import ../share/street { Side }
+import ./doors
 import ./home { Home }
 import ./knocks
 import ./main { play }
@@ -66,9 +69,66 @@ fn check_household(resident: TestClient, earlier: Home) {
   }
 
   if earlier.closure is some(was) and was != closure {
-    expect now.news?.was == was and now.news?.outcome == :to_knock
+    // Nobody knocks in these histories, so the earlier times are always the door's first.
+    expect now.news?.was == (earlier.news?.was else was) and now.news?.outcome == :to_knock
   } else {
     expect now.news == earlier.news
+  }
+}
+
+// Ticking a door `:to_knock` is the crew's Undo.
+type NewsStep = publish(day: Day, is_early: Bool) | move_door(is_far: Bool) | tick(Outcome)
+
+test "the earlier times are the last that a door was ticked off for, or else its first" (
+  steps: [NewsStep; 12],
+) {
+  set_time_limit(5m)
+  play(() => {
+    lane = mill_lane()
+    lane.publish(wednesday())
+    ann = lane.resident("ann", "1")
+
+    // `ticked` is for the times that the door has now, so it can still be undone.
+    var earlier = span(3, "08:30", "11:00"), ticked: Span? = none
+    for step in steps {
+      before = home_of(ann)
+      take_news_step(lane, ann, step)
+      after = home_of(ann)
+      if step is :tick(outcome) and before.news is not none {
+        ticked = if outcome is :to_knock { none } else { before.closure }
+      }
+
+      if after.closure != before.closure {
+        (earlier, ticked) = (ticked else earlier, none)
+        expect after.news?.outcome == :to_knock
+      }
+
+      if after.news is some(news) { expect news.was == earlier }
+    }
+  })
+}
+
+fn take_news_step(lane: Lane, ann: TestClient, step: NewsStep) {
+  match step {
+    :publish(day, is_early) => {
+      var draft = odd_side_on(day)
+      if is_early { draft.odd.start = 7 * 60 }
+      if lane.board().published?.plan != draft { lane.publish(draft) }
+    }
+    :move_door(is_far) => {
+      door = lane.door("1")
+      var moved = copy door.details
+      moved.spot.metres = if is_far { 150 } else { 50 }
+      _ = lane.cora.send(Server.doors.correct(door.id, Edit.of(door.details, moved)))
+    }
+    :tick(outcome) => {
+      seen = Seen.of(home_of(ann).news else return)
+      if outcome is :seen_online {
+        ann.send(Server.knocks.acknowledge(seen))
+      } else {
+        lane.cora.send(Server.knocks.record(seen, outcome))
+      }
+    }
   }
 }
 

@@ -57,7 +57,7 @@ fn Household.changed_to(self, take next: Household) -> Household? {
     if it.status is :promised and not is_clear { return none }
   }
 
-  if closed != @closure() { next.news = (@closure(), :to_knock) }
+  if closed != @closure() and @news?.1 != :to_knock { next.news = (@closure(), :to_knock) }
   next
 }
 

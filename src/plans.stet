@@ -8,7 +8,7 @@ import ../share/street { DoorDetails, Length }
 import ./access
 import ./knocks
 import ./promises
-import ./state { database, Knock, State }
+import ./state { database, State }
 
 // What the planning screen draws from, apart from the requests.
 pub data Board {
@@ -74,7 +74,8 @@ pub fn publish_plan(edit db: State, edit tx: Tx, street_id: Str, draft: Plan, no
   claim if succeeds {
     every id: Text {
       if (old db).closure_at(id) is some(was) and db.closure_at(id) != was {
-        db.knocks.row(id) == Knock { was, outcome: :to_knock }
+        db.knocks.row(id)?.outcome == :to_knock
+          and db.knocks.row(id)?.was == state.times_told(old db, id)
       } else {
         identical(db.knocks.row(id), (old db).knocks.row(id))
       }

@@ -72,8 +72,10 @@ pub State is saved_state.Stored {
     )
     proved require kept_steps
 
-    kept_every_knock =
-      tx.keeps_rule("a door whose times change is listed", changed_doors_are_listed(before, after))
+    kept_every_knock = tx.keeps_rule(
+      "a door whose times change is listed, with those that it was last told",
+      changed_doors_are_listed(before, after),
+    )
     proved require kept_every_knock
 
     kept_no_other_knock =

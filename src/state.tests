@@ -232,6 +232,19 @@ test "a door is listed to knock on if its times change, and only then" {
   expect allowed == (is_changed == is_listed)
 }
 
+test "a change keeps the earlier times of a door that's still to knock on, and of no other" {
+  outcome: Outcome = each(:to_knock, :told, :card_left, :seen_online)
+  (day, is_moved) = (each(1, 2, 3), each(false, true))
+  var before = mill_lane()
+  tick(edit before, outcome)
+  allowed = is_allowed_on(before, "cora", db => {
+    if is_moved { db.doors.put("one", door_at(100)) } else { publish_with_cooling(edit db, 180) }
+    db.knocks.put("one", Knock { was: span(day, "08:30", "11:00"), outcome: :to_knock })
+  })
+
+  expect allowed == (day == if outcome is :to_knock { 2 } else { 3 })
+}
+
 test "the first plan lists no door" {
   var before = mill_lane()
   before.published.remove("mill")
