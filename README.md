@@ -34,6 +34,7 @@ These are numbered as the rules in NOTES.md are. What's said of saved data holds
 9. **Who may do what.** Only a coordinator changes streets, doors, codes and plans, or answers a request. Anyone else can make or cancel a request only for their own household, and can't put an answer in it.
 10. **Codes.** Joining a household takes its door's code, which works for any resident and none of the crew. Changing the code shuts out everyone who used the old one. That a typed code matches whatever its case or dashes, and that a different one doesn't, is only tested.
 11. **Room.** Only a coordinator takes a door past 200 requests.
+14. **Earlier times.** When a door's times change, by a plan or a correction, it keeps its earlier times if it's still to knock on. Otherwise they become the times that it had just before, which are its first or those that it was ticked off for. That's proved of each change, and tested over whole histories.
 
 It's also proved that the search behind Find a fit never breaks a promise that it was given and that the draft was keeping, and never moves the crew's arrival anywhere to a time that has passed.
 

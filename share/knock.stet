@@ -8,5 +8,7 @@ pub table Outcome | title: Str {
   seen_online     | "Seen online"
 }
 
-// The latest change to a door's published closure, and whether the household has heard.
+// A door's published closure, the one that it was told before, and whether it has heard.
 pub data News { door_id: Text, was: Span, now: Span, outcome: Outcome }
+
+pub fn News.has_changed_back(self) -> Bool { @was == @now }

@@ -23,7 +23,9 @@ pub spec fn State.is_code_of(self, door_id: Str, typed: Str) -> Bool {
 
 // ## Doors to knock on
 
+// A door that's still to knock on was never told what it `was`, so it keeps its earlier times.
 pub fn State.list_door(edit self, door_id: Str, was: Span) {
+  if @knocks.get(door_id)?.outcome == :to_knock { return }
   @knocks.put(door_id, Knock { was, outcome: :to_knock })
 }
 

@@ -6,7 +6,7 @@ import ../share/knock { News, Outcome }
 import ../share/street { DoorDetails }
 import ./access
 import ./news_mail
-import ./state { Door, State }
+import ./state { Door, Knock, State }
 
 // `clashes` has the times that the household asked for, and that its new closure blocks.
 pub data ListedKnock { door: DoorDetails, news: News, clashes: List<Span> }
@@ -14,6 +14,15 @@ pub data ListedKnock { door: DoorDetails, news: News, clashes: List<Span> }
 // Lets a household know if its closure is no longer what it `was`. Its first needs no knock, since
 // nobody there has been told anything else.
 pub fn note_change(edit db: State, edit tx: Tx, door_id: Str, was: Span?) {
+  claim db.knocks.differs_only_at((old db).knocks, door_id)
+  claim if was is some(told)
+      and db.closure_at(door_id) != told
+      and (old db).knocks.row(door_id)?.outcome != :to_knock {
+    db.knocks.row(door_id) == Knock { was: told, outcome: :to_knock }
+  } else {
+    identical(db.knocks.row(door_id), (old db).knocks.row(door_id))
+  }
+
   if db.closure_at(door_id) == was { return }
   news_mail.tell_household(db, edit tx, door_id)
   if was is some(told) { db.list_door(door_id, told) }

@@ -104,10 +104,12 @@ pub fn publish_plan(edit db: State, edit tx: Tx, street_id: Str, draft: Plan, no
     // Each door so far is on the list, if its times have changed.
     invariant every i in 0..done { state.is_listed_if_changed(old db, db, door_ids[i]) }
 
-    // No other door has been touched.
+    // No other door has been touched, and no door's earlier times have been lost.
     invariant every id: Text {
       identical(db.knocks.row(id), (old db).knocks.row(id))
-        or ((old db).closure_at(id) is some(earlier) and db.closure_at(id) != earlier)
+        or ((old db).closure_at(id) is some(earlier)
+          and db.closure_at(id) != earlier
+          and state.is_listed_if_changed(old db, db, id))
     }
 
     spot = db.door(door_id).spot

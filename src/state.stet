@@ -43,7 +43,7 @@ pub DoorIndexes is store.Indexes<Text, Door> {
   fn add_keys(edit self, _id: Text, door: Door) { @street.add(door.street_id) }
 }
 
-// `was` is the closure that the door had before its latest change.
+// `was` is the closure that the household had last been told when its times last changed.
 pub data Knock { was: Span, outcome: Outcome }
 
 // The owner of the private rows that no household may read.

@@ -29,7 +29,14 @@ view Changed(news: News) {
   live decision = calls.deciding_on(news)
 
   <div class="news row" role="status">
-    <p><strong>"Your times have changed."</strong>" They were {news.was.day_and_hours()}."</p>
+    <p>
+      <strong>"Your times have changed."</strong>
+      if news.has_changed_back() {
+        " Back to the earlier times."
+      } else {
+        " They were {news.was.day_and_hours()}."
+      }
+    </p>
     <button on.click={await Server.knocks.acknowledge(@decision.seen)}>
       "I've seen the new times"
     </button>

@@ -39,7 +39,11 @@ view KnockRow(call: ListedKnock) {
     <h3>{@number}</h3>
     <div>
       <p><strong>{call.news.now.day_and_hours()}</strong></p>
-      <p class="muted">"Was " <del>{call.news.was.day_and_hours()}</del></p>
+      if call.news.has_changed_back() {
+        <p class="muted">"Back to the earlier times"</p>
+      } else {
+        <p class="muted">"Was " <del>{call.news.was.day_and_hours()}</del></p>
+      }
       for index, clash in call.clashes key index {
         <p class="blocked">"They asked for {clash.hours()}, which this blocks."</p>
       }
