@@ -34,6 +34,11 @@ pub fn Lane.resident(self, name: Str, number: Str) -> TestClient {
   resident
 }
 
+// What Cora does when new people move in.
+pub fn Lane.hand_over(self, number: Str) {
+  @cora.send(Server.doors.change_code(Seen.of(@door(number))))
+}
+
 pub fn home_of(resident: TestClient) -> Home {
   resident.send(Server.home.mine()) else panic("they have no door")
 }
