@@ -15,7 +15,9 @@ fn leaves_works_alone(before: State, after: State) -> Bool {
 fn only_asks_or_cancels(before: State, after: State, home: Text?) -> Bool {
   own_requests = after.requests.all_changes(before.requests, (_, was, now) => {
     later = now else return false
-    home == later.door_id and later.status == (if was is none { :waiting } else { :canceled })
+    home == later.door_id
+      and not later.has_moved_out
+      and later.status == (if was is none { :waiting } else { :canceled })
   })
 
   own_reasons = after.reasons.all_changes(before.reasons, (_, was, now) => {
@@ -25,12 +27,12 @@ fn only_asks_or_cancels(before: State, after: State, home: Text?) -> Bool {
   own_requests and own_reasons
 }
 
-// No request is ever removed, and a coordinator is sent them all, so every one counts.
+// No request is ever removed, and a coordinator is sent them all, so all of a household's count.
 fn requests_stay_few(before: State, after: State) -> Bool {
   after.requests.all_new_values(
     before.requests,
     asked => asked.door_id,
-    door_id => after.requests.count_by(it => it.door, door_id) <= 200,
+    door_id => after.requests.count_by(it => it.household, door_id) <= 200,
   )
 }
 
@@ -39,6 +41,16 @@ fn old_codes_lapse(before: State, after: State) -> Bool {
     before.codes,
     (id, was, _) => was is none or after.household(id).is_empty(),
   )
+}
+
+fn households_move_out_whole(before: State, after: State) -> Bool {
+  after.requests.all_changes(before.requests, (_, was, now) => {
+    later = now else return true
+    if was?.has_moved_out == true { return later.has_moved_out }
+    not later.has_moved_out
+      or (after.household(later.door_id).is_empty()
+        and after.household_requests(later.door_id).is_empty())
+  })
 }
 
 // ## Streets, doors and plans
@@ -76,7 +88,8 @@ fn plans_are_in_place(before: State, after: State) -> Bool {
 fn requests_stay_as_asked(before: State, after: State) -> Bool {
   after.requests.all_changes(before.requests, (_, was, now) => {
     earlier = was else return true
-    now is some(later) and later == Request { ..earlier, status: later.status }
+    now is some(later)
+      and later == Request { ..earlier, status: later.status, has_moved_out: later.has_moved_out }
   })
 }
 
@@ -97,7 +110,7 @@ fn reasons_stay(before: State, after: State) -> Bool {
   after.reasons.all_changes(before.reasons, (_, was, now) => {
     earlier = opened(was) else return true
     later = opened(now) else return false
-    was?.owner == now?.owner
+    (was?.owner == now?.owner or now?.owner == office)
       and later.purpose == earlier.purpose
       and later.details == earlier.details
       and later.replies.starts_with(earlier.replies)
@@ -117,7 +130,10 @@ fn is_fair_step(before: State, after: State, id: Str, home: Text?) -> Bool {
   was = before.requests.get(id) else return true
   now = after.requests.get(id) else return false
   (earlier, later) = (replies_in(before.reasons.get(id)), replies_in(after.reasons.get(id)))
-  if later.size == earlier.size { return now.status is :canceled and home == now.door_id }
+  if later.size == earlier.size {
+    return now.status == was.status or (now.status is :canceled and home == now.door_id)
+  }
+
   later.size == earlier.size + 1
     and later.last() is some(reply)
     and was.status.allows(reply.answer)
@@ -140,7 +156,8 @@ fn matches_reasons(request: Request?, stored: Private<Reasons>?) -> Bool {
 
   asked = request else return stored is none
   answered = replies_in(stored).last()?.answer.status else :waiting
-  stored?.owner == asked.door_id and (asked.status == answered or asked.status is :canceled)
+  owner = if asked.has_moved_out { office } else { asked.door_id }
+  stored?.owner == owner and (asked.status == answered or asked.status is :canceled)
 }
 
 fn replies_in(row: Private<Reasons>?) -> List<Reply> { opened(row)?.replies else [] }

@@ -11,7 +11,7 @@ import ./door_codes
 import ./knocks
 import ./mail_settings
 import ./promises
-import ./state { Door, State }
+import ./state { Door, Request, State }
 import ./survey
 
 // `people` has the names of those who have used the code.
@@ -146,6 +146,19 @@ export mutation change_code(staff: Staff, edit db: State, edit tx: Tx, seen: See
   seen.check_unchanged(listed(db, staff, id, db.door(id)))
   shut_out_household(edit db, id)
   db.codes.put(id, new_code(edit tx))
+}
+
+export mutation new_occupants(staff: Staff, edit db: State, edit tx: Tx, seen: Seen<ListedDoor>) {
+  // All that was ever asked at this door is out of their reach, and nothing else about it changes.
+  claim if succeeds {
+    every id: Text {
+      if (old db).requests.row(id) is some(asked) {
+        db.requests.row(id) == Request { ..asked, has_moved_out: asked.has_moved_out or asked.door_id == seen.value.id }
+      }
+    }
+  }
+
+  change_code(staff, edit db, edit tx, seen)
 }
 
 export mutation remove(staff: Staff, edit db: State, seen: Seen<ListedDoor>) {

@@ -44,7 +44,7 @@ spec fn State.is_laid_out(self) -> Bool {
   has_doors_in_place and has_plans_in_place
 }
 
-// Every request has reasons that its own household can open, and no other can.
+// Every request has reasons that its own household can open until it moves out, and no other can.
 spec fn State.explains_requests(self) -> Bool {
   every id: Text { is_explained(@requests.row(id), @reasons.row(id)) }
 }
@@ -53,7 +53,7 @@ spec fn State.explains_requests(self) -> Bool {
 pub spec fn is_explained(request: Request?, row: Private<Reasons>?) -> Bool {
   asked = request else return row is none
   reasons = inside(row) else return false
-  if row?.owner != asked.door_id { return false }
+  if row?.owner != (if asked.has_moved_out { office } else { asked.door_id }) { return false }
   last_answer = reasons.replies.last()?.answer
   match asked.status {
     :waiting => last_answer is none

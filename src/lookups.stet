@@ -67,6 +67,11 @@ pub fn State.requests_from(self, door_id: Str) -> List<Request> {
   @requests.all_with_key(it => it.door, door_id).values()
 }
 
+// The requests of whoever lives at a door now.
+pub fn State.household_requests(self, door_id: Str) -> List<Request> {
+  @requests.all_with_key(it => it.household, door_id).values()
+}
+
 // Whether this request is a promise that the published plan breaks.
 pub fn State.breaks(self, asked: Request) -> Bool {
   asked.status is :promised

@@ -34,9 +34,8 @@ pub fn Lane.resident(self, name: Str, number: Str) -> TestClient {
   resident
 }
 
-// What Cora does when new people move in.
 pub fn Lane.hand_over(self, number: Str) {
-  @cora.send(Server.doors.change_code(Seen.of(@door(number))))
+  @cora.send(Server.doors.new_occupants(Seen.of(@door(number))))
 }
 
 pub fn home_of(resident: TestClient) -> Home {

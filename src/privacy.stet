@@ -192,7 +192,7 @@ spec fn differ_only_in(secret: Secret, one: State, other: State) -> Bool {
   }
 }
 
-// ## A neighbour's request
+// ## A neighbour's request, or an earlier occupant's
 // These leave out requests.mine and requests.ask, since a proof can't compare two walks of a table
 // that has changed. The first claims which rows it shows, and secrets.tests tries both.
 
@@ -201,13 +201,14 @@ pub data Hidden { id: Text, asked: Request, reasons: Reasons }
 // This doesn't ask access.stet, or a mistake there would change the proofs along with the code.
 fn Hidden.is_hidden_from(self, db: State, user: User) -> Bool {
   user.role == Role.resident.rank()
-    and db.homes.get(user.id) != @asked.door_id
+    and (db.homes.get(user.id) != @asked.door_id or @asked.has_moved_out)
     and not db.requests.has(@id)
 }
 
 fn Hidden.add_to(self, edit db: State) {
   db.requests.put(@id, @asked)
-  db.reasons.put(@id, Private(@asked.door_id, @reasons))
+  owner = if @asked.has_moved_out { state.office } else { @asked.door_id }
+  db.reasons.put(@id, Private(owner, @reasons))
 }
 
 pub fn queries_hide_a_neighbour(

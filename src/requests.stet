@@ -40,6 +40,7 @@ spec fn is_own(db: State, user: User, id: Str) -> Bool {
   user.role <= Role.resident.rank()
     and db.requests.row(id) is some(saved)
     and db.homes.row(user.id) == saved.door_id
+    and not saved.has_moved_out
 }
 
 pub fn in_full(db: State, user: User, id: Str) -> FullRequest {

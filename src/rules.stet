@@ -32,6 +32,12 @@ pub State is saved_state.Stored {
     )
     proved require kept_locks
 
+    kept_moves = tx.keeps_rule(
+      "a household moves out for good, with all its accounts and requests",
+      households_move_out_whole(before, after),
+    )
+    proved require kept_moves
+
     kept_works = tx.keeps_rule(
       "only a coordinator changes the works",
       is_coordinator or leaves_works_alone(before, after),
@@ -45,7 +51,7 @@ pub State is saved_state.Stored {
     proved require kept_requests
 
     kept_room = tx.keeps_rule(
-      "only a coordinator takes a door past 200 requests",
+      "only a coordinator takes a household past 200 requests",
       is_coordinator or requests_stay_few(before, after),
     )
     proved require kept_room

@@ -1,10 +1,11 @@
 // Each of these plays a scene twice, changing only a secret. The outsiders then make every call,
 // and the test fails if they're sent anything different.
 import calls { Edit, Seen }
-import server/scenarios { TestClient, anonymous }
+import server/scenarios { TestClient, anonymous, wait }
 import server/two_worlds
 import ../share/plan { wednesday }
 import ../share/request { Ask }
+import ./account { joined }
 import ./doors
 import ./home
 import ./knocks
@@ -71,6 +72,22 @@ test "a neighbour can't tell that a household has asked for anything" {
     try_canceling(guess, [bo, anonymous()])
     try_writes(lane, [bo, anonymous()])
     _ = invited("cy")  // A visitor sets a password.
+  })
+}
+
+test "new occupants can't tell that the old ones asked for anything" {
+  set_time_limit(5m)
+  two_worlds.run(play, worlds => {
+    ((lane, ann, _), cy) = (busy_lane(), joined("cy"))
+    asking = Server.requests.ask(home_of(ann).door_id, carer_visit(1, "09:00", "10:00"))
+    hers = worlds.secretly(owner: lane.cora, outsiders: [cy], () => ann.post_call(asking))
+    wait(1h)
+    lane.hand_over("1")
+    cy.send(Server.home.open(lane.door("1").code))
+    his = ask_for(cy, 4, "09:00", "10:00")
+    try_canceling(FullRequest { ..his, id: hers.text_at("") }, [cy])
+    try_writes(lane, [cy])
+    cy.send(Server.home.open(lane.door("1").code))  // try_writes has moved him next door.
   })
 }
 

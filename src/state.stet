@@ -65,22 +65,35 @@ pub HomeIndexes is store.Indexes<Text, Text> {
 }
 
 // The part of a request that the foreman may see.
-pub data Request { street_id: Text, door_id: Text, window: Span, status: Status }
+pub data Request {
+  street_id: Text,
+  door_id: Text,
+  window: Span,
+  status: Status,
+  has_moved_out: Bool = false,  // Its household has gone, and the door has new occupants.
+}
 
 pub fn Request.is_upcoming(self, now: LocalTime) -> Bool {
   @status is not :canceled and not @window.is_over(now)
 }
 
-pub data RequestIndexes { street: store.Index<Text>, door: store.Index<Text> }
+// `household` is by door too, but leaves out earlier occupants.
+pub data RequestIndexes {
+  street: store.Index<Text>,
+  door: store.Index<Text>,
+  household: store.Index<Text>,
+}
 
 pub RequestIndexes is store.Indexes<Text, Request> {
   fn add_keys(edit self, _id: Text, asked: Request) {
     @street.add(asked.street_id)
     @door.add(asked.door_id)
+    if not asked.has_moved_out { @household.add(asked.door_id) }
   }
 }
 
-// The part that he may not. It's private, and its owner is the door.
+// The part that he may not. It's private. Its owner is the door, and then the office once the
+// household has moved out.
 pub data Reasons { purpose: Purpose, details: Remark, replies: List<Reply> = [] }
 
 // A `readonly` table is changed only by the methods in edits.stet.

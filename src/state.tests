@@ -98,6 +98,32 @@ test "a new code belongs to the office, and shuts out those who used the old one
   expect allowed == (owner == office and is_shut_out)
 }
 
+fn hand_over(edit db: State, id: Str, owner: Str) {
+  _ = db.requests.update(id, asked => { asked.has_moved_out = true })
+  db.reasons.put(id, Private(owner, opened(db.reasons.get(id)) else panic("no such request")))
+}
+
+test "a household moves out with all its accounts and requests, whose reasons go to the office" {
+  (user, owner) = (each("ann", "cora"), each(office, "one", "other"))
+  (is_shut_out, takes_all) = (each(false, true), each(false, true))
+  allowed = is_allowed(user, db => {
+    hand_over(edit db, "visit", owner)
+    if takes_all { hand_over(edit db, "promise", owner) }
+    if is_shut_out { db.homes.remove("ann") }
+  })
+
+  expect allowed == (user == "cora" and owner == office and is_shut_out and takes_all)
+}
+
+test "an earlier occupant's request isn't canceled by the new ones, or given to them" {
+  var before = mill_lane()
+  hand_over(edit before, "visit", office)
+  canceled = Request { ..visit(:canceled), has_moved_out: true }
+  expect not is_allowed_on(before, "ann", db => db.requests.put("visit", canceled))
+  expect not is_allowed_on(before, "ann", db => save(edit db, "visit", visit(:canceled), []))
+  expect not is_allowed_on(before, "cora", db => save(edit db, "visit", visit(:waiting), []))
+}
+
 test "a request keeps its door and its time" {
   later = Request { ..visit(:waiting), window: span(4, "12:00", "13:00") }
   expect not is_allowed(each("ann", "cora"), db => db.requests.put("visit", later))
