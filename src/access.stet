@@ -71,6 +71,11 @@ pub fn request(db: State, user: User, id: Str) -> (Request, Reasons) {
 
 // Returns a request of the user's own household. A coordinator has none.
 pub fn own_request(db: State, user: User, id: Str) -> Request {
-  if db.requests.get(id) is some(saved) and home(db, user) == saved.door_id { return saved }
+  if db.requests.get(id) is some(saved)
+      and home(db, user) == saved.door_id
+      and not saved.has_moved_out {
+    return saved
+  }
+
   fail calls.not_found(no_such_request)
 }

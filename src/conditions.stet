@@ -171,10 +171,11 @@ fn opened(row: Private<Reasons>?) -> Reasons? {
 }
 
 fn new_promises_fit(before: State, after: State) -> Bool {
-  after.requests.all_changes(
-    before.requests,
-    (_, _, now) => not (now is some(it) and after.breaks(it)),
-  )
+  after.requests.all_changes(before.requests, (_, was, now) => {
+    later = now else return true
+    if was is some(earlier) and later == Request { ..earlier, has_moved_out: true } { return true }
+    not after.breaks(later)
+  })
 }
 
 fn new_plans_fit(before: State, after: State) -> Bool {

@@ -140,7 +140,7 @@ export mutation correct(
   details
 }
 
-// For a letter that has gone astray.
+// For a letter that has gone astray, so whoever enters the new code has the same requests.
 export mutation change_code(staff: Staff, edit db: State, edit tx: Tx, seen: Seen<ListedDoor>) {
   id = seen.value.id
   seen.check_unchanged(listed(db, staff, id, db.door(id)))
@@ -149,16 +149,82 @@ export mutation change_code(staff: Staff, edit db: State, edit tx: Tx, seen: See
 }
 
 export mutation new_occupants(staff: Staff, edit db: State, edit tx: Tx, seen: Seen<ListedDoor>) {
-  // All that was ever asked at this door is out of their reach, and nothing else about it changes.
+  // All that was ever asked at this door is out of their reach.
   claim if succeeds {
     every id: Text {
-      if (old db).requests.row(id) is some(asked) {
-        db.requests.row(id) == Request { ..asked, has_moved_out: asked.has_moved_out or asked.door_id == seen.value.id }
+      if db.requests.row(id) is some(asked) and asked.door_id == seen.value.id {
+        asked.has_moved_out
       }
     }
   }
 
+  claim if succeeds {
+    every user_id: Text { db.homes.row(user_id) != seen.value.id }
+  }
+
+  // No other door's requests are touched.
+  claim if succeeds {
+    every id: Text {
+      (old db).requests.row(id)?.door_id == seen.value.id or is_untouched(old db, db, id)
+    }
+  }
+
   change_code(staff, edit db, edit tx, seen)
+  check_none_upcoming(db, seen.value.id, tx.now)
+  leave_requests_to_office(edit db, staff, seen.value.id)
+}
+
+// Nobody would be left to read its answer, or to cancel it.
+fn check_none_upcoming(db: State, door_id: Str, moment: Moment) {
+  door = db.door(door_id)
+  now = db.street(door.street_id).local_time(moment)
+  upcoming = db.requests_from(door_id).filter(it => it.is_upcoming(now))
+  earliest = upcoming.min_by(it => (it.window.day, it.window.from)) else return
+  when = earliest.window.day_and_hours()
+  fail calls.invalid(
+    "Door {door.number} still has a request for {when}. Withdraw any promise, and close it first."
+  )
+}
+
+fn leave_requests_to_office(edit db: State, staff: Staff, door_id: Str) {
+  claim if succeeds {
+    every id: Text {
+      if (old db).requests.row(id) is some(asked)
+          and asked.door_id == door_id
+          and not asked.has_moved_out {
+        is_left_to_office(old db, db, id)
+      } else {
+        is_untouched(old db, db, id)
+      }
+    }
+  }
+
+  ids = db.requests.all_with_key(it => it.household, door_id).keys()
+  for done, id in ids {
+    invariant every other: Text {
+      if ids[..done].has(other) {
+        is_left_to_office(old db, db, other)
+      } else {
+        is_untouched(old db, db, other)
+      }
+    }
+
+    (saved, reasons) = access.request(db, User.of_staff(staff), id)
+    db.requests.put(id, Request { ..saved, has_moved_out: true })
+    db.reasons.put(id, Private(state.office, reasons))
+  }
+}
+
+spec fn is_left_to_office(before: State, after: State, id: Str) -> Bool {
+  before.requests.row(id) is some(asked)
+    and after.requests.row(id) == Request { ..asked, has_moved_out: true }
+    and after.reasons.row(id)?.owner == state.office
+    and identical(state.inside(after.reasons.row(id)), state.inside(before.reasons.row(id)))
+}
+
+spec fn is_untouched(before: State, after: State, id: Str) -> Bool {
+  identical(after.requests.row(id), before.requests.row(id))
+    and identical(after.reasons.row(id), before.reasons.row(id))
 }
 
 export mutation remove(staff: Staff, edit db: State, seen: Seen<ListedDoor>) {

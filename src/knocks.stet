@@ -49,7 +49,7 @@ export query list(user: User, db: State, street_id: Text) -> List<ListedKnock> {
   access.check_crew(user)
   db.doors_along(street_id).filter_map(((id, door)) => {
     news = try db.news_for(id)
-    wanted = db.requests_from(id).filter(it => it.status is not :canceled).map(it => it.window)
+    wanted = db.household_requests(id).filter(it => it.status is not :canceled).map(it => it.window)
     ListedKnock { door: door.details(), news, clashes: wanted.filter(it => it.overlaps(news.now)) }
   })
 }

@@ -27,6 +27,8 @@ pub fn State.doors_along(self, street_id: Str) -> List<(Text, Door)> {
 
 // The ids of the people who have used a door's code.
 pub fn State.household(self, door_id: Str) -> List<Text> {
+  claim if result.first() is some(user_id) { @homes.row(user_id) == door_id }
+
   @homes.all_with_key(it => it.door, door_id).keys()
 }
 
@@ -69,6 +71,10 @@ pub fn State.requests_from(self, door_id: Str) -> List<Request> {
 
 // The requests of whoever lives at a door now.
 pub fn State.household_requests(self, door_id: Str) -> List<Request> {
+  claim result.is_empty() or any id: Text {
+    @requests.row(id) is some(asked) and asked.door_id == door_id and not asked.has_moved_out
+  }
+
   @requests.all_with_key(it => it.household, door_id).values()
 }
 

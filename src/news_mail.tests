@@ -28,3 +28,17 @@ test "a household is mailed about its own times and answers, and nothing else" w
     expect mails_from(() => lane.answer(id, :withdraw, "Rain")) == (1, 0)
   })
 }
+
+test "answering an earlier occupant's request mails nobody" with scenarios {
+  play(() => {
+    lane = mill_lane()
+    id = ask_for(lane.resident("ann", "1"), 1, "09:30", "10:00").id
+    lane.answer(id, :promise)
+    wait(1h)
+    lane.hand_over("1")
+    his = ask_for(lane.resident("bo", "1"), 5, "09:00", "10:00").id
+    expect mails_from(() => lane.answer(id, :withdraw, "Rain")) == (0, 0)
+    expect mails_from(() => lane.answer(id, :close, "They've gone")) == (0, 0)
+    expect mails_from(() => lane.answer(his, :promise)) == (0, 1)
+  })
+}

@@ -1,12 +1,17 @@
 // What happens to a door's requests when new people move in.
 import calls { Seen }
-import server/scenarios
+import tasks
+import server/scenarios { wait }
 import ../share/clock { span }
-import ./elm_road { elm_road, monday }
+import ../share/request { Answer }
+import ./doors
+import ./elm_road { elm_road, monday, odd_side_from, tuesday }
 import ./home
+import ./knocks
 import ./main { play }
-import ./mill_lane { ask_for, home_of }
-import ./requests
+import ./mill_lane { ask_for, carer_visit, home_of }
+import ./people { invited }
+import ./requests { FullRequest }
 
 with scenarios
 
@@ -29,5 +34,106 @@ test "new occupants can't read or cancel the old household's requests" {
         expect resident.send(Server.requests.cancel(Seen.of(seen))) fails e and e.kind is :not_found
       }
     }
+  })
+}
+
+test "it's refused, naming the earliest, until each request is canceled, closed or over" {
+  play(() => {
+    lane = elm_road()
+    (ann, door) = (lane.resident("ann", "5"), lane.door("5"))
+    _ = ask_for(lane.resident("bo", "7"), 2, "07:00", "08:00")
+    last = ask_for(ann, tuesday, "07:00", "08:00")
+    id = ask_for(ann, monday, "14:00", "15:00").id
+    lane.answer(id, :promise)
+    lane.answer(ask_for(ann, 1, "09:30", "10:00").id, :promise)
+    expect lane.hand_over("5") fails e and e.message.contains("Mon 1 Mar, 09:30–10:00")
+    wait(1h)
+    for answer in [Answer.withdraw, :offer_parking, :close] {
+      expect lane.hand_over("5") fails e and e.message.contains("Mon 8 Mar, 14:00–15:00")
+      lane.answer(id, answer, "Because")
+    }
+
+    expect lane.hand_over("5") fails e and e.message.contains("Tue 9 Mar, 07:00–08:00")
+    expect lane.door("5") == door
+    ann.send(Server.home.open(door.code))
+    ann.send(Server.requests.cancel(Seen.of(last)))
+    lane.hand_over("5")
+    expect lane.cora.send(Server.requests.on_street(lane.id)).map(it => it.has_moved_out)
+      == [true, false, true, true]
+  })
+}
+
+test "a new code keeps a household's 200 requests, and new occupants start with none" {
+  set_time_limit(2m)
+  play(() => {
+    lane = elm_road()
+    ann = lane.resident("ann", "5")
+    first = ask_for(ann, monday, "14:00", "15:00")
+    asking = Server.requests.ask(lane.door("5").id, carer_visit(monday, "14:00", "15:00"))
+    ann.send(Server.requests.cancel(Seen.of(first)))
+    for _ in 2..=200 {
+      ann.send(Server.requests.cancel(Seen.of(FullRequest { ..first, id: ann.send(asking) })))
+    }
+
+    lane.cora.send(Server.doors.change_code(Seen.of(lane.door("5"))))
+    al = lane.resident("al", "5")
+    expect al.send(Server.requests.mine()).size == 200
+    expect al.send(asking) fails e and e.message.contains("has made 200 requests")
+    for other in [al, invited("fred", :foreman).0] {
+      expect other.send(Server.doors.new_occupants(Seen.of(lane.door("5")))) fails e
+        and e.kind is :forbidden
+    }
+
+    lane.hand_over("5")
+    bo = lane.resident("bo", "5")
+    expect bo.send(Server.requests.mine()).is_empty()
+    his = bo.send(asking)
+    lane.cora.send(Server.doors.change_code(Seen.of(lane.door("5"))))
+    expect lane.resident("bea", "5").send(Server.requests.mine()).map(it => it.id) == [his]
+  })
+}
+
+test "the door's news is unchanged, but the crew don't say that the new people asked for anything" {
+  play(() => {
+    lane = elm_road()
+    ann = lane.resident("ann", "5")
+    _ = ask_for(ann, 1, "09:30", "10:00")
+    lane.publish(odd_side_from(1, "08:00"))
+    listed = lane.cora.send(Server.knocks.list(lane.id))[0]
+    expect listed.clashes == [span(1, "09:30", "10:00")]
+    lane.cora.send(Server.knocks.record(Seen.of(listed.news), each(:to_knock, :told)))
+    news = home_of(ann).news
+    wait(1h)
+    lane.hand_over("5")
+    expect home_of(lane.resident("bo", "5")).news == news
+    expect lane.cora.send(Server.knocks.list(lane.id))[0].clashes.is_empty()
+  })
+}
+
+test "a second press from an old screen doesn't shut the new occupants out" {
+  play(() => {
+    lane = elm_road()
+    handing_over = Server.doors.new_occupants(Seen.of(lane.door("5")))
+    lane.cora.send(handing_over)
+    expect lane.cora.send(handing_over) fails e and e.code == "changed_elsewhere"
+  })
+}
+
+test "if the old household asks just as she hands its door over, only one succeeds" {
+  set_time_limit(2m)
+  play(() => {
+    lane = elm_road()
+    (ann, door) = (lane.resident("ann", "5"), lane.door("5"))
+    simulate(only: [], () => {
+      replies = tasks.map_index(2, i => {
+        if i == 0 {
+          return lane.cora.post_call(Server.doors.new_occupants(Seen.of(door)))
+        }
+
+        ann.post_call(Server.requests.ask(door.id, carer_visit(monday, "14:00", "15:00")))
+      })
+
+      expect replies.map(reply => reply.status()) is [200, 404] | [400, 200]
+    })
   })
 }

@@ -37,7 +37,7 @@ export mutation answer(
   }
 
   save_reply(edit db, id, saved, reasons, Reply { answer: given, text, day: now.day })
-  news_mail.tell_household(db, edit tx, saved.door_id)
+  if not saved.has_moved_out { news_mail.tell_household(db, edit tx, saved.door_id) }
 }
 
 fn save_reply(edit db: State, id: Str, saved: Request, take reasons: Reasons, reply: Reply) {

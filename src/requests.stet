@@ -23,6 +23,7 @@ pub data FullRequest {
   purpose: Purpose,
   details: Text,
   replies: List<Reply>,
+  has_moved_out: Bool,
 }
 
 // Whether this is a saved request, with its reasons and all of its answers as they were written.
@@ -31,6 +32,7 @@ spec fn is_as_saved(db: State, shown: FullRequest) -> Bool {
     and state.inside(db.reasons.row(shown.id)) is some(reasons)
     and shown.window == saved.window
     and shown.status == saved.status
+    and shown.has_moved_out == saved.has_moved_out
     and shown.purpose == reasons.purpose
     and shown.details == reasons.details
     and shown.replies == reasons.replies
@@ -56,6 +58,7 @@ pub fn in_full(db: State, user: User, id: Str) -> FullRequest {
     purpose: reasons.purpose,
     details: reasons.details,
     replies: reasons.replies,
+    has_moved_out: saved.has_moved_out,
   }
 }
 
@@ -90,7 +93,7 @@ export query mine(user: User, db: State) -> List<FullRequest> {
   }
 
   door_id = access.home(db, user) else return []
-  earliest_first(db, user, db.requests.all_with_key(it => it.door, door_id).keys())
+  earliest_first(db, user, db.requests.all_with_key(it => it.household, door_id).keys())
 }
 
 export query on_street(staff: Staff, db: State, street_id: Text) -> List<FullRequest> {
@@ -129,14 +132,14 @@ export mutation ask(user: User, edit db: State, edit tx: Tx, door_id: Text, want
 
 fn check_room(db: State, user: User, door_id: Str, now: LocalTime) {
   // A coordinator can go on, so whoever finds a stray letter can't leave its household unheard.
-  if db.requests.count_by(it => it.door, door_id) >= max_in_all
+  if db.requests.count_by(it => it.household, door_id) >= max_in_all
       and not access.is_coordinator(user.role) {
     fail calls.invalid(
       "This address has made {max_in_all} requests. The coordinator can take down any more."
     )
   }
 
-  if db.requests_from(door_id).count(it => it.is_upcoming(now)) >= max_upcoming {
+  if db.household_requests(door_id).count(it => it.is_upcoming(now)) >= max_upcoming {
     fail calls.invalid("A household can have {max_upcoming} requests at once. Cancel one first.")
   }
 }

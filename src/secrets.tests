@@ -39,7 +39,10 @@ pub fn try_writes(lane: Lane, outsiders: [TestClient]) {
       _ = outsider.post_call(Server.requests.ask(door_id, carer_visit(5, "09:00", "10:00")))
     }
 
-    _ = outsider.post_call(Server.home.open(lane.door("3").code))
+    door = lane.door("3")
+    _ = outsider.post_call(Server.doors.change_code(Seen.of(door)))
+    _ = outsider.post_call(Server.doors.new_occupants(Seen.of(door)))
+    _ = outsider.post_call(Server.home.open(door.code))
   }
 }
 
@@ -80,14 +83,16 @@ test "new occupants can't tell that the old ones asked for anything" {
   two_worlds.run(play, worlds => {
     ((lane, ann, _), cy) = (busy_lane(), joined("cy"))
     asking = Server.requests.ask(home_of(ann).door_id, carer_visit(1, "09:00", "10:00"))
-    hers = worlds.secretly(owner: lane.cora, outsiders: [cy], () => ann.post_call(asking))
+    hers =
+      worlds.secretly(owner: lane.cora, outsiders: [cy, anonymous()], () => ann.post_call(asking))
     wait(1h)
     lane.hand_over("1")
     cy.send(Server.home.open(lane.door("1").code))
     his = ask_for(cy, 4, "09:00", "10:00")
-    try_canceling(FullRequest { ..his, id: hers.text_at("") }, [cy])
-    try_writes(lane, [cy])
+    try_canceling(FullRequest { ..his, id: hers.text_at("") }, [cy, anonymous()])
+    try_writes(lane, [cy, anonymous()])
     cy.send(Server.home.open(lane.door("1").code))  // try_writes has moved him next door.
+    _ = invited("di")                               // A visitor sets a password.
   })
 }
 
