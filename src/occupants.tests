@@ -1,9 +1,10 @@
 // What happens to a door's requests when new people move in.
 import calls { Seen }
 import tasks
+import test_tabs { css }
 import server/scenarios { wait }
 import ../share/clock { span }
-import ../share/request { Answer }
+import ../share/request { Answer, Ask }
 import ./doors
 import ./elm_road { elm_road, monday, odd_side_from, tuesday }
 import ./home
@@ -135,5 +136,40 @@ test "if the old household asks just as she hands its door over, only one succee
 
       expect replies.map(reply => reply.status()) is [200, 404] | [400, 200]
     })
+  })
+}
+
+test "she hands a door over, and still reads what the old household asked" with test_tabs {
+  play(() => {
+    lane = elm_road()
+    (ann, door) = (lane.resident("ann", "5"), lane.door("5"))
+    wanted = Ask { ..carer_visit(monday, "14:00", "15:00"), details: "Dialysis nurse" }
+    id = ann.send(Server.requests.ask(door.id, wanted))
+    lane.answer(id, :promise)
+
+    cora = lane.cora.open_tab("/streets/{lane.id}/doors")
+    for label in ["Change door 5", "Change its code"] { cora.click(label) }
+    expect cora.has_text(css("dialog[open]"), "The door's requests stay readable")
+    for label in ["Cancel", "Change door 5", "New occupants", "Hand it over"] { cora.click(label) }
+    expect cora.screen().contains("Door 5 still has a request for Mon 8 Mar, 14:00–15:00.")
+    expect lane.door("5") == door
+
+    lane.answer(id, :withdraw, "You're moving out.")
+    lane.answer(id, :close, "Good luck.")
+    for label in ["Change door 5", "New occupants", "Hand it over"] { cora.click(label) }
+    expect ann.open_tab("/").is_visible("Which door is yours?")
+    newcomer = lane.resident("bo", "5")
+    bo = newcomer.open_tab("/")
+    expect bo.is_visible("Monday 8 March") and bo.is_visible("09:00–11:30")
+    expect bo.count(css(".request")) == 0
+
+    _ = ask_for(newcomer, tuesday, "14:00", "15:00")
+    cora.click("Plan")
+    expect cora.texts(css("td.wrap"))
+      == ["Earlier occupants A carer's visit. Dialysis nurse", "A carer's visit. Insulin"]
+    cora.click("Open door 5, Mon 8 Mar, 14:00–15:00")
+    expect cora.texts(css("dialog .badge")) == ["Earlier occupants"]
+    expect cora.is_visible("You're moving out.")
+    expect cora.is_visible("They've moved out, so no resident will see your answer.")
   })
 }

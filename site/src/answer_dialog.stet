@@ -39,7 +39,9 @@ pub view AnswerDialog(asked: FullRequest, trial: Plan, board: Board, on.close) {
     if @is_blocked and asked.status.allows(:promise) {
       <p class="muted">"To promise this, first publish a plan that leaves it clear."</p>
     }
-    if not board.signed_up.has(asked.door) {
+    if asked.has_moved_out {
+      <p class="alert warning">"They've moved out, so no resident will see your answer."</p>
+    } else if not board.signed_up.has(asked.door) {
       <p class="alert warning">"Nobody at this door can sign in, so tell them yourself too."</p>
     }
     <AnswerForm asked={asked} choices={@choices} on.close={on.close()}/>

@@ -7,6 +7,7 @@ import ../../src/plans { Board }
 import ../../src/requests { FullRequest }
 import ./chart_scale { Panel, bottom, top, y }
 import ./outlook
+import ./request_parts { earlier_occupants }
 
 // A band that's being dragged. It keeps the scale that it was picked up at, since that may change.
 data Drag { side: Side, start: F64, minute_width: F64 }
@@ -124,6 +125,7 @@ view Outline(panel: Panel, pass: Pass, side: Side, length: Length) {
 
 view Stroke(asked: FullRequest, panel: Panel, trial: Plan, board: Board, on.open) {
   (window, spot) = (asked.window, asked.door.spot)
+  whose = if asked.has_moved_out { " · {earlier_occupants}" } else { "" }
   (from, until, level) = (panel.x(window.from), panel.x(window.until), y(spot.metres, board.length))
   fit = outlook.fit(asked, trial, board)
 
@@ -134,7 +136,7 @@ view Stroke(asked: FullRequest, panel: Panel, trial: Plan, board: Board, on.open
     role="button"
     tabindex="0"
     aria-label="Door {asked.door.number}, {window.hours()}: {fit.title}"
-    data-tip="{window.hours()} · {asked.purpose.title} · {asked.status.title}"
+    data-tip="{window.hours()} · {asked.purpose.title} · {asked.status.title}{whose}"
     on.click={on.open()}
     on.keydown.enter.prevent={on.open()}
     on.keydown.space.prevent={on.open()}

@@ -63,9 +63,23 @@ view DoorMenu(door: ListedDoor, on.correct) {
   action change_code() {
     skip if running
 
-    detail = "Everyone who used the old one will be shut out until they enter the new one."
+    detail = "Everyone who used the old one will be shut out until they enter the new one. The door's requests stay readable to whoever does, so if people have moved, use New occupants."
     if await dialog.confirm("Change door {@number}'s code?", detail: detail, accept: "Change it") {
       await Server.doors.change_code(@decision.seen)
+    }
+  }
+
+  action hand_over() {
+    skip if running
+
+    detail = "It will get a new code, and everyone who used the old one will be shut out. Only coordinators will be able to read its requests so far. This can't be undone."
+    if await dialog.confirm(
+      "New occupants at door {@number}?",
+      detail: detail,
+      accept: "Hand it over",
+      is_destructive: true,
+    ) {
+      await Server.doors.new_occupants(@decision.seen)
     }
   }
 
@@ -81,6 +95,7 @@ view DoorMenu(door: ListedDoor, on.correct) {
     view label() { <Icon name={icons.ellipsis}/> }
     <menus.MenuItem on.click={on.correct()}>"Correct"</menus.MenuItem>
     <menus.MenuItem on.click={change_code()}>"Change its code"</menus.MenuItem>
+    <menus.MenuItem on.click={hand_over()}>"New occupants"</menus.MenuItem>
     <menus.MenuItem on.click={remove()}>"Remove"</menus.MenuItem>
   </menus.Menu>
 }

@@ -7,8 +7,11 @@ pub view StatusWord(status: Status) {
   <span class="eyebrow is-{status.name}">{status.title}</span>
 }
 
+pub const earlier_occupants = "Earlier occupants"
+
 pub view Reason(asked: FullRequest) {
   <p>
+    if asked.has_moved_out { <span class="badge">{earlier_occupants}</span>" " }
     "{asked.purpose.title}."
     if not asked.details.is_blank() { <span class="muted">" {asked.details}"</span> }
   </p>

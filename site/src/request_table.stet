@@ -6,18 +6,19 @@ import ../../share/plan { Plan }
 import ../../src/plans { Board }
 import ../../src/requests { FullRequest }
 import ./outlook
-import ./request_parts { Reason, StatusWord }
+import ./request_parts { Reason, StatusWord, earlier_occupants }
 
 // What the table searches, sorts and filters by.
 data RequestRow { id: Text, door: Text, when: Moment, why: Text, fit: Text, status: Text }
 RequestRow is fields.Fields
 
 fn row_for(asked: FullRequest, trial: Plan, board: Board) -> RequestRow {
+  whose = if asked.has_moved_out { " {earlier_occupants}" } else { "" }
   RequestRow {
     id: asked.id,
     door: asked.door.number,
     when: asked.window.day.start_of_day() + 1m * asked.window.from,
-    why: "{asked.purpose.title} {asked.details}",
+    why: "{asked.purpose.title} {asked.details}{whose}",
     fit: if asked.status is :canceled { "–" } else { outlook.fit(asked, trial, board).title },
     status: asked.status.title,
   }
