@@ -73,7 +73,8 @@ fn set_up_users(name: Str) -> Customer {
     staff_only: [
       "/_calls/people/*", "/_calls/streets/*", "/_calls/doors/*", "/_calls/plans/*",
       "/_calls/sheet/*", "/_calls/knocks/list", "/_calls/knocks/record", "/_calls/sample/*",
-      "/_calls/promises/*", "/_calls/requests/on_street",
+      "/_calls/promises/*", "/_calls/requests/on_street", "/_calls/withdrawals/list",
+      "/_calls/withdrawals/record",
     ],
     refused: [
       (signed_out, "/_calls/account/my_name"),

@@ -17,7 +17,8 @@ fn only_asks_or_cancels(before: State, after: State, home: Text?) -> Bool {
     later = now else return false
     home == later.door_id
       and not later.has_moved_out
-      and later.status == (if was is none { :waiting } else { :canceled })
+      and (later.status == (was?.status else :waiting)
+        or (was is not none and later.status is :canceled))
   })
 
   own_reasons = after.reasons.all_changes(before.reasons, (_, was, now) => {
@@ -88,9 +89,12 @@ fn plans_are_in_place(before: State, after: State) -> Bool {
 fn requests_stay_as_asked(before: State, after: State) -> Bool {
   after.requests.all_changes(before.requests, (_, was, now) => {
     earlier = was else return true
-    now is some(later)
-      and later == Request { ..earlier, status: later.status, has_moved_out: later.has_moved_out }
+    now is some(later) and is_same_visit(earlier, later)
   })
+}
+
+fn is_same_visit(one: Request, other: Request) -> Bool {
+  one.street_id == other.street_id and one.door_id == other.door_id and one.window == other.window
 }
 
 fn promises_end_openly(before: State, after: State, home: Text?) -> Bool {
@@ -102,6 +106,23 @@ fn promises_end_openly(before: State, after: State, home: Text?) -> Bool {
       :canceled => home == later.door_id
       :withdrawn => replies_in(after.reasons.get(id)).last()?.answer == :withdraw
       :waiting | :parking => false
+    }
+  })
+}
+
+fn withdrawals_stay_listed(before: State, after: State, home: Text?, is_coordinator: Bool) -> Bool {
+  is_apart = leaves_works_alone(before, after)
+    and after.reasons.all_changes(before.reasons, (_, _, _) => false)
+  after.requests.all_changes(before.requests, (_, was, now) => {
+    later = now else return false
+    if later.status is :withdrawn and was?.status != :withdrawn { return later.notice is :to_tell }
+    earlier = was?.notice else :settled
+    if later.notice == earlier { return true }
+    match later.notice {
+      :settled => later.status is :promised or (home == later.door_id and not later.has_moved_out)
+
+      // Her tick, or its undoing, can't come as a side effect of an answer or of anything else.
+      :to_tell | :told => earlier is not :settled and is_coordinator and is_apart
     }
   })
 }
@@ -173,8 +194,8 @@ fn opened(row: Private<Reasons>?) -> Reasons? {
 fn new_promises_fit(before: State, after: State) -> Bool {
   after.requests.all_changes(before.requests, (_, was, now) => {
     later = now else return true
-    if was is some(earlier) and later == Request { ..earlier, has_moved_out: true } { return true }
-    not after.breaks(later)
+    (was is some(earlier) and earlier.status is :promised and is_same_visit(earlier, later))
+      or not after.breaks(later)
   })
 }
 

@@ -8,7 +8,7 @@ import ../share/request { Answer, Remark, Reply }
 import ./access
 import ./news_mail
 import ./requests { FullRequest }
-import ./state { Reasons, Request, State }
+import ./state { Notice, Reasons, Request, State }
 
 export mutation answer(
   staff: Staff,
@@ -30,7 +30,7 @@ export mutation answer(
   (saved, reasons) = access.request(db, user, id)
   now = db.street(saved.street_id).local_time(tx.now)
   check_answer(saved, given, text, now)
-  if db.breaks(Request { ..saved, status: given.status }) {
+  if db.breaks(answered(saved, given)) {
     fail calls.invalid(
       "The published plan closes that driveway then. Publish one that leaves it clear, or offer parking."
     )
@@ -40,10 +40,20 @@ export mutation answer(
   if not saved.has_moved_out { news_mail.tell_household(db, edit tx, saved.door_id) }
 }
 
+fn answered(saved: Request, given: Answer) -> Request {
+  notice: Notice = match given {
+    :withdraw => :to_tell
+    :promise => :settled
+    :offer_parking | :close => saved.notice
+  }
+
+  Request { ..saved, status: given.status, notice }
+}
+
 fn save_reply(edit db: State, id: Str, saved: Request, take reasons: Reasons, reply: Reply) {
   claim db.requests.differs_only_at((old db).requests, id)
   claim db.reasons.differs_only_at((old db).reasons, id)
-  claim db.requests.row(id) == Request { ..saved, status: reply.answer.status }
+  claim db.requests.row(id) == answered(saved, reply.answer)
   claim db.reasons.row(id)?.owner == (old db).reasons.row(id)?.owner
   claim state.inside(db.reasons.row(id)) is some(later)
     and later.purpose == (old reasons).purpose
@@ -54,7 +64,7 @@ fn save_reply(edit db: State, id: Str, saved: Request, take reasons: Reasons, re
 
   owner = db.reasons.get(id)?.owner else panic("they've just been read")
   reasons.replies.push(reply)
-  db.requests.put(id, Request { ..saved, status: reply.answer.status })
+  db.requests.put(id, answered(saved, reply.answer))
   db.reasons.put(id, Private(owner, reasons))
 }
 

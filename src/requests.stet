@@ -168,5 +168,5 @@ export mutation cancel(user: User, edit db: State, seen: Seen<FullRequest>) {
   id = seen.value.id
   saved = access.own_request(db, user, id)
   seen.check_unchanged(in_full(db, user, id))
-  db.requests.put(id, Request { ..saved, status: :canceled })
+  db.requests.put(id, Request { ..saved, status: :canceled, notice: :settled })
 }

@@ -16,6 +16,7 @@ import ./sample
 import ./sheet
 import ./state { database }
 import ./streets
+import ./withdrawals
 
 // To keep one user from filling the server, add `calls_per_tenant` (`stet doc OVERLOAD`).
 pub fn config() -> http.Config {
@@ -38,6 +39,7 @@ pub fn add(edit router: backend.Router) {
   sample.add_routes(edit router)
   sheet.add_routes(edit router)
   streets.add_routes(edit router)
+  withdrawals.add_routes(edit router)
   backend.add_sign_out(edit router, database)
   router.background(() => account_mail.send_codes(database))
   router.background(() => account_mail.send_links(database))

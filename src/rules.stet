@@ -45,7 +45,7 @@ pub State is saved_state.Stored {
     proved require kept_works
 
     kept_requests = tx.keeps_rule(
-      "anyone else can only ask and cancel, for their own household",
+      "anyone else can only ask, cancel and see a withdrawal, for their own household",
       is_coordinator or only_asks_or_cancels(before, after, home),
     )
     proved require kept_requests
@@ -66,6 +66,12 @@ pub State is saved_state.Stored {
     )
     proved require kept_promises
 
+    kept_withdrawals = tx.keeps_rule(
+      "a withdrawal is listed until its household has heard, or it's promised again",
+      withdrawals_stay_listed(before, after, home, is_coordinator),
+    )
+    proved require kept_withdrawals
+
     kept_reasons = tx.keeps_rule(
       "a reason or an answer is never changed or removed",
       reasons_stay(before, after),
@@ -73,7 +79,7 @@ pub State is saved_state.Stored {
     proved require kept_reasons
 
     kept_steps = tx.keeps_rule(
-      "a request changes by one answer that applies, or by its household canceling",
+      "a request's status changes by one answer that applies, or by its household canceling",
       requests_move_by_answers(before, after, home),
     )
     proved require kept_steps

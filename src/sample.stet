@@ -58,6 +58,8 @@ spec fn only_adds_requests(before: State, after: State, street_id: Str) -> Bool 
         and after.requests.row(id) is some(added)
         and added.street_id == street_id
         and not added.has_moved_out
+        and added.status is not :withdrawn
+        and added.notice is :settled
         and after.doors.row(added.door_id)?.street_id == street_id
         and state.is_explained(added, after.reasons.row(id)))
   }

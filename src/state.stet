@@ -64,24 +64,42 @@ pub HomeIndexes is store.Indexes<Text, Text> {
   fn add_keys(edit self, _user_id: Text, door_id: Text) { @door.add(door_id) }
 }
 
-// The part of a request that the foreman may see.
+// Whether a household has heard that its promise was withdrawn. A coordinator can undo `told`. It's
+// `settled` if nothing was withdrawn, or they've seen it, canceled or been promised the time again.
+pub type Notice = settled | to_tell | told
+
+// The part of a request that has nobody's words in it. The foreman sees its time and its status.
 pub data Request {
   street_id: Text,
   door_id: Text,
   window: Span,
   status: Status,
   has_moved_out: Bool = false,  // Its household has gone, and the door has new occupants.
+  notice: Notice = :settled,
 }
+
+pub Request is store.Row {
+  version = 2
+
+  fn upgrade(take old: RequestV1) -> Request {
+    RequestV1 { street_id, door_id, window, status } = take old
+    notice: Notice = if status is :withdrawn { :to_tell } else { :settled }
+    Request { street_id, door_id, window, status, notice }
+  }
+}
+
+data RequestV1 { street_id: Text, door_id: Text, window: Span, status: Status }
+pub RequestV1 is store.Row
 
 pub fn Request.is_upcoming(self, now: LocalTime) -> Bool {
   @status is not :canceled and not @window.is_over(now)
 }
 
-// `household` is by door too, but leaves out earlier occupants.
 pub data RequestIndexes {
   street: store.Index<Text>,
   door: store.Index<Text>,
-  household: store.Index<Text>,
+  household: store.Index<Text>,  // By door, without its earlier occupants'.
+  unsettled: store.Index<Text>,  // By street.
 }
 
 pub RequestIndexes is store.Indexes<Text, Request> {
@@ -89,11 +107,11 @@ pub RequestIndexes is store.Indexes<Text, Request> {
     @street.add(asked.street_id)
     @door.add(asked.door_id)
     if not asked.has_moved_out { @household.add(asked.door_id) }
+    if asked.notice is not :settled { @unsettled.add(asked.street_id) }
   }
 }
 
-// The part that he may not. It's private. Its owner is the door, and then the office once the
-// household has moved out.
+// The rest is private. Its owner is the door, and then the office once the household has moved out.
 pub data Reasons { purpose: Purpose, details: Remark, replies: List<Reply> = [] }
 
 // A `readonly` table is changed only by the methods in edits.stet.

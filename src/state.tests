@@ -31,7 +31,8 @@ fn answered(answers: [Answer]) -> Reasons {
 }
 
 fn visit(status: Status) -> Request {
-  Request { street_id: "mill", door_id: "one", window: span(3, "12:00", "13:00"), status }
+  notice: Notice = if status is :withdrawn { :to_tell } else { :settled }
+  Request { street_id: "mill", door_id: "one", window: span(3, "12:00", "13:00"), status, notice }
 }
 
 fn door_at(metres: Metres) -> Door {
@@ -168,6 +169,59 @@ test "a promise ends only by its household's wish, or with a reason" {
     :promise, :withdraw,
   ]))
   expect not is_allowed("cora", db => save(edit db, "promise", visit(status), [:promise, :close]))
+}
+
+test "every withdrawal is listed, and nothing else is" {
+  notice: Notice = each(:settled, :to_tell, :told)
+  (withdrawn, waiting) =
+    (Request { ..visit(:withdrawn), notice }, Request { ..visit(:waiting), notice })
+  expect is_allowed("cora", db => save(edit db, "promise", withdrawn, [:promise, :withdraw]))
+    == (notice is :to_tell)
+  id = each("visit", "new")
+  expect is_allowed("cora", db => save(edit db, id, waiting, [])) == (notice is :settled)
+}
+
+fn after_a_withdrawal() -> State {
+  var db = mill_lane()
+  save(edit db, "promise", visit(:withdrawn), [:promise, :withdraw])
+  db
+}
+
+fn mark(edit db: State, notice: Notice) {
+  _ = db.requests.update("promise", asked => { asked.notice = notice })
+}
+
+test "only she says that she's told a household, and only it that it has seen a withdrawal" {
+  (user, has_moved) = (each("ann", "bo", "fred", "cora"), each(false, true))
+  var before = after_a_withdrawal()
+  if has_moved { hand_over(edit before, "promise", office) }
+  expect is_allowed_on(before, user, db => mark(edit db, :told)) == (user == "cora")
+  expect is_allowed_on(before, user, db => mark(edit db, :settled))
+    == (user == "ann" and not has_moved)
+}
+
+test "a withdrawal doesn't leave the list in passing, but only by a new promise" {
+  answer: Answer = each(:promise, :offer_parking, :close)
+  notice: Notice = each(:settled, :told)
+  allowed = is_allowed_on(after_a_withdrawal(), "cora", db => {
+    save(edit db, "promise", Request { ..visit(answer.status), notice }, [
+      :promise,
+      :withdraw,
+      answer,
+    ])
+  })
+
+  expect allowed == (answer is :promise and notice is :settled)
+  expect not is_allowed_on(after_a_withdrawal(), "cora", db => {
+    db.drafts.put("mill", wednesday())
+    mark(edit db, notice)
+  })
+}
+
+test "of the requests that the last release saved, just the withdrawn ones are to tell" {
+  status: Status = each(:waiting, :promised, :parking, :withdrawn, :canceled)
+  saved = RequestV1 { street_id: "mill", door_id: "one", window: span(3, "12:00", "13:00"), status }
+  expect Request.upgrade(saved) == visit(status)
 }
 
 test "a reason or an answer is never changed or removed" {

@@ -1,0 +1,88 @@
+import tasks
+import server/scenarios { wait }
+import ../share/clock { span }
+import ./elm_road { elm_road, monday, odd_side_from, tuesday }
+import ./knocks
+import ./main { play }
+import ./mill_lane { Lane, carer_visit }
+import ./people { invited }
+import ./requests
+
+with scenarios
+
+// Cora takes down a request for Monday, promises it and withdraws that. Returns its id.
+fn let_down(lane: Lane, number: Str, from: Str, until: Str) -> Text {
+  id = lane.cora.send(Server.requests.ask(lane.door(number).id, carer_visit(monday, from, until)))
+  promise_and_withdraw(lane, id)
+  id
+}
+
+fn promise_and_withdraw(lane: Lane, id: Str) {
+  lane.answer(id, :promise)
+  lane.answer(id, :withdraw, "The paver is late")
+}
+
+fn all_listed(lane: Lane) -> List<ListedWithdrawal> {
+  lane.cora.send(Server.withdrawals.list(lane.id))
+}
+
+fn to_tell(lane: Lane) -> List<Text> {
+  all_listed(lane).filter(it => not it.is_told).map(it => it.door_number)
+}
+
+test "a withdrawal is listed until she says that she's told them, which she can undo" {
+  set_time_limit(2m)
+  play(() => {
+    lane = elm_road()
+    id = let_down(lane, "7", "13:00", "14:00")
+    expect to_tell(lane) == ["7"] and lane.cora.send(Server.knocks.list(lane.id)).is_empty()
+    lane.answer(id, :offer_parking, "The church")
+    shown = all_listed(lane)[0]
+    expect shown.withdrawal.reason == "The paver is late"
+    expect shown.window == span(monday, "13:00", "14:00")
+
+    ticking = Server.withdrawals.record(Seen.of(shown), true)
+    for other in [invited("fred", :foreman).0, lane.resident("ann", "5")] {
+      expect other.send(Server.withdrawals.list(lane.id)) fails e and e.kind is :forbidden
+      expect other.send(ticking) fails e and e.kind is :forbidden
+    }
+
+    expect to_tell(lane) == ["7"]
+    lane.cora.send(ticking)
+    expect to_tell(lane).is_empty()
+    lane.cora.send(Server.withdrawals.record(Seen.of(all_listed(lane)[0]), false))
+    expect to_tell(lane) == ["7"]
+    wait(24h * 8)
+    expect to_tell(lane) == ["7"]
+  })
+}
+
+test "the earliest time is first, a new promise takes one off, and none holds up publishing" {
+  play(() => {
+    lane = elm_road()
+    _ = let_down(elm_road(), "8", "07:00", "08:00")  // That's another street.
+    _ = let_down(lane, "5", "14:00", "15:00")
+    id = let_down(lane, "7", "13:00", "14:00")
+    expect to_tell(lane) == ["7", "5"]
+    lane.answer(id, :promise)
+    expect to_tell(lane) == ["5"]
+    lane.publish(odd_side_from(tuesday, "08:00"))
+    expect to_tell(lane) == ["5"]
+  })
+}
+
+test "a tick that races with a new promise and its withdrawal never hides the second" {
+  set_time_limit(2m)
+  play(() => {
+    (lane, (dee, _)) = (elm_road(), invited("dee", :coordinator))
+    id = let_down(lane, "7", "13:00", "14:00")
+    ticking = Server.withdrawals.record(Seen.of(all_listed(lane)[0]), true)
+    simulate(only: [], () => {
+      _ = tasks.map_index(2, i => {
+        if i == 0 { _ = dee.post_call(ticking) } else { promise_and_withdraw(lane, id) }
+      })
+    })
+
+    expect to_tell(lane) == ["7"]
+  })
+}
