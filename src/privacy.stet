@@ -16,6 +16,7 @@ import ./roles { Role }
 import ./sheet { Run }
 import ./state { Reasons, Request, State }
 import ./streets { ListedStreet }
+import ./withdrawals { Withdrawal }
 
 // ## The calls
 // These are all the exports that take the State and don't take `Staff`. Add a case for a new one.
@@ -24,6 +25,7 @@ pub type Query =
   | my_name
   | my_home(now: Now)
   | my_requests
+  | my_withdrawals
   | all_streets
   | street(id: Text)
   | sheet(street_id: Text)
@@ -36,11 +38,13 @@ pub type Mutation =
   | cancel(seen: Seen<FullRequest>)
   | record(seen: Seen<News>, outcome: Outcome)
   | acknowledge(seen: Seen<News>)
+  | see_withdrawal(seen: Seen<Withdrawal>)
 
 type Shown =
   | name(Text)
   | home(Home?)
   | requests(List<FullRequest>)
+  | withdrawals(List<Withdrawal>)
   | streets(List<ListedStreet>)
   | street(ListedStreet)
   | runs(List<Run>)
@@ -51,6 +55,7 @@ fn show(db: State, user: User, call: Query) -> Shown {
     :my_name => :name(account.my_name(user, db))
     :my_home(now) => :home(home.mine(user, db, now))
     :my_requests => :requests(requests.mine(user, db))
+    :my_withdrawals => :withdrawals(withdrawals.unseen(user, db))
     :all_streets => :streets(streets.list(user, db))
     :street(id) => :street(streets.one(user, db, id))
     :sheet(street_id) => :runs(sheet.runs(user, db, street_id))
@@ -67,6 +72,7 @@ fn make(edit db: State, edit tx: Tx, user: User, call: Mutation) -> Text? {
     :cancel(seen) => requests.cancel(user, edit db, seen)
     :record(seen, outcome) => knocks.record(user, edit db, seen, outcome)
     :acknowledge(seen) => knocks.acknowledge(user, edit db, seen)
+    :see_withdrawal(seen) => withdrawals.acknowledge(user, edit db, seen)
   }
 
   none
@@ -193,8 +199,9 @@ spec fn differ_only_in(secret: Secret, one: State, other: State) -> Bool {
 }
 
 // ## A neighbour's request, or an earlier occupant's
-// These leave out requests.mine and requests.ask, since a proof can't compare two walks of a table
-// that has changed. The first claims which rows it shows, and secrets.tests tries both.
+// These leave out requests.mine, withdrawals.unseen and requests.ask, since a proof can't compare
+// two walks of a table that has changed. The first two claim which rows they show, and
+// secrets.tests tries all three.
 
 pub data Hidden { id: Text, asked: Request, reasons: Reasons }
 
@@ -219,7 +226,10 @@ pub fn queries_hide_a_neighbour(
 ) -> ProofOnly<Bool> fails nothing {
   claim result
 
-  if call is :my_requests or not theirs.is_hidden_from(db, user) { return proof_only(true) }
+  if call is :my_requests | :my_withdrawals or not theirs.is_hidden_from(db, user) {
+    return proof_only(true)
+  }
+
   first = sent(() => show(db, user, call))
   theirs.add_to(edit db)
   second = sent(() => show(db, user, call))

@@ -38,7 +38,7 @@ spec fn is_as_saved(db: State, shown: FullRequest) -> Bool {
     and shown.replies == reasons.replies
 }
 
-spec fn is_own(db: State, user: User, id: Str) -> Bool {
+pub spec fn is_own(db: State, user: User, id: Str) -> Bool {
   user.role <= Role.resident.rank()
     and db.requests.row(id) is some(saved)
     and db.homes.row(user.id) == saved.door_id

@@ -15,6 +15,7 @@ import ./people { invited }
 import ./plans { odd_side_on }
 import ./promises
 import ./requests { FullRequest }
+import ./withdrawals { Withdrawal }
 
 with scenarios
 
@@ -47,9 +48,11 @@ pub fn try_writes(lane: Lane, outsiders: [TestClient]) {
 }
 
 // The guess is right in just one world, so a refusal mustn't depend on whether it matches.
-fn try_canceling(guess: FullRequest, outsiders: [TestClient]) {
+fn try_guess(guess: FullRequest, outsiders: [TestClient]) {
+  withdrawal = Withdrawal { request_id: guess.id, reply_index: 1, reason: "Rain" }
   for outsider in outsiders {
     _ = outsider.post_call(Server.requests.cancel(Seen.of(guess)))
+    _ = outsider.post_call(Server.withdrawals.acknowledge(Seen.of(withdrawal)))
   }
 }
 
@@ -72,7 +75,7 @@ test "a neighbour can't tell that a household has asked for anything" {
     hers = worlds.secretly(owner: ann, outsiders: [bo, anonymous()], () => ann.post_call(asking))
     his = ask_for(bo, 4, "09:00", "10:00")
     guess = FullRequest { ..his, id: hers.text_at(""), door: lane.door("1").details }
-    try_canceling(guess, [bo, anonymous()])
+    try_guess(guess, [bo, anonymous()])
     try_writes(lane, [bo, anonymous()])
     _ = invited("cy")  // A visitor sets a password.
   })
@@ -89,7 +92,7 @@ test "new occupants can't tell that the old ones asked for anything" {
     lane.hand_over("1")
     cy.send(Server.home.open(lane.door("1").code))
     his = ask_for(cy, 4, "09:00", "10:00")
-    try_canceling(FullRequest { ..his, id: hers.text_at("") }, [cy, anonymous()])
+    try_guess(FullRequest { ..his, id: hers.text_at("") }, [cy, anonymous()])
     try_writes(lane, [cy, anonymous()])
     cy.send(Server.home.open(lane.door("1").code))  // try_writes has moved him next door.
     _ = invited("di")                               // A visitor sets a password.
@@ -110,7 +113,7 @@ test "the foreman can't tell why a household asked" {
     )
 
     hers = ann.send(Server.requests.mine())[0]
-    try_canceling(FullRequest { ..hers, purpose: nurse.purpose, details: nurse.details }, [fred])
+    try_guess(FullRequest { ..hers, purpose: nurse.purpose, details: nurse.details }, [fred])
     try_writes(lane, [fred])
   })
 }
@@ -131,8 +134,23 @@ test "neither the foreman nor a neighbour can tell why a promise was withdrawn" 
 
     var guess = lane.request(id)
     guess.replies[1].text = "Rain"
-    try_canceling(guess, [fred, bo])
+    try_guess(guess, [fred, bo])
     try_writes(lane, [fred, bo])
+  })
+}
+
+test "only coordinators can tell that she has ticked off a household" {
+  set_time_limit(5m)
+  two_worlds.run(play, worlds => {
+    ((lane, ann, _), (fred, _)) = (busy_lane(), invited("fred", :foreman))
+    id = ask_for(ann, 5, "09:00", "10:00").id
+    lane.answer(id, :promise)
+    lane.answer(id, :withdraw, "Rain")
+    shown = lane.cora.send(Server.withdrawals.list(lane.id))[0]
+    tick = Server.withdrawals.record(Seen.of(shown), true)
+    _ = worlds.secretly(owner: lane.cora, outsiders: [ann, fred], () => lane.cora.post_call(tick))
+    try_writes(lane, [ann, fred])
+    ann.send(Server.home.open(lane.door("1").code))  // try_writes has moved her next door.
   })
 }
 

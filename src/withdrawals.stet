@@ -3,6 +3,7 @@ import calls { Seen }
 import server/backend { Staff, User }
 import ../share/clock { Span }
 import ./access
+import ./requests
 import ./state { Notice, Request, State }
 
 // `reply_index` is its place among the request's answers, which tells it from an earlier one.
@@ -99,6 +100,32 @@ export mutation record(staff: Staff, edit db: State, seen: Seen<ListedWithdrawal
   (saved, _) = access.request(db, User.of_staff(staff), id)
   seen.check_unchanged(listed(db, staff, id))
   db.requests.put(id, Request { ..saved, notice: if is_told { :told } else { :to_tell } })
+}
+
+// Her ticks make no difference to this, since they're only for coordinators to see.
+export query unseen(user: User, db: State) -> List<Withdrawal> {
+  claim if succeeds {
+    every shown in result {
+      requests.is_own(db, user, shown.request_id) and is_latest(db, shown)
+    }
+  }
+
+  door_id = access.home(db, user) else return []
+  db.requests
+    .all_with_key(it => it.household, door_id)
+    .to_list()
+    .filter(((_, saved)) => saved.notice is not :settled)
+    .map(((id, _)) => unsettled(db, user, id))
+}
+
+// For a resident who has read the reason here, and so saves her a call.
+export mutation acknowledge(user: User, edit db: State, seen: Seen<Withdrawal>) {
+  claim if succeeds { marks_just(old db, db, seen.value, :settled) }
+
+  id = seen.value.request_id
+  saved = access.own_request(db, user, id)
+  seen.check_unchanged(unsettled(db, user, id))
+  db.requests.put(id, Request { ..saved, notice: :settled })
 }
 
 // Whether one request was marked and no other, by someone who had its latest withdrawal before

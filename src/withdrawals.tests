@@ -1,4 +1,5 @@
 import tasks
+import test_tabs { css }
 import server/scenarios { wait }
 import ../share/clock { span }
 import ./elm_road { elm_road, monday, odd_side_from, tuesday }
@@ -84,5 +85,75 @@ test "a tick that races with a new promise and its withdrawal never hides the se
     })
 
     expect to_tell(lane) == ["7"]
+  })
+}
+
+test "a household says that it has seen a withdrawal, and a second one is listed afresh"
+    with test_tabs {
+  play(() => {
+    lane = elm_road()
+    (ann, id) = (lane.resident("ann", "5"), let_down(lane, "5", "14:00", "15:00"))
+    (tab, first) = (ann.open_tab("/"), all_listed(lane)[0])
+    expect tab.is_visible("The paver is late") and to_tell(lane) == ["5"]
+    tab.click("I've seen this")
+    expect all_listed(lane).is_empty() and not tab.is_visible("I've seen this")
+
+    // The second has the same reason, and is given on the same day.
+    promise_and_withdraw(lane, id)
+    expect lane.cora.send(Server.withdrawals.record(Seen.of(first), true)) fails e
+      and e.code == "changed_elsewhere"
+    expect ann.send(Server.withdrawals.acknowledge(Seen.of(first.withdrawal))) fails e
+      and e.code == "changed_elsewhere"
+    expect to_tell(lane) == ["5"]
+
+    tab.reload()
+    tab.click("Cancel this request")
+    tab.click("Cancel it")
+    expect all_listed(lane).is_empty()
+  })
+}
+
+test "the button stays beside the reason after another answer, or once the time has passed"
+    with test_tabs {
+  set_time_limit(2m)
+  play(() => {
+    lane = elm_road()
+    lane.answer(let_down(lane, "5", "14:00", "15:00"), each(:offer_parking, :close), "The church")
+    wait(24h * 8)
+    tab = lane.resident("ann", "5").open_tab("/")
+    expect to_tell(lane) == ["5"] and tab.count(css(".reply button")) == 1
+    tab.click(css(".reply.is-withdrawn button"))
+    expect all_listed(lane).is_empty()
+  })
+}
+
+test "an Undo doesn't bring back a withdrawal that its household has since seen" {
+  play(() => {
+    lane = elm_road()
+    (ann, _) = (lane.resident("ann", "5"), let_down(lane, "5", "14:00", "15:00"))
+    lane.cora.send(Server.withdrawals.record(Seen.of(all_listed(lane)[0]), true))
+    undoing = Server.withdrawals.record(Seen.of(all_listed(lane)[0]), false)
+    ann.send(Server.withdrawals.acknowledge(Seen.of(ann.send(Server.withdrawals.unseen())[0])))
+    expect lane.cora.send(undoing) fails e and e.message.contains("already been dealt with")
+    expect all_listed(lane).is_empty()
+  })
+}
+
+test "new occupants leave a withdrawal to tell, and nobody else can say that they've seen it" {
+  play(() => {
+    lane = elm_road()
+    ann = lane.resident("ann", "5")
+    lane.answer(let_down(lane, "5", "14:00", "15:00"), :close, "You're moving out.")
+    lane.hand_over("5")
+    shown = all_listed(lane)[0]
+    (bo, cy, (fred, _)) =
+      (lane.resident("bo", "5"), lane.resident("cy", "7"), invited("fred", :foreman))
+    for other in [ann, bo, cy, fred, lane.cora] {
+      expect other.send(Server.withdrawals.unseen()).is_empty()
+      expect other.send(Server.withdrawals.acknowledge(Seen.of(shown.withdrawal))) fails e
+        and e.kind is :not_found
+    }
+
+    expect to_tell(lane) == ["5"] and shown.has_moved_out
   })
 }

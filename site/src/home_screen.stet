@@ -4,6 +4,7 @@ import widgets/dialog
 import ../../src/account
 import ../../src/home { Home }
 import ../../src/requests { FullRequest }
+import ../../src/withdrawals { Withdrawal }
 import ./closure_notice { ClosureNotice }
 import ./layout { Field, Shell }
 import ./own_requests { OwnRequests }
@@ -12,6 +13,7 @@ view HomeScreen() at "/" in Shell {
   live is_crew = await Server.account.is_crew()
   live mine = await Server.home.mine()
   live asked = await Server.requests.mine()
+  live unseen = await Server.withdrawals.unseen()
 
   task send_crew_on {
     run while @is_crew
@@ -20,7 +22,7 @@ view HomeScreen() at "/" in Shell {
   }
 
   if @mine is some(mine) {
-    <Driveway mine={mine} asked={@asked} key={mine.door_id}/>
+    <Driveway mine={mine} asked={@asked} unseen={@unseen} key={mine.door_id}/>
   } else if not @is_crew {
     <CodeForm/>
   }
@@ -47,7 +49,7 @@ view CodeForm() {
   </p>
 }
 
-view Driveway(mine: Home, asked: [FullRequest]) {
+view Driveway(mine: Home, asked: [FullRequest], unseen: [Withdrawal]) {
   action leave() {
     skip if running
 
@@ -60,6 +62,6 @@ view Driveway(mine: Home, asked: [FullRequest]) {
   <title>{mine.address}</title>
   <h1>{mine.address}</h1>
   <ClosureNotice mine={mine}/>
-  <OwnRequests mine={mine} all={asked}/>
+  <OwnRequests mine={mine} all={asked} unseen={unseen}/>
   <footer><button class="link muted" on.click={leave()}>"This isn't my address"</button></footer>
 }

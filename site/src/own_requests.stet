@@ -3,10 +3,11 @@ import calls
 import widgets/dialog
 import ../../src/home { Home }
 import ../../src/requests { FullRequest }
+import ../../src/withdrawals { Withdrawal }
 import ./ask_dialog { AskDialog }
 import ./request_parts { Reason, Replies, StatusWord }
 
-pub view OwnRequests(mine: Home, all: [FullRequest]) {
+pub view OwnRequests(mine: Home, all: [FullRequest], unseen: [Withdrawal]) {
   var is_asking = false
 
   <section>
@@ -20,7 +21,10 @@ pub view OwnRequests(mine: Home, all: [FullRequest]) {
       </p>
     }
     <ul class="ruled">
-      for asked in all { <OwnRequest mine={mine} asked={asked}/> }
+      for asked in all {
+        withdrawal = unseen.first_where(it => it.request_id == asked.id)
+        <OwnRequest mine={mine} asked={asked} unseen={withdrawal}/>
+      }
     </ul>
   </section>
   if @is_asking {
@@ -35,7 +39,7 @@ pub view OwnRequests(mine: Home, all: [FullRequest]) {
   }
 }
 
-view OwnRequest(mine: Home, asked: FullRequest) {
+view OwnRequest(mine: Home, asked: FullRequest, unseen: Withdrawal?) {
   live decision = calls.deciding_on(asked)
   live is_upcoming = asked.status is not :canceled and not asked.window.is_over(mine.now)
 
@@ -54,7 +58,7 @@ view OwnRequest(mine: Home, asked: FullRequest) {
       <StatusWord status={asked.status}/>
     </header>
     <Reason asked={asked}/>
-    <Replies asked={asked}/>
+    <Replies asked={asked} unseen={unseen}/>
     if @is_upcoming {
       if mine.closure is some(closure) and closure.overlaps(asked.window) {
         <p class="blocked">"As things stand, your driveway will be closed during this."</p>
