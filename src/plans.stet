@@ -16,6 +16,7 @@ pub data Board {
   length: Length,
   doors: List<DoorDetails>,
   signed_up: List<DoorDetails>,  // Someone at each of these doors can sign in.
+  to_tell_count: Int,            // The withdrawals that their households haven't heard of.
   draft: Plan,
   published: Edition?,
   now: LocalTime,
@@ -37,6 +38,10 @@ export query board(_: Staff, now: Now, street_id: Text) -> Board {
         ((id, _)) => db.household(id).filter_map(it => accounts.get(it)).any(access.can_read_news)
       )
       .map(((_, door)) => door.details()),
+    to_tell_count: db.requests
+      .all_with_key(it => it.unsettled, street_id)
+      .values()
+      .count(it => it.notice is :to_tell),
     draft: db.draft(street_id),
     published: db.published.get(street_id),
     now: street.local_time(now),

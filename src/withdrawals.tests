@@ -157,3 +157,54 @@ test "new occupants leave a withdrawal to tell, and nobody else can say that the
     expect to_tell(lane) == ["5"] and shown.has_moved_out
   })
 }
+
+test "she works through the list, and the planning screen counts what's left" with test_tabs {
+  play(() => {
+    lane = elm_road()
+    lane.answer(let_down(lane, "5", "14:00", "15:00"), :close, "You're moving out.")
+    lane.hand_over("5")
+    _ = let_down(lane, "7", "13:00", "14:00")
+    (cora, left) = (lane.open_planner(), css(".knock:not(.done) h3"))
+    cora.click("Households to tell: 2 left")
+    expect cora.texts(left) == ["7", "5"]
+    expect cora.texts(css(".knock p")) == [
+      "Mon 8 Mar, 13:00–14:00", "The paver is late",
+      "Mon 8 Mar, 14:00–15:00", "Earlier occupants The paver is late",
+    ]
+
+    cora.click("Told door 7, Mon 8 Mar, 13:00–14:00")
+    expect cora.texts(left) == ["5"] and cora.is_visible("Households to tell: 1 left")
+    for label in ["Plan", "Households to tell: 1 left", "Told door 5, Mon 8 Mar, 14:00–15:00"] {
+      cora.click(label)
+    }
+
+    expect cora.texts(css("main h2")) == ["No households to tell"]
+    cora.click("Plan")
+    expect cora.count(css(".to-tell")) == 0
+    cora.click("Households to tell")
+    cora.click("Undo door 7, Mon 8 Mar, 13:00–14:00")
+    expect cora.texts(left) == ["7"]
+
+    fred = invited("fred", :foreman).0.open_tab("/streets/{lane.id}/sheet")
+    expect not fred.screen().contains("to tell")
+    fred.visit("/streets/{lane.id}/tell")
+    expect fred.is_visible("Back to the start") and fred.count(css(".knock")) == 0
+  })
+}
+
+test "a second click doesn't tick off the next household" with test_tabs {
+  set_time_limit(2m)
+  play(() => {
+    lane = elm_road()
+    for number in ["5", "7"] { _ = let_down(lane, number, "14:00", "15:00") }
+    cora = lane.cora.open_tab("/streets/{lane.id}/tell")
+    cora.point_at("Told door 5, Mon 8 Mar, 14:00–15:00", 10.0, 10.0)
+    outcomes: List<List<Text>> = [["7"], ["5", "7"]]
+    for expected in outcomes {
+      cora.pointer_down()
+      cora.pointer_up()
+      wait(1s)
+      expect to_tell(lane) == expected
+    }
+  })
+}

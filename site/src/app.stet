@@ -13,6 +13,7 @@ import ./reset_screens
 import ./sheet_screen
 import ./sign_in { Welcome }
 import ./streets_screen
+import ./withdrawals_screen
 
 const config = site.Config {}
 

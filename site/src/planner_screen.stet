@@ -50,6 +50,13 @@ view PlannerScreen(id: Text) at "/streets/{id}/plan" in StreetLayout {
     @draft.set(better)
   }
 
+  if @board.to_tell_count > 0 {
+    <p class="to-tell">
+      <a class="blocked" href="/streets/{id}/tell">
+        "Households to tell: {@board.to_tell_count} left"
+      </a>
+    </p>
+  }
   <div class="planner">
     <figure>
       <Chart

@@ -21,6 +21,7 @@ pub view StreetLayout(id: Text, children: view()) at "/streets/{id}" in Shell {
         if @street.knock_count > 0 { <span class="badge danger">"{@street.knock_count}"</span> }
       </Section>
       if @is_coordinator {
+        <Section id={id} name="tell">"Households to tell"</Section>
         <Section id={id} name="doors">"Addresses"</Section>
         <Section id={id} name="letters">"Letters"</Section>
       }
