@@ -9,6 +9,7 @@ import ./outlook
 
 pub view PublishDialog(board: Board, on.close) {
   live changed = outlook.changed_doors(board.draft, board).map(door => Text(door.number))
+  live offline_count = board.doors.size - board.signed_up.size
   live decision =
     calls.deciding_on(Proposal { draft: board.draft, replaces: board.published?.number })
 
@@ -34,6 +35,11 @@ pub view PublishDialog(board: Board, on.close) {
           <dd>{@changed.join(", ")}</dd>
         }
       </dl>
+      if board.published is none and @offline_count > 0 {
+        <p class="alert warning">
+          "{@offline_count.with_noun("door has", "doors have")} nobody who can sign in. They need a letter with their times, which you can print under Letters once this is published."
+        </p>
+      }
       <Field label="A note for residents" name="note" placeholder="Optional"/>
       <FormButtons submit="Publish" on.close={on.close()}/>
     </form>
