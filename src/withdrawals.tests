@@ -180,7 +180,7 @@ test "she works through the list, and the planning screen counts what's left" wi
 
     expect cora.texts(css("main h2")) == ["No households to tell"]
     cora.click("Plan")
-    expect cora.count(css(".to-tell")) == 0
+    expect cora.is_visible("Households to tell: 0 left")
     cora.click("Households to tell")
     cora.click("Undo door 7, Mon 8 Mar, 13:00–14:00")
     expect cora.texts(left) == ["7"]

@@ -50,13 +50,11 @@ view PlannerScreen(id: Text) at "/streets/{id}/plan" in StreetLayout {
     @draft.set(better)
   }
 
-  if @board.to_tell_count > 0 {
-    <p class="to-tell">
-      <a class="blocked" href="/streets/{id}/tell">
-        "Households to tell: {@board.to_tell_count} left"
-      </a>
-    </p>
-  }
+  <p>
+    <a class={if @board.to_tell_count > 0 { "blocked" } else { "muted" }} href="/streets/{id}/tell">
+      "Households to tell: {@board.to_tell_count} left"
+    </a>
+  </p>
   <div class="planner">
     <figure>
       <Chart

@@ -37,13 +37,15 @@ view WithdrawalRow(call: ListedWithdrawal) {
         {call.withdrawal.reason}
       </p>
     </div>
-    if call.is_told { <span class="eyebrow">"Told"</span> }
-    <button
-      class.ghost={call.is_told}
-      aria-label="{@verb} door {call.door_number}, {call.window.day_and_hours()}"
-      on.click={await Server.withdrawals.record(@decision.seen, not call.is_told)}
-    >
-      {@verb}
-    </button>
+    <div class="row end">
+      if call.is_told { <span class="eyebrow">"Told"</span> }
+      <button
+        class.ghost={call.is_told}
+        aria-label="{@verb} door {call.door_number}, {call.window.day_and_hours()}"
+        on.click={await Server.withdrawals.record(@decision.seen, not call.is_told)}
+      >
+        {@verb}
+      </button>
+    </div>
   </li>
 }
