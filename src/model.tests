@@ -1,6 +1,6 @@
 // The real server against a plain model of NOTES.md. The model says which calls are accepted, so
 // this would notice a server that kept its rules by refusing too much.
-import calls { CallError, Edit, Seen }
+import calls { CallError, Edit, ExportCall, Seen }
 import server/scenarios { TestClient, kill, start }
 import ../share/clock { Span, clock_time, march }
 import ../share/knock { Outcome }
@@ -8,11 +8,13 @@ import ../share/plan { Direction, Pace, Pass, Plan }
 import ../share/request { Answer, Status }
 import ../share/street { Metres, Side }
 import ./doors
+import ./home
 import ./knocks
 import ./main { play }
 import ./mill_lane { Lane, ask_for, home_of, mill_lane }
 import ./requests
 import ./sheet
+import ./withdrawals { ListedWithdrawal }
 
 with scenarios
 
@@ -24,16 +26,30 @@ type Place = Metres where it <= 300
 type Action =
   | ask(hour: Hour)
   | ask_and_promise(hour: Hour)
+  | promise_and_withdraw
   | answer(given: Answer)
   | cancel
   | publish(hour: Hour, direction: Direction, pace: Pace, pause_at: Place)
   | move_door(to: Place)
   | tell(is_online: Bool)
+  | tick_or_undo_withdrawal
+  | see_withdrawal
+  | new_occupants
   | crash
 
 data Asked { id: Text, window: Span, status: Status = :waiting, answers: List<Answer> = [] }
 
-data Household { pass: Pass, metres: Place, asked: List<Asked> = [], news: (Span, Outcome)? = none }
+data Household {
+  pass: Pass,
+  metres: Place,
+  asked: List<Asked> = [],
+  earlier_count: Int = 0,              // The first so many requests are earlier occupants'.
+  withdrawn: Map<Text, Bool> = Map(),  // By request, whether she has told them.
+  news: (Span, Outcome)? = none,
+}
+
+fn Household.own(self) -> List<Asked> { @asked[@earlier_count..] }
+fn Household.owns(self, id: Str) -> Bool { @own().any(it => it.id == id) }
 
 // Steps through the day until the crew has passed the door, and then until its asphalt is cool.
 fn Household.closure(self) -> Span {
@@ -84,6 +100,18 @@ fn Twin.attempt(edit self, next: Household?, call: fn() fails CallError) {
   @model = expected else return
 }
 
+// Makes a call that takes a withdrawal off the list, unless the request is an earlier occupant's.
+fn Twin.settle(edit self, next: Household, id: Str, call: ExportCall<()>) {
+  expect @resident.post_call(call).status() == if @model.owns(id) { 200 } else { 404 }
+  if not @model.owns(id) { return }
+  @model = next
+  _ = @model.withdrawn.swap_remove(id)
+}
+
+fn Twin.withdrawals(self, lane: Lane) -> List<ListedWithdrawal> {
+  lane.cora.send(Server.withdrawals.list(lane.id)).filter(it => it.door_number == @number)
+}
+
 fn Twin.act(edit self, lane: Lane, action: Action) {
   var next = copy @model
   match action {
@@ -96,17 +124,24 @@ fn Twin.act(edit self, lane: Lane, action: Action) {
       @act(lane, :ask(hour))
       @act(lane, :answer(:promise))
     }
+    :promise_and_withdraw => {
+      if @model.asked.is_empty() { @act(lane, :ask(7)) }
+      @act(lane, :answer(:promise))
+      @act(lane, :answer(:withdraw))
+    }
     :answer(given) => {
       var latest = next.asked.pop() else return
       (id, status) = (copy latest.id, status_after(latest.status, given))
       latest.answers.push(given)
+      if given is :withdraw { next.withdrawn[id] = false }
+      if given is :promise { _ = next.withdrawn.swap_remove(id) }
       next.asked.push(Asked { ..latest, status: status else :waiting })
       @attempt(if status is none { none } else { next }, () => lane.answer(id, given, "Because"))
     }
     :cancel => {
-      latest = @model.asked.pop() else return
-      @resident.send(Server.requests.cancel(Seen.of(lane.request(latest.id))))
-      @model.asked.push(Asked { ..latest, status: :canceled })
+      latest = next.asked.pop() else return
+      next.asked.push(Asked { ..latest, status: :canceled })
+      @settle(next, latest.id, Server.requests.cancel(Seen.of(lane.request(latest.id))))
     }
     :publish(hour, direction, pace, pause_at) => {
       next.pass = Pass {
@@ -140,6 +175,25 @@ fn Twin.act(edit self, lane: Lane, action: Action) {
 
       @model.news = (was, if is_online { :seen_online } else { :told })
     }
+    :tick_or_undo_withdrawal => {
+      shown = @withdrawals(lane).first() else return
+      lane.cora.send(Server.withdrawals.record(Seen.of(shown), not shown.is_told))
+      @model.withdrawn[shown.withdrawal.request_id] = not shown.is_told
+    }
+    :see_withdrawal => {
+      shown = @withdrawals(lane).first()?.withdrawal else return
+      @settle(next, shown.request_id, Server.withdrawals.acknowledge(Seen.of(shown)))
+    }
+    :new_occupants => {
+      // She closes the latest request first, or this would nearly always be refused.
+      @act(lane, :answer(:close))
+      moved = Household { ..@model, earlier_count: @model.asked.size }
+      is_clear = moved.asked.all(it => it.status is :canceled)
+      number = copy @number
+      @attempt(if is_clear { moved } else { none }, () => lane.hand_over(number))
+      expect (@resident.send(Server.home.mine()) is none) == is_clear
+      @resident.send(Server.home.open(lane.door(@number).code))
+    }
     :crash => {
       kill()
       start([])
@@ -148,15 +202,15 @@ fn Twin.act(edit self, lane: Lane, action: Action) {
 }
 
 fn Twin.compare(self, lane: Lane) {
-  home = home_of(@resident)
-  expect home.closure == @model.closure()
-  expect home.news.map(it => (it.was, it.outcome)) == @model.news
+  mine = home_of(@resident)
+  expect mine.closure == @model.closure()
+  expect mine.news.map(it => (it.was, it.outcome)) == @model.news
 
   stops = lane.cora.send(Server.sheet.runs(lane.id)).flat_map(run => run.stops)
   expect stops.filter(it => it.number == @number).map(it => it.closure) == [@model.closure()]
 
   listed = lane.cora.send(Server.knocks.list(lane.id))
-  expect listed.first_where(it => it.door.number == @number)?.news == home.news
+  expect listed.first_where(it => it.door.number == @number)?.news == mine.news
 
   shown = @resident.send(Server.requests.mine()).map(it => Asked {
     id: it.id,
@@ -165,7 +219,11 @@ fn Twin.compare(self, lane: Lane) {
     answers: it.replies.map(reply => reply.answer),
   })
 
-  expect shown == @model.asked.sorted_by(it => it.window.from)
+  expect shown == @model.own().sorted_by(it => it.window.from)
+  expect Map.of(@withdrawals(lane), it => (it.withdrawal.request_id, it.is_told))
+    == @model.withdrawn
+  expect Set.of(@resident.send(Server.withdrawals.unseen()).map(it => it.request_id))
+    == Set.of(@model.withdrawn.keys().filter(id => @model.owns(id)))
 }
 
 test "the server accepts, refuses and shows just what a plain model does" (

@@ -1,4 +1,5 @@
 // Each of 400 doors has a promise. The plan is moved by a day, and every door has to be listed.
+// Then each promise is withdrawn and each door gets new occupants, and all 400 are still to tell.
 import assert from "node:assert/strict"
 import { spawn } from "node:child_process"
 import { once } from "node:events"
@@ -65,6 +66,22 @@ async function rainDay() {
   await call("plans/publish", { street_id, seen: { draft: shifted, replaces: 1 }, note: "Rain" })
   console.timeEnd("publishing")
   assert.equal((await call("knocks/list", { street_id })).length, 400)
+  return street_id
+}
+
+async function everyoneMoves(street_id) {
+  for (const given of ["withdraw", "close"]) {
+    for (const seen of await call("requests/on_street", { street_id })) {
+      await call("promises/answer", { seen, given, text: "x".repeat(500) })
+    }
+  }
+  for (const seen of await call("doors/list", { street_id })) await call("doors/new_occupants", { seen })
+  assert.equal((await call("plans/board", { street_id })).to_tell_count, 400)
+  for (const seen of await call("withdrawals/list", { street_id })) {
+    assert.ok(seen.has_moved_out)
+    await call("withdrawals/record", { seen, is_told: true })
+  }
+  assert.equal((await call("plans/board", { street_id })).to_tell_count, 0)
 }
 
 const folder = mkdtempSync(`${tmpdir()}/driveways-`)
@@ -76,7 +93,7 @@ const server = spawn(process.env.PROGRAM, {
 const stopped = once(server, "exit")
 try {
   await waitForServer()
-  await rainDay()
+  await everyoneMoves(await rainDay())
 } finally {
   server.kill()
   await stopped
