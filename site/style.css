@@ -170,7 +170,14 @@ blockquote { font: italic 1.1rem/1.4 var(--font-heading); color: inherit; overfl
 .reply { padding-inline-start: 0.9rem; border-inline-start: 2px solid }
 .reply p { color: var(--foreground); margin: 0 }
 .reply small { font: 0.8rem var(--font-sans); color: var(--muted-foreground) }
-.reply button { display: flex; margin-top: 0.4rem; font-family: var(--font-sans); font-style: normal }
+
+.reply button {
+  display: flex;
+  margin-top: 0.4rem;
+  font-family: var(--font-sans);
+  font-style: normal;
+}
+
 .reply.earlier, .reply.earlier p { color: var(--muted-foreground); border-color: var(--border) }
 .reply.earlier.is-promised p { text-decoration: line-through }
 /* Changed times. */
