@@ -49,11 +49,13 @@ This one can harm a resident, and the owner has left it for a later ticket.
 - When she answers a request, a coordinator is warned if nobody at that door can sign in to read it.
 - Every withdrawal goes on its street's Households to tell, with its door, time and reason, earliest time first. Only coordinators see that, and it doesn't hold up publishing. The planning screen counts the withdrawals that are left, so a household with two counts twice.
 - Offering parking, closing the request, new occupants and the time passing all leave a withdrawal listed. A second withdrawal lists it again, and a tick for the first is then refused.
-- She can undo having told a household, until it says that it has seen the withdrawal, cancels, or is promised the time again. It's offered "I've seen this" whether or not she has told it.
+- A withdrawal that she has ticked off stays on the screen, dimmed and not counted. She can undo the tick until the household says that it has seen the withdrawal, cancels, or is promised the time again. It's offered "I've seen this" whether or not she has told it.
 - Of the requests that were saved before there was such a list, it has those whose status was "Promise withdrawn".
 - A coordinator can close a request that isn't promised, with a reason that the household sees.
 - A correction to a door's position takes effect at once, and is refused if it would break a promise.
 - The first plan puts no door on the list to knock on. After a change, a door stays there until it's told, has a card left, or says online that it has seen the times. That's so even if they change back, and both screens then say "Back to the earlier times".
+- A tick for a door is accepted if the screen showed the times that it has now and the same earlier ones, even if there were others in between.
+- The knock list's "They asked for…" leaves out earlier occupants. The foreman's sheet still has their times.
 - The first plan's publish dialog says how many doors have nobody who can sign in, if any, and that they need a letter. She can print just those doors' letters.
 - A rain day moves that day's work, and any that follows, by the same number of days. That can land on a weekend.
 - Find a fit changes one side's start (by up to three hours, and not to before 07:00), direction and pause. It never shortens a pause or moves work into the past, and may miss a fit that exists.
