@@ -1,8 +1,7 @@
 # Notes
 
 ## Open questions
-This one can harm a resident, and the owner has left it for a later ticket.
-- **What if rain stops the crew halfway along a side?** A side is paved in one day, and moves as a whole. The doors that were already paved are given the new times and listed to knock on. A driveway that's still cooling stops being shown as closed, and can even be promised. The alternative is to record how far the crew got, and move only the rest. The clock alone can't say, since the crew may never have started.
+None.
 
 ## Rules that always hold
 1. My driveway is shown as closed from when the tack coat reaches it until its asphalt has cooled.
@@ -13,18 +12,20 @@ This one can harm a resident, and the owner has left it for a later ticket.
 6. Only my household and the coordinators can read why I asked, or what was answered. Other households see nothing of my requests.
 7. The foreman sees addresses and times, and never a reason or a door's code.
 8. When my published times change, my door goes on the list to knock on. No other door is added. It stays to knock on until the crew record a call about the latest times, or my household says that it has seen them.
-9. Only a coordinator changes streets, doors and plans, or answers a request.
+9. Only a coordinator changes streets, doors and plans, or answers a request. Only the crew record a stop, or undo one.
 10. Nobody joins my household without my door's code.
 11. No household can swamp the coordinator's list. Once it has 200 requests, counting past and canceled ones but not earlier occupants', only she can add another.
 12. Nobody who moves in after me can read or cancel anything that I asked for, or tell that I asked.
 13. A withdrawn promise stays on her list until she says that she's told me, my household has seen it or canceled, or it's promised again.
 14. The earlier times that I'm shown are the last that I was ticked off for, or else my door's first. A tick that's undone doesn't count.
+15. While my driveway is recorded as paved, no plan changes its times or puts it on the list to knock on.
+16. Every driveway has exactly one closure, paved or still to come, and nothing is ever promised during it.
 
 | Who | May see | May do |
 |-|-|-|
 | A visitor | The sign-in form | Make an account |
 | A resident | Their own door's published closure, and their household's requests and answers | Open an address with its code, ask for access, cancel a request, and say that they've seen new times or a withdrawal |
-| The foreman | Every door's published closure, the times that were asked for, and the doors to knock on | Tick off a door |
+| The foreman | Every door's published closure, the times that were asked for, and the doors to knock on | Tick off a door, and record or undo a stop |
 | A coordinator | All of it, with drafts, reasons, codes and the households to tell | Set up streets, plan, publish, answer, take down a request for someone who phones, and record new occupants or that she has told a household |
 | An admin | What a coordinator sees | What a coordinator does, and give out roles |
 
@@ -32,7 +33,7 @@ This one can harm a resident, and the owner has left it for a later ticket.
 - Every time is on the street's own clock, wherever the reader is.
 - The paver follows 30 minutes behind the tack coat. Cooling takes two hours, unless the coordinator sets another time for that side.
 - A closure is rounded outward to five minutes. A request that ends just as it begins, or begins just as it ends, is clear.
-- Each side has at most one pause, and a driveway that's exactly there is paved before it.
+- Each side has at most one pause, and a driveway that's exactly there is paved before it. A pause on paved road has no effect.
 - A street is 20 to 2,000 metres long, with up to 400 doors, each with its own number or name.
 - Anyone can make an account, but an address opens only with the code on that door's letter.
 - An account has one address at a time, and a crew account has none. A resident who's given a crew role leaves their household.
@@ -40,8 +41,8 @@ This one can harm a resident, and the owner has left it for a later ticket.
 - "New occupants" changes the code too, and leaves the door's requests to the coordinators, marked "Earlier occupants". It's refused, naming the earliest, while one is neither canceled, closed nor over. The door's closure and its place on the list to knock on don't change.
 - A street has one draft, which its coordinators share. It can be saved in any state.
 - Each street has its own crew, so two streets may be published for the same hours.
-- There's no night work. A side starts between 05:00 and 18:00, and a plan isn't published if it has the crew on both sides at once, or a driveway closed after midnight.
-- A side can't be published for a day that has passed, or that's a year or more away, unless it's unchanged. Earlier today is allowed, for a crew that's running late.
+- There's no night work. A side starts between 05:00 and 18:00, and a plan isn't published if it has the crew on both sides at once, counting paved stretches, or a driveway closed after midnight.
+- A side, or its rest, can't be published for a day that has passed, or that's a year or more away, unless it's unchanged. Earlier today is allowed, for a crew that's running late.
 - A request is for part of one day, less than a year ahead, and mustn't be over yet. A household can have 20 coming up. To change one, cancel it and ask again.
 - A door that has ever made a request can't be removed.
 - A time that's clear only in the draft can't be promised. Before anything is published, any time can be.
@@ -52,13 +53,26 @@ This one can harm a resident, and the owner has left it for a later ticket.
 - A withdrawal that she has ticked off stays on the screen, dimmed and not counted. She can undo the tick until the household says that it has seen the withdrawal, cancels, or is promised the time again. It's offered "I've seen this" whether or not she has told it.
 - Of the requests that were saved before there was such a list, it has those whose status was "Promise withdrawn".
 - A coordinator can close a request that isn't promised, with a reason that the household sees.
-- A correction to a door's position takes effect at once, and is refused if it would break a promise.
+- A correction to a door's position takes effect at once, and is refused if it would break a promise. A door that's added or corrected takes the times of its position, paved or not.
 - The first plan puts no door on the list to knock on. After a change, a door stays there until it's told, has a card left, or says online that it has seen the times. That's so even if they change back, and both screens then say "Back to the earlier times".
 - A tick for a door is accepted if the screen showed the times that it has now and the same earlier ones, even if there were others in between.
 - The knock list's "They asked for…" leaves out earlier occupants. The foreman's sheet still has their times.
 - The first plan's publish dialog says how many doors have nobody who can sign in, if any, and that they need a letter. She can print just those doors' letters.
-- A rain day moves that day's work, and any that follows, by the same number of days. That can land on a weekend.
-- Find a fit changes one side's start (by up to three hours, and not to before 07:00), direction and pause. It never shortens a pause or moves work into the past, and may miss a fit that exists.
+- A rain day moves that day's work, and any that follows, by the same number of days, and leaves what's paved. That can land on a weekend.
+- Find a fit changes one side's start (by up to three hours, and not to before 07:00), direction and pause. It never shortens a pause, moves one onto paved road or moves work into the past, and may miss a fit that exists.
 - Everyone in a household is emailed when its times are published or changed, and when one of its own requests is answered. The email has only a link.
 - A street's length is fixed once it has a published plan. A finished street is put away in the crew's list, and nothing of it is deleted.
 - A request whose time has passed can't be promised or offered parking.
+
+### Stops
+- On the crew sheet, the crew record how far a side got: in metres, by the last door paved, or as finished. They first see the last door that it paves, with its times, and the first that it doesn't.
+- From where the crew started up to that point, inclusive, is **paved**, and keeps its published times. What's left of the side is **the rest**. A stop at the street's far end finishes the side.
+- A stop is refused if nothing is published, if the point is paved already or off the street, or if the published plan doesn't have the tack coat there by the start of the present minute. A rest that runs back to an earlier stop is ended with "Finished", since that point is paved already.
+- A stop changes no times, lists no door and emails nobody. The rest keeps its published times, for promises too, until the next plan. Meanwhile its households read "Work has stopped before reaching you. New times will follow.", and the planning screen and the sheet say that it needs a plan.
+- A stop can be undone until the next plan is published, whichever side that changes. The side's next stop is refused until then.
+- A stop, an undo or a publish is accepted only if its screen showed the plan and both sides' stops as they are now. A stop that came and went in between doesn't count.
+- The draft's settings apply to the rest alone, as do dragging, Find a fit and Rain day. Its start is at the rest's low end, or its high end if the crew go high to low.
+- Nothing is published unless each rest starts later than the tack coat reached its stop. A finished side's settings are ignored.
+- The publish dialog warns of each side that the draft changes, if its published work was due to have started and has no stop. She may go ahead.
+- The chart draws each paved stretch on its own day, and the sheet has a run for each stretch, in the order worked. The list of streets gives the day of each side's last stretch.
+- A paved household reads that it won't be closed again, from when the stop is recorded. It's still shown as closed until it has cooled.
