@@ -1,8 +1,10 @@
 // Looks for a start, a direction and a pause that leave more requests clear. It leaves the day, the
 // pace and the cooling alone, since those depend on the crew and the weather.
 import ./clock { LocalTime, Span }
-import ./plan { Direction, Pass, PauseLength, Plan, Start }
-import ./street { Length, Metres, Side, Spot }
+import ./plan { Direction, Pass, PauseLength, Start }
+import ./schedule { Schedule }
+import ./street { Metres, Side, Spot }
+import ./stretch { Stretch }
 
 pub data Need { spot: Spot, window: Span, is_promised: Bool }
 
@@ -13,31 +15,27 @@ const pause_lengths: [PauseLength] = [30, 60, 90, 120]
 const max_pause_points = 16
 
 // Returns the best plan that it finds by changing one side, which may be `current` itself.
-pub fn suggest(current: Plan, side: Side, length: Length, needs: [Need], now: LocalTime) -> Plan {
+pub fn suggest(current: Schedule, side: Side, needs: [Need], now: LocalTime) -> Schedule {
   // Taking a suggestion never costs anyone a promise that the draft was keeping.
   claim every need in needs {
-    if need.is_promised and result.blocks(length, need.spot, need.window) {
-      current.blocks(length, need.spot, need.window)
+    if need.is_promised and result.blocks(need.spot, need.window) {
+      current.blocks(need.spot, need.window)
     }
   }
 
   // Nor does it newly have the crew reach any point at a time that has passed.
-  claim spares_the_past(result.odd, current.odd, length, now)
-  claim spares_the_past(result.even, current.even, length, now)
+  claim spares_the_past(result.stretch(:odd), current.stretch(:odd), now)
+  claim spares_the_past(result.stretch(:even), current.stretch(:even), now)
 
-  var best = copy current, lowest = cost(current, current, side, length, needs)
-  for pass in variations(current.pass(side), side, needs) {
-    trial = if side is :odd {
-      Plan { ..current, odd: pass }
-    } else {
-      Plan { ..current, even: pass }
-    }
-
-    trial_cost = cost(trial, current, side, length, needs)
+  var best = copy current, lowest = cost(current, current, side, needs)
+  for pass in variations(current.plan.pass(side), side, needs) {
+    var trial = copy current
+    if side is :odd { trial.plan.odd = pass } else { trial.plan.even = pass }
+    trial_cost = cost(trial, current, side, needs)
     if trial_cost < lowest
-        and trial.flaw(length) is none
-        and is_in_time(pass, current.pass(side), length, now)
-        and keeps_promises(trial, current, length, needs) {
+        and trial.flaw() is none
+        and is_in_time(trial.stretch(side), current.stretch(side), now)
+        and keeps_promises(trial, current, needs) {
       (best, lowest) = (trial, trial_cost)
     }
   }
@@ -45,41 +43,38 @@ pub fn suggest(current: Plan, side: Side, length: Length, needs: [Need], now: Lo
   best
 }
 
-spec fn spares_the_past(pass: Pass, was: Pass, length: Length, now: LocalTime) -> Bool {
+spec fn spares_the_past(work: Stretch, was: Stretch, now: LocalTime) -> Bool {
   every metres: Metres {
-    arrival = (pass.day, pass.arrival(length, metres))
-    arrival == (was.day, was.arrival(length, metres)) or arrival >= (now.day, Int(now.minute))
+    arrival = (work.pass.day, work.arrival(metres))
+    arrival == (was.pass.day, was.arrival(metres)) or arrival >= (now.day, Int(now.minute))
   }
 }
 
-fn Need.is_blocked(self, under: Plan, length: Length) -> Bool {
-  under.blocks(length, @spot, @window)
-}
+fn Need.is_blocked(self, under: Schedule) -> Bool { under.blocks(@spot, @window) }
 
 // Whether the crew can still change to `trial`. Once it has begun, that's only by a pause ahead.
-fn is_in_time(trial: Pass, current: Pass, length: Length, now: LocalTime) -> Bool {
-  claim if result { spares_the_past(trial, current, length, now) }
+fn is_in_time(trial: Stretch, current: Stretch, now: LocalTime) -> Bool {
+  claim if result { spares_the_past(trial, current, now) }
 
-  if is_ahead(trial, trial.start, now) { return true }
-  trial == Pass { ..current, pause_at: trial.pause_at, pause: trial.pause }
-    and is_ahead(trial, trial.arrival(length, trial.pause_at), now)
-    and (current.pause == 0 or is_ahead(current, current.arrival(length, current.pause_at), now))
+  (pass, was) = (trial.pass, current.pass)
+  if is_ahead(pass, pass.start, now) { return true }
+  trial == Stretch { ..current, pass: Pass { ..was, pause_at: pass.pause_at, pause: pass.pause } }
+    and is_ahead(pass, trial.arrival(pass.pause_at), now)
+    and (was.pause == 0 or is_ahead(was, current.arrival(was.pause_at), now))
 }
 
 fn is_ahead(pass: Pass, minute: Int, now: LocalTime) -> Bool {
   (pass.day, minute) >= (now.day, Int(now.minute))
 }
 
-fn keeps_promises(trial: Plan, current: Plan, length: Length, needs: [Need]) -> Bool {
-  needs.all(
-    it => not it.is_promised or not it.is_blocked(trial, length) or it.is_blocked(current, length)
-  )
+fn keeps_promises(trial: Schedule, current: Schedule, needs: [Need]) -> Bool {
+  needs.all(it => not it.is_promised or not it.is_blocked(trial) or it.is_blocked(current))
 }
 
 // Broken promises matter most, then blocked requests, and then how much has been changed.
-fn cost(trial: Plan, current: Plan, side: Side, length: Length, needs: [Need]) -> (Int, Int, Int) {
-  blocked = needs.filter(it => it.spot.side == side and it.is_blocked(trial, length))
-  (was, now) = (current.pass(side), trial.pass(side))
+fn cost(trial: Schedule, current: Schedule, side: Side, needs: [Need]) -> (Int, Int, Int) {
+  blocked = needs.filter(it => it.spot.side == side and it.is_blocked(trial))
+  (was, now) = (current.plan.pass(side), trial.plan.pass(side))
   turning = if was.direction == now.direction { 0 } else { 60 }
   upheaval = (now.start - was.start).abs() + 2 * (now.pause - was.pause) + turning
   (blocked.count(it => it.is_promised), blocked.size, upheaval)

@@ -7,9 +7,9 @@ fn need_at(metres: Metres, from: Str, until: Str, is_promised: Bool = false) -> 
 
 fn odd_side_for(needs: [Need], day: Int = 1, time: Str = "09:00") -> Pass {
   now = LocalTime { day: march(day), minute: minute_of(at(time)) }
-  suggested = suggest(wednesday(), :odd, 300, needs, now)
-  expect suggested.even == wednesday().even and suggested.flaw(300) is none
-  suggested.odd
+  suggested = suggest(Schedule { length: 300, plan: wednesday() }, :odd, needs, now)
+  expect suggested.plan.even == wednesday().even and suggested.flaw() is none
+  suggested.plan.odd
 }
 
 test "a plan is left alone if nothing is blocked, or nothing can be done" {

@@ -3,6 +3,7 @@ import json { Json }
 import time { Date }
 import ./clock
 import ./plan { Plan }
+import ./schedule { Schedule }
 import ./street { Length, Side }
 
 pub type Note = Text where it.char_count() <= 300, "Keep it to 300 characters."
@@ -11,25 +12,27 @@ pub type Note = Text where it.char_count() <= 300, "Keep it to 300 characters."
 pub data Edition { number: Int, plan: Plan, note: Note }
 pub Edition is Json
 
+pub fn Edition.schedule(self, length: Length) -> Schedule { Schedule { length, plan: @plan } }
+
 // Returns why `draft` can't take the place of `published`, promises aside, or none if it can.
-pub fn obstacle(draft: Plan, published: Plan?, length: Length, today: Date) -> Text? {
-  claim if result is none { draft.fits(length) }
+pub fn obstacle(draft: Schedule, published: Schedule?, today: Date) -> Text? {
+  claim if result is none { draft.fits() }
   claim if result is none {
     every side: Side {
-      (published is some(told) and told.pass(side) == draft.pass(side))
-        or clock.is_read_rightly(draft.pass(side).day, today)
+      (published is some(told) and told.plan.pass(side) == draft.plan.pass(side))
+        or clock.is_read_rightly(draft.plan.pass(side).day, today)
     }
   }
 
   if published == draft { return "This is the plan that residents already have." }
   for side in Side.all {
-    pass = draft.pass(side)
-    if published is some(told) and told.pass(side) == pass { continue }
+    pass = draft.plan.pass(side)
+    if published is some(told) and told.plan.pass(side) == pass { continue }
     if pass.day < today { return "The {side.name} side's day has already passed." }
     if clock.is_a_year_away(pass.day, today) {
       return "The {side.name} side's day is a year or more away."
     }
   }
 
-  draft.flaw(length)
+  draft.flaw()
 }

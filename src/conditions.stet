@@ -80,7 +80,9 @@ fn is_on_its_street(db: State, door: Door) -> Bool {
 
 fn plans_are_in_place(before: State, after: State) -> Bool {
   after.published.all_changes(before.published, (id, _, now) => {
-    now is some(edition) and after.streets.get(id) is some(road) and edition.plan.fits(road.length)
+    now is some(edition)
+      and after.streets.get(id) is some(road)
+      and edition.schedule(road.length).fits()
   })
 }
 

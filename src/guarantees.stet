@@ -17,7 +17,7 @@ spec fn State.keeps_promises(self) -> Bool {
         and door.street_id == asked.street_id
         and @streets.row(door.street_id) is some(road)
         and if asked.status is :promised and @published.row(door.street_id) is some(edition) {
-          are_apart(asked.window, edition.plan.closure(road.length, door.spot))
+          are_apart(asked.window, edition.schedule(road.length).closure(door.spot))
         }
     }
   }
@@ -37,7 +37,7 @@ spec fn State.is_laid_out(self) -> Bool {
 
   has_plans_in_place = every id: Text {
     if @published.row(id) is some(edition) {
-      @streets.row(id) is some(road) and edition.plan.fits(road.length)
+      @streets.row(id) is some(road) and edition.schedule(road.length).fits()
     }
   }
 
@@ -76,7 +76,7 @@ pub spec fn State.is_true_closure(self, door_id: Str, shown: Span?) -> Bool {
   if @doors.row(door_id) is some(door) and @published.row(door.street_id) is some(edition) {
     @streets.row(door.street_id) is some(road)
       and shown is some(closed)
-      and edition.plan.paves_during(road.length, door.spot, closed)
+      and edition.schedule(road.length).paves_during(door.spot, closed)
   } else {
     shown is none
   }

@@ -38,7 +38,7 @@ pub fn State.closure_at(self, door_id: Str) -> Span? {
   claim if @doors.row(door_id) is some(it)
       and @streets.row(it.street_id) is some(road)
       and @published.row(it.street_id) is some(told) {
-    result == told.plan.closure(road.length, it.spot)
+    result == told.schedule(road.length).closure(it.spot)
   } else {
     result is none
   }
@@ -47,7 +47,7 @@ pub fn State.closure_at(self, door_id: Str) -> Span? {
 
   door = try @doors.get(door_id)
   edition = try @published.get(door.street_id)
-  edition.plan.closure((try @streets.get(door.street_id)).length, door.spot)
+  edition.schedule((try @streets.get(door.street_id)).length).closure(door.spot)
 }
 
 pub fn State.news_for(self, door_id: Str) -> News? {
@@ -84,5 +84,5 @@ pub fn State.breaks(self, asked: Request) -> Bool {
     and @published.get(asked.street_id) is some(edition)
     and @streets.get(asked.street_id) is some(road)
     and @doors.get(asked.door_id) is some(door)
-    and edition.plan.blocks(road.length, door.spot, asked.window)
+    and edition.schedule(road.length).blocks(door.spot, asked.window)
 }

@@ -206,8 +206,8 @@ fn Twin.compare(self, lane: Lane) {
   expect mine.closure == @model.closure()
   expect mine.news.map(it => (it.was, it.outcome)) == @model.news
 
-  stops = lane.cora.send(Server.sheet.runs(lane.id)).flat_map(run => run.stops)
-  expect stops.filter(it => it.number == @number).map(it => it.closure) == [@model.closure()]
+  lines = lane.cora.send(Server.sheet.runs(lane.id)).flat_map(run => run.lines)
+  expect lines.filter(it => it.number == @number).map(it => it.closure) == [@model.closure()]
 
   listed = lane.cora.send(Server.knocks.list(lane.id))
   expect listed.first_where(it => it.door.number == @number)?.news == mine.news

@@ -72,7 +72,9 @@ export mutation publish(
 pub fn publish_plan(edit db: State, edit tx: Tx, street_id: Str, draft: Plan, note: Note) {
   claim if succeeds { db.published.row(street_id)?.plan == draft }
   claim if succeeds {
-    db.streets.row(street_id) is some(road) and draft.fits(road.length)
+    db.streets.row(street_id) is some(road)
+      and db.published.row(street_id) is some(edition)
+      and edition.schedule(road.length).fits()
   }
 
   claim if succeeds { db.published.differs_only_at((old db).published, street_id) }
@@ -98,11 +100,13 @@ pub fn publish_plan(edit db: State, edit tx: Tx, street_id: Str, draft: Plan, no
 
   (street, previous) = (db.street(street_id), db.published.get(street_id))
   today = street.local_time(tx.now).day
-  if publishing.obstacle(draft, previous?.plan, street.length, today) is some(obstacle) {
+  edition = Edition { number: (previous?.number else 0) + 1, plan: draft, note }
+  told = previous.map(it => it.schedule(street.length))
+  if publishing.obstacle(edition.schedule(street.length), told, today) is some(obstacle) {
     fail calls.invalid(obstacle)
   }
 
-  db.published.put(street_id, Edition { number: (previous?.number else 0) + 1, plan: draft, note })
+  db.published.put(street_id, edition)
   promises.check_kept(db, db.requests_on(street_id))
   door_ids = db.doors.all_with_key(it => it.street, street_id).keys()
   for done, door_id in door_ids {
@@ -118,7 +122,7 @@ pub fn publish_plan(edit db: State, edit tx: Tx, street_id: Str, draft: Plan, no
     }
 
     spot = db.door(door_id).spot
-    was = previous.map(told => told.plan.closure(street.length, spot))
+    was = told.map(it => it.closure(spot))
     knocks.note_change(edit db, edit tx, door_id, was)
   }
 }

@@ -1,17 +1,17 @@
 // The foreman's sheet. It's made from the published plan, and never looks at a request's reasons.
 import server/backend { User }
 import ../share/clock { Span }
-import ../share/plan { Pass }
 import ../share/request { Status }
 import ../share/street { Metres, Side }
+import ../share/stretch { Stretch }
 import ./access
 import ./state { State }
 
 pub data Visit { window: Span, status: Status }
-pub data Stop { number: Text, metres: Metres, closure: Span, visits: List<Visit> }
+pub data Line { number: Text, metres: Metres, closure: Span, visits: List<Visit> }
 
 // One side's doors, in the order that the crew reaches them.
-pub data Run { side: Side, pass: Pass, stops: List<Stop> }
+pub data Run { work: Stretch, lines: List<Line> }
 
 // The runs are in the order that they're worked. There are none until a plan is published.
 export query runs(user: User, db: State, street_id: Text) -> List<Run> {
@@ -19,33 +19,34 @@ export query runs(user: User, db: State, street_id: Text) -> List<Run> {
   // shown.
   claim if succeeds {
     every run in result {
-      every stop in run.stops { is_true_stop(db, street_id, run.side, stop) }
+      every line in run.lines { is_true_line(db, street_id, run.work.side, line) }
     }
   }
 
   // No door is left off.
   claim if succeeds and db.published.row(street_id) is not none {
     every side: Side {
-      any run in result { run.side == side and has_every_door(db, street_id, run) }
+      any run in result { run.work.side == side and has_every_door(db, street_id, run) }
     }
   }
 
   access.check_crew(user)
   edition = db.published.get(street_id) else return []
-  both = Side.all.map(side => run_along(db, street_id, side, edition.plan.pass(side)))
-  both.sorted_by(it => (it.pass.day, it.pass.start))
+  told = edition.schedule(db.street(street_id).length)
+  both = Side.all.map(side => run_along(db, street_id, told.stretch(side)))
+  both.sorted_by(it => (it.work.pass.day, it.work.pass.start))
 }
 
-spec fn is_true_stop(db: State, street_id: Str, side: Side, stop: Stop) -> Bool {
+spec fn is_true_line(db: State, street_id: Str, side: Side, line: Line) -> Bool {
   any id: Text {
-    is_along(db, street_id, side, id) and is_stop_for(db, id, stop)
+    is_along(db, street_id, side, id) and is_line_for(db, id, line)
   }
 }
 
 spec fn has_every_door(db: State, street_id: Str, run: Run) -> Bool {
   every id: Text {
-    if is_along(db, street_id, run.side, id) {
-      any stop in run.stops { is_stop_for(db, id, stop) }
+    if is_along(db, street_id, run.work.side, id) {
+      any line in run.lines { is_line_for(db, id, line) }
     }
   }
 }
@@ -54,12 +55,12 @@ spec fn is_along(db: State, street_id: Str, side: Side, door_id: Str) -> Bool {
   db.doors.row(door_id) is some(door) and door.street_id == street_id and door.spot.side == side
 }
 
-spec fn is_stop_for(db: State, door_id: Str, stop: Stop) -> Bool {
+spec fn is_line_for(db: State, door_id: Str, line: Line) -> Bool {
   db.doors.row(door_id) is some(door)
-    and stop.number == door.number
-    and stop.metres == door.spot.metres
-    and db.closure_at(door_id) == stop.closure
-    and has_every_promise(db, door_id, stop.visits)
+    and line.number == door.number
+    and line.metres == door.spot.metres
+    and db.closure_at(door_id) == line.closure
+    and has_every_promise(db, door_id, line.visits)
 }
 
 spec fn has_every_promise(db: State, door_id: Str, visits: [Visit]) -> Bool {
@@ -72,20 +73,20 @@ spec fn has_every_promise(db: State, door_id: Str, visits: [Visit]) -> Bool {
   }
 }
 
-fn run_along(db: State, street_id: Str, side: Side, pass: Pass) -> Run {
-  claim result.side == side and has_every_door(db, street_id, result)
-  claim every stop in result.stops { is_true_stop(db, street_id, side, stop) }
+fn run_along(db: State, street_id: Str, work: Stretch) -> Run {
+  claim result.work == work and has_every_door(db, street_id, result)
+  claim every line in result.lines { is_true_line(db, street_id, work.side, line) }
 
-  doors = db.doors_along(street_id).filter(((_, door)) => door.spot.side == side)
-  var stops = doors.map(((id, door)) => Stop {
+  doors = db.doors_along(street_id).filter(((_, door)) => door.spot.side == work.side)
+  var lines = doors.map(((id, door)) => Line {
     number: door.number,
     metres: door.spot.metres,
     closure: db.closure_at(id) else panic("the street has a published plan"),
     visits: visits_to(db, id),
   })
 
-  stops.sort_by(stop => if pass.direction is :up { Int(stop.metres) } else { -stop.metres })
-  Run { side, pass, stops }
+  lines.sort_by(line => if work.pass.direction is :up { Int(line.metres) } else { -line.metres })
+  Run { work, lines }
 }
 
 // Every day's are included, since a crew that overruns needs to know of tomorrow's promises.

@@ -1,7 +1,7 @@
 // One request, and a coordinator's answer to it.
 import calls
-import ../../share/plan { Plan }
 import ../../share/request { Answer }
+import ../../share/schedule { Schedule }
 import ../../src/plans { Board }
 import ../../src/promises
 import ../../src/requests { FullRequest }
@@ -16,9 +16,9 @@ table prompt(answer: Answer) -> Str {
   :close         => "Why you're closing it"
 }
 
-pub view AnswerDialog(asked: FullRequest, trial: Plan, board: Board, on.close) {
-  live is_blocked =
-    board.published is some(edition) and fit(asked, edition.plan, board) is not :clear
+pub view AnswerDialog(asked: FullRequest, trial: Schedule, board: Board, on.close) {
+  live published = outlook.published(board)
+  live is_blocked = @published is some(told) and fit(asked, told) is not :clear
   live choices =
     Answer.all.filter(it => asked.status.allows(it) and not (it is :promise and @is_blocked))
 
@@ -29,11 +29,11 @@ pub view AnswerDialog(asked: FullRequest, trial: Plan, board: Board, on.close) {
       <Replies asked={asked}/>
     </div>
     <dl class="facts">
-      if board.published is some(edition) {
-        <Prospect label="As published" asked={asked} under={edition.plan} board={board}/>
+      if @published is some(told) {
+        <Prospect label="As published" asked={asked} under={told}/>
       }
-      if board.published?.plan != trial {
-        <Prospect label="In this draft" asked={asked} under={trial} board={board}/>
+      if @published != trial {
+        <Prospect label="In this draft" asked={asked} under={trial}/>
       }
     </dl>
     if @is_blocked and asked.status.allows(:promise) {
@@ -48,13 +48,13 @@ pub view AnswerDialog(asked: FullRequest, trial: Plan, board: Board, on.close) {
   </Modal>
 }
 
-view Prospect(label: Str, asked: FullRequest, under: Plan, board: Board) {
-  outcome = fit(asked, under, board)
+view Prospect(label: Str, asked: FullRequest, under: Schedule) {
+  outcome = fit(asked, under)
 
   <dt>{label}</dt>
   <dd>
     <strong class={outcome.name}>{outcome.title}</strong>
-    " · closed {under.closure(board.length, asked.door.spot).day_and_hours()}"
+    " · closed {under.closure(asked.door.spot).day_and_hours()}"
   </dd>
 }
 

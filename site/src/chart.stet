@@ -1,8 +1,10 @@
 // The chart of distance against time. A side's closure is a slanting band, and a request is a
 // stroke.
 import ../../share/clock { long_day }
-import ../../share/plan { Pass, Plan, Start, earliest_start, latest_start }
+import ../../share/plan { Start, earliest_start, latest_start }
+import ../../share/schedule { Schedule }
 import ../../share/street { Length, Side }
+import ../../share/stretch { Stretch }
 import ../../src/plans { Board }
 import ../../src/requests { FullRequest }
 import ./chart_scale { Panel, bottom, top, y }
@@ -13,14 +15,14 @@ import ./request_parts { earlier_occupants }
 data Drag { side: Side, start: F64, minute_width: F64 }
 
 pub view Chart(
-  trial: Plan,
+  trial: Schedule,
   board: Board,
   shown: [FullRequest],
   on.open: Text,
   on.grab: Side,
   on.slide: Start,
 ) {
-  live panels = chart_scale.panels(trial, board.length, shown.map(it => it.window))
+  live panels = chart_scale.panels(trial, shown.map(it => it.window))
   var drag: Drag? = none
 
   fn slide(distance: F64) {
@@ -42,17 +44,17 @@ pub view Chart(
     <Roadside board={board}/>
     for index, panel in @panels key index {
       <Hours panel={panel} board={board}/>
-      if board.published is some(edition) {
-        for side in Side.all if edition.plan.pass(side) != trial.pass(side) {
-          <Outline panel={panel} pass={edition.plan.pass(side)} side={side} length={board.length}/>
+      if outlook.published(board) is some(told) {
+        for side in Side.all if told.stretch(side) != trial.stretch(side) {
+          <Outline panel={panel} work={told.stretch(side)} length={board.length}/>
         }
       }
-      for side in Side.all if trial.pass(side).day == panel.day {
+      for side in Side.all if trial.plan.pass(side).day == panel.day {
         <polygon
           class="band {side.name}"
-          points={panel.band(trial.pass(side), board.length)}
+          points={panel.band(trial.stretch(side), board.length)}
           on.pointerdown={
-            start = F64(trial.pass(side).start)
+            start = F64(trial.plan.pass(side).start)
             @drag = Drag { side, start, minute_width: panel.minute_width() }
             on.grab(side)
           }
@@ -117,17 +119,17 @@ view Hours(panel: Panel, board: Board) {
 }
 
 // Where a band is in the published plan.
-view Outline(panel: Panel, pass: Pass, side: Side, length: Length) {
-  if pass.day == panel.day {
-    <polygon class="outline {side.name}" points={panel.band(pass, length)}/>
+view Outline(panel: Panel, work: Stretch, length: Length) {
+  if work.pass.day == panel.day {
+    <polygon class="outline {work.side.name}" points={panel.band(work, length)}/>
   }
 }
 
-view Stroke(asked: FullRequest, panel: Panel, trial: Plan, board: Board, on.open) {
+view Stroke(asked: FullRequest, panel: Panel, trial: Schedule, board: Board, on.open) {
   (window, spot) = (asked.window, asked.door.spot)
   whose = if asked.has_moved_out { " · {earlier_occupants}" } else { "" }
   (from, until, level) = (panel.x(window.from), panel.x(window.until), y(spot.metres, board.length))
-  fit = outlook.fit(asked, trial, board)
+  fit = outlook.fit(asked, trial)
 
   <g
     class="stroke {spot.side.name} {fit.name}"

@@ -2,8 +2,9 @@
 // day of work.
 import time { Date }
 import ../../share/clock { Span, minutes_per_day }
-import ../../share/plan { Pass, Plan, tack_lead }
+import ../../share/schedule { Schedule }
 import ../../share/street { DoorDetails, Length, Side }
+import ../../share/stretch { Stretch, tack_lead }
 
 pub const width = 960.0
 pub const height = 530.0
@@ -17,23 +18,23 @@ const panel_gap = 30.0
 // One day, from the minute `from` to the minute `until`.
 pub data Panel { day: Date, from: Int, until: Int, left: F64, right: F64 }
 
-pub fn panels(trial: Plan, length: Length, windows: [Span]) -> List<Panel> {
-  days = trial.days()
+pub fn panels(trial: Schedule, windows: [Span]) -> List<Panel> {
+  days = trial.plan.days()
   room = (right - left + panel_gap) / F64(days.size)
   List.filled_by(days.size, index => {
-    (from, until) = hours_to_show(days[index], trial, length, windows)
+    (from, until) = hours_to_show(days[index], trial, windows)
     start = left + room * F64(index)
     Panel { day: days[index], from, until, left: start, right: start + room - panel_gap }
   })
 }
 
 // A working day is always shown, so that the scale seldom moves while a plan is being adjusted.
-fn hours_to_show(day: Date, trial: Plan, length: Length, windows: [Span]) -> (Int, Int) {
+fn hours_to_show(day: Date, trial: Schedule, windows: [Span]) -> (Int, Int) {
   var from = 6 * 60, until = 20 * 60
   for side in Side.all {
-    pass = trial.pass(side)
-    if pass.day == day {
-      (from, until) = (min(from, pass.start), max(until, pass.reopening(length)))
+    work = trial.stretch(side)
+    if work.pass.day == day {
+      (from, until) = (min(from, work.pass.start), max(until, work.reopening()))
     }
   }
 
@@ -53,13 +54,13 @@ pub fn y(metres: Int, length: Length) -> F64 { bottom - (bottom - top) * F64(met
 
 // The corners of a side's band, for a polygon. They follow the tack coat along the street, and come
 // back by the times at which it reopens.
-pub fn Panel.band(self, pass: Pass, length: Length) -> Text {
-  (near, far) = if pass.direction is :up { (0, Int(length)) } else { (Int(length), 0) }
-  (stop, finish) = (pass.arrival(length, pass.pause_at), pass.finish(length))
+pub fn Panel.band(self, work: Stretch, length: Length) -> Text {
+  (pass, near, far) = (work.pass, Int(work.near_end()), Int(work.far_end()))
+  (halt, finish) = (work.arrival(pass.pause_at), work.finish())
   var edge: List<(Int, Int)> = [(pass.start, near)]
-  if pass.pause > 0 and stop + pass.pause <= finish {
-    edge.push((stop, pass.pause_at))
-    edge.push((stop + pass.pause, pass.pause_at))
+  if pass.pause > 0 and halt + pass.pause <= finish {
+    edge.push((halt, pass.pause_at))
+    edge.push((halt + pass.pause, pass.pause_at))
   }
 
   edge.push((finish, far))

@@ -2,6 +2,7 @@
 import ../../share/fitting { Need }
 import ../../share/plan { Plan }
 import ../../share/publishing
+import ../../share/schedule { Schedule }
 import ../../share/street { DoorDetails, Side }
 import ../../src/plans { Board }
 import ../../src/requests { FullRequest }
@@ -12,8 +13,16 @@ pub table Fit | title: Str {
   broken      | "Breaks a promise"
 }
 
-pub fn fit(asked: FullRequest, trial: Plan, board: Board) -> Fit {
-  if not trial.blocks(board.length, asked.door.spot, asked.window) { return :clear }
+// How `plan` would fall on this street.
+pub fn schedule_for(plan: Plan, board: Board) -> Schedule {
+  Schedule { length: board.length, plan }
+}
+
+// What residents have been told.
+pub fn published(board: Board) -> Schedule? { board.published.map(it => it.schedule(board.length)) }
+
+pub fn fit(asked: FullRequest, trial: Schedule) -> Fit {
+  if not trial.blocks(asked.door.spot, asked.window) { return :clear }
   if asked.status is :promised { :broken } else { :blocked }
 }
 
@@ -27,10 +36,10 @@ pub fn current(all: [FullRequest], board: Board) -> List<FullRequest> {
 }
 
 // Returns why the server would refuse to publish this, or none if it wouldn't.
-pub fn obstacle(all: [FullRequest], trial: Plan, board: Board) -> Text? {
-  broken = all.filter(it => fit(it, trial, board) is :broken)
+pub fn obstacle(all: [FullRequest], trial: Schedule, board: Board) -> Text? {
+  broken = all.filter(it => fit(it, trial) is :broken)
   if broken.is_empty() {
-    return publishing.obstacle(trial, board.published?.plan, board.length, board.now.day)
+    return publishing.obstacle(trial, published(board), board.now.day)
   }
 
   whose = broken.map(it => "door {it.door.number} ({it.window.hours()})").join(", ")
@@ -38,19 +47,17 @@ pub fn obstacle(all: [FullRequest], trial: Plan, board: Board) -> Text? {
 }
 
 // The doors that publishing this would put on the list to knock on.
-pub fn changed_doors(trial: Plan, board: Board) -> List<DoorDetails> {
-  told = board.published else return []
-  board.doors.filter(door => {
-    told.plan.closure(board.length, door.spot) != trial.closure(board.length, door.spot)
-  })
+pub fn changed_doors(trial: Schedule, board: Board) -> List<DoorDetails> {
+  told = published(board) else return []
+  board.doors.filter(door => told.closure(door.spot) != trial.closure(door.spot))
 }
 
-pub fn suggestion(all: [FullRequest], trial: Plan, side: Side, board: Board) -> Plan {
+pub fn suggestion(all: [FullRequest], trial: Schedule, side: Side, board: Board) -> Plan {
   needs = all.map(it => Need {
     spot: it.door.spot,
     window: it.window,
     is_promised: it.status is :promised,
   })
 
-  fitting.suggest(trial, side, board.length, needs, board.now)
+  fitting.suggest(trial, side, needs, board.now).plan
 }

@@ -31,19 +31,20 @@ view PlannerScreen(id: Text) at "/streets/{id}/plan" in StreetLayout {
 
   // While a date is half typed, the chart stays as it was.
   live last_valid = calls.keep_previous(@draft.value())
-  live trial = @last_valid.value else @board.draft
+  live settings = @last_valid.value else @board.draft
+  live trial = outlook.schedule_for(@settings, @board)
   live current = outlook.current(@all, @board)
   live obstacle = outlook.obstacle(@current, @trial, @board)
 
   task guard_draft {
-    run while @trial != @board.draft
+    run while @settings != @board.draft
 
     await router.ask_before_leaving("Leave without saving your draft?")
   }
 
   fn suggest() {
     better = outlook.suggestion(@current, @trial, @side, @board)
-    if better == @trial {
+    if better == @settings {
       return toasts.show("No better fit was found for the {@side.name} side on that day.")
     }
 
@@ -104,7 +105,7 @@ view PlannerScreen(id: Text) at "/streets/{id}/plan" in StreetLayout {
           "Find a fit"
         </button>
         <button type="button" class="small" on.click={@is_raining = true}>"Rain day…"</button>
-        if @board.published is some(edition) and edition.plan != @trial {
+        if @board.published is some(edition) and edition.plan != @settings {
           <button
             type="button"
             class="small ghost"
@@ -117,7 +118,7 @@ view PlannerScreen(id: Text) at "/streets/{id}/plan" in StreetLayout {
       </div>
       <Verdict shown={@current} trial={@trial} board={@board}/>
       <footer>
-        <button disabled={@trial == @board.draft} on.click={@wants_to_publish = false}>
+        <button disabled={@settings == @board.draft} on.click={@wants_to_publish = false}>
           "Save draft"
         </button>
         <button
@@ -135,7 +136,7 @@ view PlannerScreen(id: Text) at "/streets/{id}/plan" in StreetLayout {
       <h2>"Requests"</h2>
       <button on.click={@is_taking_down = true}>"Take down a request"</button>
     </header>
-    <RequestTable all={@all} trial={@trial} board={@board} on.open={@opened = value}/>
+    <RequestTable all={@all} trial={@trial} on.open={@opened = value}/>
   </section>
   if @all.first_where(it => it.id == @opened) is some(asked) {
     <AnswerDialog
@@ -147,11 +148,15 @@ view PlannerScreen(id: Text) at "/streets/{id}/plan" in StreetLayout {
     />
   }
   if @is_taking_down {
-    <TakeDownDialog street_id={id} day={@trial.pass(@side).day} on.close={@is_taking_down = false}/>
+    <TakeDownDialog
+      street_id={id}
+      day={@settings.pass(@side).day}
+      on.close={@is_taking_down = false}
+    />
   }
   if @is_raining {
     <RainDialog
-      trial={@trial}
+      trial={@settings}
       today={@board.now.day}
       on.shift={@draft.set(value)}
       on.close={@is_raining = false}

@@ -8,7 +8,8 @@ import ./layout { Field, FormButtons, Modal }
 import ./outlook
 
 pub view PublishDialog(board: Board, on.close) {
-  live changed = outlook.changed_doors(board.draft, board).map(door => Text(door.number))
+  live draft = outlook.schedule_for(board.draft, board)
+  live changed = outlook.changed_doors(@draft, board).map(door => Text(door.number))
   live offline_count = board.doors.size - board.signed_up.size
   live decision =
     calls.deciding_on(Proposal { draft: board.draft, replaces: board.published?.number })
@@ -23,11 +24,11 @@ pub view PublishDialog(board: Board, on.close) {
     >
       <dl class="facts">
         for side in Side.all {
-          pass = board.draft.pass(side)
+          work = @draft.stretch(side)
           <dt>{side.title}</dt>
           <dd>
-            "{long_day(pass.day)}, "
-            "{clock_time(pass.start)}–{clock_time(pass.reopening(board.length))}"
+            "{long_day(work.pass.day)}, "
+            "{clock_time(work.pass.start)}–{clock_time(work.reopening())}"
           </dd>
         }
         if not @changed.is_empty() {

@@ -2,8 +2,7 @@
 import fields
 import extra/data_table { DataTable, column }
 import ../../share/clock { short_day }
-import ../../share/plan { Plan }
-import ../../src/plans { Board }
+import ../../share/schedule { Schedule }
 import ../../src/requests { FullRequest }
 import ./outlook
 import ./request_parts { Reason, StatusWord, earlier_occupants }
@@ -12,19 +11,19 @@ import ./request_parts { Reason, StatusWord, earlier_occupants }
 data RequestRow { id: Text, door: Text, when: Moment, why: Text, fit: Text, status: Text }
 RequestRow is fields.Fields
 
-fn row_for(asked: FullRequest, trial: Plan, board: Board) -> RequestRow {
+fn row_for(asked: FullRequest, trial: Schedule) -> RequestRow {
   whose = if asked.has_moved_out { " {earlier_occupants}" } else { "" }
   RequestRow {
     id: asked.id,
     door: asked.door.number,
     when: asked.window.day.start_of_day() + 1m * asked.window.from,
     why: "{asked.purpose.title} {asked.details}{whose}",
-    fit: if asked.status is :canceled { "–" } else { outlook.fit(asked, trial, board).title },
+    fit: if asked.status is :canceled { "–" } else { outlook.fit(asked, trial).title },
     status: asked.status.title,
   }
 }
 
-pub view RequestTable(all: [FullRequest], trial: Plan, board: Board, on.open: Text) {
+pub view RequestTable(all: [FullRequest], trial: Schedule, on.open: Text) {
   live columns = [
     column("door", "Door", cell_class: "door"),
     column("when", "When"),
@@ -33,7 +32,7 @@ pub view RequestTable(all: [FullRequest], trial: Plan, board: Board, on.open: Te
     column("status", "Answer", filter: true),
     data_table.actions_column("Open", width: 96),
   ]
-  live rows = all.map(asked => row_for(asked, trial, board))
+  live rows = all.map(asked => row_for(asked, trial))
   live table = data_table.table(@rows, row => row.id, @columns)
 
   <DataTable table={@table} label="Requests" empty="Nobody has asked for access yet.">
@@ -44,7 +43,7 @@ pub view RequestTable(all: [FullRequest], trial: Plan, board: Board, on.open: Te
           <span class="muted">{short_day(asked.window.day)}</span>" {asked.window.hours()}"
         </span>
         "why" => <Reason asked={asked}/>
-        "fit" => <span class={outlook.fit(asked, trial, board).name}>{row.fit}</span>
+        "fit" => <span class={outlook.fit(asked, trial).name}>{row.fit}</span>
         "status" => <StatusWord status={asked.status}/>
         "actions" => <OpenButton asked={asked} on.open={on.open(asked.id)}/>
         else => "{row.door}"

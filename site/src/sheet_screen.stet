@@ -2,68 +2,69 @@
 import fields
 import extra/data_table { column }
 import ../../share/clock { clock_time, length_of_time, long_day }
-import ../../share/plan { Pass }
 import ../../share/request { Status }
-import ../../share/street { Length, max_doors }
-import ../../src/sheet { Run, Stop }
-import ../../src/streets
+import ../../share/street { max_doors }
+import ../../share/stretch { Stretch }
+import ../../src/sheet { Run, Line }
 import ./street_layout { StreetLayout }
 
-data StopRow { number: Text, closed: Text }
-StopRow is fields.Fields
+data LineRow { number: Text, closed: Text }
+LineRow is fields.Fields
 
 view SheetScreen(id: Text) at "/streets/{id}/sheet" in StreetLayout {
-  live about = await Server.streets.one(id)
   live runs = await Server.sheet.runs(id)
 
   if @runs.is_empty() {
     <p class="empty">"The sheet will be here once a plan has been published."</p>
   } else {
     <div class="runs">
-      for one in @runs key one.side { <RunTable one={one} length={@about.details.length}/> }
+      for one in @runs key one.work.side { <RunTable one={one}/> }
     </div>
     <footer><button on.click={Window.print()}>"Print"</button></footer>
   }
 }
 
-view RunTable(one: Run, length: Length) {
+view RunTable(one: Run) {
   live columns = [
     column("number", "Door", sortable: false, cell_class: "door"),
     column("closed", "Closed", sortable: false, cell_class: "closed"),
     column("visits", "Access", cell_class: "wrap", has_data: false),
   ]
-  live rows = one.stops.map(stop => StopRow { number: stop.number, closed: stop.closure.hours() })
+  live rows = one.lines.map(line => LineRow { number: line.number, closed: line.closure.hours() })
   live table =
     data_table.table(@rows, row => row.number, @columns, data_table.Query { page_size: max_doors })
 
   <section class="run stack">
     <hgroup>
-      <h2 class="swatch {one.side.name}">"{one.side.title}, {long_day(one.pass.day)}"</h2>
-      <p>{orders(one.pass, length)}</p>
+      <h2 class="swatch {one.work.side.name}">
+        "{one.work.side.title}, {long_day(one.work.pass.day)}"
+      </h2>
+      <p>{orders(one.work)}</p>
     </hgroup>
     <data_table.Table
       table={@table}
-      label={one.side.title}
+      label={one.work.side.title}
       empty="This side has no doors."
       cards={false}
     >
       view cell(row, field) {
         if field != "visits" {
           {@table.cell_text(row, field)}
-        } else if one.stops.first_where(it => it.number == row.number) is some(stop) {
-          <Visits stop={stop}/>
+        } else if one.lines.first_where(it => it.number == row.number) is some(line) {
+          <Visits line={line}/>
         }
       }
     </data_table.Table>
   </section>
 }
 
-fn orders(pass: Pass, length: Length) -> Text {
+fn orders(work: Stretch) -> Text {
+  pass = work.pass
   end = if pass.direction is :up { "low" } else { "high" }
   var text = "Start at {clock_time(pass.start)} from the {end} numbers, at {pass.pace} m an hour."
   if pass.pause > 0 {
-    stop = clock_time(pass.arrival(length, pass.pause_at))
-    text.add(" Pause for {length_of_time(pass.pause)} at {pass.pause_at} m, from {stop}.")
+    from = clock_time(work.arrival(pass.pause_at))
+    text.add(" Pause for {length_of_time(pass.pause)} at {pass.pause_at} m, from {from}.")
   }
 
   "{text} Allow {length_of_time(pass.cooling)} to cool."
@@ -75,13 +76,13 @@ table instruction(status: Status) -> Str {
   else      => "Asked, not promised"
 }
 
-view Visits(stop: Stop) {
-  for index, visit in stop.visits key index {
+view Visits(line: Line) {
+  for index, visit in line.visits key index {
     window = visit.window
     <p class="visit" class.is-promised={visit.status is :promised}>
       "{instruction(visit.status)} "
       <span>
-        if window.day == stop.closure.day { "{window.hours()}" } else { "{window.day_and_hours()}" }
+        if window.day == line.closure.day { "{window.hours()}" } else { "{window.day_and_hours()}" }
       </span>
     </p>
   }

@@ -1,18 +1,18 @@
 // What the plan that's being tried would mean, in a few lines.
-import ../../share/plan { Plan }
+import ../../share/schedule { Schedule }
 import ../../src/plans { Board }
 import ../../src/requests { FullRequest }
 import ./outlook
 
-pub view Verdict(shown: [FullRequest], trial: Plan, board: Board) {
-  live clear_count = shown.count(it => outlook.fit(it, trial, board) is :clear)
+pub view Verdict(shown: [FullRequest], trial: Schedule, board: Board) {
+  live clear_count = shown.count(it => outlook.fit(it, trial) is :clear)
   live door_count = outlook.changed_doors(trial, board).size
 
   <div role="status" class="verdict">
     if not shown.is_empty() {
       <p class="lead">"{@clear_count} of {shown.size.with_noun("request", "requests")} clear"</p>
     }
-    if board.published?.plan == trial {
+    if outlook.published(board) == trial {
       <p class="muted">"This is the plan that residents have."</p>
     } else if outlook.obstacle(shown, trial, board) is some(obstacle) {
       <p class="blocked">{obstacle}</p>

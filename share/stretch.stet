@@ -1,0 +1,68 @@
+// When the crew reaches each point of a stretch of road, and when that's open again.
+import ./clock { Span, minutes_per_day }
+import ./plan { Pass }
+import ./street { Length, Metres, Side }
+
+// The paver follows this many minutes behind the tack coat.
+pub const tack_lead = 30
+
+// Residents are told times in steps of this many minutes.
+const rounding = 5
+
+// One pass over the road between `low` and `high`.
+pub data Stretch { side: Side, pass: Pass, low: Metres, high: Metres }
+
+pub fn Stretch.near_end(self) -> Metres {
+  if @pass.direction is :up { @low } else { @high }
+}
+
+pub fn Stretch.far_end(self) -> Metres {
+  if @pass.direction is :up { @high } else { @low }
+}
+
+// How far the crew has gone when it reaches this point. A point beyond an end counts as that end.
+fn Stretch.travelled(self, metres: Metres) -> Metres {
+  match @pass.direction {
+    :up => max(min(metres, @high) - @low, 0)
+    :down => max(@high - max(metres, @low), 0)
+  }
+}
+
+// When the tack coat reaches this point, in ticks since midnight. A minute has `pace` ticks, so a
+// metre takes exactly 60.
+fn Stretch.arrival_tick(self, metres: Metres) -> Int {
+  distance = @travelled(metres)
+  wait = if distance > @travelled(@pass.pause_at) { @pass.pause } else { 0 }
+  (@pass.start + wait) * @pass.pace + distance * 60
+}
+
+// The minute in which the tack coat reaches this point.
+pub fn Stretch.arrival(self, metres: Metres) -> Int { @arrival_tick(metres) / @pass.pace }
+
+// When a driveway at this point is closed. It's rounded outward, so it errs on the safe side.
+pub fn Stretch.closure(self, metres: Metres) -> Span {
+  tacked = @arrival_tick(metres)
+  cooled = tacked + (tack_lead + @pass.cooling) * @pass.pace
+  step = rounding * @pass.pace
+  Span { day: @pass.day, from: tacked / step * rounding, until: cooled.ceil_div(step) * rounding }
+}
+
+// When the tack coat reaches the far end, and the crew can turn to the other side.
+pub fn Stretch.finish(self) -> Int { @arrival(@far_end()) }
+
+// When the last of it can be driven on again.
+pub fn Stretch.reopening(self) -> Int { @closure(@far_end()).until }
+
+// Whether the crew would be on both of these at once.
+pub fn Stretch.overlaps(self, other: Stretch) -> Bool {
+  @pass.day == other.pass.day and @pass.start < other.finish() and other.pass.start < @finish()
+}
+
+// Whether it pauses on the street, and is open again by midnight.
+pub fn Stretch.fits(self, length: Length) -> Bool {
+  claim if result {
+    every metres: Metres { @closure(metres).until <= 24 * 60 }
+  }
+
+  (@pass.pause == 0 or @pass.pause_at <= length) and @reopening() <= minutes_per_day
+}
