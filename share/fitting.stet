@@ -14,7 +14,7 @@ const earliest_suggestion = 7 * 60
 const pause_lengths: [PauseLength] = [30, 60, 90, 120]
 const max_pause_points = 16
 
-// Returns the best plan that it finds by changing one side, which may be `current` itself.
+// Returns the best plan that it finds by changing one side's rest, which may be `current` itself.
 pub fn suggest(current: Schedule, side: Side, needs: [Need], now: LocalTime) -> Schedule {
   // Taking a suggestion never costs anyone a promise that the draft was keeping.
   claim every need in needs {
@@ -24,17 +24,23 @@ pub fn suggest(current: Schedule, side: Side, needs: [Need], now: LocalTime) -> 
   }
 
   // Nor does it newly have the crew reach any point at a time that has passed.
-  claim spares_the_past(result.stretch(:odd), current.stretch(:odd), now)
-  claim spares_the_past(result.stretch(:even), current.stretch(:even), now)
+  claim result.paving == current.paving and result.length == current.length
+  claim every any_side: Side {
+    if result.rest(any_side) is some(work) {
+      current.rest(any_side) is some(was) and spares_the_past(work, was, now)
+    }
+  }
 
-  var best = copy current, lowest = cost(current, current, side, needs)
-  for pass in variations(current.plan.pass(side), side, needs) {
+  rest = current.rest(side) else return current
+  var best = copy current, lowest = cost(current, rest, rest, needs)
+  for pass in variations(current, side, needs) {
     var trial = copy current
     if side is :odd { trial.plan.odd = pass } else { trial.plan.even = pass }
-    trial_cost = cost(trial, current, side, needs)
+    work = trial.rest(side) else panic("only a stop finishes a side")
+    trial_cost = cost(trial, work, rest, needs)
     if trial_cost < lowest
         and trial.flaw() is none
-        and is_in_time(trial.stretch(side), current.stretch(side), now)
+        and is_in_time(work, rest, now)
         and keeps_promises(trial, current, needs) {
       (best, lowest) = (trial, trial_cost)
     }
@@ -72,19 +78,22 @@ fn keeps_promises(trial: Schedule, current: Schedule, needs: [Need]) -> Bool {
 }
 
 // Broken promises matter most, then blocked requests, and then how much has been changed.
-fn cost(trial: Schedule, current: Schedule, side: Side, needs: [Need]) -> (Int, Int, Int) {
-  blocked = needs.filter(it => it.spot.side == side and it.is_blocked(trial))
-  (was, now) = (current.plan.pass(side), trial.plan.pass(side))
+fn cost(trial: Schedule, work: Stretch, current: Stretch, needs: [Need]) -> (Int, Int, Int) {
+  blocked = needs.filter(it => it.spot.side == work.side and it.is_blocked(trial))
+  (was, now) = (current.pass, work.pass)
   turning = if was.direction == now.direction { 0 } else { 60 }
   upheaval = (now.start - was.start).abs() + 2 * (now.pause - was.pause) + turning
   (blocked.count(it => it.is_promised), blocked.size, upheaval)
 }
 
-fn variations(pass: Pass, side: Side, needs: [Need]) -> List<Pass> {
-  same_day = needs.filter(it => it.spot.side == side and it.window.day == pass.day)
+fn variations(current: Schedule, side: Side, needs: [Need]) -> List<Pass> {
+  pass = current.plan.pass(side)
+  same_day = needs.filter(
+    it => it.spot.side == side and it.window.day == pass.day and not current.is_paved(it.spot)
+  )
   var found = List<Pass>()
   for direction in Direction.all {
-    for paused in with_pauses(Pass { ..pass, direction }, same_day) {
+    for paused in with_pauses(current, Pass { ..pass, direction }, same_day) {
       for shift in -max_shift..=max_shift by 15 {
         start = Start.of(pass.start + shift) else continue
         if start >= min(pass.start, earliest_suggestion) { found.push(Pass { ..paused, start }) }
@@ -96,11 +105,12 @@ fn variations(pass: Pass, side: Side, needs: [Need]) -> List<Pass> {
 }
 
 // Tries stopping just short of each driveway. A pause is never shortened, since it may be lunch.
-fn with_pauses(pass: Pass, needs: [Need]) -> List<Pass> {
+fn with_pauses(current: Schedule, pass: Pass, needs: [Need]) -> List<Pass> {
   var found: List<Pass> = [pass]
   for need in needs[..min(needs.size, max_pause_points)] {
     step_back = if pass.direction is :up { -5 } else { 5 }
     pause_at = Metres.of(need.spot.metres + step_back) else continue
+    if current.is_paved(Spot { ..need.spot, metres: pause_at }) { continue }
     for pause in pause_lengths {
       found.push(Pass { ..pass, pause_at, pause: max(pause, pass.pause) })
     }

@@ -1,4 +1,5 @@
 import ./clock { at, march, minute_of, span }
+import ./paving { Stops }
 import ./plan { wednesday }
 
 fn need_at(metres: Metres, from: Str, until: Str, is_promised: Bool = false) -> Need {
@@ -39,4 +40,28 @@ test "once the crew has begun, it can pause only where it hasn't yet been" {
   expect odd_side_for(needs, day: 3, time: "10:27")
     == Pass { ..wednesday().odd, pause_at: 245, pause: 30 }
   expect odd_side_for(needs, day: 3, time: "10:28") == wednesday().odd
+}
+
+// The odd side stopped at 100 metres, at 09:00, and it's now 08:00 on the day before.
+fn rest_for(rest: Pass, needs: [Need], stop: Metres = 100) -> Pass {
+  told = Schedule { length: 300, plan: wednesday() }
+  var draft = told.replanned(Stops { odd: stop }, wednesday())
+  (draft.plan.odd, draft.plan.even.day) = (rest, march(5))
+  suggest(draft, :odd, needs, LocalTime { day: march(2), minute: 8 * 60 }).plan.odd
+}
+
+test "after a stop it fits just the rest, which can't start before the stop" {
+  rest = Pass { day: march(3), start: 9 * 60 + 30 }
+  expect rest_for(rest, [need_at(50, "08:00", "09:00")]) == rest
+  expect rest_for(rest, [need_at(200, "10:00", "11:00")]) == Pass { ..rest, start: 10 * 60 }
+  expect rest_for(rest, [need_at(200, "10:00", "11:00")], stop: 300) == rest
+
+  // Only a start at 09:00 or before would clear this.
+  expect rest_for(rest, [need_at(200, "12:30", "23:00")]) == rest
+}
+
+test "a pause isn't shed by moving it onto paved road" {
+  rest = Pass { day: march(3), start: 9 * 60 + 5, pause_at: 150, pause: 120 }
+  needs = [need_at(102, "12:00", "23:00", is_promised: true), need_at(200, "12:40", "23:00")]
+  expect rest_for(rest, needs) == rest
 }

@@ -36,21 +36,6 @@ pub fn Plan.pass(self, side: Side) -> Pass {
   }
 }
 
-// The days of work, in order.
-pub fn Plan.days(self) -> List<Date> {
-  if @odd.day == @even.day { [@odd.day] } else { [@odd.day, @even.day].sorted() }
-}
-
-// Moves the work of the day that's `lost`, and of any later day, so that it begins on `resume`.
-pub fn Plan.postponed(self, lost: Date, resume: Date) -> Plan? {
-  Plan { odd: try @odd.postponed(lost, resume), even: try @even.postponed(lost, resume) }
-}
-
-fn Pass.postponed(self, lost: Date, resume: Date) -> Pass? {
-  if @day < lost { return self }
-  Pass { ..self, day: try @day.plus_days(time.days_between(lost, resume)) }
-}
-
 // Something to start from, with a side on each of the first two days of next week.
 pub fn first_draft(today: Date, length: Length) -> Plan {
   monday = today.monday().plus_days(7) else today

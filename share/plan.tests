@@ -16,10 +16,3 @@ test "a first draft can be carried out, however long the street" (length: Length
     and plan.odd.day == march(8)
     and plan.even.day == march(9)
 }
-
-test "rain moves the lost day and what follows it, but not what's done" {
-  var two_days = wednesday()
-  two_days.even.day = march(4)
-  expect two_days.postponed(march(3), march(8))?.days() == [march(8), march(9)]
-  expect two_days.postponed(march(4), march(8))?.days() == [march(3), march(8)]
-}

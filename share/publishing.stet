@@ -19,15 +19,16 @@ pub fn obstacle(draft: Schedule, published: Schedule?, today: Date) -> Text? {
   claim if result is none { draft.fits() }
   claim if result is none {
     every side: Side {
-      (published is some(told) and told.plan.pass(side) == draft.plan.pass(side))
+      draft.rest(side) is none
+        or (published is some(told) and told.rest(side) == draft.rest(side))
         or clock.is_read_rightly(draft.plan.pass(side).day, today)
     }
   }
 
-  if published == draft { return "This is the plan that residents already have." }
+  if draft.repeats(published) { return "This is the plan that residents already have." }
   for side in Side.all {
     pass = draft.plan.pass(side)
-    if published is some(told) and told.plan.pass(side) == pass { continue }
+    if not draft.changes(published, side) { continue }
     if pass.day < today { return "The {side.name} side's day has already passed." }
     if clock.is_a_year_away(pass.day, today) {
       return "The {side.name} side's day is a year or more away."

@@ -1,31 +1,86 @@
 // A plan as it falls on its street, and when it closes each driveway. The server and the planning
 // screen both use this, so what a coordinator previews is what residents are told.
-import ./clock { Span, minutes_per_day }
+import time { Date }
+import ./clock { Span, clock_time, short_day }
+import ./paving { Paved, Paving, Stops }
 import ./plan { Pass, Plan }
-import ./street { Length, Side, Spot }
+import ./street { Length, Metres, Side, Spot }
 import ./stretch { Stretch }
 
-pub data Schedule { length: Length, plan: Plan }
+// `plan` is for the rest of each side, which is whatever isn't in `paving`.
+pub data Schedule { length: Length, plan: Plan, paving: Paving = Paving {} }
 
-pub fn Schedule.stretch(self, side: Side) -> Stretch {
-  Stretch { side, pass: @plan.pass(side), low: 0, high: @length }
+// What publishing `draft` would make of this, after the crew have made these stops.
+pub fn Schedule.replanned(self, stops: Stops, draft: Plan) -> Schedule {
+  Schedule { length: @length, plan: draft, paving: @paving.after(@plan, stops) }
 }
 
-pub fn Schedule.closure(self, spot: Spot) -> Span {
-  spec pass = if spot.side is :odd { @plan.odd } else { @plan.even }
+// ## Stretches
 
-  claim result.day == pass.day
+// A side's paved stretches are numbered from 0, and its rest comes after them.
+fn Schedule.stretch(self, side: Side, index: Int) -> Stretch {
+  paved = @paving.along(side)
+  (earlier, own) = (paved[..index], paved.get(index))
+  pass = own?.pass else @plan.pass(side)
+  is_pause_paved = pass.pause_at <= @length and earlier.any(it => it.has(pass.pause_at))
+  Stretch {
+    side,
+    pass: if is_pause_paved { Pass { ..pass, pause_at: 0, pause: 0 } } else { pass },
+    low: earlier.last_where(it => it.pass.direction is :up)?.stop else 0,
+    high: earlier.last_where(it => it.pass.direction is :down)?.stop else @length,
+    stop: own?.stop,
+  }
+}
+
+// What's left of a side. It's none once that's finished.
+pub fn Schedule.rest(self, side: Side) -> Stretch? {
+  left = @stretch(side, @paving.along(side).size)
+  if left.low < left.high { left } else { none }
+}
+
+// All of a side's, in the order that they're worked.
+pub fn Schedule.stretches(self, side: Side) -> List<Stretch> {
+  var all = List.filled_by(@paving.along(side).size, index => @stretch(side, index))
+  if @rest(side) is some(left) { all.push(left) }
+  all
+}
+
+// The one stretch that paves this driveway. A point beyond the street counts as its end.
+pub fn Schedule.stretch_at(self, spot: Spot) -> Stretch {
+  claim result.side == spot.side and @stretches(spot.side).has(result)
+
+  (paved, metres) = (@paving.along(spot.side), min(spot.metres, @length))
+  @stretch(spot.side, paved.find_where(it => it.has(metres)) else paved.size)
+}
+
+pub fn Schedule.is_paved(self, spot: Spot) -> Bool { @stretch_at(spot).stop is not none }
+
+// Whether this plans a side's rest differently from the schedule that residents were `told`.
+pub fn Schedule.changes(self, told: read Schedule?, side: Side) -> Bool {
+  @rest(side) is some(left) and told?.rest(side) != left
+}
+
+pub fn Schedule.repeats(self, told: read Schedule?) -> Bool {
+  not @changes(told, :odd) and not @changes(told, :even)
+}
+
+// ## Closures
+
+pub fn Schedule.closure(self, spot: Spot) -> Span {
+  spec pass = @pass_over(spot)
+
+  claim if spot.metres <= @length { result.day == pass.day }
   claim if spot.metres <= @length and (pass.pause == 0 or pass.pause_at <= @length) {
     @paves_during(spot, result)
   }
 
-  @stretch(spot.side).closure(spot.metres)
+  @stretch_at(spot).closure(spot.metres)
 }
 
 // Whether `shown` runs from when the tack coat reaches this driveway until its asphalt has cooled.
 pub spec fn Schedule.paves_during(self, spot: Spot, shown: Span) -> Bool {
-  pass = if spot.side is :odd { @plan.odd } else { @plan.even }
-  tacked = exact_arrival(pass, @length, spot.metres)
+  pass = @pass_over(spot)
+  tacked = exact_arrival(pass, @paved_before(spot), @length, spot.metres)
   cooled = tacked + (30 + pass.cooling) * pass.pace
 
   // Nobody is told that they can drive over wet tack or hot asphalt.
@@ -36,14 +91,41 @@ pub spec fn Schedule.paves_during(self, spot: Spot, shown: Span) -> Bool {
   shown.day == pass.day and is_safe and is_tight
 }
 
-// The instant at which the tack coat arrives. It's multiplied by the pace, so nothing is rounded.
-spec fn exact_arrival(pass: Pass, length: Int, metres: Int) -> Int {
-  (distance, is_after_pause) = match pass.direction {
-    :up => (metres, metres > pass.pause_at)
-    :down => (length - metres, metres < pass.pause_at)
+// The passes along a driveway's side that stopped short of it, before any reached it.
+spec fn Schedule.paved_before(self, spot: Spot) -> [Paved] {
+  paved = if spot.side is :odd { @paving.odd } else { @paving.even }
+  paved[..paved.find_where(it => is_behind(it, spot.metres)) else paved.size]
+}
+
+// The pass that paved a driveway, or else the one that's planned.
+spec fn Schedule.pass_over(self, spot: Spot) -> Pass {
+  (paved, planned) = if spot.side is :odd {
+    (@paving.odd, @plan.odd)
+  } else {
+    (@paving.even, @plan.even)
   }
 
-  (pass.start + (if is_after_pause { pass.pause } else { 0 })) * pass.pace + distance * 60
+  paved.get(@paved_before(spot).size)?.pass else planned
+}
+
+spec fn is_behind(done: Paved, metres: Int) -> Bool {
+  match done.pass.direction {
+    :up => metres <= done.stop
+    :down => done.stop <= metres
+  }
+}
+
+// The instant at which the tack coat arrives. It's multiplied by the pace, so nothing is rounded.
+// The crew set off from where they last stopped going that way, and don't pause on paved road.
+spec fn exact_arrival(pass: Pass, earlier: [Paved], length: Int, metres: Int) -> Int {
+  resumed = earlier.last_where(it => it.pass.direction == pass.direction)?.stop
+  (distance, is_after_pause) = match pass.direction {
+    :up => (metres - (resumed else 0), metres > pass.pause_at)
+    :down => ((resumed else length) - metres, metres < pass.pause_at)
+  }
+
+  waits = is_after_pause and not earlier.any(it => is_behind(it, pass.pause_at))
+  (pass.start + (if waits { pass.pause } else { 0 })) * pass.pace + distance * 60
 }
 
 pub fn Schedule.blocks(self, spot: Spot, window: Span) -> Bool {
@@ -52,31 +134,72 @@ pub fn Schedule.blocks(self, spot: Spot, window: Span) -> Bool {
   window.overlaps(@closure(spot))
 }
 
-// Whether each side pauses on the street, and is open again by midnight. A published plan has to.
+// ## What the crew can carry out
+
+// Whether each stretch pauses on the street, and is open again by midnight. A published plan has
+// to.
 pub fn Schedule.fits(self) -> Bool {
   // A promise is only compared with a closure on its own day, so none may run into the next.
   claim if result {
     every spot: Spot { @closure(spot).until <= 24 * 60 }
   }
 
-  @stretch(:odd).fits(@length) and @stretch(:even).fits(@length)
+  @stretches(:odd).all(it => it.fits(@length)) and @stretches(:even).all(it => it.fits(@length))
 }
 
 // Returns why the crew couldn't carry this plan out, or none if it could.
 pub fn Schedule.flaw(self) -> Text? {
   claim if result is none { @fits() }
 
-  for side in Side.all {
-    work = @stretch(side)
-    if work.pass.pause > 0 and work.pass.pause_at > @length {
-      return "The {side.name} side's pause is beyond the street's end."
-    }
-
-    if work.reopening() > minutes_per_day {
-      return "The {side.name} side would still be closed after midnight."
-    }
+  (odd, even) = (@stretches(:odd), @stretches(:even))
+  if (flaw_along(odd, @length) else flaw_along(even, @length)) is some(flaw) { return flaw }
+  if meets(@rest(:odd), even) or meets(@rest(:even), odd) {
+    return "The crew would be on both sides at once."
   }
 
-  if @stretch(:odd).overlaps(@stretch(:even)) { return "The crew would be on both sides at once." }
   none
+}
+
+fn flaw_along(stretches: [Stretch], length: Length) -> Text? {
+  claim if result is none { stretches.all(it => it.fits(length)) }
+
+  if stretches.first_where(it => not it.fits(length)) is some(work) {
+    if work.pass.pause > 0 and work.pass.pause_at > length {
+      return "The {work.side.name} side's pause is beyond the street's end."
+    }
+
+    return "The {work.side.name} side would still be closed after midnight."
+  }
+
+  if stretches is [.., done, rest]
+      and rest.stop is none
+      and (rest.pass.day, Int(rest.pass.start)) <= (done.pass.day, done.finish()) {
+    stopped = "{clock_time(done.finish())} on {short_day(done.pass.day)}"
+    return "The rest of the {rest.side.name} side has to start after {stopped}, when work stopped."
+  }
+
+  none
+}
+
+fn meets(rest: Stretch?, across: [Stretch]) -> Bool {
+  rest is some(work) and across.any(it => it.overlaps(work))
+}
+
+// ## Rain
+
+// The days of the work that's left, in order.
+pub fn Schedule.days(self) -> List<Date> {
+  Set.of(Side.all.filter_map(side => @rest(side)?.pass.day)).into_list().sorted()
+}
+
+// Moves what's left of the day that's `lost`, and of any later day, so that it begins on `resume`.
+pub fn Schedule.postponed(self, lost: Date, resume: Date) -> Plan? {
+  shift = time.days_between(lost, resume)
+  Plan { odd: try @shifted(:odd, lost, shift), even: try @shifted(:even, lost, shift) }
+}
+
+fn Schedule.shifted(self, side: Side, lost: Date, days: Int) -> Pass? {
+  pass = @plan.pass(side)
+  if pass.day < lost or @rest(side) is none { return pass }
+  Pass { ..pass, day: try pass.day.plus_days(days) }
 }

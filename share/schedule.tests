@@ -1,6 +1,5 @@
 import ./clock { march, span }
 import ./plan { wednesday }
-import ./street { Metres }
 
 fn on_300_metres(plan: Plan) -> Schedule { Schedule { length: 300, plan } }
 
@@ -45,4 +44,79 @@ test "a side has to reopen by midnight, and pause on the street" {
   expect on_300_metres(plan).flaw() == "The even side would still be closed after midnight."
   (plan.odd.pause_at, plan.odd.pause) = (301, 5)
   expect on_300_metres(plan).flaw() == "The odd side's pause is beyond the street's end."
+}
+
+test "rain moves the lost day and what follows it, but not what's done" {
+  var two_days = wednesday()
+  two_days.even.day = march(4)
+  expect days_after_rain(on_300_metres(two_days), 3, 8) == (8, 9)
+  expect days_after_rain(on_300_metres(two_days), 4, 8) == (3, 8)
+}
+
+fn days_after_rain(draft: Schedule, lost: Int, resume: Int) -> (Int, Int)? {
+  draft.postponed(march(lost), march(resume)).map(it => (it.odd.day.day, it.even.day.day))
+}
+
+// The odd side stops at `stop`, and its rest is planned as `rest`.
+fn resumed(told: Schedule, stop: Metres, rest: Pass) -> Schedule {
+  told.replanned(Stops { odd: stop }, Plan { ..told.plan, odd: rest })
+}
+
+fn odd_closures(schedule: Schedule, places: [Metres]) -> List<Span> {
+  places.map(metres => schedule.closure(Spot { side: :odd, metres }))
+}
+
+test "paved road keeps its times up to the stop, and the rest is timed from either of its ends" {
+  told = on_300_metres(wednesday())
+  upward = resumed(told, 100, Pass { day: march(4), start: 8 * 60 })
+  expect odd_closures(upward, [100, 101, 300])
+    == [span(3, "09:00", "11:30"), span(4, "08:00", "10:35"), span(4, "10:00", "12:30")]
+
+  downward = resumed(told, 100, Pass { day: march(4), start: 8 * 60, direction: :down })
+  again = resumed(downward, 250, Pass { day: march(5), start: 8 * 60, direction: :down })
+  expect odd_closures(again, [100, 150, 250])
+    == [span(3, "09:00", "11:30"), span(5, "09:00", "11:30"), span(4, "08:30", "11:00")]
+  expect again.stretches(:odd).map(it => (it.near_end(), it.end()))
+    == [(0, 100), (300, 250), (250, 100)]
+}
+
+test "a pause on paved road has no effect, even at the stop" {
+  (stop, pause_at) = (each(0, 100), each(0, 100, 101))
+  rest = Pass { day: march(4), start: 8 * 60, pause_at, pause: 60 }
+  closure = odd_closures(resumed(on_300_metres(wednesday()), stop, rest), [200])[0]
+  expect closure.from == 8 * 60 + (200 - stop) * 60 / 100 + if pause_at > stop { 60 } else { 0 }
+}
+
+test "the rest starts later than the tack coat reached the stop" {
+  // It reaches 100 metres at 09:00, and 101 metres 36 seconds later.
+  (told, stop) = (on_300_metres(wednesday()), each(100, 101))
+  too_soon = "The rest of the odd side has to start after 09:00 on Wed 3 Mar, when work stopped."
+  expect resumed(told, stop, Pass { day: march(3), start: 9 * 60 }).flaw() == too_soon
+  expect resumed(told, stop, Pass { day: march(2), start: 12 * 60 }).flaw() == too_soon
+  expect resumed(told, stop, Pass { day: march(3), start: 9 * 60 + 1 }).flaw() is none
+}
+
+test "the crew are on a paved stretch until its stop, and on the rest only for its length" {
+  var draft = resumed(on_300_metres(wednesday()), 100, Pass { day: march(4), start: 8 * 60 })
+  for (day, free_from) in [(3, 9 * 60), (4, 10 * 60)] {
+    draft.plan.even = Pass { day: march(day), start: free_from }
+    expect draft.flaw() is none
+    draft.plan.even.start -= 1
+    expect draft.flaw() == "The crew would be on both sides at once."
+  }
+}
+
+test "only the rest has to reopen by midnight" {
+  rest = Pass { day: march(4), start: 18 * 60, cooling: 210 }
+  expect resumed(on_300_metres(wednesday()), 100, rest).flaw() is none
+  expect resumed(on_300_metres(wednesday()), 99, rest).flaw()
+    == "The odd side would still be closed after midnight."
+}
+
+test "a finished side's settings count for nothing, and rain doesn't move it" {
+  told = on_300_metres(wednesday())
+  draft = resumed(told, 300, Pass { day: march(3), start: 12 * 60, pause_at: 999, pause: 240 })
+  expect draft.rest(:odd) is none and draft.flaw() is none and not draft.changes(told, :odd)
+  expect odd_closures(draft, [0, 300]) == odd_closures(told, [0, 300])
+  expect days_after_rain(draft, 3, 8) == (3, 8)
 }

@@ -9,8 +9,9 @@ pub const tack_lead = 30
 // Residents are told times in steps of this many minutes.
 const rounding = 5
 
-// One pass over the road between `low` and `high`.
-pub data Stretch { side: Side, pass: Pass, low: Metres, high: Metres }
+// One pass over the road that was left between `low` and `high`. If it has a `stop`, it's paved,
+// and got just that far.
+pub data Stretch { side: Side, pass: Pass, low: Metres, high: Metres, stop: Metres? = none }
 
 pub fn Stretch.near_end(self) -> Metres {
   if @pass.direction is :up { @low } else { @high }
@@ -19,6 +20,8 @@ pub fn Stretch.near_end(self) -> Metres {
 pub fn Stretch.far_end(self) -> Metres {
   if @pass.direction is :up { @high } else { @low }
 }
+
+pub fn Stretch.end(self) -> Metres { @stop else @far_end() }
 
 // How far the crew has gone when it reaches this point. A point beyond an end counts as that end.
 fn Stretch.travelled(self, metres: Metres) -> Metres {
@@ -47,11 +50,11 @@ pub fn Stretch.closure(self, metres: Metres) -> Span {
   Span { day: @pass.day, from: tacked / step * rounding, until: cooled.ceil_div(step) * rounding }
 }
 
-// When the tack coat reaches the far end, and the crew can turn to the other side.
-pub fn Stretch.finish(self) -> Int { @arrival(@far_end()) }
+// When the tack coat reaches its end, and the crew can turn to the other side.
+pub fn Stretch.finish(self) -> Int { @arrival(@end()) }
 
 // When the last of it can be driven on again.
-pub fn Stretch.reopening(self) -> Int { @closure(@far_end()).until }
+pub fn Stretch.reopening(self) -> Int { @closure(@end()).until }
 
 // Whether the crew would be on both of these at once.
 pub fn Stretch.overlaps(self, other: Stretch) -> Bool {
@@ -64,5 +67,5 @@ pub fn Stretch.fits(self, length: Length) -> Bool {
     every metres: Metres { @closure(metres).until <= 24 * 60 }
   }
 
-  (@pass.pause == 0 or @pass.pause_at <= length) and @reopening() <= minutes_per_day
+  (@pass.pause == 0 or @pass.pause_at <= length) and @closure(@far_end()).until <= minutes_per_day
 }

@@ -33,7 +33,7 @@ export query runs(user: User, db: State, street_id: Text) -> List<Run> {
   access.check_crew(user)
   edition = db.published.get(street_id) else return []
   told = edition.schedule(db.street(street_id).length)
-  both = Side.all.map(side => run_along(db, street_id, told.stretch(side)))
+  both = Side.all.filter_map(side => told.rest(side)).map(work => run_along(db, street_id, work))
   both.sorted_by(it => (it.work.pass.day, it.work.pass.start))
 }
 

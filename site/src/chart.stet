@@ -45,14 +45,16 @@ pub view Chart(
     for index, panel in @panels key index {
       <Hours panel={panel} board={board}/>
       if outlook.published(board) is some(told) {
-        for side in Side.all if told.stretch(side) != trial.stretch(side) {
-          <Outline panel={panel} work={told.stretch(side)} length={board.length}/>
+        for side in Side.all if trial.changes(told, side) {
+          work = told.rest(side) else continue
+          <Outline panel={panel} work={work} length={board.length}/>
         }
       }
       for side in Side.all if trial.plan.pass(side).day == panel.day {
+        rest = trial.rest(side) else continue
         <polygon
           class="band {side.name}"
-          points={panel.band(trial.stretch(side), board.length)}
+          points={panel.band(rest, board.length)}
           on.pointerdown={
             start = F64(trial.plan.pass(side).start)
             @drag = Drag { side, start, minute_width: panel.minute_width() }

@@ -19,7 +19,7 @@ const panel_gap = 30.0
 pub data Panel { day: Date, from: Int, until: Int, left: F64, right: F64 }
 
 pub fn panels(trial: Schedule, windows: [Span]) -> List<Panel> {
-  days = trial.plan.days()
+  days = trial.days()
   room = (right - left + panel_gap) / F64(days.size)
   List.filled_by(days.size, index => {
     (from, until) = hours_to_show(days[index], trial, windows)
@@ -32,7 +32,7 @@ pub fn panels(trial: Schedule, windows: [Span]) -> List<Panel> {
 fn hours_to_show(day: Date, trial: Schedule, windows: [Span]) -> (Int, Int) {
   var from = 6 * 60, until = 20 * 60
   for side in Side.all {
-    work = trial.stretch(side)
+    work = trial.rest(side) else continue
     if work.pass.day == day {
       (from, until) = (min(from, work.pass.start), max(until, work.reopening()))
     }

@@ -156,7 +156,7 @@ view PlannerScreen(id: Text) at "/streets/{id}/plan" in StreetLayout {
   }
   if @is_raining {
     <RainDialog
-      trial={@settings}
+      trial={@trial}
       today={@board.now.day}
       on.shift={@draft.set(value)}
       on.close={@is_raining = false}

@@ -24,7 +24,7 @@ pub view PublishDialog(board: Board, on.close) {
     >
       <dl class="facts">
         for side in Side.all {
-          work = @draft.stretch(side)
+          work = @draft.rest(side) else continue
           <dt>{side.title}</dt>
           <dd>
             "{long_day(work.pass.day)}, "

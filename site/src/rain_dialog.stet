@@ -3,9 +3,10 @@ import calls
 import time { Date }
 import ../../share/clock { long_day }
 import ../../share/plan { Plan }
+import ../../share/schedule { Schedule }
 import ./layout { Field, FormButtons, Modal }
 
-pub view RainDialog(trial: Plan, today: Date, on.shift: Plan, on.close) {
+pub view RainDialog(trial: Schedule, today: Date, on.shift: Plan, on.close) {
   var lost = trial.days().last_where(day => day <= today) else trial.days()[0]
 
   fn shift(resume: Date) {

@@ -1,0 +1,39 @@
+// What the crew have recorded of a street as paved.
+import ./plan { Pass, Plan }
+import ./street { Metres, Side }
+
+// A pass as it was published, and the point at which it ended.
+pub data Paved { pass: Pass, stop: Metres }
+
+// A pass begins at an end of the street or at an earlier stop, so all that's behind it is paved.
+pub fn Paved.has(self, metres: Metres) -> Bool {
+  if @pass.direction is :up { metres <= @stop } else { metres >= @stop }
+}
+
+// Each side's are in the order that they were worked.
+pub data Paving { odd: List<Paved> = [], even: List<Paved> = [] }
+
+pub fn Paving.along(self, side: Side) -> [Paved] {
+  match side {
+    :odd => @odd
+    :even => @even
+  }
+}
+
+// How far each side got, if that's been recorded since the last plan. These can still be undone.
+pub data Stops { odd: Metres? = none, even: Metres? = none }
+
+pub fn Stops.along(self, side: Side) -> Metres? {
+  match side {
+    :odd => @odd
+    :even => @even
+  }
+}
+
+// What's paved once the crew, working to `plan`, have made these stops.
+pub fn Paving.after(self, plan: Plan, stops: Stops) -> Paving {
+  var paving = copy self
+  if stops.odd is some(stop) { paving.odd.push(Paved { pass: plan.odd, stop }) }
+  if stops.even is some(stop) { paving.even.push(Paved { pass: plan.even, stop }) }
+  paving
+}
