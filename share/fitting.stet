@@ -89,7 +89,7 @@ fn cost(trial: Schedule, work: Stretch, current: Stretch, needs: [Need]) -> (Int
 fn variations(current: Schedule, side: Side, needs: [Need]) -> List<Pass> {
   pass = current.plan.pass(side)
   same_day = needs.filter(
-    it => it.spot.side == side and it.window.day == pass.day and not current.is_paved(it.spot)
+    it => it.spot.side == side and it.window.day == pass.day and not current.paving.has(it.spot)
   )
   var found = List<Pass>()
   for direction in Direction.all {
@@ -110,7 +110,7 @@ fn with_pauses(current: Schedule, pass: Pass, needs: [Need]) -> List<Pass> {
   for need in needs[..min(needs.size, max_pause_points)] {
     step_back = if pass.direction is :up { -5 } else { 5 }
     pause_at = Metres.of(need.spot.metres + step_back) else continue
-    if current.is_paved(Spot { ..need.spot, metres: pause_at }) { continue }
+    if current.paving.has(Spot { ..need.spot, metres: pause_at }) { continue }
     for pause in pause_lengths {
       found.push(Pass { ..pass, pause_at, pause: max(pause, pass.pause) })
     }

@@ -1,6 +1,7 @@
 // What the crew have recorded of a street as paved.
+import json { Json }
 import ./plan { Pass, Plan }
-import ./street { Metres, Side }
+import ./street { Metres, Side, Spot }
 
 // A pass as it was published, and the point at which it ended.
 pub data Paved { pass: Pass, stop: Metres }
@@ -20,8 +21,11 @@ pub fn Paving.along(self, side: Side) -> [Paved] {
   }
 }
 
+pub fn Paving.has(self, spot: Spot) -> Bool { @along(spot.side).any(it => it.has(spot.metres)) }
+
 // How far each side got, if that's been recorded since the last plan. These can still be undone.
 pub data Stops { odd: Metres? = none, even: Metres? = none }
+pub Stops is Json
 
 pub fn Stops.along(self, side: Side) -> Metres? {
   match side {

@@ -2,17 +2,21 @@
 import json { Json }
 import time { Date }
 import ./clock
+import ./paving { Paving }
 import ./plan { Plan }
 import ./schedule { Schedule }
 import ./street { Length, Side }
 
 pub type Note = Text where it.char_count() <= 300, "Keep it to 300 characters."
 
-// A plan that residents have been told. A street's editions are numbered from 1.
-pub data Edition { number: Int, plan: Plan, note: Note }
+// A plan that residents have been told. A street's editions are numbered from 1. `paving`
+// has the stops that were made before this one, which are permanent.
+pub data Edition { number: Int, plan: Plan, note: Note, paving: Paving = Paving {} }
 pub Edition is Json
 
-pub fn Edition.schedule(self, length: Length) -> Schedule { Schedule { length, plan: @plan } }
+pub fn Edition.schedule(self, length: Length) -> Schedule {
+  Schedule { length, plan: @plan, paving: @paving }
+}
 
 // Returns why `draft` can't take the place of `published`, promises aside, or none if it can.
 pub fn obstacle(draft: Schedule, published: Schedule?, today: Date) -> Text? {

@@ -53,8 +53,6 @@ pub fn Schedule.stretch_at(self, spot: Spot) -> Stretch {
   @stretch(spot.side, paved.find_where(it => it.has(metres)) else paved.size)
 }
 
-pub fn Schedule.is_paved(self, spot: Spot) -> Bool { @stretch_at(spot).stop is not none }
-
 // Whether this plans a side's rest differently from the schedule that residents were `told`.
 pub fn Schedule.changes(self, told: read Schedule?, side: Side) -> Bool {
   @rest(side) is some(left) and told?.rest(side) != left

@@ -1,5 +1,5 @@
 // When the crew reaches each point of a stretch of road, and when that's open again.
-import ./clock { Span, minutes_per_day }
+import ./clock { LocalTime, Span, minutes_per_day }
 import ./plan { Pass }
 import ./street { Length, Metres, Side }
 
@@ -41,6 +41,18 @@ fn Stretch.arrival_tick(self, metres: Metres) -> Int {
 
 // The minute in which the tack coat reaches this point.
 pub fn Stretch.arrival(self, metres: Metres) -> Int { @arrival_tick(metres) / @pass.pace }
+
+// Whether the tack coat is due to have reached this point.
+pub fn Stretch.has_reached(self, stop: Metres, now: LocalTime) -> Bool {
+  // So no household is told that it's paved before its closure has begun.
+  claim every metres: Metres {
+    if result and (if @pass.direction is :up { metres <= stop } else { metres >= stop }) {
+      (@pass.day, @closure(metres).from) <= (now.day, now.minute)
+    }
+  }
+
+  @pass.day < now.day or (@pass.day == now.day and @arrival_tick(stop) <= now.minute * @pass.pace)
+}
 
 // When a driveway at this point is closed. It's rounded outward, so it errs on the safe side.
 pub fn Stretch.closure(self, metres: Metres) -> Span {

@@ -56,7 +56,7 @@ const not_for_the_foreman = """
   /_calls/* except /_calls/account/* /_calls/reset/* /_calls/session /_calls/sign_out
   /_calls/streets/list /_calls/streets/one /_calls/sheet/runs /_calls/knocks/list
   /_calls/knocks/record /_calls/home/mine /_calls/home/leave /_calls/requests/mine
-  /_calls/withdrawals/unseen
+  /_calls/withdrawals/unseen /_calls/stops/*
   """
 
 // This is called for each of two users, on one server. If the test can't make an export work, it
@@ -75,7 +75,7 @@ fn set_up_users(name: Str) -> Customer {
       "/_calls/people/*", "/_calls/streets/*", "/_calls/doors/*", "/_calls/plans/*",
       "/_calls/sheet/*", "/_calls/knocks/list", "/_calls/knocks/record", "/_calls/sample/*",
       "/_calls/promises/*", "/_calls/requests/on_street", "/_calls/withdrawals/list",
-      "/_calls/withdrawals/record",
+      "/_calls/withdrawals/record", "/_calls/stops/*",
     ],
     refused: [
       (signed_out, "/_calls/account/my_name"),

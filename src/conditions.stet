@@ -86,6 +86,39 @@ fn plans_are_in_place(before: State, after: State) -> Bool {
   })
 }
 
+// ## Stops
+
+// The stops also go when a plan is published, and `paving_stays` says what becomes of them.
+fn stops_stand_apart(before: State, after: State, is_crew: Bool) -> Bool {
+  is_apart = leaves_works_alone(before, after)
+    and after.knocks.all_changes(before.knocks, (_, _, _) => false)
+  after.stops.all_changes(before.stops, (id, _, _) => {
+    is_crew
+      and after.published.has(id)
+      and (is_apart or after.published.get(id)?.number != before.published.get(id)?.number)
+  })
+}
+
+fn paving_stays(before: State, after: State) -> Bool {
+  after.published.all_changes(before.published, (id, _, now) => {
+    now?.paving == before.paving_on(id) and not after.stops.has(id)
+  })
+}
+
+fn paved_doors_are_left_alone(before: State, after: State) -> Bool {
+  after.published.all_changes(before.published, (street_id, _, _) => {
+    door_ids = after.doors.all_with_key(it => it.street, street_id).keys()
+    door_ids.all(id => is_left_alone_if_paved(before, after, id))
+  })
+}
+
+fn is_left_alone_if_paved(before: State, after: State, door_id: Str) -> Bool {
+  not before.is_paved(door_id)
+    or (after.is_paved(door_id)
+      and after.closure_at(door_id) == before.closure_at(door_id)
+      and after.knocks.get(door_id) == before.knocks.get(door_id))
+}
+
 // ## Requests and promises
 
 fn requests_stay_as_asked(before: State, after: State) -> Bool {

@@ -12,7 +12,7 @@ import ./plans { odd_side_on }
 
 with scenarios
 
-fn to_knock(lane: Lane) -> List<Text> {
+pub fn to_knock(lane: Lane) -> List<Text> {
   all = lane.cora.send(Server.knocks.list(lane.id))
   all.filter(it => it.news.outcome is :to_knock).map(it => Text(it.door.number))
 }

@@ -50,6 +50,18 @@ pub fn State.closure_at(self, door_id: Str) -> Span? {
   edition.schedule((try @streets.get(door.street_id)).length).closure(door.spot)
 }
 
+pub fn State.stops_on(self, street_id: Str) -> Stops { @stops.get(street_id) else Stops {} }
+
+// All that's recorded as paved on a street, including by stops that can still be undone.
+pub fn State.paving_on(self, street_id: Str) -> Paving {
+  edition = @published.get(street_id) else return Paving {}
+  edition.paving.after(edition.plan, @stops_on(street_id))
+}
+
+pub fn State.is_paved(self, door_id: Str) -> Bool {
+  @doors.get(door_id) is some(door) and @paving_on(door.street_id).has(door.spot)
+}
+
 pub fn State.news_for(self, door_id: Str) -> News? {
   claim if @knocks.row(door_id) is some(listed) and @closure_at(door_id) is some(now) {
     result == News { door_id, was: listed.was, now, outcome: listed.outcome }

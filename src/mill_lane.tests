@@ -5,12 +5,15 @@ import server/scenarios { TestClient }
 import ../share/clock { at, march }
 import ../share/plan { Plan }
 import ../share/request { Answer, Ask }
+import ../share/stopping { Reach, Standing }
+import ../share/street { Side }
 import ./account { joined, signed_in }
 import ./doors { ListedDoor }
 import ./home { Home }
 import ./plans { Board, Proposal }
 import ./promises
 import ./requests { FullRequest }
+import ./stops
 import ./streets
 
 // Cora is its coordinator.
@@ -52,13 +55,27 @@ pub fn Lane.save_draft(self, draft: Plan) {
 // The call that publishes the draft as it is now.
 pub fn Lane.publishing(self) -> ExportCall<()> {
   board = @board()
-  proposal = Proposal { draft: board.draft, replaces: board.published?.number }
+  proposal = Proposal { draft: board.draft, replaces: board.published?.number, stops: board.stops }
   Server.plans.publish(@id, Seen.of(proposal), "")
 }
 
 pub fn Lane.publish(self, draft: Plan) {
   @save_draft(draft)
   @cora.send(@publishing())
+}
+
+fn Lane.standing(self) -> Seen<Standing> {
+  board = @board()
+  Seen.of(Standing { edition: board.published?.number, stops: board.stops })
+}
+
+// The calls that record and undo a stop, from a screen that's up to date now.
+pub fn Lane.stopping(self, side: Side, reach: Reach) -> ExportCall<()> {
+  Server.stops.record(@id, @standing(), side, reach)
+}
+
+pub fn Lane.undoing(self, side: Side) -> ExportCall<()> {
+  Server.stops.undo(@id, @standing(), side)
 }
 
 pub fn carer_visit(day: Int, from: Str, until: Str) -> Ask {

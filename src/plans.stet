@@ -2,6 +2,7 @@
 import calls { Edit, Seen }
 import server/backend { Now, Staff, Tx }
 import ../share/clock { LocalTime }
+import ../share/paving { Stops }
 import ../share/plan { Plan }
 import ../share/publishing { Edition, Note }
 import ../share/street { DoorDetails, Length }
@@ -19,11 +20,12 @@ pub data Board {
   to_tell_count: Int,            // The withdrawals that their households haven't heard of.
   draft: Plan,
   published: Edition?,
+  stops: Stops,
   now: LocalTime,
 }
 
 // What a coordinator is looking at when she publishes. `replaces` is an edition's number.
-pub data Proposal { draft: Plan, replaces: Int? }
+pub data Proposal { draft: Plan, replaces: Int?, stops: Stops = Stops {} }
 
 // A query that takes `db` can't look at the accounts.
 export query board(_: Staff, now: Now, street_id: Text) -> Board {
@@ -44,6 +46,7 @@ export query board(_: Staff, now: Now, street_id: Text) -> Board {
       .count(it => it.notice is :to_tell),
     draft: db.draft(street_id),
     published: db.published.get(street_id),
+    stops: db.stops_on(street_id),
     now: street.local_time(now),
   }
 }
@@ -64,8 +67,8 @@ export mutation publish(
   seen: Seen<Proposal>,
   note: Note,
 ) {
-  draft = db.draft(street_id)
-  seen.check_unchanged(Proposal { draft, replaces: db.published.get(street_id)?.number })
+  (draft, replaces) = (db.draft(street_id), db.published.get(street_id)?.number)
+  seen.check_unchanged(Proposal { draft, replaces, stops: db.stops_on(street_id) })
   publish_plan(edit db, edit tx, street_id, draft, note)
 }
 
@@ -77,7 +80,15 @@ pub fn publish_plan(edit db: State, edit tx: Tx, street_id: Str, draft: Plan, no
       and edition.schedule(road.length).fits()
   }
 
+  claim if succeeds {
+    db.published.row(street_id)?.paving == (old db).paving_on(street_id)
+  }
+
   claim if succeeds { db.published.differs_only_at((old db).published, street_id) }
+  claim if succeeds {
+    db.stops.row(street_id) is none and db.stops.differs_only_at((old db).stops, street_id)
+  }
+
   claim if succeeds {
     every id: Text {
       if (old db).closure_at(id) is some(was) and db.closure_at(id) != was {
@@ -100,13 +111,15 @@ pub fn publish_plan(edit db: State, edit tx: Tx, street_id: Str, draft: Plan, no
 
   (street, previous) = (db.street(street_id), db.published.get(street_id))
   today = street.local_time(tx.now).day
-  edition = Edition { number: (previous?.number else 0) + 1, plan: draft, note }
+  paving = db.paving_on(street_id)
+  edition = Edition { number: (previous?.number else 0) + 1, plan: draft, note, paving }
   told = previous.map(it => it.schedule(street.length))
   if publishing.obstacle(edition.schedule(street.length), told, today) is some(obstacle) {
     fail calls.invalid(obstacle)
   }
 
   db.published.put(street_id, edition)
+  db.stops.remove(street_id)
   promises.check_kept(db, db.requests_on(street_id))
   door_ids = db.doors.all_with_key(it => it.street, street_id).keys()
   for done, door_id in door_ids {

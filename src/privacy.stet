@@ -7,6 +7,8 @@ import server/private_rows { Private }
 import ../share/knock { News, Outcome }
 import ../share/plan { Plan }
 import ../share/request { Ask }
+import ../share/stopping { Reach, Standing }
+import ../share/street { Side }
 import ./account
 import ./home { Home }
 import ./knocks { ListedKnock }
@@ -15,6 +17,7 @@ import ./requests { FullRequest }
 import ./roles { Role }
 import ./sheet { Run }
 import ./state { Reasons, Request, State }
+import ./stops
 import ./streets { ListedStreet }
 import ./withdrawals { Withdrawal }
 
@@ -39,6 +42,8 @@ pub type Mutation =
   | record(seen: Seen<News>, outcome: Outcome)
   | acknowledge(seen: Seen<News>)
   | see_withdrawal(seen: Seen<Withdrawal>)
+  | stop(now: Now, street_id: Text, seen: Seen<Standing>, side: Side, reach: Reach)
+  | undo_stop(street_id: Text, seen: Seen<Standing>, side: Side)
 
 type Shown =
   | name(Text)
@@ -73,6 +78,8 @@ fn make(edit db: State, edit tx: Tx, user: User, call: Mutation) -> Text? {
     :record(seen, outcome) => knocks.record(user, edit db, seen, outcome)
     :acknowledge(seen) => knocks.acknowledge(user, edit db, seen)
     :see_withdrawal(seen) => withdrawals.acknowledge(user, edit db, seen)
+    :stop(now, id, seen, side, reach) => stops.record(user, edit db, now, id, seen, side, reach)
+    :undo_stop(id, seen, side) => stops.undo(user, edit db, id, seen, side)
   }
 
   none
@@ -177,6 +184,7 @@ spec fn differ_only_in(secret: Secret, one: State, other: State) -> Bool {
     streets: roads,
     drafts,
     published,
+    stops: stopped,
     doors,
     codes,
     knocks: listed,
@@ -189,6 +197,7 @@ spec fn differ_only_in(secret: Secret, one: State, other: State) -> Bool {
       and homes.row(id) == other.homes.row(id)
       and roads.row(id) == other.streets.row(id)
       and published.row(id) == other.published.row(id)
+      and stopped.row(id) == other.stops.row(id)
       and doors.row(id) == other.doors.row(id)
       and listed.row(id) == other.knocks.row(id)
       and asked.row(id) == other.requests.row(id)

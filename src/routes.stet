@@ -15,6 +15,7 @@ import ./reset
 import ./sample
 import ./sheet
 import ./state { database }
+import ./stops
 import ./streets
 import ./withdrawals
 
@@ -38,6 +39,7 @@ pub fn add(edit router: backend.Router) {
   reset.add_routes(edit router)
   sample.add_routes(edit router)
   sheet.add_routes(edit router)
+  stops.add_routes(edit router)
   streets.add_routes(edit router)
   withdrawals.add_routes(edit router)
   backend.add_sign_out(edit router, database)

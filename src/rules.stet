@@ -44,6 +44,22 @@ pub State is saved_state.Stored {
     )
     proved require kept_works
 
+    kept_stops = tx.keeps_rule(
+      "only the crew record or undo a stop, and that changes nobody's times",
+      stops_stand_apart(before, after, is_crew),
+    )
+    proved require kept_stops
+
+    kept_paving =
+      tx.keeps_rule("a plan makes the stops before it permanent", paving_stays(before, after))
+    proved require kept_paving
+
+    kept_paved_doors = tx.keeps_rule(
+      "no plan changes a paved door's times, or lists it",
+      paved_doors_are_left_alone(before, after),
+    )
+    proved require kept_paved_doors
+
     kept_requests = tx.keeps_rule(
       "anyone else can only ask, cancel and see a withdrawal, for their own household",
       is_coordinator or only_asks_or_cancels(before, after, home),

@@ -3,6 +3,7 @@
 import calls { Edit, Seen }
 import server/scenarios { TestClient, anonymous, wait }
 import server/two_worlds
+import ../share/clock { march }
 import ../share/plan { wednesday }
 import ../share/request { Ask }
 import ./account { joined }
@@ -19,12 +20,14 @@ import ./withdrawals { Withdrawal }
 
 with scenarios
 
-// Returns the lane, Ann and her neighbour Bo. The odd side has been moved once, to the 4th, so
-// every screen has something on it.
+// Returns the lane, Ann and her neighbour Bo. The odd side has been moved once, to the 4th, and the
+// even side is being paved, so every screen has something on it.
 fn busy_lane() -> (Lane, TestClient, TestClient) {
   lane = mill_lane()
   lane.publish(wednesday())
-  lane.publish(odd_side_on(4))
+  var moved = odd_side_on(4)
+  (moved.even.day, moved.even.start) = (march(1), 8 * 60)
+  lane.publish(moved)
   (ann, bo) = (lane.resident("ann", "1"), lane.resident("bo", "3"))
   _ = ask_for(bo, 5, "10:00", "11:00")
   (lane, ann, bo)
@@ -44,6 +47,8 @@ pub fn try_writes(lane: Lane, outsiders: [TestClient]) {
     _ = outsider.post_call(Server.doors.change_code(Seen.of(door)))
     _ = outsider.post_call(Server.doors.new_occupants(Seen.of(door)))
     _ = outsider.post_call(Server.home.open(door.code))
+    _ = outsider.post_call(lane.stopping(:even, :metres(250)))
+    _ = outsider.post_call(lane.undoing(:even))
   }
 }
 
@@ -60,7 +65,7 @@ test "a draft changes nothing that residents or the foreman are told" {
   set_time_limit(5m)
   two_worlds.run(play, worlds => {
     ((lane, _, bo), (fred, _)) = (busy_lane(), invited("fred", :foreman))
-    change = Server.plans.save_draft(lane.id, Edit.of(odd_side_on(4), odd_side_on(5)))
+    change = Server.plans.save_draft(lane.id, Edit.of(lane.board().draft, odd_side_on(5)))
     _ = worlds.secretly(owner: lane.cora, outsiders: [bo, fred], () => lane.cora.post_call(change))
     _ = ask_for(bo, 5, "11:00", "12:00")
     try_writes(lane, [bo, fred])

@@ -14,6 +14,7 @@ import server/saved_state
 import server/store
 import ../share/clock { LocalTime, Span }
 import ../share/knock { News, Outcome }
+import ../share/paving { Paving, Stops }
 import ../share/plan { Plan }
 import ../share/publishing { Edition }
 import ../share/request { Purpose, Remark, Reply, Status }
@@ -124,6 +125,7 @@ pub type State {
   pub streets: store.Table<Text, Street> = store.Table(),
   pub drafts: store.Table<Text, Plan> = store.Table(),
   pub published: store.Table<Text, Edition> = store.Table(),
+  pub stops: store.Table<Text, Stops> = store.Table(),  // Since its plan was published.
 
   // These are by door id.
   pub doors: store.Table<Text, Door, store.InMemory, DoorIndexes> = store.Table(),

@@ -1,6 +1,7 @@
 // These tests break each rule on purpose. The mutations never do, so nothing else would notice if a
 // rule were weakened or removed.
 import ../share/clock { march, span }
+import ../share/paving { Paved }
 import ../share/plan { Cooling, Pass, wednesday }
 import ../share/request { Answer }
 import ../share/street { Metres }
@@ -418,4 +419,57 @@ test "a published plan pauses on its street, ends by midnight, and is never take
   expect is_allowed("cora", db => db.published.put("mill", edition))
     == (pause_at <= 300 and pause == 30)
   expect not is_allowed("cora", db => db.published.remove("mill"))
+}
+
+fn stop_at(edit db: State, metres: Metres) { db.stops.put("mill", Stops { odd: metres }) }
+
+test "only the crew record or undo a stop, on a published street, and not in passing" {
+  user = each("ann", "fred", "cora")
+  var stopped = mill_lane()
+  stop_at(edit stopped, 50)
+  expect is_allowed(user, db => stop_at(edit db, 50)) == (user != "ann")
+  expect is_allowed_on(stopped, user, db => db.stops.remove("mill")) == (user != "ann")
+  expect not is_allowed(user, db => db.stops.put("other", Stops { odd: 50 }))
+  expect not is_allowed(user, db => {
+    stop_at(edit db, 50)
+    tick(edit db, :to_knock)
+  })
+}
+
+// The odd side stopped at 40 metres, short of Ann's door, and a plan doesn't change her times.
+test "a plan takes in the stops before it as they were, and no later plan drops them" {
+  var before = mill_lane()
+  stop_at(edit before, 40)
+  var edition = Edition { number: 2, plan: wednesday(), note: "" }
+  edition.plan.odd.start = 8 * 60 + 24
+  (stop, cooling, is_cleared) = (each(39, 40), each(120, 90), each(false, true))
+  edition.paving.odd.push(Paved { pass: Pass { ..wednesday().odd, cooling }, stop })
+  allowed = is_allowed_on(before, "cora", db => {
+    db.published.put("mill", edition)
+    if is_cleared { db.stops.remove("mill") }
+  })
+
+  expect allowed == (stop == 40 and cooling == 120 and is_cleared)
+
+  before.stops.remove("mill")
+  before.published.put("mill", edition)
+  forgetful = Edition { number: 3, plan: wednesday(), note: "" }
+  expect not is_allowed_on(before, "cora", db => db.published.put("mill", forgetful))
+}
+
+test "no plan changes a paved door's times, or lists it" {
+  var before = mill_lane()
+  stop_at(edit before, 50)
+  is_moved = each(false, true)
+  allowed = is_allowed_on(before, "cora", db => {
+    paving = db.paving_on("mill")
+    db.published.put("mill", Edition { number: 2, plan: wednesday(), note: "", paving })
+    db.stops.remove("mill")
+    if is_moved {
+      db.doors.put("one", door_at(40))
+      list_door(edit db, "one")
+    }
+  })
+
+  expect allowed != is_moved
 }

@@ -13,9 +13,9 @@ pub table Fit | title: Str {
   broken      | "Breaks a promise"
 }
 
-// How `plan` would fall on this street.
+// How `plan` would fall on this street, where it applies only to what isn't paved.
 pub fn schedule_for(plan: Plan, board: Board) -> Schedule {
-  Schedule { length: board.length, plan }
+  published(board)?.replanned(board.stops, plan) else Schedule { length: board.length, plan }
 }
 
 // What residents have been told.

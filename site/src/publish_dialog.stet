@@ -11,8 +11,11 @@ pub view PublishDialog(board: Board, on.close) {
   live draft = outlook.schedule_for(board.draft, board)
   live changed = outlook.changed_doors(@draft, board).map(door => Text(door.number))
   live offline_count = board.doors.size - board.signed_up.size
-  live decision =
-    calls.deciding_on(Proposal { draft: board.draft, replaces: board.published?.number })
+  live decision = calls.deciding_on(Proposal {
+    draft: board.draft,
+    replaces: board.published?.number,
+    stops: board.stops,
+  })
 
   <Modal title="Publish this plan?" on.close={on.close()}>
     <form

@@ -1,0 +1,55 @@
+// A street for scenes about stops, whose odd side is being paved as they start.
+import server/scenarios { TestClient, wait }
+import ../share/clock { Span, at, march, minute_of }
+import ../share/plan { Direction, Pass, Plan }
+import ../share/stopping { Reach }
+import ./account { signed_in }
+import ./doors
+import ./mill_lane { Lane, home_of }
+import ./people { invited }
+import ./streets
+
+// These are days of March.
+pub const monday = 1
+pub const tuesday = 2
+pub const wednesday = 3
+pub const thursday = 4
+
+pub const numbers: [Str] = ["5", "7", "9", "11", "8"]
+
+// Fred is the foreman. The households are in the order of `numbers`.
+pub data Storm { lane: Lane, fred: TestClient, homes: List<TestClient> }
+
+pub fn pass_from(day: Int, start: Str, direction: Direction = :up) -> Pass {
+  Pass { day: march(day), start: minute_of(at(start)), direction, pace: 120 }
+}
+
+// It's Monday at 10:15. The odd doors close at 09:00, 10:00, 11:00 and 12:00, for 2 h 30 min each.
+pub fn storm_street(even: Pass = pass_from(wednesday, "08:00")) -> Storm {
+  cora = signed_in("admin")
+  lane = Lane { cora, id: cora.send(Server.streets.add("Storm Street", 600, "UTC")) }
+  cora.send(Server.doors.add(lane.id, "5, 120\n7, 240\n9, 360\n11, 480\n8, 240"))
+  homes = numbers.map(number => lane.resident("door{number}", number))
+  (fred, _) = invited("fred", :foreman)
+  lane.publish(Plan { odd: pass_from(monday, "08:00"), even })
+  wait_until(monday, "10:15")
+  Storm { lane, fred, homes }
+}
+
+pub fn wait_until(day: Int, time: Str) {
+  wait(march(day).start_of_day() + 1m * minute_of(at(time)) - Clock.now())
+}
+
+// The draft that a Rain day from Monday to Tuesday gives.
+pub fn a_day_later() -> Plan {
+  Plan { odd: pass_from(tuesday, "08:00"), even: pass_from(thursday, "08:00") }
+}
+
+pub fn Storm.home(self, number: Str) -> TestClient {
+  @homes[numbers.find(number) else panic("no such door")]
+}
+
+pub fn Storm.stop(self, reach: Reach) { @fred.send(@lane.stopping(:odd, reach)) }
+
+// What each household is told.
+pub fn Storm.closures(self) -> List<Span> { @homes.filter_map(it => home_of(it).closure) }
