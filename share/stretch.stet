@@ -23,6 +23,13 @@ pub fn Stretch.far_end(self) -> Metres {
 
 pub fn Stretch.end(self) -> Metres { @stop else @far_end() }
 
+// Whether the crew pause before they get to its end.
+pub fn Stretch.has_pause(self) -> Bool {
+  @pass.pause > 0 and @travelled(@pass.pause_at) < @travelled(@end())
+}
+
+pub fn Stretch.extent(self) -> Text { "{@near_end()} m to {@end()} m" }
+
 // How far the crew has gone when it reaches this point. A point beyond an end counts as that end.
 fn Stretch.travelled(self, metres: Metres) -> Metres {
   match @pass.direction {

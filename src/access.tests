@@ -54,7 +54,7 @@ const only_for_admins = """
 
 const not_for_the_foreman = """
   /_calls/* except /_calls/account/* /_calls/reset/* /_calls/session /_calls/sign_out
-  /_calls/streets/list /_calls/streets/one /_calls/sheet/runs /_calls/knocks/list
+  /_calls/streets/list /_calls/streets/one /_calls/sheet/on_street /_calls/knocks/list
   /_calls/knocks/record /_calls/home/mine /_calls/home/leave /_calls/requests/mine
   /_calls/withdrawals/unseen /_calls/stops/*
   """

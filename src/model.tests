@@ -206,7 +206,7 @@ fn Twin.compare(self, lane: Lane) {
   expect mine.closure == @model.closure()
   expect mine.news.map(it => (it.was, it.outcome)) == @model.news
 
-  lines = lane.cora.send(Server.sheet.runs(lane.id)).flat_map(run => run.lines)
+  lines = lane.cora.send(Server.sheet.on_street(lane.id)).runs.flat_map(run => run.lines)
   expect lines.filter(it => it.number == @number).map(it => it.closure) == [@model.closure()]
 
   listed = lane.cora.send(Server.knocks.list(lane.id))

@@ -15,7 +15,7 @@ import ./knocks { ListedKnock }
 import ./plans
 import ./requests { FullRequest }
 import ./roles { Role }
-import ./sheet { Run }
+import ./sheet { Sheet }
 import ./state { Reasons, Request, State }
 import ./stops
 import ./streets { ListedStreet }
@@ -52,7 +52,7 @@ type Shown =
   | withdrawals(List<Withdrawal>)
   | streets(List<ListedStreet>)
   | street(ListedStreet)
-  | runs(List<Run>)
+  | sheet(Sheet)
   | knocks(List<ListedKnock>)
 
 fn show(db: State, user: User, call: Query) -> Shown {
@@ -63,7 +63,7 @@ fn show(db: State, user: User, call: Query) -> Shown {
     :my_withdrawals => :withdrawals(withdrawals.unseen(user, db))
     :all_streets => :streets(streets.list(user, db))
     :street(id) => :street(streets.one(user, db, id))
-    :sheet(street_id) => :runs(sheet.runs(user, db, street_id))
+    :sheet(street_id) => :sheet(sheet.on_street(user, db, street_id))
     :knocks(street_id) => :knocks(knocks.list(user, db, street_id))
   }
 }

@@ -1,13 +1,14 @@
 import calls { Seen }
 import test_tabs { css }
 import server/scenarios
-import ../share/plan { wednesday }
+import ../share/plan { Pass, Plan, wednesday }
 import ./doors
 import ./main { play }
 import ./mill_lane { ask_for, mill_lane }
 import ./people { invited }
 import ./plans { odd_side_on }
 import ./requests
+import ./storm_street { a_day_later, pass_from, storm_street, tuesday, wait_until }
 
 with scenarios
 
@@ -39,7 +40,7 @@ test "the foreman gets the published times in working order, and no reasons" wit
 
     fred.visit("/streets/{lane.id}/plan")
     expect fred.is_visible("Back to the start")
-    expect ann.send(Server.sheet.runs(lane.id)) fails e and e.kind is :forbidden
+    expect ann.send(Server.sheet.on_street(lane.id)) fails e and e.kind is :forbidden
   })
 }
 
@@ -53,5 +54,54 @@ test "the sheet has every door of the fullest street" with test_tabs {
       and e.message == "A street can have up to 400 doors."
     lane.publish(wednesday())
     expect lane.cora.open_tab("/streets/{lane.id}/sheet").count(css("td.door")) == 400
+  })
+}
+
+test "the sheet has a run for each stretch, in the order worked" with test_tabs {
+  play(() => {
+    storm = storm_street()
+    lane = storm.lane
+    storm.stop(:door("7"))
+    fred = storm.fred.open_tab("/streets/{lane.id}/sheet")
+    expect fred.texts(css(".run hgroup p"))[..2] == [
+      "From 0 m to 240 m. Start at 08:00 from the low numbers, at 120 m an hour. Allow 2 h to cool.",
+      "From 240 m to 600 m. This needs a new plan, and keeps these times until it has one.",
+    ]
+    expect fred.texts(css(".run:nth-child(2) td.closed")) == ["11:00–13:30", "12:00–14:30"]
+
+    lane.publish(a_day_later())
+    fred.reload()
+    expect fred.texts(css(".run h2")) == [
+      "Odd side, Monday 1 March Paved",
+      "Odd side, Tuesday 2 March",
+      "Even side, Thursday 4 March",
+    ]
+    expect [1, 2, 3].map(place => fred.texts(css(".run:nth-child({place}) td.door")).join(" "))
+      == ["5 7", "9 11", "8"]
+    expect fred.texts(css("td.closed"))[..4]
+      == ["09:00–11:30", "10:00–12:30", "09:00–11:30", "10:00–12:30"]
+
+    // The crew never reach the first pause, and the second is on paved road.
+    odd = Pass { ..pass_from(tuesday, "08:00", :down), pause_at: 400, pause: 30 }
+    lane.publish(Plan { ..a_day_later(), odd })
+    wait_until(tuesday, "09:15")
+    storm.stop(:door("11"))
+    lane.publish(Plan { ..a_day_later(), odd: Pass { ..pass_from(5, "08:00"), pause: 30 } })
+    fred.reload()
+    expect fred.texts(css("td.door")) == ["5", "7", "11", "8", "9"]
+    orders = fred.texts(css(".run hgroup p"))
+    expect orders[1].starts_with("From 600 m to 480 m. Start at 08:00 from the high numbers")
+    expect orders[3].starts_with("From 240 m to 480 m.") and not orders.join("").contains("Pause")
+  })
+}
+
+test "the list of streets gives a finished side's own day, whatever the draft said" with test_tabs {
+  play(() => {
+    storm = storm_street()
+    wait_until(1, "13:00")
+    storm.stop(:finished)
+    storm.lane.publish(a_day_later())
+    expect storm.fred.open_tab("/streets").texts(css(".streets .swatch"))
+      == ["Odd side Mon 1 Mar", "Even side Thu 4 Mar"]
   })
 }

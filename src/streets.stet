@@ -2,7 +2,8 @@
 import calls { Edit }
 import tzdata
 import server/backend { Staff, Tx, User }
-import ../share/plan { Plan, first_draft }
+import ../share/plan { first_draft }
+import ../share/schedule { Schedule }
 import ../share/street { Length, StreetName }
 import ./access
 import ./state { State, Street }
@@ -15,7 +16,7 @@ pub data ListedStreet {
   door_count: Int,
   waiting_count: Int,
   knock_count: Int,
-  published: Plan?,
+  published: Schedule?,
 }
 
 fn details_of(street: Street) -> StreetDetails {
@@ -31,7 +32,7 @@ fn listed(db: State, id: Str, street: Street) -> ListedStreet {
     door_count: door_ids.size,
     waiting_count: db.requests_on(id).count(it => it.status is :waiting),
     knock_count: door_ids.count(door_id => db.knocks.get(door_id)?.outcome == :to_knock),
-    published: db.published.get(id)?.plan,
+    published: db.published.get(id).map(it => it.schedule(street.length)),
   }
 }
 

@@ -3,28 +3,34 @@ import fields
 import extra/data_table { column }
 import ../../share/clock { clock_time, length_of_time, long_day }
 import ../../share/request { Status }
-import ../../share/street { max_doors }
+import ../../share/street { Length, max_doors }
 import ../../share/stretch { Stretch }
 import ../../src/sheet { Run, Line }
+import ../../src/streets
 import ./street_layout { StreetLayout }
 
 data LineRow { number: Text, closed: Text }
 LineRow is fields.Fields
 
 view SheetScreen(id: Text) at "/streets/{id}/sheet" in StreetLayout {
-  live runs = await Server.sheet.runs(id)
+  live about = await Server.streets.one(id)
+  live sheet = await Server.sheet.on_street(id)
 
-  if @runs.is_empty() {
+  if @sheet.runs.is_empty() {
     <p class="empty">"The sheet will be here once a plan has been published."</p>
   } else {
     <div class="runs">
-      for one in @runs key one.work.side { <RunTable one={one}/> }
+      for index, one in @sheet.runs key index {
+        is_held_up =
+          one.work.stop is none and @sheet.standing.stops.along(one.work.side) is not none
+        <RunTable one={one} is_held_up={is_held_up} length={@about.details.length}/>
+      }
     </div>
     <footer><button on.click={Window.print()}>"Print"</button></footer>
   }
 }
 
-view RunTable(one: Run) {
+view RunTable(one: Run, is_held_up: Bool, length: Length) {
   live columns = [
     column("number", "Door", sortable: false, cell_class: "door"),
     column("closed", "Closed", sortable: false, cell_class: "closed"),
@@ -33,18 +39,27 @@ view RunTable(one: Run) {
   live rows = one.lines.map(line => LineRow { number: line.number, closed: line.closure.hours() })
   live table =
     data_table.table(@rows, row => row.number, @columns, data_table.Query { page_size: max_doors })
+  live is_whole_side = (one.work.end() - one.work.near_end()).abs() == length
 
   <section class="run stack">
     <hgroup>
       <h2 class="swatch {one.work.side.name}">
         "{one.work.side.title}, {long_day(one.work.pass.day)}"
+        if one.work.stop is not none { " " <span class="badge success">"Paved"</span> }
       </h2>
-      <p>{orders(one.work)}</p>
+      <p>
+        if not @is_whole_side { "From {one.work.extent()}. " }
+        if is_held_up {
+          "This needs a new plan, and keeps these times until it has one."
+        } else {
+          {orders(one.work)}
+        }
+      </p>
     </hgroup>
     <data_table.Table
       table={@table}
       label={one.work.side.title}
-      empty="This side has no doors."
+      empty={if @is_whole_side { "This side has no doors." } else { "This stretch has no doors." }}
       cards={false}
     >
       view cell(row, field) {
@@ -62,7 +77,7 @@ fn orders(work: Stretch) -> Text {
   pass = work.pass
   end = if pass.direction is :up { "low" } else { "high" }
   var text = "Start at {clock_time(pass.start)} from the {end} numbers, at {pass.pace} m an hour."
-  if pass.pause > 0 {
+  if pass.pause > 0 and (work.stop is none or work.has_pause()) {
     from = clock_time(work.arrival(pass.pause_at))
     text.add(" Pause for {length_of_time(pass.pause)} at {pass.pause_at} m, from {from}.")
   }

@@ -72,9 +72,10 @@ view StreetRow(street: ListedStreet, may_plan: Bool) {
 
 view Progress(street: ListedStreet) {
   <p class="row">
-    if street.published is some(plan) {
+    if street.published is some(told) {
       for side in Side.all {
-        <span class="swatch {side.name}">"{side.title} {short_day(plan.pass(side).day)}"</span>
+        latest = told.stretches(side).last() else continue
+        <span class="swatch {side.name}">"{side.title} {short_day(latest.pass.day)}"</span>
       }
     } else {
       <span>"Nothing is published yet."</span>
