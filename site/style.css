@@ -198,6 +198,8 @@ blockquote { font: italic 1.1rem/1.4 var(--font-heading); color: inherit; overfl
 .knock strong { font: 1.25rem var(--font-heading) }
 .knock.done, .knock.done h3 { color: var(--muted-foreground) }
 /* The foreman's sheet. */
+.stops { --gap: 0.75rem 1.5rem; margin-bottom: 1.75rem }
+.stops p { margin: 0 }
 .run .badge { font-family: var(--font-sans); letter-spacing: 0; vertical-align: middle }
 .run hgroup p { min-height: 2lh }
 

@@ -1,6 +1,6 @@
 import calls { Seen }
 import test_tabs { css }
-import server/scenarios
+import server/scenarios { wait }
 import ../share/plan { Pass, Plan, wednesday }
 import ./doors
 import ./main { play }
@@ -103,5 +103,65 @@ test "the list of streets gives a finished side's own day, whatever the draft sa
     storm.lane.publish(a_day_later())
     expect storm.fred.open_tab("/streets").texts(css(".streets .swatch"))
       == ["Odd side Mon 1 Mar", "Even side Thu 4 Mar"]
+  })
+}
+
+const stop_odd_side = "Record a stop on the odd side…"
+const in_metres = "Metres from the low-numbered end"
+
+test "the foreman sees the doors on either side of a stop, records it and undoes it"
+    with test_tabs {
+  set_time_limit(2m)
+  play(() => {
+    storm = storm_street()
+    fred = storm.fred.open_tab("/streets/{storm.lane.id}/sheet")
+    fred.click(stop_odd_side)
+    fred.click("Finished")
+    expect fred.texts(css("dialog dd")) == ["11, closed Mon 1 Mar, 12:00–14:30", "None"]
+    fred.click("In metres")
+    fred.type(in_metres, "119")
+    expect fred.texts(css("dialog dd")) == ["None on this stretch", "5"]
+    fred.type(in_metres, "271")
+    fred.click("Record the stop")
+    expect fred.has_text(css("dialog[open]"), "doesn't have the tack coat there yet.")
+    fred.type(in_metres, "270")
+    fred.click("Record the stop")
+    expect fred.has_text(css(".stops"), "The odd side stopped at 270 m.")
+    expect not fred.is_visible(stop_odd_side) and fred.count(css(".run .badge")) == 1
+
+    fred.click("Undo the odd side's stop")
+    expect fred.count(css(".run")) == 2 and fred.count(css(".run .badge")) == 0
+    fred.click(stop_odd_side)
+    fred.type("The last door paved", "7")
+    expect fred.texts(css("dialog dd")) == ["7, closed Mon 1 Mar, 10:00–12:30", "9"]
+    fred.click("Record the stop")
+    expect fred.has_text(css(".stops"), "The odd side stopped at 240 m.")
+
+    storm.lane.publish(Plan { ..a_day_later(), odd: pass_from(tuesday, "08:00", :down) })
+    wait_until(tuesday, "11:00")
+    expect not fred.is_visible("Undo the odd side's stop")
+    fred.click(stop_odd_side)
+    fred.type("The last door paved", "11")
+    expect fred.texts(css("dialog dd")) == ["11, closed Tue 2 Mar, 09:00–11:30", "9"]
+    fred.click("Finished")
+    fred.click("Record the stop")
+    expect fred.has_text(css(".stops"), "The odd side is finished.")
+    expect fred.count(css(".run .badge")) == 2
+  })
+}
+
+test "a stop isn't recorded unseen against a plan that came while he was typing" with test_tabs {
+  play(() => {
+    storm = storm_street()
+    fred = storm.fred.open_tab("/streets/{storm.lane.id}/sheet")
+    fred.click(stop_odd_side)
+    fred.type("The last door paved", "7")
+    storm.lane.publish(Plan { ..a_day_later(), odd: pass_from(1, "07:30") })
+    wait(3s)
+    fred.click("Record the stop")
+    expect storm.lane.board().stops.odd is none
+    expect fred.texts(css("dialog dd"))[0] == "7, closed Mon 1 Mar, 09:30–12:00"
+    fred.click("Record the stop")
+    expect storm.lane.board().stops.odd == 240
   })
 }

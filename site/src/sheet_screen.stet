@@ -3,10 +3,11 @@ import fields
 import extra/data_table { column }
 import ../../share/clock { clock_time, length_of_time, long_day }
 import ../../share/request { Status }
-import ../../share/street { Length, max_doors }
+import ../../share/street { Length, Side, max_doors }
 import ../../share/stretch { Stretch }
 import ../../src/sheet { Run, Line }
 import ../../src/streets
+import ./stop_controls { StopControls }
 import ./street_layout { StreetLayout }
 
 data LineRow { number: Text, closed: Text }
@@ -19,6 +20,11 @@ view SheetScreen(id: Text) at "/streets/{id}/sheet" in StreetLayout {
   if @sheet.runs.is_empty() {
     <p class="empty">"The sheet will be here once a plan has been published."</p>
   } else {
+    <div class="row stops screen-only">
+      for side in Side.all {
+        <StopControls street_id={id} sheet={@sheet} side={side}/>
+      }
+    </div>
     <div class="runs">
       for index, one in @sheet.runs key index {
         is_held_up =
