@@ -6,13 +6,17 @@ import ../share/knock { News }
 import ../share/street { address }
 import ./access
 import ./roles { Role }
-import ./state { State }
+import ./state { Door, State }
+
+// A driveway is `held_up` if work has stopped short of it, and there's no new plan yet.
+pub type Stage = to_come | held_up | paved
 
 // `closure` and `note` come from the published plan.
 pub data Home {
   door_id: Text,
   address: Text,
   closure: Span?,
+  stage: Stage,
   note: Text,
   news: News?,
   now: LocalTime,
@@ -25,6 +29,9 @@ export query mine(user: User, db: State, now: Now) -> Home? {
   }
 
   claim if succeeds and result is some(shown) { shown.news == db.news_for(shown.door_id) }
+  claim if succeeds and result is some(shown) {
+    (shown.stage is :paved) == db.is_paved(shown.door_id)
+  }
 
   // Every resident who has a door is shown it.
   claim if succeeds and db.is_valid() and user.role == Role.resident.rank() {
@@ -38,10 +45,16 @@ export query mine(user: User, db: State, now: Now) -> Home? {
     door_id,
     address: address(door.number, street.name),
     closure: db.closure_at(door_id),
+    stage: stage_of(db, door_id, door),
     note: db.published.get(door.street_id)?.note else "",
     news: db.news_for(door_id),
     now: street.local_time(now),
   }
+}
+
+fn stage_of(db: State, door_id: Str, door: Door) -> Stage {
+  if db.is_paved(door_id) { return :paved }
+  if db.stops_on(door.street_id).along(door.spot.side) is none { :to_come } else { :held_up }
 }
 
 export mutation open(user: User, edit db: State, code: Text) {

@@ -7,9 +7,10 @@ import ../share/plan { Pass, Plan }
 import ./doors
 import ./knocks { to_knock }
 import ./main { play }
-import ./mill_lane { Lane, ask_for, mill_lane }
+import ./mill_lane { Lane, ask_for, home_of, mill_lane }
 import ./storm_street {
-  a_day_later, monday, numbers, pass_from, storm_street, thursday, tuesday, wait_until, wednesday,
+  Storm, a_day_later, monday, numbers, pass_from, storm_street, thursday, tuesday, wait_until,
+  wednesday,
 }
 
 with scenarios
@@ -44,6 +45,40 @@ test "a stop changes nothing, and the next plan moves just what's left" {
       span(tuesday, "09:00", "11:30"), span(tuesday, "10:00", "12:30"),
       span(thursday, "10:00", "12:30"),
     ]
+  })
+}
+
+const is_paved = "Your driveway has been paved. After this, it won't be closed again."
+const has_stopped = "Work has stopped before reaching you. New times will follow."
+
+// The doors whose pages say this.
+fn doors_reading(storm: Storm, words: Str) -> List<Text> {
+  numbers.map(it => Text(it)).filter(number => {
+    tab = storm.home(number).open_tab("/")
+    is_there = tab.is_visible(words)
+    tab.close()
+    is_there
+  })
+}
+
+test "a household reads that it's paved, or that work stopped short of it" with test_tabs {
+  set_time_limit(2m)
+  play(() => {
+    storm = storm_street()
+    storm.stop(:metres(270))
+    storm.fred.send(storm.lane.undoing(:odd))
+    for words in [has_stopped, is_paved] { expect doors_reading(storm, words).is_empty() }
+
+    storm.stop(:door("7"))
+    expect doors_reading(storm, has_stopped) == ["9", "11"]
+    expect doors_reading(storm, is_paved) == ["5", "7"]
+
+    storm.lane.publish(a_day_later())
+    expect doors_reading(storm, has_stopped).is_empty()
+    expect doors_reading(storm, "Your driveway is closed now") == ["5", "7"]
+    wait_until(monday, "11:30")
+    expect doors_reading(storm, "Your driveway is closed now") == ["7"]
+    expect doors_reading(storm, is_paved) == ["5", "7"]
   })
 }
 
@@ -203,7 +238,7 @@ test "a door that's added or corrected takes the times of its position" with tes
     var moved = copy door.details
     moved.spot.metres = 200
     _ = lane.cora.send(Server.doors.correct(door.id, Edit.of(door.details, moved)))
-    expect to_knock(lane) == ["9"]
+    expect to_knock(lane) == ["9"] and home_of(storm.home("9")).stage is :paved
 
     letters = lane.cora.open_tab("/streets/{lane.id}/letters")
     expect letters.texts(css(".letter h2"))

@@ -13,8 +13,16 @@ pub view ClosureNotice(mine: Home) {
       <p class="day">{long_day(closure.day)}</p>
       <p class="hours">{closure.hours()}</p>
       <p class="muted">
-        "That's from when the sticky tack coat reaches you until the new asphalt has cooled. If you'll need your car, move it beforehand."
+        "That's from when the sticky tack coat reaches you until the new asphalt has cooled."
+        if mine.stage is not :paved { " If you'll need your car, move it beforehand." }
       </p>
+      if mine.stage is :paved {
+        <p class="stage">"Your driveway has been paved. After this, it won't be closed again."</p>
+      } else if mine.stage is :held_up {
+        <p class="stage alert warning">
+          "Work has stopped before reaching you. New times will follow."
+        </p>
+      }
       if not mine.note.is_blank() { <blockquote>{mine.note}</blockquote> }
     } else {
       <p class="day">"No date has been set yet."</p>
