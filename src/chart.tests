@@ -3,12 +3,13 @@
 import calls { Seen }
 import test_tabs { BrowserTab, css }
 import server/scenarios
-import ../share/plan { wednesday }
+import ../share/plan { Plan, wednesday }
 import ./doors
 import ./main { play }
 import ./mill_lane { ask_for, mill_lane }
 import ./plans { odd_side_on }
 import ./requests
+import ./storm_street { a_day_later, monday, pass_from, storm_street, tuesday, wait_until }
 
 with scenarios, test_tabs
 
@@ -106,5 +107,54 @@ test "a long house number is written in full, and a name shows that it's cut" {
     )
     expect lane.open_planner().texts(css(".house"))
       == ["101a", "1", "1201", "1203", "3", "5", "The…", "2", "4", "12004"]
+  })
+}
+
+test "a paved stretch stays on its own day, and a request is judged by its own door's stretch" {
+  set_time_limit(2m)
+  play(() => {
+    storm = storm_street()
+    for number in ["7", "9"] {
+      _ = ask_for(storm.home(number), monday, "12:00", "13:00")
+      _ = ask_for(storm.home(number), tuesday, "10:00", "11:00")
+    }
+
+    storm.stop(:door("7"))
+    storm.lane.save_draft(a_day_later())
+    tab = storm.lane.open_planner()
+    expect tab.texts(css(".chart .day"))
+      == ["Monday 1 March", "Tuesday 2 March", "Thursday 4 March"]
+    expect tab.texts(css(".stroke text")) == ["7 ✕", "9", "7", "9 ✕"]
+
+    // A panel has 14 hours in 260, from x = 70 or 360. The stop is at y = 320.
+    paved = "107,500 144,320 191,320 154,500"
+    expect corners(tab, ".paved polygon") == paved
+    expect corners(tab, ".band.odd") == "397,320 453,50 499,50 444,320"
+
+    // She drags each an hour later.
+    for (x, y) in [(150.0, 400.0), (450.0, 185.0)] {
+      tab.point_at(css(".chart"), x, y)
+      tab.pointer_down()
+      tab.point_at(css(".chart"), x + 260.0 / 14.0, y)
+      tab.pointer_up()
+    }
+
+    expect tab.value("Start") == "540" and corners(tab, ".paved polygon") == paved
+  })
+}
+
+test "the chart grows wider when there are more than three days of work" {
+  play(() => {
+    storm = storm_street(even: pass_from(5, "08:00"))
+    for day in monday..=tuesday {
+      wait_until(day, "12:00")
+      storm.stop(:metres(day * 120))
+      storm.lane.publish(Plan { odd: pass_from(day + 1, "08:00"), even: pass_from(5, "08:00") })
+    }
+
+    tab = storm.lane.open_planner()
+    expect tab.count(css(".chart .day")) == 4 and tab.count(css(".paved")) == 2
+    expect tab.attribute(css(".chart"), "viewBox") == "0 0 1250 530"
+    expect corners(tab, ".band.odd") == "687,320 743,50 789,50 734,320"
   })
 }

@@ -1,4 +1,4 @@
-.chart { display: block; width: 100%; min-width: 42rem; max-width: none; user-select: none }
+.chart { display: block; width: 100%; max-width: none; user-select: none }
 text { font-size: 12px; fill: var(--muted-foreground); dominant-baseline: middle }
 text.day { font: 22px var(--font-heading); fill: var(--foreground) }
 .house { font: 15px var(--font-heading); fill: var(--side) }
@@ -17,6 +17,8 @@ text.day { font: 22px var(--font-heading); fill: var(--foreground) }
 }
 
 .band:hover { fill-opacity: 0.24 }
+.paved polygon { fill: var(--foreground); fill-opacity: 0.22; stroke: var(--side); stroke-width: 3 }
+.paved text { font-weight: 700; fill: var(--foreground) }
 polygon.outline { fill: none; stroke: var(--side); stroke-dasharray: 4 5; opacity: 0.7 }
 
 /* A stroke has its side's color while it's clear, since only that side's band can block it. */
@@ -54,4 +56,5 @@ polygon.outline { fill: none; stroke: var(--side); stroke-dasharray: 4 5; opacit
 .legend .promised { background: currentColor }
 .legend .parked { border-style: dotted }
 .legend .outline { height: 4px; border-style: dashed none none }
+.legend .done { height: 10px; background: color-mix(in srgb, var(--foreground) 22%, transparent) }
 .legend .hint { flex-basis: 100%; font: italic 0.95rem/1.4 var(--font-heading) }

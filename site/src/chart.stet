@@ -22,7 +22,9 @@ pub view Chart(
   on.grab: Side,
   on.slide: Start,
 ) {
-  live panels = chart_scale.panels(trial, shown.map(it => it.window))
+  live stretches = trial.stretches(:odd) + trial.stretches(:even)
+  live panels = chart_scale.panels(@stretches, shown.map(it => it.window))
+  live width = chart_scale.width(@panels.size)
   var drag: Drag? = none
 
   fn slide(distance: F64) {
@@ -34,16 +36,22 @@ pub view Chart(
 
   <svg
     class="chart"
-    viewBox="0 0 {chart_scale.width} {chart_scale.height}"
+    viewBox="0 0 {@width} {chart_scale.height}"
+    style.min-width="{42.0 * @width / chart_scale.usual_width}rem"
     role="group"
     aria-label="Closures and requests, by distance and time"
-    on.pointermove={slide(event.dx * chart_scale.width / event.width)}
+    on.pointermove={slide(event.dx * @width / event.width)}
     on.pointerup={@drag = none}
     on.pointercancel={@drag = none}
   >
-    <Roadside board={board}/>
+    <Roadside board={board} right={chart_scale.right(@panels.size)}/>
     for index, panel in @panels key index {
       <Hours panel={panel} board={board}/>
+      for place, work in @stretches key place {
+        if work.stop is not none and work.pass.day == panel.day {
+          <PavedBand panel={panel} work={work} length={board.length}/>
+        }
+      }
       if outlook.published(board) is some(told) {
         for side in Side.all if trial.changes(told, side) {
           work = told.rest(side) else continue
@@ -78,7 +86,7 @@ pub view Chart(
 
 // The street itself runs up the left edge, with each side's door numbers. Distances are on the
 // right.
-view Roadside(board: Board) {
+view Roadside(board: Board, right: F64) {
   <line class="road" x1="35" x2="35" y1={top} y2={bottom}/>
   for side in Side.all {
     for door in chart_scale.doors_to_label(board.doors, side, board.length) key door.number {
@@ -96,9 +104,7 @@ view Roadside(board: Board) {
   spacing = if board.length > 600 { 200 } else { 50 }
 
   for step in 0..=board.length / spacing {
-    <text x={chart_scale.right + 8.0} y={y(step * spacing, board.length)}>
-      "{step * spacing} m"
-    </text>
+    <text x={right + 8.0} y={y(step * spacing, board.length)}>"{step * spacing} m"</text>
   }
 }
 
@@ -118,6 +124,16 @@ view Hours(panel: Panel, board: Board) {
     <line class="now" x1={x} x2={x} y1={top} y2={bottom}/>
     <text x={x} y={top - 8.0} text-anchor="middle">"now"</text>
   }
+}
+
+// No draft changes this, so it can't be dragged.
+view PavedBand(panel: Panel, work: Stretch, length: Length) {
+  (minute, metres) = ((work.pass.start + work.reopening()) / 2, (work.near_end() + work.end()) / 2)
+
+  <g class="paved {work.side.name}">
+    <polygon points={panel.band(work, length)}/>
+    <text x={panel.x(minute)} y={y(metres, length)} text-anchor="middle">"Paved"</text>
+  </g>
 }
 
 // Where a band is in the published plan.
@@ -161,6 +177,7 @@ pub view Legend() {
     <li><i class="parked"></i>"Parking offered"</li>
     <li class="blocked">"✕ Blocked"</li>
     <li><i class="outline"></i>"As published"</li>
+    <li><i class="done"></i>"Paved"</li>
     <li class="hint">
       "Drag a band to move its start, or choose a stroke to answer it. Only its own side's band blocks a stroke."
     </li>

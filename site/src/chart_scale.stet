@@ -1,38 +1,42 @@
 // Where things go on the chart. Time runs to the right and distance runs up, with a panel for each
-// day of work.
+// day of work, whether that's paved or planned.
 import time { Date }
 import ../../share/clock { Span, minutes_per_day }
-import ../../share/schedule { Schedule }
 import ../../share/street { DoorDetails, Length, Side }
 import ../../share/stretch { Stretch, tack_lead }
 
-pub const width = 960.0
 pub const height = 530.0
 pub const top = 50.0
 pub const bottom = 500.0
 pub const left = 70.0
-pub const right = 910.0
 
+const right_margin = 50.0
 const panel_gap = 30.0
+
+// Three days fit in the usual width, and any more make the chart wider.
+pub const usual_width = 960.0
+const extra_day_width = 290.0
+
+pub fn width(day_count: Int) -> F64 { usual_width + extra_day_width * F64(max(day_count - 3, 0)) }
+pub fn right(day_count: Int) -> F64 { width(day_count) - right_margin }
 
 // One day, from the minute `from` to the minute `until`.
 pub data Panel { day: Date, from: Int, until: Int, left: F64, right: F64 }
 
-pub fn panels(trial: Schedule, windows: [Span]) -> List<Panel> {
-  days = trial.days()
-  room = (right - left + panel_gap) / F64(days.size)
+pub fn panels(stretches: [Stretch], windows: [Span]) -> List<Panel> {
+  days = Set.of(stretches.map(it => it.pass.day)).into_list().sorted()
+  room = (right(days.size) - left + panel_gap) / F64(days.size)
   List.filled_by(days.size, index => {
-    (from, until) = hours_to_show(days[index], trial, windows)
+    (from, until) = hours_to_show(days[index], stretches, windows)
     start = left + room * F64(index)
     Panel { day: days[index], from, until, left: start, right: start + room - panel_gap }
   })
 }
 
 // A working day is always shown, so that the scale seldom moves while a plan is being adjusted.
-fn hours_to_show(day: Date, trial: Schedule, windows: [Span]) -> (Int, Int) {
+fn hours_to_show(day: Date, stretches: [Stretch], windows: [Span]) -> (Int, Int) {
   var from = 6 * 60, until = 20 * 60
-  for side in Side.all {
-    work = trial.rest(side) else continue
+  for work in stretches {
     if work.pass.day == day {
       (from, until) = (min(from, work.pass.start), max(until, work.reopening()))
     }
@@ -52,10 +56,10 @@ pub fn Panel.x(self, minute: Int) -> F64 { @left + F64(minute - @from) * @minute
 
 pub fn y(metres: Int, length: Length) -> F64 { bottom - (bottom - top) * F64(metres) / F64(length) }
 
-// The corners of a side's band, for a polygon. They follow the tack coat along the street, and come
-// back by the times at which it reopens.
+// The corners of a stretch's band, for a polygon. They follow the tack coat along the street, and
+// come back by the times at which it reopens.
 pub fn Panel.band(self, work: Stretch, length: Length) -> Text {
-  (pass, near, far) = (work.pass, Int(work.near_end()), Int(work.far_end()))
+  (pass, near, far) = (work.pass, Int(work.near_end()), Int(work.end()))
   (halt, finish) = (work.arrival(pass.pause_at), work.finish())
   var edge: List<(Int, Int)> = [(pass.start, near)]
   if pass.pause > 0 and halt + pass.pause <= finish {
