@@ -138,6 +138,7 @@ blockquote { font: italic 1.1rem/1.4 var(--font-heading); color: inherit; overfl
 .controls { --gap: 0.8rem; gap: 0.8rem }
 .tools { --gap: 0.4rem }
 .verdict { min-height: 4.6rem }
+.rest { margin: 0 0 0.7rem }
 .pass { display: grid; gap: 0.7rem }
 .slider { grid-template-columns: 1fr auto; gap: 0; align-items: baseline }
 

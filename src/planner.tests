@@ -1,13 +1,18 @@
 // Scenes on the planning screen.
-import test_tabs { css }
+import test_tabs { BrowserTab, css }
 import server/scenarios { becomes_true, wait }
+import ../share/clock { span }
 import ../share/plan { wednesday }
 import ./home
+import ./knocks { to_knock }
 import ./main { play }
 import ./mill_lane { ask_for, mill_lane }
 import ./people { invited }
 import ./plans { odd_side_on }
 import ./requests { fill_in }
+import ./storm_street {
+  a_day_later, monday, pass_from, storm_street, thursday, tuesday, wait_until,
+}
 
 with scenarios
 
@@ -208,5 +213,123 @@ test "requests are listed earliest first, and a resident is warned of just the b
     expect cora.texts(css("td .eyebrow"))
       == ["Waiting for an answer", "Access promised", "Waiting for an answer"]
     expect ann.open_tab("/").texts(css(".request:has(.blocked) h3")) == ["Wed 3 Mar, 09:00–10:00"]
+  })
+}
+
+const needs_a_plan = "The odd side stopped at 240 m. The rest needs a plan."
+
+fn take_rain_day(cora: BrowserTab) {
+  cora.click("Rain day…")
+  cora.click("Shift the draft")
+}
+
+// The first words of each warning in the publish dialog.
+fn warnings(cora: BrowserTab) -> List<Text> {
+  cora.texts(css("dialog .alert")).map(it => Text(it.cut_text(" side's work was due").0))
+}
+
+test "after a stop she's told that the rest needs a plan, and a Rain day moves just that"
+    with test_tabs {
+  play(() => {
+    storm = storm_street()
+    cora = storm.lane.open_planner()
+    storm.stop(:door("7"))
+    expect becomes_true(5s, () => cora.is_visible(needs_a_plan)) and cora.is_disabled("Publish…")
+    expect cora.has_text(css(".verdict"), "has to start after 10:00 on Mon 1 Mar")
+    cora.type("Pause for", "60")
+    cora.type("Pause at", "240")
+    expect cora.texts(css(".rest"))
+      == ["For the rest, from 240 m to 600 m. The pause is on paved road, so it has no effect."]
+
+    take_rain_day(cora)
+    cora.click("Publish…")
+    expect warnings(cora).is_empty()
+      and cora.texts(css("dialog dd")) == [
+        "Tuesday 2 March, 08:00–13:30, from 240 m to 600 m",
+        "Thursday 4 March, 08:00–15:30",
+        "9, 11, 8",
+      ]
+    cora.click("Publish")
+    expect cora.is_visible("This is the plan that residents have.")
+    expect not cora.is_visible(needs_a_plan)
+    expect storm.closures()[2] == span(tuesday, "09:00", "11:30")
+  })
+}
+
+test "Find a fit turns the rest to keep a promise" with test_tabs {
+  play(() => {
+    storm = storm_street()
+    storm.lane.answer(ask_for(storm.home("9"), tuesday, "09:30", "10:00").id, :promise)
+    _ = ask_for(storm.home("11"), tuesday, "11:30", "23:00")
+    storm.stop(:door("7"))
+    cora = storm.lane.open_planner()
+    take_rain_day(cora)
+    expect cora.has_text(css(".verdict"), "This breaks your promise to door 9")
+    cora.click("Find a fit")
+    expect cora.value("Direction") == "down" and cora.value("Start") == "480"
+    expect cora.is_visible("2 of 2 requests clear")
+  })
+}
+
+test "she's warned of each side that was due to have started and has no stop, and may go ahead"
+    with test_tabs {
+  play(() => {
+    (storm, is_recorded) = (storm_street(even: pass_from(monday, "13:00")), each(true, false))
+    wait_until(monday, "13:05")
+    cora = storm.lane.open_planner()
+    if is_recorded {
+      storm.stop(:finished)
+      expect becomes_true(5s, () => cora.has_text(css(".controls"), "nothing left to plan"))
+      expect cora.is_disabled("Find a fit") and cora.count(css(".alert")) == 0
+    }
+
+    take_rain_day(cora)
+    cora.click("Publish…")
+    expect warnings(cora) == if is_recorded { ["The even"] } else { ["The odd", "The even"] }
+    cora.click("Publish")
+    expect storm.closures()[4] == span(tuesday, "15:00", "17:30")
+    expect to_knock(storm.lane) == if is_recorded { ["8"] } else { ["5", "7", "9", "11", "8"] }
+  })
+}
+
+test "the warning goes by the time at which she publishes, and skips a side that's unchanged"
+    with test_tabs {
+  play(() => {
+    storm = storm_street(even: pass_from(monday, "13:00"))
+    var draft = storm.lane.board().draft
+    draft.even = pass_from(thursday, "08:00")
+    storm.lane.save_draft(draft)
+    wait_until(monday, "12:58")
+    (cora, time) = (storm.lane.open_planner(), each("12:59", "13:00"))
+    wait_until(monday, time)
+    cora.click("Publish…")
+    expect warnings(cora) == if time == "13:00" { ["The even"] } else { [] }
+  })
+}
+
+test "a stop that comes while the publish dialog is open stops her next press" with test_tabs {
+  play(() => {
+    storm = storm_street()
+    storm.lane.save_draft(a_day_later())
+    cora = storm.lane.open_planner()
+    cora.click("Publish…")
+    storm.stop(:door("7"))
+    wait(3s)
+    cora.click("Publish")
+    expect storm.lane.board().published?.number == 1 and warnings(cora).is_empty()
+    cora.click("Publish")
+    expect to_knock(storm.lane) == ["9", "11", "8"]
+  })
+}
+
+test "she isn't told to replan for a driveway that's paved and cooling" with test_tabs {
+  play(() => {
+    storm = storm_street()
+    _ = ask_for(storm.home("7"), monday, "12:00", "13:00")
+    storm.stop(:door("7"))
+    cora = storm.lane.open_planner()
+    cora.click("Answer door 7, Mon 1 Mar, 12:00–13:00")
+    expect cora.is_visible("That driveway has been paved, so no plan can clear this time.")
+    expect not cora.is_visible("Promise access")
   })
 }

@@ -32,12 +32,16 @@ pub view AnswerDialog(asked: FullRequest, trial: Schedule, board: Board, on.clos
       if @published is some(told) {
         <Prospect label="As published" asked={asked} under={told}/>
       }
-      if @published != trial {
+      if not trial.repeats(@published) {
         <Prospect label="In this draft" asked={asked} under={trial}/>
       }
     </dl>
     if @is_blocked and asked.status.allows(:promise) {
-      <p class="muted">"To promise this, first publish a plan that leaves it clear."</p>
+      if trial.paving.has(asked.door.spot) {
+        <p class="muted">"That driveway has been paved, so no plan can clear this time."</p>
+      } else {
+        <p class="muted">"To promise this, first publish a plan that leaves it clear."</p>
+      }
     }
     if asked.has_moved_out {
       <p class="alert warning">"They've moved out, so no resident will see your answer."</p>

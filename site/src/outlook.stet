@@ -52,6 +52,17 @@ pub fn changed_doors(trial: Schedule, board: Board) -> List<DoorDetails> {
   board.doors.filter(door => told.closure(door.spot) != trial.closure(door.spot))
 }
 
+// The sides that this changes although their work was due to have started, and has no stop.
+pub fn unrecorded(trial: Schedule, board: Board) -> List<Side> {
+  told = published(board) else return []
+  Side.all.filter(side => {
+    trial.changes(told, side)
+      and board.stops.along(side) is none
+      and told.rest(side) is some(work)
+      and work.has_reached(work.near_end(), board.now)
+  })
+}
+
 pub fn suggestion(all: [FullRequest], trial: Schedule, side: Side, board: Board) -> Plan {
   needs = all.map(it => Need {
     spot: it.door.spot,

@@ -56,6 +56,13 @@ view PlannerScreen(id: Text) at "/streets/{id}/plan" in StreetLayout {
       "Households to tell: {@board.to_tell_count} left"
     </a>
   </p>
+  for stopped in Side.all if @trial.rest(stopped) is not none {
+    if @board.stops.along(stopped) is some(stop) {
+      <p class="alert warning">
+        "The {stopped.name} side stopped at {stop} m. The rest needs a plan."
+      </p>
+    }
+  }
   <div class="planner">
     <figure>
       <Chart
@@ -90,9 +97,21 @@ view PlannerScreen(id: Text) at "/streets/{id}/plan" in StreetLayout {
         view label(choice) { <span class="swatch {choice.name}">{choice.title}</span> }
       </tabs.Tabs>
       <tabs.Panel id="sides" class={@side.name}>
-        match @side {
-          :odd => <PassFields pass={edit @draft.odd} length={@board.length}/>
-          :even => <PassFields pass={edit @draft.even} length={@board.length}/>
+        if @trial.rest(@side) is some(rest) {
+          if not @trial.paving.along(@side).is_empty() {
+            <p class="muted rest">
+              "For the rest, from {rest.extent()}."
+              if rest.pass.pause != @settings.pass(@side).pause {
+                " The pause is on paved road, so it has no effect."
+              }
+            </p>
+          }
+          match @side {
+            :odd => <PassFields pass={edit @draft.odd} length={@board.length}/>
+            :even => <PassFields pass={edit @draft.even} length={@board.length}/>
+          }
+        } else {
+          <p class="muted rest">"This side is finished, so there's nothing left to plan."</p>
         }
       </tabs.Panel>
       <div class="row tools">
@@ -100,11 +119,19 @@ view PlannerScreen(id: Text) at "/streets/{id}/plan" in StreetLayout {
           type="button"
           class="small"
           data-tip="Try other starts, directions and pauses for this side"
+          disabled={@trial.rest(@side) is none}
           on.click={suggest()}
         >
           "Find a fit"
         </button>
-        <button type="button" class="small" on.click={@is_raining = true}>"Rain day…"</button>
+        <button
+          type="button"
+          class="small"
+          disabled={@trial.days().is_empty()}
+          on.click={@is_raining = true}
+        >
+          "Rain day…"
+        </button>
         if @board.published is some(edition) and edition.plan != @settings {
           <button
             type="button"

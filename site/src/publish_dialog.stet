@@ -27,11 +27,15 @@ pub view PublishDialog(board: Board, on.close) {
     >
       <dl class="facts">
         for side in Side.all {
-          work = @draft.rest(side) else continue
           <dt>{side.title}</dt>
           <dd>
-            "{long_day(work.pass.day)}, "
-            "{clock_time(work.pass.start)}–{clock_time(work.reopening())}"
+            if @draft.rest(side) is some(work) {
+              "{long_day(work.pass.day)}, "
+              "{clock_time(work.pass.start)}–{clock_time(work.reopening())}"
+              if not @draft.paving.along(side).is_empty() { ", from {work.extent()}" }
+            } else {
+              "Finished"
+            }
           </dd>
         }
         if not @changed.is_empty() {
@@ -39,6 +43,11 @@ pub view PublishDialog(board: Board, on.close) {
           <dd>{@changed.join(", ")}</dd>
         }
       </dl>
+      for side in outlook.unrecorded(@draft, board) {
+        <p class="alert warning">
+          "The {side.name} side's work was due to have started. If any of it was paved, record that on the crew sheet first, or those doors will get new times too."
+        </p>
+      }
       if board.published is none and @offline_count > 0 {
         <p class="alert warning">
           "{@offline_count.with_noun("door has", "doors have")} nobody who can sign in. They need a letter with their times, which you can print under Letters once this is published."

@@ -39,7 +39,7 @@ pub view RainDialog(trial: Schedule, today: Date, on.shift: Plan, on.close) {
         />
       </div>
       <p class="muted">
-        "Work from that day on moves back, at the same times. It's only a draft until you publish it."
+        "Work from that day on moves back, at the same times, unless it's recorded as paved. It's only a draft until you publish it."
       </p>
       <FormButtons submit="Shift the draft" on.close={on.close()}/>
     </form>

@@ -12,7 +12,7 @@ pub view Verdict(shown: [FullRequest], trial: Schedule, board: Board) {
     if not shown.is_empty() {
       <p class="lead">"{@clear_count} of {shown.size.with_noun("request", "requests")} clear"</p>
     }
-    if outlook.published(board) == trial {
+    if trial.repeats(outlook.published(board)) {
       <p class="muted">"This is the plan that residents have."</p>
     } else if outlook.obstacle(shown, trial, board) is some(obstacle) {
       <p class="blocked">{obstacle}</p>
