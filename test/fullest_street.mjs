@@ -1,4 +1,5 @@
 // Each of 400 doors has a promise. The plan is moved by a day, and every door has to be listed.
+// Rain then stops the odd side 400 times, and no paved door's times may change.
 // Then each promise is withdrawn and each door gets new occupants, and all 400 are still to tell.
 import assert from "node:assert/strict"
 import { spawn } from "node:child_process"
@@ -43,9 +44,13 @@ async function call(name, args) {
 
 const daysAfter = (day, count) => new Date(Date.parse(day) + count * 864e5).toISOString().slice(0, 10)
 
+// A zone where it's between 14:00 and 15:00, so that this morning's work can be recorded.
+const offset = ((14 - new Date().getUTCHours() + 35) % 24) - 11
+const zone = `Etc/GMT${offset > 0 ? "-" : "+"}${Math.abs(offset)}`
+
 async function rainDay() {
   await call("account/sign_in", admin)
-  const street_id = await call("streets/add", { name: "Long Road", length: 2000, zone: "UTC" })
+  const street_id = await call("streets/add", { name: "Long Road", length: 2000, zone })
   const lines = Array.from({ length: 400 }, (_, i) => `${i + 1}, ${(i + 1) * 5}`).join("\n")
   await call("doors/add", { street_id, lines })
 
@@ -67,6 +72,32 @@ async function rainDay() {
   console.timeEnd("publishing")
   assert.equal((await call("knocks/list", { street_id })).length, 400)
   return street_id
+}
+
+// Each stretch is 5 metres long, and takes 45 seconds. The next one starts on the minute.
+async function showers(street_id) {
+  let board = await call("plans/board", { street_id })
+  const odd = { ...board.draft.odd, day: board.now.day, pace: 400 }
+  const paved = new Map()
+  console.time("400 stops")
+  for (let count = 0; count < 400; count++) {
+    const draft = { ...board.draft, odd: { ...odd, start: 300 + count } }
+    await call("plans/save_draft", { street_id, change: { was: board.draft, now: draft } })
+    const seen = { draft, replaces: board.published.number, stops: board.stops }
+    await call("plans/publish", { street_id, seen, note: "" })
+    const standing = { edition: board.published.number + 1, stops: { odd: null, even: null } }
+    const metres = (count + 1) * 5
+    await call("stops/record", { street_id, seen: standing, side: "odd", reach: { metres } })
+    board = await call("plans/board", { street_id })
+    if (count % 2 == 0) paved.set(`${count + 1}`, Math.floor((300 + count) / 5) * 5)
+  }
+  console.timeEnd("400 stops")
+  console.time("the sheet")
+  const { runs } = await call("sheet/on_street", { street_id })
+  console.timeEnd("the sheet")
+  assert.equal(runs.length, 401)
+  const lines = runs.filter(run => run.work.stop != null).flatMap(run => run.lines)
+  assert.deepEqual(lines.map(line => [line.number, line.closure.from]), [...paved])
 }
 
 async function everyoneMoves(street_id) {
@@ -93,7 +124,9 @@ const server = spawn(process.env.PROGRAM, {
 const stopped = once(server, "exit")
 try {
   await waitForServer()
-  await everyoneMoves(await rainDay())
+  const street_id = await rainDay()
+  await showers(street_id)
+  await everyoneMoves(street_id)
 } finally {
   server.kill()
   await stopped
