@@ -36,6 +36,17 @@ pub fn Stops.along(self, side: Side) -> Metres? {
 
 // What's paved once the crew, working to `plan`, have made these stops.
 pub fn Paving.after(self, plan: Plan, stops: Stops) -> Paving {
+  // The rules and the code both call this, so only this claim would notice a mistake in it.
+  claim every side: Side {
+    (was, now) = (@along(side), result.along(side))
+    match stops.along(side) {
+      none => now == was
+      some(stop) => now.size == was.size + 1
+        and now.starts_with(was)
+        and now.last() == Paved { pass: plan.pass(side), stop }
+    }
+  }
+
   var paving = copy self
   if stops.odd is some(stop) { paving.odd.push(Paved { pass: plan.odd, stop }) }
   if stops.even is some(stop) { paving.even.push(Paved { pass: plan.even, stop }) }

@@ -20,7 +20,7 @@ pub fn Edition.schedule(self, length: Length) -> Schedule {
 
 // Returns why `draft` can't take the place of `published`, promises aside, or none if it can.
 pub fn obstacle(draft: Schedule, published: Schedule?, today: Date) -> Text? {
-  claim if result is none { draft.fits() }
+  claim if result is none { draft.is_feasible() }
   claim if result is none {
     every side: Side {
       draft.rest(side) is none

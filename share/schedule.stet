@@ -47,6 +47,7 @@ pub fn Schedule.stretches(self, side: Side) -> List<Stretch> {
 
 // The one stretch that paves this driveway. A point beyond the street counts as its end.
 pub fn Schedule.stretch_at(self, spot: Spot) -> Stretch {
+  claim never panics
   claim result.side == spot.side and @stretches(spot.side).has(result)
 
   (paved, metres) = (@paving.along(spot.side), min(spot.metres, @length))
@@ -65,18 +66,18 @@ pub fn Schedule.repeats(self, told: read Schedule?) -> Bool {
 // ## Closures
 
 pub fn Schedule.closure(self, spot: Spot) -> Span {
-  spec pass = @pass_over(spot)
-
-  claim if spot.metres <= @length { result.day == pass.day }
-  claim if spot.metres <= @length and (pass.pause == 0 or pass.pause_at <= @length) {
-    @paves_during(spot, result)
-  }
+  claim never panics
+  claim if spot.metres <= @length { result.day == @pass_over(spot).day }
+  claim if spot.metres <= @length and @is_feasible() { @paves_during(spot, result) }
+  claim if spot.metres <= @length and @pauses_on_street(spot) { @paves_during(spot, result) }
 
   @stretch_at(spot).closure(spot.metres)
 }
 
 // Whether `shown` runs from when the tack coat reaches this driveway until its asphalt has cooled.
 pub spec fn Schedule.paves_during(self, spot: Spot, shown: Span) -> Bool {
+  opaque
+
   pass = @pass_over(spot)
   tacked = exact_arrival(pass, @paved_before(spot), @length, spot.metres)
   cooled = tacked + (30 + pass.cooling) * pass.pace
@@ -97,6 +98,8 @@ spec fn Schedule.paved_before(self, spot: Spot) -> [Paved] {
 
 // The pass that paved a driveway, or else the one that's planned.
 spec fn Schedule.pass_over(self, spot: Spot) -> Pass {
+  opaque
+
   (paved, planned) = if spot.side is :odd {
     (@paving.odd, @plan.odd)
   } else {
@@ -104,6 +107,12 @@ spec fn Schedule.pass_over(self, spot: Spot) -> Pass {
   }
 
   paved.get(@paved_before(spot).size)?.pass else planned
+}
+
+spec fn Schedule.pauses_on_street(self, spot: Spot) -> Bool {
+  opaque
+
+  @pass_over(spot).pause == 0 or @pass_over(spot).pause_at <= @length
 }
 
 spec fn is_behind(done: Paved, metres: Int) -> Bool {
@@ -126,6 +135,28 @@ spec fn exact_arrival(pass: Pass, earlier: [Paved], length: Int, metres: Int) ->
   (pass.start + (if waits { pass.pause } else { 0 })) * pass.pace + distance * 60
 }
 
+// No plan changes the times of road that's paved, whether its stop is permanent yet or not.
+pub proof fn paved_road_keeps_its_times(told: Schedule, next: Schedule, stops: Stops, spot: Spot) {
+  require next.length == told.length, next.paving == told.paving.after(told.plan, stops)
+  claim if spot.metres <= told.length and next.paving.has(spot) {
+    next.closure(spot) == told.closure(spot)
+  }
+
+  // It's in the stretch with the same number, and all that's changed of that is its stop.
+  if spot.metres <= told.length and next.paving.has(spot) {
+    (was, now) = (told.paving.along(spot.side), next.paving.along(spot.side))
+    index = now.find_where(it => it.has(spot.metres)) else now.size
+    prove index <= was.size and index < now.size
+    prove (was.find_where(it => it.has(spot.metres)) else was.size) == index
+    prove identical(now[..index], was[..index])
+    (before, after) = (told.stretch(spot.side, index), next.stretch(spot.side, index))
+    prove before.pass == after.pass
+    prove before.low == after.low
+    prove before.high == after.high
+    prove told.stretch_at(spot) == before and next.stretch_at(spot) == after
+  }
+}
+
 pub fn Schedule.blocks(self, spot: Spot, window: Span) -> Bool {
   claim result == any minute in window.from..window.until { @closure(spot).has(window.day, minute) }
 
@@ -137,6 +168,9 @@ pub fn Schedule.blocks(self, spot: Spot, window: Span) -> Bool {
 // Whether each stretch pauses on the street, and is open again by midnight. A published plan has
 // to.
 pub fn Schedule.fits(self) -> Bool {
+  claim never panics
+  claim result == @is_feasible()
+
   // A promise is only compared with a closure on its own day, so none may run into the next.
   claim if result {
     every spot: Spot { @closure(spot).until <= 24 * 60 }
@@ -145,9 +179,20 @@ pub fn Schedule.fits(self) -> Bool {
   @stretches(:odd).all(it => it.fits(@length)) and @stretches(:even).all(it => it.fits(@length))
 }
 
+pub spec fn Schedule.is_feasible(self) -> Bool {
+  opaque
+
+  every side: Side {
+    every index in 0..=@paving.along(side).size {
+      work = @stretch(side, index)
+      (work.stop is none and work.low >= work.high) or work.fits(@length)
+    }
+  }
+}
+
 // Returns why the crew couldn't carry this plan out, or none if it could.
 pub fn Schedule.flaw(self) -> Text? {
-  claim if result is none { @fits() }
+  claim if result is none { @is_feasible() }
 
   (odd, even) = (@stretches(:odd), @stretches(:even))
   if (flaw_along(odd, @length) else flaw_along(even, @length)) is some(flaw) { return flaw }

@@ -86,6 +86,17 @@ fn plans_are_in_place(before: State, after: State) -> Bool {
   })
 }
 
+fn all_plans_fit(db: State) -> Bool {
+  claim if result { db.has_plans_in_place() }
+
+  for (id, edition) in db.published.all().to_list() {
+    road = db.streets.get(id) else return false
+    if not edition.schedule(road.length).fits() { return false }
+  }
+
+  true
+}
+
 // ## Stops
 
 // The stops also go when a plan is published, and `paving_stays` says what becomes of them.
@@ -112,8 +123,10 @@ fn paved_doors_are_left_alone(before: State, after: State) -> Bool {
   })
 }
 
-fn is_left_alone_if_paved(before: State, after: State, door_id: Str) -> Bool {
-  not before.is_paved(door_id)
+// A proof starts from any rows at all, though an invariant keeps every door on its street.
+pub fn is_left_alone_if_paved(before: State, after: State, door_id: Str) -> Bool {
+  door = before.doors.get(door_id) else return true
+  not (before.is_paved(door_id) and is_on_its_street(before, door))
     or (after.is_paved(door_id)
       and after.closure_at(door_id) == before.closure_at(door_id)
       and after.knocks.get(door_id) == before.knocks.get(door_id))

@@ -35,13 +35,15 @@ spec fn State.is_laid_out(self) -> Bool {
     }
   }
 
-  has_plans_in_place = every id: Text {
+  has_doors_in_place and @has_plans_in_place()
+}
+
+spec fn State.has_plans_in_place(self) -> Bool {
+  every id: Text {
     if @published.row(id) is some(edition) {
-      @streets.row(id) is some(road) and edition.schedule(road.length).fits()
+      @streets.row(id) is some(road) and edition.schedule(road.length).is_feasible()
     }
   }
-
-  has_doors_in_place and has_plans_in_place
 }
 
 // Every request has reasons that its own household can open until it moves out, and no other can.

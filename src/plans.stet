@@ -5,7 +5,8 @@ import ../share/clock { LocalTime }
 import ../share/paving { Stops }
 import ../share/plan { Plan }
 import ../share/publishing { Edition, Note }
-import ../share/street { DoorDetails, Length }
+import ../share/schedule { paved_road_keeps_its_times }
+import ../share/street { DoorDetails, Length, Spot }
 import ./access
 import ./knocks
 import ./promises
@@ -77,7 +78,7 @@ pub fn publish_plan(edit db: State, edit tx: Tx, street_id: Str, draft: Plan, no
   claim if succeeds {
     db.streets.row(street_id) is some(road)
       and db.published.row(street_id) is some(edition)
-      and edition.schedule(road.length).fits()
+      and edition.schedule(road.length).is_feasible()
   }
 
   claim if succeeds {
@@ -100,6 +101,12 @@ pub fn publish_plan(edit db: State, edit tx: Tx, street_id: Str, draft: Plan, no
     }
   }
 
+  claim if succeeds {
+    every id: Text {
+      if db.doors.row(id)?.street_id == street_id { state.is_left_alone_if_paved(old db, db, id) }
+    }
+  }
+
   claim if succeeds { db.requests_on(street_id).all(it => not db.breaks(it)) }
   claim if succeeds {
     every id: Text {
@@ -118,10 +125,24 @@ pub fn publish_plan(edit db: State, edit tx: Tx, street_id: Str, draft: Plan, no
     fail calls.invalid(obstacle)
   }
 
+  prove every spot: Spot {
+    if told is some(was) and spot.metres <= street.length and edition.paving.has(spot) {
+      edition.schedule(street.length).closure(spot) == was.closure(spot)
+    }
+  } by {
+    if told is some(was) {
+      paved_road_keeps_its_times(was, edition.schedule(street.length), db.stops_on(street_id), spot)
+    }
+  }
+
   db.published.put(street_id, edition)
   db.stops.remove(street_id)
   promises.check_kept(db, db.requests_on(street_id))
   door_ids = db.doors.all_with_key(it => it.street, street_id).keys()
+  prove every id: Text {
+    door_ids.has(id) or db.closure_at(id) == (old db).closure_at(id)
+  }
+
   for done, door_id in door_ids {
     // Each door so far is on the list, if its times have changed.
     invariant every i in 0..done { state.is_listed_if_changed(old db, db, door_ids[i]) }
@@ -138,4 +159,6 @@ pub fn publish_plan(edit db: State, edit tx: Tx, street_id: Str, draft: Plan, no
     was = told.map(it => it.closure(spot))
     knocks.note_change(edit db, edit tx, door_id, was)
   }
+
+  prove every id: Text { state.is_listed_if_changed(old db, db, id) }
 }

@@ -173,7 +173,8 @@ pub State is saved_state.Stored {
     )
     proved require kept_matches
 
-    // A start has no rows `before`, so that's when every request is looked at.
+    // A start has no rows `before`, so that's when every plan and request is looked at.
+    checks.guard_rule("the saved plans fit", before.published.size() > 0 or all_plans_fit(after))
     checks.guard_rule(
       "the saved promises are kept",
       before.requests.size() > 0 or all_requests_fit(after),

@@ -44,6 +44,18 @@ export query on_street(user: User, db: State, street_id: Text) -> Sheet {
   recorded = edition.schedule(db.street(street_id).length).replanned(standing.stops, edition.plan)
   stretches = recorded.stretches(:odd) + recorded.stretches(:even)
   runs = stretches.map(work => run_along(db, street_id, recorded, work))
+  prove every id: Text {
+    if db.doors.row(id) is some(door) and door.street_id == street_id {
+      stretches.has(recorded.stretch_at(door.spot))
+    }
+  }
+
+  prove every id: Text {
+    if db.doors.row(id)?.street_id == street_id {
+      any run in runs { has_door(db, id, run) }
+    }
+  }
+
   Sheet { runs: runs.sorted_by(it => (it.work.pass.day, it.work.pass.start)), standing }
 }
 
@@ -54,6 +66,8 @@ spec fn is_true_line(db: State, street_id: Str, work: Stretch, line: Line) -> Bo
 }
 
 spec fn has_door(db: State, door_id: Str, run: Run) -> Bool {
+  opaque
+
   db.doors.row(door_id)?.spot.side == run.work.side
     and any line in run.lines { is_line_for(db, door_id, line) }
 }
