@@ -40,6 +40,8 @@ pub fn Schedule.rest(self, side: Side) -> Stretch? {
 
 // All of a side's, in the order that they're worked.
 pub fn Schedule.stretches(self, side: Side) -> List<Stretch> {
+  claim result.first()?.side == side
+
   var all = List.filled_by(@paving.along(side).size, index => @stretch(side, index))
   if @rest(side) is some(left) { all.push(left) }
   all

@@ -38,6 +38,13 @@ export query on_street(user: User, db: State, street_id: Text) -> Sheet {
     }
   }
 
+  // Nor is a side that has no doors.
+  claim if succeeds and db.published.row(street_id) is not none {
+    every side: Side {
+      any run in result.runs { run.work.side == side }
+    }
+  }
+
   access.check_crew(user)
   standing = stops.standing(db, street_id)
   edition = db.published.get(street_id) else return Sheet { runs: [], standing }
