@@ -1,7 +1,7 @@
 # Notes
 
 ## Open questions
-None.
+- Should "Promise the other days too" go ahead when the published plan blocks one of those days? The ticket doesn't say, and rule 2 forbids promising it. For now the rest are promised, that day stays waiting, and she's told so.
 
 ## Rules that always hold
 1. My driveway is shown as closed from when the tack coat reaches it until its asphalt has cooled.
@@ -20,6 +20,8 @@ None.
 14. The earlier times that I'm shown are the last that I was ticked off for, or else my door's first. A tick that's undone doesn't count.
 15. While my driveway is recorded as paved, no plan changes its times or puts it on the list to knock on.
 16. Every driveway has exactly one closure, paved or still to come, and nothing is ever promised during it.
+17. Asking for several days saves all the new days or none, and repeats no request of my household's unless it's canceled or closed.
+18. Promising several days touches only the requests that she was shown.
 
 | Who | May see | May do |
 |-|-|-|
@@ -63,6 +65,17 @@ None.
 - Everyone in a household is emailed when its times are published or changed, and when one of its own requests is answered. The email has only a link.
 - A street's length is fixed once it has a published plan. A finished street is put away in the crew's list, and nothing of it is deleted.
 - A request whose time has passed can't be promised or offered parking.
+- A plan's note goes to every household, paved or not, under "To the whole street". The publish dialog says so.
+- The chart opens at the first day with work left. If its days don't all fit, they scroll between the door numbers and the distances, which stay in view.
+
+### Several days
+- "Every day until" makes one ordinary request for each day, first to last inclusive, with the same hours and reasons, and says how many it added. Without that date the form makes one request, whatever "Weekdays only" says, and even if it's a repeat.
+- The range is 14 days at most, counting any that are skipped. "Weekdays only" skips Saturdays and Sundays.
+- A day is skipped if the household already has exactly those hours on it, whatever the reasons, unless that request is canceled or closed. Earlier occupants' requests don't count.
+- It's refused if no day is left, or if any that's left couldn't be asked for alone. So a skipped day may be in the past, and each new one counts toward the household's 20 and its 200.
+- When she promises a request, the dialog lists that door's requests for the same hours on other days that are waiting and not over. It marks any that the published plan or her draft blocks, and gives their reasons where those differ.
+- With "Promise the other days too", each of those gets her words as its own answer, and each account at the door gets one email. One that the published plan blocks, or that's over by then, stays waiting. She's told which days were promised, and which weren't.
+- With that tick, nothing is saved if a listed request has changed since her screen showed it. One that was made since is left waiting.
 
 ### Stops
 - On the crew sheet, the crew record how far a side got: in metres, by the last door paved, or as finished. They first see the last door that it paves, with its times, and the first that it doesn't.
