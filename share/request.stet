@@ -13,6 +13,11 @@ pub type Remark = Text where it.char_count() <= 500, "Keep it to 500 characters.
 
 pub data Ask { day: Date, from: TimeOfDay, until: TimeOfDay, purpose: Purpose, details: Remark }
 
+// The same again, on each day from an Ask's own to `last_day`.
+pub data Daily { last_day: Date, is_weekdays_only: Bool }
+
+pub const max_days = 14
+
 pub table Status | title: Str {
   waiting        | "Waiting for an answer"
   promised       | "Access promised"

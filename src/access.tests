@@ -7,7 +7,7 @@ import ./account { joined, signed_in }
 import ./doors
 import ./home
 import ./main { play }
-import ./mill_lane { Lane, carer_visit, mill_lane }
+import ./mill_lane { Lane, carer_visit, daily_until, mill_lane }
 import ./people { invited }
 import ./plans { odd_side_on }
 import ./requests
@@ -100,4 +100,5 @@ fn move_in(resident: TestClient, cora: TestClient, name: Str) {
   lane.answer(id, :withdraw, "Sorry, {name}")
   lane.answer(id, :offer_parking, "The yard, {name}")
   lane.answer(resident.send(Server.requests.ask(door.id, wanted)), :close, "Twice, {name}")
+  _ = resident.send(Server.requests.ask_daily(door.id, wanted, daily_until(6)))
 }

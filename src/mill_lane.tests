@@ -4,7 +4,7 @@ import test_tabs { BrowserTab }
 import server/scenarios { TestClient }
 import ../share/clock { at, march }
 import ../share/plan { Plan }
-import ../share/request { Answer, Ask }
+import ../share/request { Answer, Ask, Daily }
 import ../share/stopping { Reach, Standing }
 import ../share/street { Side }
 import ./account { joined, signed_in }
@@ -85,6 +85,10 @@ pub fn carer_visit(day: Int, from: Str, until: Str) -> Ask {
 pub fn ask_for(resident: TestClient, day: Int, from: Str, until: Str) -> FullRequest {
   id = resident.send(Server.requests.ask(home_of(resident).door_id, carer_visit(day, from, until)))
   resident.send(Server.requests.mine()).first_where(it => it.id == id) else panic("it isn't listed")
+}
+
+pub fn daily_until(day: Int, is_weekdays_only: Bool = false) -> Daily {
+  Daily { last_day: march(day), is_weekdays_only }
 }
 
 pub fn Lane.request(self, id: Str) -> FullRequest {

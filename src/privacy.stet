@@ -6,7 +6,7 @@ import server/backend { Now, Staff, Tx, User }
 import server/private_rows { Private }
 import ../share/knock { News, Outcome }
 import ../share/plan { Plan }
-import ../share/request { Ask }
+import ../share/request { Ask, Daily }
 import ../share/stopping { Reach, Standing }
 import ../share/street { Side }
 import ./account
@@ -38,6 +38,7 @@ pub type Mutation =
   | open(code: Text)
   | leave
   | ask(door_id: Text, wanted: Ask)
+  | ask_daily(door_id: Text, wanted: Ask, daily: Daily)
   | cancel(seen: Seen<FullRequest>)
   | record(seen: Seen<News>, outcome: Outcome)
   | acknowledge(seen: Seen<News>)
@@ -68,12 +69,15 @@ fn show(db: State, user: User, call: Query) -> Shown {
   }
 }
 
-// Only `ask` returns anything.
+// Only asking returns anything.
 fn make(edit db: State, edit tx: Tx, user: User, call: Mutation) -> Text? {
   match call {
     :open(code) => home.open(user, edit db, code)
     :leave => home.leave(user, edit db)
     :ask(door_id, wanted) => return requests.ask(user, edit db, edit tx, door_id, wanted)
+    :ask_daily(door_id, wanted, daily) => {
+      return "{requests.ask_daily(user, edit db, edit tx, door_id, wanted, daily)}"
+    }
     :cancel(seen) => requests.cancel(user, edit db, seen)
     :record(seen, outcome) => knocks.record(user, edit db, seen, outcome)
     :acknowledge(seen) => knocks.acknowledge(user, edit db, seen)
@@ -208,9 +212,9 @@ spec fn differ_only_in(secret: Secret, one: State, other: State) -> Bool {
 }
 
 // ## A neighbour's request, or an earlier occupant's
-// These leave out requests.mine, withdrawals.unseen and requests.ask, since a proof can't compare
-// two walks of a table that has changed. The first two claim which rows they show, and
-// secrets.tests tries all three.
+// These leave out requests.mine, withdrawals.unseen and both ways of asking, since a proof can't
+// compare two walks of a table that has changed. The first two claim which rows they show, and
+// secrets.tests tries them all.
 
 pub data Hidden { id: Text, asked: Request, reasons: Reasons }
 
@@ -254,7 +258,7 @@ pub fn mutations_hide_a_neighbour(
 ) -> ProofOnly<Bool> fails nothing {
   claim result
 
-  if call is :ask(_, _) or not theirs.is_hidden_from(db, user) { return proof_only(true) }
+  if call is :ask(_, _) | :ask_daily(_, _, _) or not theirs.is_hidden_from(db, user) { return proof_only(true) }
   var without = copy db
   theirs.add_to(edit db)
 

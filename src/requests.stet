@@ -1,9 +1,10 @@
 // Asking for access. A coordinator may ask for a household too, as when someone phones her.
 import calls { Seen }
+import time { Date }
 import server/backend { Staff, Tx, User }
 import server/private_rows { Private }
 import ../share/clock { LocalTime, Span, minute_of }
-import ../share/request { Ask, Purpose, Reply, Status }
+import ../share/request { Ask, Daily, Purpose, Reply, Status, max_days }
 import ../share/street { DoorDetails }
 import ./access
 import ./roles { Role }
@@ -118,11 +119,65 @@ export mutation ask(user: User, edit db: State, edit tx: Tx, door_id: Text, want
   street_id = access.door(db, user, door_id).street_id
   now = db.street(street_id).local_time(tx.now)
   window = window_of(wanted, now)
-  check_room(db, user, door_id, now)
+  check_room(db, user, door_id, now, 1)
+  save(edit db, edit tx, Request { street_id, door_id, window, status: :waiting }, wanted)
+}
 
+// Returns how many requests it added.
+export mutation ask_daily(
+  user: User,
+  edit db: State,
+  edit tx: Tx,
+  door_id: Text,
+  wanted: Ask,
+  daily: Daily,
+) -> Int {
+  street_id = access.door(db, user, door_id).street_id
+  now = db.street(street_id).local_time(tx.now)
+  days = days_in(wanted.day, daily).filter(day => not has_asked(db, door_id, wanted, day))
+  last = days.last()
+    else fail calls.invalid("This address has already asked for those hours on each of those days.")
+
+  check_within_a_year(last, now, "last_day")
+  windows = days.map(day => window_of(Ask { ..wanted, day }, now))
+  check_room(db, user, door_id, now, windows.size)
+  for window in windows {
+    _ = save(edit db, edit tx, Request { street_id, door_id, window, status: :waiting }, wanted)
+  }
+
+  windows.size
+}
+
+fn days_in(first: Date, daily: Daily) -> List<Date> {
+  if daily.last_day < first {
+    fail calls.invalid("The last day can't be before the first.", field: "last_day")
+  }
+
+  if time.days_between(first, daily.last_day) >= max_days {
+    fail calls.invalid("Ask for up to {max_days} days at a time.", field: "last_day")
+  }
+
+  days = first.through(daily.last_day).filter(it => not daily.is_weekdays_only or it.weekday() <= 5)
+  if days.is_empty() {
+    fail calls.invalid("None of those days is a weekday.", field: "last_day")
+  }
+
+  days
+}
+
+fn has_asked(db: State, door_id: Str, wanted: Ask, day: Date) -> Bool {
+  db.household_requests(door_id).any(it => {
+    it.status is not :canceled
+      and it.window.day == day
+      and it.window.from == minute_of(wanted.from)
+      and it.window.until == minute_of(wanted.until)
+  })
+}
+
+fn save(edit db: State, edit tx: Tx, asked: Request, wanted: Ask) -> Text {
   id = tx.new_id()
-  db.requests.insert(id, Request { street_id, door_id, window, status: :waiting })
-  db.reasons.insert(id, Private(door_id, Reasons {
+  db.requests.insert(id, asked)
+  db.reasons.insert(id, Private(asked.door_id, Reasons {
     purpose: wanted.purpose,
     details: wanted.details,
   }))
@@ -130,17 +185,29 @@ export mutation ask(user: User, edit db: State, edit tx: Tx, door_id: Text, want
   id
 }
 
-fn check_room(db: State, user: User, door_id: Str, now: LocalTime) {
+fn check_room(db: State, user: User, door_id: Str, now: LocalTime, new_count: Int) {
+  made_count = db.requests.count_by(it => it.household, door_id)
+
   // A coordinator can go on, so whoever finds a stray letter can't leave its household unheard.
-  if db.requests.count_by(it => it.household, door_id) >= max_in_all
-      and not access.is_coordinator(user.role) {
+  if made_count + new_count > max_in_all and not access.is_coordinator(user.role) {
     fail calls.invalid(
-      "This address has made {max_in_all} requests. The coordinator can take down any more."
+      if made_count >= max_in_all {
+        "This address has made {max_in_all} requests. The coordinator can take down any more."
+      } else {
+        "That would take this address past {max_in_all} requests. The coordinator can take them down."
+      }
     )
   }
 
-  if db.household_requests(door_id).count(it => it.is_upcoming(now)) >= max_upcoming {
-    fail calls.invalid("A household can have {max_upcoming} requests at once. Cancel one first.")
+  total = db.household_requests(door_id).count(it => it.is_upcoming(now)) + new_count
+  if total > max_upcoming {
+    advice = if new_count == 1 {
+      "Cancel one first."
+    } else {
+      "These would make {total}, so ask for fewer days, or cancel some first."
+    }
+
+    fail calls.invalid("A household can have {max_upcoming} requests at once. {advice}")
   }
 }
 
@@ -157,11 +224,14 @@ fn window_of(wanted: Ask, now: LocalTime) -> Span {
     fail calls.invalid("That time has already passed.", field: "day")
   }
 
-  if clock.is_a_year_away(wanted.day, now.day) {
-    fail calls.invalid("That's a year or more away.", field: "day")
-  }
-
+  check_within_a_year(wanted.day, now, "day")
   window
+}
+
+fn check_within_a_year(day: Date, now: LocalTime, field: Str) {
+  if clock.is_a_year_away(day, now.day) {
+    fail calls.invalid("That's a year or more away.", field: field)
+  }
 }
 
 export mutation cancel(user: User, edit db: State, seen: Seen<FullRequest>) {

@@ -11,7 +11,7 @@ import ./doors
 import ./home
 import ./knocks
 import ./main { play }
-import ./mill_lane { Lane, ask_for, carer_visit, home_of, mill_lane }
+import ./mill_lane { Lane, ask_for, carer_visit, daily_until, home_of, mill_lane }
 import ./people { invited }
 import ./plans { odd_side_on }
 import ./promises
@@ -41,6 +41,9 @@ pub fn try_writes(lane: Lane, outsiders: [TestClient]) {
       _ = outsider.post_call(Server.knocks.acknowledge(seen))
       _ = outsider.post_call(Server.knocks.record(seen, :told))
       _ = outsider.post_call(Server.requests.ask(door_id, carer_visit(5, "09:00", "10:00")))
+      _ = outsider.post_call(
+        Server.requests.ask_daily(door_id, carer_visit(4, "09:00", "10:00"), daily_until(6))
+      )
     }
 
     door = lane.door("3")
@@ -78,6 +81,8 @@ test "a neighbour can't tell that a household has asked for anything" {
     (lane, ann, bo) = busy_lane()
     asking = Server.requests.ask(home_of(ann).door_id, carer_visit(4, "09:00", "10:00"))
     hers = worlds.secretly(owner: ann, outsiders: [bo, anonymous()], () => ann.post_call(asking))
+    mornings = carer_visit(3, "09:00", "10:00")
+    _ = bo.post_call(Server.requests.ask_daily(home_of(bo).door_id, mornings, daily_until(4)))
     his = ask_for(bo, 4, "09:00", "10:00")
     guess = FullRequest { ..his, id: hers.text_at(""), door: lane.door("1").details }
     try_guess(guess, [bo, anonymous()])
@@ -96,6 +101,8 @@ test "new occupants can't tell that the old ones asked for anything" {
     wait(1h)
     lane.hand_over("1")
     cy.send(Server.home.open(lane.door("1").code))
+    mornings = carer_visit(1, "09:00", "10:00")
+    _ = cy.post_call(Server.requests.ask_daily(home_of(cy).door_id, mornings, daily_until(2)))
     his = ask_for(cy, 4, "09:00", "10:00")
     try_guess(FullRequest { ..his, id: hers.text_at("") }, [cy, anonymous()])
     try_writes(lane, [cy, anonymous()])

@@ -1,0 +1,214 @@
+// Asking once for a carer who comes every day. The scenes start on Monday 1 March at 10:15.
+import calls { ExportCall, Seen }
+import tasks
+import time { Date }
+import server/scenarios { TestClient }
+import ../share/clock { march, span }
+import ../share/request { Ask, Daily, Status }
+import ./account { joined }
+import ./main { play }
+import ./mill_lane { ask_for, carer_visit, daily_until }
+import ./requests { FullRequest }
+import ./sheet { Visit }
+import ./storm_street { Storm, storm_street, wait_until }
+
+with scenarios
+
+// The call that asks for 09:30–10:00 on these days of March.
+pub fn mornings(
+  storm: Storm,
+  number: Str,
+  first: Int,
+  last: Int,
+  is_weekdays_only: Bool = false,
+) -> ExportCall<Int> {
+  (wanted, daily) = (carer_visit(first, "09:30", "10:00"), daily_until(last, is_weekdays_only))
+  Server.requests.ask_daily(storm.lane.door(number).id, wanted, daily)
+}
+
+pub fn days_with(status: Status, resident: TestClient) -> List<Int> {
+  all = resident.send(Server.requests.mine())
+  all.filter(it => it.status == status).map(it => Int(it.window.day.day))
+}
+
+// A household's earliest request on that day.
+pub fn request_on(day: Int, resident: TestClient) -> FullRequest {
+  all = resident.send(Server.requests.mine())
+  all.first_where(it => it.window.day == march(day)) else panic("they haven't asked for that day")
+}
+
+pub fn cancel_day(day: Int, resident: TestClient) {
+  resident.send(Server.requests.cancel(Seen.of(request_on(day, resident))))
+}
+
+test "each day gets an ordinary request, whether a household asks or she takes it down" {
+  play(() => {
+    storm = storm_street()
+    nine = storm.home("9")
+    is_weekdays_only = each(false, true)
+    days: List<Int> = if is_weekdays_only { [2, 3, 4, 5, 8] } else { [2, 3, 4, 5, 6, 7, 8] }
+    asker = if each(false, true) { copy storm.lane.cora } else { copy nine }
+    expect asker.send(mornings(storm, "9", 2, 8, is_weekdays_only)) == days.size
+
+    windows = days.map(day => span(day, "09:30", "10:00"))
+    mine = nine.send(Server.requests.mine())
+    expect mine.map(it => it.window) == windows
+    expect mine.all(
+      it => it.status is :waiting and it.purpose is :carer and it.details == "Insulin"
+    )
+
+    lines = storm.fred.send(Server.sheet.on_street(storm.lane.id)).runs.flat_map(run => run.lines)
+    expect lines.first_where(it => it.number == "9")?.visits
+      == windows.map(window => Visit { window, status: :waiting })
+  })
+}
+
+test "sending the form again adds just the day that was canceled" {
+  play(() => {
+    storm = storm_street()
+    (nine, asking) = (storm.home("9"), mornings(storm, "9", 2, 8))
+    expect nine.send(asking) == 7
+    cancel_day(4, nine)
+    expect days_with(:waiting, nine) == [2, 3, 5, 6, 7, 8]
+    expect nine.send(asking) == 1
+    expect nine.send(asking) fails e and e.message.contains("has already asked for those hours")
+    expect days_with(:waiting, nine) == [2, 3, 4, 5, 6, 7, 8] and days_with(:canceled, nine) == [4]
+    expect storm.home("11").send(mornings(storm, "11", 2, 8)) == 7
+  })
+}
+
+test "an answered day is skipped unless it's closed, and other hours don't count" {
+  play(() => {
+    storm = storm_street()
+    (lane, nine) = (storm.lane, storm.home("9"))
+    ids = [2, 3, 4, 5].map(day => ask_for(nine, day, "09:30", "10:00").id)
+    lane.answer(ids[0], :promise)
+    lane.answer(ids[1], :offer_parking, "The yard")
+    lane.answer(ids[2], :promise)
+    lane.answer(ids[2], :withdraw, "Rain")
+    lane.answer(ids[3], :close, "A mistake")
+    _ = ask_for(nine, 6, "09:30", "10:30")
+    _ = ask_for(nine, 7, "09:00", "10:00")
+    expect nine.send(mornings(storm, "9", 2, 7)) == 3
+    expect days_with(:waiting, nine) == [5, 6, 6, 7, 7]
+  })
+}
+
+test "a range that's backward, too long, all weekend or partly over saves nothing" {
+  play(() => {
+    storm = storm_street()
+    nine = storm.home("9")
+    for (first, last, is_weekdays_only, message) in [
+      (3, 2, false, "The last day can't be before the first."),
+      (2, 16, false, "Ask for up to 14 days at a time."),
+      (2, 16, true, "Ask for up to 14 days at a time."),
+      (6, 7, true, "None of those days is a weekday."),
+      (1, 3, false, "That time has already passed."),
+    ] {
+      expect nine.send(mornings(storm, "9", first, last, is_weekdays_only)) fails e
+        and e.message == message
+    }
+
+    expect nine.send(Server.requests.mine()).is_empty()
+    expect storm.home("5").send(mornings(storm, "5", 2, 15)) == 14
+    expect storm.home("7").send(mornings(storm, "7", 2, 2)) == 1
+  })
+}
+
+fn date(text: Str) -> Date { Date.parse(text) else panic("no such day") }
+
+test "backward hours, or a last day that's far off, save nothing" {
+  play(() => {
+    storm = storm_street()
+    (nine, door_id) = (storm.home("9"), storm.lane.door("9").id)
+    for (first, last, until, message) in [
+      ("2027-03-02", "2027-03-08", "09:30", "The end has to be after the start."),
+      ("2028-02-27", "2028-03-01", "10:00", "That's a year or more away."),
+      ("9999-12-30", "9999-12-31", "10:00", "That's a year or more away."),
+      ("2027-03-02", "9999-12-31", "10:00", "Ask for up to 14 days at a time."),
+    ] {
+      wanted = Ask { ..carer_visit(2, "09:30", until), day: date(first) }
+      daily = Daily { last_day: date(last), is_weekdays_only: false }
+      expect nine.send(Server.requests.ask_daily(door_id, wanted, daily)) fails e
+        and e.message == message
+    }
+
+    expect nine.send(Server.requests.mine()).is_empty()
+  })
+}
+
+test "a day that's skipped may be over, but not for new occupants" {
+  play(() => {
+    storm = storm_street()
+    for number in ["9", "11"] { _ = ask_for(storm.home(number), 2, "09:30", "10:00") }
+    wait_until(2, "10:00")
+    expect storm.home("9").send(mornings(storm, "9", 2, 4)) == 2
+
+    storm.lane.hand_over("11")
+    expect storm.lane.resident("cy", "11").send(mornings(storm, "11", 2, 4)) fails e
+      and e.message == "That time has already passed."
+  })
+}
+
+test "every new day has to fit among a household's twenty" {
+  play(() => {
+    storm = storm_street()
+    nine = storm.home("9")
+    expect nine.send(mornings(storm, "9", 2, 15)) == 14
+    for asker in [copy nine, copy storm.lane.cora] {
+      expect asker.send(mornings(storm, "9", 10, 22)) fails e
+        and e.message.contains("20 requests at once. These would make 21")
+    }
+
+    expect days_with(:waiting, nine).size == 14
+    expect nine.send(mornings(storm, "9", 10, 21)) == 6
+  })
+}
+
+test "every new day has to fit among a household's 200, unless she takes it down" {
+  set_time_limit(2m)
+  play(() => {
+    storm = storm_street()
+    nine = storm.home("9")
+    for _ in 0..14 {
+      expect nine.send(mornings(storm, "9", 2, 15)) == 14
+      for asked in nine.send(Server.requests.mine()).filter(it => it.status is :waiting) {
+        nine.send(Server.requests.cancel(Seen.of(asked)))
+      }
+    }
+
+    expect nine.send(mornings(storm, "9", 2, 6)) fails e and e.message.contains("past 200 requests")
+    expect nine.send(mornings(storm, "9", 2, 5)) == 4
+    expect storm.lane.cora.send(mornings(storm, "9", 2, 8)) == 3
+  })
+}
+
+test "nobody else can ask for a household's days, or tell which it has" {
+  play(() => {
+    storm = storm_street()
+    _ = storm.home("9").send(mornings(storm, "9", 2, 3))
+    for outsider in [storm.home("11"), joined("mal"), copy storm.fred] {
+      for last in [3, 4] {
+        expect outsider.send(mornings(storm, "9", 2, last)) fails e and e.kind is :not_found
+      }
+    }
+  })
+}
+
+test "if a household asks as she takes down the same days, each is saved once" {
+  set_time_limit(2m)
+  play(() => {
+    storm = storm_street()
+    racers = [
+      (storm.home("9"), mornings(storm, "9", 2, 5)),
+      (copy storm.lane.cora, mornings(storm, "9", 4, 8)),
+    ]
+
+    simulate(only: [], () => {
+      counts = tasks.map_index(2, i => racers[i].0.send(racers[i].1))
+      expect counts == [4, 3] or counts == [2, 5]
+    })
+
+    expect days_with(:waiting, storm.home("9")) == [2, 3, 4, 5, 6, 7, 8]
+  })
+}
