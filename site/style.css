@@ -81,6 +81,9 @@ h3 { font-size: 1.25rem }
   align-items: start;
 }
 
+.repeat { grid-template-columns: 1fr 1fr; row-gap: 0.3rem }
+.repeat > label { margin-top: 2.1rem }
+.repeat > small { grid-column: 1 / -1 }
 form.short { max-width: 26rem }
 /* Streets, doors and letters. */
 .street-head { align-items: baseline; justify-content: space-between }

@@ -1,14 +1,15 @@
 // Asking once for a carer who comes every day. The scenes start on Monday 1 March at 10:15.
 import calls { ExportCall, Seen }
 import tasks
+import test_tabs { css }
 import time { Date }
-import server/scenarios { TestClient }
+import server/scenarios { TestClient, becomes_true, wait }
 import ../share/clock { march, span }
 import ../share/request { Ask, Daily, Status }
 import ./account { joined }
 import ./main { play }
 import ./mill_lane { ask_for, carer_visit, daily_until }
-import ./requests { FullRequest }
+import ./requests { FullRequest, fill_in }
 import ./sheet { Visit }
 import ./storm_street { Storm, storm_street, wait_until }
 
@@ -210,5 +211,71 @@ test "if a household asks as she takes down the same days, each is saved once" {
     })
 
     expect days_with(:waiting, storm.home("9")) == [2, 3, 4, 5, 6, 7, 8]
+  })
+}
+
+// ## The form
+
+test "a resident asks until a date, and is told how many were added" with test_tabs {
+  play(() => {
+    storm = storm_street()
+    tab = storm.home("9").open_tab("/")
+    tab.click("Ask for access")
+    fill_in(tab, "2027-03-02", "09:30", "10:00")
+    tab.type("Every day until", "2027-03-16")
+    tab.type("What for", "carer")
+    tab.type("Anything we should know", "Mum's insulin")
+    tab.click("Send request")
+    expect tab.texts(css(".repeat .field-error")) == ["Ask for up to 14 days at a time."]
+
+    tab.type("Every day until", "2027-03-08")
+    tab.click("Send request")
+    expect tab.is_visible("Added 7 requests.") and not tab.is_visible("Send request")
+    expect tab.texts(css(".request h3")).map(it => Text(it.first_chars(5)))
+      == ["Tue 2", "Wed 3", "Thu 4", "Fri 5", "Sat 6", "Sun 7", "Mon 8"]
+    expect tab.count(css(".request p", text: "A carer's visit. Mum's insulin")) == 7
+  })
+}
+
+test "she takes down a household's weekdays by phone" with test_tabs {
+  play(() => {
+    storm = storm_street()
+    cora = storm.lane.open_planner()
+    cora.click("Take down a request")
+    cora.type("Whose door", "9")
+    fill_in(cora, "2027-03-02", "09:30", "10:00")
+    cora.type("Every day until", "2027-03-08")
+    cora.click("Weekdays only")
+    cora.click("Send request")
+    expect cora.is_visible("Added 5 requests.")
+    expect days_with(:waiting, storm.home("9")) == [2, 3, 4, 5, 8]
+  })
+}
+
+test "without a last day, the form makes one request, even a repeat on a Saturday" with test_tabs {
+  play(() => {
+    nine = storm_street().home("9")
+    _ = ask_for(nine, 6, "09:30", "10:00")
+    tab = nine.open_tab("/")
+    tab.click("Ask for access")
+    fill_in(tab, "2027-03-06", "09:30", "10:00")
+    tab.click("Weekdays only")
+    tab.click("Send request")
+    expect days_with(:waiting, nine) == [6, 6] and not tab.screen().contains("Added")
+  })
+}
+
+test "the days are saved once and counted rightly, whatever the network does" with test_tabs {
+  play(() => {
+    nine = storm_street().home("9")
+    tab = nine.open_tab("/")
+    tab.click("Ask for access")
+    fill_in(tab, "2027-03-02", "09:30", "10:00")
+    tab.type("Every day until", "2027-03-04")
+    tab.set_network(each(:lost_request(1), :lost_reply(1), :repeat(5s)), only: "requests/ask_daily")
+    tab.click("Send request")
+    expect becomes_true(30s, () => tab.is_visible("Added 3 requests."))
+    wait(45s)
+    expect days_with(:waiting, nine) == [2, 3, 4]
   })
 }

@@ -2,7 +2,8 @@
 import text_search
 import time { Date }
 import widgets/combobox { Option, SearchableSelect }
-import ../../share/request { Purpose }
+import widgets/toasts
+import ../../share/request { Ask, Daily, Purpose, max_days }
 import ../../src/doors
 import ../../src/requests
 import ./layout { Field, FormButtons, Modal }
@@ -12,8 +13,7 @@ pub view AskDialog(title: Str, day: Date, on.close, children: view()) {
   <Modal title={title} on.close={on.close()}>
     <form
       on.submit={
-        // allow(unchecked-edit): The form only suggests a day.
-        _ = await Server.requests.ask(form)
+        await send(form)
         on.close()
       }
     >
@@ -22,6 +22,11 @@ pub view AskDialog(title: Str, day: Date, on.close, children: view()) {
       <div class="fields">
         <Field label="From" name="from" type="time" required/>
         <Field label="Until" name="until" type="time" required/>
+      </div>
+      <div class="fields repeat">
+        <Field label="Every day until" name="last_day" type="date"/>
+        <label><input name="is_weekdays_only" type="checkbox"/> "Weekdays only"</label>
+        <small class="muted">"Optional, for up to {max_days} days at a time."</small>
       </div>
       <label>
         "What for"
@@ -36,6 +41,16 @@ pub view AskDialog(title: Str, day: Date, on.close, children: view()) {
       <FormButtons submit="Send request" on.close={on.close()}/>
     </form>
   </Modal>
+}
+
+fn send(door_id: Text, wanted: Ask, last_day: Date?, is_weekdays_only: Bool) {
+  if last_day is some(last) {
+    daily = Daily { last_day: last, is_weekdays_only }
+    count = await Server.requests.ask_daily(door_id, wanted, daily)
+    toasts.show("Added {count.with_noun("request", "requests")}.", kind: :success)
+  } else {
+    _ = await Server.requests.ask(door_id, wanted)
+  }
 }
 
 // The same form, for a coordinator who has a resident on the phone.
