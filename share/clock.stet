@@ -23,6 +23,11 @@ pub fn Span.overlaps(self, other: Span) -> Bool {
 
 pub fn Span.is_over(self, now: LocalTime) -> Bool { (@day, @until) <= (now.day, now.minute) }
 
+// Whether these are the same hours on different days.
+pub fn Span.recurs_as(self, other: Span) -> Bool {
+  @day != other.day and @from == other.from and @until == other.until
+}
+
 pub fn minute_of(clock: TimeOfDay) -> Minute { clock.hour * 60 + clock.minute }
 
 pub fn is_a_year_away(day: Date, today: Date) -> Bool {

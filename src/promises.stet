@@ -1,5 +1,6 @@
 // A coordinator's answers: promising access, offering parking, and taking a promise back.
 import calls { Seen }
+import time { Date }
 import unicode
 import server/backend { Staff, Tx, User }
 import server/private_rows { Private }
@@ -38,6 +39,47 @@ export mutation answer(
 
   save_reply(edit db, id, saved, reasons, Reply { answer: given, text, day: now.day })
   if not saved.has_moved_out { news_mail.tell_household(db, edit tx, saved.door_id) }
+}
+
+// `left` has the days that couldn't be promised, and are still waiting.
+pub data PromisedDays { promised: List<Date>, left: List<Date> }
+
+// Promises a request, and with it the `others` that her screen listed. One of those is left waiting
+// if the published plan closes the driveway then, or if its time has passed since.
+export mutation promise_days(
+  staff: Staff,
+  edit db: State,
+  edit tx: Tx,
+  seen: Seen<FullRequest>,
+  others: Seen<List<FullRequest>>,
+  text: Remark,
+) -> PromisedDays {
+  user = User.of_staff(staff)
+  others.check_unchanged(others.value.map(it => requests.in_full(db, user, it.id)))
+  answer(staff, edit db, edit tx, seen, :promise, text)  // This sends the one email.
+
+  (first, _) = access.request(db, user, seen.value.id)
+  now = db.street(first.street_id).local_time(tx.now)
+  var days = PromisedDays { promised: [first.window.day], left: [] }
+  for other in others.value {
+    (saved, reasons) = access.request(db, user, other.id)
+    check_other_day(first, saved)
+    if saved.window.is_over(now) or db.breaks(answered(saved, :promise)) {
+      days.left.push(saved.window.day)
+    } else {
+      save_reply(edit db, other.id, saved, reasons, Reply { answer: :promise, text, day: now.day })
+      days.promised.push(saved.window.day)
+    }
+  }
+
+  days
+}
+
+fn check_other_day(first: Request, other: Request) {
+  is_same_household = other.door_id == first.door_id and other.has_moved_out == first.has_moved_out
+  if not (is_same_household and first.window.recurs_as(other.window) and other.status is :waiting) {
+    fail calls.invalid("Only this household's other waiting days, at these hours, can go with it.")
+  }
 }
 
 fn answered(saved: Request, given: Answer) -> Request {
