@@ -185,6 +185,8 @@ blockquote { font: italic 1.1rem/1.4 var(--font-heading); color: inherit; overfl
 
 .reply.earlier, .reply.earlier p { color: var(--muted-foreground); border-color: var(--border) }
 .reply.earlier.is-promised p { text-decoration: line-through }
+.other-days { display: grid; gap: 0.4rem; overflow-wrap: anywhere }
+.other-days :is(p, ul, li) { margin: 0 }
 /* Changed times. */
 .news { justify-content: space-between; padding: 0.75rem 1rem; border: 1px solid var(--blocked) }
 .news strong { color: var(--blocked) }

@@ -1,12 +1,13 @@
 // Promising a carer's other days along with one. The scenes start on Monday 1 March at 10:15.
 import calls { ExportCall, Seen }
 import tasks
+import test_tabs { BrowserTab, css }
 import server/scenarios { TestClient, checkpoint, kill, start, wait }
 import ../share/clock { march, span }
-import ../share/request { Reply }
+import ../share/request { Ask, Reply }
 import ./daily_asking { cancel_day, days_with, mornings, request_on }
 import ./main { play }
-import ./mill_lane { ask_for }
+import ./mill_lane { ask_for, carer_visit, daily_until }
 import ./promises { PromisedDays }
 import ./requests { FullRequest }
 import ./storm_street { Storm, a_day_later, storm_street, wait_until }
@@ -162,5 +163,118 @@ test "if a household cancels a day as she promises it, just one of them succeeds
 
     outcome = (days_with(:promised, nine), days_with(:canceled, nine))
     expect outcome == ([2, 3, 4], []) or outcome == ([], [4])
+  })
+}
+
+// ## The dialog
+
+fn open_morning(storm: Storm, number: Str, day: Str) -> BrowserTab {
+  cora = storm.lane.open_planner()
+  cora.click("Answer door {number}, {day} Mar, 09:30–10:00")
+  cora
+}
+
+fn listed(cora: BrowserTab) -> List<Text> { cora.texts(css(".other-days li")) }
+
+test "she's shown the other waiting days, and promises them only if she ticks" with test_tabs {
+  play(() => {
+    (storm, nine) = a_week_of_mornings()
+    _ = ask_for(nine, 3, "15:00", "16:00")
+    _ = ask_for(storm.home("11"), 2, "09:30", "10:00")
+    _ = ask_for(storm.home("7"), 9, "09:30", "10:00")
+    storm.lane.answer(request_on(5, nine).id, :offer_parking, "The yard")
+    cora = open_morning(storm, "9", "Tue 2")
+    expect listed(cora) == ["Wed 3 Mar", "Thu 4 Mar", "Sat 6 Mar", "Sun 7 Mar", "Mon 8 Mar"]
+
+    is_ticked = each(true, false)
+    if is_ticked { cora.click("Promise the other days too") }
+    cora.type("Anything to add", words)
+    mails = mails_to(["door9", "door11"], () => {
+      cora.click("Tell the household")
+      expect is_ticked == cora.is_visible(
+        "Promised Tue 2 Mar, Wed 3 Mar, Thu 4 Mar, Sat 6 Mar, Sun 7 Mar, Mon 8 Mar."
+      )
+    })
+
+    expect mails == [1, 0]
+    expect days_with(:promised, nine) == if is_ticked { [2, 3, 4, 6, 7, 8] } else { [2] }
+    expect days_with(:waiting, nine) == if is_ticked { [3] } else { [3, 3, 4, 6, 7, 8] }
+    expect days_with(:parking, nine) == [5] and days_with(:waiting, storm.home("11")) == [2]
+    expect nine.open_tab("/").count(css(".reply p", text: words)) == if is_ticked { 6 } else { 1 }
+  })
+}
+
+test "days that were entered singly are listed too, unless they're over" with test_tabs {
+  play(() => {
+    storm = storm_street()
+    (nine, door_id) = (storm.home("9"), storm.lane.door("9").id)
+    for day in [2, 3, 5] { _ = ask_for(nine, day, "09:30", "10:00") }
+    sofa = Ask { ..carer_visit(4, "09:30", "10:00"), purpose: :delivery, details: "A sofa" }
+    _ = storm.lane.cora.send(Server.requests.ask(door_id, sofa))
+    _ = ask_for(nine, 3, "15:00", "16:00")
+    wait_until(2, "10:00")
+    cora = open_morning(storm, "9", "Fri 5")
+    expect listed(cora) == ["Wed 3 Mar", "Thu 4 Mar A delivery. A sofa"]
+
+    // The tick is only for promising.
+    cora.click("Promise the other days too")
+    cora.click("Offer parking")
+    expect listed(cora).is_empty()
+    cora.type("Where they can park", "The yard")
+    cora.click("Tell the household")
+    expect days_with(:parking, nine) == [5] and days_with(:promised, nine).is_empty()
+
+    cora.click("Answer door 9, Wed 3 Mar, 15:00–16:00")
+    expect not cora.is_visible("Promise the other days too")
+  })
+}
+
+test "she's warned of a blocked day, and told that it wasn't promised" with test_tabs {
+  play(() => {
+    storm = storm_street()
+    _ = storm.home("8").send(
+      Server.requests.ask_daily(
+        storm.lane.door("8").id,
+        carer_visit(2, "10:00", "10:30"),
+        daily_until(5),
+      )
+    )
+
+    storm.lane.save_draft(a_day_later())
+    cora = storm.lane.open_planner()
+    cora.click("Answer door 8, Fri 5 Mar, 10:00–10:30")
+    expect listed(cora) == [
+      "Tue 2 Mar",
+      "Wed 3 Mar · Blocked as published, so it can't be promised",
+      "Thu 4 Mar · Blocked in this draft",
+    ]
+
+    cora.click("Promise the other days too")
+    cora.click("Tell the household")
+    expect cora.is_visible("Promised Tue 2 Mar, Thu 4 Mar, Fri 5 Mar.")
+    wait(1m)
+    expect cora.is_visible(
+      "Not promised: Wed 3 Mar. The driveway is closed then, or the time has passed."
+    )
+    expect days_with(:waiting, storm.home("8")) == [3]
+  })
+}
+
+test "a day that's canceled while her dialog is open stops her next press" with test_tabs {
+  play(() => {
+    (storm, nine) = a_week_of_mornings()
+    cora = open_morning(storm, "9", "Tue 2")
+    cora.click("Promise the other days too")
+    is_cut_off = each(true, false)
+    if is_cut_off { cora.set_network(:offline) }
+    cancel_day(3, nine)
+    wait(3s)
+    expect listed(cora).has("Wed 3 Mar") == is_cut_off
+    cora.set_network(:ok)
+    cora.click("Tell the household")
+    expect days_with(:promised, nine).is_empty() and not listed(cora).has("Wed 3 Mar")
+
+    cora.click("Tell the household")
+    expect days_with(:promised, nine) == [2, 4, 5, 6, 7, 8]
   })
 }

@@ -258,7 +258,10 @@ pub fn mutations_hide_a_neighbour(
 ) -> ProofOnly<Bool> fails nothing {
   claim result
 
-  if call is :ask(_, _) | :ask_daily(_, _, _) or not theirs.is_hidden_from(db, user) { return proof_only(true) }
+  if call is :ask(_, _) | :ask_daily(_, _, _) or not theirs.is_hidden_from(db, user) {
+    return proof_only(true)
+  }
+
   var without = copy db
   theirs.add_to(edit db)
 

@@ -6,6 +6,7 @@ import ../../src/plans { Board }
 import ../../src/promises
 import ../../src/requests { FullRequest }
 import ./layout { FormButtons, Modal }
+import ./other_days { OtherDays }
 import ./outlook { fit }
 import ./request_parts { Reason, Replies, StatusWord }
 
@@ -16,7 +17,13 @@ table prompt(answer: Answer) -> Str {
   :close         => "Why you're closing it"
 }
 
-pub view AnswerDialog(asked: FullRequest, trial: Schedule, board: Board, on.close) {
+pub view AnswerDialog(
+  asked: FullRequest,
+  all: [FullRequest],
+  trial: Schedule,
+  board: Board,
+  on.close,
+) {
   live published = outlook.published(board)
   live is_blocked = @published is some(told) and fit(asked, told) is not :clear
   live choices =
@@ -48,7 +55,14 @@ pub view AnswerDialog(asked: FullRequest, trial: Schedule, board: Board, on.clos
     } else if not board.signed_up.has(asked.door) {
       <p class="alert warning">"Nobody at this door can sign in, so tell them yourself too."</p>
     }
-    <AnswerForm asked={asked} choices={@choices} on.close={on.close()}/>
+    <AnswerForm
+      asked={asked}
+      others={other_days.among(all, asked, board.now)}
+      choices={@choices}
+      trial={trial}
+      published={@published}
+      on.close={on.close()}
+    />
   </Modal>
 }
 
@@ -62,8 +76,17 @@ view Prospect(label: Str, asked: FullRequest, under: Schedule) {
   </dd>
 }
 
-view AnswerForm(asked: FullRequest, choices: [Answer], on.close) {
+view AnswerForm(
+  asked: FullRequest,
+  others: List<FullRequest>,
+  choices: [Answer],
+  trial: Schedule,
+  published: Schedule?,
+  on.close,
+) {
   live decision = calls.deciding_on(asked)
+  live listed = calls.deciding_on(others)
+  var wants_others = false
 
   // This doesn't follow `choices`, so someone else's answer can't turn Promise into Withdraw.
   var chosen: Answer? = choices.first()
@@ -78,10 +101,26 @@ view AnswerForm(asked: FullRequest, choices: [Answer], on.close) {
   if @chosen is some(chosen) and choices.has(chosen) {
     <form
       on.submit={
-        await Server.promises.answer(@decision.seen, chosen, form)
+        if chosen is :promise and @wants_others {
+          other_days.announce(
+            await Server.promises.promise_days(@decision.seen, @listed.seen, form)
+          )
+        } else {
+          await Server.promises.answer(@decision.seen, chosen, form)
+        }
+
         on.close()
       }
     >
+      if chosen is :promise and not others.is_empty() {
+        <OtherDays
+          asked={asked}
+          others={others}
+          trial={trial}
+          published={published}
+          is_chosen={edit @wants_others}
+        />
+      }
       <label>
         {prompt(chosen)} <textarea name="text" required={chosen is not :promise}></textarea>
       </label>

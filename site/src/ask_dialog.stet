@@ -13,6 +13,7 @@ pub view AskDialog(title: Str, day: Date, on.close, children: view()) {
   <Modal title={title} on.close={on.close()}>
     <form
       on.submit={
+        // allow(unchecked-edit): The form only suggests a day.
         await send(form)
         on.close()
       }

@@ -169,6 +169,7 @@ view PlannerScreen(id: Text) at "/streets/{id}/plan" in StreetLayout {
     <AnswerDialog
       key={asked.id}
       asked={asked}
+      all={@all}
       trial={@trial}
       board={@board}
       on.close={@opened = none}
