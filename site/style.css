@@ -125,7 +125,9 @@ blockquote { font: italic 1.1rem/1.4 var(--font-heading); color: inherit; overfl
 /* A resident's own closure. */
 .closure { display: grid; gap: 0.6rem }
 .closure .stage { font: 1.15rem/1.4 var(--font-heading) }
-.closure blockquote { padding: 0; border: 0 }
+.closure blockquote { margin: 0; padding: 0; border: 0 }
+.street-note { margin-top: 0.6rem }
+.street-note h2 { margin: 0 0 0.2rem }
 .closure .day { font: clamp(1.6rem, 6vw, 2.4rem)/1.1 var(--font-heading) }
 .closure .hours { font: clamp(3rem, 16vw, 6rem)/1 var(--font-heading); letter-spacing: -0.03em }
 

@@ -333,3 +333,22 @@ test "she isn't told to replan for a driveway that's paved and cooling" with tes
     expect not cora.is_visible("Promise access")
   })
 }
+
+test "paved or not, a household reads her note as one to the whole street" with test_tabs {
+  play(() => {
+    storm = storm_street()
+    expect not storm.home("5").open_tab("/").is_visible("To the whole street")
+    storm.stop(:door("7"))
+    cora = storm.lane.open_planner()
+    take_rain_day(cora)
+    cora.type("Direction", "down")
+    cora.click("Publish…")
+    expect cora.has_text(css("dialog"), "Every household reads this under “To the whole street”")
+    cora.type("A note for residents", "Moved to Tuesday")
+    cora.click("Publish")
+    for number in ["5", "9"] {
+      expect storm.home(number).open_tab("/").texts(css(".street-note > *"))
+        == ["To the whole street", "Moved to Tuesday"]
+    }
+  })
+}

@@ -5,6 +5,9 @@ import ../../share/knock { News }
 import ../../src/home { Home }
 import ../../src/knocks
 
+// A plan's note goes to every door, so it mustn't read as news about this one.
+pub const note_heading = "To the whole street"
+
 pub view ClosureNotice(mine: Home) {
   if mine.news is some(news) and news.outcome is :to_knock | :card_left { <Changed news={news}/> }
   <div class="closure">
@@ -23,7 +26,12 @@ pub view ClosureNotice(mine: Home) {
           "Work has stopped before reaching you. New times will follow."
         </p>
       }
-      if not mine.note.is_blank() { <blockquote>{mine.note}</blockquote> }
+      if not mine.note.is_blank() {
+        <div class="street-note">
+          <h2 class="eyebrow">{note_heading}</h2>
+          <blockquote>{mine.note}</blockquote>
+        </div>
+      }
     } else {
       <p class="day">"No date has been set yet."</p>
       <p class="muted">

@@ -4,6 +4,7 @@ import widgets/toasts
 import ../../share/clock { clock_time, long_day }
 import ../../share/street { Side }
 import ../../src/plans { Board, Proposal }
+import ./closure_notice { note_heading }
 import ./layout { Field, FormButtons, Modal }
 import ./outlook
 
@@ -53,7 +54,17 @@ pub view PublishDialog(board: Board, on.close) {
           "{@offline_count.with_noun("door has", "doors have")} nobody who can sign in. They need a letter with their times, which you can print under Letters once this is published."
         </p>
       }
-      <Field label="A note for residents" name="note" placeholder="Optional"/>
+      <div>
+        <Field
+          label="A note for residents"
+          name="note"
+          placeholder="Optional"
+          aria-describedby="note-hint"
+        />
+        <small id="note-hint" class="muted">
+          "Every household reads this under “{note_heading}”, even if it's already paved."
+        </small>
+      </div>
       <FormButtons submit="Publish" on.close={on.close()}/>
     </form>
   </Modal>
