@@ -139,7 +139,7 @@ blockquote { font: italic 1.1rem/1.4 var(--font-heading); color: inherit; overfl
   align-items: start;
 }
 
-.planner figure { margin: 0; overflow-x: auto }
+.planner figure { margin: 0 }
 .controls { --gap: 0.8rem; gap: 0.8rem }
 .tools { --gap: 0.4rem }
 .verdict { min-height: 4.6rem }

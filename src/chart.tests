@@ -1,15 +1,17 @@
 // The chart, read back from the page. On a one-day chart of Mill Lane, 06:00 is at x = 70 and a
 // minute is 1 wide. The low end is at y = 500, and a metre is 1.5 high.
 import calls { Seen }
-import test_tabs { BrowserTab, css }
-import server/scenarios
+import test_tabs { BoundingBox, BrowserTab, css }
+import server/scenarios { wait }
 import ../share/plan { Plan, wednesday }
 import ./doors
 import ./main { play }
-import ./mill_lane { ask_for, mill_lane }
+import ./mill_lane { ask_for, carer_visit, mill_lane }
 import ./plans { odd_side_on }
 import ./requests
-import ./storm_street { a_day_later, monday, pass_from, storm_street, tuesday, wait_until }
+import ./storm_street {
+  Storm, a_day_later, monday, pass_from, storm_street, thursday, tuesday, wait_until,
+}
 
 with scenarios, test_tabs
 
@@ -93,7 +95,7 @@ test "the axes are labelled in the right places, and a stroke shows its answer" 
 
     tab = lane.open_planner()
     expect tab.attribute(css(".chart text", text: "08:00"), "x") == "190"
-    expect tab.attribute(css(".chart text", text: "100 m"), "y") == "350"
+    expect tab.attribute(css(".axis text", text: "100 m"), "y") == "350"
     expect tab.attribute(css(".house", text: "5"), "y") == "125"
     expect tab.texts(css(".stroke.promised")) == ["1"] and tab.texts(css(".stroke.parked")) == ["3"]
   })
@@ -144,6 +146,7 @@ test "a paved stretch stays on its own day, and a request is judged by its own d
 }
 
 test "the chart grows wider when there are more than three days of work" {
+  set_time_limit(2m)
   play(() => {
     storm = storm_street(even: pass_from(5, "08:00"))
     for day in monday..=tuesday {
@@ -154,7 +157,98 @@ test "the chart grows wider when there are more than three days of work" {
 
     tab = storm.lane.open_planner()
     expect tab.count(css(".chart .day")) == 4 and tab.count(css(".paved")) == 2
-    expect tab.attribute(css(".chart"), "viewBox") == "0 0 1250 530"
+    expect tab.attribute(css(".chart"), "viewBox") == "52 0 1166 530"
     expect corners(tab, ".band.odd") == "687,320 743,50 789,50 734,320"
+  })
+}
+
+// ## In a real window
+
+// Monday and Tuesday are paved, the rest is on Wednesday, and the even side is on Thursday.
+fn four_days() -> Storm {
+  storm = storm_street()
+  storm.stop(:door("7"))
+  storm.lane.publish(Plan { ..a_day_later(), odd: pass_from(tuesday, "08:00", :down) })
+  wait_until(tuesday, "09:15")
+  storm.stop(:metres(480))
+  storm.lane.publish(Plan { ..a_day_later(), odd: pass_from(3, "08:00", :down) })
+  storm
+}
+
+fn open_at_width(storm: Storm, pixels: Int) -> BrowserTab {
+  tab = storm.lane.cora.open_tab("/streets")
+  tab.resize(pixels, 800)
+  tab.visit("/streets/{storm.lane.id}/plan")
+  wait(1s)
+  tab
+}
+
+fn is_within(inner: BoundingBox, outer: BoundingBox) -> Bool {
+  outer.x <= inner.x and inner.x + inner.width <= outer.x + outer.width
+}
+
+fn is_in_view(tab: BrowserTab, selector: Str) -> Bool {
+  is_within(tab.bounding_box(css(selector)), tab.bounding_box(css("#chart-days")))
+}
+
+fn days_in_view(tab: BrowserTab) -> List<Text> {
+  view = tab.bounding_box(css("#chart-days"))
+  tab.texts(css(".chart .day"))
+    .filter(day => is_within(tab.bounding_box(css(".chart .day", text: day)), view))
+    .map(day => Text(day.first_chars(3)))
+}
+
+// Each label is either all in view or scrolled right out of it, and the axes' are all in view.
+fn has_whole_labels(tab: BrowserTab) -> Bool {
+  (view, frame) = (tab.bounding_box(css("#chart-days")), tab.bounding_box(css("#chart-frame")))
+  tab.bounding_boxes(css(".chart text")).all(it => is_within(it, view) or not it.overlaps(view))
+    and tab.bounding_boxes(css(".axis text")).all(it => is_within(it, frame))
+    and not tab.overflows_horizontally(css("html"))
+}
+
+test "a laptop shows all four days, with every label whole" {
+  set_time_limit(2m)
+  play(() => {
+    storm = four_days()
+    storm.lane.cora.send(Server.doors.add(storm.lane.id, "The Old Forge, 500, even"))
+    forge = storm.lane.door("The Old Forge").id
+    _ = storm.lane.cora.send(Server.requests.ask(forge, carer_visit(thursday, "19:30", "20:00")))
+    tab = open_at_width(storm, 1280)
+    expect days_in_view(tab) == ["Mon", "Tue", "Wed", "Thu"] and has_whole_labels(tab)
+    expect tab.is_visible("600 m") and not tab.is_visible(css(".more"))
+  })
+}
+
+test "a narrow window opens on whole days, from the first with work left" {
+  set_time_limit(3m)
+  play(() => {
+    storm = four_days()
+    tab = open_at_width(storm, 390)
+    expect days_in_view(tab) == ["Wed"] and is_in_view(tab, ".band.odd") and has_whole_labels(tab)
+    expect tab.is_visible("Scroll the chart sideways for the rest.")
+
+    // It stays where she scrolls it, as she plans and as requests come in.
+    tab.scroll_by(css("#chart-days"), -2_000.0, 0.0)
+    tab.type("Start", "540")
+    _ = ask_for(storm.home("9"), thursday, "09:30", "10:00")
+    wait(3s)
+    expect days_in_view(tab) == ["Mon"] and has_whole_labels(tab)
+
+    tab.resize(600, 800)
+    wait(1s)
+    expect days_in_view(tab) == ["Wed", "Thu"] and has_whole_labels(tab)
+  })
+}
+
+test "a laptop scrolls to the work that's left when a fifth day is added" {
+  set_time_limit(3m)
+  play(() => {
+    storm = four_days()
+    wait_until(3, "09:15")
+    storm.stop(:metres(360))
+    tab = open_at_width(storm, 1280)
+    storm.lane.publish(Plan { ..a_day_later(), odd: pass_from(5, "08:00", :down) })
+    wait(5s)
+    expect days_in_view(tab) == ["Tue", "Wed", "Thu", "Fri"] and has_whole_labels(tab)
   })
 }

@@ -1,4 +1,10 @@
-.chart { display: block; width: 100%; max-width: none; user-select: none }
+/* Each of the three parts grows by its width in the chart's units, so they share one scale. */
+#chart-frame { display: flex; align-items: start; user-select: none }
+#chart-frame > * { flex-basis: 0; min-width: 0 }
+#chart-days { overflow-x: auto }
+.chart { display: block; width: 100%; max-width: none }
+.axis { overflow: visible }
+.more { margin: 0.3rem 0 0; font-size: 0.8rem }
 text { font-size: 12px; fill: var(--muted-foreground); dominant-baseline: middle }
 text.day { font: 22px var(--font-heading); fill: var(--foreground) }
 .house { font: 15px var(--font-heading); fill: var(--side) }

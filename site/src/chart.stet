@@ -1,5 +1,6 @@
 // The chart of distance against time. A side's closure is a slanting band, and a request is a
 // stroke.
+import page
 import ../../share/clock { long_day }
 import ../../share/plan { Start, earliest_start, latest_start }
 import ../../share/schedule { Schedule }
@@ -7,7 +8,7 @@ import ../../share/street { Length, Side }
 import ../../share/stretch { Stretch }
 import ../../src/plans { Board }
 import ../../src/requests { FullRequest }
-import ./chart_scale { Panel, bottom, top, y }
+import ./chart_scale { Panel, bottom, distances_width, doors_width, height, top, y }
 import ./outlook
 import ./request_parts { earlier_occupants }
 
@@ -24,7 +25,8 @@ pub view Chart(
 ) {
   live stretches = trial.stretches(:odd) + trial.stretches(:even)
   live panels = chart_scale.panels(@stretches, shown.map(it => it.window))
-  live width = chart_scale.width(@panels.size)
+  live width = chart_scale.width(@panels.size, @panels.size)
+  live first_day = @panels.find_where(it => trial.days().has(it.day)) else 0
   var drag: Drag? = none
 
   fn slide(distance: F64) {
@@ -34,78 +36,122 @@ pub view Chart(
     on.slide((start / 5.0).round().to_int_clamped(earliest_start / 5, latest_start / 5) * 5)
   }
 
-  <svg
-    class="chart"
-    viewBox="0 0 {@width} {chart_scale.height}"
-    style.min-width="{42.0 * @width / chart_scale.usual_width}rem"
-    role="group"
-    aria-label="Closures and requests, by distance and time"
-    on.pointermove={slide(event.dx * @width / event.width)}
-    on.pointerup={@drag = none}
-    on.pointercancel={@drag = none}
-  >
-    <Roadside board={board} right={chart_scale.right(@panels.size)}/>
-    for index, panel in @panels key index {
-      <Hours panel={panel} board={board}/>
-      for place, work in @stretches key place {
-        if work.stop is not none and work.pass.day == panel.day {
-          <PavedBand panel={panel} work={work} length={board.length}/>
-        }
-      }
-      if outlook.published(board) is some(told) {
-        for side in Side.all if trial.changes(told, side) {
-          work = told.rest(side) else continue
-          <Outline panel={panel} work={work} length={board.length}/>
-        }
-      }
-      for side in Side.all if trial.plan.pass(side).day == panel.day {
-        rest = trial.rest(side) else continue
-        <polygon
-          class="band {side.name}"
-          points={panel.band(rest, board.length)}
-          on.pointerdown={
-            start = F64(trial.plan.pass(side).start)
-            @drag = Drag { side, start, minute_width: panel.minute_width() }
-            on.grab(side)
+  <Frame board={board} day_count={@panels.size} first_day={@first_day}>
+    <svg
+      class="chart"
+      viewBox="{doors_width} 0 {@width} {height}"
+      role="group"
+      aria-label="Closures and requests, by distance and time"
+      on.pointermove={slide(event.dx * @width / event.width)}
+      on.pointerup={@drag = none}
+      on.pointercancel={@drag = none}
+    >
+      for index, panel in @panels key index {
+        <Hours panel={panel} board={board}/>
+        for place, work in @stretches key place {
+          if work.stop is not none and work.pass.day == panel.day {
+            <PavedBand panel={panel} work={work} length={board.length}/>
           }
-          on.pointermove={}
-        />
+        }
+        if outlook.published(board) is some(told) {
+          for side in Side.all if trial.changes(told, side) {
+            work = told.rest(side) else continue
+            <Outline panel={panel} work={work} length={board.length}/>
+          }
+        }
+        for side in Side.all if trial.plan.pass(side).day == panel.day {
+          rest = trial.rest(side) else continue
+          <polygon
+            class="band {side.name}"
+            points={panel.band(rest, board.length)}
+            on.pointerdown={
+              start = F64(trial.plan.pass(side).start)
+              @drag = Drag { side, start, minute_width: panel.minute_width() }
+              on.grab(side)
+            }
+            on.pointermove={}
+          />
+        }
+        for asked in shown if asked.window.day == panel.day {
+          <Stroke
+            asked={asked}
+            panel={panel}
+            trial={trial}
+            board={board}
+            on.open={on.open(asked.id)}
+          />
+        }
       }
-      for asked in shown if asked.window.day == panel.day {
-        <Stroke
-          asked={asked}
-          panel={panel}
-          trial={trial}
-          board={board}
-          on.open={on.open(asked.id)}
-        />
+    </svg>
+  </Frame>
+}
+
+// The axes stay in view, and the days scroll between them, from the one that's numbered
+// `first_day`.
+view Frame(board: Board, day_count: Int, first_day: Int, children: view()) {
+  var pixels: F64? = none
+  live width = chart_scale.width(day_count, day_count)
+  live in_view = @pixels.map(it => chart_scale.width_in_view(day_count, it)) else @width
+
+  // A laptop has room for three days. Not measuring those lets most scenes run without Chromium.
+  task measure {
+    restart on day_count
+
+    @pixels = none
+    while day_count <= 3 and Window.size().0 >= 1_200 { await Window.wait_for(["resize"]) }
+    await next_draw()
+    await page.watch_rect("#chart-frame", box => { @pixels = box?.width })
+  }
+
+  // This runs only as the days are laid out afresh, so the chart stays where she has scrolled it.
+  task scroll_to_first_day {
+    restart on @pixels, day_count
+
+    scale = (@pixels else return) / (doors_width + @in_view + distances_width)
+    await next_draw()
+    offset = F64(first_day) * chart_scale.day_width(day_count) * scale
+    Window.scroll("chart-days", offset.round().to_int() else return, 0)
+  }
+
+  <div id="chart-frame">
+    <Doors board={board}/>
+    <div id="chart-days" style.flex-grow="{@in_view}">
+      <div style.width="{100.0 * @width / @in_view}%">children()</div>
+    </div>
+    <Distances length={board.length}/>
+  </div>
+  if @in_view < @width {
+    <p class="muted more">"Scroll the chart sideways for the rest."</p>
+  }
+}
+
+// The street itself runs up the left edge, with each side's door numbers.
+view Doors(board: Board) {
+  <svg class="axis" viewBox="0 0 {doors_width} {height}" style.flex-grow="{doors_width}">
+    <line class="road" x1="35" x2="35" y1={top} y2={bottom}/>
+    for side in Side.all {
+      for door in chart_scale.doors_to_label(board.doors, side, board.length) key door.number {
+        <text
+          class="house {side.name}"
+          class.long={door.number.char_count() > 3}
+          x={if side is :odd { 30 } else { 40 }}
+          y={y(door.spot.metres, board.length)}
+        >
+          {chart_scale.label(door.number)}
+        </text>
       }
     }
   </svg>
 }
 
-// The street itself runs up the left edge, with each side's door numbers. Distances are on the
-// right.
-view Roadside(board: Board, right: F64) {
-  <line class="road" x1="35" x2="35" y1={top} y2={bottom}/>
-  for side in Side.all {
-    for door in chart_scale.doors_to_label(board.doors, side, board.length) key door.number {
-      <text
-        class="house {side.name}"
-        class.long={door.number.char_count() > 3}
-        x={if side is :odd { 30 } else { 40 }}
-        y={y(door.spot.metres, board.length)}
-      >
-        {chart_scale.label(door.number)}
-      </text>
+view Distances(length: Length) {
+  spacing = if length > 600 { 200 } else { 50 }
+
+  <svg class="axis" viewBox="0 0 {distances_width} {height}" style.flex-grow="{distances_width}">
+    for step in 0..=length / spacing {
+      <text x="0" y={y(step * spacing, length)}>"{step * spacing} m"</text>
     }
-  }
-
-  spacing = if board.length > 600 { 200 } else { 50 }
-
-  for step in 0..=board.length / spacing {
-    <text x={right + 8.0} y={y(step * spacing, board.length)}>"{step * spacing} m"</text>
-  }
+  </svg>
 }
 
 view Hours(panel: Panel, board: Board) {
@@ -148,6 +194,7 @@ view Stroke(asked: FullRequest, panel: Panel, trial: Schedule, board: Board, on.
   whose = if asked.has_moved_out { " · {earlier_occupants}" } else { "" }
   (from, until, level) = (panel.x(window.from), panel.x(window.until), y(spot.metres, board.length))
   fit = outlook.fit(asked, trial)
+  words = if fit is :clear { "{asked.door.number}" } else { "{asked.door.number} ✕" }
 
   <g
     class="stroke {spot.side.name} {fit.name}"
@@ -163,9 +210,7 @@ view Stroke(asked: FullRequest, panel: Panel, trial: Schedule, board: Board, on.
   >
     <rect class="reach" x={from - 4.0} y={level - 9.0} width={until - from + 8.0} height="18"/>
     <rect class="mark" x={from} y={level - 3.0} width={until - from} height="6"/>
-    <text x={from} y={level - 12.0}>
-      if fit is :clear { "{asked.door.number}" } else { "{asked.door.number} ✕" }
-    </text>
+    <text x={panel.label_x(window.from, words)} y={level - 12.0}>{words}</text>
   </g>
 }
 

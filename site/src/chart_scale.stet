@@ -8,24 +8,43 @@ import ../../share/stretch { Stretch, tack_lead }
 pub const height = 530.0
 pub const top = 50.0
 pub const bottom = 500.0
-pub const left = 70.0
+const left = 70.0
 
-const right_margin = 50.0
 const panel_gap = 30.0
+const overhang = 18.0  // How far a label may stick out of its panel.
 
-// Three days fit in the usual width, and any more make the chart wider.
-pub const usual_width = 960.0
-const extra_day_width = 290.0
+// The days are drawn between two axes, of door numbers and of distances.
+pub const doors_width = left - overhang
+pub const distances_width = 44.0
 
-pub fn width(day_count: Int) -> F64 { usual_width + extra_day_width * F64(max(day_count - 3, 0)) }
-pub fn right(day_count: Int) -> F64 { width(day_count) - right_margin }
+// How far one panel is from the next. Up to three share the same width, and any more add to it.
+pub fn day_width(day_count: Int) -> F64 { 870.0 / F64(min(day_count, 3)) }
+
+// How wide `count` of a chart's days are together.
+pub fn width(count: Int, day_count: Int) -> F64 {
+  F64(count) * day_width(day_count) - panel_gap + 2.0 * overhang
+}
+
+// Pixels to a unit. Any smaller, and the labels are hard to read.
+const least_scale = 0.65
+
+// How much of the days to show at once, in a chart that's `pixels` wide. It's a whole number of
+// them if even one fits, so that no label is cut.
+pub fn width_in_view(day_count: Int, pixels: F64) -> F64 {
+  room = pixels / least_scale - doors_width - distances_width
+  for count in reverse 1..=day_count {
+    if width(count, day_count) <= room { return width(count, day_count) }
+  }
+
+  room
+}
 
 // One day, from the minute `from` to the minute `until`.
 pub data Panel { day: Date, from: Int, until: Int, left: F64, right: F64 }
 
 pub fn panels(stretches: [Stretch], windows: [Span]) -> List<Panel> {
   days = Set.of(stretches.map(it => it.pass.day)).into_list().sorted()
-  room = (right(days.size) - left + panel_gap) / F64(days.size)
+  room = day_width(days.size)
   List.filled_by(days.size, index => {
     (from, until) = hours_to_show(days[index], stretches, windows)
     start = left + room * F64(index)
@@ -53,6 +72,11 @@ fn hours_to_show(day: Date, stretches: [Stretch], windows: [Span]) -> (Int, Int)
 
 pub fn Panel.minute_width(self) -> F64 { (@right - @left) / F64(@until - @from) }
 pub fn Panel.x(self, minute: Int) -> F64 { @left + F64(minute - @from) * @minute_width() }
+
+// Where a stroke's label starts. A long one is moved back so as not to be cut at its day's edge.
+pub fn Panel.label_x(self, minute: Int, words: Str) -> F64 {
+  min(@x(minute), @right + overhang - 8.5 * F64(words.char_count()))
+}
 
 pub fn y(metres: Int, length: Length) -> F64 { bottom - (bottom - top) * F64(metres) / F64(length) }
 
