@@ -2,7 +2,7 @@ import server/access_test { Customer }
 import server/scenarios { TestClient, anonymous }
 import server/two_worlds
 import ../share/plan { wednesday }
-import ../share/request { Ask }
+import ../share/request { Ask, Purpose }
 import ./account { joined, signed_in }
 import ./doors
 import ./home
@@ -100,5 +100,8 @@ fn move_in(resident: TestClient, cora: TestClient, name: Str) {
   lane.answer(id, :withdraw, "Sorry, {name}")
   lane.answer(id, :offer_parking, "The yard, {name}")
   lane.answer(resident.send(Server.requests.ask(door.id, wanted)), :close, "Twice, {name}")
-  _ = resident.send(Server.requests.ask_daily(door.id, wanted, daily_until(6)))
+  for index, purpose in Purpose.all {
+    daily = daily_until(4 + index)
+    _ = resident.send(Server.requests.ask_daily(door.id, Ask { ..wanted, purpose }, daily))
+  }
 }
