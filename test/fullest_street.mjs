@@ -1,6 +1,7 @@
 // Each of 400 doors has a promise. The plan is moved by a day, and every door has to be listed.
 // Rain then stops the odd side 400 times, and no paved door's times may change.
 // Then each promise is withdrawn and each door gets new occupants, and all 400 are still to tell.
+// Last, every new household asks for 20 days, and they're promised in one call for each door.
 import assert from "node:assert/strict"
 import { spawn } from "node:child_process"
 import { once } from "node:events"
@@ -115,6 +116,31 @@ async function everyoneMoves(street_id) {
   assert.equal((await call("plans/board", { street_id })).to_tell_count, 0)
 }
 
+async function dailyCarers(street_id) {
+  const { now } = await call("plans/board", { street_id })
+  const [day, longest] = [daysAfter(now.day, 30), "😀".repeat(500)]
+  console.time("asking for 8,000 days")
+  for (const [index, door] of (await call("doors/list", { street_id })).entries()) {
+    const wanted = { day, from: "06:00", until: "07:00", purpose: "carer", details: index ? "" : longest }
+    for (const [extra, added] of [[13, 14], [19, 6]]) {
+      const daily = { last_day: daysAfter(day, extra), is_weekdays_only: false }
+      const fortnight = { ...wanted, day: daysAfter(day, extra - 13) }
+      assert.equal(await call("requests/ask_daily", { door_id: door.id, wanted: fortnight, daily }), added)
+    }
+  }
+  console.timeEnd("asking for 8,000 days")
+  const byDoor = new Map()
+  for (const asked of await call("requests/on_street", { street_id })) {
+    if (asked.status == "waiting") byDoor.set(asked.door.number, [...(byDoor.get(asked.door.number) ?? []), asked])
+  }
+  assert.equal(byDoor.size, 400)
+  console.time("promising them")
+  for (const [seen, ...others] of byDoor.values()) {
+    assert.equal((await call("promises/promise_days", { seen, others, text: longest })).promised.length, 20)
+  }
+  console.timeEnd("promising them")
+}
+
 const folder = mkdtempSync(`${tmpdir()}/driveways-`)
 const server = spawn(process.env.PROGRAM, {
   env: { PORT: port, DATA: `${folder}/data`, ADMIN_EMAIL: admin.email, ADMIN_PASSWORD: admin.password },
@@ -127,6 +153,7 @@ try {
   const street_id = await rainDay()
   await showers(street_id)
   await everyoneMoves(street_id)
+  await dailyCarers(street_id)
 } finally {
   server.kill()
   await stopped
