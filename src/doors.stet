@@ -165,7 +165,7 @@ export mutation new_occupants(staff: Staff, edit db: State, edit tx: Tx, seen: S
   // No other door's requests are touched.
   claim if succeeds {
     every id: Text {
-      (old db).requests.row(id)?.door_id == seen.value.id or is_untouched(old db, db, id)
+      (old db).requests.row(id)?.door_id == seen.value.id or state.is_untouched(old db, db, id)
     }
   }
 
@@ -194,7 +194,7 @@ fn leave_requests_to_office(edit db: State, staff: Staff, door_id: Str) {
           and not asked.has_moved_out {
         is_left_to_office(old db, db, id)
       } else {
-        is_untouched(old db, db, id)
+        state.is_untouched(old db, db, id)
       }
     }
   }
@@ -205,7 +205,7 @@ fn leave_requests_to_office(edit db: State, staff: Staff, door_id: Str) {
       if ids[..done].has(other) {
         is_left_to_office(old db, db, other)
       } else {
-        is_untouched(old db, db, other)
+        state.is_untouched(old db, db, other)
       }
     }
 
@@ -220,11 +220,6 @@ spec fn is_left_to_office(before: State, after: State, id: Str) -> Bool {
     and after.requests.row(id) == Request { ..asked, has_moved_out: true }
     and after.reasons.row(id)?.owner == state.office
     and identical(state.inside(after.reasons.row(id)), state.inside(before.reasons.row(id)))
-}
-
-spec fn is_untouched(before: State, after: State, id: Str) -> Bool {
-  identical(after.requests.row(id), before.requests.row(id))
-    and identical(after.reasons.row(id), before.reasons.row(id))
 }
 
 export mutation remove(staff: Staff, edit db: State, seen: Seen<ListedDoor>) {

@@ -66,6 +66,12 @@ pub spec fn is_explained(request: Request?, row: Private<Reasons>?) -> Bool {
   }
 }
 
+// Whether a change left a request and its reasons alone.
+pub spec fn is_untouched(before: State, after: State, id: Str) -> Bool {
+  identical(after.requests.row(id), before.requests.row(id))
+    and identical(after.reasons.row(id), before.reasons.row(id))
+}
+
 // What a private row holds. Only a proof can call this.
 pub spec fn inside<T: Copy>(row: Private<T>?) -> T? {
   stored = try row

@@ -87,6 +87,18 @@ pub fn State.household_requests(self, door_id: Str) -> List<Request> {
     @requests.row(id) is some(asked) and asked.door_id == door_id and not asked.has_moved_out
   }
 
+  claim every asked in result {
+    asked.door_id == door_id
+      and not asked.has_moved_out
+      and any id: Text { @requests.row(id) == asked }
+  }
+
+  claim every id: Text {
+    if @requests.row(id) is some(asked) and asked.door_id == door_id and not asked.has_moved_out {
+      result.has(asked)
+    }
+  }
+
   @requests.all_with_key(it => it.household, door_id).values()
 }
 

@@ -70,13 +70,15 @@ fn show(db: State, user: User, call: Query) -> Shown {
 }
 
 // Only asking returns anything.
-fn make(edit db: State, edit tx: Tx, user: User, call: Mutation) -> Text? {
+type Made = done | request(id: Text) | days(count: Int)
+
+fn make(edit db: State, edit tx: Tx, user: User, call: Mutation) -> Made {
   match call {
     :open(code) => home.open(user, edit db, code)
     :leave => home.leave(user, edit db)
-    :ask(door_id, wanted) => return requests.ask(user, edit db, edit tx, door_id, wanted)
+    :ask(door_id, wanted) => return :request(requests.ask(user, edit db, edit tx, door_id, wanted))
     :ask_daily(door_id, wanted, daily) => {
-      return "{requests.ask_daily(user, edit db, edit tx, door_id, wanted, daily)}"
+      return :days(requests.ask_daily(user, edit db, edit tx, door_id, wanted, daily))
     }
     :cancel(seen) => requests.cancel(user, edit db, seen)
     :record(seen, outcome) => knocks.record(user, edit db, seen, outcome)
@@ -86,7 +88,7 @@ fn make(edit db: State, edit tx: Tx, user: User, call: Mutation) -> Text? {
     :undo_stop(id, seen, side) => stops.undo(user, edit db, id, seen, side)
   }
 
-  none
+  :done
 }
 
 // A refusal could give a secret away too.
@@ -101,7 +103,7 @@ fn sent<T>(call: fn() -> T fails CallError | error.Error) -> Sent<T> {
   })
 }
 
-fn reply(edit db: State, tx: Tx, user: User, call: Mutation) -> Sent<Text?> {
+fn reply(edit db: State, tx: Tx, user: User, call: Mutation) -> Sent<Made> {
   var own_tx = copy tx
 
   // allow(lost-edit): Both calls start from the same transaction, and neither is saved.

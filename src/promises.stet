@@ -54,6 +54,20 @@ export mutation promise_days(
   others: Seen<List<FullRequest>>,
   text: Remark,
 ) -> PromisedDays {
+  // Every request that she was shown is still just as she saw it.
+  claim if succeeds {
+    requests.is_as_saved(old db, seen.value)
+      and every other in others.value { requests.is_as_saved(old db, other) }
+  }
+
+  // No other is touched, and all that can happen to one of those is a promise in her own words.
+  claim if succeeds {
+    every id: Text {
+      state.is_untouched(old db, db, id)
+        or (was_shown(id, seen.value, others.value) and is_promised_with(old db, db, id, text))
+    }
+  }
+
   user = User.of_staff(staff)
   others.check_unchanged(others.value.map(it => requests.in_full(db, user, it.id)))
   answer(staff, edit db, edit tx, seen, :promise, text)  // This sends the one email.
@@ -62,6 +76,11 @@ export mutation promise_days(
   now = db.street(first.street_id).local_time(tx.now)
   var days = PromisedDays { promised: [first.window.day], left: [] }
   for other in others.value {
+    invariant every id: Text {
+      state.is_untouched(old db, db, id)
+        or (was_shown(id, seen.value, others.value) and is_promised_with(old db, db, id, text))
+    }
+
     (saved, reasons) = access.request(db, user, other.id)
     check_other_day(first, saved)
     if saved.window.is_over(now) or db.breaks(answered(saved, :promise)) {
@@ -73,6 +92,27 @@ export mutation promise_days(
   }
 
   days
+}
+
+spec fn was_shown(id: Str, opened: FullRequest, others: [FullRequest]) -> Bool {
+  id == opened.id or any other in others { other.id == id }
+}
+
+spec fn is_promised_with(before: State, after: State, id: Str, text: Str) -> Bool {
+  before.requests.row(id) is some(was)
+    and was.status is not :promised | :canceled
+    and after.requests.row(id) == Request { ..was, status: :promised, notice: :settled }
+    and not after.breaks(Request { ..was, status: :promised, notice: :settled })
+    and after.reasons.row(id)?.owner == before.reasons.row(id)?.owner
+    and state.inside(before.reasons.row(id)) is some(earlier)
+    and state.inside(after.reasons.row(id)) is some(later)
+    and later.purpose == earlier.purpose
+    and later.details == earlier.details
+    and later.replies.size == earlier.replies.size + 1
+    and later.replies.starts_with(earlier.replies)
+    and later.replies.last() is some(last)
+    and last.answer is :promise
+    and last.text == text
 }
 
 fn check_other_day(first: Request, other: Request) {

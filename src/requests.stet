@@ -3,12 +3,13 @@ import calls { Seen }
 import time { Date }
 import server/backend { Staff, Tx, User }
 import server/private_rows { Private }
+import server/store
 import ../share/clock { LocalTime, Span, minute_of }
 import ../share/request { Ask, Daily, Purpose, Reply, Status, max_days }
 import ../share/street { DoorDetails }
 import ./access
 import ./roles { Role }
-import ./state { Reasons, Request, State }
+import ./state { Reasons, Request, RequestIndexes, State }
 
 const max_upcoming = 20
 
@@ -28,7 +29,7 @@ pub data FullRequest {
 }
 
 // Whether this is a saved request, with its reasons and all of its answers as they were written.
-spec fn is_as_saved(db: State, shown: FullRequest) -> Bool {
+pub spec fn is_as_saved(db: State, shown: FullRequest) -> Bool {
   db.requests.row(shown.id) is some(saved)
     and state.inside(db.reasons.row(shown.id)) is some(reasons)
     and shown.window == saved.window
@@ -119,8 +120,10 @@ export mutation ask(user: User, edit db: State, edit tx: Tx, door_id: Text, want
   street_id = access.door(db, user, door_id).street_id
   now = db.street(street_id).local_time(tx.now)
   window = window_of(wanted, now)
+  asked = Request { street_id, door_id, window, status: :waiting }
+  id = save(edit db.requests, edit db.reasons, edit tx, asked, wanted)
   check_room(db, user, door_id, now, 1)
-  save(edit db, edit tx, Request { street_id, door_id, window, status: :waiting }, wanted)
+  id
 }
 
 // Returns how many requests it added.
@@ -132,23 +135,126 @@ export mutation ask_daily(
   wanted: Ask,
   daily: Daily,
 ) -> Int {
+  // Afterward the household has each of the days.
+  claim if succeeds {
+    every day: Date {
+      if is_chosen(day, wanted.day, daily) {
+        any id: Text { is_asking(db.requests.row(id), door_id, wanted, day) }
+      }
+    }
+  }
+
+  // All that changes is that requests are added, as they were sent, and for those days.
+  claim if succeeds {
+    every id: Text {
+      state.is_untouched(old db, db, id)
+        or (is_added(old db, db, id, door_id, wanted)
+          and db.requests.row(id) is some(added)
+          and is_chosen(added.window.day, wanted.day, daily))
+    }
+  }
+
+  // None of those repeats another request, whether that's old or new.
+  claim if succeeds {
+    every id: Text {
+      if (old db).requests.row(id) is none and db.requests.row(id) is some(added) {
+        every other: Text {
+          other == id or not is_asking(db.requests.row(other), door_id, wanted, added.window.day)
+        }
+      }
+    }
+  }
+
   street_id = access.door(db, user, door_id).street_id
   now = db.street(street_id).local_time(tx.now)
-  days = days_in(wanted.day, daily).filter(day => not has_asked(db, door_id, wanted, day))
+  earlier = db.household_requests(door_id)
+  windows = new_windows(earlier, wanted, daily, now)
+  ids = save_each(edit db.requests, edit db.reasons, edit tx, street_id, door_id, windows, wanted)
+  check_room(db, user, door_id, now, ids.size)
+  prove every day: Date {
+    has_asked(earlier, wanted, day)
+      == any id: Text { is_asking((old db).requests.row(id), door_id, wanted, day) }
+  }
+
+  prove every i, window in windows {
+    is_asking(db.requests.row(ids[i]), door_id, wanted, window.day)
+  }
+
+  ids.size
+}
+
+spec fn is_chosen(day: Date, first: Date, daily: Daily) -> Bool {
+  first <= day <= daily.last_day and not (daily.is_weekdays_only and day.weekday() is 6 | 7)
+}
+
+// Whether this is a household's request for those hours on that day, and isn't canceled or closed.
+spec fn is_asking(row: Request?, door_id: Str, wanted: Ask, day: Date) -> Bool {
+  row is some(asked)
+    and asked.door_id == door_id
+    and not asked.has_moved_out
+    and asked.status is not :canceled
+    and is_for(asked.window, wanted, day)
+}
+
+spec fn is_for(window: Span, wanted: Ask, day: Date) -> Bool {
+  window.day == day
+    and window.from == wanted.from.hour * 60 + wanted.from.minute
+    and window.until == wanted.until.hour * 60 + wanted.until.minute
+}
+
+spec fn is_added(before: State, after: State, id: Str, door_id: Str, wanted: Ask) -> Bool {
+  before.requests.row(id) is none
+    and before.reasons.row(id) is none
+    and after.requests.row(id) is some(added)
+    and is_asking(added, door_id, wanted, added.window.day)
+    and added.status is :waiting
+    and added.notice is :settled
+    and after.doors.row(door_id)?.street_id == added.street_id
+    and has_reasons(after.reasons.row(id), door_id, wanted)
+}
+
+fn new_windows(earlier: [Request], wanted: Ask, daily: Daily, now: LocalTime) -> List<Span> {
+  claim if succeeds {
+    every window in result {
+      is_chosen(window.day, wanted.day, daily)
+        and is_for(window, wanted, window.day)
+        and not has_asked(earlier, wanted, window.day)
+    }
+  }
+
+  claim if succeeds {
+    every day: Date {
+      if is_chosen(day, wanted.day, daily) and not has_asked(earlier, wanted, day) {
+        any window in result { window.day == day }
+      }
+    }
+  }
+
+  claim if succeeds {
+    every i in 0..result.size {
+      every j in 0..i { result[j].day != result[i].day }
+    }
+  }
+
+  days = days_in(wanted.day, daily).filter(day => not has_asked(earlier, wanted, day))
   last = days.last()
     else fail calls.invalid("This address has already asked for those hours on each of those days.")
 
   check_within_a_year(last, now, "last_day")
-  windows = days.map(day => window_of(Ask { ..wanted, day }, now))
-  check_room(db, user, door_id, now, windows.size)
-  for window in windows {
-    _ = save(edit db, edit tx, Request { street_id, door_id, window, status: :waiting }, wanted)
-  }
-
-  windows.size
+  days.map(day => window_of(Ask { ..wanted, day }, now))
 }
 
 fn days_in(first: Date, daily: Daily) -> List<Date> {
+  claim if succeeds {
+    every day: Date { result.has(day) == is_chosen(day, first, daily) }
+  }
+
+  claim if succeeds {
+    every i in 0..result.size {
+      every j in 0..i { result[j] < result[i] }
+    }
+  }
+
   if daily.last_day < first {
     fail calls.invalid("The last day can't be before the first.", field: "last_day")
   }
@@ -165,8 +271,8 @@ fn days_in(first: Date, daily: Daily) -> List<Date> {
   days
 }
 
-fn has_asked(db: State, door_id: Str, wanted: Ask, day: Date) -> Bool {
-  db.household_requests(door_id).any(it => {
+fn has_asked(earlier: [Request], wanted: Ask, day: Date) -> Bool {
+  earlier.any(it => {
     it.status is not :canceled
       and it.window.day == day
       and it.window.from == minute_of(wanted.from)
@@ -174,10 +280,72 @@ fn has_asked(db: State, door_id: Str, wanted: Ask, day: Date) -> Bool {
   })
 }
 
-fn save(edit db: State, edit tx: Tx, asked: Request, wanted: Ask) -> Text {
+type RequestTable = store.Table<Text, Request, store.InMemory, RequestIndexes>
+type ReasonsTable = store.Table<Text, Private<Reasons>>
+
+// Returns the new requests' ids. It's given just the two tables, since privacy.stet's proofs can't
+// follow the others through a loop.
+fn save_each(
+  edit requests: RequestTable,
+  edit reasons: ReasonsTable,
+  edit tx: Tx,
+  street_id: Str,
+  door_id: Str,
+  windows: [Span],
+  wanted: Ask,
+) -> List<Text> {
+  claim result.size == windows.size
+  claim every i, id in result {
+    (old requests).row(id) is none
+      and (old reasons).row(id) is none
+      and requests.row(id) == Request { street_id, door_id, window: windows[i], status: :waiting }
+      and has_reasons(reasons.row(id), door_id, wanted)
+  }
+
+  claim every id: Text {
+    result.has(id)
+      or (identical(requests.row(id), (old requests).row(id))
+        and identical(reasons.row(id), (old reasons).row(id)))
+  }
+
+  var ids = List<Text>()
+  for done, window in windows {
+    invariant ids.size == done
+    invariant every id: Text {
+      ids.has(id)
+        or (identical(requests.row(id), (old requests).row(id))
+          and identical(reasons.row(id), (old reasons).row(id)))
+    }
+
+    invariant every i, id in ids {
+      (old requests).row(id) is none
+        and (old reasons).row(id) is none
+        and requests.row(id) == Request { street_id, door_id, window: windows[i], status: :waiting }
+        and has_reasons(reasons.row(id), door_id, wanted)
+    }
+
+    asked = Request { street_id, door_id, window, status: :waiting }
+    ids.push(save(edit requests, edit reasons, edit tx, asked, wanted))
+  }
+
+  ids
+}
+
+spec fn has_reasons(row: Private<Reasons>?, door_id: Str, wanted: Ask) -> Bool {
+  row?.owner == door_id
+    and state.inside(row) == Reasons { purpose: wanted.purpose, details: wanted.details }
+}
+
+fn save(
+  edit requests: RequestTable,
+  edit reasons: ReasonsTable,
+  edit tx: Tx,
+  asked: Request,
+  wanted: Ask,
+) -> Text {
   id = tx.new_id()
-  db.requests.insert(id, asked)
-  db.reasons.insert(id, Private(asked.door_id, Reasons {
+  requests.insert(id, asked)
+  reasons.insert(id, Private(asked.door_id, Reasons {
     purpose: wanted.purpose,
     details: wanted.details,
   }))
@@ -185,13 +353,14 @@ fn save(edit db: State, edit tx: Tx, asked: Request, wanted: Ask) -> Text {
   id
 }
 
+// Refuses a change whose `new_count` requests are too many, so none of it is saved.
 fn check_room(db: State, user: User, door_id: Str, now: LocalTime, new_count: Int) {
   made_count = db.requests.count_by(it => it.household, door_id)
 
   // A coordinator can go on, so whoever finds a stray letter can't leave its household unheard.
-  if made_count + new_count > max_in_all and not access.is_coordinator(user.role) {
+  if made_count > max_in_all and not access.is_coordinator(user.role) {
     fail calls.invalid(
-      if made_count >= max_in_all {
+      if made_count - new_count >= max_in_all {
         "This address has made {max_in_all} requests. The coordinator can take down any more."
       } else {
         "That would take this address past {max_in_all} requests. The coordinator can take them down."
@@ -199,7 +368,7 @@ fn check_room(db: State, user: User, door_id: Str, now: LocalTime, new_count: In
     )
   }
 
-  total = db.household_requests(door_id).count(it => it.is_upcoming(now)) + new_count
+  total = db.household_requests(door_id).count(it => it.is_upcoming(now))
   if total > max_upcoming {
     advice = if new_count == 1 {
       "Cancel one first."
@@ -213,6 +382,7 @@ fn check_room(db: State, user: User, door_id: Str, now: LocalTime, new_count: In
 
 fn window_of(wanted: Ask, now: LocalTime) -> Span {
   claim if succeeds { clock.is_read_rightly(result.day, now.day) }
+  claim if succeeds { is_for(result, wanted, wanted.day) }
 
   (from, until) = (minute_of(wanted.from), minute_of(wanted.until))
   if until <= from {
