@@ -2,8 +2,8 @@
 
 When a street is resurfaced, each driveway is closed from when the tack coat reaches it until the asphalt has cooled. This web app lets a paving coordinator fit that moving closure around the promises that she has made.
 
-- **A resident** enters the code on their letter, sees their own closure, and asks for access.
-- **A coordinator** tries plans in private on a chart of distance against time, promises access or offers parking, and publishes. After rain she shifts what isn't paved yet, and gets the doors to knock on. Each promise that she withdraws goes on her list of households to tell.
+- **A resident** enters the code on their letter, sees their own closure, and asks for access, on one day or on each of up to 14.
+- **A coordinator** tries plans in private on a chart of distance against time, promises access or offers parking, and publishes. She can promise a door's other days at the same hours along with one. After rain she shifts what isn't paved yet, and gets the doors to knock on. Each promise that she withdraws goes on her list of households to tell.
 - **The foreman** gets a sheet of addresses and times, with no reasons, records how far a side got if work stops, and ticks off the doors.
 
 The program can't know which letters were delivered. It knows only at which doors nobody can sign in, so after the first plan it's up to her to print those letters and get them there. Nor can it know that people have moved, until she chooses **New occupants** under **Addresses**.
@@ -43,6 +43,8 @@ These are numbered as the rules in NOTES.md are. What's said of saved data holds
 14. **Earlier times.** When a door's times change, by a plan or a correction, it keeps its earlier times if it's still to knock on. Otherwise they become the times that it had just before, which are its first or those that it was ticked off for. That's proved of each change, and tested over whole histories.
 15. **Paving.** No plan changes a paved door's times or its place on the list to knock on, or makes it unpaved. A plan takes in the stops before it just as they were, and drops no earlier one. Recording or undoing a stop changes no times, no knock and no other stop, and takes a call that names the present plan and stops. A stop in metres is saved where it was given. A household is sent that it's paved just when that's recorded. Which stops are accepted, and where a door or "Finished" puts one, is only tested.
 16. **One closure.** A driveway's closure is that of the first stretch that reached it, or else of its side's rest, and it's the one in 1 and 2. That a door is on just one of the sheet's runs, and that the right runs are marked "Paved", is only tested.
+17. **Asking for several days.** If the call is accepted, the household then has a request for those hours on every day that it chose. Each new one is waiting, has the reasons that were sent, is for one of those days, and repeats none of the household's that isn't canceled or closed. No other request changes. That a refusal saves nothing rests on the store, and is tested. Which ranges are accepted, and the number that's reported, are only tested.
+18. **Promising several days.** The call changes no request but those that it names, and is accepted only if each still has the time, status, reasons and answers that it gives. All that can happen to one is a promise, with her words as one more answer. That the call names just what the dialog listed, that every day that can be promised is, and what she's told, are only tested.
 
 It's also proved that the search behind Find a fit never breaks a promise that it was given and that the draft was keeping, and never moves the crew's arrival anywhere to a time that has passed.
 
@@ -53,7 +55,7 @@ Days are printed without a year, so it's proved that the checks on a new request
 - They know the latest published plan, and the stops that were recorded, and not what has really been paved.
 - A request belongs to whoever has the door when it's saved. One that she takes down after New occupants is the new household's, whoever phoned.
 - They end at what an export returns, and say nothing of the page, email, timing or a call that panics.
-- "No reply" means the 17 exports that src/privacy.stet lists by hand. Today those are all that a resident or the foreman can call, apart from the ones for signing in, passwords and asking one's own role.
+- "No reply" means the 18 exports that src/privacy.stet lists by hand. Today those are all that a resident or the foreman can call, apart from the ones for signing in, passwords and asking one's own role.
 - The rules can't see the code or the times that a call was sent. Those are checked in src/edits.stet, and the compiler keeps other modules from changing the two tables. New code in the state module could go round them. Which withdrawal was seen is checked in src/withdrawals.stet, and a new mutation could skip that.
 
 ## What's checked as it runs
@@ -63,6 +65,7 @@ Days are printed without a year, so it's proved that the checks on a new request
 ## What's only tested
 - Good requests, answers and plans are accepted, and bad ones are refused in plain words. src/model.tests compares random histories with a plain model of which are which.
 - A rest starts after its stop, and the crew aren't on both sides at once. src/paving_model.tests does the same for stops, undoing them and planning the rest, with the clock running.
+- Ranges, skipped days and the limit of 20, and which days are promised or left waiting. src/daily_model.tests does the same for those. That each account gets one email for several days.
 - Who reads that work has stopped, that a stop emails nobody, and the warning about paving that isn't recorded.
 - A neighbour or a new occupant can't tell that a request exists by asking for access, or from the order of their own list. src/secrets.tests compares the outsiders' replies with each secret and without it, and finds new exports by itself.
 - The foreman and the residents are refused the routes that aren't for them, and can't tell which households she has told.
@@ -73,15 +76,15 @@ Days are printed without a year, so it's proved that the checks on a new request
 - A resident who joins the crew leaves their household, and a coordinator is warned just when nobody at a door can read her answer.
 - The order of the lists, the requests that are shown beside the doors to knock on, and what the sheet shows besides the real promises.
 - Races, stale screens, lost replies, crashes, email, shifting for rain, and how good a fit is found.
-- Nearly everything on the page, including the chart, and that a resident is shown their times and answers.
+- Nearly everything on the page, including the chart, where it opens, and that a resident is shown their times and answers.
 
 ## Parts
-The tables, dialogs, tabs, menus, toasts, tooltips and the door picker are Stet's own. There's no part for charts, so that's plain SVG. It isn't in extra/zoomable, where a drag pans the picture, because here a drag moves a band. The doors to knock on are a checklist and not an extra/data_table, since sorting or paging would lose the order of the walk. The households to tell are the same checklist, always earliest first. The last door paved is a plain select, since a combobox's list covers the two doors that the foreman has to check.
+The tables, dialogs, tabs, menus, toasts, tooltips and the door picker are Stet's own. There's no part for charts, so that's plain SVG. It isn't in extra/zoomable, where a drag pans the picture, because here a drag moves a band. The other days in the answer dialog are a plain list, since there are at most 19 and one tick covers them all. The doors to knock on are a checklist and not an extra/data_table, since sorting or paging would lose the order of the walk. The households to tell are the same checklist, always earliest first. The last door paved is a plain select, since a combobox's list covers the two doors that the foreman has to check.
 
 ## Putting it online
 Stet's pages are experimental, and `stet doc KNOWN.pages` lists their known bugs.
 
-This release saves stops and what's paved, so going back to one without them needs a backup from before it. Existing streets open with no stops.
+Stops and what's paved are saved, so going back to a release without them needs a backup from before they were added. Existing streets open with no stops. Asking for several days saves nothing of a new kind.
 
 For a hosting service, run `stet release --verify --target x86_64-linux-gnu` and then `stet deploy docker`, which adds a Dockerfile and out/backup. Ship everything in out/, and give it these settings. `stet doc DEPLOY BACKUPS` has the rest.
 - HOST=0.0.0.0 serves other machines, and PORT is 8080 by default. HOSTS lists the names that people call it by, separated by commas, such as notes.example.com or a router's nas.lan or nas.fritz.box. The server refuses any other, apart from an address or a local name such as localhost.

@@ -234,6 +234,11 @@ test "a resident asks until a date, and is told how many were added" with test_t
     expect tab.texts(css(".request h3")).map(it => Text(it.first_chars(5)))
       == ["Tue 2", "Wed 3", "Thu 4", "Fri 5", "Sat 6", "Sun 7", "Mon 8"]
     expect tab.count(css(".request p", text: "A carer's visit. Mum's insulin")) == 7
+
+    // The next request doesn't repeat by accident.
+    tab.reload()
+    tab.click("Ask for access")
+    expect tab.value("Every day until") == ""
   })
 }
 
