@@ -79,7 +79,7 @@ Days are printed without a year, so it's proved that the checks on a new request
 - Nearly everything on the page, including the chart, where it opens, and that a resident is shown their times and answers.
 
 ## Parts
-The tables, dialogs, tabs, menus, toasts, tooltips and the door picker are Stet's own. There's no part for charts, so that's plain SVG. It isn't in extra/zoomable, where a drag pans the picture, because here a drag moves a band. The other days in the answer dialog are a plain list, since there are at most 19 and one tick covers them all. The doors to knock on are a checklist and not an extra/data_table, since sorting or paging would lose the order of the walk. The households to tell are the same checklist, always earliest first. The last door paved is a plain select, since a combobox's list covers the two doors that the foreman has to check.
+The tables, dialogs, tabs, menus, toasts, tooltips and the door picker are Stet's own. There's no part for charts, so that's plain SVG. It isn't in extra/zoomable, where a drag pans the picture, because here a drag moves a band. The other days in the answer dialog are a plain list, since there are at most 20 and one tick covers them all. The doors to knock on are a checklist and not an extra/data_table, since sorting or paging would lose the order of the walk. The households to tell are the same checklist, always earliest first. The last door paved is a plain select, since a combobox's list covers the two doors that the foreman has to check.
 
 ## Putting it online
 Stet's pages are experimental, and `stet doc KNOWN.pages` lists their known bugs.
