@@ -227,6 +227,13 @@ test "a narrow window opens on whole days, from the first with work left" {
     expect days_in_view(tab) == ["Wed"] and is_in_view(tab, ".band.odd") and has_whole_labels(tab)
     expect tab.is_visible("Scroll the chart sideways for the rest.")
 
+    // A band follows the pointer there too. Wednesday has 14 hours in 260, from x = 650.
+    tab.point_at(css(".chart"), 730.0, 230.0)
+    tab.pointer_down()
+    tab.point_at(css(".chart"), 730.0 + 260.0 / 7.0, 230.0)
+    tab.pointer_up()
+    expect tab.value("Start") == "600"
+
     // It stays where she scrolls it, as she plans and as requests come in.
     tab.scroll_by(css("#chart-days"), -2_000.0, 0.0)
     tab.type("Start", "540")
