@@ -25,38 +25,38 @@ Sign in at http://127.0.0.1:8081, and press **Load a sample street**. Drag a ban
 Start reading at share/schedule.stet and share/stretch.stet, which work out the closures, and then src/state.stet, src/guarantees.stet, src/rules.stet and src/access.stet. The page is in site/.
 
 ## What's proved
-These are numbered as the rules in NOTES.md are. What's said of saved data holds for every mutation, including the sample street and any that's added later.
+These are numbered as the rules in NOTES.md are. They're about what the server saves and sends. What the page shows, and what it sends when someone presses a button, is only tested. What's said of saved data holds for every kind of change, including any that's added later.
 
-1. **Closures.** Every door is on its street, and every published plan pauses on its street and ends by midnight. The closure that's sent to a resident, the letters, the foreman's sheet and the list to knock on is the published one. It runs from the tack coat until the asphalt has cooled, on the driveway's own stretch, with under five minutes to spare at each end. The sheet leaves out no door and no promise. Every door gets a letter, with its own number and code.
-2. **Promises.** The plan that's published for a door's street never closes it at a time that's promised. A request is on its door's street, a door never changes streets, and a published plan is never taken down.
-3. **Answers.** A promise ends only when its household cancels, or a coordinator withdraws it with a reason. Her words are saved as she sent them, and no reason or answer is ever changed or removed. Until it's canceled, a request's status is what its last answer says. A signed-in resident is sent all of their household's requests and answers.
-4. **Requests.** A request is saved with the door and the time that were asked for, and keeps them. A coordinator can still correct that door's number and position.
-5. **Drafts.** Saving a draft changes nothing else, and no reply or refusal to a resident or the foreman depends on one.
-6. **Reasons.** Every request has reasons that belong to its own door, or to the office once its household has moved out. One function opens them for a reply, and just for a coordinator or a resident of the door that they belong to. A household's lists have no other's requests or withdrawals, and a neighbour's request changes no other reply to a resident. That last proof leaves out asking for access.
-7. **The foreman.** No reply or refusal to him depends on a door's code, on why a household asked, or on the words of an answer. He does see each request's time and status.
-8. **Doors to knock on.** A door goes on the list when its published times change, and no other door is added. Planning doesn't undo a door's tick unless it changes that door's times. The crew are sent every listed door, under its own number, and its household is sent the same news. A door stays listed unless it's removed. It's ticked off only by a call that names it and its latest times. Only the crew can say that they called, and only the household that it saw the times online. Whether someone really knocked is taken on their word.
+1. **Closures.** Every door is on its street, and every published plan pauses on its street and ends by midnight. Residents, letters, the foreman's sheet and the list to knock on are all given the published closure. It runs from the tack coat until the asphalt has cooled, with under five minutes to spare at each end. The sheet leaves out no door and no promise. Every door gets a letter, with its own number and code.
+2. **Promises.** The published plan never closes a driveway at a time that's promised. A request stays on its door's street, and a published plan is never taken down.
+3. **Answers.** A promise ends only when its household cancels, or a coordinator withdraws it with a reason. Her words are saved as she sent them, and no reason or answer is ever changed or removed. Until it's canceled, a request's status is what its last answer says. A resident is sent all of their household's requests and answers.
+4. **Requests.** A request keeps the door and the time that the form sent. A coordinator can still correct that door's number and position.
+5. **Drafts.** Saving a draft changes nothing else. Nothing that's sent to a resident or the foreman depends on a draft, not even a refusal.
+6. **Reasons.** Only a coordinator or the household itself can open a request's reasons and answers. A household's lists have nobody else's requests or withdrawals, and a neighbour's request changes nothing else that it's sent. That asking for access gives away nothing of a neighbour's is only tested.
+7. **The foreman.** Nothing that he's sent depends on a door's code, on why a household asked, or on the words of an answer. He does see each request's time and status.
+8. **Doors to knock on.** A door goes on the list when its published times change, and no other door is added. The crew are sent every listed door, and its household is sent the same news. A door is ticked off only for its latest times: by the crew, who say that they called, or by the household, which says that it saw them online. A plan undoes that tick only by changing the door's times. Ticked or not, a door stays listed unless it's removed from the street.
 9. **Who may do what.** Only a coordinator changes streets, doors, codes and plans, or answers a request. Only the crew record or undo a stop. Anyone else can make or cancel a request only for their own household, and can't put an answer in it.
-10. **Codes.** Joining a household takes its door's code, which works for any resident and none of the crew. Changing the code shuts out everyone who used the old one. That a typed code matches whatever its case or dashes, and that a different one doesn't, is only tested.
+10. **Codes.** Joining a household takes its door's code, which works for any resident and none of the crew. When the code changes, everyone who had joined is put out. That they can't get back in with the old code is only tested, as is matching a typed code whatever its case or dashes.
 11. **Room.** Only a coordinator takes a household past 200 requests.
-12. **New occupants.** Recording them shuts out every account at that door, and marks all of its requests, and no other's, as earlier occupants'. The mark is never taken off. No resident is sent a marked request or can change one, and it's hidden from their other replies just as a neighbour's is in 6.
-13. **Households to tell.** Every withdrawal is listed. It leaves the list only by a coordinator's tick, a new promise or a call from its own household, and never by another answer, by planning or by new occupants. A tick or an "I've seen this" changes just one request, and has to name its latest withdrawal. She's sent every listed one, with its own door, time and reason. That a household's only such calls are "I've seen this" and canceling is only tested.
-14. **Earlier times.** When a door's times change, by a plan or a correction, it keeps its earlier times if it's still to knock on. Otherwise they become the times that it had just before, which are its first or those that it was ticked off for. That's proved of each change, and tested over whole histories.
-15. **Paving.** No plan changes a paved door's times or its place on the list to knock on, or makes it unpaved. A plan takes in the stops before it just as they were, and drops no earlier one. Recording or undoing a stop changes no times, no knock and no other stop, and takes a call that names the present plan and stops. A stop in metres is saved where it was given. A household is sent that it's paved just when that's recorded. Which stops are accepted, and where a door or "Finished" puts one, is only tested.
-16. **One closure.** A driveway's closure is that of the first stretch that reached it, or else of its side's rest, and it's the one in 1 and 2. That a door is on just one of the sheet's runs, and that the right runs are marked "Paved", is only tested.
-17. **Asking for several days.** If the call is accepted, the household then has a request for those hours on every day that it chose. Each new one is waiting, has the reasons that were sent, is for one of those days, and repeats none of the household's that isn't canceled or closed. No other request changes. That a refusal saves nothing rests on the store, and is tested. Which ranges are accepted, and the number that's reported, are only tested.
-18. **Promising several days.** The call changes no request but those that it names, and is accepted only if each still has the time, status, reasons and answers that it gives. All that can happen to one is a promise, with her words as one more answer. That the call names just what the dialog listed, that every day that can be promised is, and what she's told, are only tested.
+12. **New occupants.** Recording them puts out every account at that door, and marks all of its requests, and no other door's, as earlier occupants'. The mark is never taken off. No resident can read or change a marked request, and it's hidden just as a neighbour's is in 6.
+13. **Households to tell.** Every withdrawal is listed, and she's sent each with its door, time and reason. It leaves the list only when she ticks it off or promises it again, or by its own household's act. Her tick, or an "I've seen this", changes just one request, and has to be for its latest withdrawal. That a household's only other way is to cancel is only tested.
+14. **Earlier times.** When a door's times change, its "earlier times" become the ones that it had just before. But if it's still to knock on, it keeps the earlier times that it already had. That's proved of each change, and tested over whole histories.
+15. **Paving.** No plan changes a paved door's times or its place on the list to knock on, or makes it unpaved, though correcting its position can. Publishing keeps every stop as it was recorded. Recording or undoing a stop changes no times, no knock and no other stop, and is refused from a screen with an out-of-date plan or stops. A stop in metres is saved where it was given. A household is sent that it's paved just when its door counts as paved. Which doors those are after a stop, which stops are accepted, and where a door or "Finished" puts one, are only tested.
+16. **One closure.** A driveway's closure comes from the first paved stretch that reached it, or else from the plan for the rest of its side. That's the closure in 1 and 2. On the sheet, each door's hours are proved. That it's listed once, under the right day, and under "Paved" only if it is, is only tested.
+17. **Asking for several days.** If that's accepted, the household then has a request for those hours on every day that it chose. Each new one is for one of those days, is waiting, and has the reasons that were sent. None repeats a request of the household's that isn't canceled or closed, and no other request changes. Which ranges are accepted, the number that's reported, and that a refusal saves nothing, are only tested.
+18. **Promising several days.** Only the requests that her screen sends can change, and only if each still has the time, status, reasons and answers that it sends. All that can happen to one is a promise, with her words as one more answer. That they're just the ones that the dialog listed, that every day that can be promised is, and what she's told, are only tested.
 
-It's also proved that the search behind Find a fit never breaks a promise that it was given and that the draft was keeping, and never moves the crew's arrival anywhere to a time that has passed.
-
-Days are printed without a year, so it's proved that the checks on a new request and on a changed side accept only the next day that has that date.
+Two more things are proved:
+- **Find a fit** never breaks a promise that the draft was keeping, and never moves work to a time that has passed. It can still put off work that has begun, if no stop is recorded. That the page gives it every promise is only tested.
+- **Days are printed without a year,** so "2 March" has to mean the next 2 March. The checks on a new request and on a changed side accept no other.
 
 ### Where the proofs stop
-- They take Stet's store and sign-in on trust, including that an export which takes `Staff` refuses anyone but a coordinator.
-- They know the latest published plan, and the stops that were recorded, and not what has really been paved.
+- They take Stet's store and sign-in on trust, including that a call which takes `Staff` refuses anyone but a coordinator.
+- They know the published plan and what the crew have recorded, and not what has really been paved or who has really been told.
 - A request belongs to whoever has the door when it's saved. One that she takes down after New occupants is the new household's, whoever phoned.
-- They end at what an export returns, and say nothing of the page, email, timing or a call that panics.
-- "No reply" means the 18 exports that src/privacy.stet lists by hand. Today those are all that a resident or the foreman can call, apart from the ones for signing in, passwords and asking one's own role.
-- The rules can't see the code or the times that a call was sent. Those are checked in src/edits.stet, and the compiler keeps other modules from changing the two tables. New code in the state module could go round them. Which withdrawal was seen is checked in src/withdrawals.stet, and a new mutation could skip that.
+- They say nothing of email, of how long a reply takes, or of a call that panics.
+- The secrets in 5, 6, 7 and 12 are followed from where they're saved, through the 18 calls that src/privacy.stet lists by hand. Today those are all that a resident or the foreman can make, apart from the ones for signing in, passwords and asking one's own role. That a secret isn't also copied somewhere public, as it's first saved or by a coordinator's call, is only tested.
+- Three checks are proved of today's calls, and new code could go round them: the code that a resident gives and the times that a door is ticked off for, in src/edits.stet, and which withdrawal was seen, in src/withdrawals.stet.
 
 ## What's checked as it runs
 - Every rule in src/rules.stet is also checked at each change. That only a coordinator sets someone else's name is checked there, and not proved.
