@@ -32,3 +32,42 @@ I tried each of these, and each works as README.md or NOTES.md says. But each co
 - **A carer who comes twice a day can't be entered for a fortnight.** The second range is refused at the limit of 20, even for the coordinator. Rain can then move the work onto visits that nobody knows about, which the ticket set out to prevent.
 - **A wrong note can't be corrected by itself.** Publishing the same times with a new note is refused, so every household goes on reading the old one.
 - **A request that she takes down after New occupants is read by the new household,** with its reasons, even if it was the earlier one that phoned.
+
+## 8 January 2027, at d15c98a
+I looked where the review above didn't, with the built server, Chromium and a mail relay. Its bugs and gaps still stand, since no code has changed. These all held:
+- Two coordinators changing one setting, a draft that changes under the publish dialog, and 60 races between a promise and a plan that breaks it.
+- 30 random plans, half of them after a stop, against my own arithmetic: the closures, the page's Clear and Blocked, and the promises after Find a fit.
+- Printing the sheet, the knocks and the letters for 119 doors in dark mode. Odd door lists, time zones and metres, and double clicks on ticks.
+- A session that ends or a server that's down as a request is sent, Back after signing out, and a demotion or a new code with the page open.
+- A relay that refuses, defers or hangs on some addresses, which held up nobody else's mail.
+
+The street and its plan are the same as above.
+
+### Bugs, worst first
+**1. A rain day moves the work twice if two people take it.**
+- **Input.** She opens Rain day, which shows Monday 11 as lost and "Work resumes on" Tuesday 12. Meanwhile another coordinator takes the same rain day, and saves the draft. She then presses Shift the draft.
+- **Right answer.** Work resumes on Tuesday 12, as her dialog says, or else she's stopped and told that the draft has changed, as she is when publishing.
+- **What it did.** "The day that's lost" went blank, with no message, and the form was accepted. The odd side moved to Wednesday 13 and the even to Friday 15. The publish dialog offered those days with no warning.
+
+**2. Searching the requests leaves out some that match, and lists some that don't.**
+- **Input.** The street and her browser are both in America/Los_Angeles. On Monday 11, door 5 asks for 07:00–07:30 and door 7 for 14:30–15:00. On Tuesday 12, door 9 asks for 07:00–07:30 and door 11 for 18:00–19:00. She types "12 Jan" in the table's Search.
+- **Right answer.** Doors 9 and 11, whose rows both read "Tue 12 Jan". NOTES.md has every time on the street's own clock, wherever the reader is.
+- **What it did.** It listed only door 11, so Tuesday's morning carer was missed. "11 Jan" left out door 5 and listed door 9, and "10 Jan" listed door 5.
+- **Also in UTC.** Words that the rows show, such as "Tue" or "14:30", find nothing. "7", for door 7, lists every request.
+
+**3. A coordinator who sends a foreman's invitation again takes away his role.**
+- **Input.** An admin invites Fred as a foreman, and he hasn't accepted yet. Under People, a coordinator who isn't an admin invites the same address again, as the page tells him to ask for if his link has expired. The only role in her list is "resident".
+- **Right answer.** He's still a foreman, or she's refused. NOTES.md lets only an admin give out roles, and she can't give his back.
+- **What it did.** It made him a resident, with no warning. Once he had accepted, he was refused the streets with "That's only for the paving crew."
+
+**4. A half-typed day on one side freezes the other side's preview, with no sign of why.** This is minor.
+- **Input.** Door 8 asks for Wednesday 13, 10:30–11:00, which is blocked. She deletes the month in the odd side's Day, turns to the Even side tab, and moves Start to 12:00.
+- **Right answer.** The request comes clear, or the screen says that the odd side's day needs finishing. SPEC.md has her try a start and see which strokes come clear.
+- **What it did.** Start read 12:00, but the request stayed "Blocked", under "This is the plan that residents have." The band didn't move, and Save draft and Publish were disabled. Leaving the screen dropped her change without asking.
+
+### Gaps for the owner to decide
+I tried each of these. None breaks README.md or NOTES.md, but each could hurt someone.
+- **A mistaken "Finished" becomes permanent when she publishes the other side.** The dialog lists the side as finished, but doesn't say that this ends the chance to undo it. Its households then read that they're paved and won't be closed again, and no plan can give them times.
+- **New occupants inherit the last household's tick.** Door 7 saw its new times online, and was then handed over. It stayed "Seen online" and off the count, though nobody there had been told or could sign in. Nor is she reminded of a letter for it, or for a door that's added after the first plan.
+- **A coordinator can let back in a foreman whom an admin has disabled.** He could then sign in and list the streets. NOTES.md doesn't say that she can disable or enable anyone.
+- **On a phone, one long house name pushes a side's promises off the crew sheet.** At 390 pixels, "Willow Meadow House" cut door 7's to "Keep" and "09:00". A name of 30 characters hid the whole Access column, until the table is scrolled sideways.
