@@ -1,10 +1,12 @@
 // What a form does when the street changes while it's open. It's Monday 1 March at 10:15.
-import test_tabs { BrowserTab }
+import test_tabs { BrowserTab, css }
+import time { Date }
 import server/scenarios { wait }
-import ../share/clock { span }
+import ../share/clock { march, span }
+import ../share/plan { Plan }
 import ./main { play }
 import ./requests
-import ./storm_street { a_day_later, monday, storm_street, wednesday }
+import ./storm_street { Storm, a_day_later, monday, pass_from, storm_street, wednesday }
 
 with scenarios, test_tabs
 
@@ -45,5 +47,63 @@ test "a request that she takes down keeps its day when another screen saves a dr
     cora.click("Send request")
     expect storm.home("5").send(Server.requests.mine()).map(it => it.window)
       == [span(monday, "15:00", "16:00")]
+  })
+}
+
+// ## Whatever happens meanwhile
+
+type Day = Int where 1 <= it <= 5  // in March
+
+// `finish` and `undo` are the foreman's, on the odd side.
+type Event = draft(odd: Day, even: Day) | publish(odd: Day, even: Day) | finish | undo | next_day
+
+// It doesn't matter if the server refuses one.
+fn happen(event: Event, storm: Storm) {
+  lane = storm.lane
+  match event {
+    :draft(odd, even) | :publish(odd, even) => {
+      lane.save_draft(Plan { odd: pass_from(odd, "05:00"), even: pass_from(even, "13:00") })
+      if event is :publish(_, _) { _ = lane.cora.post_call(lane.publishing()) }
+    }
+    :finish => _ = storm.fred.post_call(lane.stopping(:odd, :finished))
+    :undo => _ = storm.fred.post_call(lane.undoing(:odd))
+    :next_day => wait(24h)
+  }
+}
+
+// The tab is hidden for each, so that it doesn't spend a whole day asking for news.
+fn happen_behind(tab: BrowserTab, event: Event, storm: Storm) {
+  tab.hide()
+  happen(event, storm)
+  tab.show()
+  wait(3s)
+}
+
+test "a request is saved for the day that its form opened with, or refused if that has passed" (
+  is_by_phone: Bool,
+  before: Event,
+  meanwhile: [Event; 3],
+) {
+  set_time_limit(5m)
+  play(() => {
+    storm = storm_street()
+    happen(before, storm)
+    tab = if is_by_phone { storm.lane.open_planner() } else { storm.home("5").open_tab("/") }
+    tab.click(if is_by_phone { "Take down a request" } else { "Ask for access" })
+    if is_by_phone { tab.type("Whose door", "5") }
+    shown = Date.parse(tab.value("Which day")) else panic("the form suggests a day")
+    enter_hours(tab, "15:00", "16:00")
+    for event in meanwhile {
+      happen_behind(tab, event, storm)
+      expect tab.value("Which day") == shown.text()
+    }
+
+    tab.click("Send request")
+    saved = storm.home("5").send(Server.requests.mine()).map(it => it.window.day)
+    if shown < storm.lane.board().now.day {
+      expect saved.is_empty() and tab.has_text(css("dialog"), "passed")
+    } else {
+      expect saved == [shown]
+    }
   })
 }
