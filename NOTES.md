@@ -22,6 +22,7 @@
 16. Every driveway has exactly one closure, paved or still to come, and nothing is ever promised during it.
 17. Asking for several days saves all the new days or none, and repeats no request of my household's unless it's canceled or closed.
 18. Promising several days touches only the requests that she was shown.
+19. A form acts on the days that it showed me, or does nothing and says why, whatever anyone else does meanwhile.
 
 | Who | May see | May do |
 |-|-|-|
@@ -46,6 +47,7 @@
 - There's no night work. A side starts between 05:00 and 18:00, and a plan isn't published if it has the crew on both sides at once, counting paved stretches, or a driveway closed after midnight.
 - A side, or its rest, can't be published for a day that has passed, or that's a year or more away, unless it's unchanged. Earlier today is allowed, for a crew that's running late.
 - A request is for part of one day, less than a year ahead, and mustn't be over yet. A household can have 20 coming up. To change one, cancel it and ask again.
+- A request's form suggests a day as it opens, and keeps that until its user changes it, through a new plan, a new draft or midnight.
 - A door that has ever made a request can't be removed.
 - A time that's clear only in the draft can't be promised. Before anything is published, any time can be.
 - A promise stands even after its time has passed. An offer of parking binds no plan.

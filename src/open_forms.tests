@@ -6,7 +6,7 @@ import ../share/clock { march, span }
 import ../share/plan { Plan }
 import ./main { play }
 import ./requests
-import ./storm_street { Storm, a_day_later, monday, pass_from, storm_street, wednesday }
+import ./storm_street { Storm, a_day_later, monday, pass_from, storm_street, wait_until, wednesday }
 
 with scenarios, test_tabs
 
@@ -55,7 +55,7 @@ test "a request that she takes down keeps its day when another screen saves a dr
 type Day = Int where 1 <= it <= 5  // in March
 
 // `finish` and `undo` are the foreman's, on the odd side.
-type Event = draft(odd: Day, even: Day) | publish(odd: Day, even: Day) | finish | undo | next_day
+type Event = draft(odd: Day, even: Day) | publish(odd: Day, even: Day) | finish | undo | midnight
 
 // It doesn't matter if the server refuses one.
 fn happen(event: Event, storm: Storm) {
@@ -67,16 +67,17 @@ fn happen(event: Event, storm: Storm) {
     }
     :finish => _ = storm.fred.post_call(lane.stopping(:odd, :finished))
     :undo => _ = storm.fred.post_call(lane.undoing(:odd))
-    :next_day => wait(24h)
+    :midnight => wait(2m)
   }
+
+  wait(3s)  // An open page has heard of it by now.
 }
 
-// The tab is hidden for each, so that it doesn't spend a whole day asking for news.
-fn happen_behind(tab: BrowserTab, event: Event, storm: Storm) {
-  tab.hide()
-  happen(event, storm)
-  tab.show()
-  wait(3s)
+// A day's wait is slow with a page open, so these scenes begin just before midnight.
+fn late_on_monday() -> Storm {
+  storm = storm_street()
+  wait_until(monday, "23:58")
+  storm
 }
 
 test "a request is saved for the day that its form opened with, or refused if that has passed" (
@@ -86,15 +87,15 @@ test "a request is saved for the day that its form opened with, or refused if th
 ) {
   set_time_limit(5m)
   play(() => {
-    storm = storm_street()
+    storm = late_on_monday()
     happen(before, storm)
     tab = if is_by_phone { storm.lane.open_planner() } else { storm.home("5").open_tab("/") }
     tab.click(if is_by_phone { "Take down a request" } else { "Ask for access" })
     if is_by_phone { tab.type("Whose door", "5") }
     shown = Date.parse(tab.value("Which day")) else panic("the form suggests a day")
-    enter_hours(tab, "15:00", "16:00")
+    enter_hours(tab, "23:00", "23:59")
     for event in meanwhile {
-      happen_behind(tab, event, storm)
+      happen(event, storm)
       expect tab.value("Which day") == shown.text()
     }
 

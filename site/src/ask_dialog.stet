@@ -10,6 +10,9 @@ import ./layout { Field, FormButtons, Modal }
 
 // `children` has to have a field that's named door_id.
 pub view AskDialog(title: Str, day: Date, on.close, children: view()) {
+  // `day` follows the plan and the clock, but a visit doesn't move with them.
+  var suggested_day = day
+
   <Modal title={title} on.close={on.close()}>
     <form
       on.submit={
@@ -19,7 +22,7 @@ pub view AskDialog(title: Str, day: Date, on.close, children: view()) {
       }
     >
       children()
-      <Field label="Which day" name="day" type="date" value={day} required/>
+      <Field label="Which day" name="day" type="date" value={@suggested_day} required/>
       <div class="fields">
         <Field label="From" name="from" type="time" required/>
         <Field label="Until" name="until" type="time" required/>
