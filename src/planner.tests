@@ -2,7 +2,7 @@
 import test_tabs { BrowserTab, css }
 import server/scenarios { becomes_true, wait }
 import ../share/clock { span }
-import ../share/plan { wednesday }
+import ../share/plan { Plan, wednesday }
 import ./home
 import ./knocks { to_knock }
 import ./main { play }
@@ -268,6 +268,70 @@ test "Find a fit turns the rest to keep a promise" with test_tabs {
     cora.click("Find a fit")
     expect cora.value("Direction") == "down" and cora.value("Start") == "480"
     expect cora.is_visible("2 of 2 requests clear")
+  })
+}
+
+test "Find a fit leaves the start of a side that's under way, and only pauses ahead of the crew"
+    with test_tabs {
+  play(() => {
+    storm = storm_street()
+    _ = ask_for(storm.home("5"), monday, "10:30", "11:00")
+    cora = storm.lane.open_planner()
+    cora.click("Find a fit")
+    expect cora.is_visible("No better fit was found for the odd side on that day.")
+    expect cora.value("Start") == "480" and cora.texts(css("td.fit")) == ["Blocked"]
+
+    _ = ask_for(storm.home("11"), monday, "12:00", "12:30")
+    wait(3s)
+    cora.click("Find a fit")
+    expect ["Start", "Direction", "Pause for", "Pause at"].map(it => cora.value(it))
+      == ["480", "up", "30", "475"]
+    expect cora.texts(css("td.fit")) == ["Blocked", "Clear"]
+    cora.click("Publish…")
+    cora.click("Publish")
+    expect to_knock(storm.lane) == ["11"]
+  })
+}
+
+test "Find a fit moves a start that she has put off, by a Rain day or by hand" with test_tabs {
+  play(() => {
+    (storm, is_rain) = (storm_street(), each(true, false))
+    (day, from, until) = if is_rain {
+      (tuesday, "09:00", "09:30")
+    } else {
+      (monday, "12:00", "12:30")
+    }
+
+    _ = ask_for(storm.home("5"), day, from, until)
+    cora = storm.lane.open_planner()
+    if is_rain { take_rain_day(cora) } else { cora.type("Start", "660") }
+    cora.click("Find a fit")
+    expect cora.value("Start") == if is_rain { "510" } else { "690" }
+    expect cora.texts(css("td.fit")) == ["Clear"]
+    cora.click("Publish…")
+    expect warnings(cora).first() == "The odd"
+  })
+}
+
+test "Find a fit moves a start that has passed, if the side has stopped or isn't due yet"
+    with test_tabs {
+  play(() => {
+    storm = storm_street()
+    side = each("Odd side", "Even side")
+    if side == "Odd side" {
+      storm.stop(:metres(60))
+    } else {
+      storm.lane.save_draft(Plan {
+        odd: pass_from(thursday, "08:00"),
+        even: pass_from(monday, "08:00"),
+      })
+    }
+
+    _ = ask_for(storm.home(if side == "Odd side" { "7" } else { "8" }), monday, "10:30", "11:00")
+    cora = storm.lane.open_planner()
+    cora.click(side)
+    cora.click("Find a fit")
+    expect cora.value("Start") == "615" and cora.texts(css("td.fit")) == ["Clear"]
   })
 }
 
