@@ -15,7 +15,14 @@ const pause_lengths: [PauseLength] = [30, 60, 90, 120]
 const max_pause_points = 16
 
 // Returns the best plan that it finds by changing one side's rest, which may be `current` itself.
-pub fn suggest(current: Schedule, side: Side, needs: [Need], now: LocalTime) -> Schedule {
+// `told` is the published one.
+pub fn suggest(
+  current: Schedule,
+  told: Schedule?,
+  side: Side,
+  needs: [Need],
+  now: LocalTime,
+) -> Schedule {
   // Taking a suggestion never costs anyone a promise that the draft was keeping.
   claim every need in needs {
     if need.is_promised and result.blocks(need.spot, need.window) {
@@ -29,6 +36,21 @@ pub fn suggest(current: Schedule, side: Side, needs: [Need], now: LocalTime) -> 
     if result.rest(any_side) is some(work) {
       current.rest(any_side) is some(was) and spares_the_past(work, was, now)
     }
+  }
+
+  // Where the crew may be at work, no driveway that they've reached is given other times.
+  claim every spot: Spot {
+    if is_due(told, current, spot.side, now)
+        and current.stretch_at(spot).has_reached(spot.metres, now) {
+      result.closure(spot) == current.closure(spot)
+    }
+  }
+
+  // On a side that's under way, all that can change is a pause that's still ahead of the crew.
+  claim if is_due(told, current, side, now)
+      and current.rest(side) is some(was)
+      and has_started(was, now) {
+    result.rest(side) is some(work) and (work == was or only_moves_a_later_pause(work, was, now))
   }
 
   rest = current.rest(side) else return current
@@ -54,6 +76,26 @@ spec fn spares_the_past(work: Stretch, was: Stretch, now: LocalTime) -> Bool {
     arrival = (work.pass.day, work.arrival(metres))
     arrival == (was.pass.day, was.arrival(metres)) or arrival >= (now.day, Int(now.minute))
   }
+}
+
+// Whether a side's published start has passed, and it has had no stop since that plan.
+spec fn is_due(told: Schedule?, draft: Schedule, side: Side, now: LocalTime) -> Bool {
+  told is some(published)
+    and published.rest(side) is some(work)
+    and has_started(work, now)
+    and draft.paving.along(side) == published.paving.along(side)
+}
+
+spec fn has_started(work: Stretch, now: LocalTime) -> Bool {
+  (work.pass.day, Int(work.pass.start)) <= (now.day, Int(now.minute))
+}
+
+spec fn only_moves_a_later_pause(work: Stretch, was: Stretch, now: LocalTime) -> Bool {
+  Pass { ..work.pass, pause_at: 0, pause: 0 } == Pass { ..was.pass, pause_at: 0, pause: 0 }
+    and every it in [work, was] {
+      it.pass.pause == 0
+        or (it.pass.day, it.arrival(it.pass.pause_at)) >= (now.day, Int(now.minute))
+    }
 }
 
 fn Need.is_blocked(self, under: Schedule) -> Bool { under.blocks(@spot, @window) }

@@ -8,7 +8,8 @@ fn need_at(metres: Metres, from: Str, until: Str, is_promised: Bool = false) -> 
 
 fn odd_side_for(needs: [Need], day: Int = 1, time: Str = "09:00") -> Pass {
   now = LocalTime { day: march(day), minute: minute_of(at(time)) }
-  suggested = suggest(Schedule { length: 300, plan: wednesday() }, :odd, needs, now)
+  told = Schedule { length: 300, plan: wednesday() }
+  suggested = suggest(told, told, :odd, needs, now)
   expect suggested.plan.even == wednesday().even and suggested.flaw() is none
   suggested.plan.odd
 }
@@ -47,7 +48,7 @@ fn rest_for(rest: Pass, needs: [Need], stop: Metres = 100) -> Pass {
   told = Schedule { length: 300, plan: wednesday() }
   var draft = told.replanned(Stops { odd: stop }, wednesday())
   (draft.plan.odd, draft.plan.even.day) = (rest, march(5))
-  suggest(draft, :odd, needs, LocalTime { day: march(2), minute: 8 * 60 }).plan.odd
+  suggest(draft, told, :odd, needs, LocalTime { day: march(2), minute: 8 * 60 }).plan.odd
 }
 
 test "after a stop it fits just the rest, which can't start before the stop" {

@@ -70,5 +70,5 @@ pub fn suggestion(all: [FullRequest], trial: Schedule, side: Side, board: Board)
     is_promised: it.status is :promised,
   })
 
-  fitting.suggest(trial, side, needs, board.now).plan
+  fitting.suggest(trial, published(board), side, needs, board.now).plan
 }
