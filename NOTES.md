@@ -23,6 +23,7 @@
 17. Asking for several days saves all the new days or none, and repeats no request of my household's unless it's canceled or closed.
 18. Promising several days touches only the requests that she was shown.
 19. A form acts on the days that it showed me, or does nothing and says why, whatever anyone else does meanwhile.
+20. While a side is under way, Find a fit never changes the times of a driveway that the draft's tack coat has already reached.
 
 | Who | May see | May do |
 |-|-|-|
@@ -64,6 +65,7 @@
 - The first plan's publish dialog says how many doors have nobody who can sign in, if any, and that they need a letter. She can print just those doors' letters.
 - A rain day moves that day's work, and any that follows, by the same number of days, and leaves what's paved. That can land on a weekend.
 - Find a fit changes one side's start (by up to three hours, and not to before 07:00), direction and pause. It never shortens a pause, moves one onto paved road or moves work into the past, and may miss a fit that exists.
+- A side is **under way** if its published start has passed, it has had no stop since that plan, and the draft also starts it in the past. A start in the present minute has passed. Find a fit then keeps the start and direction, and changes only a pause that's still ahead of the crew. She can still move the side by hand or by Rain day, with the warning.
 - Everyone in a household is emailed when its times are published or changed, and when one of its own requests is answered. The email has only a link.
 - A street's length is fixed once it has a published plan. A finished street is put away in the crew's list, and nothing of it is deleted.
 - A request whose time has passed can't be promised or offered parking.

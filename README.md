@@ -47,7 +47,7 @@ These are numbered as the rules in NOTES.md are. They're about what the server s
 18. **Promising several days.** Only the requests that her screen sends can change, and only if each still has the time, status, reasons and answers that it sends. All that can happen to one is a promise, with her words as one more answer. That they're just the ones that the dialog listed, that every day that can be promised is, and what she's told, are only tested.
 
 Two more things are proved:
-- **Find a fit** never breaks a promise that the draft was keeping, and never moves work to a time that has passed. It can still put off work that has begun, if no stop is recorded. That the page gives it every promise is only tested.
+- **Find a fit** never breaks a promise that the draft was keeping, and never moves work to a time that has passed. On a side that's under way, it changes nothing but a pause that's still ahead of the crew, and every driveway that the draft's tack coat had reached by the start of this minute keeps its times (rule 20). That it finds any fit, and that the page gives it every promise, the published plan, the stops and the time, are only tested.
 - **Days are printed without a year,** so "2 March" has to mean the next 2 March. The checks on a new request and on a changed side accept no other.
 
 ### Where the proofs stop

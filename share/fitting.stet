@@ -54,21 +54,61 @@ pub fn suggest(
   }
 
   rest = current.rest(side) else return current
+  is_under_way = current.may_be_paving(told, side, now) and rest.has_begun(now)
   var best = copy current, lowest = cost(current, rest, rest, needs)
   for pass in variations(current, side, needs) {
+    invariant best.rest(side) is some(it)
+      and (not is_under_way or it == rest or only_moves_a_later_pause(it, rest, now))
+    invariant if side is :odd {
+      best.plan.even == current.plan.even
+    } else {
+      best.plan.odd == current.plan.odd
+    }
+
     var trial = copy current
     if side is :odd { trial.plan.odd = pass } else { trial.plan.even = pass }
     work = trial.rest(side) else panic("only a stop finishes a side")
     trial_cost = cost(trial, work, rest, needs)
     if trial_cost < lowest
         and trial.flaw() is none
-        and is_in_time(work, rest, now)
+        and is_in_time(work, rest, is_under_way, now)
         and keeps_promises(trial, current, needs) {
       (best, lowest) = (trial, trial_cost)
     }
   }
 
+  prove every spot: Spot {
+    if is_due(told, current, spot.side, now)
+        and current.stretch_at(spot).has_reached(spot.metres, now) {
+      best.closure(spot) == current.closure(spot)
+    }
+  } by {
+    reached_road_keeps_its_times(current, best, spot, now)
+  }
+
   best
+}
+
+// A pause that's ahead of the crew can't hold up any driveway that they've reached.
+proof fn reached_road_keeps_its_times(
+  current: Schedule,
+  next: Schedule,
+  spot: Spot,
+  now: LocalTime,
+) {
+  require next.paving == current.paving, next.length == current.length
+
+  spec (was, work) = (current.stretch_at(spot), next.stretch_at(spot))
+  claim if was.has_reached(spot.metres, now) { has_started(was, now) }
+  claim if was.has_reached(spot.metres, now)
+      and (work == was or only_moves_a_later_pause(work, was, now)) {
+    next.closure(spot) == current.closure(spot)
+  }
+
+  claim if next.plan.pass(spot.side) == current.plan.pass(spot.side) { work == was }
+  claim if current.rest(spot.side) is not none {
+    work == was or (current.rest(spot.side) == was and next.rest(spot.side) == work)
+  }
 }
 
 spec fn spares_the_past(work: Stretch, was: Stretch, now: LocalTime) -> Bool {
@@ -100,12 +140,14 @@ spec fn only_moves_a_later_pause(work: Stretch, was: Stretch, now: LocalTime) ->
 
 fn Need.is_blocked(self, under: Schedule) -> Bool { under.blocks(@spot, @window) }
 
-// Whether the crew can still change to `trial`. Once it has begun, that's only by a pause ahead.
-fn is_in_time(trial: Stretch, current: Stretch, now: LocalTime) -> Bool {
+// Whether the crew can still change to `trial`. That's by a start that's still to come, unless
+// they're under way, or else by a pause ahead.
+fn is_in_time(trial: Stretch, current: Stretch, is_under_way: Bool, now: LocalTime) -> Bool {
   claim if result { spares_the_past(trial, current, now) }
+  claim if result and is_under_way { only_moves_a_later_pause(trial, current, now) }
 
   (pass, was) = (trial.pass, current.pass)
-  if is_ahead(pass, pass.start, now) { return true }
+  if not is_under_way and is_ahead(pass, pass.start, now) { return true }
   trial == Stretch { ..current, pass: Pass { ..was, pause_at: pass.pause_at, pause: pass.pause } }
     and is_ahead(pass, trial.arrival(pass.pause_at), now)
     and (was.pause == 0 or is_ahead(was, current.arrival(was.pause_at), now))

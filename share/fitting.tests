@@ -43,6 +43,14 @@ test "once the crew has begun, it can pause only where it hasn't yet been" {
   expect odd_side_for(needs, day: 3, time: "10:28") == wednesday().odd
 }
 
+test "a side is under way from the minute of its start" {
+  needs = [need_at(50, "08:00", "09:00")]
+  expect odd_side_for(needs, day: 3, time: "07:59") == Pass { ..wednesday().odd, start: 510 }
+  expect odd_side_for(needs, day: 3, time: "08:00")
+    == Pass { ..wednesday().odd, pause_at: 45, pause: 30 }
+  expect odd_side_for(needs, day: 3, time: "08:30") == wednesday().odd
+}
+
 // The odd side stopped at 100 metres, at 09:00, and it's now 08:00 on the day before.
 fn rest_for(rest: Pass, needs: [Need], stop: Metres = 100) -> Pass {
   told = Schedule { length: 300, plan: wednesday() }

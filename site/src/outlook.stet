@@ -54,13 +54,8 @@ pub fn changed_doors(trial: Schedule, board: Board) -> List<DoorDetails> {
 
 // The sides that this changes although their work was due to have started, and has no stop.
 pub fn unrecorded(trial: Schedule, board: Board) -> List<Side> {
-  told = published(board) else return []
-  Side.all.filter(side => {
-    trial.changes(told, side)
-      and board.stops.along(side) is none
-      and told.rest(side) is some(work)
-      and work.has_reached(work.near_end(), board.now)
-  })
+  told = published(board)
+  Side.all.filter(side => trial.changes(told, side) and trial.may_be_paving(told, side, board.now))
 }
 
 pub fn suggestion(all: [FullRequest], trial: Schedule, side: Side, board: Board) -> Plan {
