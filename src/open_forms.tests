@@ -50,6 +50,41 @@ test "a request that she takes down keeps its day when another screen saves a dr
   })
 }
 
+fn draft_days(cora: BrowserTab) -> List<Text> {
+  ["Odd side", "Even side"].map(side => {
+    cora.click(side)
+    cora.value("Day")
+  })
+}
+
+fn is_told_of_change(cora: BrowserTab) -> Bool {
+  cora.count(css("dialog"), showing: "The draft has changed") == 1
+}
+
+test "a rain day that another screen has taken isn't taken again" {
+  play(() => {
+    storm = storm_street()
+    cora = storm.lane.open_planner()
+    cora.click("Rain day…")
+    storm.lane.save_draft(a_day_later())
+    wait(each(3s, 0s))  // Her page may not have heard yet.
+    for _ in 0..2 {
+      cora.click("Shift the draft")
+      expect is_told_of_change(cora)
+      wait(3s)
+    }
+
+    cora.click("Cancel")
+    expect draft_days(cora) == ["2027-03-02", "2027-03-04"] and cora.is_disabled("Save draft")
+
+    cora.click("Rain day…")
+    expect cora.value("The day that's lost") == "2027-03-02"
+    expect cora.value("Work resumes on") == "2027-03-03"
+    cora.click("Shift the draft")
+    expect draft_days(cora) == ["2027-03-03", "2027-03-05"]
+  })
+}
+
 // ## Whatever happens meanwhile
 
 type Day = Int where 1 <= it <= 5  // in March
