@@ -6,7 +6,9 @@ import ../share/clock { march, span }
 import ../share/plan { Plan }
 import ./main { play }
 import ./requests
-import ./storm_street { Storm, a_day_later, monday, pass_from, storm_street, wait_until, wednesday }
+import ./storm_street {
+  Storm, a_day_later, monday, pass_from, storm_street, tuesday, wait_until, wednesday,
+}
 
 with scenarios, test_tabs
 
@@ -90,15 +92,28 @@ test "a rain day that another screen has taken isn't taken again" {
 type Day = Int where 1 <= it <= 5  // in March
 
 // `finish` and `undo` are the foreman's, on the odd side.
-type Event = draft(odd: Day, even: Day) | publish(odd: Day, even: Day) | finish | undo | midnight
+type Event =
+  | draft(odd: Day, even: Day)
+  | publish(odd: Day, even: Day)
+  | swap_days
+  | cool_longer
+  | finish
+  | undo
+  | midnight
 
 // It doesn't matter if the server refuses one.
 fn happen(event: Event, storm: Storm) {
   lane = storm.lane
+  var draft = lane.board().draft
   match event {
     :draft(odd, even) | :publish(odd, even) => {
       lane.save_draft(Plan { odd: pass_from(odd, "05:00"), even: pass_from(even, "13:00") })
       if event is :publish(_, _) { _ = lane.cora.post_call(lane.publishing()) }
+    }
+    :swap_days => lane.save_draft(Plan { odd: draft.even, even: draft.odd })
+    :cool_longer => {
+      draft.odd.cooling += 5
+      lane.save_draft(draft)
     }
     :finish => _ = storm.fred.post_call(lane.stopping(:odd, :finished))
     :undo => _ = storm.fred.post_call(lane.undoing(:odd))
@@ -109,10 +124,14 @@ fn happen(event: Event, storm: Storm) {
 }
 
 // A day's wait is slow with a page open, so these scenes begin just before midnight.
-fn late_on_monday() -> Storm {
+fn late_on(day: Int) -> Storm {
   storm = storm_street()
-  wait_until(monday, "23:58")
+  wait_until(day, "23:58")
   storm
+}
+
+fn day_in(tab: BrowserTab, field: Str) -> Date {
+  Date.parse(tab.value(field)) else panic("it shows no day")
 }
 
 test "a request is saved for the day that its form opened with, or refused if that has passed" (
@@ -122,12 +141,12 @@ test "a request is saved for the day that its form opened with, or refused if th
 ) {
   set_time_limit(5m)
   play(() => {
-    storm = late_on_monday()
+    storm = late_on(monday)
     happen(before, storm)
     tab = if is_by_phone { storm.lane.open_planner() } else { storm.home("5").open_tab("/") }
     tab.click(if is_by_phone { "Take down a request" } else { "Ask for access" })
     if is_by_phone { tab.type("Whose door", "5") }
-    shown = Date.parse(tab.value("Which day")) else panic("the form suggests a day")
+    shown = day_in(tab, "Which day")
     enter_hours(tab, "23:00", "23:59")
     for event in meanwhile {
       happen(event, storm)
@@ -141,5 +160,47 @@ test "a request is saved for the day that its form opened with, or refused if th
     } else {
       expect saved == [shown]
     }
+  })
+}
+
+// Each side's day in the saved draft, or none if it's finished.
+fn days_left(storm: Storm) -> List<Date?> {
+  board = storm.lane.board()
+  told = board.published else panic("it has a plan")
+  draft = told.schedule(board.length).replanned(board.stops, board.draft)
+  [draft.rest(:odd)?.pass.day, draft.rest(:even)?.pass.day]
+}
+
+test "a rain day moves the days that its dialog opened with, or nothing if they've changed" (
+  before: Event,
+  meanwhile: [Event; 2],
+) {
+  set_time_limit(5m)
+  play(() => {
+    storm = late_on(tuesday)
+    happen(before, storm)
+    (cora, days) = (storm.lane.open_planner(), days_left(storm))
+    cora.click("Rain day…")
+    (lost, resume) = (day_in(cora, "The day that's lost"), day_in(cora, "Work resumes on"))
+    for event in meanwhile {
+      happen(event, storm)
+      expect cora.value("The day that's lost") == lost.text()
+      expect cora.value("Work resumes on") == resume.text()
+    }
+
+    cora.click("Shift the draft")
+    if days_left(storm) != days {
+      expect is_told_of_change(cora)
+      cora.click("Cancel")
+      expect cora.is_disabled("Save draft")
+      return
+    }
+
+    cooling = storm.lane.board().draft.odd.cooling
+    cora.click("Save draft")
+    expect storm.lane.board().draft.odd.cooling == cooling
+    expect days_left(storm) == days.map(left => left.map(day => {
+      if day < lost { day } else { march(day.day + resume.day - lost.day) }
+    }))
   })
 }
