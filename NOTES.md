@@ -64,6 +64,7 @@
 - The knock list's "They asked for…" leaves out earlier occupants. The foreman's sheet still has their times.
 - The first plan's publish dialog says how many doors have nobody who can sign in, if any, and that they need a letter. She can print just those doors' letters.
 - A rain day moves that day's work, and any that follows, by the same number of days, and leaves what's paved. That can land on a weekend.
+- Shift the draft is refused if either side's day has changed since she opened Rain day, on her screen or in the saved draft, or if a side has been finished or reopened. She's told that the draft has changed, and has to open it afresh. Any other change is kept. It asks the server first, so it needs a connection.
 - Find a fit changes one side's start (by up to three hours, and not to before 07:00), direction and pause. It never shortens a pause, moves one onto paved road or moves work into the past, and may miss a fit that exists.
 - A side is **under way** if its published start has passed, it has had no stop since that plan, and the draft also starts it in the past. A start in the present minute has passed. Find a fit then keeps the start and direction, and changes only a pause that's still ahead of the crew. She can still move the side by hand or by Rain day, with the warning.
 - Everyone in a household is emailed when its times are published or changed, and when one of its own requests is answered. The email has only a link.

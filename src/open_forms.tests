@@ -87,6 +87,19 @@ test "a rain day that another screen has taken isn't taken again" {
   })
 }
 
+test "a rain day that she closes while the line is down shifts nothing" {
+  play(() => {
+    cora = storm_street().lane.open_planner()
+    cora.click("Rain day…")
+    cora.set_network(:offline)
+    cora.click("Shift the draft")
+    cora.press("escape")
+    cora.set_network(:ok)
+    wait(10s)
+    expect draft_days(cora) == ["2027-03-01", "2027-03-03"]
+  })
+}
+
 // ## Whatever happens meanwhile
 
 type Day = Int where 1 <= it <= 5  // in March

@@ -185,7 +185,7 @@ view PlannerScreen(id: Text) at "/streets/{id}/plan" in StreetLayout {
   if @is_raining {
     <RainDialog
       trial={@trial}
-      today={@board.now.day}
+      board={@board}
       on.shift={@draft.set(value)}
       on.close={@is_raining = false}
     />
