@@ -24,6 +24,7 @@
 18. Promising several days touches only the requests that she was shown.
 19. A form acts on the days that it showed me, or does nothing and says why, whatever anyone else does meanwhile.
 20. While a side is under way, Find a fit never changes the times of a driveway that the draft's tack coat has already reached.
+21. A request's day and hours are the same on the screen and in Search, wherever I am.
 
 | Who | May see | May do |
 |-|-|-|
@@ -71,6 +72,7 @@
 - A street's length is fixed once it has a published plan. A finished street is put away in the crew's list, and nothing of it is deleted.
 - A request whose time has passed can't be promised or offered parking.
 - A plan's note goes to every household, paved or not, under "To the whole street". The publish dialog says so.
+- Search lists the requests whose rows show every word that she types, leaving out the row's button. A word can be part of a longer one, so "16 Mar" also finds 16:00 on another day in March. Sorting by When goes by time.
 - The chart opens at the first day with work left. If its days don't all fit, they scroll between the door numbers and the distances, which stay in view.
 
 ### Several days

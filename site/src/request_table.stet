@@ -7,8 +7,9 @@ import ../../src/requests { FullRequest }
 import ./outlook
 import ./request_parts { Reason, StatusWord, earlier_occupants }
 
-// What the table searches, sorts and filters by.
-data RequestRow { id: Text, door: Text, when: Moment, why: Text, fit: Text, status: Text }
+// What the table searches, sorts and filters by. Each text has the words that its cell shows.
+// `when` is only for sorting, since the table would write it in the browser's time zone.
+data RequestRow { id: Text, door: Text, when: Moment, day: Text, hours: Text, why: Text, fit: Text, status: Text }
 RequestRow is fields.Fields
 
 fn row_for(asked: FullRequest, trial: Schedule) -> RequestRow {
@@ -17,7 +18,9 @@ fn row_for(asked: FullRequest, trial: Schedule) -> RequestRow {
     id: asked.id,
     door: asked.door.number,
     when: asked.window.day.start_of_day() + 1m * asked.window.from,
-    why: "{asked.purpose.title} {asked.details}{whose}",
+    day: short_day(asked.window.day),
+    hours: asked.window.hours(),
+    why: "{asked.purpose.title}. {asked.details}{whose}",
     fit: if asked.status is :canceled { "–" } else { outlook.fit(asked, trial).title },
     status: asked.status.title,
   }
@@ -26,7 +29,7 @@ fn row_for(asked: FullRequest, trial: Schedule) -> RequestRow {
 pub view RequestTable(all: [FullRequest], trial: Schedule, on.open: Text) {
   live columns = [
     column("door", "Door", cell_class: "door"),
-    column("when", "When"),
+    column("when", "When", searchable: false, also_shows: ["day", "hours"]),
     column("why", "Why", cell_class: "wrap"),
     column("fit", "In this draft", filter: true, cell_class: "fit"),
     column("status", "Answer", filter: true),
@@ -39,9 +42,7 @@ pub view RequestTable(all: [FullRequest], trial: Schedule, on.open: Text) {
     view cell(row, field) {
       asked = all.first_where(it => it.id == row.id) else return
       match field {
-        "when" => <span>
-          <span class="muted">{short_day(asked.window.day)}</span>" {asked.window.hours()}"
-        </span>
+        "when" => <span><span class="muted">{row.day}</span>" {row.hours}"</span>
         "why" => <Reason asked={asked}/>
         "fit" => <span class={outlook.fit(asked, trial).name}>{row.fit}</span>
         "status" => <StatusWord status={asked.status}/>
