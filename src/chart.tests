@@ -1,9 +1,10 @@
 // The chart, read back from the page. On a one-day chart of Mill Lane, 06:00 is at x = 70 and a
 // minute is 1 wide. The low end is at y = 500, and a metre is 1.5 high.
-import calls { Seen }
+import calls { Edit, Seen }
 import test_tabs { BoundingBox, BrowserTab, css }
 import server/scenarios { wait }
 import ../share/plan { Plan, wednesday }
+import ../share/street { Metres }
 import ./doors
 import ./main { play }
 import ./mill_lane { ask_for, carer_visit, mill_lane }
@@ -257,5 +258,45 @@ test "a laptop scrolls to the work that's left when a fifth day is added" {
     storm.lane.publish(Plan { ..a_day_later(), odd: pass_from(5, "08:00", :down) })
     wait(5s)
     expect days_in_view(tab) == ["Tue", "Wed", "Thu", "Fri"] and has_whole_labels(tab)
+  })
+}
+
+fn move_door(storm: Storm, number: Str, metres: Metres) {
+  door = storm.lane.door(number)
+  var moved = copy door.details
+  moved.spot.metres = metres
+  _ = storm.lane.cora.send(Server.doors.correct(door.id, Edit.of(door.details, moved)))
+}
+
+test "facing doors each have a stroke and a label that she can read and choose" {
+  set_time_limit(3m)
+  play(() => {
+    storm = storm_street()
+    move_door(storm, "8", each(240, 243))
+    asks: List<(Text, Text)> = [("7", "11:00"), ("8", "11:30")]
+    for (number, until) in if each(false, true) { asks.reversed() } else { copy asks } {
+      _ = ask_for(storm.home(number), monday, "10:30", until)
+    }
+
+    for pixels in [1280, 390] {
+      tab = open_at_width(storm, pixels)
+      expect tab.texts(css(".stroke.odd.blocked")) == ["7 ✕"]
+      expect tab.texts(css(".stroke.even.clear")) == ["8"]
+      for part in ["text", ".mark"] {
+        seven = tab.bounding_box(css(".stroke.odd {part}"))
+        expect not tab.bounding_boxes(css(".stroke.even :is(text, .mark)"))
+          .any(it => it.overlaps(seven))
+        for (side, title) in [
+          ("odd", "7 · Mon 1 Mar, 10:30–11:00"),
+          ("even", "8 · Mon 1 Mar, 10:30–11:30"),
+        ] {
+          tab.click(css(".stroke.{side} {part}"))
+          expect tab.texts(css("dialog h2")) == ["Door {title}"]
+          tab.click("Cancel")
+        }
+      }
+
+      tab.close()
+    }
   })
 }
