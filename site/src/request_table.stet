@@ -9,7 +9,17 @@ import ./request_parts { Reason, StatusWord, earlier_occupants }
 
 // What the table searches, sorts and filters by. Each text has the words that its cell shows.
 // `when` is only for sorting, since the table would write it in the browser's time zone.
-data RequestRow { id: Text, door: Text, when: Moment, day: Text, hours: Text, why: Text, fit: Text, status: Text }
+data RequestRow {
+  id: Text,
+  door: Text,
+  when: Moment,
+  day: Text,
+  hours: Text,
+  why: Text,
+  fit: Text,
+  status: Text,
+}
+
 RequestRow is fields.Fields
 
 fn row_for(asked: FullRequest, trial: Schedule) -> RequestRow {
