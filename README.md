@@ -10,6 +10,8 @@ The program can't know which letters were delivered. It knows only at which door
 
 It takes the published times as when a stretch was paved. So if the crew ran early or late, she publishes the true times before the stop is recorded. Paving that nobody records moves with the next plan, though she's warned first.
 
+On the chart, strokes that would cover each other, as facing doors' do, are moved up or down by less than a tenth of the street. Two by themselves always fit, and up to four fit at one spot, or fewer near the street's ends or other strokes. Where it's more crowded than that they overlap, with a blocked one on top, so it can hide others that are clear or blocked. The table below the chart lists them all.
+
 NOTES.md has the rules.
 
 ## Trying it

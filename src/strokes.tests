@@ -1,7 +1,7 @@
 // Requests that are close together on Mill Lane's chart, where a minute is 1 wide from 06:00 at
 // x = 70, and a metre is 1.5 high from y = 500.
 import test_tabs { BoundingBox, BrowserTab, css }
-import server/scenarios
+import server/scenarios { wait }
 import ../share/clock { clock_time }
 import ../share/plan { wednesday }
 import ../share/street { Side }
@@ -92,4 +92,31 @@ test "any two strokes are drawn apart, and in a crowd no clear one covers a bloc
       tab.close()
     }
   })
+}
+
+test "four strokes fit at one spot and hold still, and a fifth goes on top only while it's blocked" {
+  play(() => {
+    lane = mill_lane()
+    lane.publish(wednesday())
+    for number in 10..15 {
+      _ = add_neighbour(lane, number, 100, Neighbour { side: :odd, gap: 0, start: 4, length: 2 })
+    }
+
+    tab = lane.open_planner()
+    expect levels(tab) == [350.0, 360.0, 320.0, 390.0, 350.0]
+    expect tab.texts(css(".stroke text")) == ["10 ✕", "11 ✕", "12 ✕", "13 ✕", "14 ✕"]
+    tab.type("Start", "540")
+    expect levels(tab) == [350.0, 360.0, 320.0, 390.0, 350.0]
+    expect tab.texts(css(".stroke text")) == ["14", "10", "11", "12", "13"]
+
+    // The fifth gets room once another has gone.
+    lane.answer(lane.cora.send(Server.requests.on_street(lane.id))[0].id, :close, "A mistake")
+    wait(3s)
+    expect tab.texts(css(".stroke text")) == ["11", "12", "13", "14"]
+    expect drawn(tab, 14).mark.y + 3.0 == 390.0
+  })
+}
+
+fn levels(tab: BrowserTab) -> List<F64> {
+  List.filled_by(5, index => drawn(tab, 10 + index).mark.y + 3.0)
 }

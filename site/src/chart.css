@@ -38,6 +38,9 @@ polygon.outline { fill: none; stroke: var(--side); stroke-dasharray: 4 5; opacit
 .parked .mark { stroke-dasharray: 2 2 }
 .stroke:hover .mark { stroke-width: 3 }
 
+/* A label blots out any that's under it, so that two can't be read as one. */
+.crowded text { paint-order: stroke; stroke: var(--background); stroke-width: 8; stroke-linejoin: round }
+
 .legend {
   display: flex;
   flex-wrap: wrap;

@@ -9,8 +9,9 @@ import ../../share/stretch { Stretch }
 import ../../src/plans { Board }
 import ../../src/requests { FullRequest }
 import ./chart_scale { Panel, bottom, distances_width, doors_width, height, top, y }
-import ./outlook
+import ./outlook { Fit }
 import ./request_parts { earlier_occupants }
+import ./stroke_places { Place, end_room, reach }
 
 // A band that's being dragged. It keeps the scale that it was picked up at, since that may change.
 data Drag { side: Side, start: F64, minute_width: F64 }
@@ -72,15 +73,7 @@ pub view Chart(
             on.pointermove={}
           />
         }
-        for asked in shown if asked.window.day == panel.day {
-          <Stroke
-            asked={asked}
-            panel={panel}
-            trial={trial}
-            board={board}
-            on.open={on.open(asked.id)}
-          />
-        }
+        <Strokes shown={shown} panel={panel} trial={trial} board={board} on.open={on.open(value)}/>
       }
     </svg>
   </Frame>
@@ -189,12 +182,30 @@ view Outline(panel: Panel, work: Stretch, length: Length) {
   }
 }
 
-view Stroke(asked: FullRequest, panel: Panel, trial: Schedule, board: Board, on.open) {
+view Strokes(shown: [FullRequest], panel: Panel, trial: Schedule, board: Board, on.open: Text) {
+  live all = shown.filter(it => it.window.day == panel.day)
+  live places = stroke_places.arrange(@all, panel, board.length)
+  live fits = @all.map(it => outlook.fit(it, trial))
+  live order = List.filled_by(@all.size, index => index).sorted_by(index => layer(@places[index], @fits[index]))
+
+  <g class.crowded={@places.any(it => it.is_crowded)}>
+    for index in @order key @all[index].id {
+      asked = @all[index]
+      <Stroke asked={asked} panel={panel} place={@places[index]} fit={@fits[index]} on.open={on.open(asked.id)}/>
+    }
+  </g>
+}
+
+// A stroke that found no room goes under the rest if it's clear, and over them if it isn't.
+fn layer(place: Place, fit: Fit) -> Int {
+  if not place.is_crowded { 1 } else if fit is :clear { 0 } else { 2 }
+}
+
+view Stroke(asked: FullRequest, panel: Panel, place: Place, fit: Fit, on.open) {
   (window, spot) = (asked.window, asked.door.spot)
   whose = if asked.has_moved_out { " · {earlier_occupants}" } else { "" }
-  (from, until, level) = (panel.x(window.from), panel.x(window.until), y(spot.metres, board.length))
-  fit = outlook.fit(asked, trial)
-  words = if fit is :clear { "{asked.door.number}" } else { "{asked.door.number} ✕" }
+  (from, until) = (panel.x(window.from), panel.x(window.until))
+  words = stroke_places.label(asked.door.number, fit is not :clear)
 
   <g
     class="stroke {spot.side.name} {fit.name}"
@@ -208,9 +219,9 @@ view Stroke(asked: FullRequest, panel: Panel, trial: Schedule, board: Board, on.
     on.keydown.enter.prevent={on.open()}
     on.keydown.space.prevent={on.open()}
   >
-    <rect class="reach" x={from - 4.0} y={level - 9.0} width={until - from + 8.0} height="18"/>
-    <rect class="mark" x={from} y={level - 3.0} width={until - from} height="6"/>
-    <text x={panel.label_x(window.from, words)} y={level - 12.0}>{words}</text>
+    <rect class="reach" x={from - end_room} y={place.reach_y()} width={until - from + 2.0 * end_room} height={reach}/>
+    <rect class="mark" x={from} y={place.level - 3.0} width={until - from} height="6"/>
+    <text x={panel.label_x(window.from, words)} y={place.label_y()}>{words}</text>
   </g>
 }
 
