@@ -1,7 +1,7 @@
 # Notes
 
 ## Open questions
-- Should "Promise the other days too" go ahead when the published plan blocks one of those days? The ticket doesn't say, and rule 2 forbids promising it. For now the rest are promised, that day stays waiting, and she's told so.
+None.
 
 ## Rules that always hold
 1. My driveway is shown as closed from when the tack coat reaches it until its asphalt has cooled.

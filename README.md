@@ -77,6 +77,8 @@ Two more things are proved:
 - The counts of households to tell and of doors that need a letter, and which letters are printed.
 - A resident who joins the crew leaves their household, and a coordinator is warned just when nobody at a door can read her answer.
 - The order of the lists, the requests that are shown beside the doors to knock on, and what the sheet shows besides the real promises.
+- A request form and Rain day act on the days that they showed, or refuse and say why (rule 19). src/open_forms.tests tries both against random drafts, plans and stops, and midnight.
+- Search finds just the rows that show a word, in three time zones (rule 21), and strokes are drawn apart. src/search.tests and src/strokes.tests try random requests.
 - Races, stale screens, lost replies, crashes, email, shifting for rain, and how good a fit is found.
 - Nearly everything on the page, including the chart, where it opens, and that a resident is shown their times and answers.
 
