@@ -76,6 +76,7 @@ export mutation promise_days(
   now = db.street(first.street_id).local_time(tx.now)
   var days = PromisedDays { promised: [first.window.day], left: [] }
   for other in others.value {
+    // So far, only requests that she was shown have changed, and each by a promise.
     invariant every id: Text {
       state.is_untouched(old db, db, id)
         or (was_shown(id, seen.value, others.value) and is_promised_with(old db, db, id, text))

@@ -176,6 +176,7 @@ export mutation ask_daily(
       == any id: Text { is_asking((old db).requests.row(id), door_id, wanted, day) }
   }
 
+  // Each day that wasn't skipped now has its request.
   prove every i, window in windows {
     is_asking(db.requests.row(ids[i]), door_id, wanted, window.day)
   }
