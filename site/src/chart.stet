@@ -186,12 +186,20 @@ view Strokes(shown: [FullRequest], panel: Panel, trial: Schedule, board: Board, 
   live all = shown.filter(it => it.window.day == panel.day)
   live places = stroke_places.arrange(@all, panel, board.length)
   live fits = @all.map(it => outlook.fit(it, trial))
-  live order = List.filled_by(@all.size, index => index).sorted_by(index => layer(@places[index], @fits[index]))
+  live order = List
+    .filled_by(@all.size, index => index)
+    .sorted_by(index => layer(@places[index], @fits[index]))
 
   <g class.crowded={@places.any(it => it.is_crowded)}>
     for index in @order key @all[index].id {
       asked = @all[index]
-      <Stroke asked={asked} panel={panel} place={@places[index]} fit={@fits[index]} on.open={on.open(asked.id)}/>
+      <Stroke
+        asked={asked}
+        panel={panel}
+        place={@places[index]}
+        fit={@fits[index]}
+        on.open={on.open(asked.id)}
+      />
     }
   </g>
 }
@@ -219,7 +227,13 @@ view Stroke(asked: FullRequest, panel: Panel, place: Place, fit: Fit, on.open) {
     on.keydown.enter.prevent={on.open()}
     on.keydown.space.prevent={on.open()}
   >
-    <rect class="reach" x={from - end_room} y={place.reach_y()} width={until - from + 2.0 * end_room} height={reach}/>
+    <rect
+      class="reach"
+      x={from - end_room}
+      y={place.reach_y()}
+      width={until - from + 2.0 * end_room}
+      height={reach}
+    />
     <rect class="mark" x={from} y={place.level - 3.0} width={until - from} height="6"/>
     <text x={panel.label_x(window.from, words)} y={place.label_y()}>{words}</text>
   </g>

@@ -20,7 +20,9 @@ const lowest_with_label_below = bottom - 10.0
 // A stroke that's crowded found no room, and stays at its door's level.
 pub data Place { level: F64, is_label_below: Bool = false, is_crowded: Bool = false }
 
-pub fn Place.label_y(self) -> F64 { if @is_label_below { @level + 14.0 } else { @level - 12.0 } }
+pub fn Place.label_y(self) -> F64 {
+  if @is_label_below { @level + 14.0 } else { @level - 12.0 }
+}
 
 // A stroke can be clicked from its bare side to its label.
 pub const reach = 18.0
@@ -46,7 +48,8 @@ pub fn label(number: Str, is_blocked: Bool) -> Text {
 pub fn arrange(all: [FullRequest], panel: Panel, length: Length) -> List<Place> {
   var places = all.map(it => Place { level: y(it.door.spot.metres, length), is_crowded: true })
   var taken = List<(Range, Range)>()
-  turns = List.filled_by(all.size, index => index)
+  turns = List
+    .filled_by(all.size, index => index)
     .sorted_by(index => (turn(places[index].level), Int(all[index].door.spot.side)))
   for index in turns {
     across = widths(all[index], panel)
@@ -61,14 +64,19 @@ pub fn arrange(all: [FullRequest], panel: Panel, length: Length) -> List<Place> 
 
 // A stroke gives way downward, so the highest go first. At the foot of the chart it has to give way
 // upward, so those go before any, from the lowest.
-fn turn(level: F64) -> F64 { if level + 2.0 * step > lowest_with_label_below { -level } else { level } }
+fn turn(level: F64) -> F64 {
+  if level + 2.0 * step > lowest_with_label_below { -level } else { level }
+}
 
 // From a stroke's left to its right, with its label, whether that has a cross or not.
 fn widths(asked: FullRequest, panel: Panel) -> Range {
   (window, number) = (asked.window, asked.door.number)
   longest = label(number, true)
   var label_end = panel.label_x(window.from, number)
-  for char in longest.chars { label_end += if char.is_digit() or char == ' ' { 9.0 } else { 14.0 } }
+  for char in longest.chars {
+    label_end += if char.is_digit() or char == ' ' { 9.0 } else { 14.0 }
+  }
+
   Range {
     low: min(panel.x(window.from) - end_room, panel.label_x(window.from, longest)),
     high: max(panel.x(window.until) + end_room, label_end),
@@ -79,7 +87,8 @@ fn widths(asked: FullRequest, panel: Panel) -> Range {
 fn nearest_free(level: F64, taken: [Range]) -> Place? {
   for count in 0..=max_steps {
     shift = F64(count) * step
-    (up, down) = (Place { level: level - shift }, Place { level: level + shift, is_label_below: true })
+    (up, down) =
+      (Place { level: level - shift }, Place { level: level + shift, is_label_below: true })
     if up.level >= top and is_free(up.heights(), taken) { return up }
     if down.level <= lowest_with_label_below and is_free(down.heights(), taken) { return down }
   }
