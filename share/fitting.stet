@@ -46,6 +46,11 @@ pub fn suggest(
     }
   }
 
+  // It leaves the other side alone, whether that's under way or not.
+  claim every other: Side {
+    other == side or result.plan.pass(other) == current.plan.pass(other)
+  }
+
   // On a side that's under way, all that can change is a pause that's still ahead of the crew.
   claim if is_due(told, current, side, now)
       and current.rest(side) is some(was)
