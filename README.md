@@ -29,7 +29,7 @@ Start reading at share/schedule.stet and share/stretch.stet, which work out the 
 ## What's proved
 These are numbered as the rules in NOTES.md are. They're about what the server saves and sends. What the page shows, and what it sends when someone presses a button, is only tested. What's said of saved data holds for every kind of change, including any that's added later.
 
-1. **Closures.** Every door is on its street, and every published plan pauses on its street and ends by midnight. Residents, letters, the foreman's sheet and the list to knock on are all given the published closure. It runs from the tack coat until the asphalt has cooled, with under five minutes to spare at each end. The sheet leaves out no door and no promise. Every door gets a letter, with its own number and code.
+1. **Closures.** Every door is on its street, and every published plan pauses on its street and ends by midnight. Residents, letters, the foreman's sheet and the list to knock on are all given the published closure. It runs from the tack coat until the asphalt has cooled, with under five minutes to spare at each end. The sheet leaves out no door and no promise. Every door gets a letter, with its own number and code. A driveway's closure comes from the first paved stretch that reached it, or else from the plan for the rest of its side. That the sheet lists each door once, under the right day, and under "Paved" only if it is, is only tested.
 2. **Promises.** The published plan never closes a driveway at a time that's promised. A request stays on its door's street, and a published plan is never taken down.
 3. **Answers.** A promise ends only when its household cancels, or a coordinator withdraws it with a reason. Her words are saved as she sent them, and no reason or answer is ever changed or removed. Until it's canceled, a request's status is what its last answer says. A resident is sent all of their household's requests and answers.
 4. **Requests.** A request keeps the door and the time that the form sent. A coordinator can still correct that door's number and position.
@@ -44,12 +44,11 @@ These are numbered as the rules in NOTES.md are. They're about what the server s
 13. **Households to tell.** Every withdrawal is listed, and she's sent each with its door, time and reason. It leaves the list only when she ticks it off or promises it again, or by its own household's act. Her tick, or an "I've seen this", changes just one request, and has to be for its latest withdrawal. That a household's only other way is to cancel is only tested.
 14. **Earlier times.** When a door's times change, its "earlier times" become the ones that it had just before. But if it's still to knock on, it keeps the earlier times that it already had. That's proved of each change, and tested over whole histories.
 15. **Paving.** No plan changes a paved door's times or its place on the list to knock on, or makes it unpaved, though correcting its position can. Publishing keeps every stop as it was recorded. Recording or undoing a stop changes no times, no knock and no other stop, and is refused from a screen with an out-of-date plan or stops. A stop in metres is saved where it was given. A household is sent that it's paved just when its door counts as paved. Which doors those are after a stop, which stops are accepted, and where a door or "Finished" puts one, are only tested.
-16. **One closure.** A driveway's closure comes from the first paved stretch that reached it, or else from the plan for the rest of its side. That's the closure in 1 and 2. On the sheet, each door's hours are proved. That it's listed once, under the right day, and under "Paved" only if it is, is only tested.
-17. **Asking for several days.** If that's accepted, the household then has a request for those hours on every day that it chose. Each new one is for one of those days, is waiting, and has the reasons that were sent. None repeats a request of the household's that isn't canceled or closed, and no other request changes. Which ranges are accepted, the number that's reported, and that a refusal saves nothing, are only tested.
-18. **Promising several days.** Only the requests that her screen sends can change, and only if each still has the time, status, reasons and answers that it sends. All that can happen to one is a promise, with her words as one more answer. That they're just the ones that the dialog listed, that every day that can be promised is, and what she's told, are only tested.
+16. **Asking for several days.** If that's accepted, the household then has a request for those hours on every day that it chose. Each new one is for one of those days, is waiting, and has the reasons that were sent. None repeats a request of the household's that isn't canceled or closed, and no other request changes. Which ranges are accepted, the number that's reported, and that a refusal saves nothing, are only tested.
+17. **Promising several days.** Only the requests that her screen sends can change, and only if each still has the time, status, reasons and answers that it sends. All that can happen to one is a promise, with her words as one more answer. That they're just the ones that the dialog listed, that every day that can be promised is, and what she's told, are only tested.
 
 Two more things are proved:
-- **Find a fit** never breaks a promise that the draft was keeping, and never moves work to a time that has passed. On a side that's under way, it changes nothing but a pause that's still ahead of the crew, and every driveway that the draft's tack coat had reached by the start of this minute keeps its times (rule 20). That it finds any fit, and that the page gives it every promise, the published plan, the stops and the time, are only tested.
+- **Find a fit** never breaks a promise that the draft was keeping, and never moves work to a time that has passed. On a side that's under way, it changes nothing but a pause that's still ahead of the crew, and every driveway that the draft's tack coat had reached by the start of this minute keeps its times (rule 19). That it finds any fit, and that the page gives it every promise, the published plan, the stops and the time, are only tested.
 - **Days are printed without a year,** so "2 March" has to mean the next 2 March. The checks on a new request and on a changed side accept no other.
 
 ### Where the proofs stop
@@ -77,8 +76,8 @@ Two more things are proved:
 - The counts of households to tell and of doors that need a letter, and which letters are printed.
 - A resident who joins the crew leaves their household, and a coordinator is warned just when nobody at a door can read her answer.
 - The order of the lists, the requests that are shown beside the doors to knock on, and what the sheet shows besides the real promises.
-- A request form and Rain day act on the days that they showed, or refuse and say why (rule 19). src/open_forms.tests tries both against random drafts, plans and stops, and midnight.
-- Search finds just the rows that show a word, in three time zones (rule 21), and strokes are drawn apart. src/search.tests and src/strokes.tests try random requests.
+- A request form and Rain day act on the days that they showed, or refuse and say why (rule 18). src/open_forms.tests tries both against random drafts, plans and stops, and midnight.
+- Search finds just the rows that show a word, in three time zones (rule 20), and strokes are drawn apart. src/search.tests and src/strokes.tests try random requests.
 - Races, stale screens, lost replies, crashes, email, shifting for rain, and how good a fit is found.
 - Nearly everything on the page, including the chart, where it opens, and that a resident is shown their times and answers.
 
@@ -88,7 +87,7 @@ The tables, dialogs, tabs, menus, toasts, tooltips and the door picker are Stet'
 ## Putting it online
 Stet's pages are experimental, and `stet doc KNOWN.pages` lists their known bugs.
 
-Stops and what's paved are saved, so going back to a release without them needs a backup from before they were added. Existing streets open with no stops. Asking for several days saves nothing of a new kind.
+Stops and what's paved are saved, so going back to a release without them needs a backup from before they were added. Existing streets open with no stops. Of the requests that were saved before there was a list of households to tell, those whose status was "Promise withdrawn" go on it. Asking for several days saves nothing of a new kind.
 
 For a hosting service, run `stet release --verify --target x86_64-linux-gnu` and then `stet deploy docker`, which adds a Dockerfile and out/backup. Ship everything in out/, and give it these settings. `stet doc DEPLOY BACKUPS` has the rest.
 - HOST=0.0.0.0 serves other machines, and PORT is 8080 by default. HOSTS lists the names that people call it by, separated by commas, such as notes.example.com or a router's nas.lan or nas.fritz.box. The server refuses any other, apart from an address or a local name such as localhost.
