@@ -1,11 +1,4 @@
-// Scenes start on Monday 1 March 2027, just after 09:00 UTC.
-pub fn march(day: Int) -> Date { Date.of(2027, 3, day) else panic("no such day") }
-
-pub fn at(text: Str) -> TimeOfDay { TimeOfDay.parse(text) else panic("no such time") }
-
-pub fn span(day: Int, from: Str, until: Str) -> Span {
-  Span { day: march(day), from: minute_of(at(from)), until: minute_of(at(until)) }
-}
+import ./fixtures { march, span }
 
 test "spans that only touch, or are on different days, don't overlap" {
   morning = span(3, "09:00", "10:00")

@@ -1,6 +1,6 @@
-import ./clock { at, march, minute_of, span }
+import ./clock { minute_of }
+import ./fixtures { at, march, span, wednesday }
 import ./paving { Stops }
-import ./plan { wednesday }
 
 fn need_at(metres: Metres, from: Str, until: Str, is_promised: Bool = false) -> Need {
   Need { spot: Spot { side: :odd, metres }, window: span(3, from, until), is_promised }

@@ -1,5 +1,4 @@
-import ./clock { march, span }
-import ./plan { wednesday }
+import ./fixtures { march, span, wednesday }
 
 fn on_300_metres(plan: Plan) -> Schedule { Schedule { length: 300, plan } }
 

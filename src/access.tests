@@ -1,17 +1,18 @@
 import server/access_test { Customer }
 import server/scenarios { TestClient, anonymous }
 import server/two_worlds
-import ../share/plan { wednesday }
+import ../share/fixtures { wednesday }
 import ../share/request { Ask, Purpose }
 import ./account { joined, signed_in }
 import ./doors
 import ./home
 import ./main { play }
-import ./mill_lane { Lane, carer_visit, daily_until, mill_lane }
 import ./people { invited }
-import ./plans { odd_side_on }
 import ./requests
-import ./secrets { try_writes }
+import ./scenes/households { carer_visit, daily_until }
+import ./scenes/lane { Lane }
+import ./scenes/mill_lane { mill_lane, odd_side_on }
+import ./scenes/outsiders { try_writes }
 import ./streets
 
 // This fails if a user can see or change what's another's, or use what's only for staff. It finds

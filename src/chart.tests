@@ -3,14 +3,15 @@
 import calls { Edit, Seen }
 import test_tabs { BoundingBox, BrowserTab, css }
 import server/scenarios { wait }
-import ../share/plan { Plan, wednesday }
+import ../share/fixtures { wednesday }
+import ../share/plan { Plan }
 import ../share/street { Metres }
 import ./doors
 import ./main { play }
-import ./mill_lane { ask_for, carer_visit, mill_lane }
-import ./plans { odd_side_on }
 import ./requests
-import ./storm_street {
+import ./scenes/households { ask_for, carer_visit }
+import ./scenes/mill_lane { mill_lane, odd_side_on }
+import ./scenes/storm_street {
   Storm, a_day_later, monday, pass_from, storm_street, thursday, tuesday, wait_until,
 }
 

@@ -1,46 +1,20 @@
 // Asking once for a carer who comes every day. The scenes start on Monday 1 March at 10:15.
-import calls { ExportCall, Seen }
+import calls { Seen }
 import tasks
 import test_tabs { css }
 import time { Date }
-import server/scenarios { TestClient, becomes_true, wait }
-import ../share/clock { march, span }
-import ../share/request { Ask, Daily, Status }
+import server/scenarios { becomes_true, wait }
+import ../share/fixtures { span }
+import ../share/request { Ask, Daily }
 import ./account { joined }
 import ./main { play }
-import ./mill_lane { ask_for, carer_visit, daily_until }
-import ./requests { FullRequest, fill_in }
+import ./requests
+import ./scenes/forms { fill_in }
+import ./scenes/households { ask_for, cancel_day, carer_visit, days_with }
+import ./scenes/storm_street { mornings, storm_street, wait_until }
 import ./sheet { Visit }
-import ./storm_street { Storm, storm_street, wait_until }
 
 with scenarios
-
-// The call that asks for 09:30–10:00 on these days of March.
-pub fn mornings(
-  storm: Storm,
-  number: Str,
-  first: Int,
-  last: Int,
-  is_weekdays_only: Bool = false,
-) -> ExportCall<Int> {
-  (wanted, daily) = (carer_visit(first, "09:30", "10:00"), daily_until(last, is_weekdays_only))
-  Server.requests.ask_daily(storm.lane.door(number).id, wanted, daily)
-}
-
-pub fn days_with(status: Status, resident: TestClient) -> List<Int> {
-  all = resident.send(Server.requests.mine())
-  all.filter(it => it.status == status).map(it => Int(it.window.day.day))
-}
-
-// A household's earliest request on that day.
-pub fn request_on(day: Int, resident: TestClient) -> FullRequest {
-  all = resident.send(Server.requests.mine())
-  all.first_where(it => it.window.day == march(day)) else panic("they haven't asked for that day")
-}
-
-pub fn cancel_day(day: Int, resident: TestClient) {
-  resident.send(Server.requests.cancel(Seen.of(request_on(day, resident))))
-}
 
 test "each day gets an ordinary request, whether a household asks or she takes it down" {
   play(() => {

@@ -2,13 +2,14 @@
 // the plan closes on Wednesday 3 March from 10:00 to 12:30. Days are numbered within March.
 import calls { Seen }
 import server/scenarios { TestClient, kill, start }
-import ../share/clock { march, span }
+import ../share/fixtures { march, span }
 import ../share/request { Answer, Status }
 import ./main { play }
-import ./mill_lane { Lane, carer_visit, daily_until }
 import ./promises
 import ./requests { FullRequest }
-import ./storm_street { storm_street, wait_until }
+import ./scenes/households { carer_visit, daily_until }
+import ./scenes/lane { Lane }
+import ./scenes/storm_street { storm_street, wait_until }
 
 with scenarios
 

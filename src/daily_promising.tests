@@ -3,14 +3,13 @@ import calls { ExportCall, Seen }
 import tasks
 import test_tabs { BrowserTab, css }
 import server/scenarios { TestClient, checkpoint, kill, start, wait }
-import ../share/clock { march, span }
+import ../share/fixtures { march, span }
 import ../share/request { Ask, Reply }
-import ./daily_asking { cancel_day, days_with, mornings, request_on }
 import ./main { play }
-import ./mill_lane { ask_for, carer_visit, daily_until }
 import ./promises { PromisedDays }
 import ./requests { FullRequest }
-import ./storm_street { Storm, a_day_later, storm_street, wait_until }
+import ./scenes/households { ask_for, cancel_day, carer_visit, daily_until, days_with, request_on }
+import ./scenes/storm_street { Storm, a_day_later, mornings, storm_street, wait_until }
 import ./withdrawals
 
 with scenarios

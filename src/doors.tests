@@ -1,7 +1,7 @@
 import test_tabs { css }
 import server/scenarios
 import ./main { play }
-import ./mill_lane { mill_lane }
+import ./scenes/mill_lane { mill_lane }
 
 with scenarios
 

@@ -1,18 +1,20 @@
 // Whole histories on the real server, checked only by what the households are shown.
 import calls { Edit, Seen }
 import server/scenarios { TestClient }
-import ../share/clock { Span, clock_time, march, span }
+import ../share/clock { Span, clock_time }
+import ../share/fixtures { march, span, wednesday }
 import ../share/knock { Outcome }
-import ../share/plan { Direction, Pace, Pass, Start, wednesday }
+import ../share/plan { Direction, Pace, Pass, Start }
 import ../share/request { Answer }
 import ../share/street { Side }
 import ./doors
 import ./home { Home }
 import ./knocks
 import ./main { play }
-import ./mill_lane { Lane, ask_for, home_of, mill_lane }
-import ./plans { odd_side_on }
 import ./requests
+import ./scenes/households { ask_for, home_of }
+import ./scenes/lane { Lane }
+import ./scenes/mill_lane { mill_lane, odd_side_on }
 
 with scenarios
 

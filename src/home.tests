@@ -1,14 +1,13 @@
 import calls { Seen }
 import test_tabs { css, open_tab }
 import server/scenarios { TestClient, anonymous }
-import ../share/plan { wednesday }
+import ../share/fixtures { wednesday }
 import ./account { join_by_form, joined, signed_in }
 import ./doors
 import ./main { play }
-import ./mill_lane { mill_lane }
 import ./people { invited }
-import ./plans { odd_side_on }
 import ./roles { Role }
+import ./scenes/mill_lane { mill_lane, odd_side_on }
 
 with scenarios
 

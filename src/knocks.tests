@@ -1,21 +1,16 @@
 import calls { Edit }
 import test_tabs { css }
 import server/scenarios { wait }
-import ../share/clock { span }
-import ../share/plan { wednesday }
+import ../share/fixtures { span, wednesday }
 import ./doors
-import ./elm_road { elm_road, monday, odd_side_from, tuesday }
 import ./main { play }
-import ./mill_lane { Lane, ask_for, home_of, mill_lane }
 import ./people { invited }
-import ./plans { odd_side_on }
+import ./scenes/elm_road { elm_road, monday, odd_side_from, tuesday }
+import ./scenes/households { ask_for, home_of }
+import ./scenes/lane { to_knock }
+import ./scenes/mill_lane { mill_lane, odd_side_on }
 
 with scenarios
-
-pub fn to_knock(lane: Lane) -> List<Text> {
-  all = lane.cora.send(Server.knocks.list(lane.id))
-  all.filter(it => it.news.outcome is :to_knock).map(it => Text(it.door.number))
-}
 
 test "just the doors whose published times change are listed" {
   play(() => {

@@ -1,11 +1,11 @@
 // Getting the first plan's times to the doors where nobody can sign in.
 import test_tabs { css }
 import server/scenarios
-import ./elm_road { monday, odd_side_from, unplanned_elm_road }
 import ./home
 import ./knocks
 import ./main { play }
 import ./people { invited }
+import ./scenes/elm_road { monday, odd_side_from, unplanned_elm_road }
 
 with scenarios
 

@@ -2,7 +2,8 @@
 // this would notice a server that kept its rules by refusing too much.
 import calls { CallError, Edit, ExportCall, Seen }
 import server/scenarios { TestClient, kill, start }
-import ../share/clock { Span, clock_time, march }
+import ../share/clock { Span, clock_time }
+import ../share/fixtures { march }
 import ../share/knock { Outcome }
 import ../share/plan { Direction, Pace, Pass, Plan }
 import ../share/request { Answer, Status }
@@ -11,8 +12,10 @@ import ./doors
 import ./home
 import ./knocks
 import ./main { play }
-import ./mill_lane { Lane, ask_for, home_of, mill_lane }
 import ./requests
+import ./scenes/households { ask_for, home_of }
+import ./scenes/lane { Lane }
+import ./scenes/mill_lane { mill_lane }
 import ./sheet
 import ./withdrawals { ListedWithdrawal }
 

@@ -1,8 +1,8 @@
 import server/scenarios { checkpoint, wait }
-import ../share/plan { wednesday }
+import ../share/fixtures { wednesday }
 import ./main { play }
-import ./mill_lane { ask_for, mill_lane }
-import ./plans { odd_side_on }
+import ./scenes/households { ask_for }
+import ./scenes/mill_lane { mill_lane, odd_side_on }
 
 // Returns how many mails Ann and Bo get because of a step.
 fn mails_from(step: fn()) -> (Int, Int) {

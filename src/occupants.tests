@@ -3,16 +3,16 @@ import calls { Seen }
 import tasks
 import test_tabs { css }
 import server/scenarios { wait }
-import ../share/clock { span }
+import ../share/fixtures { span }
 import ../share/request { Answer, Ask }
 import ./doors
-import ./elm_road { elm_road, monday, odd_side_from, tuesday }
 import ./home
 import ./knocks
 import ./main { play }
-import ./mill_lane { ask_for, carer_visit, home_of }
 import ./people { invited }
 import ./requests { FullRequest }
+import ./scenes/elm_road { elm_road, monday, odd_side_from, tuesday }
+import ./scenes/households { ask_for, carer_visit, home_of }
 
 with scenarios
 

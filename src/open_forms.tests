@@ -2,11 +2,11 @@
 import test_tabs { BrowserTab, css }
 import time { Date }
 import server/scenarios { wait }
-import ../share/clock { march, span }
+import ../share/fixtures { march, span }
 import ../share/plan { Plan }
 import ./main { play }
 import ./requests
-import ./storm_street {
+import ./scenes/storm_street {
   Storm, a_day_later, monday, pass_from, storm_street, tuesday, wait_until, wednesday,
 }
 

@@ -2,16 +2,17 @@
 // other rules, on a street where work hasn't begun.
 import calls { CallError, Edit }
 import server/scenarios { kill, start, wait }
-import ../share/clock { Span, clock_time, march }
+import ../share/clock { Span, clock_time }
+import ../share/fixtures { march }
 import ../share/plan { Direction, Pass, Plan }
 import ../share/stopping { Reach }
 import ../share/street { Side }
 import ./doors
-import ./knocks { to_knock }
 import ./main { play }
-import ./mill_lane { ask_for, home_of }
+import ./scenes/households { ask_for, home_of }
+import ./scenes/lane { to_knock }
+import ./scenes/storm_street { Storm, monday, numbers, pass_from, storm_street, wednesday }
 import ./sheet
-import ./storm_street { Storm, monday, numbers, pass_from, storm_street, wednesday }
 
 with scenarios
 

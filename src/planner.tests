@@ -1,16 +1,16 @@
 // Scenes on the planning screen.
 import test_tabs { BrowserTab, css }
 import server/scenarios { becomes_true, wait }
-import ../share/clock { span }
-import ../share/plan { Plan, wednesday }
+import ../share/fixtures { span, wednesday }
+import ../share/plan { Plan }
 import ./home
-import ./knocks { to_knock }
 import ./main { play }
-import ./mill_lane { ask_for, mill_lane }
 import ./people { invited }
-import ./plans { odd_side_on }
-import ./requests { fill_in }
-import ./storm_street {
+import ./scenes/forms { fill_in }
+import ./scenes/households { ask_for }
+import ./scenes/lane { to_knock }
+import ./scenes/mill_lane { mill_lane, odd_side_on }
+import ./scenes/storm_street {
   a_day_later, monday, pass_from, storm_street, thursday, tuesday, wait_until,
 }
 

@@ -1,10 +1,10 @@
 import test_tabs { css }
 import time { Date }
 import server/scenarios { becomes_true, kill, start, wait }
-import ../share/clock { march, span }
-import ../share/plan { wednesday }
+import ../share/fixtures { span, wednesday }
 import ./main { play }
-import ./mill_lane { ask_for, home_of, mill_lane }
+import ./scenes/households { ask_for, home_of }
+import ./scenes/mill_lane { mill_lane, odd_side_on }
 
 with scenarios
 
@@ -43,12 +43,6 @@ test "a later draft leaves the published times alone, and both outlast a restart
     expect home_of(ann).closure == span(3, "08:30", "11:00")
     expect lane.board().draft == odd_side_on(5)
   })
-}
-
-pub fn odd_side_on(day: Int) -> Plan {
-  var moved = wednesday()
-  moved.odd.day = march(day)
-  moved
 }
 
 test "a draft that someone else has changed isn't published or overwritten unseen" {

@@ -1,13 +1,12 @@
 import calls { Edit }
 import tasks
 import server/scenarios { wait }
-import ../share/clock { span }
-import ../share/plan { wednesday }
+import ../share/fixtures { span, wednesday }
 import ./doors
 import ./main { play }
-import ./mill_lane { ask_for, home_of, mill_lane }
 import ./people { invited }
-import ./plans { odd_side_on }
+import ./scenes/households { ask_for, home_of }
+import ./scenes/mill_lane { mill_lane, odd_side_on }
 
 with scenarios
 

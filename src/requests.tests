@@ -1,19 +1,15 @@
-import test_tabs { BrowserTab, css }
+import test_tabs { css }
 import server/scenarios { wait }
-import ../share/plan { wednesday }
+import ../share/fixtures { wednesday }
 import ./account { joined }
 import ./doors
 import ./main { play }
-import ./mill_lane { ask_for, carer_visit, mill_lane }
 import ./people { invited }
+import ./scenes/forms { fill_in }
+import ./scenes/households { ask_for, carer_visit }
+import ./scenes/mill_lane { mill_lane }
 
 with scenarios
-
-pub fn fill_in(tab: BrowserTab, day: Str, from: Str, until: Str) {
-  tab.type("Which day", day)
-  tab.type("From", from)
-  tab.type("Until", until)
-}
 
 test "a resident asks for access, and later cancels" with test_tabs {
   play(() => {

@@ -3,12 +3,12 @@ import calls { Seen }
 import test_tabs { BrowserTab, css, open_blank_tab }
 import text_search
 import server/scenarios
-import ./account { sign_in_by_form }
 import ../share/clock { clock_time }
+import ./account { sign_in_by_form }
 import ./main { play }
-import ./mill_lane { ask_for }
 import ./requests
-import ./storm_street { Storm, numbers, storm_street }
+import ./scenes/households { ask_for }
+import ./scenes/storm_street { Storm, numbers, storm_street }
 
 with scenarios, test_tabs
 

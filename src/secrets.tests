@@ -3,19 +3,20 @@
 import calls { Edit, Seen }
 import server/scenarios { TestClient, anonymous, wait }
 import server/two_worlds
-import ../share/clock { march }
-import ../share/plan { wednesday }
+import ../share/fixtures { march, wednesday }
 import ../share/request { Ask }
 import ./account { joined }
 import ./doors
 import ./home
-import ./knocks
 import ./main { play }
-import ./mill_lane { Lane, ask_for, carer_visit, daily_until, home_of, mill_lane }
 import ./people { invited }
-import ./plans { odd_side_on }
+import ./plans
 import ./promises
 import ./requests { FullRequest }
+import ./scenes/households { ask_for, carer_visit, daily_until, home_of }
+import ./scenes/lane { Lane }
+import ./scenes/mill_lane { mill_lane, odd_side_on }
+import ./scenes/outsiders { try_writes }
 import ./withdrawals { Withdrawal }
 
 with scenarios
@@ -31,28 +32,6 @@ fn busy_lane() -> (Lane, TestClient, TestClient) {
   (ann, bo) = (lane.resident("ann", "1"), lane.resident("bo", "3"))
   _ = ask_for(bo, 5, "10:00", "11:00")
   (lane, ann, bo)
-}
-
-// two_worlds can't make up the arguments of these, so each outsider tries them in the scene.
-pub fn try_writes(lane: Lane, outsiders: [TestClient]) {
-  for outsider in outsiders {
-    for listed in lane.cora.send(Server.knocks.list(lane.id))[..2] {
-      (door_id, seen) = (listed.news.door_id, Seen.of(listed.news))
-      _ = outsider.post_call(Server.knocks.acknowledge(seen))
-      _ = outsider.post_call(Server.knocks.record(seen, :told))
-      _ = outsider.post_call(Server.requests.ask(door_id, carer_visit(5, "09:00", "10:00")))
-      _ = outsider.post_call(
-        Server.requests.ask_daily(door_id, carer_visit(4, "09:00", "10:00"), daily_until(6))
-      )
-    }
-
-    door = lane.door("3")
-    _ = outsider.post_call(Server.doors.change_code(Seen.of(door)))
-    _ = outsider.post_call(Server.doors.new_occupants(Seen.of(door)))
-    _ = outsider.post_call(Server.home.open(door.code))
-    _ = outsider.post_call(lane.stopping(:even, :metres(250)))
-    _ = outsider.post_call(lane.undoing(:even))
-  }
 }
 
 // The guess is right in just one world, so a refusal mustn't depend on whether it matches.

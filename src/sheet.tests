@@ -1,14 +1,15 @@
 import calls { Seen }
 import test_tabs { css }
 import server/scenarios { wait }
-import ../share/plan { Pass, Plan, wednesday }
+import ../share/fixtures { wednesday }
+import ../share/plan { Pass, Plan }
 import ./doors
 import ./main { play }
-import ./mill_lane { ask_for, mill_lane }
 import ./people { invited }
-import ./plans { odd_side_on }
 import ./requests
-import ./storm_street { a_day_later, pass_from, storm_street, tuesday, wait_until }
+import ./scenes/households { ask_for }
+import ./scenes/mill_lane { mill_lane, odd_side_on }
+import ./scenes/storm_street { a_day_later, pass_from, storm_street, tuesday, wait_until }
 
 with scenarios
 

@@ -1,8 +1,8 @@
 // These tests break each rule on purpose. The mutations never do, so nothing else would notice if a
 // rule were weakened or removed.
-import ../share/clock { march, span }
+import ../share/fixtures { march, span, wednesday }
 import ../share/paving { Paved }
-import ../share/plan { Cooling, Pass, wednesday }
+import ../share/plan { Cooling, Pass }
 import ../share/request { Answer }
 import ../share/street { Metres }
 

@@ -2,13 +2,15 @@ import calls { Edit, Seen }
 import tasks
 import test_tabs { css }
 import server/scenarios { checkpoint, kill, start, wait }
-import ../share/clock { span }
+import ../share/fixtures { span }
 import ../share/plan { Pass, Plan }
 import ./doors
-import ./knocks { to_knock }
+import ./knocks
 import ./main { play }
-import ./mill_lane { Lane, ask_for, home_of, mill_lane }
-import ./storm_street {
+import ./scenes/households { ask_for, home_of }
+import ./scenes/lane { Lane, to_knock }
+import ./scenes/mill_lane { mill_lane }
+import ./scenes/storm_street {
   Storm, a_day_later, monday, numbers, pass_from, storm_street, thursday, tuesday, wait_until,
   wednesday,
 }

@@ -1,10 +1,11 @@
 import test_tabs { css }
 import server/scenarios
-import ../share/plan { wednesday }
+import ../share/fixtures { wednesday }
 import ./account { joined, signed_in }
 import ./main { play }
-import ./mill_lane { ask_for, mill_lane }
 import ./people { invited }
+import ./scenes/households { ask_for }
+import ./scenes/mill_lane { mill_lane }
 
 with scenarios
 

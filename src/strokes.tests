@@ -3,12 +3,14 @@
 import test_tabs { BoundingBox, BrowserTab, css }
 import server/scenarios { wait }
 import ../share/clock { clock_time }
-import ../share/plan { wednesday }
+import ../share/fixtures { wednesday }
 import ../share/street { Side }
 import ./doors
 import ./main { play }
-import ./mill_lane { Lane, carer_visit, mill_lane }
 import ./requests
+import ./scenes/households { carer_visit }
+import ./scenes/lane { Lane }
+import ./scenes/mill_lane { mill_lane }
 
 with scenarios, test_tabs
 

@@ -1,13 +1,14 @@
 import tasks
 import test_tabs { css }
 import server/scenarios { wait }
-import ../share/clock { span }
-import ./elm_road { elm_road, monday, odd_side_from, tuesday }
+import ../share/fixtures { span }
 import ./knocks
 import ./main { play }
-import ./mill_lane { Lane, carer_visit }
 import ./people { invited }
 import ./requests
+import ./scenes/elm_road { elm_road, monday, odd_side_from, tuesday }
+import ./scenes/households { carer_visit }
+import ./scenes/lane { Lane }
 
 with scenarios
 

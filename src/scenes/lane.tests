@@ -1,30 +1,22 @@
-// The street that most scenes are played on.
+// Any street in a scene, and what its coordinator does there.
 import calls { Edit, ExportCall, Seen }
 import test_tabs { BrowserTab }
 import server/scenarios { TestClient }
-import ../share/clock { at, march }
-import ../share/plan { Plan }
-import ../share/request { Answer, Ask, Daily }
-import ../share/stopping { Reach, Standing }
-import ../share/street { Side }
-import ./account { joined, signed_in }
-import ./doors { ListedDoor }
-import ./home { Home }
-import ./plans { Board, Proposal }
-import ./promises
-import ./requests { FullRequest }
-import ./stops
-import ./streets
+import ../../share/plan { Plan }
+import ../../share/request { Answer }
+import ../../share/stopping { Reach, Standing }
+import ../../share/street { Side }
+import ../account { joined }
+import ../doors { ListedDoor }
+import ../home
+import ../knocks
+import ../plans { Board, Proposal }
+import ../promises
+import ../requests { FullRequest }
+import ../stops
 
 // Cora is its coordinator.
 pub data Lane { cora: TestClient, id: Text }
-
-pub fn mill_lane(zone: Str = "UTC") -> Lane {
-  cora = signed_in("admin")
-  id = cora.send(Server.streets.add("Mill Lane", 300, zone))
-  cora.send(Server.doors.add(id, "1, 50\n3, 150\n5, 250\n2, 100\n4, 200"))
-  Lane { cora, id }
-}
 
 pub fn Lane.door(self, number: Str) -> ListedDoor {
   all = @cora.send(Server.doors.list(@id))
@@ -39,10 +31,6 @@ pub fn Lane.resident(self, name: Str, number: Str) -> TestClient {
 
 pub fn Lane.hand_over(self, number: Str) {
   @cora.send(Server.doors.new_occupants(Seen.of(@door(number))))
-}
-
-pub fn home_of(resident: TestClient) -> Home {
-  resident.send(Server.home.mine()) else panic("they have no door")
 }
 
 pub fn Lane.open_planner(self) -> BrowserTab { @cora.open_tab("/streets/{@id}/plan") }
@@ -78,19 +66,6 @@ pub fn Lane.undoing(self, side: Side) -> ExportCall<()> {
   Server.stops.undo(@id, @standing(), side)
 }
 
-pub fn carer_visit(day: Int, from: Str, until: Str) -> Ask {
-  Ask { day: march(day), from: at(from), until: at(until), purpose: :carer, details: "Insulin" }
-}
-
-pub fn ask_for(resident: TestClient, day: Int, from: Str, until: Str) -> FullRequest {
-  id = resident.send(Server.requests.ask(home_of(resident).door_id, carer_visit(day, from, until)))
-  resident.send(Server.requests.mine()).first_where(it => it.id == id) else panic("it isn't listed")
-}
-
-pub fn daily_until(day: Int, is_weekdays_only: Bool = false) -> Daily {
-  Daily { last_day: march(day), is_weekdays_only }
-}
-
 pub fn Lane.request(self, id: Str) -> FullRequest {
   all = @cora.send(Server.requests.on_street(@id))
   all.first_where(it => it.id == id) else panic("no such request")
@@ -98,4 +73,9 @@ pub fn Lane.request(self, id: Str) -> FullRequest {
 
 pub fn Lane.answer(self, id: Str, answer: Answer, text: Str = "") {
   @cora.send(Server.promises.answer(Seen.of(@request(id)), answer, text))
+}
+
+pub fn to_knock(lane: Lane) -> List<Text> {
+  all = lane.cora.send(Server.knocks.list(lane.id))
+  all.filter(it => it.news.outcome is :to_knock).map(it => Text(it.door.number))
 }

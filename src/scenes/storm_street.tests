@@ -1,13 +1,17 @@
 // A street for scenes about stops, whose odd side is being paved as they start.
+import calls { ExportCall }
 import server/scenarios { TestClient, wait }
-import ../share/clock { Span, at, march, minute_of }
-import ../share/plan { Direction, Pass, Plan }
-import ../share/stopping { Reach }
-import ./account { signed_in }
-import ./doors
-import ./mill_lane { Lane, home_of }
-import ./people { invited }
-import ./streets
+import ../../share/clock { Span, minute_of }
+import ../../share/fixtures { at, march }
+import ../../share/plan { Direction, Pass, Plan }
+import ../../share/stopping { Reach }
+import ../account { signed_in }
+import ../doors
+import ../people { invited }
+import ../requests
+import ../streets
+import ./households { carer_visit, daily_until, home_of }
+import ./lane { Lane }
 
 // These are days of March.
 pub const monday = 1
@@ -53,3 +57,15 @@ pub fn Storm.stop(self, reach: Reach) { @fred.send(@lane.stopping(:odd, reach)) 
 
 // What each household is told.
 pub fn Storm.closures(self) -> List<Span> { @homes.filter_map(it => home_of(it).closure) }
+
+// The call that asks for 09:30–10:00 on these days of March.
+pub fn mornings(
+  storm: Storm,
+  number: Str,
+  first: Int,
+  last: Int,
+  is_weekdays_only: Bool = false,
+) -> ExportCall<Int> {
+  (wanted, daily) = (carer_visit(first, "09:30", "10:00"), daily_until(last, is_weekdays_only))
+  Server.requests.ask_daily(storm.lane.door(number).id, wanted, daily)
+}

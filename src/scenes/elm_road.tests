@@ -1,10 +1,11 @@
 // A second street for scenes, whose work is in the week after they start.
-import ../share/clock { at, march, minute_of }
-import ../share/plan { Pass, Plan }
-import ./account { signed_in }
-import ./doors
-import ./mill_lane { Lane }
-import ./streets
+import ../../share/clock { minute_of }
+import ../../share/fixtures { at, march }
+import ../../share/plan { Pass, Plan }
+import ../account { signed_in }
+import ../doors
+import ../streets
+import ./lane { Lane }
 
 // These are days of March.
 pub const monday = 8
