@@ -1,11 +1,10 @@
 // The chart, read back from the page. On a one-day chart of Mill Lane, 06:00 is at x = 70 and a
 // minute is 1 wide. The low end is at y = 500, and a metre is 1.5 high.
-import calls { Edit, Seen }
+import calls { Seen }
 import test_tabs { BoundingBox, BrowserTab, css }
 import server/scenarios { wait }
 import ../share/fixtures { wednesday }
 import ../share/plan { Plan }
-import ../share/street { Metres }
 import ./doors
 import ./main { play }
 import ./requests
@@ -262,18 +261,11 @@ test "a laptop scrolls to the work that's left when a fifth day is added" {
   })
 }
 
-fn move_door(storm: Storm, number: Str, metres: Metres) {
-  door = storm.lane.door(number)
-  var moved = copy door.details
-  moved.spot.metres = metres
-  _ = storm.lane.cora.send(Server.doors.correct(door.id, Edit.of(door.details, moved)))
-}
-
 test "facing doors each have a stroke and a label that she can read and choose" {
   set_time_limit(3m)
   play(() => {
     storm = storm_street()
-    move_door(storm, "8", each(240, 243))
+    storm.lane.move_door("8", each(240, 243))
     asks: List<(Text, Text)> = [("7", "11:00"), ("8", "11:30")]
     for (number, until) in if each(false, true) { asks.reversed() } else { copy asks } {
       _ = ask_for(storm.home(number), monday, "10:30", until)

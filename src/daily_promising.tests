@@ -2,13 +2,14 @@
 import calls { ExportCall, Seen }
 import tasks
 import test_tabs { BrowserTab, css }
-import server/scenarios { TestClient, checkpoint, kill, start, wait }
+import server/scenarios { TestClient, kill, start, wait }
 import ../share/fixtures { march, span }
 import ../share/request { Ask, Reply }
 import ./main { play }
 import ./promises { PromisedDays }
 import ./requests { FullRequest }
 import ./scenes/households { ask_for, cancel_day, carer_visit, daily_until, days_with, request_on }
+import ./scenes/inboxes { mails_to }
 import ./scenes/storm_street { Storm, a_day_later, mornings, storm_street, wait_until }
 import ./withdrawals
 
@@ -31,15 +32,6 @@ fn promising(resident: TestClient, day: Int, other_days: [Int]) -> ExportCall<Pr
 
 fn told(promised: [Int], left: [Int]) -> PromisedDays {
   PromisedDays { promised: promised.map(march), left: left.map(march) }
-}
-
-// Returns how many mails each of these accounts gets because of a step.
-fn mails_to(names: [Str], step: fn()) -> List<Int> {
-  wait(1m)
-  since = checkpoint()
-  step()
-  wait(1m)
-  names.map(name => Int(since.outgoing_calls("MAIL {name}@example.com").size))
 }
 
 test "each day gets her words as its own answer, and each account gets one email" {
@@ -84,6 +76,7 @@ test "if a day has changed since her screen showed it, nothing is promised or em
       storm.lane.answer(request_on(day, nine).id, :offer_parking, "The yard")
     }
 
+    wait(1m)  // The mail about any parking has gone by now.
     mails = mails_to(["door9"], () => {
       expect storm.lane.cora.send(stale) fails e and e.code == "changed_elsewhere"
     })
@@ -188,6 +181,7 @@ test "she's shown the other waiting days, and promises them only if she ticks" w
     is_ticked = each(true, false)
     if is_ticked { cora.click("Promise the other days too") }
     cora.type("Anything to add", words)
+    wait(1m)  // The mail about the parking has gone by now.
     mails = mails_to(["door9", "door11"], () => {
       cora.click("Tell the household")
       expect is_ticked == cora.is_visible(

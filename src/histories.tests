@@ -1,5 +1,5 @@
 // Whole histories on the real server, checked only by what the households are shown.
-import calls { Edit, Seen }
+import calls { Seen }
 import server/scenarios { TestClient }
 import ../share/clock { Span, clock_time }
 import ../share/fixtures { march, span, wednesday }
@@ -7,7 +7,6 @@ import ../share/knock { Outcome }
 import ../share/plan { Direction, Pace, Pass, Start }
 import ../share/request { Answer }
 import ../share/street { Side }
-import ./doors
 import ./home { Home }
 import ./knocks
 import ./main { play }
@@ -117,12 +116,7 @@ fn take_news_step(lane: Lane, ann: TestClient, step: NewsStep) {
       if is_early { draft.odd.start = 7 * 60 }
       if lane.board().published?.plan != draft { lane.publish(draft) }
     }
-    :move_door(is_far) => {
-      door = lane.door("1")
-      var moved = copy door.details
-      moved.spot.metres = if is_far { 150 } else { 50 }
-      _ = lane.cora.send(Server.doors.correct(door.id, Edit.of(door.details, moved)))
-    }
+    :move_door(is_far) => lane.move_door("1", if is_far { 150 } else { 50 })
     :tick(outcome) => {
       seen = Seen.of(home_of(ann).news else return)
       if outcome is :seen_online {

@@ -1,4 +1,3 @@
-import calls { Edit }
 import test_tabs { css }
 import server/scenarios { wait }
 import ../share/fixtures { span, wednesday }
@@ -34,12 +33,8 @@ test "correcting a door lists it only if that changes its times" {
   play(() => {
     lane = mill_lane()
     lane.publish(wednesday())
-    (first, third) = (lane.door("1"), lane.door("3"))
-    var renamed = copy first.details, moved = copy third.details
-    renamed.number = "1a"
-    moved.spot.metres = 180
-    _ = lane.cora.send(Server.doors.correct(first.id, Edit.of(first.details, renamed)))
-    _ = lane.cora.send(Server.doors.correct(third.id, Edit.of(third.details, moved)))
+    lane.rename_door("1", "1a")
+    lane.move_door("3", 180)
     expect to_knock(lane) == ["3"]
   })
 }
@@ -68,11 +63,8 @@ test "a door stays to knock on when its times change back, or its code or its na
   play(() => {
     lane = mill_lane()
     for published in [wednesday(), odd_side_on(4), wednesday()] { lane.publish(published) }
-    door = lane.door("1")
-    var renamed = copy door.details
-    renamed.number = "1a"
-    lane.cora.send(Server.doors.change_code(Seen.of(door)))
-    _ = lane.cora.send(Server.doors.correct(door.id, Edit.of(door.details, renamed)))
+    lane.cora.send(Server.doors.change_code(Seen.of(lane.door("1"))))
+    lane.rename_door("1", "1a")
     news = lane.cora.send(Server.knocks.list(lane.id))[0].news
     expect lane.cora.send(Server.knocks.record(Seen.of(news), :seen_online)) fails e
       and e.message == "Only the household can say that."

@@ -1,6 +1,6 @@
 // The real server against a plain model of NOTES.md. The model says which calls are accepted, so
 // this would notice a server that kept its rules by refusing too much.
-import calls { CallError, Edit, ExportCall, Seen }
+import calls { CallError, ExportCall, Seen }
 import server/scenarios { TestClient, kill, start }
 import ../share/clock { Span, clock_time }
 import ../share/fixtures { march }
@@ -8,7 +8,6 @@ import ../share/knock { Outcome }
 import ../share/plan { Direction, Pace, Pass, Plan }
 import ../share/request { Answer, Status }
 import ../share/street { Metres, Side }
-import ./doors
 import ./home
 import ./knocks
 import ./main { play }
@@ -161,11 +160,9 @@ fn Twin.act(edit self, lane: Lane, action: Action) {
       @attempt(if next == @model { none } else { next }, () => lane.publish(draft))
     }
     :move_door(to) => {
-      door = lane.door(@number)
-      var moved = copy door.details
-      (next.metres, moved.spot.metres) = (to, to)
-      correcting = Server.doors.correct(door.id, Edit.of(door.details, moved))
-      @attempt(next, () => { _ = lane.cora.send(correcting) })
+      next.metres = to
+      number = copy @number
+      @attempt(next, () => lane.move_door(number, to))
     }
     :tell(is_online) => {
       (was, _) = next.news else return

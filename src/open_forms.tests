@@ -6,16 +6,12 @@ import ../share/fixtures { march, span }
 import ../share/plan { Plan }
 import ./main { play }
 import ./requests
+import ./scenes/forms { enter_hours }
 import ./scenes/storm_street {
   Storm, a_day_later, monday, pass_from, storm_street, tuesday, wait_until, wednesday,
 }
 
 with scenarios, test_tabs
-
-fn enter_hours(tab: BrowserTab, from: Str, until: Str) {
-  tab.type("From", from)
-  tab.type("Until", until)
-}
 
 test "a household's form keeps its day through a publish, and the next one suggests the new day" {
   play(() => {

@@ -1,13 +1,12 @@
 // The real server against a plain model of NOTES.md's stops, as the clock runs. model.tests has the
 // other rules, on a street where work hasn't begun.
-import calls { CallError, Edit }
+import calls { CallError }
 import server/scenarios { kill, start, wait }
 import ../share/clock { Span, clock_time }
 import ../share/fixtures { march }
 import ../share/plan { Direction, Pass, Plan }
 import ../share/stopping { Reach }
 import ../share/street { Side }
-import ./doors
 import ./main { play }
 import ./scenes/households { ask_for, home_of }
 import ./scenes/lane { to_knock }
@@ -196,11 +195,8 @@ fn Model.act(edit self, storm: Storm, action: Action) {
       @attempt(@changed_to(next), () => lane.answer(id, :promise))
     }
     :move_door(door, to) => {
-      saved = lane.door(numbers[door])
-      var moved = copy saved.details
-      (next.doors[door].1, moved.spot.metres) = (to, to * 60)
-      correcting = Server.doors.correct(saved.id, Edit.of(saved.details, moved))
-      @attempt(@changed_to(next), () => { _ = lane.cora.send(correcting) })
+      next.doors[door].1 = to
+      @attempt(@changed_to(next), () => lane.move_door(numbers[door], to * 60))
     }
     :crash => {
       kill()

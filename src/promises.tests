@@ -1,8 +1,6 @@
-import calls { Edit }
 import tasks
 import server/scenarios { wait }
 import ../share/fixtures { span, wednesday }
-import ./doors
 import ./main { play }
 import ./people { invited }
 import ./scenes/households { ask_for, home_of }
@@ -64,11 +62,7 @@ test "a door can't be corrected into a broken promise" {
     lane = mill_lane()
     lane.publish(wednesday())
     lane.answer(ask_for(lane.resident("ann", "1"), 3, "12:00", "12:30").id, :promise)
-    door = lane.door("1")
-    var moved = copy door.details
-    moved.spot.metres = 260
-    expect lane.cora.send(Server.doors.correct(door.id, Edit.of(door.details, moved))) fails e
-      and e.message.contains("break your promise")
+    expect lane.move_door("1", 260) fails e and e.message.contains("break your promise")
   })
 }
 

@@ -1,13 +1,14 @@
-import calls { Edit, Seen }
+import calls { Seen }
 import tasks
 import test_tabs { css }
-import server/scenarios { checkpoint, kill, start, wait }
+import server/scenarios { kill, start }
 import ../share/fixtures { span }
 import ../share/plan { Pass, Plan }
 import ./doors
 import ./knocks
 import ./main { play }
 import ./scenes/households { ask_for, home_of }
+import ./scenes/inboxes { mails_to }
 import ./scenes/lane { Lane, to_knock }
 import ./scenes/mill_lane { mill_lane }
 import ./scenes/storm_street {
@@ -16,16 +17,6 @@ import ./scenes/storm_street {
 }
 
 with scenarios
-
-// Returns the doors that are emailed because of a step.
-fn mailed_by(step: fn()) -> List<Text> {
-  since = checkpoint()
-  step()
-  wait(1m)
-  numbers
-    .filter(it => not since.outgoing_calls("MAIL door{it}@example.com").is_empty())
-    .map(it => Text(it))
-}
 
 fn tick_off_all(lane: Lane) {
   for listed in lane.cora.send(Server.knocks.list(lane.id)) {
@@ -37,10 +28,11 @@ test "a stop changes nothing, and the next plan moves just what's left" {
   play(() => {
     storm = storm_street()
     first = storm.closures()
-    expect mailed_by(() => storm.stop(:door("7"))).is_empty()
+    accounts = ["door5", "door7", "door9", "door11", "door8"]
+    expect mails_to(accounts, () => storm.stop(:door("7"))) == [0, 0, 0, 0, 0]
     expect storm.closures() == first and to_knock(storm.lane).is_empty()
 
-    expect mailed_by(() => storm.lane.publish(a_day_later())) == ["9", "11", "8"]
+    expect mails_to(accounts, () => storm.lane.publish(a_day_later())) == [0, 0, 1, 1, 1]
     expect to_knock(storm.lane) == ["9", "11", "8"]
     expect storm.closures() == [
       span(monday, "09:00", "11:30"), span(monday, "10:00", "12:30"),
@@ -236,10 +228,7 @@ test "a door that's added or corrected takes the times of its position" with tes
     lane.publish(a_day_later())
     tick_off_all(lane)
     lane.cora.send(Server.doors.add(lane.id, "13, 600"))
-    door = lane.door("9")
-    var moved = copy door.details
-    moved.spot.metres = 200
-    _ = lane.cora.send(Server.doors.correct(door.id, Edit.of(door.details, moved)))
+    lane.move_door("9", 200)
     expect to_knock(lane) == ["9"] and home_of(storm.home("9")).stage is :paved
 
     letters = lane.cora.open_tab("/streets/{lane.id}/letters")

@@ -2,22 +2,14 @@
 import ../../share/clock { minute_of }
 import ../../share/fixtures { at, march }
 import ../../share/plan { Pass, Plan }
-import ../account { signed_in }
-import ../doors
-import ../streets
-import ./lane { Lane }
+import ./lane { Lane, new_lane }
 
 // These are days of March.
 pub const monday = 8
 pub const tuesday = 9
 const friday = 12
 
-pub fn unplanned_elm_road() -> Lane {
-  cora = signed_in("admin")
-  id = cora.send(Server.streets.add("Elm Road", 600, "UTC"))
-  cora.send(Server.doors.add(id, "5, 120\n7, 240\n8, 240"))
-  Lane { cora, id }
-}
+pub fn unplanned_elm_road() -> Lane { new_lane("Elm Road", 600, "5, 120\n7, 240\n8, 240") }
 
 // On Monday, door 5 is closed from 09:00 to 11:30, and door 7 from 10:00 to 12:30.
 pub fn elm_road() -> Lane {

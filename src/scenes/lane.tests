@@ -5,8 +5,8 @@ import server/scenarios { TestClient }
 import ../../share/plan { Plan }
 import ../../share/request { Answer }
 import ../../share/stopping { Reach, Standing }
-import ../../share/street { Side }
-import ../account { joined }
+import ../../share/street { DoorDetails, Length, Metres, Side }
+import ../account { joined, signed_in }
 import ../doors { ListedDoor }
 import ../home
 import ../knocks
@@ -14,9 +14,18 @@ import ../plans { Board, Proposal }
 import ../promises
 import ../requests { FullRequest }
 import ../stops
+import ../streets
 
 // Cora is its coordinator.
 pub data Lane { cora: TestClient, id: Text }
+
+// `doors` is what she'd type under Add doors.
+pub fn new_lane(name: Str, length: Length, doors: Str, zone: Str = "UTC") -> Lane {
+  cora = signed_in("admin")
+  id = cora.send(Server.streets.add(name, length, zone))
+  cora.send(Server.doors.add(id, doors))
+  Lane { cora, id }
+}
 
 pub fn Lane.door(self, number: Str) -> ListedDoor {
   all = @cora.send(Server.doors.list(@id))
@@ -27,6 +36,21 @@ pub fn Lane.resident(self, name: Str, number: Str) -> TestClient {
   resident = joined(name)
   resident.send(Server.home.open(@door(number).code))
   resident
+}
+
+pub fn Lane.move_door(self, number: Str, metres: Metres) {
+  @correct_door(number, details => { details.spot.metres = metres })
+}
+
+pub fn Lane.rename_door(self, number: Str, new_number: Str) {
+  @correct_door(number, details => { details.number = new_number })
+}
+
+fn Lane.correct_door(self, number: Str, change: fn(edit DoorDetails)) {
+  door = @door(number)
+  var corrected = copy door.details
+  change(edit corrected)
+  _ = @cora.send(Server.doors.correct(door.id, Edit.of(door.details, corrected)))
 }
 
 pub fn Lane.hand_over(self, number: Str) {

@@ -5,13 +5,10 @@ import ../../share/clock { Span, minute_of }
 import ../../share/fixtures { at, march }
 import ../../share/plan { Direction, Pass, Plan }
 import ../../share/stopping { Reach }
-import ../account { signed_in }
-import ../doors
 import ../people { invited }
 import ../requests
-import ../streets
 import ./households { carer_visit, daily_until, home_of }
-import ./lane { Lane }
+import ./lane { Lane, new_lane }
 
 // These are days of March.
 pub const monday = 1
@@ -30,9 +27,7 @@ pub fn pass_from(day: Int, start: Str, direction: Direction = :up) -> Pass {
 
 // It's Monday at 10:15. The odd doors close at 09:00, 10:00, 11:00 and 12:00, for 2 h 30 min each.
 pub fn storm_street(even: Pass = pass_from(wednesday, "08:00")) -> Storm {
-  cora = signed_in("admin")
-  lane = Lane { cora, id: cora.send(Server.streets.add("Storm Street", 600, "UTC")) }
-  cora.send(Server.doors.add(lane.id, "5, 120\n7, 240\n9, 360\n11, 480\n8, 240"))
+  lane = new_lane("Storm Street", 600, "5, 120\n7, 240\n9, 360\n11, 480\n8, 240")
   homes = numbers.map(number => lane.resident("door{number}", number))
   (fred, _) = invited("fred", :foreman)
   lane.publish(Plan { odd: pass_from(monday, "08:00"), even })
