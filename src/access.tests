@@ -1,7 +1,7 @@
 import server/access_test { Customer }
 import server/scenarios { TestClient, anonymous }
 import server/two_worlds
-import ../share/fixtures { wednesday }
+import ../share/fixtures { wednesday_plan }
 import ../share/request { Ask, Purpose }
 import ./account { joined, signed_in }
 import ./doors
@@ -33,7 +33,7 @@ test "only staff can tell what a member's email address is" with scenarios {
   two_worlds.run(play, worlds => {
     (lane, (bo, _)) = (mill_lane(), invited("bo"))
     admin = lane.cora
-    lane.publish(wednesday())
+    lane.publish(wednesday_plan())
     lane.publish(odd_side_on(4))
     _ = worlds.secretly_either(
       owner: admin,
@@ -91,7 +91,7 @@ fn set_up_users(name: Str) -> Customer {
 fn move_in(resident: TestClient, cora: TestClient, name: Str) {
   lane = Lane { cora, id: cora.send(Server.streets.add("{name} Lane", 300, "UTC")) }
   cora.send(Server.doors.add(lane.id, "1, 50\n2, 100"))
-  lane.publish(wednesday())
+  lane.publish(wednesday_plan())
   lane.publish(odd_side_on(4))
   door = lane.door("1")
   resident.send(Server.home.open(door.code))

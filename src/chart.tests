@@ -3,16 +3,14 @@
 import calls { Seen }
 import test_tabs { BoundingBox, BrowserTab, css }
 import server/scenarios { wait }
-import ../share/fixtures { wednesday }
+import ../share/fixtures { monday_1, thursday_4, tuesday_2, wednesday_plan }
 import ../share/plan { Plan }
 import ./doors
 import ./main { play }
 import ./requests
 import ./scenes/households { ask_for, carer_visit }
 import ./scenes/mill_lane { mill_lane, odd_side_on }
-import ./scenes/storm_street {
-  Storm, a_day_later, monday, pass_from, storm_street, thursday, tuesday, wait_until,
-}
+import ./scenes/storm_street { Storm, a_day_later, pass_from, storm_street, wait_until }
 
 with scenarios, test_tabs
 
@@ -21,7 +19,7 @@ fn corners(tab: BrowserTab, selector: Str) -> Text? { tab.attribute(css(selector
 test "each side's band slants its own way, and steps at a pause" {
   play(() => {
     lane = mill_lane()
-    lane.publish(wednesday())
+    lane.publish(wednesday_plan())
     tab = lane.open_planner()
     expect corners(tab, ".band.odd") == "190,500 370,50 520,50 340,500"
     expect corners(tab, ".band.even") == "430,50 610,500 760,500 580,50"
@@ -38,7 +36,7 @@ test "each side's band slants its own way, and steps at a pause" {
 test "a request is a stroke at its door and time, which only its own side's band blocks" {
   play(() => {
     lane = mill_lane()
-    lane.publish(wednesday())
+    lane.publish(wednesday_plan())
     (ann, bo) = (lane.resident("ann", "3"), lane.resident("bo", "2"))
     _ = ask_for(ann, 3, "10:00", "10:45")
     _ = ask_for(bo, 3, "10:00", "10:30")
@@ -71,21 +69,22 @@ test "dragging a band moves that side's start" {
   set_time_limit(2m)
   play(() => {
     lane = mill_lane()
-    lane.publish(wednesday())
+    lane.publish(wednesday_plan())
     tab = lane.open_planner()
     tab.point_at(css(".chart"), 600.0, 275.0)
     tab.pointer_down()
     tab.point_at(css(".chart"), 660.0, 275.0)
     tab.pointer_up()
     tab.click("Save draft")
-    expect lane.board().draft.even.start == 13 * 60 and lane.board().draft.odd == wednesday().odd
+    expect lane.board().draft.even.start == 13 * 60
+      and lane.board().draft.odd == wednesday_plan().odd
   })
 }
 
 test "the axes are labelled in the right places, and a stroke shows its answer" {
   play(() => {
     lane = mill_lane()
-    lane.publish(wednesday())
+    lane.publish(wednesday_plan())
     lane.answer(ask_for(lane.resident("ann", "1"), 3, "16:00", "17:00").id, :promise)
     lane.answer(
       ask_for(lane.resident("bo", "3"), 3, "16:00", "17:00").id,
@@ -118,8 +117,8 @@ test "a paved stretch stays on its own day, and a request is judged by its own d
   play(() => {
     storm = storm_street()
     for number in ["7", "9"] {
-      _ = ask_for(storm.home(number), monday, "12:00", "13:00")
-      _ = ask_for(storm.home(number), tuesday, "10:00", "11:00")
+      _ = ask_for(storm.home(number), monday_1, "12:00", "13:00")
+      _ = ask_for(storm.home(number), tuesday_2, "10:00", "11:00")
     }
 
     storm.stop(:door("7"))
@@ -150,7 +149,7 @@ test "the chart grows wider when there are more than three days of work" {
   set_time_limit(2m)
   play(() => {
     storm = storm_street(even: pass_from(5, "08:00"))
-    for day in monday..=tuesday {
+    for day in monday_1..=tuesday_2 {
       wait_until(day, "12:00")
       storm.stop(:metres(day * 120))
       storm.lane.publish(Plan { odd: pass_from(day + 1, "08:00"), even: pass_from(5, "08:00") })
@@ -169,8 +168,8 @@ test "the chart grows wider when there are more than three days of work" {
 fn four_days() -> Storm {
   storm = storm_street()
   storm.stop(:door("7"))
-  storm.lane.publish(Plan { ..a_day_later(), odd: pass_from(tuesday, "08:00", :down) })
-  wait_until(tuesday, "09:15")
+  storm.lane.publish(Plan { ..a_day_later(), odd: pass_from(tuesday_2, "08:00", :down) })
+  wait_until(tuesday_2, "09:15")
   storm.stop(:metres(480))
   storm.lane.publish(Plan { ..a_day_later(), odd: pass_from(3, "08:00", :down) })
   storm
@@ -213,7 +212,7 @@ test "a laptop shows all four days, with every label whole" {
     storm = four_days()
     storm.lane.cora.send(Server.doors.add(storm.lane.id, "The Old Forge, 500, even"))
     forge = storm.lane.door("The Old Forge").id
-    _ = storm.lane.cora.send(Server.requests.ask(forge, carer_visit(thursday, "19:30", "20:00")))
+    _ = storm.lane.cora.send(Server.requests.ask(forge, carer_visit(thursday_4, "19:30", "20:00")))
     tab = open_at_width(storm, 1280)
     expect days_in_view(tab) == ["Mon", "Tue", "Wed", "Thu"] and has_whole_labels(tab)
     expect tab.is_visible("600 m") and not tab.is_visible(css(".more"))
@@ -238,7 +237,7 @@ test "a narrow window opens on whole days, from the first with work left" {
     // It stays where she scrolls it, as she plans and as requests come in.
     tab.scroll_by(css("#chart-days"), -2_000.0, 0.0)
     tab.type("Start", "540")
-    _ = ask_for(storm.home("9"), thursday, "09:30", "10:00")
+    _ = ask_for(storm.home("9"), thursday_4, "09:30", "10:00")
     wait(3s)
     expect days_in_view(tab) == ["Mon"] and has_whole_labels(tab)
 
@@ -268,7 +267,7 @@ test "facing doors each have a stroke and a label that she can read and choose" 
     storm.lane.move_door("8", each(240, 243))
     asks: List<(Text, Text)> = [("7", "11:00"), ("8", "11:30")]
     for (number, until) in if each(false, true) { asks.reversed() } else { copy asks } {
-      _ = ask_for(storm.home(number), monday, "10:30", until)
+      _ = ask_for(storm.home(number), monday_1, "10:30", until)
     }
 
     for pixels in [1280, 390] {

@@ -2,7 +2,7 @@
 import calls { Seen }
 import server/scenarios { TestClient }
 import ../share/clock { Span, clock_time }
-import ../share/fixtures { march, span, wednesday }
+import ../share/fixtures { march, span, wednesday_plan }
 import ../share/knock { Outcome }
 import ../share/plan { Direction, Pace, Pass, Start }
 import ../share/request { Answer }
@@ -39,7 +39,7 @@ fn take_step(lane: Lane, homes: [TestClient], step: Step) {
       }
     }
     :publish(side, day, start, direction, pace) => {
-      var draft = lane.board().published?.plan else wednesday()
+      var draft = lane.board().published?.plan else wednesday_plan()
       pass = Pass { day: march(day), start, direction, pace }
       if side is :odd { draft.odd = pass } else { draft.even = pass }
       lane.publish(draft)
@@ -86,7 +86,7 @@ test "the earlier times are the last that a door was ticked off for, or else its
   set_time_limit(5m)
   play(() => {
     lane = mill_lane()
-    lane.publish(wednesday())
+    lane.publish(wednesday_plan())
     ann = lane.resident("ann", "1")
 
     // `ticked` is for the times that the door has now, so it can still be undone.
@@ -132,7 +132,7 @@ test "a plan is published once, with all its knocks, even if the server crashes 
   set_time_limit(5m)
   play(() => {
     lane = mill_lane()
-    lane.publish(wednesday())
+    lane.publish(wednesday_plan())
     lane.save_draft(odd_side_on(4))
     (same_call, publishing) = (lane.cora.with_header("idempotency-key", "rain"), lane.publishing())
     _ = simulate(() => same_call.post_call(publishing))

@@ -1,7 +1,7 @@
 import calls { Seen }
 import test_tabs { css, open_tab }
 import server/scenarios { TestClient, anonymous }
-import ../share/fixtures { wednesday }
+import ../share/fixtures { wednesday_plan }
 import ./account { join_by_form, joined, signed_in }
 import ./doors
 import ./main { play }
@@ -118,7 +118,7 @@ test "a door counts as signed up just when someone can sign in and read its news
 test "a letter has the published times, for a household that never signs in" with test_tabs {
   play(() => {
     lane = mill_lane()
-    lane.publish(wednesday())
+    lane.publish(wednesday_plan())
     lane.save_draft(odd_side_on(5))
     letters = lane.cora.open_tab("/streets/{lane.id}/letters")
     expect letters.texts(css(".letter .lead"))[1] == "Wednesday 3 March, 09:30–12:00"

@@ -1,10 +1,10 @@
 import test_tabs { css }
 import server/scenarios { wait }
-import ../share/fixtures { span, wednesday }
+import ../share/fixtures { monday_8, span, tuesday_9, wednesday_plan }
 import ./doors
 import ./main { play }
 import ./people { invited }
-import ./scenes/elm_road { elm_road, monday, odd_side_from, tuesday }
+import ./scenes/elm_road { elm_road, odd_side_from }
 import ./scenes/households { ask_for, home_of }
 import ./scenes/lane { to_knock }
 import ./scenes/mill_lane { mill_lane, odd_side_on }
@@ -14,8 +14,8 @@ with scenarios
 test "just the doors whose published times change are listed" {
   play(() => {
     lane = mill_lane()
-    lane.publish(wednesday())
-    var paused = wednesday()
+    lane.publish(wednesday_plan())
+    var paused = wednesday_plan()
     (paused.odd.pause_at, paused.odd.pause) = (150, 30)
     lane.save_draft(paused)
     expect to_knock(lane).is_empty()
@@ -32,7 +32,7 @@ test "just the doors whose published times change are listed" {
 test "correcting a door lists it only if that changes its times" {
   play(() => {
     lane = mill_lane()
-    lane.publish(wednesday())
+    lane.publish(wednesday_plan())
     lane.rename_door("1", "1a")
     lane.move_door("3", 180)
     expect to_knock(lane) == ["3"]
@@ -43,7 +43,7 @@ test "old news doesn't tick a door off, and a door that was told comes back for 
   play(() => {
     lane = mill_lane()
     (ann, bo) = (lane.resident("ann", "1"), lane.resident("bo", "3"))
-    lane.publish(wednesday())
+    lane.publish(wednesday_plan())
     lane.publish(odd_side_on(4))
     (anns, bos) = (home_of(ann).news else panic("none"), home_of(bo).news else panic("none"))
     expect bo.send(Server.knocks.record(Seen.of(anns), :told)) fails e and e.kind is :forbidden
@@ -62,7 +62,10 @@ test "old news doesn't tick a door off, and a door that was told comes back for 
 test "a door stays to knock on when its times change back, or its code or its name changes" {
   play(() => {
     lane = mill_lane()
-    for published in [wednesday(), odd_side_on(4), wednesday()] { lane.publish(published) }
+    for published in [wednesday_plan(), odd_side_on(4), wednesday_plan()] {
+      lane.publish(published)
+    }
+
     lane.cora.send(Server.doors.change_code(Seen.of(lane.door("1"))))
     lane.rename_door("1", "1a")
     news = lane.cora.send(Server.knocks.list(lane.id))[0].news
@@ -78,7 +81,7 @@ test "the foreman works through the list, and a resident saves him a call" with 
     resident = lane.resident("ann", "1")
     _ = ask_for(resident, 4, "09:00", "09:30")
     _ = ask_for(resident, 4, "15:00", "15:30")
-    lane.publish(wednesday())
+    lane.publish(wednesday_plan())
     lane.publish(odd_side_on(4))
 
     fred = invited("fred", :foreman).0.open_tab("/streets/{lane.id}/knocks")
@@ -103,8 +106,8 @@ test "the foreman works through the list, and a resident saves him a call" with 
 test "a door keeps its earlier times through further changes, until it's told" with test_tabs {
   play(() => {
     lane = elm_road()
-    lane.publish(odd_side_from(tuesday, "08:00"))
-    lane.publish(odd_side_from(tuesday, "08:30"))
+    lane.publish(odd_side_from(tuesday_9, "08:00"))
+    lane.publish(odd_side_from(tuesday_9, "08:30"))
     ann = lane.resident("ann", "5").open_tab("/")
     fred = invited("fred", :foreman).0.open_tab("/streets/{lane.id}/knocks")
     expect ann.is_visible("Tuesday 9 March") and ann.is_visible("09:30–12:00")
@@ -113,7 +116,7 @@ test "a door keeps its earlier times through further changes, until it's told" w
     expect fred.texts(css(".knock p"))[..2]
       == ["Tue 9 Mar, 09:30–12:00", "Was Mon 8 Mar, 09:00–11:30"]
 
-    lane.publish(odd_side_from(monday, "08:00"))
+    lane.publish(odd_side_from(monday_8, "08:00"))
     wait(3s)
     expect ann.texts(css(".news p")) == ["Your times have changed. Back to the earlier times."]
     expect fred.texts(css(".knock h3")) == ["5", "7"] and to_knock(lane) == ["5", "7"]
@@ -127,14 +130,14 @@ test "a door keeps its earlier times through further changes, until it's told" w
 test "the next change shows the times that a door was ticked off for, unless that was undone" {
   play(() => {
     (lane, (fred, _)) = (elm_road(), invited("fred", :foreman))
-    lane.publish(odd_side_from(tuesday, "08:00"))
+    lane.publish(odd_side_from(tuesday_9, "08:00"))
     for (index, outcome) in [(0, Outcome.told), (1, Outcome.told), (1, Outcome.to_knock)] {
       news = fred.send(Server.knocks.list(lane.id))[index].news
       fred.send(Server.knocks.record(Seen.of(news), outcome))
     }
 
-    lane.publish(odd_side_from(tuesday, "08:30"))
+    lane.publish(odd_side_from(tuesday_9, "08:30"))
     expect fred.send(Server.knocks.list(lane.id)).map(it => it.news.was)
-      == [span(tuesday, "09:00", "11:30"), span(monday, "10:00", "12:30")]
+      == [span(tuesday_9, "09:00", "11:30"), span(monday_8, "10:00", "12:30")]
   })
 }

@@ -1,11 +1,12 @@
 // Getting the first plan's times to the doors where nobody can sign in.
 import test_tabs { css }
 import server/scenarios
+import ../share/fixtures { monday_8 }
 import ./home
 import ./knocks
 import ./main { play }
 import ./people { invited }
-import ./scenes/elm_road { monday, odd_side_from, unplanned_elm_road }
+import ./scenes/elm_road { odd_side_from, unplanned_elm_road }
 
 with scenarios
 
@@ -15,7 +16,7 @@ test "the first plan says how many doors need a letter, and she prints just thos
   play(() => {
     lane = unplanned_elm_road()
     _ = lane.resident("ann", "5")
-    lane.save_draft(odd_side_from(monday, "08:00"))
+    lane.save_draft(odd_side_from(monday_8, "08:00"))
     cora = lane.open_planner()
     cora.click("Publish…")
     expect cora.has_text(

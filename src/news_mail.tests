@@ -1,5 +1,5 @@
 import server/scenarios { wait }
-import ../share/fixtures { wednesday }
+import ../share/fixtures { wednesday_plan }
 import ./main { play }
 import ./scenes/households { ask_for }
 import ./scenes/inboxes { mails_to }
@@ -12,8 +12,8 @@ test "a household is mailed about its own times and answers, and nothing else" w
     lane = mill_lane()
     (ann, _) = (lane.resident("ann", "1"), lane.resident("bo", "2"))
     id = ask_for(ann, 5, "09:00", "10:00").id
-    expect mails_to(ann_and_bo, () => lane.save_draft(wednesday())) == [0, 0]
-    expect mails_to(ann_and_bo, () => lane.publish(wednesday())) == [1, 1]
+    expect mails_to(ann_and_bo, () => lane.save_draft(wednesday_plan())) == [0, 0]
+    expect mails_to(ann_and_bo, () => lane.publish(wednesday_plan())) == [1, 1]
     expect mails_to(ann_and_bo, () => lane.publish(odd_side_on(4))) == [1, 0]
     expect mails_to(ann_and_bo, () => lane.answer(id, :promise)) == [1, 0]
     expect mails_to(ann_and_bo, () => { expect lane.publish(odd_side_on(5)) fails _ }) == [0, 0]

@@ -3,7 +3,7 @@ import calls { Seen }
 import tasks
 import test_tabs { css }
 import server/scenarios { wait }
-import ../share/fixtures { span }
+import ../share/fixtures { monday_8, span, tuesday_9 }
 import ../share/request { Answer, Ask }
 import ./doors
 import ./home
@@ -11,7 +11,7 @@ import ./knocks
 import ./main { play }
 import ./people { invited }
 import ./requests { FullRequest }
-import ./scenes/elm_road { elm_road, monday, odd_side_from, tuesday }
+import ./scenes/elm_road { elm_road, odd_side_from }
 import ./scenes/households { ask_for, carer_visit, home_of }
 
 with scenarios
@@ -20,7 +20,7 @@ test "new occupants can't read or cancel the old household's requests" {
   play(() => {
     lane = elm_road()
     (ann, old_code) = (lane.resident("ann", "5"), lane.door("5").code)
-    id = ask_for(ann, monday, "14:00", "15:00").id
+    id = ask_for(ann, monday_8, "14:00", "15:00").id
     lane.answer(id, :close, "You're moving out.")
     hers = lane.request(id)
     lane.hand_over("5")
@@ -28,7 +28,7 @@ test "new occupants can't read or cancel the old household's requests" {
     expect ann.send(Server.home.open(old_code)) fails e and e.kind is :invalid
 
     bo = lane.resident("bo", "5")
-    expect home_of(bo).closure == span(monday, "09:00", "11:30")
+    expect home_of(bo).closure == span(monday_8, "09:00", "11:30")
     for resident in [ann, bo] {
       expect resident.send(Server.requests.mine()).is_empty()
       for seen in [hers, lane.request(id)] {
@@ -43,8 +43,8 @@ test "it's refused, naming the earliest, until each request is canceled, closed 
     lane = elm_road()
     (ann, door) = (lane.resident("ann", "5"), lane.door("5"))
     _ = ask_for(lane.resident("bo", "7"), 2, "07:00", "08:00")
-    last = ask_for(ann, tuesday, "07:00", "08:00")
-    id = ask_for(ann, monday, "14:00", "15:00").id
+    last = ask_for(ann, tuesday_9, "07:00", "08:00")
+    id = ask_for(ann, monday_8, "14:00", "15:00").id
     lane.answer(id, :promise)
     lane.answer(ask_for(ann, 1, "09:30", "10:00").id, :promise)
     expect lane.hand_over("5") fails e and e.message.contains("Mon 1 Mar, 09:30–10:00")
@@ -69,8 +69,8 @@ test "a new code keeps a household's 200 requests, and new occupants start with 
   play(() => {
     lane = elm_road()
     ann = lane.resident("ann", "5")
-    first = ask_for(ann, monday, "14:00", "15:00")
-    asking = Server.requests.ask(lane.door("5").id, carer_visit(monday, "14:00", "15:00"))
+    first = ask_for(ann, monday_8, "14:00", "15:00")
+    asking = Server.requests.ask(lane.door("5").id, carer_visit(monday_8, "14:00", "15:00"))
     ann.send(Server.requests.cancel(Seen.of(first)))
     for _ in 2..=200 {
       ann.send(Server.requests.cancel(Seen.of(FullRequest { ..first, id: ann.send(asking) })))
@@ -131,7 +131,7 @@ test "if the old household asks just as she hands its door over, only one succee
           return lane.cora.post_call(Server.doors.new_occupants(Seen.of(door)))
         }
 
-        ann.post_call(Server.requests.ask(door.id, carer_visit(monday, "14:00", "15:00")))
+        ann.post_call(Server.requests.ask(door.id, carer_visit(monday_8, "14:00", "15:00")))
       })
 
       expect replies.map(reply => reply.status()) is [200, 404] | [400, 200]
@@ -143,7 +143,7 @@ test "she hands a door over, and still reads what the old household asked" with 
   play(() => {
     lane = elm_road()
     (ann, door) = (lane.resident("ann", "5"), lane.door("5"))
-    wanted = Ask { ..carer_visit(monday, "14:00", "15:00"), details: "Dialysis nurse" }
+    wanted = Ask { ..carer_visit(monday_8, "14:00", "15:00"), details: "Dialysis nurse" }
     id = ann.send(Server.requests.ask(door.id, wanted))
     lane.answer(id, :promise)
 
@@ -163,7 +163,7 @@ test "she hands a door over, and still reads what the old household asked" with 
     expect bo.is_visible("Monday 8 March") and bo.is_visible("09:00–11:30")
     expect bo.count(css(".request")) == 0
 
-    _ = ask_for(newcomer, tuesday, "14:00", "15:00")
+    _ = ask_for(newcomer, tuesday_9, "14:00", "15:00")
     cora.click("Plan")
     expect cora.texts(css("td.wrap"))
       == ["Earlier occupants A carer's visit. Dialysis nurse", "A carer's visit. Insulin"]

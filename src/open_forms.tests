@@ -2,14 +2,12 @@
 import test_tabs { BrowserTab, css }
 import time { Date }
 import server/scenarios { wait }
-import ../share/fixtures { march, span }
+import ../share/fixtures { march, monday_1, span, tuesday_2, wednesday_3 }
 import ../share/plan { Plan }
 import ./main { play }
 import ./requests
 import ./scenes/forms { enter_hours }
-import ./scenes/storm_street {
-  Storm, a_day_later, monday, pass_from, storm_street, tuesday, wait_until, wednesday,
-}
+import ./scenes/storm_street { Storm, a_day_later, pass_from, storm_street, wait_until }
 
 with scenarios, test_tabs
 
@@ -25,7 +23,7 @@ test "a household's form keeps its day through a publish, and the next one sugge
     expect tab.value("Which day") == "2027-03-03"
 
     tab.click("Send request")
-    days: List<Int> = if is_daily { [3, 4, 5, 6, 7] } else { [wednesday] }
+    days: List<Int> = if is_daily { [3, 4, 5, 6, 7] } else { [wednesday_3] }
     expect storm.home("8").send(Server.requests.mine()).map(it => it.window)
       == days.map(day => span(day, "11:30", "12:00"))
     tab.click("Ask for access")
@@ -44,7 +42,7 @@ test "a request that she takes down keeps its day when another screen saves a dr
     wait(3s)
     cora.click("Send request")
     expect storm.home("5").send(Server.requests.mine()).map(it => it.window)
-      == [span(monday, "15:00", "16:00")]
+      == [span(monday_1, "15:00", "16:00")]
   })
 }
 
@@ -150,7 +148,7 @@ test "a request is saved for the day that its form opened with, or refused if th
 ) {
   set_time_limit(5m)
   play(() => {
-    storm = late_on(monday)
+    storm = late_on(monday_1)
     happen(before, storm)
     tab = if is_by_phone { storm.lane.open_planner() } else { storm.home("5").open_tab("/") }
     tab.click(if is_by_phone { "Take down a request" } else { "Ask for access" })
@@ -186,7 +184,7 @@ test "a rain day moves the days that its dialog opened with, or nothing if they'
 ) {
   set_time_limit(5m)
   play(() => {
-    storm = late_on(tuesday)
+    storm = late_on(tuesday_2)
     happen(before, storm)
     (cora, days) = (storm.lane.open_planner(), days_left(storm))
     cora.click("Rain day…")

@@ -3,14 +3,14 @@
 import calls { CallError }
 import server/scenarios { kill, start, wait }
 import ../share/clock { Span, clock_time }
-import ../share/fixtures { march }
+import ../share/fixtures { march, monday_1, wednesday_3 }
 import ../share/plan { Direction, Pass, Plan }
 import ../share/stopping { Reach }
 import ../share/street { Side }
 import ./main { play }
 import ./scenes/households { ask_for, home_of }
 import ./scenes/lane { to_knock }
-import ./scenes/storm_street { Storm, monday, numbers, pass_from, storm_street, wednesday }
+import ./scenes/storm_street { Storm, numbers, pass_from, storm_street }
 import ./sheet
 
 with scenarios
@@ -230,7 +230,7 @@ test "stops and plans are accepted, refused and shown just as in a plain model" 
   play(() => {
     storm = storm_street()
     var model = Model {
-      kerbs: [pass_from(monday, "08:00"), pass_from(wednesday, "08:00")].map(pass => {
+      kerbs: [pass_from(monday_1, "08:00"), pass_from(wednesday_3, "08:00")].map(pass => {
         Kerb { pass, points: List.filled(21, Point { tacked: 0 }) }.planned(pass).0
       }),
     }

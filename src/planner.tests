@@ -1,7 +1,7 @@
 // Scenes on the planning screen.
 import test_tabs { BrowserTab, css }
 import server/scenarios { becomes_true, wait }
-import ../share/fixtures { span, wednesday }
+import ../share/fixtures { monday_1, span, thursday_4, tuesday_2, wednesday_plan }
 import ../share/plan { Plan }
 import ./home
 import ./main { play }
@@ -10,9 +10,7 @@ import ./scenes/forms { fill_in }
 import ./scenes/households { ask_for }
 import ./scenes/lane { to_knock }
 import ./scenes/mill_lane { mill_lane, odd_side_on }
-import ./scenes/storm_street {
-  a_day_later, monday, pass_from, storm_street, thursday, tuesday, wait_until,
-}
+import ./scenes/storm_street { a_day_later, pass_from, storm_street, wait_until }
 
 with scenarios
 
@@ -21,7 +19,7 @@ const tell_them_yourself = "Nobody at this door can sign in, so tell them yourse
 test "a coordinator moves the start until a request comes clear, and promises it" with test_tabs {
   play(() => {
     lane = mill_lane()
-    lane.publish(wednesday())
+    lane.publish(wednesday_plan())
     (ann, bo) = (lane.resident("ann", "1"), lane.resident("bo", "2"))
     _ = ask_for(ann, 3, "08:00", "09:00")
     _ = ask_for(bo, 3, "09:00", "10:00")
@@ -49,7 +47,7 @@ test "a coordinator moves the start until a request comes clear, and promises it
 test "she has to withdraw a promise to publish over it, and the resident reads why" with test_tabs {
   play(() => {
     lane = mill_lane()
-    lane.publish(wednesday())
+    lane.publish(wednesday_plan())
     resident = lane.resident("ann", "1")
     lane.answer(ask_for(resident, 3, "11:00", "12:00").id, :promise)
     (cora, ann) = (lane.open_planner(), resident.open_tab("/"))
@@ -131,7 +129,7 @@ test "after a rain day she shifts what's left, and gets just those doors" with t
 test "work can't resume before the rain, and a shift can be reverted" with test_tabs {
   play(() => {
     lane = mill_lane()
-    lane.publish(wednesday())
+    lane.publish(wednesday_plan())
     cora = lane.open_planner()
     cora.click("Rain day…")
     cora.type("Work resumes on", "2027-03-03")
@@ -148,7 +146,7 @@ test "work can't resume before the rain, and a shift can be reverted" with test_
 test "Find a fit moves the controls, and says when it can do no more" with test_tabs {
   play(() => {
     lane = mill_lane()
-    lane.publish(wednesday())
+    lane.publish(wednesday_plan())
     _ = ask_for(lane.resident("ann", "1"), 3, "08:00", "09:00")
     cora = lane.open_planner()
     cora.click("Find a fit")
@@ -188,7 +186,7 @@ test "she's asked before she leaves an unsaved draft" with test_tabs {
 test "the chart keeps her changes while a date is being retyped" with test_tabs {
   play(() => {
     lane = mill_lane()
-    lane.publish(wednesday())
+    lane.publish(wednesday_plan())
     cora = lane.open_planner()
     cora.type("Start", "540")
     cora.type("Day", "")
@@ -200,7 +198,7 @@ test "requests are listed earliest first, and a resident is warned of just the b
     with test_tabs {
   play(() => {
     lane = mill_lane()
-    lane.publish(wednesday())
+    lane.publish(wednesday_plan())
     (ann, bo) = (lane.resident("ann", "1"), lane.resident("bo", "2"))
     _ = ask_for(bo, 4, "07:00", "08:00")
     lane.answer(ask_for(ann, 3, "11:00", "12:00").id, :promise)
@@ -252,15 +250,15 @@ test "after a stop she's told that the rest needs a plan, and a Rain day moves j
     cora.click("Publish")
     expect cora.is_visible("This is the plan that residents have.")
     expect not cora.is_visible(needs_a_plan)
-    expect storm.closures()[2] == span(tuesday, "09:00", "11:30")
+    expect storm.closures()[2] == span(tuesday_2, "09:00", "11:30")
   })
 }
 
 test "Find a fit turns the rest to keep a promise" with test_tabs {
   play(() => {
     storm = storm_street()
-    storm.lane.answer(ask_for(storm.home("9"), tuesday, "09:30", "10:00").id, :promise)
-    _ = ask_for(storm.home("11"), tuesday, "11:30", "23:00")
+    storm.lane.answer(ask_for(storm.home("9"), tuesday_2, "09:30", "10:00").id, :promise)
+    _ = ask_for(storm.home("11"), tuesday_2, "11:30", "23:00")
     storm.stop(:door("7"))
     cora = storm.lane.open_planner()
     take_rain_day(cora)
@@ -275,13 +273,13 @@ test "Find a fit leaves the start of a side that's under way, and only pauses ah
     with test_tabs {
   play(() => {
     storm = storm_street()
-    _ = ask_for(storm.home("5"), monday, "10:30", "11:00")
+    _ = ask_for(storm.home("5"), monday_1, "10:30", "11:00")
     cora = storm.lane.open_planner()
     cora.click("Find a fit")
     expect cora.is_visible("No better fit was found for the odd side on that day.")
     expect cora.value("Start") == "480" and cora.texts(css("td.fit")) == ["Blocked"]
 
-    _ = ask_for(storm.home("11"), monday, "12:00", "12:30")
+    _ = ask_for(storm.home("11"), monday_1, "12:00", "12:30")
     wait(3s)
     cora.click("Find a fit")
     expect ["Start", "Direction", "Pause for", "Pause at"].map(it => cora.value(it))
@@ -297,9 +295,9 @@ test "Find a fit moves a start that she has put off, by a Rain day or by hand" w
   play(() => {
     (storm, is_rain) = (storm_street(), each(true, false))
     (day, from, until) = if is_rain {
-      (tuesday, "09:00", "09:30")
+      (tuesday_2, "09:00", "09:30")
     } else {
-      (monday, "12:00", "12:30")
+      (monday_1, "12:00", "12:30")
     }
 
     _ = ask_for(storm.home("5"), day, from, until)
@@ -322,12 +320,12 @@ test "Find a fit moves a start that has passed, if the side has stopped or isn't
       storm.stop(:metres(60))
     } else {
       storm.lane.save_draft(Plan {
-        odd: pass_from(thursday, "08:00"),
-        even: pass_from(monday, "08:00"),
+        odd: pass_from(thursday_4, "08:00"),
+        even: pass_from(monday_1, "08:00"),
       })
     }
 
-    _ = ask_for(storm.home(if side == "Odd side" { "7" } else { "8" }), monday, "10:30", "11:00")
+    _ = ask_for(storm.home(if side == "Odd side" { "7" } else { "8" }), monday_1, "10:30", "11:00")
     cora = storm.lane.open_planner()
     cora.click(side)
     cora.click("Find a fit")
@@ -338,8 +336,8 @@ test "Find a fit moves a start that has passed, if the side has stopped or isn't
 test "she's warned of each side that was due to have started and has no stop, and may go ahead"
     with test_tabs {
   play(() => {
-    (storm, is_recorded) = (storm_street(even: pass_from(monday, "13:00")), each(true, false))
-    wait_until(monday, "13:05")
+    (storm, is_recorded) = (storm_street(even: pass_from(monday_1, "13:00")), each(true, false))
+    wait_until(monday_1, "13:05")
     cora = storm.lane.open_planner()
     if is_recorded {
       storm.stop(:finished)
@@ -351,7 +349,7 @@ test "she's warned of each side that was due to have started and has no stop, an
     cora.click("Publish…")
     expect warnings(cora) == if is_recorded { ["The even"] } else { ["The odd", "The even"] }
     cora.click("Publish")
-    expect storm.closures()[4] == span(tuesday, "15:00", "17:30")
+    expect storm.closures()[4] == span(tuesday_2, "15:00", "17:30")
     expect to_knock(storm.lane) == if is_recorded { ["8"] } else { ["5", "7", "9", "11", "8"] }
   })
 }
@@ -359,13 +357,13 @@ test "she's warned of each side that was due to have started and has no stop, an
 test "the warning goes by the time at which she publishes, and skips a side that's unchanged"
     with test_tabs {
   play(() => {
-    storm = storm_street(even: pass_from(monday, "13:00"))
+    storm = storm_street(even: pass_from(monday_1, "13:00"))
     var draft = storm.lane.board().draft
-    draft.even = pass_from(thursday, "08:00")
+    draft.even = pass_from(thursday_4, "08:00")
     storm.lane.save_draft(draft)
-    wait_until(monday, "12:58")
+    wait_until(monday_1, "12:58")
     (cora, time) = (storm.lane.open_planner(), each("12:59", "13:00"))
-    wait_until(monday, time)
+    wait_until(monday_1, time)
     cora.click("Publish…")
     expect warnings(cora) == if time == "13:00" { ["The even"] } else { [] }
   })
@@ -389,7 +387,7 @@ test "a stop that comes while the publish dialog is open stops her next press" w
 test "she isn't told to replan for a driveway that's paved and cooling" with test_tabs {
   play(() => {
     storm = storm_street()
-    _ = ask_for(storm.home("7"), monday, "12:00", "13:00")
+    _ = ask_for(storm.home("7"), monday_1, "12:00", "13:00")
     storm.stop(:door("7"))
     cora = storm.lane.open_planner()
     cora.click("Answer door 7, Mon 1 Mar, 12:00–13:00")

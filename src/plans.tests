@@ -1,7 +1,7 @@
 import test_tabs { css }
 import time { Date }
 import server/scenarios { becomes_true, kill, start, wait }
-import ../share/fixtures { span, wednesday }
+import ../share/fixtures { span, wednesday_plan }
 import ./main { play }
 import ./scenes/households { ask_for, home_of }
 import ./scenes/mill_lane { mill_lane, odd_side_on }
@@ -36,7 +36,7 @@ test "a later draft leaves the published times alone, and both outlast a restart
   play(() => {
     lane = mill_lane()
     ann = lane.resident("ann", "1")
-    lane.publish(wednesday())
+    lane.publish(wednesday_plan())
     lane.save_draft(odd_side_on(5))
     kill()
     start([])
@@ -48,11 +48,11 @@ test "a later draft leaves the published times alone, and both outlast a restart
 test "a draft that someone else has changed isn't published or overwritten unseen" {
   play(() => {
     lane = mill_lane()
-    lane.save_draft(wednesday())
+    lane.save_draft(wednesday_plan())
     stale_publish = lane.publishing()
     lane.save_draft(odd_side_on(5))
     expect lane.cora.send(stale_publish) fails e and e.code == "changed_elsewhere"
-    stale_save = Server.plans.save_draft(lane.id, Edit.of(wednesday(), odd_side_on(4)))
+    stale_save = Server.plans.save_draft(lane.id, Edit.of(wednesday_plan(), odd_side_on(4)))
     expect lane.cora.send(stale_save) fails e and e.code == "changed_elsewhere"
     expect lane.board().published is none
   })
@@ -61,7 +61,7 @@ test "a draft that someone else has changed isn't published or overwritten unsee
 test "a plan that can't be carried out isn't published" {
   play(() => {
     lane = mill_lane()
-    var both_sides = wednesday()
+    var both_sides = wednesday_plan()
     both_sides.even.start = 9 * 60
     expect lane.publish(both_sides) fails e
       and e.message == "The crew would be on both sides at once."
@@ -71,7 +71,7 @@ test "a plan that can't be carried out isn't published" {
 test "a side that's done may stay in the past, but no side can be moved there" {
   play(() => {
     lane = mill_lane()
-    lane.publish(wednesday())
+    lane.publish(wednesday_plan())
     wait(72h)
     expect lane.publish(odd_side_on(2)) fails e
       and e.message == "The odd side's day has already passed."
@@ -84,7 +84,7 @@ test "a plan with a mistyped year isn't published over a promise" {
   play(() => {
     lane = mill_lane()
     lane.answer(ask_for(lane.resident("ann", "1"), 3, "09:00", "10:00").id, :promise)
-    var mistyped = wednesday()
+    var mistyped = wednesday_plan()
     mistyped.odd.day = Date.of(each(2028, 2032), 3, 3) else panic("no such day")
     expect lane.publish(mistyped) fails e
       and e.message == "The odd side's day is a year or more away."

@@ -1,6 +1,6 @@
 import tasks
 import server/scenarios { wait }
-import ../share/fixtures { span, wednesday }
+import ../share/fixtures { span, wednesday_plan }
 import ./main { play }
 import ./people { invited }
 import ./scenes/households { ask_for, home_of }
@@ -11,7 +11,7 @@ with scenarios
 test "a plan that breaks a promise is published only once that's withdrawn, with a reason" {
   play(() => {
     lane = mill_lane()
-    lane.publish(wednesday())
+    lane.publish(wednesday_plan())
     ann = lane.resident("ann", "1")
     id = ask_for(ann, 4, "09:00", "09:30").id
     lane.answer(id, :promise)
@@ -36,7 +36,7 @@ test "a plan that breaks a promise is published only once that's withdrawn, with
 test "a time that the published plan blocks can't be promised, whatever the draft says" {
   play(() => {
     lane = mill_lane()
-    lane.publish(wednesday())
+    lane.publish(wednesday_plan())
     lane.save_draft(odd_side_on(4))
     ann = lane.resident("ann", "1")
     expect lane.answer(ask_for(ann, 3, "10:59", "11:30").id, :promise) fails e
@@ -51,16 +51,16 @@ test "a promise binds even the first plan, until its household cancels" {
     ann = lane.resident("ann", "1")
     id = ask_for(ann, 3, "09:00", "09:30").id
     lane.answer(id, :promise)
-    expect lane.publish(wednesday()) fails e and e.message.contains("break your promise")
+    expect lane.publish(wednesday_plan()) fails e and e.message.contains("break your promise")
     ann.send(Server.requests.cancel(Seen.of(lane.request(id))))
-    lane.publish(wednesday())
+    lane.publish(wednesday_plan())
   })
 }
 
 test "a door can't be corrected into a broken promise" {
   play(() => {
     lane = mill_lane()
-    lane.publish(wednesday())
+    lane.publish(wednesday_plan())
     lane.answer(ask_for(lane.resident("ann", "1"), 3, "12:00", "12:30").id, :promise)
     expect lane.move_door("1", 260) fails e and e.message.contains("break your promise")
   })
@@ -85,7 +85,7 @@ test "if one coordinator promises a time as another publishes over it, just one 
   set_time_limit(2m)
   play(() => {
     (lane, (dee, _)) = (mill_lane(), invited("dee", :coordinator))
-    lane.save_draft(wednesday())
+    lane.save_draft(wednesday_plan())
     asked = ask_for(lane.resident("ann", "1"), 3, "09:00", "09:30")
     racers = [
       (copy lane.cora, lane.publishing()),

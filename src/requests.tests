@@ -1,6 +1,6 @@
 import test_tabs { css }
 import server/scenarios { wait }
-import ../share/fixtures { wednesday }
+import ../share/fixtures { wednesday_plan }
 import ./account { joined }
 import ./doors
 import ./main { play }
@@ -14,7 +14,7 @@ with scenarios
 test "a resident asks for access, and later cancels" with test_tabs {
   play(() => {
     lane = mill_lane()
-    lane.publish(wednesday())
+    lane.publish(wednesday_plan())
     tab = lane.resident("ann", "1").open_tab("/")
     tab.click("Ask for access")
     expect tab.value("Which day") == "2027-03-03"

@@ -3,7 +3,7 @@
 import calls { Edit, Seen }
 import server/scenarios { TestClient, anonymous, wait }
 import server/two_worlds
-import ../share/fixtures { march, wednesday }
+import ../share/fixtures { march, wednesday_plan }
 import ../share/request { Ask }
 import ./account { joined }
 import ./doors
@@ -25,7 +25,7 @@ with scenarios
 // even side is being paved, so every screen has something on it.
 fn busy_lane() -> (Lane, TestClient, TestClient) {
   lane = mill_lane()
-  lane.publish(wednesday())
+  lane.publish(wednesday_plan())
   var moved = odd_side_on(4)
   (moved.even.day, moved.even.start) = (march(1), 8 * 60)
   lane.publish(moved)

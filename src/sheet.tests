@@ -1,7 +1,7 @@
 import calls { Seen }
 import test_tabs { css }
 import server/scenarios { wait }
-import ../share/fixtures { wednesday }
+import ../share/fixtures { tuesday_2, wednesday_plan }
 import ../share/plan { Pass, Plan }
 import ./doors
 import ./main { play }
@@ -9,7 +9,7 @@ import ./people { invited }
 import ./requests
 import ./scenes/households { ask_for }
 import ./scenes/mill_lane { mill_lane, odd_side_on }
-import ./scenes/storm_street { a_day_later, pass_from, storm_street, tuesday, wait_until }
+import ./scenes/storm_street { a_day_later, pass_from, storm_street, wait_until }
 
 with scenarios
 
@@ -19,7 +19,7 @@ test "the foreman gets the published times in working order, and no reasons" wit
     var published = odd_side_on(4)
     (published.even.pause_at, published.even.pause) = (150, 30)
     lane.publish(published)
-    lane.save_draft(wednesday())
+    lane.save_draft(wednesday_plan())
     ann = lane.resident("ann", "1")
     lane.answer(ask_for(ann, 4, "12:00", "13:00").id, :promise)
     lane.answer(ask_for(ann, 5, "09:00", "10:00").id, :offer_parking, "By the hospice")
@@ -53,7 +53,7 @@ test "the sheet has every door of the fullest street" with test_tabs {
     lane.cora.send(Server.doors.add(lane.id, flats.join("\n")))
     expect lane.cora.send(Server.doors.add(lane.id, "7, 7")) fails e
       and e.message == "A street can have up to 400 doors."
-    lane.publish(wednesday())
+    lane.publish(wednesday_plan())
     expect lane.cora.open_tab("/streets/{lane.id}/sheet").count(css("td.door")) == 400
   })
 }
@@ -83,9 +83,9 @@ test "the sheet has a run for each stretch, in the order worked" with test_tabs 
       == ["09:00–11:30", "10:00–12:30", "09:00–11:30", "10:00–12:30"]
 
     // The crew never reach the first pause, and the second is on paved road.
-    odd = Pass { ..pass_from(tuesday, "08:00", :down), pause_at: 400, pause: 30 }
+    odd = Pass { ..pass_from(tuesday_2, "08:00", :down), pause_at: 400, pause: 30 }
     lane.publish(Plan { ..a_day_later(), odd })
-    wait_until(tuesday, "09:15")
+    wait_until(tuesday_2, "09:15")
     storm.stop(:door("11"))
     lane.publish(Plan { ..a_day_later(), odd: Pass { ..pass_from(5, "08:00"), pause: 30 } })
     fred.reload()
@@ -138,8 +138,8 @@ test "the foreman sees the doors on either side of a stop, records it and undoes
     fred.click("Record the stop")
     expect fred.has_text(css(".stops"), "The odd side stopped at 240 m.")
 
-    storm.lane.publish(Plan { ..a_day_later(), odd: pass_from(tuesday, "08:00", :down) })
-    wait_until(tuesday, "11:00")
+    storm.lane.publish(Plan { ..a_day_later(), odd: pass_from(tuesday_2, "08:00", :down) })
+    wait_until(tuesday_2, "11:00")
     expect not fred.is_visible("Undo the odd side's stop")
     fred.click(stop_odd_side)
     fred.type("The last door paved", "11")

@@ -1,6 +1,6 @@
 // These tests break each rule on purpose. The mutations never do, so nothing else would notice if a
 // rule were weakened or removed.
-import ../share/fixtures { march, span, wednesday }
+import ../share/fixtures { march, span, wednesday_plan }
 import ../share/paving { Paved }
 import ../share/plan { Cooling, Pass }
 import ../share/request { Answer }
@@ -17,7 +17,7 @@ fn mill_lane() -> State {
   db.homes.insert("ann", "one")
   save(edit db, "visit", visit(:waiting), [])
   save(edit db, "promise", visit(:promised), [:promise])
-  db.published.insert("mill", Edition { number: 1, plan: wednesday(), note: "" })
+  db.published.insert("mill", Edition { number: 1, plan: wednesday_plan(), note: "" })
   db
 }
 
@@ -69,7 +69,7 @@ test "only a coordinator changes the works" {
   street = Street { name: "Other", length: 100, zone: "UTC" }
   expect is_allowed(user, db => db.streets.put("other", street)) == (user == "cora")
   expect is_allowed(user, db => db.doors.put("other", door_at(9))) == (user == "cora")
-  expect is_allowed(user, db => db.drafts.put("mill", wednesday())) == (user == "cora")
+  expect is_allowed(user, db => db.drafts.put("mill", wednesday_plan())) == (user == "cora")
   expect is_allowed(user, db => publish_with_cooling(edit db, 120)) == (user == "cora")
   expect is_allowed(user, db => db.codes.put("other", Private(office, "B"))) == (user == "cora")
 }
@@ -214,7 +214,7 @@ test "a withdrawal doesn't leave the list in passing, but only by a new promise"
 
   expect allowed == (answer is :promise and notice is :settled)
   expect not is_allowed_on(after_a_withdrawal(), "cora", db => {
-    db.drafts.put("mill", wednesday())
+    db.drafts.put("mill", wednesday_plan())
     mark(edit db, notice)
   })
 }
@@ -293,7 +293,7 @@ test "no change leaves the published plan breaking a promise" {
 }
 
 fn publish_with_cooling(edit db: State, cooling: Cooling) {
-  var edition = Edition { number: 2, plan: wednesday(), note: "" }
+  var edition = Edition { number: 2, plan: wednesday_plan(), note: "" }
   edition.plan.odd.cooling = cooling
   db.published.put("mill", edition)
 }
@@ -351,7 +351,7 @@ test "only the crew say that they've called, and only a household that it has se
 
 test "a door isn't ticked off in passing" {
   expect not is_allowed("cora", db => {
-    db.drafts.put("mill", wednesday())
+    db.drafts.put("mill", wednesday_plan())
     tick(edit db, :card_left)
   })
 }
@@ -413,7 +413,7 @@ test "a street isn't shortened past one of its doors" {
 }
 
 test "a published plan pauses on its street, ends by midnight, and is never taken down" {
-  var edition = Edition { number: 2, plan: wednesday(), note: "" }
+  var edition = Edition { number: 2, plan: wednesday_plan(), note: "" }
   (pause_at, pause) = (each(299, 300, 301), each(30, 31))
   edition.plan.even = Pass { ..edition.plan.even, start: 18 * 60, pause_at, pause }
   expect is_allowed("cora", db => db.published.put("mill", edition))
@@ -440,10 +440,10 @@ test "only the crew record or undo a stop, on a published street, and not in pas
 test "a plan takes in the stops before it as they were, and no later plan drops them" {
   var before = mill_lane()
   stop_at(edit before, 40)
-  var edition = Edition { number: 2, plan: wednesday(), note: "" }
+  var edition = Edition { number: 2, plan: wednesday_plan(), note: "" }
   edition.plan.odd.start = 8 * 60 + 24
   (stop, cooling, is_cleared) = (each(39, 40), each(120, 90), each(false, true))
-  edition.paving.odd.push(Paved { pass: Pass { ..wednesday().odd, cooling }, stop })
+  edition.paving.odd.push(Paved { pass: Pass { ..wednesday_plan().odd, cooling }, stop })
   allowed = is_allowed_on(before, "cora", db => {
     db.published.put("mill", edition)
     if is_cleared { db.stops.remove("mill") }
@@ -453,7 +453,7 @@ test "a plan takes in the stops before it as they were, and no later plan drops 
 
   before.stops.remove("mill")
   before.published.put("mill", edition)
-  forgetful = Edition { number: 3, plan: wednesday(), note: "" }
+  forgetful = Edition { number: 3, plan: wednesday_plan(), note: "" }
   expect not is_allowed_on(before, "cora", db => db.published.put("mill", forgetful))
 }
 
@@ -463,7 +463,7 @@ test "no plan changes a paved door's times, or lists it" {
   is_moved = each(false, true)
   allowed = is_allowed_on(before, "cora", db => {
     paving = db.paving_on("mill")
-    db.published.put("mill", Edition { number: 2, plan: wednesday(), note: "", paving })
+    db.published.put("mill", Edition { number: 2, plan: wednesday_plan(), note: "", paving })
     db.stops.remove("mill")
     if is_moved {
       db.doors.put("one", door_at(40))

@@ -2,7 +2,7 @@ import calls { Seen }
 import tasks
 import test_tabs { css }
 import server/scenarios { kill, start }
-import ../share/fixtures { span }
+import ../share/fixtures { monday_1, span, thursday_4, tuesday_2, wednesday_3 }
 import ../share/plan { Pass, Plan }
 import ./doors
 import ./knocks
@@ -11,10 +11,7 @@ import ./scenes/households { ask_for, home_of }
 import ./scenes/inboxes { mails_to }
 import ./scenes/lane { Lane, to_knock }
 import ./scenes/mill_lane { mill_lane }
-import ./scenes/storm_street {
-  Storm, a_day_later, monday, numbers, pass_from, storm_street, thursday, tuesday, wait_until,
-  wednesday,
-}
+import ./scenes/storm_street { Storm, a_day_later, numbers, pass_from, storm_street, wait_until }
 
 with scenarios
 
@@ -35,9 +32,9 @@ test "a stop changes nothing, and the next plan moves just what's left" {
     expect mails_to(accounts, () => storm.lane.publish(a_day_later())) == [0, 0, 1, 1, 1]
     expect to_knock(storm.lane) == ["9", "11", "8"]
     expect storm.closures() == [
-      span(monday, "09:00", "11:30"), span(monday, "10:00", "12:30"),
-      span(tuesday, "09:00", "11:30"), span(tuesday, "10:00", "12:30"),
-      span(thursday, "10:00", "12:30"),
+      span(monday_1, "09:00", "11:30"), span(monday_1, "10:00", "12:30"),
+      span(tuesday_2, "09:00", "11:30"), span(tuesday_2, "10:00", "12:30"),
+      span(thursday_4, "10:00", "12:30"),
     ]
   })
 }
@@ -70,7 +67,7 @@ test "a household reads that it's paved, or that work stopped short of it" with 
     storm.lane.publish(a_day_later())
     expect doors_reading(storm, has_stopped).is_empty()
     expect doors_reading(storm, "Your driveway is closed now") == ["5", "7"]
-    wait_until(monday, "11:30")
+    wait_until(monday_1, "11:30")
     expect doors_reading(storm, "Your driveway is closed now") == ["7"]
     expect doors_reading(storm, is_paved) == ["5", "7"]
   })
@@ -80,7 +77,7 @@ test "a driveway that's cooling can't be promised, nor the rest until it has bee
   play(() => {
     storm = storm_street()
     (lane, closes) = (storm.lane, "The published plan closes that driveway then.")
-    [seven, nine] = ["7", "9"].map(it => ask_for(storm.home(it), monday, "12:00", "13:00").id)
+    [seven, nine] = ["7", "9"].map(it => ask_for(storm.home(it), monday_1, "12:00", "13:00").id)
       else panic("there are two")
     storm.stop(:door("7"))
     for id in [seven, nine] {
@@ -90,7 +87,7 @@ test "a driveway that's cooling can't be promised, nor the rest until it has bee
     lane.publish(a_day_later())
     lane.answer(nine, :promise)
     expect lane.answer(seven, :promise) fails e and e.message.starts_with(closes)
-    lane.answer(ask_for(storm.home("7"), monday, "12:30", "13:30").id, :promise)
+    lane.answer(ask_for(storm.home("7"), monday_1, "12:30", "13:30").id, :promise)
   })
 }
 
@@ -98,26 +95,30 @@ test "the rest is turned to keep a promise, and rain stops it again" {
   play(() => {
     storm = storm_street()
     (lane, first) = (storm.lane, storm.closures())
-    ids = ["5", "9"].map(it => ask_for(storm.home(it), tuesday, "09:30", "10:00").id)
+    ids = ["5", "9"].map(it => ask_for(storm.home(it), tuesday_2, "09:30", "10:00").id)
     for id in ids { lane.answer(id, :promise) }
     storm.stop(:door("7"))
     expect lane.publish(a_day_later()) fails e and e.message.contains("promise to door 9 ")
-    lane.publish(Plan { ..a_day_later(), odd: pass_from(tuesday, "08:00", :down) })
+    lane.publish(Plan { ..a_day_later(), odd: pass_from(tuesday_2, "08:00", :down) })
     expect ids.all(id => lane.request(id).status is :promised)
     expect storm.closures()[2..4]
-      == [span(tuesday, "10:00", "12:30"), span(tuesday, "09:00", "11:30")]
+      == [span(tuesday_2, "10:00", "12:30"), span(tuesday_2, "09:00", "11:30")]
 
     tick_off_all(lane)
-    wait_until(tuesday, "09:15")
+    wait_until(tuesday_2, "09:15")
     for reach in [Reach.metres(200), :metres(240), :door("7")] {
       expect storm.stop(reach) fails e and e.message.starts_with("That point was paved earlier.")
     }
 
     storm.stop(:metres(480))
-    lane.publish(Plan { ..a_day_later(), odd: pass_from(wednesday, "08:00") })
+    lane.publish(Plan { ..a_day_later(), odd: pass_from(wednesday_3, "08:00") })
     for _ in 0..2 {
-      expect storm.closures()[..4]
-        == [first[0], first[1], span(wednesday, "09:00", "11:30"), span(tuesday, "09:00", "11:30")]
+      expect storm.closures()[..4] == [
+        first[0],
+        first[1],
+        span(wednesday_3, "09:00", "11:30"),
+        span(tuesday_2, "09:00", "11:30"),
+      ]
       expect to_knock(lane) == ["9"]
       kill()
       start([])
@@ -128,30 +129,30 @@ test "the rest is turned to keep a promise, and rain stops it again" {
 test "work resumes after a shower, with its own pause and cooling" {
   play(() => {
     storm = storm_street()
-    (lane, even) = (storm.lane, pass_from(wednesday, "08:00"))
+    (lane, even) = (storm.lane, pass_from(wednesday_3, "08:00"))
     storm.stop(:metres(240))
     for start in ["08:00", "10:00"] {
-      expect lane.publish(Plan { odd: pass_from(monday, start), even }) fails e
+      expect lane.publish(Plan { odd: pass_from(monday_1, start), even }) fails e
         and e.message.starts_with("The rest of the odd side has to start after 10:00 on Mon 1 Mar")
     }
 
-    odd = Pass { ..pass_from(monday, "11:30"), cooling: 180, pause: 60, pause_at: 240 }
+    odd = Pass { ..pass_from(monday_1, "11:30"), cooling: 180, pause: 60, pause_at: 240 }
     lane.publish(Plan { odd, even })
     expect storm.closures()[1..4] == [
-      span(monday, "10:00", "12:30"),
-      span(monday, "12:30", "16:00"),
-      span(monday, "13:30", "17:00"),
+      span(monday_1, "10:00", "12:30"),
+      span(monday_1, "12:30", "16:00"),
+      span(monday_1, "13:30", "17:00"),
     ]
 
     var expected = storm.closures()
-    expected[3] = span(monday, "14:30", "18:00")
+    expected[3] = span(monday_1, "14:30", "18:00")
     lane.publish(Plan { odd: Pass { ..odd, pause_at: 360 }, even })
     expect storm.closures() == expected
 
     later = Pass { ..odd, day: a_day_later().odd.day }
-    expect lane.publish(Plan { odd: later, even: pass_from(monday, "09:30") }) fails e
+    expect lane.publish(Plan { odd: later, even: pass_from(monday_1, "09:30") }) fails e
       and e.message == "The crew would be on both sides at once."
-    lane.publish(Plan { odd: later, even: pass_from(monday, "10:00") })
+    lane.publish(Plan { odd: later, even: pass_from(monday_1, "10:00") })
   })
 }
 
@@ -207,14 +208,14 @@ test "a stop is undone until the next plan, and nothing is done from an old scre
 
 test "a finished side stays where it is, whatever the draft says" {
   play(() => {
-    storm = storm_street(even: pass_from(monday, "13:00"))
+    storm = storm_street(even: pass_from(monday_1, "13:00"))
     (lane, first) = (storm.lane, storm.closures())
-    wait_until(monday, "13:05")
+    wait_until(monday_1, "13:05")
     storm.stop(:finished)
-    expect lane.publish(Plan { ..a_day_later(), even: pass_from(monday, "13:00") }) fails e
+    expect lane.publish(Plan { ..a_day_later(), even: pass_from(monday_1, "13:00") }) fails e
       and e.message == "This is the plan that residents already have."
-    lane.publish(Plan { ..a_day_later(), even: pass_from(tuesday, "13:00") })
-    expect storm.closures() == first[..4] + [span(tuesday, "15:00", "17:30")]
+    lane.publish(Plan { ..a_day_later(), even: pass_from(tuesday_2, "13:00") })
+    expect storm.closures() == first[..4] + [span(tuesday_2, "15:00", "17:30")]
     expect to_knock(lane) == ["8"]
     expect storm.stop(:finished) fails e and e.message == "That side is finished."
   })

@@ -1,6 +1,6 @@
 import test_tabs { css }
 import server/scenarios
-import ../share/fixtures { wednesday }
+import ../share/fixtures { wednesday_plan }
 import ./account { joined, signed_in }
 import ./main { play }
 import ./people { invited }
@@ -51,7 +51,7 @@ test "a street can be corrected and put away, but keeps its length once publishe
     tab.click("Save")
     expect tab.is_visible("250 m · 5 doors")
 
-    lane.publish(wednesday())
+    lane.publish(wednesday_plan())
     tab.click("Edit Mill Lane")
     tab.type("Length in metres", "400")
     tab.click("Save")

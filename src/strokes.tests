@@ -3,7 +3,7 @@
 import test_tabs { BoundingBox, BrowserTab, css }
 import server/scenarios { wait }
 import ../share/clock { clock_time }
-import ../share/fixtures { wednesday }
+import ../share/fixtures { wednesday_plan }
 import ../share/street { Side }
 import ./doors
 import ./main { play }
@@ -70,7 +70,7 @@ test "any two strokes are drawn apart, and in a crowd no clear one covers a bloc
   set_time_limit(5m)
   play(() => {
     lane = mill_lane()
-    lane.publish(wednesday())
+    lane.publish(wednesday_plan())
     var asked = List<Asked>()
     for count in [2, neighbours.size] {
       for index in asked.size..count {
@@ -99,7 +99,7 @@ test "any two strokes are drawn apart, and in a crowd no clear one covers a bloc
 test "four strokes fit at one spot and hold still, and a fifth goes on top only while it's blocked" {
   play(() => {
     lane = mill_lane()
-    lane.publish(wednesday())
+    lane.publish(wednesday_plan())
     for number in 10..15 {
       _ = add_neighbour(lane, number, 100, Neighbour { side: :odd, gap: 0, start: 4, length: 2 })
     }

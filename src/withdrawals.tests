@@ -1,12 +1,12 @@
 import tasks
 import test_tabs { css }
 import server/scenarios { wait }
-import ../share/fixtures { span }
+import ../share/fixtures { monday_8, span, tuesday_9 }
 import ./knocks
 import ./main { play }
 import ./people { invited }
 import ./requests
-import ./scenes/elm_road { elm_road, monday, odd_side_from, tuesday }
+import ./scenes/elm_road { elm_road, odd_side_from }
 import ./scenes/households { carer_visit }
 import ./scenes/lane { Lane }
 
@@ -14,7 +14,7 @@ with scenarios
 
 // Cora takes down a request for Monday, promises it and withdraws that. Returns its id.
 fn let_down(lane: Lane, number: Str, from: Str, until: Str) -> Text {
-  id = lane.cora.send(Server.requests.ask(lane.door(number).id, carer_visit(monday, from, until)))
+  id = lane.cora.send(Server.requests.ask(lane.door(number).id, carer_visit(monday_8, from, until)))
   promise_and_withdraw(lane, id)
   id
 }
@@ -41,7 +41,7 @@ test "a withdrawal is listed until she says that she's told them, which she can 
     lane.answer(id, :offer_parking, "The church")
     shown = all_listed(lane)[0]
     expect shown.withdrawal.reason == "The paver is late"
-    expect shown.window == span(monday, "13:00", "14:00")
+    expect shown.window == span(monday_8, "13:00", "14:00")
 
     ticking = Server.withdrawals.record(Seen.of(shown), true)
     for other in [invited("fred", :foreman).0, lane.resident("ann", "5")] {
@@ -68,7 +68,7 @@ test "the earliest time is first, a new promise takes one off, and none holds up
     expect to_tell(lane) == ["7", "5"]
     lane.answer(id, :promise)
     expect to_tell(lane) == ["5"]
-    lane.publish(odd_side_from(tuesday, "08:00"))
+    lane.publish(odd_side_from(tuesday_9, "08:00"))
     expect to_tell(lane) == ["5"]
   })
 }

@@ -2,19 +2,13 @@
 import calls { ExportCall }
 import server/scenarios { TestClient, wait }
 import ../../share/clock { Span, minute_of }
-import ../../share/fixtures { at, march }
+import ../../share/fixtures { at, march, monday_1, thursday_4, tuesday_2, wednesday_3 }
 import ../../share/plan { Direction, Pass, Plan }
 import ../../share/stopping { Reach }
 import ../people { invited }
 import ../requests
 import ./households { carer_visit, daily_until, home_of }
 import ./lane { Lane, new_lane }
-
-// These are days of March.
-pub const monday = 1
-pub const tuesday = 2
-pub const wednesday = 3
-pub const thursday = 4
 
 pub const numbers: [Str] = ["5", "7", "9", "11", "8"]
 
@@ -25,13 +19,13 @@ pub fn pass_from(day: Int, start: Str, direction: Direction = :up) -> Pass {
   Pass { day: march(day), start: minute_of(at(start)), direction, pace: 120 }
 }
 
-// It's Monday at 10:15. The odd doors close at 09:00, 10:00, 11:00 and 12:00, for 2 h 30 min each.
-pub fn storm_street(even: Pass = pass_from(wednesday, "08:00")) -> Storm {
+// It's Monday 1 at 10:15. The odd doors close at 09:00, 10:00, 11:00 and 12:00, for 2 h 30 min.
+pub fn storm_street(even: Pass = pass_from(wednesday_3, "08:00")) -> Storm {
   lane = new_lane("Storm Street", 600, "5, 120\n7, 240\n9, 360\n11, 480\n8, 240")
   homes = numbers.map(number => lane.resident("door{number}", number))
   (fred, _) = invited("fred", :foreman)
-  lane.publish(Plan { odd: pass_from(monday, "08:00"), even })
-  wait_until(monday, "10:15")
+  lane.publish(Plan { odd: pass_from(monday_1, "08:00"), even })
+  wait_until(monday_1, "10:15")
   Storm { lane, fred, homes }
 }
 
@@ -41,7 +35,7 @@ pub fn wait_until(day: Int, time: Str) {
 
 // The draft that a Rain day from Monday to Tuesday gives.
 pub fn a_day_later() -> Plan {
-  Plan { odd: pass_from(tuesday, "08:00"), even: pass_from(thursday, "08:00") }
+  Plan { odd: pass_from(tuesday_2, "08:00"), even: pass_from(thursday_4, "08:00") }
 }
 
 pub fn Storm.home(self, number: Str) -> TestClient {
