@@ -3,7 +3,7 @@
 import calls { Seen }
 import test_tabs { BoundingBox, BrowserTab, css }
 import server/scenarios { wait }
-import ../share/fixtures { monday_1, thursday_4, tuesday_2, wednesday_plan }
+import ../share/fixtures { monday_1, thursday_4, tuesday_2, wednesday_3, wednesday_plan }
 import ../share/plan { Plan }
 import ./doors
 import ./main { play }
@@ -109,6 +109,20 @@ test "a long house number is written in full, and a name shows that it's cut" {
     )
     expect lane.open_planner().texts(css(".house"))
       == ["101a", "1", "1201", "1203", "3", "5", "The…", "2", "4", "12004"]
+  })
+}
+
+test "a day's hours grow to take in its requests, and no door's number is printed over another" {
+  play(() => {
+    storm = storm_street()
+    _ = ask_for(storm.home("8"), wednesday_3, "04:30", "05:00")
+    _ = ask_for(storm.home("8"), wednesday_3, "22:15", "22:45")
+    storm.lane.cora.send(Server.doors.add(storm.lane.id, "9a, 370"))
+    tab = storm.lane.open_planner()
+    expect tab.texts(css(".chart > text")).join(" ")
+      == "Monday 1 March 06 08 10 12 14 16 18 20 now Wednesday 3 March 04 06 08 10 12 14 16 18 20 22"
+    expect tab.texts(css(".stroke text")) == ["8", "8"]
+    expect tab.texts(css(".house")) == ["5", "7", "9", "11", "8"]
   })
 }
 

@@ -140,6 +140,25 @@ test "every new day has to fit among a household's twenty" {
   })
 }
 
+test "a household that has twenty is told what's wrong with each way of asking for more" {
+  play(() => {
+    storm = storm_street()
+    (nine, is_full) = (storm.home("9"), "A household can have 20 requests at once.")
+    expect nine.send(mornings(storm, "9", 2, 15)) + nine.send(mornings(storm, "9", 16, 21)) == 20
+    expect ask_for(nine, 22, "09:30", "10:00") fails e
+      and e.message == "{is_full} Cancel one first."
+    expect nine.send(mornings(storm, "9", 20, 22)) fails e
+      and e.message == "{is_full} Cancel one first."
+    expect nine.send(mornings(storm, "9", 20, 23)) fails e
+      and e.message == "{is_full} These would make 22, so ask for fewer days, or cancel some first."
+    expect nine.send(mornings(storm, "9", 20, 21)) fails e
+      and e.message == "This address has already asked for those hours on each of those days."
+    expect ask_for(nine, 22, "09:30", "09:00") fails e
+      and e.message == "The end has to be after the start."
+    expect nine.send(Server.requests.mine()).size == 20
+  })
+}
+
 test "every new day has to fit among a household's 200, unless she takes it down" {
   set_time_limit(2m)
   play(() => {

@@ -8,6 +8,7 @@ import ./scenes/elm_road { elm_road, odd_side_from }
 import ./scenes/households { ask_for, home_of }
 import ./scenes/lane { to_knock }
 import ./scenes/mill_lane { mill_lane, odd_side_on }
+import ./scenes/storm_street { a_day_later, storm_street }
 
 with scenarios
 
@@ -139,5 +140,27 @@ test "the next change shows the times that a door was ticked off for, unless tha
     lane.publish(odd_side_from(tuesday_9, "08:30"))
     expect fred.send(Server.knocks.list(lane.id)).map(it => it.news.was)
       == [span(tuesday_9, "09:00", "11:30"), span(monday_8, "10:00", "12:30")]
+  })
+}
+
+test "a card leaves the news on a household's page, and a removed door leaves the list"
+    with test_tabs {
+  play(() => {
+    storm = storm_street()
+    lane = storm.lane
+    lane.publish(a_day_later())
+    fred = storm.fred.open_tab("/streets/{lane.id}/knocks")
+    expect fred.texts(css("main h2")) == ["5 doors to knock on"]
+    fred.click("Told door 5")
+    fred.click("Left a card at door 7")
+    expect storm.home("5").open_tab("/").count(css(".news")) == 0
+    expect storm.home("7").open_tab("/").texts(css(".news p"))
+      == ["Your times have changed. They were Mon 1 Mar, 10:00–12:30."]
+
+    lane.cora.send(Server.doors.remove(Seen.of(lane.door("9"))))
+    wait(3s)
+    expect fred.texts(css(".knock h3")) == ["5", "7", "11", "8"]
+    expect fred.texts(css("main h2")) == ["2 doors to knock on"]
+    expect storm.home("9").open_tab("/").is_visible("Which door is yours?")
   })
 }

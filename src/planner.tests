@@ -1,16 +1,19 @@
 // Scenes on the planning screen.
 import test_tabs { BrowserTab, css }
 import server/scenarios { becomes_true, wait }
-import ../share/fixtures { monday_1, span, thursday_4, tuesday_2, wednesday_plan }
-import ../share/plan { Plan }
+import ../share/fixtures {
+  march, monday_1, span, thursday_4, tuesday_2, wednesday_3, wednesday_plan,
+}
+import ../share/plan { PauseLength, Plan }
+import ../share/street { Metres }
 import ./home
 import ./main { play }
 import ./people { invited }
 import ./scenes/forms { fill_in }
-import ./scenes/households { ask_for }
+import ./scenes/households { ask_for, home_of }
 import ./scenes/lane { to_knock }
 import ./scenes/mill_lane { mill_lane, odd_side_on }
-import ./scenes/storm_street { a_day_later, pass_from, storm_street, wait_until }
+import ./scenes/storm_street { Storm, a_day_later, pass_from, storm_street, wait_until }
 
 with scenarios
 
@@ -291,6 +294,40 @@ test "Find a fit leaves the start of a side that's under way, and only pauses ah
   })
 }
 
+fn pause_odd_side(storm: Storm, minutes: PauseLength, metres: Metres) {
+  var paused = storm.lane.board().draft
+  (paused.odd.pause, paused.odd.pause_at) = (minutes, metres)
+  storm.lane.publish(paused)
+}
+
+test "Find a fit leaves a pause that the crew have passed" with test_tabs {
+  play(() => {
+    storm = storm_street()
+    pause_odd_side(storm, 30, 180)
+    expect home_of(storm.home("11")).closure == span(monday_1, "12:30", "15:00")
+    _ = ask_for(storm.home("11"), monday_1, "12:30", "13:00")
+    cora = storm.lane.open_planner()
+    cora.click("Find a fit")
+    expect cora.is_visible("No better fit was found for the odd side on that day.")
+    expect cora.value("Pause for") == "30" and cora.value("Pause at") == "180"
+  })
+}
+
+test "Find a fit moves a pause that's still ahead, and keeps its length" with test_tabs {
+  play(() => {
+    storm = storm_street()
+    pause_odd_side(storm, 45, 540)
+    _ = ask_for(storm.home("11"), monday_1, "12:00", "12:30")
+    cora = storm.lane.open_planner()
+    cora.click("Find a fit")
+    expect ["Start", "Pause for", "Pause at"].map(it => cora.value(it)) == ["480", "45", "475"]
+    cora.click("Publish…")
+    cora.click("Publish")
+    expect home_of(storm.home("11")).closure == span(monday_1, "12:45", "15:15")
+    expect to_knock(storm.lane) == ["11"]
+  })
+}
+
 test "Find a fit moves a start that she has put off, by a Rain day or by hand" with test_tabs {
   play(() => {
     (storm, is_rain) = (storm_street(), each(true, false))
@@ -412,5 +449,63 @@ test "paved or not, a household reads her note as one to the whole street" with 
       expect storm.home(number).open_tab("/").texts(css(".street-note > *"))
         == ["To the whole street", "Moved to Tuesday"]
     }
+  })
+}
+
+test "Take down a request suggests the chosen side's day, even in an unsaved draft" with test_tabs {
+  play(() => {
+    storm = storm_street()
+    cora = storm.lane.open_planner()
+    cora.click("Rain day…")
+    expect cora.value("The day that's lost") == "2027-03-01"
+    cora.type("Work resumes on", "2027-03-04")
+    cora.click("Shift the draft")
+    for (side, day) in [("Even side", "2027-03-06"), ("Odd side", "2027-03-04")] {
+      cora.click(side)
+      expect cora.value("Day") == day
+      cora.click("Take down a request")
+      expect cora.value("Which day") == day
+      cora.click("Cancel")
+    }
+
+    expect storm.lane.board().draft.odd.day == march(monday_1)
+  })
+}
+
+test "Publish… saves the draft before it asks, and a later Save draft asks nothing" with test_tabs {
+  play(() => {
+    storm = storm_street()
+    cora = storm.lane.open_planner()
+    cora.click("Even side")
+    cora.type("Start", "540")
+    cora.click("Publish…")
+    expect cora.texts(css("dialog dd")).last() == "8"
+    cora.click("Cancel")
+    expect cora.is_disabled("Save draft") and storm.lane.board().draft.even.start == 9 * 60
+
+    cora.type("Start", "570")
+    cora.click("Save draft")
+    expect cora.count(css("dialog[open]")) == 0 and storm.lane.board().draft.even.start == 570
+    expect home_of(storm.home("8")).closure == span(wednesday_3, "10:00", "12:30")
+  })
+}
+
+test "a note goes to the whole street, and isn't carried over to the next plan" with test_tabs {
+  play(() => {
+    storm = storm_street()
+    cora = storm.lane.open_planner()
+    cora.click("Even side")
+    cora.type("Start", "540")
+    cora.click("Publish…")
+    cora.type("A note for residents", "Bins out early")
+    cora.click("Publish")
+    expect home_of(storm.home("5")).note == "Bins out early"
+
+    cora.type("Start", "570")
+    cora.click("Publish…")
+    expect cora.value("A note for residents") == ""
+    cora.click("Publish")
+    expect not storm.home("5").open_tab("/").is_visible("To the whole street")
+    expect to_knock(storm.lane) == ["8"]
   })
 }
