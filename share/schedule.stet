@@ -1,7 +1,7 @@
 // A plan as it falls on its street, and when it closes each driveway. The server and the planning
 // screen both use this, so what a coordinator previews is what residents are told.
 import time { Date }
-import ./clock { LocalTime, Span, clock_time, short_day }
+import ./clock { Span, clock_time, short_day }
 import ./paving { Paved, Paving, Stops }
 import ./plan { Pass, Plan }
 import ./street { Length, Metres, Side, Spot }
@@ -63,14 +63,6 @@ pub fn Schedule.changes(self, told: read Schedule?, side: Side) -> Bool {
 
 pub fn Schedule.repeats(self, told: read Schedule?) -> Bool {
   not @changes(told, :odd) and not @changes(told, :even)
-}
-
-// Whether the crew were `told` to have begun a side by now, and this knows of no stop since.
-pub fn Schedule.may_be_paving(self, told: read Schedule?, side: Side, now: LocalTime) -> Bool {
-  told is some(published)
-    and published.rest(side) is some(work)
-    and work.has_begun(now)
-    and @paving.along(side) == published.paving.along(side)
 }
 
 // ## Closures

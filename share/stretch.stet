@@ -61,10 +61,6 @@ pub fn Stretch.has_reached(self, stop: Metres, now: LocalTime) -> Bool {
   @pass.day < now.day or (@pass.day == now.day and @arrival_tick(stop) <= now.minute * @pass.pace)
 }
 
-pub fn Stretch.has_begun(self, now: LocalTime) -> Bool {
-  (@pass.day, Int(@pass.start)) <= (now.day, Int(now.minute))
-}
-
 // When a driveway at this point is closed. It's rounded outward, so it errs on the safe side.
 pub fn Stretch.closure(self, metres: Metres) -> Span {
   tacked = @arrival_tick(metres)

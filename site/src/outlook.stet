@@ -4,6 +4,7 @@ import ../../share/plan { Plan }
 import ../../share/publishing
 import ../../share/schedule { Schedule }
 import ../../share/street { DoorDetails, Side }
+import ../../share/under_way { is_due }
 import ../../src/plans { Board }
 import ../../src/requests { FullRequest }
 
@@ -55,7 +56,7 @@ pub fn changed_doors(trial: Schedule, board: Board) -> List<DoorDetails> {
 // The sides that this changes although their work was due to have started, and has no stop.
 pub fn unrecorded(trial: Schedule, board: Board) -> List<Side> {
   told = published(board)
-  Side.all.filter(side => trial.changes(told, side) and trial.may_be_paving(told, side, board.now))
+  Side.all.filter(side => trial.changes(told, side) and is_due(trial, told, side, board.now))
 }
 
 pub fn suggestion(all: [FullRequest], trial: Schedule, side: Side, board: Board) -> Plan {
