@@ -51,8 +51,7 @@ export mutation load(staff: Staff, edit db: State, edit tx: Tx, zone: Text) -> T
 // Every new request is on this street, so publishing checks each of the promises.
 spec fn only_adds_requests(before: State, after: State, street_id: Str) -> Bool {
   every id: Text {
-    (identical(after.requests.row(id), before.requests.row(id))
-        and identical(after.reasons.row(id), before.reasons.row(id)))
+    state.is_untouched(before, after, id)
       or (before.requests.row(id) is none
         and before.reasons.row(id) is none
         and after.requests.row(id) is some(added)

@@ -10,18 +10,15 @@ export mutation ask(user: User, edit db: State, edit tx: Tx, door_id: Text, want
   claim if succeeds {
     db.requests.row(result) is some(saved)
       and saved.door_id == door_id
-      and saved.window.day == wanted.day
-      and saved.window.from == wanted.from.hour * 60 + wanted.from.minute
-      and saved.window.until == wanted.until.hour * 60 + wanted.until.minute
+      and is_for(saved.window, wanted, wanted.day)
   }
 
   street_id = access.door(db, user, door_id).street_id
   now = db.street(street_id).local_time(tx.now)
   window = window_of(wanted, now)
-  asked = Request { street_id, door_id, window, status: :waiting }
-  id = save(edit db.requests, edit db.reasons, edit tx, asked, wanted)
   check_room(db, user, door_id, now, 1)
-  id
+  asked = Request { street_id, door_id, window, status: :waiting }
+  save(edit db.requests, edit db.reasons, edit tx, asked, wanted)
 }
 
 spec fn is_for(window: Span, wanted: Ask, day: Date) -> Bool {

@@ -44,8 +44,8 @@ export mutation ask_daily(
   now = db.street(street_id).local_time(tx.now)
   earlier = db.household_requests(door_id)
   windows = new_windows(earlier, wanted, daily, now)
+  check_room(db, user, door_id, now, windows.size)
   ids = save_each(edit db.requests, edit db.reasons, edit tx, street_id, door_id, windows, wanted)
-  check_room(db, user, door_id, now, ids.size)
   prove every day: Date {
     has_asked(earlier, wanted, day)
       == any id: Text { is_asking((old db).requests.row(id), door_id, wanted, day) }

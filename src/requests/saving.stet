@@ -29,9 +29,13 @@ fn save_each(
         and identical(reasons.row(id), (old reasons).row(id)))
   }
 
+  // So the room that was checked beforehand is enough.
+  claim household_count(requests, door_id) <= household_count(old requests, door_id) + windows.size
+
   var ids = List<Text>()
   for done, window in windows {
     invariant ids.size == done
+    invariant household_count(requests, door_id) <= household_count(old requests, door_id) + done
     invariant every id: Text {
       ids.has(id)
         or (identical(requests.row(id), (old requests).row(id))
@@ -52,6 +56,10 @@ fn save_each(
   ids
 }
 
+spec fn household_count(requests: RequestTable, door_id: Str) -> Int {
+  requests.rows_with(it => it.household, door_id).size()
+}
+
 spec fn has_reasons(row: Private<Reasons>?, door_id: Str, wanted: Ask) -> Bool {
   row?.owner == door_id
     and state.inside(row) == Reasons { purpose: wanted.purpose, details: wanted.details }
@@ -64,6 +72,8 @@ fn save(
   asked: Request,
   wanted: Ask,
 ) -> Text {
+  claim household_count(requests, asked.door_id) <= household_count(old requests, asked.door_id) + 1
+
   id = tx.new_id()
   requests.insert(id, asked)
   reasons.insert(id, Private(asked.door_id, Reasons {
