@@ -27,19 +27,25 @@ text.day { font: 22px var(--font-heading); fill: var(--foreground) }
 .paved text { font-weight: 700; fill: var(--foreground) }
 polygon.outline { fill: none; stroke: var(--side); stroke-dasharray: 4 5; opacity: 0.7 }
 
-/* A stroke has its side's color while it's clear, since only that side's band can block it. */
+/* A stroke has its side's color while it's clear, since only that side's band can block it.
+   stroke_shape.stet leaves room for the three sizes that are named here, so change those in both. */
 .stroke { cursor: pointer }
 .stroke.clear { color: var(--side) }
 .stroke.parked { color: var(--muted-foreground) }
-.stroke text { font-weight: 700; font-size: 13px; fill: currentColor }
+.stroke text { font-weight: 700; font-size: 13px; fill: currentColor } /* label_size */
 .reach { fill: transparent }
 .mark { fill: var(--background); stroke: currentColor; stroke-width: 1.5 }
 .promised .mark { fill: currentColor }
 .parked .mark { stroke-dasharray: 2 2 }
-.stroke:hover .mark { stroke-width: 3 }
+.stroke:hover .mark { stroke-width: 3 } /* thickest_outline */
 
 /* A label blots out any that's under it, so that two can't be read as one. */
-.crowded text { paint-order: stroke; stroke: var(--background); stroke-width: 8; stroke-linejoin: round }
+.crowded text {
+  paint-order: stroke;
+  stroke: var(--background);
+  stroke-width: 8; /* label_halo */
+  stroke-linejoin: round;
+}
 
 .legend {
   display: flex;

@@ -11,7 +11,8 @@ import ../../src/requests { FullRequest }
 import ./chart_scale { Panel, bottom, distances_width, doors_width, height, top, y }
 import ./outlook { Fit }
 import ./request_parts { earlier_occupants }
-import ./stroke_places { Place, end_room, reach }
+import ./stroke_places
+import ./stroke_shape { Place, end_room, label_x, mark_height, reach_height, stroke_label }
 
 // A band that's being dragged. It keeps the scale that it was picked up at, since that may change.
 data Drag { side: Side, start: F64, minute_width: F64 }
@@ -130,7 +131,7 @@ view Doors(board: Board) {
           x={if side is :odd { 30 } else { 40 }}
           y={y(door.spot.metres, board.length)}
         >
-          {chart_scale.label(door.number)}
+          {chart_scale.door_label(door.number)}
         </text>
       }
     }
@@ -182,38 +183,40 @@ view Outline(panel: Panel, work: Stretch, length: Length) {
   }
 }
 
-view Strokes(shown: [FullRequest], panel: Panel, trial: Schedule, board: Board, on.open: Text) {
-  live all = shown.filter(it => it.window.day == panel.day)
-  live places = stroke_places.arrange(@all, panel, board.length)
-  live fits = @all.map(it => outlook.fit(it, trial))
-  live order = List
-    .filled_by(@all.size, index => index)
-    .sorted_by(index => layer(@places[index], @fits[index]))
+data DrawnStroke { asked: FullRequest, place: Place, fit: Fit }
 
-  <g class.crowded={@places.any(it => it.is_crowded)}>
-    for index in @order key @all[index].id {
-      asked = @all[index]
+view Strokes(shown: [FullRequest], panel: Panel, trial: Schedule, board: Board, on.open: Text) {
+  live on_day = shown.filter(it => it.window.day == panel.day)
+
+  // This is apart from `drawn`, so that it isn't worked out again as the draft changes.
+  live placed = stroke_places.arrange(@on_day, panel, board.length)
+  live drawn = @placed
+    .map(it => DrawnStroke { asked: it.asked, place: it.place, fit: outlook.fit(it.asked, trial) })
+    .sorted_by(layer)
+
+  <g class.crowded={@placed.any(it => it.place.is_crowded)}>
+    for stroke in @drawn key stroke.asked.id {
       <Stroke
-        asked={asked}
+        asked={stroke.asked}
         panel={panel}
-        place={@places[index]}
-        fit={@fits[index]}
-        on.open={on.open(asked.id)}
+        place={stroke.place}
+        fit={stroke.fit}
+        on.open={on.open(stroke.asked.id)}
       />
     }
   </g>
 }
 
 // A stroke that found no room goes under the rest if it's clear, and over them if it isn't.
-fn layer(place: Place, fit: Fit) -> Int {
-  if not place.is_crowded { 1 } else if fit is :clear { 0 } else { 2 }
+fn layer(stroke: DrawnStroke) -> Int {
+  if not stroke.place.is_crowded { 1 } else if stroke.fit is :clear { 0 } else { 2 }
 }
 
 view Stroke(asked: FullRequest, panel: Panel, place: Place, fit: Fit, on.open) {
   (window, spot) = (asked.window, asked.door.spot)
   whose = if asked.has_moved_out { " · {earlier_occupants}" } else { "" }
   (from, until) = (panel.x(window.from), panel.x(window.until))
-  words = stroke_places.label(asked.door.number, fit is not :clear)
+  words = stroke_label(asked.door.number, fit is not :clear)
 
   <g
     class="stroke {spot.side.name} {fit.name}"
@@ -232,10 +235,10 @@ view Stroke(asked: FullRequest, panel: Panel, place: Place, fit: Fit, on.open) {
       x={from - end_room}
       y={place.reach_y()}
       width={until - from + 2.0 * end_room}
-      height={reach}
+      height={reach_height}
     />
-    <rect class="mark" x={from} y={place.level - 3.0} width={until - from} height="6"/>
-    <text x={panel.label_x(window.from, words)} y={place.label_y()}>{words}</text>
+    <rect class="mark" x={from} y={place.mark_y()} width={until - from} height={mark_height}/>
+    <text x={label_x(words, window, panel)} y={place.label_y()}>{words}</text>
   </g>
 }
 

@@ -11,7 +11,7 @@ pub const bottom = 500.0
 const left = 70.0
 
 const panel_gap = 30.0
-const overhang = 18.0  // How far a label may stick out of its panel.
+pub const overhang = 18.0  // How far a label may stick out of its panel.
 
 // The days are drawn between two axes, of door numbers and of distances.
 pub const doors_width = left - overhang
@@ -73,11 +73,6 @@ fn hours_to_show(day: Date, stretches: [Stretch], windows: [Span]) -> (Int, Int)
 pub fn Panel.minute_width(self) -> F64 { (@right - @left) / F64(@until - @from) }
 pub fn Panel.x(self, minute: Int) -> F64 { @left + F64(minute - @from) * @minute_width() }
 
-// Where a stroke's label starts. A long one is moved back so as not to be cut at its day's edge.
-pub fn Panel.label_x(self, minute: Int, words: Str) -> F64 {
-  min(@x(minute), @right + overhang - 8.5 * F64(words.char_count()))
-}
-
 pub fn y(metres: Int, length: Length) -> F64 { bottom - (bottom - top) * F64(metres) / F64(length) }
 
 // The corners of a stretch's band, for a polygon. They follow the tack coat along the street, and
@@ -113,7 +108,7 @@ pub fn doors_to_label(doors: [DoorDetails], side: Side, length: Length) -> List<
 }
 
 // As much of a door's number or name as fits beside the road.
-pub fn label(number: Str) -> Text {
+pub fn door_label(number: Str) -> Text {
   // A part is never passed off as the whole, since it could be another door's.
   claim result == number or result.ends_with("…")
 
