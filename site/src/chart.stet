@@ -8,11 +8,16 @@ import ../../share/street { Length, Side }
 import ../../share/stretch { Stretch }
 import ../../src/plans { Board }
 import ../../src/requests { FullRequest }
-import ./chart_scale { Panel, bottom, distances_width, doors_width, height, top, y }
+import ./chart_scale {
+  Panel, bottom, distances_width, doors_width, height, max_sharing_days, top, y,
+}
 import ./outlook { Fit }
 import ./request_parts { earlier_occupants }
 import ./stroke_places
 import ./stroke_shape { Place, end_room, label_x, mark_height, reach_height, stroke_label }
+
+// In minutes, as the Start slider's steps are.
+const drag_step = 5
 
 // A band that's being dragged. It keeps the scale that it was picked up at, since that may change.
 data Drag { side: Side, start: F64, minute_width: F64 }
@@ -27,7 +32,7 @@ pub view Chart(
 ) {
   live stretches = trial.stretches(:odd) + trial.stretches(:even)
   live panels = chart_scale.panels(@stretches, shown.map(it => it.window))
-  live width = chart_scale.width(@panels.size, @panels.size)
+  live width = chart_scale.full_width(@panels.size)
   live first_day = @panels.find_where(it => trial.days().has(it.day)) else 0
   var drag: Drag? = none
 
@@ -35,7 +40,8 @@ pub view Chart(
     held = @drag else return
     start = held.start + distance / held.minute_width
     @drag = Drag { ..held, start }
-    on.slide((start / 5.0).round().to_int_clamped(earliest_start / 5, latest_start / 5) * 5)
+    steps = (start / F64(drag_step)).round()
+    on.slide(steps.to_int_clamped(earliest_start / drag_step, latest_start / drag_step) * drag_step)
   }
 
   <Frame board={board} day_count={@panels.size} first_day={@first_day}>
@@ -63,6 +69,9 @@ pub view Chart(
         }
         for side in Side.all if trial.plan.pass(side).day == panel.day {
           rest = trial.rest(side) else continue
+
+          // A band's empty on.pointermove makes the drag go on when the pointer leaves the band, or
+          // the chart. The moves bubble up to the svg, which handles them.
           <polygon
             class="band {side.name}"
             points={panel.band(rest, board.length)}
@@ -80,11 +89,13 @@ pub view Chart(
   </Frame>
 }
 
+const laptop_pixels = 1_200
+
 // The axes stay in view, and the days scroll between them, from the one that's numbered
 // `first_day`.
 view Frame(board: Board, day_count: Int, first_day: Int, children: view()) {
   var pixels: F64? = none
-  live width = chart_scale.width(day_count, day_count)
+  live width = chart_scale.full_width(day_count)
   live in_view = @pixels.map(it => chart_scale.width_in_view(day_count, it)) else @width
 
   // A laptop has room for three days. Not measuring those lets most scenes run without Chromium.
@@ -92,7 +103,10 @@ view Frame(board: Board, day_count: Int, first_day: Int, children: view()) {
     restart on day_count
 
     @pixels = none
-    while day_count <= 3 and Window.size().0 >= 1_200 { await Window.wait_for(["resize"]) }
+    while day_count <= max_sharing_days and Window.size().0 >= laptop_pixels {
+      await Window.wait_for(["resize"])
+    }
+
     await next_draw()
     await page.watch_rect("#chart-frame", box => { @pixels = box?.width })
   }
@@ -119,16 +133,22 @@ view Frame(board: Board, day_count: Int, first_day: Int, children: view()) {
   }
 }
 
+const road_x = 35
+const kerb_gap = 5  // From the road to a door's number.
+
+// A longer number is set in smaller type.
+const max_full_size_chars = 3
+
 // The street itself runs up the left edge, with each side's door numbers.
 view Doors(board: Board) {
   <svg class="axis" viewBox="0 0 {doors_width} {height}" style.flex-grow="{doors_width}">
-    <line class="road" x1="35" x2="35" y1={top} y2={bottom}/>
+    <line class="road" x1={road_x} x2={road_x} y1={top} y2={bottom}/>
     for side in Side.all {
       for door in chart_scale.doors_to_label(board.doors, side, board.length) key door.number {
         <text
           class="house {side.name}"
-          class.long={door.number.char_count() > 3}
-          x={if side is :odd { 30 } else { 40 }}
+          class.long={door.number.char_count() > max_full_size_chars}
+          x={if side is :odd { road_x - kerb_gap } else { road_x + kerb_gap }}
           y={y(door.spot.metres, board.length)}
         >
           {chart_scale.door_label(door.number)}
@@ -139,7 +159,7 @@ view Doors(board: Board) {
 }
 
 view Distances(length: Length) {
-  spacing = if length > 600 { 200 } else { 50 }
+  spacing = if length > 600 { 200 } else { 50 }  // In metres, so that there are at most 13.
 
   <svg class="axis" viewBox="0 0 {distances_width} {height}" style.flex-grow="{distances_width}">
     for step in 0..=length / spacing {
@@ -148,21 +168,29 @@ view Distances(length: Length) {
   </svg>
 }
 
+// The middle of each line of text around a panel.
+const day_y = 18.0
+const now_y = top - 8.0
+const hours_y = bottom + 18.0
+
+// If a minute is wider than this, there's room to write every hour in full.
+const roomy_minute = 0.7
+
 view Hours(panel: Panel, board: Board) {
-  <text class="day" x={panel.left} y="18">{long_day(panel.day)}</text>
+  <text class="day" x={panel.left} y={day_y}>{long_day(panel.day)}</text>
   for hour in panel.from / 60..=panel.until / 60 {
     x = panel.x(hour * 60)
     <line class="hour" x1={x} x2={x} y1={top} y2={bottom}/>
-    if panel.minute_width() > 0.7 {
-      <text x={x} y={bottom + 18.0} text-anchor="middle">"{hour.zero_pad(2)}:00"</text>
+    if panel.minute_width() > roomy_minute {
+      <text x={x} y={hours_y} text-anchor="middle">"{hour.zero_pad(2)}:00"</text>
     } else if hour % 2 == 0 {
-      <text x={x} y={bottom + 18.0} text-anchor="middle">{hour.zero_pad(2)}</text>
+      <text x={x} y={hours_y} text-anchor="middle">{hour.zero_pad(2)}</text>
     }
   }
   if board.now.day == panel.day and panel.from <= board.now.minute <= panel.until {
     x = panel.x(board.now.minute)
     <line class="now" x1={x} x2={x} y1={top} y2={bottom}/>
-    <text x={x} y={top - 8.0} text-anchor="middle">"now"</text>
+    <text x={x} y={now_y} text-anchor="middle">"now"</text>
   }
 }
 

@@ -5,6 +5,9 @@ import ../../share/clock { Span, minutes_per_day }
 import ../../share/street { DoorDetails, Length, Side }
 import ../../share/stretch { Stretch, tack_lead }
 
+// Sizes are in the chart's own units, which the browser scales to fit. The street runs from
+// `bottom` to `top`, with the days' names above it and the hours below. The first panel starts at
+// `left`.
 pub const height = 530.0
 pub const top = 50.0
 pub const bottom = 500.0
@@ -17,12 +20,18 @@ pub const overhang = 18.0  // How far a label may stick out of its panel.
 pub const doors_width = left - overhang
 pub const distances_width = 44.0
 
-// How far one panel is from the next. Up to three share the same width, and any more add to it.
-pub fn day_width(day_count: Int) -> F64 { 870.0 / F64(min(day_count, 3)) }
+// Up to this many days share the same width, and any more add to it.
+pub const max_sharing_days = 3
+const shared_width = 870.0
 
-// How wide `count` of a chart's days are together.
-pub fn width(count: Int, day_count: Int) -> F64 {
-  F64(count) * day_width(day_count) - panel_gap + 2.0 * overhang
+// How far one panel is from the next.
+pub fn day_width(day_count: Int) -> F64 { shared_width / F64(min(day_count, max_sharing_days)) }
+
+// How wide all of a chart's days are together.
+pub fn full_width(day_count: Int) -> F64 { width_of_days(day_count, day_width(day_count)) }
+
+fn width_of_days(count: Int, each_width: F64) -> F64 {
+  F64(count) * each_width - panel_gap + 2.0 * overhang
 }
 
 // Pixels to a unit. Any smaller, and the labels are hard to read.
@@ -33,7 +42,8 @@ const least_scale = 0.65
 pub fn width_in_view(day_count: Int, pixels: F64) -> F64 {
   room = pixels / least_scale - doors_width - distances_width
   for count in reverse 1..=day_count {
-    if width(count, day_count) <= room { return width(count, day_count) }
+    width = width_of_days(count, day_width(day_count))
+    if width <= room { return width }
   }
 
   room
@@ -95,11 +105,14 @@ pub fn Panel.band(self, work: Stretch, length: Length) -> Text {
   corners.join(" ")
 }
 
+// This has to suit the size of `.house` in chart.css.
+const door_spacing = 14.0
+
 // A side's doors, leaving out any whose number would be printed over its neighbour's.
 pub fn doors_to_label(doors: [DoorDetails], side: Side, length: Length) -> List<DoorDetails> {
   var labelled = List<DoorDetails>(), last_y = height
   for door in doors.filter(it => it.spot.side == side).sorted_by(it => it.spot.metres) {
-    if last_y - y(door.spot.metres, length) < 14.0 { continue }
+    if last_y - y(door.spot.metres, length) < door_spacing { continue }
     last_y = y(door.spot.metres, length)
     labelled.push(door)
   }
@@ -107,10 +120,14 @@ pub fn doors_to_label(doors: [DoorDetails], side: Side, length: Length) -> List<
   labelled
 }
 
+const max_label_chars = 5
+const chars_before_ellipsis = 3
+
 // As much of a door's number or name as fits beside the road.
 pub fn door_label(number: Str) -> Text {
   // A part is never passed off as the whole, since it could be another door's.
   claim result == number or result.ends_with("…")
 
-  if number.char_count() <= 5 { number } else { "{number.first_chars(3)}…" }
+  if number.char_count() <= max_label_chars { return number }
+  "{number.first_chars(chars_before_ellipsis)}…"
 }
