@@ -25,13 +25,13 @@ data Drag { side: Side, start: F64, minute_width: F64 }
 pub view Chart(
   trial: Schedule,
   board: Board,
-  shown: [FullRequest],
+  in_play: [FullRequest],
   on.open: Text,
   on.grab: Side,
   on.slide: Start,
 ) {
   live stretches = trial.stretches(:odd) + trial.stretches(:even)
-  live panels = chart_scale.panels(@stretches, shown.map(it => it.window))
+  live panels = chart_scale.panels(@stretches, in_play.map(it => it.window))
   live width = chart_scale.full_width(@panels.size)
   live first_day = @panels.find_where(it => trial.days().has(it.day)) else 0
   var drag: Drag? = none
@@ -83,7 +83,13 @@ pub view Chart(
             on.pointermove={}
           />
         }
-        <Strokes shown={shown} panel={panel} trial={trial} board={board} on.open={on.open(value)}/>
+        <Strokes
+          in_play={in_play}
+          panel={panel}
+          trial={trial}
+          board={board}
+          on.open={on.open(value)}
+        />
       }
     </svg>
   </Frame>
@@ -213,8 +219,8 @@ view Outline(panel: Panel, work: Stretch, length: Length) {
 
 data DrawnStroke { asked: FullRequest, place: Place, fit: Fit }
 
-view Strokes(shown: [FullRequest], panel: Panel, trial: Schedule, board: Board, on.open: Text) {
-  live on_day = shown.filter(it => it.window.day == panel.day)
+view Strokes(in_play: [FullRequest], panel: Panel, trial: Schedule, board: Board, on.open: Text) {
+  live on_day = in_play.filter(it => it.window.day == panel.day)
 
   // This is apart from `drawn`, so that it isn't worked out again as the draft changes.
   live placed = stroke_places.arrange(@on_day, panel, board.length)

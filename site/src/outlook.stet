@@ -27,8 +27,9 @@ pub fn fit(asked: FullRequest, trial: Schedule) -> Fit {
   if asked.status is :promised { :broken } else { :blocked }
 }
 
-// The requests that a plan has to reckon with. A promise stands even after its time.
-pub fn current(all: [FullRequest], board: Board) -> List<FullRequest> {
+// Of all a street's requests, those that a plan has to reckon with. A promise stands even after its
+// time.
+pub fn still_in_play(all: [FullRequest], board: Board) -> List<FullRequest> {
   all.filter(it => match it.status {
     :promised => true
     :canceled => false
@@ -37,8 +38,8 @@ pub fn current(all: [FullRequest], board: Board) -> List<FullRequest> {
 }
 
 // Returns why the server would refuse to publish this, or none if it wouldn't.
-pub fn obstacle(all: [FullRequest], trial: Schedule, board: Board) -> Text? {
-  broken = all.filter(it => fit(it, trial) is :broken)
+pub fn obstacle(in_play: [FullRequest], trial: Schedule, board: Board) -> Text? {
+  broken = in_play.filter(it => fit(it, trial) is :broken)
   if broken.is_empty() {
     return publishing.obstacle(trial, published(board), board.now.day)
   }
@@ -59,8 +60,8 @@ pub fn unrecorded(trial: Schedule, board: Board) -> List<Side> {
   Side.all.filter(side => trial.changes(told, side) and is_due(trial, told, side, board.now))
 }
 
-pub fn suggestion(all: [FullRequest], trial: Schedule, side: Side, board: Board) -> Plan {
-  needs = all.map(it => Need {
+pub fn suggestion(in_play: [FullRequest], trial: Schedule, side: Side, board: Board) -> Plan {
+  needs = in_play.map(it => Need {
     spot: it.door.spot,
     window: it.window,
     is_promised: it.status is :promised,

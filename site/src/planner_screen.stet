@@ -33,8 +33,8 @@ view PlannerScreen(id: Text) at "/streets/{id}/plan" in StreetLayout {
   live last_valid = calls.keep_previous(@draft.value())
   live settings = @last_valid.value else @board.draft
   live trial = outlook.schedule_for(@settings, @board)
-  live current = outlook.current(@all, @board)
-  live obstacle = outlook.obstacle(@current, @trial, @board)
+  live in_play = outlook.still_in_play(@all, @board)
+  live obstacle = outlook.obstacle(@in_play, @trial, @board)
 
   task guard_draft {
     run while @settings != @board.draft
@@ -43,7 +43,7 @@ view PlannerScreen(id: Text) at "/streets/{id}/plan" in StreetLayout {
   }
 
   fn suggest() {
-    better = outlook.suggestion(@current, @trial, @side, @board)
+    better = outlook.suggestion(@in_play, @trial, @side, @board)
     if better == @settings {
       return toasts.show("No better fit was found for the {@side.name} side on that day.")
     }
@@ -68,7 +68,7 @@ view PlannerScreen(id: Text) at "/streets/{id}/plan" in StreetLayout {
       <Chart
         trial={@trial}
         board={@board}
-        shown={@current}
+        in_play={@in_play}
         on.open={@opened = value}
         on.grab={@side = value}
         on.slide={
@@ -143,7 +143,7 @@ view PlannerScreen(id: Text) at "/streets/{id}/plan" in StreetLayout {
           </button>
         }
       </div>
-      <Verdict shown={@current} trial={@trial} board={@board}/>
+      <Verdict in_play={@in_play} trial={@trial} board={@board} obstacle={@obstacle}/>
       <footer>
         <button disabled={@settings == @board.draft} on.click={@wants_to_publish = false}>
           "Save draft"

@@ -29,7 +29,9 @@ pub view RainDialog(trial: Schedule, board: Board, on.shift: Plan, on.close) {
       fail calls.invalid("Choose a day after the one that's lost.", field: "resume")
     }
 
-    // This isn't awaited, so it does nothing if she has closed the dialog meanwhile.
+    // She may have closed the dialog while the server was being asked. Stet ignores a removed
+    // view's plain call of a handler, so nothing is shifted then. `await on.shift(…)` would shift
+    // anyway.
     on.shift(trial.postponed(@lost, resume) else fail calls.invalid("That's too far off."))
     on.close()
   }
