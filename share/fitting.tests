@@ -8,8 +8,8 @@ fn need_at(metres: Metres, from: Str, until: Str, is_promised: Bool = false) -> 
 
 fn odd_side_for(needs: [Need], day: Int = 1, time: Str = "09:00") -> Pass {
   now = LocalTime { day: march(day), minute: minute_of(at(time)) }
-  told = Schedule { length: 300, plan: wednesday_plan() }
-  suggested = suggest(told, told, :odd, needs, now)
+  published = Schedule { length: 300, plan: wednesday_plan() }
+  suggested = suggest(published, published, :odd, needs, now)
   expect suggested.plan.even == wednesday_plan().even and suggested.flaw() is none
   suggested.plan.odd
 }
@@ -54,10 +54,10 @@ test "a side is under way from the minute of its start" {
 
 // The odd side stopped at 100 metres, at 09:00, and it's now 08:00 on the day before.
 fn rest_for(rest: Pass, needs: [Need], stop: Metres = 100) -> Pass {
-  told = Schedule { length: 300, plan: wednesday_plan() }
-  var draft = told.replanned(Stops { odd: stop }, wednesday_plan())
+  published = Schedule { length: 300, plan: wednesday_plan() }
+  var draft = published.replanned(Stops { odd: stop }, wednesday_plan())
   (draft.plan.odd, draft.plan.even.day) = (rest, march(5))
-  suggest(draft, told, :odd, needs, LocalTime { day: march(2), minute: 8 * 60 }).plan.odd
+  suggest(draft, published, :odd, needs, LocalTime { day: march(2), minute: 8 * 60 }).plan.odd
 }
 
 test "after a stop it fits just the rest, which can't start before the stop" {

@@ -1,6 +1,8 @@
 // Telling a household that its times have changed.
 import ./clock { Span }
 
+// What has come of a door's being on the list. These names are saved and sent, so they can't
+// change.
 pub table Outcome | title: Str {
   to_knock        | "To knock on"
   told            | "Told in person"

@@ -24,7 +24,7 @@ pub fn obstacle(draft: Schedule, published: Schedule?, today: Date) -> Text? {
   claim if result is none {
     every side: Side {
       draft.rest(side) is none
-        or (published is some(told) and told.rest(side) == draft.rest(side))
+        or (published is some(earlier) and earlier.rest(side) == draft.rest(side))
         or clock.is_read_rightly(draft.plan.pass(side).day, today)
     }
   }

@@ -56,13 +56,13 @@ pub fn Schedule.stretch_at(self, spot: Spot) -> Stretch {
   @stretch(spot.side, paved.find_where(it => it.has(metres)) else paved.size)
 }
 
-// Whether this plans a side's rest differently from the schedule that residents were `told`.
-pub fn Schedule.changes(self, told: read Schedule?, side: Side) -> Bool {
-  @rest(side) is some(left) and told?.rest(side) != left
+// Whether this plans a side's rest differently from the published schedule.
+pub fn Schedule.changes(self, published: read Schedule?, side: Side) -> Bool {
+  @rest(side) is some(left) and published?.rest(side) != left
 }
 
-pub fn Schedule.repeats(self, told: read Schedule?) -> Bool {
-  not @changes(told, :odd) and not @changes(told, :even)
+pub fn Schedule.repeats(self, published: read Schedule?) -> Bool {
+  not @changes(published, :odd) and not @changes(published, :even)
 }
 
 // ## Closures
@@ -138,24 +138,30 @@ spec fn exact_arrival(pass: Pass, earlier: [Paved], length: Int, metres: Int) ->
 }
 
 // No plan changes the times of road that's paved, whether its stop is permanent yet or not.
-pub proof fn paved_road_keeps_its_times(told: Schedule, next: Schedule, stops: Stops, spot: Spot) {
-  require next.length == told.length, next.paving == told.paving.after(told.plan, stops)
-  claim if spot.metres <= told.length and next.paving.has(spot) {
-    next.closure(spot) == told.closure(spot)
+pub proof fn paved_road_keeps_its_times(
+  published: Schedule,
+  next: Schedule,
+  stops: Stops,
+  spot: Spot,
+) {
+  require next.length == published.length,
+    next.paving == published.paving.after(published.plan, stops)
+  claim if spot.metres <= published.length and next.paving.has(spot) {
+    next.closure(spot) == published.closure(spot)
   }
 
   // It's in the stretch with the same number, and all that's changed of that is its stop.
-  if spot.metres <= told.length and next.paving.has(spot) {
-    (was, now) = (told.paving.along(spot.side), next.paving.along(spot.side))
+  if spot.metres <= published.length and next.paving.has(spot) {
+    (was, now) = (published.paving.along(spot.side), next.paving.along(spot.side))
     index = now.find_where(it => it.has(spot.metres)) else now.size
     prove index <= was.size and index < now.size
     prove (was.find_where(it => it.has(spot.metres)) else was.size) == index
     prove identical(now[..index], was[..index])
-    (before, after) = (told.stretch(spot.side, index), next.stretch(spot.side, index))
+    (before, after) = (published.stretch(spot.side, index), next.stretch(spot.side, index))
     prove before.pass == after.pass
     prove before.low == after.low
     prove before.high == after.high
-    prove told.stretch_at(spot) == before and next.stretch_at(spot) == after
+    prove published.stretch_at(spot) == before and next.stretch_at(spot) == after
   }
 }
 

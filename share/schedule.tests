@@ -57,8 +57,8 @@ fn days_after_rain(draft: Schedule, lost: Int, resume: Int) -> (Int, Int)? {
 }
 
 // The odd side stops at `stop`, and its rest is planned as `rest`.
-fn resumed(told: Schedule, stop: Metres, rest: Pass) -> Schedule {
-  told.replanned(Stops { odd: stop }, Plan { ..told.plan, odd: rest })
+fn resumed(published: Schedule, stop: Metres, rest: Pass) -> Schedule {
+  published.replanned(Stops { odd: stop }, Plan { ..published.plan, odd: rest })
 }
 
 fn odd_closures(schedule: Schedule, places: [Metres]) -> List<Span> {
@@ -66,12 +66,12 @@ fn odd_closures(schedule: Schedule, places: [Metres]) -> List<Span> {
 }
 
 test "paved road keeps its times up to the stop, and the rest is timed from either of its ends" {
-  told = on_300_metres(wednesday_plan())
-  upward = resumed(told, 100, Pass { day: march(4), start: 8 * 60 })
+  published = on_300_metres(wednesday_plan())
+  upward = resumed(published, 100, Pass { day: march(4), start: 8 * 60 })
   expect odd_closures(upward, [100, 101, 300])
     == [span(3, "09:00", "11:30"), span(4, "08:00", "10:35"), span(4, "10:00", "12:30")]
 
-  downward = resumed(told, 100, Pass { day: march(4), start: 8 * 60, direction: :down })
+  downward = resumed(published, 100, Pass { day: march(4), start: 8 * 60, direction: :down })
   again = resumed(downward, 250, Pass { day: march(5), start: 8 * 60, direction: :down })
   expect odd_closures(again, [100, 150, 250])
     == [span(3, "09:00", "11:30"), span(5, "09:00", "11:30"), span(4, "08:30", "11:00")]
@@ -88,11 +88,11 @@ test "a pause on paved road has no effect, even at the stop" {
 
 test "the rest starts later than the tack coat reached the stop" {
   // It reaches 100 metres at 09:00, and 101 metres 36 seconds later.
-  (told, stop) = (on_300_metres(wednesday_plan()), each(100, 101))
+  (published, stop) = (on_300_metres(wednesday_plan()), each(100, 101))
   too_soon = "The rest of the odd side has to start after 09:00 on Wed 3 Mar, when work stopped."
-  expect resumed(told, stop, Pass { day: march(3), start: 9 * 60 }).flaw() == too_soon
-  expect resumed(told, stop, Pass { day: march(2), start: 12 * 60 }).flaw() == too_soon
-  expect resumed(told, stop, Pass { day: march(3), start: 9 * 60 + 1 }).flaw() is none
+  expect resumed(published, stop, Pass { day: march(3), start: 9 * 60 }).flaw() == too_soon
+  expect resumed(published, stop, Pass { day: march(2), start: 12 * 60 }).flaw() == too_soon
+  expect resumed(published, stop, Pass { day: march(3), start: 9 * 60 + 1 }).flaw() is none
 }
 
 test "the crew are on a paved stretch until its stop, and on the rest only for its length" {
@@ -113,9 +113,9 @@ test "only the rest has to reopen by midnight" {
 }
 
 test "a finished side's settings count for nothing, and rain doesn't move it" {
-  told = on_300_metres(wednesday_plan())
-  draft = resumed(told, 300, Pass { day: march(3), start: 12 * 60, pause_at: 999, pause: 240 })
-  expect draft.rest(:odd) is none and draft.flaw() is none and not draft.changes(told, :odd)
-  expect odd_closures(draft, [0, 300]) == odd_closures(told, [0, 300])
+  published = on_300_metres(wednesday_plan())
+  draft = resumed(published, 300, Pass { day: march(3), start: 12 * 60, pause_at: 999, pause: 240 })
+  expect draft.rest(:odd) is none and draft.flaw() is none and not draft.changes(published, :odd)
+  expect odd_closures(draft, [0, 300]) == odd_closures(published, [0, 300])
   expect days_after_rain(draft, 3, 8) == (3, 8)
 }

@@ -141,9 +141,9 @@ fn Model.promise_days(edit self, lane: Lane, shown: [FullRequest], opened: Int, 
 
   promised = [opened] + listed.filter(index => @can_promise(@asked[index]))
   left = listed.filter(index => not promised.has(index))
-  told = lane.cora.send(promising)
-  expect told.promised == promised.map(index => march(@asked[index].day))
-  expect told.left == left.map(index => march(@asked[index].day))
+  reported = lane.cora.send(promising)
+  expect reported.promised == promised.map(index => march(@asked[index].day))
+  expect reported.left == left.map(index => march(@asked[index].day))
   for index in promised { @note(index, :promise, words) }
 }
 

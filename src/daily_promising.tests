@@ -30,7 +30,7 @@ fn promising(resident: TestClient, day: Int, other_days: [Int]) -> ExportCall<Pr
   Server.promises.promise_days(Seen.of(request_on(day, resident)), Seen.of(others), words)
 }
 
-fn told(promised: [Int], left: [Int]) -> PromisedDays {
+fn promised_days(promised: [Int], left: [Int]) -> PromisedDays {
   PromisedDays { promised: promised.map(march), left: left.map(march) }
 }
 
@@ -39,7 +39,7 @@ test "each day gets her words as its own answer, and each account gets one email
     (storm, nine) = a_week_of_mornings()
     _ = storm.lane.resident("al", "9")
     mails = mails_to(["door9", "al", "door11"], () => {
-      expect storm.lane.cora.send(promising(nine, 2, [3, 4])) == told([2, 3, 4], [])
+      expect storm.lane.cora.send(promising(nine, 2, [3, 4])) == promised_days([2, 3, 4], [])
     })
 
     expect mails == [1, 1, 0] and days_with(:waiting, nine) == [5, 6, 7, 8]
@@ -107,7 +107,7 @@ test "a day that's blocked or over by the time she presses is left waiting" {
     }
 
     expect lane.cora.send(from_tuesday) fails e and e.kind is :invalid
-    expect lane.cora.send(from_thursday) == told([4, 3, 5], [2])
+    expect lane.cora.send(from_thursday) == promised_days([4, 3, 5], [2])
     expect days_with(:waiting, five) == [2] and request_on(2, five).replies.is_empty()
   })
 }

@@ -248,6 +248,6 @@ fn shut_out_household(edit db: State, door_id: Str) {
       db.homes.row(id) == if user_ids[..done].has(id) { none } else { (old db).homes.row(id) }
     }
 
-    db.move_out(user_id)
+    db.leave_household(user_id)
   }
 }

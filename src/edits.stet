@@ -5,7 +5,7 @@ part of state
 // ## Households
 
 // This takes a code and not a door's id, so no caller can skip the code.
-pub fn State.move_in(edit self, user_id: Str, code: Str) {
+pub fn State.join_household(edit self, user_id: Str, code: Str) {
   (door_id, _) = @codes.find(it => it.lookup, door_codes.lookup_key(code)) else fail calls.invalid(
     "That code doesn't match a door. Check it against your letter.",
     field: "code",
@@ -14,7 +14,8 @@ pub fn State.move_in(edit self, user_id: Str, code: Str) {
   @homes.put(user_id, door_id)
 }
 
-pub fn State.move_out(edit self, user_id: Str) { @homes.remove(user_id) }
+// This unlinks one account. A whole household moves out by doors.new_occupants.
+pub fn State.leave_household(edit self, user_id: Str) { @homes.remove(user_id) }
 
 pub spec fn State.is_code_of(self, door_id: Str, typed: Str) -> Bool {
   inside(@codes.row(door_id)) is some(code)

@@ -65,7 +65,7 @@ export mutation open(user: User, edit db: State, code: Text) {
   }
 
   access.check_resident(user)
-  db.move_in(user.id, code)
+  db.join_household(user.id, code)
 }
 
-export mutation leave(user: User, edit db: State) { db.move_out(user.id) }
+export mutation leave(user: User, edit db: State) { db.leave_household(user.id) }

@@ -15,17 +15,17 @@ pub data ListedKnock { door: DoorDetails, news: News, clashes: List<Span> }
 // nobody there has been told anything else.
 pub fn note_change(edit db: State, edit tx: Tx, door_id: Str, was: Span?) {
   claim db.knocks.differs_only_at((old db).knocks, door_id)
-  claim if was is some(told)
-      and db.closure_at(door_id) != told
+  claim if was is some(earlier)
+      and db.closure_at(door_id) != earlier
       and (old db).knocks.row(door_id)?.outcome != :to_knock {
-    db.knocks.row(door_id) == Knock { was: told, outcome: :to_knock }
+    db.knocks.row(door_id) == Knock { was: earlier, outcome: :to_knock }
   } else {
     identical(db.knocks.row(door_id), (old db).knocks.row(door_id))
   }
 
   if db.closure_at(door_id) == was { return }
   news_mail.tell_household(db, edit tx, door_id)
-  if was is some(told) { db.list_door(door_id, told) }
+  if was is some(earlier) { db.list_door(door_id, earlier) }
 }
 
 export query list(user: User, db: State, street_id: Text) -> List<ListedKnock> {

@@ -37,8 +37,8 @@ pub fn State.closure_at(self, door_id: Str) -> Span? {
   // The rules and the code both call this, so only this claim would notice a mistake in it.
   claim if @doors.row(door_id) is some(it)
       and @streets.row(it.street_id) is some(road)
-      and @published.row(it.street_id) is some(told) {
-    result == told.schedule(road.length).closure(it.spot)
+      and @published.row(it.street_id) is some(edition) {
+    result == edition.schedule(road.length).closure(it.spot)
   } else {
     result is none
   }

@@ -29,7 +29,7 @@ claim never uses private_rows.read_as except [
 ]
 
 // Nobody joins a household except by home.open, which claims that they gave its code.
-claim never uses state.State.move_in except [home.open]
+claim never uses state.State.join_household except [home.open]
 
 // A door is ticked off only by the two calls that say that its household has heard.
 claim never uses state.State.tick_off except [knocks.record, knocks.acknowledge]

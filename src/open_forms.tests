@@ -173,8 +173,8 @@ test "a request is saved for the day that its form opened with, or refused if th
 // Each side's day in the saved draft, or none if it's finished.
 fn days_left(storm: Storm) -> List<Date?> {
   board = storm.lane.board()
-  told = board.published else panic("it has a plan")
-  draft = told.schedule(board.length).replanned(board.stops, board.draft)
+  edition = board.published else panic("it has a plan")
+  draft = edition.schedule(board.length).replanned(board.stops, board.draft)
   [draft.rest(:odd)?.pass.day, draft.rest(:even)?.pass.day]
 }
 

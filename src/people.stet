@@ -78,7 +78,7 @@ export mutation withdraw(staff: Staff, edit db: State, edit tx: Tx, id: Text) {
 export mutation set_role(staff: Staff, edit db: State, edit tx: Tx, id: Text, role: Role) {
   roles.check_at_least(staff.role, :admin)
   members.set_role(edit tx, id, role.rank(), members.as_staff(staff), database)
-  if access.is_crew(role.rank()) { db.move_out(id) }
+  if access.is_crew(role.rank()) { db.leave_household(id) }
 }
 
 // For someone who has left. They're signed out and can't sign in, and their rows stay.

@@ -107,7 +107,11 @@ pub fn publish_plan(edit db: State, edit tx: Tx, street_id: Str, draft: Plan, no
     }
   }
 
+  // It breaks no promise. This is word for word what the rule `new_plans_fit` asks of a new plan.
   claim if succeeds { db.requests_on(street_id).all(it => not db.breaks(it)) }
+
+  // This says the same of each request by its id. sample.load adds promises and publishes in one
+  // change, and the rules can't be proved of those promises without it.
   claim if succeeds {
     every id: Text {
       if db.requests.row(id) is some(asked) and asked.street_id == street_id {
@@ -120,17 +124,17 @@ pub fn publish_plan(edit db: State, edit tx: Tx, street_id: Str, draft: Plan, no
   today = street.local_time(tx.now).day
   paving = db.paving_on(street_id)
   edition = Edition { number: (previous?.number else 0) + 1, plan: draft, note, paving }
-  told = previous.map(it => it.schedule(street.length))
-  if publishing.obstacle(edition.schedule(street.length), told, today) is some(obstacle) {
+  published = previous.map(it => it.schedule(street.length))
+  if publishing.obstacle(edition.schedule(street.length), published, today) is some(obstacle) {
     fail calls.invalid(obstacle)
   }
 
   prove every spot: Spot {
-    if told is some(was) and spot.metres <= street.length and edition.paving.has(spot) {
+    if published is some(was) and spot.metres <= street.length and edition.paving.has(spot) {
       edition.schedule(street.length).closure(spot) == was.closure(spot)
     }
   } by {
-    if told is some(was) {
+    if published is some(was) {
       paved_road_keeps_its_times(was, edition.schedule(street.length), db.stops_on(street_id), spot)
     }
   }
@@ -156,7 +160,7 @@ pub fn publish_plan(edit db: State, edit tx: Tx, street_id: Str, draft: Plan, no
     }
 
     spot = db.door(door_id).spot
-    was = told.map(it => it.closure(spot))
+    was = published.map(it => it.closure(spot))
     knocks.note_change(edit db, edit tx, door_id, was)
   }
 

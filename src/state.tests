@@ -219,7 +219,7 @@ test "a withdrawal doesn't leave the list in passing, but only by a new promise"
   })
 }
 
-test "of the requests that the last release saved, just the withdrawn ones are to tell" {
+test "of the requests saved before there were households to tell, just the withdrawn ones are to tell" {
   status: Status = each(:waiting, :promised, :parking, :withdrawn, :canceled)
   saved = RequestV1 { street_id: "mill", door_id: "one", window: span(3, "12:00", "13:00"), status }
   expect Request.upgrade(saved) == visit(status)

@@ -28,15 +28,15 @@ export mutation record(
       and changes_one_stop(old db, db, street_id, seen.value, side)
   }
 
-  told = schedule_as_seen(db, user, street_id, seen)
+  published = schedule_as_seen(db, user, street_id, seen)
   if db.stops_on(street_id).along(side) is not none {
     fail calls.invalid("That side has a stop already. Undo it, or have its rest published first.")
   }
 
-  rest = told.rest(side) else fail calls.invalid("That side is finished.")
+  rest = published.rest(side) else fail calls.invalid("That side is finished.")
   stop = match reach {
-    :metres(metres) => unpaved(told, Spot { side, metres })
-    :door(number) => unpaved(told, spot_of(db, street_id, side, number))
+    :metres(metres) => unpaved(published, Spot { side, metres })
+    :door(number) => unpaved(published, spot_of(db, street_id, side, number))
     :finished => rest.far_end()
   }
 
@@ -104,12 +104,12 @@ fn spot_of(db: State, street_id: Str, side: Side, number: Str) -> Spot {
     else fail calls.invalid("The {side.name} side has no door {number}.")
 }
 
-fn unpaved(told: Schedule, spot: Spot) -> Metres {
-  if spot.metres > told.length {
-    fail calls.invalid("That's beyond the street's end, which is at {told.length} m.")
+fn unpaved(published: Schedule, spot: Spot) -> Metres {
+  if spot.metres > published.length {
+    fail calls.invalid("That's beyond the street's end, which is at {published.length} m.")
   }
 
-  if told.paving.has(spot) {
+  if published.paving.has(spot) {
     fail calls.invalid("That point was paved earlier. If nothing is left, choose Finished.")
   }
 

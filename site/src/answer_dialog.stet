@@ -24,8 +24,8 @@ pub view AnswerDialog(
   board: Board,
   on.close,
 ) {
-  live published = outlook.published(board)
-  live is_blocked = @published is some(told) and fit(asked, told) is not :clear
+  live published = outlook.published_schedule(board)
+  live is_blocked = @published is some(schedule) and fit(asked, schedule) is not :clear
   live choices =
     Answer.all.filter(it => asked.status.allows(it) and not (it is :promise and @is_blocked))
 
@@ -36,8 +36,8 @@ pub view AnswerDialog(
       <Replies asked={asked}/>
     </div>
     <dl class="facts">
-      if @published is some(told) {
-        <Prospect label="As published" asked={asked} under={told}/>
+      if @published is some(schedule) {
+        <Prospect label="As published" asked={asked} under={schedule}/>
       }
       if not trial.repeats(@published) {
         <Prospect label="In this draft" asked={asked} under={trial}/>

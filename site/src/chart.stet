@@ -61,9 +61,9 @@ pub view Chart(
             <PavedBand panel={panel} work={work} length={board.length}/>
           }
         }
-        if outlook.published(board) is some(told) {
-          for side in Side.all if trial.changes(told, side) {
-            work = told.rest(side) else continue
+        if outlook.published_schedule(board) is some(published) {
+          for side in Side.all if trial.changes(published, side) {
+            work = published.rest(side) else continue
             <Outline panel={panel} work={work} length={board.length}/>
           }
         }

@@ -31,7 +31,7 @@ pub view OtherDays(
       for other in others {
         <li>
           {short_day(other.window.day)}
-          if published is some(told) and fit(other, told) is not :clear {
+          if published is some(schedule) and fit(other, schedule) is not :clear {
             <span class="blocked">" · Blocked as published, so it can't be promised"</span>
           } else if fit(other, trial) is not :clear {
             <span class="blocked">" · Blocked in this draft"</span>

@@ -16,11 +16,13 @@ pub table Fit | title: Str {
 
 // How `plan` would fall on this street, where it applies only to what isn't paved.
 pub fn schedule_for(plan: Plan, board: Board) -> Schedule {
-  published(board)?.replanned(board.stops, plan) else Schedule { length: board.length, plan }
+  published_schedule(board)?.replanned(board.stops, plan)
+    else Schedule { length: board.length, plan }
 }
 
-// What residents have been told.
-pub fn published(board: Board) -> Schedule? { board.published.map(it => it.schedule(board.length)) }
+pub fn published_schedule(board: Board) -> Schedule? {
+  board.published.map(it => it.schedule(board.length))
+}
 
 pub fn fit(asked: FullRequest, trial: Schedule) -> Fit {
   if not trial.blocks(asked.door.spot, asked.window) { return :clear }
@@ -41,7 +43,7 @@ pub fn still_in_play(all: [FullRequest], board: Board) -> List<FullRequest> {
 pub fn obstacle(in_play: [FullRequest], trial: Schedule, board: Board) -> Text? {
   broken = in_play.filter(it => fit(it, trial) is :broken)
   if broken.is_empty() {
-    return publishing.obstacle(trial, published(board), board.now.day)
+    return publishing.obstacle(trial, published_schedule(board), board.now.day)
   }
 
   whose = broken.map(it => "door {it.door.number} ({it.window.hours()})").join(", ")
@@ -50,14 +52,16 @@ pub fn obstacle(in_play: [FullRequest], trial: Schedule, board: Board) -> Text? 
 
 // The doors that publishing this would put on the list to knock on.
 pub fn changed_doors(trial: Schedule, board: Board) -> List<DoorDetails> {
-  told = published(board) else return []
-  board.doors.filter(door => told.closure(door.spot) != trial.closure(door.spot))
+  published = published_schedule(board) else return []
+  board.doors.filter(door => published.closure(door.spot) != trial.closure(door.spot))
 }
 
 // The sides that this changes although their work was due to have started, and has no stop.
 pub fn unrecorded(trial: Schedule, board: Board) -> List<Side> {
-  told = published(board)
-  Side.all.filter(side => trial.changes(told, side) and is_due(trial, told, side, board.now))
+  published = published_schedule(board)
+  Side.all.filter(
+    side => trial.changes(published, side) and is_due(trial, published, side, board.now)
+  )
 }
 
 pub fn suggestion(in_play: [FullRequest], trial: Schedule, side: Side, board: Board) -> Plan {
@@ -67,5 +71,5 @@ pub fn suggestion(in_play: [FullRequest], trial: Schedule, side: Side, board: Bo
     is_promised: it.status is :promised,
   })
 
-  fitting.suggest(trial, published(board), side, needs, board.now).plan
+  fitting.suggest(trial, published_schedule(board), side, needs, board.now).plan
 }

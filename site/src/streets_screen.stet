@@ -72,9 +72,9 @@ view StreetRow(street: ListedStreet, may_plan: Bool) {
 
 view Progress(street: ListedStreet) {
   <p class="row">
-    if street.published is some(told) {
+    if street.published is some(published) {
       for side in Side.all {
-        latest = told.stretches(side).last() else continue
+        latest = published.stretches(side).last() else continue
         <span class="swatch {side.name}">"{side.title} {short_day(latest.pass.day)}"</span>
       }
     } else {

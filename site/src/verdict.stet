@@ -13,7 +13,7 @@ pub view Verdict(in_play: [FullRequest], trial: Schedule, board: Board, obstacle
     if not in_play.is_empty() {
       <p class="lead">"{@clear_count} of {in_play.size.with_noun("request", "requests")} clear"</p>
     }
-    if trial.repeats(outlook.published(board)) {
+    if trial.repeats(outlook.published_schedule(board)) {
       <p class="muted">"This is the plan that residents have."</p>
     } else if obstacle is some(why) {
       <p class="blocked">{why}</p>
