@@ -1,8 +1,7 @@
 // Telling a household that its times have changed.
 import ./clock { Span }
 
-// What has come of a door's being on the list. These names are saved and sent, so they can't
-// change.
+// What has come of a door's being on the list to knock on.
 pub table Outcome | title: Str {
   to_knock        | "To knock on"
   told            | "Told in person"

@@ -170,7 +170,7 @@ fn withdrawals_stay_listed(before: State, after: State, home: Text?, is_coordina
       :settled => later.status is :promised or (home == later.door_id and not later.has_moved_out)
 
       // Her tick, or its undoing, can't come as a side effect of an answer or of anything else.
-      :to_tell | :told => earlier is not :settled and is_coordinator and is_apart
+      :to_tell | :ticked_off => earlier is not :settled and is_coordinator and is_apart
     }
   })
 }

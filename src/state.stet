@@ -6,6 +6,7 @@ part guarantees
 part lookups
 part rules
 
+import bytes { Bytes }
 import calls { Seen }
 import tzdata
 import server/members
@@ -65,9 +66,11 @@ pub HomeIndexes is store.Indexes<Text, Text> {
   fn add_keys(edit self, _user_id: Text, door_id: Text) { @door.add(door_id) }
 }
 
-// Whether a household has heard that its promise was withdrawn. A coordinator can undo `told`. It's
-// `settled` if nothing was withdrawn, or they've seen it, canceled or been promised the time again.
-pub type Notice = settled | to_tell | told
+// Whether a household has heard that its promise was withdrawn. It's `ticked_off` once a
+// coordinator says that she's told them, which she can undo. It's `settled` if nothing was
+// withdrawn, or they've seen it, canceled or been promised the time again.
+pub type Notice = settled | to_tell | ticked_off
+pub Notice is Bytes { ticked_off as "told" }
 
 // The part of a request that has nobody's words in it. The foreman sees its time and its status.
 pub data Request {

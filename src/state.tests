@@ -173,7 +173,7 @@ test "a promise ends only by its household's wish, or with a reason" {
 }
 
 test "every withdrawal is listed, and nothing else is" {
-  notice: Notice = each(:settled, :to_tell, :told)
+  notice: Notice = each(:settled, :to_tell, :ticked_off)
   (withdrawn, waiting) =
     (Request { ..visit(:withdrawn), notice }, Request { ..visit(:waiting), notice })
   expect is_allowed("cora", db => save(edit db, "promise", withdrawn, [:promise, :withdraw]))
@@ -196,14 +196,14 @@ test "only she says that she's told a household, and only it that it has seen a 
   (user, has_moved) = (each("ann", "bo", "fred", "cora"), each(false, true))
   var before = after_a_withdrawal()
   if has_moved { hand_over(edit before, "promise", office) }
-  expect is_allowed_on(before, user, db => mark(edit db, :told)) == (user == "cora")
+  expect is_allowed_on(before, user, db => mark(edit db, :ticked_off)) == (user == "cora")
   expect is_allowed_on(before, user, db => mark(edit db, :settled))
     == (user == "ann" and not has_moved)
 }
 
 test "a withdrawal doesn't leave the list in passing, but only by a new promise" {
   answer: Answer = each(:promise, :offer_parking, :close)
-  notice: Notice = each(:settled, :told)
+  notice: Notice = each(:settled, :ticked_off)
   allowed = is_allowed_on(after_a_withdrawal(), "cora", db => {
     save(edit db, "promise", Request { ..visit(answer.status), notice }, [
       :promise,

@@ -33,7 +33,7 @@ spec fn is_as_saved(db: State, shown: ListedWithdrawal) -> Bool {
     and db.doors.row(saved.door_id)?.number == shown.door_number
     and saved.window == shown.window
     and saved.has_moved_out == shown.has_moved_out
-    and saved.notice == (if shown.is_told { :told } else { :to_tell })
+    and saved.notice == (if shown.is_told { :ticked_off } else { :to_tell })
 }
 
 fn unsettled(db: State, user: User, request_id: Str) -> Withdrawal {
@@ -60,7 +60,7 @@ fn listed(db: State, staff: Staff, id: Str) -> ListedWithdrawal {
     door_number: db.door(saved.door_id).number,
     window: saved.window,
     has_moved_out: saved.has_moved_out,
-    is_told: saved.notice is :told,
+    is_told: saved.notice is :ticked_off,
   }
 }
 
@@ -93,13 +93,13 @@ export query list(staff: Staff, db: State, street_id: Text) -> List<ListedWithdr
 // For a coordinator who has told a household, or is taking that back.
 export mutation record(staff: Staff, edit db: State, seen: Seen<ListedWithdrawal>, is_told: Bool) {
   claim if succeeds {
-    marks_just(old db, db, seen.value.withdrawal, if is_told { :told } else { :to_tell })
+    marks_just(old db, db, seen.value.withdrawal, if is_told { :ticked_off } else { :to_tell })
   }
 
   id = seen.value.withdrawal.request_id
   (saved, _) = access.request(db, User.of_staff(staff), id)
   seen.check_unchanged(listed(db, staff, id))
-  db.requests.put(id, Request { ..saved, notice: if is_told { :told } else { :to_tell } })
+  db.requests.put(id, Request { ..saved, notice: if is_told { :ticked_off } else { :to_tell } })
 }
 
 // Her ticks make no difference to this, since they're only for coordinators to see.
