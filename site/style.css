@@ -192,9 +192,11 @@ blockquote { font: italic 1.1rem/1.4 var(--font-heading); color: inherit; overfl
 /* Changed times. */
 .news { justify-content: space-between; padding: 0.75rem 1rem; border: 1px solid var(--blocked) }
 .news strong { color: var(--blocked) }
-.knocks { max-width: 52rem }
 
-.knock {
+/* The doors to knock on and the households to tell are both checklists. */
+.checklist { max-width: 52rem }
+
+.checklist > li {
   display: flex;
   flex-wrap: wrap;
   gap: 0.5rem 1rem;
@@ -202,10 +204,11 @@ blockquote { font: italic 1.1rem/1.4 var(--font-heading); color: inherit; overfl
   break-inside: avoid;
 }
 
-.knock h3 { min-width: 3.5rem; font-size: 2rem; color: var(--side) }
-.knock h3 + div { flex: 1 1 13rem }
-.knock strong { font: 1.25rem var(--font-heading) }
-.knock.done, .knock.done h3 { color: var(--muted-foreground) }
+.checklist h3 { min-width: 3.5rem; font-size: 2rem }
+.checklist h3 + div { flex: 1 1 13rem }
+.checklist strong { font: 1.25rem var(--font-heading) }
+.checklist .done, .checklist .done h3 { color: var(--muted-foreground) }
+.knock h3 { color: var(--side) }
 /* The foreman's sheet. */
 .stops { --gap: 0.75rem 1.5rem; margin-bottom: 1.75rem }
 .stops p { margin: 0 }

@@ -165,10 +165,10 @@ test "she works through the list, and the planning screen counts what's left" wi
     lane.answer(let_down(lane, "5", "14:00", "15:00"), :close, "You're moving out.")
     lane.hand_over("5")
     _ = let_down(lane, "7", "13:00", "14:00")
-    (cora, left) = (lane.open_planner(), css(".knock:not(.done) h3"))
+    (cora, left) = (lane.open_planner(), css(".checklist li:not(.done) h3"))
     cora.click("Households to tell: 2 left")
     expect cora.texts(left) == ["7", "5"]
-    expect cora.texts(css(".knock p")) == [
+    expect cora.texts(css(".checklist li p")) == [
       "Mon 8 Mar, 13:00–14:00", "The paver is late",
       "Mon 8 Mar, 14:00–15:00", "Earlier occupants The paver is late",
     ]
@@ -189,7 +189,7 @@ test "she works through the list, and the planning screen counts what's left" wi
     fred = invited("fred", :foreman).0.open_tab("/streets/{lane.id}/sheet")
     expect not fred.screen().contains("to tell")
     fred.visit("/streets/{lane.id}/tell")
-    expect fred.is_visible("Back to the start") and fred.count(css(".knock")) == 0
+    expect fred.is_visible("Back to the start") and fred.count(css(".checklist li")) == 0
   })
 }
 

@@ -7,7 +7,7 @@ view KnocksScreen(id: Text) at "/streets/{id}/knocks" in StreetLayout {
   live listed = await Server.knocks.list(id)
   live left = @listed.count(it => it.news.outcome is :to_knock)
 
-  <header class="knocks">
+  <header class="checklist">
     <hgroup>
       <h2>
         if @left == 0 {
@@ -22,34 +22,34 @@ view KnocksScreen(id: Text) at "/streets/{id}/knocks" in StreetLayout {
     </hgroup>
     if @left > 0 { <button on.click={Window.print()}>"Print"</button> }
   </header>
-  <ul class="ruled knocks">
-    for call in @listed key call.news.door_id { <KnockRow call={call}/> }
+  <ul class="ruled checklist">
+    for knock in @listed key knock.news.door_id { <KnockRow knock={knock}/> }
   </ul>
 }
 
-view KnockRow(call: ListedKnock) {
-  live decision = calls.deciding_on(call.news)
-  live number = call.door.number
+view KnockRow(knock: ListedKnock) {
+  live decision = calls.deciding_on(knock.news)
+  live number = knock.door.number
 
   <li
-    class="knock {call.door.spot.side.name}"
-    class.done={call.news.outcome is not :to_knock}
+    class="knock {knock.door.spot.side.name}"
+    class.done={knock.news.outcome is not :to_knock}
     tabindex="-1"
   >
     <h3>{@number}</h3>
     <div>
-      <p><strong>{call.news.now.day_and_hours()}</strong></p>
-      if call.news.has_changed_back() {
+      <p><strong>{knock.news.now.day_and_hours()}</strong></p>
+      if knock.news.has_changed_back() {
         <p class="muted">"Back to the earlier times"</p>
       } else {
-        <p class="muted">"Was " <del>{call.news.was.day_and_hours()}</del></p>
+        <p class="muted">"Was " <del>{knock.news.was.day_and_hours()}</del></p>
       }
-      for index, clash in call.clashes key index {
+      for index, clash in knock.clashes key index {
         <p class="blocked">"They asked for {clash.hours()}, which this blocks."</p>
       }
     </div>
     <div class="row end">
-      if call.news.outcome is :to_knock {
+      if knock.news.outcome is :to_knock {
         <button
           aria-label="Told door {@number}"
           on.click={await Server.knocks.record(@decision.seen, :told)}
@@ -63,7 +63,7 @@ view KnockRow(call: ListedKnock) {
           "Left a card"
         </button>
       } else {
-        <span class="eyebrow">{call.news.outcome.title}</span>
+        <span class="eyebrow">{knock.news.outcome.title}</span>
         <button
           class="ghost"
           aria-label="Undo door {@number}"

@@ -8,7 +8,7 @@ view WithdrawalsScreen(id: Text) at "/streets/{id}/tell" in StreetLayout {
   live listed = await Server.withdrawals.list(id)
   live left = @listed.count(it => not it.is_told)
 
-  <header class="knocks">
+  <header class="checklist">
     <hgroup>
       <h2>
         if @left == 0 { "No households to tell" } else { "Households to tell: {@left} left" }
@@ -18,31 +18,31 @@ view WithdrawalsScreen(id: Text) at "/streets/{id}/tell" in StreetLayout {
       </p>
     </hgroup>
   </header>
-  <ul class="ruled knocks">
-    for call in @listed key call.withdrawal.request_id { <WithdrawalRow call={call}/> }
+  <ul class="ruled checklist">
+    for entry in @listed key entry.withdrawal.request_id { <WithdrawalRow entry={entry}/> }
   </ul>
 }
 
 // A row that's ticked off keeps its place, so a second click can't land on the next household.
-view WithdrawalRow(call: ListedWithdrawal) {
-  live decision = calls.deciding_on(call)
-  live verb = if call.is_told { "Undo" } else { "Told" }
+view WithdrawalRow(entry: ListedWithdrawal) {
+  live decision = calls.deciding_on(entry)
+  live verb = if entry.is_told { "Undo" } else { "Told" }
 
-  <li class="knock" class.done={call.is_told}>
-    <h3>{call.door_number}</h3>
+  <li class.done={entry.is_told}>
+    <h3>{entry.door_number}</h3>
     <div>
-      <p><strong>{call.window.day_and_hours()}</strong></p>
+      <p><strong>{entry.window.day_and_hours()}</strong></p>
       <p>
-        if call.has_moved_out { <span class="badge">{earlier_occupants}</span>" " }
-        {call.withdrawal.reason}
+        if entry.has_moved_out { <span class="badge">{earlier_occupants}</span>" " }
+        {entry.withdrawal.reason}
       </p>
     </div>
     <div class="row end">
-      if call.is_told { <span class="eyebrow">"Told"</span> }
+      if entry.is_told { <span class="eyebrow">"Told"</span> }
       <button
-        class.ghost={call.is_told}
-        aria-label="{@verb} door {call.door_number}, {call.window.day_and_hours()}"
-        on.click={await Server.withdrawals.record(@decision.seen, not call.is_told)}
+        class.ghost={entry.is_told}
+        aria-label="{@verb} door {entry.door_number}, {entry.window.day_and_hours()}"
+        on.click={await Server.withdrawals.record(@decision.seen, not entry.is_told)}
       >
         {@verb}
       </button>
