@@ -1,8 +1,8 @@
 # Notes
 
 ## Rules that always hold
-1. Once there's a plan, my driveway has exactly one closure, paved or still to come. It's shown as closed from when the tack coat reaches it until its asphalt has cooled.
-2. Nothing is ever promised to me during my driveway's published closure, whether that's paved or still to come.
+1. Once a plan is published, my driveway has exactly one closure, paved or still to come. It's shown as closed from when the tack coat reaches it until its asphalt has cooled.
+2. That closure never covers a time that I've been promised. No plan is published over a promise, and nothing is promised during the closure.
 3. A promise ends only if my household cancels the request, or a coordinator withdraws it with a reason that I can read for as long as I live there. That reason is never changed or removed.
 4. Nobody can change the door or the time of my request.
 5. A draft never changes what a resident or the foreman is told.
@@ -69,7 +69,7 @@
 
 ### Several days
 - "Every day until" makes one ordinary request for each day, first to last inclusive, with the same hours and reasons, and says how many it added. Without that date the form makes one request, whatever "Weekdays only" says, and even if it's a repeat.
-- Days that are skipped count toward the range's 14. "Weekdays only" skips Saturdays and Sundays.
+- The range is 14 days at most, counting any that are skipped. "Weekdays only" skips Saturdays and Sundays.
 - It's refused if every day is skipped, or if any that's left couldn't be asked for alone. So a skipped day may be in the past, and each new one counts toward the household's 20 and its 200.
 - When she promises a request, the dialog lists that door's requests for the same hours on other days that are waiting and not over. It marks any that the published plan or her draft blocks, and gives their reasons where those differ.
 - With "Promise the other days too", each of those gets her words as its own answer, and each account at the door gets one email. One that the published plan blocks, or that's over by then, stays waiting. She's told which days were promised, and which weren't.
